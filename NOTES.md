@@ -1,0 +1,14 @@
+# Notes
+
+## Open questions about the spec
+- **Which of two overlapping rules wins if their priorities are equal?** The spec doesn't say. Here it's the one that was inserted first, so that a move can never change the winner.
+- **What is a packet owed while a row is corrupt?** No driver can stop a corrupt row from answering before it has been read back, and a move past it can expose more packets to it. So rule 1 is promised to every packet that no corrupt row matches or should match, and to all packets during the repair of a table's only corrupt row.
+- **What are the chip's registers?** The spec gives none. Here a row has 32-bit registers for its key's value and care bits, one for its action and one that enables it. One write is atomic and can't fail. A write that's lost counts as corruption.
+
+## Rules that must always hold
+1. After every single register write, each packet gets the answer from either before or after the current change.
+2. A half-written row is never enabled.
+3. Where rules overlap, the one with the higher priority always has the earlier row.
+4. Once a change has returned, the chip holds exactly the rules that I asked for. A change that's refused writes nothing.
+5. My rule is never refused while the table has room, however the rules in it are arranged.
+6. One pass of reading back repairs every corrupt row, and writes nothing to a healthy chip.
