@@ -1,0 +1,110 @@
+// Finds the rows whose patterns overlap a given one, a block of 1,024 rows at a time.
+//
+// The table is stored on its side: for each bit of the key, one set has the rows that demand a 0
+// there, and another those that demand a 1. Each bit that a pattern cares about rules out one such
+// set, and the rows that are left overlap it. Most blocks have none left after a dozen bits.
+
+import ./pattern { Pattern }
+import ./row_set { Block, Direction, RowSet, bits_from, block_rows, block_words, first_bit }
+
+// `demands[2 * bit + digit]` has the rows that only match a key with that digit at that bit.
+pub type OverlapIndex<n> { used: RowSet, demands: List<RowSet> }
+
+pub fn OverlapIndex.new(row_count: Size) -> OverlapIndex<n> {
+  OverlapIndex { used: RowSet.new(row_count), demands: List.filled(64 * n, RowSet.new(row_count)) }
+}
+
+pub fn OverlapIndex.add(edit self, row: Size, pattern: Pattern<n>) {
+  @used.add(row)
+  each_demand(pattern, demand => @demands[demand].add(row))
+}
+
+// Takes the pattern that the row was added with.
+pub fn OverlapIndex.remove(edit self, row: Size, pattern: Pattern<n>) {
+  @used.remove(row)
+  each_demand(pattern, demand => @demands[demand].remove(row))
+}
+
+// Lists the rows that overlap a pattern, in order.
+pub simd fn OverlapIndex.overlapping(self, pattern: Pattern<n>) -> List<Size> {
+  var rows = List<Size>()
+  for block in 0..@used.blocks.size {
+    for index, word in @overlapping_in(block, pattern) else continue {
+      var bits = word
+      while bits != 0 {
+        rows.push(block * block_rows + 64 * index + bits.trailing_zeros())
+        bits &= bits - 1
+      }
+    }
+  }
+
+  rows
+}
+
+// Returns the first row that overlaps a pattern on the way from a row, which may be that row.
+pub simd fn OverlapIndex.nearest(
+  self,
+  pattern: Pattern<n>,
+  from: Int,
+  direction: Direction,
+) -> Size? {
+  var row = from
+  while 0 <= row < @used.blocks.size * block_rows {
+    block = row / block_rows
+    if @overlapping_in(block, pattern) is some(words) {
+      while row >= 0 and row / block_rows == block {
+        bits = bits_from(words[row / 64 % block_words], row % 64, direction)
+        if bits != 0 { return row / 64 * 64 + first_bit(bits, direction) }
+        row = next_group(row, 64, direction)
+      }
+    } else {
+      row = next_group(row, block_rows, direction)
+    }
+  }
+
+  none
+}
+
+// Returns the rows of one block that overlap a pattern, or none as soon as all are ruled out.
+inline fn OverlapIndex.overlapping_in(self, block: Size, pattern: Pattern<n>) -> Block? {
+  var left = @used.blocks[block]
+  for word in 0..n {
+    var care = pattern.care[word]
+    while care != 0 {
+      // Flipping a demand's lowest bit gives the demand for the other digit.
+      opposed = @demands[take_demand(edit care, word, pattern) ^ 1].blocks[block]
+      var any_left: u64 = 0
+      for lane in 0..block_words {
+        left[lane] &= ~opposed[lane]
+        any_left |= left[lane]
+      }
+
+      if any_left == 0 { return none }
+    }
+  }
+
+  left
+}
+
+fn each_demand<n>(pattern: Pattern<n>, visit: fn(Int)) {
+  for word in 0..n {
+    var care = pattern.care[word]
+    while care != 0 { visit(take_demand(edit care, word, pattern)) }
+  }
+}
+
+// Clears the highest of a word's care bits, and returns what the pattern demands there. The highest
+// goes first because nearly all address prefixes care about it, so it rules out the most rows.
+inline fn take_demand<n>(edit care: u32, word: Size, pattern: Pattern<n>) -> Int {
+  require care != 0
+
+  shift = 31 - care.leading_zeros()
+  care ^= u32(1) << shift
+  2 * (32 * word + shift) + Int((pattern.value[word] >> shift) & 1)
+}
+
+// The first row that's met in the next aligned group of rows.
+fn next_group(row: Size, group_size: Size, direction: Direction) -> Int {
+  start = row / group_size * group_size
+  if direction is :down { start + group_size } else { start - 1 }
+}

@@ -1,0 +1,26 @@
+const row_count = 2100  // This takes three blocks, and leaves most of the last unused.
+
+type Row = Int where 0 <= it < row_count
+
+test "a set agrees with a list" (added: List<Row>, removed: List<Row>, from: Row) {
+  var set = RowSet.new(row_count)
+  for row in added { set.add(row) }
+  for row in removed { set.remove(row) }
+  members = Set.of(added.filter(row => not removed.has(row))).keys().map(row => Int(row))
+
+  expect set.has(from) == members.has(from)
+  expect set.nearest(from, :down) == members.filter(row => row >= from).min()
+  expect set.nearest(from, :up) == members.filter(row => row <= from).max()
+  expect set.count_from(from) == members.count(row => row >= from)
+}
+
+test "a search crosses the edges of words and blocks" {
+  member = each(0, 63, 64, 1023, 1024, 2047)
+  var set = RowSet.new(2048)
+  set.add(member)
+
+  expect set.nearest(0, :down) == member and set.nearest(2047, :up) == member
+  expect set.nearest(member, :down) == member and set.nearest(member, :up) == member
+  expect set.nearest(member + 1, :down) is none and set.nearest(member - 1, :up) is none
+  expect set.count_from(member) == 1 and set.count_from(member + 1) == 0
+}
