@@ -11,6 +11,11 @@ pub table Direction | step: Int {
   down              | 1
 }
 
+// Whether `row` is farther in this direction than `other`.
+pub fn Direction.is_beyond(self, row: Int, other: Int) -> Bool {
+  if self is :down { row > other } else { row < other }
+}
+
 pub type RowSet { pub blocks: List<Block> }
 
 // Makes an empty set that can hold the rows below row_count.

@@ -1,0 +1,157 @@
+// The driver's record of which rule belongs in which row. It plans each change in full and touches
+// no register, so a plan that breaks the order of the rules panics before the chip has seen it.
+
+part chain
+
+import ./overlap_index { OverlapIndex }
+import ./pattern { Rule }
+import ./row_set { Direction, RowSet }
+
+// Ids count up and are never reused, so a lower one is an older rule's.
+pub type RuleId = distinct Int
+
+pub data Entry<n> { id: RuleId, rule: Rule<n> }
+
+pub data Move<n> { rule: Rule<n>, from: Size, to: Size }
+
+// The moves to make, in order, and then the row to put the new rule in.
+pub data Placement<n> { moves: List<Move<n>>, row: Size }
+
+// A rule's fence in a direction is the nearest row that overlaps it, or else the position just
+// outside the table. The rule can move anywhere short of that without changing any answer.
+//
+// `fences[Int(direction)][row]` may fall short of the real fence, but is never beyond it. That way
+// a rule's removal needn't update the rules that it was the fence of.
+pub type Layout<n> {
+  pub readonly entries: List<Entry<n>?>,
+  pub readonly row_of: Map<RuleId, Size>,
+  free: RowSet,
+  index: OverlapIndex<n>,
+  fences: [List<Int>; 2],
+}
+
+// The last overlapping row that has to come before a rule, and the first that has to come after.
+// If there's no such row, it's the position just outside the table.
+data Bounds { above: Int, below: Int }
+
+pub fn Layout.new(row_count: Size) -> Layout<n> {
+  var free = RowSet.new(row_count)
+  for row in 0..row_count { free.add(row) }
+
+  Layout {
+    entries: List.filled(row_count, none),
+    row_of: Map(),
+    free,
+    index: OverlapIndex.new(row_count),
+    fences: [List.filled(row_count, 0), List.filled(row_count, 0)],
+  }
+}
+
+// Finds a row for a rule, moving others if it has to.
+pub fn Layout.place(edit self, entry: Entry<n>) -> Placement<n> {
+  require @row_of.size < @entries.size
+
+  var moves = List<Move<n>>(), neighbors = @index.overlapping(entry.rule.pattern)
+  bounds = @bounds(entry, neighbors)
+  row = @free_row_within(bounds) else {
+    downward = Span { direction: :down, first: bounds.above + 1, last: bounds.below }
+    upward = Span { direction: :up, first: bounds.below - 1, last: bounds.above }
+    @make_room([downward, upward], edit moves)
+  }
+
+  if not moves.is_empty() { neighbors = @index.overlapping(entry.rule.pattern) }
+  @put(row, entry, neighbors)
+  Placement { moves, row }
+}
+
+// Forgets a rule, and returns the row that it was in.
+pub fn Layout.remove(edit self, id: RuleId) -> Size? {
+  row = try @row_of.swap_remove(id)
+  _ = @vacate(row)
+  row
+}
+
+// Where two rules overlap, the higher priority wins, or if those are equal, the older rule.
+fn Entry.precedes(self, other: Entry<n>) -> Bool {
+  if @rule.priority != other.rule.priority { return @rule.priority > other.rule.priority }
+  @id <= other.id
+}
+
+fn Layout.entry(self, row: Size) -> read Entry<n> {
+  @entries[row] else panic("a row that's in use has an entry")
+}
+
+// `neighbors` are the rows that overlap the entry, in order.
+fn Layout.bounds(self, entry: Entry<n>, neighbors: [Size]) -> Bounds {
+  Bounds {
+    above: neighbors.last_where(row => @entry(row).precedes(entry)) else @edge(:up),
+    below: neighbors.first_where(row => not @entry(row).precedes(entry)) else @edge(:down),
+  }
+}
+
+fn Layout.edge(self, direction: Direction) -> Int {
+  if direction is :up { -1 } else { @entries.size }
+}
+
+// Picks the free row that's closest to the middle, which leaves room on both sides of it.
+fn Layout.free_row_within(self, bounds: Bounds) -> Size? {
+  middle = (bounds.above + bounds.below) / 2
+  Direction.all
+    .filter_map(direction => @free.nearest(middle, direction))
+    .filter(row => bounds.above < row < bounds.below)
+    .min_by(row => (row - middle).abs())
+}
+
+fn Layout.fence(edit self, row: Size, direction: Direction) -> Int {
+  known = @fences[Int(direction)][row]
+  if known == @edge(direction) { return known }
+
+  pattern = @entry(row).rule.pattern
+  if @entries[known] is some(other) and other.rule.pattern.overlaps(pattern) { return known }
+
+  found = @index.nearest(pattern, known, direction) else @edge(direction)
+  @fences[Int(direction)][row] = found
+  found
+}
+
+fn Layout.move(edit self, from: Size, to: Size, edit moves: List<Move<n>>) {
+  entry = @vacate(from)
+  @put(to, entry, @index.overlapping(entry.rule.pattern))
+  moves.push(Move { rule: entry.rule, from, to })
+}
+
+// Every rule reaches its row through here, and is checked against each one that it overlaps.
+fn Layout.put(edit self, row: Size, entry: Entry<n>, neighbors: [Size]) {
+  require @entries[row] is none
+
+  var above = @edge(:up), below = @edge(:down)
+  for neighbor in neighbors {
+    if (neighbor < row) != @entry(neighbor).precedes(entry) {
+      panic("a plan keeps overlapping rules in order of priority")
+    }
+
+    if neighbor < row {
+      above = max(above, neighbor)
+      edit fence = @fences[Int(Direction.down)][neighbor]
+      fence = min(fence, row)
+    } else {
+      below = min(below, neighbor)
+      edit fence = @fences[Int(Direction.up)][neighbor]
+      fence = max(fence, row)
+    }
+  }
+
+  @fences[Int(Direction.up)][row] = above
+  @fences[Int(Direction.down)][row] = below
+  @entries[row] = entry
+  @row_of[entry.id] = row
+  @free.remove(row)
+  @index.add(row, entry.rule.pattern)
+}
+
+fn Layout.vacate(edit self, row: Size) -> Entry<n> {
+  entry = @entries[row].take() else panic("only a row that's in use is vacated")
+  @free.add(row)
+  @index.remove(row, entry.rule.pattern)
+  entry
+}
