@@ -1,7 +1,7 @@
 // The driver's record of which rule belongs in which row. It plans each change in full and touches
 // no register, so a plan that breaks the order of the rules panics before the chip has seen it.
 
-part chain
+part chain, reorder
 
 import ./overlap_index { OverlapIndex }
 import ./pattern { Rule }
@@ -52,14 +52,21 @@ pub fn Layout.place(edit self, entry: Entry<n>) -> Placement<n> {
   require @row_of.size < @entries.size
 
   var moves = List<Move<n>>(), neighbors = @index.overlapping(entry.rule.pattern)
-  bounds = @bounds(entry, neighbors)
+  var bounds = @bounds(entry, neighbors)
+  if bounds.below < bounds.above {
+    @reorder(entry, neighbors, bounds, edit moves)
+    neighbors = @index.overlapping(entry.rule.pattern)
+    bounds = @bounds(entry, neighbors)
+  }
+
   row = @free_row_within(bounds) else {
     downward = Span { direction: :down, first: bounds.above + 1, last: bounds.below }
     upward = Span { direction: :up, first: bounds.below - 1, last: bounds.above }
-    @make_room([downward, upward], edit moves)
+    freed = @make_room([downward, upward], edit moves)
+    neighbors = @index.overlapping(entry.rule.pattern)
+    freed
   }
 
-  if not moves.is_empty() { neighbors = @index.overlapping(entry.rule.pattern) }
   @put(row, entry, neighbors)
   Placement { moves, row }
 }

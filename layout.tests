@@ -94,3 +94,64 @@ test "no chain in one direction is shorter than the one that's found" (seed: u32
   upward = fewest_moves(layout.entries, below - 1, above, step: -1)
   expect layout.place(entry).moves.size == [downward, upward].filter_map(moves => moves).min()
 }
+
+test "a rule that links two unrelated ones swaps them, with one free row on either side" {
+  var layout = Layout<1>.new(3)
+  first = each(0, 1)
+  layout.put(first, Entry { id: RuleId(0), rule: rule("0", priority: 1) }, [])
+  layout.put(first + 1, Entry { id: RuleId(1), rule: rule("1", priority: 3) }, [])
+
+  placement = layout.place(newcomer("*", priority: 2))
+  expect layout.entries.map(entry => entry?.rule.priority) == [3, 2, 1]
+  expect placement.moves.size <= 3
+}
+
+test "one rule rises past many, where they could all have sunk past it" {
+  var layout = Layout<1>.new(20)
+  for row in 5..10 {
+    entry = Entry { id: RuleId(row), rule: rule("0", priority: 1) }
+    layout.put(row, entry, layout.index.overlapping(entry.rule.pattern))
+  }
+
+  layout.put(10, Entry { id: RuleId(10), rule: rule("1", priority: 3) }, [])
+  placement = layout.place(newcomer("*", priority: 2))
+  expect placement.moves.size == 1 and placement.moves[0].from == 10
+}
+
+fn is_in_order(entries: [Entry<1>?]) -> Bool {
+  rules = entries.filter_map(entry => entry?.rule)
+  for row, later in rules {
+    is_overtaken = rules[..row].any(earlier => {
+      earlier.priority < later.priority and earlier.pattern.overlaps(later.pattern)
+    })
+
+    if is_overtaken { return false }
+  }
+
+  true
+}
+
+test "any rule fits in the last free row, and every move keeps the order" (seed: u32) {
+  var rng = random.new(seed)
+  row_count = rng.between(1, 24)
+  var layout = Layout<1>.new(row_count), replayed = List<Entry<1>?>.filled(row_count, none)
+  for number in 0..80 {
+    if layout.row_of.size == row_count and rng.choice(layout.row_of.keys()) is some(id) {
+      replayed[layout.remove(id) else panic("the id is in the layout")] = none
+    }
+
+    text = random_text(edit rng, 5, rng.float().sqrt())
+    entry = Entry { id: RuleId(number), rule: rule(text, priority: rng.below(12)) }
+    placement = layout.place(entry)
+    for move in placement.moves {
+      expect replayed[move.to] is none and replayed[move.from]?.rule == move.rule
+      replayed[move.to] = replayed[move.from]
+      expect is_in_order(replayed)
+      replayed[move.from] = none
+    }
+
+    expect replayed[placement.row] is none
+    replayed[placement.row] = entry
+    expect is_in_order(replayed) and replayed == layout.entries
+  }
+}

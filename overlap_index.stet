@@ -41,6 +41,21 @@ pub simd fn OverlapIndex.overlapping(self, pattern: Pattern<n>) -> List<Size> {
   rows
 }
 
+// Adds the rows from `first` to `last` that overlap a pattern to a set, along with any other such
+// rows in the same blocks.
+pub simd fn OverlapIndex.mark_overlapping(
+  self,
+  pattern: Pattern<n>,
+  first: Size,
+  last: Size,
+  edit marked: RowSet,
+) {
+  for block in first / block_rows..=last / block_rows {
+    words = @overlapping_in(block, pattern) else continue
+    for lane in 0..block_words { marked.blocks[block][lane] |= words[lane] }
+  }
+}
+
 // Returns the first row that overlaps a pattern on the way from a row, which may be that row.
 pub simd fn OverlapIndex.nearest(
   self,

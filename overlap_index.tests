@@ -32,6 +32,14 @@ test "the index finds what comparing every pattern does" (seed: u32) {
     }
 
     expect index.overlapping(wanted) == expected
+
+    var marked = RowSet.new(row_count)
+    first = rng.below(row_count)
+    last = rng.between(first, row_count - 1)
+    index.mark_overlapping(wanted, first, last, edit marked)
+    expect expected.all(row => marked.has(row) or not first <= row <= last)
+    expect marked.count_from(0) == expected.count(row => marked.has(row))
+
     for from in [0, row_count - 1, rng.below(row_count), rng.choice(expected) else 0] {
       expect index.nearest(wanted, from, :down) == expected.first_where(row => row >= from)
       expect index.nearest(wanted, from, :up) == expected.last_where(row => row <= from)

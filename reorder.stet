@@ -1,0 +1,115 @@
+// Handles a new rule that links two rules that were unrelated, and so were free to be in either
+// order: one that has to come before the new rule is now after one that has to come after it.
+//
+// The rows between them are cut in two. The rules that have to follow the new one sink below the
+// cut, and those that have to precede it rise above. That only ever takes one free row, since each
+// rule that crosses the cut leaves a row for one that's going the other way.
+part of layout
+
+// A cut is just above `row`. It takes this many rules across it in each direction.
+data Cut { row: Size, sinking: Size, rising: Size }
+
+// Moves rules until the entry's bounds are no longer crossed.
+fn Layout.reorder(
+  edit self,
+  entry: Entry<n>,
+  neighbors: [Size],
+  bounds: Bounds,
+  edit moves: List<Move<n>>,
+) {
+  require bounds.below < bounds.above
+
+  followers = @dragged_along(neighbors.filter(row => not @entry(row).precedes(entry)), Span {
+    direction: :down,
+    first: bounds.below,
+    last: bounds.above,
+  })
+
+  leaders = @dragged_along(neighbors.filter(row => @entry(row).precedes(entry)), Span {
+    direction: :up,
+    first: bounds.above,
+    last: bounds.below,
+  })
+
+  cut = @cheapest_cut(bounds, followers, leaders)
+
+  // These are ids, since a chain may move a rule that's still waiting to cross. The one that was
+  // nearest to the cut goes first, so none is held back by another.
+  var sinking = followers[..cut.sinking].map(row => @entry(row).id)
+  var rising = leaders[..cut.rising].map(row => @entry(row).id)
+  loop {
+    if @free.nearest(cut.row, :down) is not none and sinking.pop() is some(id) {
+      @carry(@row_with(id), :down, cut.row, edit moves)
+    } else if rising.pop() is some(id) {
+      @carry(@row_with(id), :up, cut.row - 1, edit moves)
+    } else {
+      break
+    }
+  }
+}
+
+// Lists the rows in a span that can't stay behind if the given ones move in its direction: those
+// rows, any that overlap them from farther along, and so on. They're in the span's order.
+fn Layout.dragged_along(self, rows: [Size], span: Span) -> List<Size> {
+  var marked = RowSet.new(@entries.size), dragged = List<Size>(), next = span.first
+  for row in rows { marked.add(row) }
+
+  // Some rows behind `next` are marked too, but they're never looked at.
+  while marked.nearest(next, span.direction) is some(row)
+      and not span.direction.is_beyond(row, span.last) {
+    dragged.push(row)
+    @index.mark_overlapping(
+      @entry(row).rule.pattern,
+      min(row, span.last),
+      max(row, span.last),
+      edit marked,
+    )
+    next = row + span.direction.step
+  }
+
+  dragged
+}
+
+// Finds the cut that the fewest rules have to cross, among those that leave enough rows each side.
+//
+// There always is one. `free_below` is the number of free rows that would end up below the cut. It
+// starts at 0 or more, ends at `free_count` or less, and drops by at most 1 from row to row.
+fn Layout.cheapest_cut(self, bounds: Bounds, followers: [Size], leaders: [Size]) -> Cut {
+  free_count = @entries.size - @row_of.size
+  var sinking = 0, rising = leaders.size, best: Cut? = none
+  var free_below = @free.count_from(bounds.below) + rising
+  for row in bounds.below..=bounds.above + 1 {
+    is_cheaper = best is not some(cut) or sinking + rising < cut.sinking + cut.rising
+    if is_cheaper and 0 <= free_below <= free_count { best = Cut { row, sinking, rising } }
+    if row > bounds.above { break }
+
+    if followers.get(sinking) == row {
+      sinking += 1
+    } else if leaders.get(rising - 1) == row {
+      rising -= 1
+    } else if not @free.has(row) {
+      continue
+    }
+
+    free_below -= 1
+  }
+
+  best else panic("some cut leaves enough rows on each side")
+}
+
+// Moves the rule in a row to the row `first` or beyond it.
+fn Layout.carry(
+  edit self,
+  from: Size,
+  direction: Direction,
+  first: Int,
+  edit moves: List<Move<n>>,
+) {
+  span = Span { direction, first, last: @fence(from, direction) }
+  to = @make_room([span], edit moves)
+  @move(from, to, edit moves)
+}
+
+fn Layout.row_with(self, id: RuleId) -> Size {
+  @row_of.get(id) else panic("no rule is removed while others are moving")
+}
