@@ -1,8 +1,83 @@
 // A driver for a switch chip's first-match table, which changes rules while packets keep flowing.
+//
+// After every register write, each packet gets the answer from either before or after the current
+// change. The chip is whatever provides the Registers port, and has to be the same for every call.
 
 pub module
 
+import ./layout { Entry, Layout }
 import ./pattern
+import ./registers { Registers }
+import ./rows
 
 pub type Pattern<n> = pattern.Pattern<n>
 pub type Rule<n> = pattern.Rule<n>
+
+// Names a rule for as long as it's in its table, whichever row it's in. Ids aren't reused.
+pub type RuleId = layout.RuleId
+
+// The driver for a chip whose keys are n words of 32 bits. It's unique, since a copy would go on
+// writing by a stale record of the chip. `moves` counts the times that a rule has changed rows.
+pub unique type Table<n> { layout: Layout<n>, next_id: Int = 0, pub readonly moves: Int = 0 }
+
+pub data WrongChip { row_count: Size, key_words: Size }
+pub data Full { capacity: Size }
+
+WrongChip is Shown {
+  fn text(self) -> Text {
+    "the chip has {@row_count} rows and {@key_words}-word keys, but needs at least 2 rows and the table's key width"
+  }
+}
+
+Full is Shown {
+  fn text(self) -> Text { "the table is full, with {@capacity} rules" }
+}
+
+// Takes over a chip, and disables any rows that are enabled in it.
+pub fn Table.open() -> Table<n> fails WrongChip uses Registers {
+  row_count = Registers.row_count()
+  key_words = Registers.key_words()
+  if row_count < 2 or key_words != n { fail WrongChip { row_count, key_words } }
+
+  // From the last row up, so that a packet never falls through to a rule that had been hidden.
+  for row in reverse 0..row_count {
+    if rows.is_enabled(row) { rows.disable(row) }
+  }
+
+  Table { layout: Layout.new(row_count) }
+}
+
+// The most rules that fit. One row is kept spare, so that a rule can be copied before it's erased
+// even when the table is full.
+pub fn Table.capacity(self) -> Size { @layout.entries.size - 1 }
+
+pub fn Table.size(self) -> Size { @layout.row_of.size }
+
+pub fn Table.get(self, id: RuleId) -> Rule<n>? { @layout.entries[try @row_of(id)]?.rule }
+
+// The row that a rule is in now. Any later change may move it.
+pub fn Table.row_of(self, id: RuleId) -> Size? { try @layout.row_of.get(id) }
+
+// Adds a rule. Where it overlaps another of the same priority, the older one wins.
+pub fn Table.insert(edit self, rule: Rule<n>) -> RuleId fails Full uses Registers {
+  if @size() == @capacity() { fail Full { capacity: @capacity() } }
+
+  id = RuleId(@next_id)
+  @next_id += 1
+  placement = @layout.place(Entry { id, rule })
+  @make_moves(placement.moves)
+  rows.install(placement.row, rule)
+  id
+}
+
+// Removes a rule with one write, and returns it. Returns none if it isn't in the table.
+pub fn Table.remove(edit self, id: RuleId) -> Rule<n>? uses Registers {
+  rule = try @get(id)
+  rows.disable(try @layout.remove(id))
+  rule
+}
+
+fn Table.make_moves(edit self, moves: [layout.Move<n>]) {
+  for move in moves { rows.move(move.rule, move.from, move.to) }
+  @moves += moves.size
+}

@@ -1,0 +1,109 @@
+import random { Rng }
+import ./samples { rule }
+import ./simulator { SimulatedChip }
+import ./watch { ModelRule, WatchedChip, random_rule }
+
+// A table on a watched chip, beside the rules that it should hold and their ids, oldest first.
+unique type Rig {
+  watched: WatchedChip,
+  table: Table<2>,
+  rules: List<ModelRule> = [],
+  ids: List<RuleId> = [],
+  last_action: u32 = 0,
+}
+
+fn Rig.new(row_count: Size) -> Rig {
+  var watched = WatchedChip { chip: SimulatedChip.new(row_count) }
+  table = with Registers = edit watched { Table<2>.open() }
+  Rig { watched, table: take table }
+}
+
+fn Rig.random_rule(edit self, edit rng: Rng) -> ModelRule {
+  @last_action += 1
+  random_rule(edit rng, @last_action)
+}
+
+// Inserts or removes a rule. The table is nearly full most of the time.
+fn Rig.change(edit self, edit rng: Rng) {
+  if @rules.is_empty() or (@rules.size < @watched.chip.rows.size - 1 and rng.chance(0.8)) {
+    added = @random_rule(edit rng)
+    id = with Registers = edit @watched { @table.insert(added.real()) }
+    @ids.push(id)
+    @rules.push(added)
+    return
+  }
+
+  index = rng.below(@rules.size)
+  removed = with Registers = edit @watched { @table.remove(@ids.remove(index)) }
+  expect removed == @rules.remove(index).real()
+}
+
+fn Rig.checked_change(edit self, edit rng: Rng) {
+  before = copy @rules
+  @change(edit rng)
+  @watched.check_change(before, @rules)
+}
+
+test "after every write, each packet gets the old answer or the new one" (seed: u32) {
+  var rng = random.new(seed)
+  var rig = Rig.new(rng.between(2, 14))
+  for _ in 0..40 { rig.checked_change(edit rng) }
+
+  expect rig.table.size() == rig.rules.size
+  for index, id in rig.ids {
+    expect rig.table.get(id) == rig.rules[index].real()
+    expect rig.table.row_of(id) is some(row)
+      and watch.holds_whole(rig.watched.chip.rows[row], rig.rules[index])
+  }
+}
+
+test "a full table refuses a rule, and writes nothing" with Registers = SimulatedChip<1>.new(3) {
+  var table = Table<1>.open()
+  first = table.insert(rule("0", priority: 1))
+  _ = table.insert(rule("1", priority: 1))
+  writes = Registers.writes
+  expect table.insert(rule("*", priority: 2)) fails Full { capacity: 2 }
+  expect Registers.writes == writes
+
+  _ = table.remove(first)
+  expect table.insert(rule("*", priority: 2)) succeeds
+}
+
+test "a removed rule's id finds nothing" with Registers = SimulatedChip<1>.new(2) {
+  var table = Table<1>.open()
+  removed = table.insert(rule("0", priority: 1))
+  _ = table.remove(removed)
+  _ = table.insert(rule("1", priority: 1))
+  writes = Registers.writes
+  expect table.remove(removed) is none and table.get(removed) is none
+  expect Registers.writes == writes and table.size() == 1
+}
+
+test "the older rule wins a tie, and priorities can be any number"
+    with Registers = SimulatedChip<1>.new(5) {
+  var table = Table<1>.open()
+  _ = table.insert(rule("*", priority: Int.min_value(), action: 1))
+  _ = table.insert(rule("1", priority: Int.max_value(), action: 2))
+  _ = table.insert(rule("11", priority: Int.max_value(), action: 3))
+  _ = table.insert(rule("0", priority: Int.min_value(), action: 4))
+  expect Registers.lookup([0xffff_ffff]) == 2 and Registers.lookup([0]) == 1
+}
+
+test "opening a chip clears it, and exposes no hidden rule on the way" (seed: u32) {
+  var rng = random.new(seed), rig = Rig.new(8)
+  for _ in 0..8 { rig.change(edit rng) }
+  rig.watched.history.clear()
+
+  _ = with Registers = edit rig.watched { Table<2>.open() }
+  rig.watched.check_change(rig.rules, [])
+}
+
+test "a chip with another key width is refused" with Registers = SimulatedChip<1>.new(8) {
+  expect Table<2>.open() fails WrongChip { row_count: 8, key_words: 1 }
+}
+
+test "a chip with no row to spare is refused" {
+  with Registers = SimulatedChip<1>.new(each(0, 1)) {
+    expect Table<1>.open() fails WrongChip { .. }
+  }
+}
