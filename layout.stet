@@ -14,8 +14,9 @@ pub data Entry<n> { id: RuleId, rule: Rule<n> }
 
 pub data Move<n> { rule: Rule<n>, from: Size, to: Size }
 
-// The moves to make, in order, and then the row to put the new rule in.
-pub data Placement<n> { moves: List<Move<n>>, row: Size }
+// The moves to make, in order, then the row to put the new rule in, and last the row to disable if
+// it replaces another rule.
+pub data Placement<n> { moves: List<Move<n>>, row: Size, replaced: Size? }
 
 // A rule's fence in a direction is the nearest row that overlaps it, or else the position just
 // outside the table. The rule can move anywhere short of that without changing any answer.
@@ -47,7 +48,8 @@ pub fn Layout.new(row_count: Size) -> Layout<n> {
   }
 }
 
-// Finds a row for a rule, moving others if it has to.
+// Finds a row for a rule, moving others if it has to. A rule with the same id keeps a row of its
+// own until the new one is in place.
 pub fn Layout.place(edit self, entry: Entry<n>) -> Placement<n> {
   require @row_of.size < @entries.size
 
@@ -67,8 +69,22 @@ pub fn Layout.place(edit self, entry: Entry<n>) -> Placement<n> {
     freed
   }
 
+  replaced: Size? = copy @row_of.get(entry.id)
   @put(row, entry, neighbors)
-  Placement { moves, row }
+  if replaced is some(old_row) { _ = @vacate(old_row) }
+  Placement { moves, row, replaced }
+}
+
+// Whether the rules would still be in order if an entry took the place of the one in a row.
+pub fn Layout.can_overwrite(self, row: Size, entry: Entry<n>) -> Bool {
+  others = @index.overlapping(entry.rule.pattern).filter(neighbor => neighbor != row)
+  bounds = @bounds(entry, others)
+  bounds.above < row < bounds.below
+}
+
+pub fn Layout.overwrite(edit self, row: Size, entry: Entry<n>) {
+  _ = @vacate(row)
+  @put(row, entry, @index.overlapping(entry.rule.pattern))
 }
 
 // Forgets a rule, and returns the row that it was in.
@@ -78,7 +94,8 @@ pub fn Layout.remove(edit self, id: RuleId) -> Size? {
   row
 }
 
-// Where two rules overlap, the higher priority wins, or if those are equal, the older rule.
+// Where two rules overlap, the higher priority wins, or if those are equal, the older rule. A rule
+// that's being replaced counts as older than its replacement.
 fn Entry.precedes(self, other: Entry<n>) -> Bool {
   if @rule.priority != other.rule.priority { return @rule.priority > other.rule.priority }
   @id <= other.id

@@ -22,6 +22,7 @@ pub unique type Table<n> { layout: Layout<n>, next_id: Int = 0, pub readonly mov
 
 pub data WrongChip { row_count: Size, key_words: Size }
 pub data Full { capacity: Size }
+pub data UnknownRule { id: RuleId }
 
 WrongChip is Shown {
   fn text(self) -> Text {
@@ -31,6 +32,10 @@ WrongChip is Shown {
 
 Full is Shown {
   fn text(self) -> Text { "the table is full, with {@capacity} rules" }
+}
+
+UnknownRule is Shown {
+  fn text(self) -> Text { "rule {Int(@id)} isn't in the table" }
 }
 
 // Takes over a chip, and disables any rows that are enabled in it.
@@ -64,10 +69,20 @@ pub fn Table.insert(edit self, rule: Rule<n>) -> RuleId fails Full uses Register
 
   id = RuleId(@next_id)
   @next_id += 1
-  placement = @layout.place(Entry { id, rule })
-  @make_moves(placement.moves)
-  rows.install(placement.row, rule)
+  @place(Entry { id, rule })
   id
+}
+
+// Changes a rule's pattern, priority or action as one change, even in a full table. The rule keeps
+// its id, and its age in a tie. Changing just the action takes one write.
+pub fn Table.replace(edit self, id: RuleId, rule: Rule<n>) fails UnknownRule uses Registers {
+  row = @row_of(id) else fail UnknownRule { id }
+  entry = Entry { id, rule }
+  if @layout.can_overwrite(row, entry) and rows.rewrite(row, rule) is not :needs_another_row {
+    @layout.overwrite(row, entry)
+  } else {
+    @place(entry)
+  }
 }
 
 // Removes a rule with one write, and returns it. Returns none if it isn't in the table.
@@ -75,6 +90,13 @@ pub fn Table.remove(edit self, id: RuleId) -> Rule<n>? uses Registers {
   rule = try @get(id)
   rows.disable(try @layout.remove(id))
   rule
+}
+
+fn Table.place(edit self, entry: Entry<n>) {
+  placement = @layout.place(entry)
+  @make_moves(placement.moves)
+  rows.install(placement.row, entry.rule)
+  if placement.replaced is some(row) { rows.disable(row) }
 }
 
 fn Table.make_moves(edit self, moves: [layout.Move<n>]) {

@@ -23,7 +23,7 @@ fn Rig.random_rule(edit self, edit rng: Rng) -> ModelRule {
   random_rule(edit rng, @last_action)
 }
 
-// Inserts or removes a rule. The table is nearly full most of the time.
+// Inserts, replaces or removes a rule. The table is nearly full most of the time.
 fn Rig.change(edit self, edit rng: Rng) {
   if @rules.is_empty() or (@rules.size < @watched.chip.rows.size - 1 and rng.chance(0.8)) {
     added = @random_rule(edit rng)
@@ -34,8 +34,25 @@ fn Rig.change(edit self, edit rng: Rng) {
   }
 
   index = rng.below(@rules.size)
+  if rng.chance(0.5) {
+    @replace(index, edit rng)
+    return
+  }
+
   removed = with Registers = edit @watched { @table.remove(@ids.remove(index)) }
   expect removed == @rules.remove(index).real()
+}
+
+// Changes some parts of a rule, and perhaps none. The checks tell rules apart by their actions, so
+// a rule gets a new one whenever its pattern or priority changes.
+fn Rig.replace(edit self, index: Size, edit rng: Rng) {
+  var changed = @random_rule(edit rng)
+  if rng.chance(0.5) { changed.text = @rules[index].text }
+  if rng.chance(0.5) { changed.priority = @rules[index].priority }
+  if rng.chance(0.1) { changed = @rules[index] }
+
+  with Registers = edit @watched { @table.replace(@ids[index], changed.real()) }
+  @rules[index] = changed
 }
 
 fn Rig.checked_change(edit self, edit rng: Rng) {
@@ -76,7 +93,38 @@ test "a removed rule's id finds nothing" with Registers = SimulatedChip<1>.new(2
   _ = table.insert(rule("1", priority: 1))
   writes = Registers.writes
   expect table.remove(removed) is none and table.get(removed) is none
+  expect table.replace(removed, rule("0", priority: 1)) fails UnknownRule { .. }
   expect Registers.writes == writes and table.size() == 1
+}
+
+test "a small change is made in place" with Registers = SimulatedChip<1>.new(4) {
+  var table = Table<1>.open()
+  id = table.insert(rule("10", priority: 5, action: 1))
+  _ = table.insert(rule("*", priority: 0, action: 2))
+  writes = Registers.writes
+
+  table.replace(id, rule("10", priority: 6, action: 1))
+  expect Registers.writes == writes
+  table.replace(id, rule("10", priority: 6, action: 3))
+  expect Registers.writes == writes + 1 and Registers.lookup([0x8000_0000]) == 3
+  table.replace(id, rule("11", priority: 6, action: 3))
+  expect Registers.writes == writes + 2 and Registers.lookup([0x8000_0000]) == 2
+  expect Registers.lookup([0xc000_0000]) == 3 and table.get(id) == rule("11", 6, 3)
+}
+
+test "a rule that keeps its action can change its pattern or its priority" (seed: u32) {
+  var rng = random.new(seed), rig = Rig.new(8)
+  for _ in 0..30 {
+    rig.checked_change(edit rng)
+    if rig.rules.is_empty() { continue }
+    index = rng.below(rig.rules.size)
+    before = copy rig.rules
+    changed = random_rule(edit rng, before[index].action)
+    with Registers = edit rig.watched { rig.table.replace(rig.ids[index], changed.real()) }
+    rig.rules[index] = changed
+    rig.watched.check_answers(before, rig.rules)
+    rig.watched.history.clear()
+  }
 }
 
 test "the older rule wins a tie, and priorities can be any number"

@@ -86,19 +86,22 @@ pub WatchedChip is Registers {
 
 // Checks the writes since the last check, which were to change the rules from `before` to `after`.
 pub fn WatchedChip.check_change(edit self, before: [ModelRule], after: [ModelRule]) {
-  for packet in packets {
-    key = key_of(packet)
-    allowed = [answer(before, packet), answer(after, packet)]
-    expect @history.all(chip => allowed.has(chip.lookup(key)))
-    expect @chip.lookup(key) == answer(after, packet)
-  }
-
+  @check_answers(before, after)
   either = before + after
   for chip in @history { check_rows(chip, either) }
   check_rows(@chip, after)
   expect @chip.rows.count(row => row.is_enabled()) == after.size
   expect after.all(rule => @chip.rows.any(row => row.is_enabled() and row.action == rule.action))
   @history.clear()
+}
+
+pub fn WatchedChip.check_answers(self, before: [ModelRule], after: [ModelRule]) {
+  for packet in packets {
+    key = key_of(packet)
+    allowed = [answer(before, packet), answer(after, packet)]
+    expect @history.all(chip => allowed.has(chip.lookup(key)))
+    expect @chip.lookup(key) == answer(after, packet)
+  }
 }
 
 // Each enabled row holds the whole of one of the rules, and overlapping ones are in order.
