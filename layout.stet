@@ -87,6 +87,19 @@ pub fn Layout.overwrite(edit self, row: Size, entry: Entry<n>) {
   @put(row, entry, @index.overlapping(entry.rule.pattern))
 }
 
+// Moves the rule in a row to any other row. No rule passes that row on the way, so it does no harm
+// if the chip's copy of it is corrupt, and overlaps rules that it shouldn't.
+pub fn Layout.evacuate(edit self, row: Size) -> List<Move<n>> {
+  require @row_of.size < @entries.size
+
+  var moves = List<Move<n>>()
+  downward = Span { direction: :down, first: row + 1, last: @fence(row, :down) }
+  upward = Span { direction: :up, first: row - 1, last: @fence(row, :up) }
+  to = @make_room([downward, upward], edit moves)
+  @move(row, to, edit moves)
+  moves
+}
+
 // Forgets a rule, and returns the row that it was in.
 pub fn Layout.remove(edit self, id: RuleId) -> Size? {
   row = try @row_of.swap_remove(id)

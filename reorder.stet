@@ -39,9 +39,9 @@ fn Layout.reorder(
   var rising = leaders[..cut.rising].map(row => @entry(row).id)
   loop {
     if @free.nearest(cut.row, :down) is not none and sinking.pop() is some(id) {
-      @carry(@row_with(id), :down, cut.row, edit moves)
+      @carry(id, :down, cut.row, edit moves)
     } else if rising.pop() is some(id) {
-      @carry(@row_with(id), :up, cut.row - 1, edit moves)
+      @carry(id, :up, cut.row - 1, edit moves)
     } else {
       break
     }
@@ -97,19 +97,15 @@ fn Layout.cheapest_cut(self, bounds: Bounds, followers: [Size], leaders: [Size])
   best else panic("some cut leaves enough rows on each side")
 }
 
-// Moves the rule in a row to the row `first` or beyond it.
+// Moves a rule to the row `first` or beyond it.
 fn Layout.carry(
   edit self,
-  from: Size,
+  id: RuleId,
   direction: Direction,
   first: Int,
   edit moves: List<Move<n>>,
 ) {
-  span = Span { direction, first, last: @fence(from, direction) }
-  to = @make_room([span], edit moves)
+  from = @row_of.get(id) else panic("no rule is removed while others are moving")
+  to = @make_room([Span { direction, first, last: @fence(from, direction) }], edit moves)
   @move(from, to, edit moves)
-}
-
-fn Layout.row_with(self, id: RuleId) -> Size {
-  @row_of.get(id) else panic("no rule is removed while others are moving")
 }

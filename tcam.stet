@@ -18,7 +18,12 @@ pub type RuleId = layout.RuleId
 
 // The driver for a chip whose keys are n words of 32 bits. It's unique, since a copy would go on
 // writing by a stale record of the chip. `moves` counts the times that a rule has changed rows.
-pub unique type Table<n> { layout: Layout<n>, next_id: Int = 0, pub readonly moves: Int = 0 }
+pub unique type Table<n> {
+  layout: Layout<n>,
+  next_id: Int = 0,
+  next_to_scrub: Size = 0,
+  pub readonly moves: Int = 0,
+}
 
 pub data WrongChip { row_count: Size, key_words: Size }
 pub data Full { capacity: Size }
@@ -90,6 +95,35 @@ pub fn Table.remove(edit self, id: RuleId) -> Rule<n>? uses Registers {
   rule = try @get(id)
   rows.disable(try @layout.remove(id))
   rule
+}
+
+// Reads back the next few rows, repairs any that are corrupt, and returns the numbers of those.
+// Each call goes on from where the last one stopped, and starts again after the chip's last row.
+// Call it from a timer or an idle loop, with as many rows as an update can afford to wait for.
+pub fn Table.scrub(edit self, row_count: Size) -> ignorable List<Size> uses Registers {
+  var repaired = List<Size>()
+  for _ in 0..row_count {
+    row = @next_to_scrub
+    if @repair(row) { repaired.push(row) }
+    @next_to_scrub = (row + 1) % @layout.entries.size
+  }
+
+  repaired
+}
+
+// Returns whether the row was corrupt.
+fn Table.repair(edit self, row: Size) -> Bool {
+  rule = @layout.entries[row]?.rule else {
+    is_stray = rows.is_enabled(row)
+    if is_stray { rows.disable(row) }
+    return is_stray
+  }
+
+  outcome = rows.rewrite(row, rule)
+
+  // Disabling the row to mend it would drop the packets that it still answers correctly.
+  if outcome is :needs_another_row { @make_moves(@layout.evacuate(row)) }
+  outcome is not :already_right
 }
 
 fn Table.place(edit self, entry: Entry<n>) {

@@ -1,7 +1,8 @@
 import random { Rng }
+import ./registers { Register }
 import ./samples { rule }
 import ./simulator { SimulatedChip }
-import ./watch { ModelRule, WatchedChip, random_rule }
+import ./watch { ModelRule, WatchedChip, answer, check_rows, key_of, packets, random_rule }
 
 // A table on a watched chip, beside the rules that it should hold and their ids, oldest first.
 unique type Rig {
@@ -122,7 +123,7 @@ test "a rule that keeps its action can change its pattern or its priority" (seed
     changed = random_rule(edit rng, before[index].action)
     with Registers = edit rig.watched { rig.table.replace(rig.ids[index], changed.real()) }
     rig.rules[index] = changed
-    rig.watched.check_answers(before, rig.rules)
+    rig.watched.check_answers(before, rig.rules, packets)
     rig.watched.history.clear()
   }
 }
@@ -154,4 +155,101 @@ test "a chip with no row to spare is refused" {
   with Registers = SimulatedChip<1>.new(each(0, 1)) {
     expect Table<1>.open() fails WrongChip { .. }
   }
+}
+
+// Flips bits in up to four registers of a row. They're mostly bits that the test's packets use.
+fn Rig.corrupt(edit self, row: Size, edit rng: Rng) {
+  registers: [Register; 6] = [:value(0), :value(1), :care(0), :care(1), :action, :enable]
+  for register in rng.sample(registers, rng.between(1, 4)) {
+    mask: u32 = if rng.chance(0.8) { 0xc000_0001 } else { 0xffff_ffff }
+    @watched.chip.corrupt(row, register, u32.wrap(rng.next()) & mask)
+  }
+}
+
+fn Rig.scrub(edit self, row_count: Size) -> List<Size> {
+  with Registers = edit @watched { @table.scrub(row_count) }
+}
+
+test "during a repair, each packet gets the corrupt answer or the right one" (seed: u32) {
+  var rng = random.new(seed)
+  row_count = rng.between(2, 12)
+  var rig = Rig.new(row_count)
+  for _ in 0..20 {
+    rig.change(edit rng)
+    rig.watched.history.clear()
+    row = rng.below(row_count)
+    rig.corrupt(row, edit rng)
+    damaged = copy rig.watched.chip
+
+    expect rig.scrub(row_count) == if rig.watched.history.is_empty() { [] } else { [row] }
+    for chip in rig.watched.history {
+      for packet in packets {
+        key = key_of(packet)
+        expect [damaged.lookup(key), answer(rig.rules, packet)].has(chip.lookup(key))
+      }
+
+      // Apart from the corrupt row, for as long as it's untouched, every enabled row is whole.
+      var rest = copy chip
+      if chip.rows[row] == damaged.rows[row] and chip.rows[row].is_enabled() {
+        rest.corrupt(row, :enable, 1)
+      }
+
+      check_rows(rest, rig.rules)
+    }
+
+    rig.watched.history.clear()
+    rig.watched.check_change(rig.rules, rig.rules)
+  }
+}
+
+fn Rig.packets_matching(self, row: Size) -> List<Text> {
+  contents = @watched.chip.rows[row]
+  packets.filter(packet => contents.is_enabled() and contents.matches(key_of(packet)))
+}
+
+test "corruption amid changes spares other packets, and one pass repairs it all" (seed: u32) {
+  var rng = random.new(seed)
+  row_count = rng.between(2, 12)
+  var rig = Rig.new(row_count), affected = Set<Text>()
+  for step in 1..=60 {
+    if rng.chance(0.3) {
+      row = rng.below(row_count)
+      affected.extend(rig.packets_matching(row))
+      rig.corrupt(row, edit rng)
+      affected.extend(rig.packets_matching(row))
+    }
+
+    before = copy rig.rules
+    is_full_pass = step % 10 == 0
+    if is_full_pass {
+      _ = rig.scrub(row_count)
+    } else if rng.chance(0.3) {
+      _ = rig.scrub(rng.below(3))
+    } else {
+      rig.change(edit rng)
+    }
+
+    rig.watched.check_answers(before, rig.rules, packets.filter(packet => not affected.has(packet)))
+    rig.watched.history.clear()
+    if is_full_pass {
+      rig.watched.check_change(rig.rules, rig.rules)
+      expect rig.scrub(row_count).is_empty() and rig.watched.history.is_empty()
+      affected.clear()
+    }
+  }
+}
+
+test "scrubbing goes on from where it stopped, and one bad register takes one write"
+    with Registers = SimulatedChip<1>.new(5) {
+  var table = Table<1>.open()
+  id = table.insert(rule("10", priority: 1, action: 6))
+  expect table.row_of(id) == 2
+  Registers.write(2, :action, 7)
+  Registers.write(0, :enable, 1)
+  writes = Registers.writes
+
+  expect table.scrub(2) == [0] and table.scrub(0).is_empty() and table.scrub(2) == [2]
+  expect Registers.writes == writes + 2 and table.moves == 0
+  Registers.write(0, :enable, 1)
+  expect table.scrub(2) == [0]
 }

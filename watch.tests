@@ -86,7 +86,7 @@ pub WatchedChip is Registers {
 
 // Checks the writes since the last check, which were to change the rules from `before` to `after`.
 pub fn WatchedChip.check_change(edit self, before: [ModelRule], after: [ModelRule]) {
-  @check_answers(before, after)
+  @check_answers(before, after, packets)
   either = before + after
   for chip in @history { check_rows(chip, either) }
   check_rows(@chip, after)
@@ -95,8 +95,8 @@ pub fn WatchedChip.check_change(edit self, before: [ModelRule], after: [ModelRul
   @history.clear()
 }
 
-pub fn WatchedChip.check_answers(self, before: [ModelRule], after: [ModelRule]) {
-  for packet in packets {
+pub fn WatchedChip.check_answers(self, before: [ModelRule], after: [ModelRule], sent: [Text]) {
+  for packet in sent {
     key = key_of(packet)
     allowed = [answer(before, packet), answer(after, packet)]
     expect @history.all(chip => allowed.has(chip.lookup(key)))
