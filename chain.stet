@@ -11,8 +11,9 @@ data Span { direction: Direction, first: Int, last: Int }
 data Chain { displaced: List<Size>, span: Span, free_row: Size }
 
 // Frees a row in one of the spans by as few moves as any chain in one direction takes, and returns
-// it. There has to be a free row in or beyond one of them.
-fn Layout.make_room(edit self, spans: [Span], edit moves: List<Move<n>>) -> Size {
+// it. There has to be a free row in or beyond one of them. `priority` is that of the row's new
+// rule.
+fn Layout.make_room(edit self, spans: [Span], priority: Int, edit moves: List<Move<n>>) -> Size {
   var chains = spans.filter_map(span => {
     Chain { displaced: [], span, free_row: try @free.nearest(span.first, span.direction) }
   })
@@ -22,7 +23,7 @@ fn Layout.make_room(edit self, spans: [Span], edit moves: List<Move<n>>) -> Size
   // The chains grow in turn, so no more of a long one is searched than the shortest one takes.
   loop {
     for edit chain in chains {
-      if chain.reaches_free_row(chain.span.last) { return @follow(chain, edit moves) }
+      if chain.reaches_free_row(chain.span.last) { return @follow(chain, priority, edit moves) }
       @lengthen(edit chain)
     }
   }
@@ -46,11 +47,13 @@ fn Layout.lengthen(edit self, edit chain: Chain) {
 }
 
 // Makes a chain's moves, from its free end back, and returns the row that's left free.
-fn Layout.follow(edit self, chain: Chain, edit moves: List<Move<n>>) -> Size {
+fn Layout.follow(edit self, chain: Chain, priority: Int, edit moves: List<Move<n>>) -> Size {
   Span { direction, first, last } = chain.span
   before_first = first - direction.step
   bounds = Bounds { above: min(before_first, last), below: max(before_first, last) }
-  var to = @free_row_within(bounds) else panic("a finished chain's span has a free row")
+  last_priority = chain.displaced.last().map(row => @entry(row).rule.priority) else priority
+  var to =
+    @free_row_within(bounds, last_priority) else panic("a finished chain's span has a free row")
   for from in reverse chain.displaced {
     @move(from, to, edit moves)
     to = from

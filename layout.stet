@@ -3,6 +3,7 @@
 
 part chain, reorder
 
+import ./homes { Homes }
 import ./overlap_index { OverlapIndex }
 import ./pattern { Rule }
 import ./row_set { Direction, RowSet }
@@ -29,6 +30,7 @@ pub type Layout<n> {
   free: RowSet,
   index: OverlapIndex<n>,
   fences: [List<Int>; 2],
+  homes: Homes,
 }
 
 // The last overlapping row that has to come before a rule, and the first that has to come after.
@@ -45,6 +47,7 @@ pub fn Layout.new(row_count: Size) -> Layout<n> {
     free,
     index: OverlapIndex.new(row_count),
     fences: [List.filled(row_count, 0), List.filled(row_count, 0)],
+    homes: Homes.new(),
   }
 }
 
@@ -53,6 +56,7 @@ pub fn Layout.new(row_count: Size) -> Layout<n> {
 pub fn Layout.place(edit self, entry: Entry<n>) -> Placement<n> {
   require @row_of.size < @entries.size
 
+  @homes.note_arrival(entry.rule.priority)
   var moves = List<Move<n>>(), neighbors = @index.overlapping(entry.rule.pattern)
   var bounds = @bounds(entry, neighbors)
   if bounds.below < bounds.above {
@@ -61,10 +65,10 @@ pub fn Layout.place(edit self, entry: Entry<n>) -> Placement<n> {
     bounds = @bounds(entry, neighbors)
   }
 
-  row = @free_row_within(bounds) else {
+  row = @free_row_within(bounds, entry.rule.priority) else {
     downward = Span { direction: :down, first: bounds.above + 1, last: bounds.below }
     upward = Span { direction: :up, first: bounds.below - 1, last: bounds.above }
-    freed = @make_room([downward, upward], edit moves)
+    freed = @make_room([downward, upward], entry.rule.priority, edit moves)
     neighbors = @index.overlapping(entry.rule.pattern)
     freed
   }
@@ -95,7 +99,7 @@ pub fn Layout.evacuate(edit self, row: Size) -> List<Move<n>> {
   var moves = List<Move<n>>()
   downward = Span { direction: :down, first: row + 1, last: @fence(row, :down) }
   upward = Span { direction: :up, first: row - 1, last: @fence(row, :up) }
-  to = @make_room([downward, upward], edit moves)
+  to = @make_room([downward, upward], @entry(row).rule.priority, edit moves)
   @move(row, to, edit moves)
   moves
 }
@@ -130,13 +134,15 @@ fn Layout.edge(self, direction: Direction) -> Int {
   if direction is :up { -1 } else { @entries.size }
 }
 
-// Picks the free row that's closest to the middle, which leaves room on both sides of it.
-fn Layout.free_row_within(self, bounds: Bounds) -> Size? {
-  middle = (bounds.above + bounds.below) / 2
+// Picks the free row that's closest to the home of a rule with this priority.
+fn Layout.free_row_within(self, bounds: Bounds, priority: Int) -> Size? {
+  if bounds.below - bounds.above < 2 { return none }
+
+  target = @homes.row_for(priority, @entries.size).clamp(bounds.above + 1, bounds.below - 1)
   Direction.all
-    .filter_map(direction => @free.nearest(middle, direction))
+    .filter_map(direction => @free.nearest(target, direction))
     .filter(row => bounds.above < row < bounds.below)
-    .min_by(row => (row - middle).abs())
+    .min_by(row => (row - target).abs())
 }
 
 fn Layout.fence(edit self, row: Size, direction: Direction) -> Int {
@@ -184,11 +190,13 @@ fn Layout.put(edit self, row: Size, entry: Entry<n>, neighbors: [Size]) {
   @row_of[entry.id] = row
   @free.remove(row)
   @index.add(row, entry.rule.pattern)
+  @homes.add(entry.rule.priority)
 }
 
 fn Layout.vacate(edit self, row: Size) -> Entry<n> {
   entry = @entries[row].take() else panic("only a row that's in use is vacated")
   @free.add(row)
   @index.remove(row, entry.rule.pattern)
+  @homes.remove(entry.rule.priority)
   entry
 }

@@ -106,6 +106,10 @@ fn Layout.carry(
   edit moves: List<Move<n>>,
 ) {
   from = @row_of.get(id) else panic("no rule is removed while others are moving")
-  to = @make_room([Span { direction, first, last: @fence(from, direction) }], edit moves)
+  to = @make_room(
+    [Span { direction, first, last: @fence(from, direction) }],
+    @entry(from).rule.priority,
+    edit moves,
+  )
   @move(from, to, edit moves)
 }

@@ -243,13 +243,29 @@ test "scrubbing goes on from where it stopped, and one bad register takes one wr
     with Registers = SimulatedChip<1>.new(5) {
   var table = Table<1>.open()
   id = table.insert(rule("10", priority: 1, action: 6))
-  expect table.row_of(id) == 2
-  Registers.write(2, :action, 7)
-  Registers.write(0, :enable, 1)
+  expect table.row_of(id) == 0
+  Registers.write(0, :action, 7)
+  Registers.write(2, :enable, 1)
   writes = Registers.writes
 
   expect table.scrub(2) == [0] and table.scrub(0).is_empty() and table.scrub(2) == [2]
   expect Registers.writes == writes + 2 and table.moves == 0
-  Registers.write(0, :enable, 1)
+  Registers.write(0, :action, 7)
   expect table.scrub(2) == [0]
+}
+
+// Returns the number of moves that it takes to fill a chip with rules that all overlap.
+fn moves_to_load(priorities: [Int]) -> Int {
+  with Registers = SimulatedChip<1>.new(priorities.size + 1) {
+    var table = Table<1>.open()
+    for priority in priorities { _ = table.insert(rule("*", priority)) }
+    table.moves
+  }
+}
+
+test "rules that arrive sorted take at most a move each, even if they all overlap" {
+  rising = List.filled_by(200, number => number)
+  expect moves_to_load(rising.reversed()) == 0
+  expect moves_to_load(rising) < 200
+  expect moves_to_load([-1] + rising.reversed()) == 1
 }
