@@ -27,9 +27,10 @@ pub fn OverlapIndex.remove(edit self, row: Size, pattern: Pattern<n>) {
 
 // Lists the rows that overlap a pattern, in order.
 pub simd fn OverlapIndex.overlapping(self, pattern: Pattern<n>) -> List<Size> {
+  opposed = opposed_to(pattern)
   var rows = List<Size>()
   for block in 0..@used.blocks.size {
-    for index, word in @overlapping_in(block, pattern) else continue {
+    for index, word in @overlapping_in(block, opposed) else continue {
       var bits = word
       while bits != 0 {
         rows.push(block * block_rows + 64 * index + bits.trailing_zeros())
@@ -50,8 +51,9 @@ pub simd fn OverlapIndex.mark_overlapping(
   last: Size,
   edit marked: RowSet,
 ) {
+  opposed = opposed_to(pattern)
   for block in first / block_rows..=last / block_rows {
-    words = @overlapping_in(block, pattern) else continue
+    words = @overlapping_in(block, opposed) else continue
     for lane in 0..block_words { marked.blocks[block][lane] |= words[lane] }
   }
 }
@@ -63,10 +65,11 @@ pub simd fn OverlapIndex.nearest(
   from: Int,
   direction: Direction,
 ) -> Size? {
+  opposed = opposed_to(pattern)
   var row = from
   while 0 <= row < @used.blocks.size * block_rows {
     block = row / block_rows
-    if @overlapping_in(block, pattern) is some(words) {
+    if @overlapping_in(block, opposed) is some(words) {
       while row >= 0 and row / block_rows == block {
         bits = bits_from(words[row / 64 % block_words], row % 64, direction)
         if bits != 0 { return row / 64 * 64 + first_bit(bits, direction) }
@@ -80,42 +83,45 @@ pub simd fn OverlapIndex.nearest(
   none
 }
 
-// Returns the rows of one block that overlap a pattern, or none as soon as all are ruled out.
-inline fn OverlapIndex.overlapping_in(self, block: Size, pattern: Pattern<n>) -> Block? {
+// Returns the rows of one block that none of the opposed demands rules out, or none as soon as they
+// have all been.
+inline fn OverlapIndex.overlapping_in(self, block: Size, opposed: [Int]) -> Block? {
   var left = @used.blocks[block]
-  for word in 0..n {
-    var care = pattern.care[word]
-    while care != 0 {
-      // Flipping a demand's lowest bit gives the demand for the other digit.
-      opposed = @demands[take_demand(edit care, word, pattern) ^ 1].blocks[block]
-      var any_left: u64 = 0
-      for lane in 0..block_words {
-        left[lane] &= ~opposed[lane]
-        any_left |= left[lane]
-      }
 
-      if any_left == 0 { return none }
+  // Testing for an empty block costs more than applying a demand, so they're applied in groups.
+  for group in opposed.chunks(8) {
+    for demand in group {
+      ruled_out = @demands[demand].blocks[block]
+      for lane in 0..block_words { left[lane] &= ~ruled_out[lane] }
     }
+
+    var any_left: u64 = 0
+    for lane in 0..block_words { any_left |= left[lane] }
+    if any_left == 0 { return none }
   }
 
   left
 }
 
+// Lists the demands that a row can't have if it's to overlap a pattern.
+fn opposed_to<n>(pattern: Pattern<n>) -> List<Int> {
+  var opposed = List<Int>()
+  opposed.reserve(32 * n)
+  each_demand(pattern, demand => opposed.push(demand ^ 1))
+  opposed
+}
+
+// Goes from each word's highest bit down. Nearly all address prefixes care about the highest bits,
+// so those rule out the most rows.
 fn each_demand<n>(pattern: Pattern<n>, visit: fn(Int)) {
   for word in 0..n {
     var care = pattern.care[word]
-    while care != 0 { visit(take_demand(edit care, word, pattern)) }
+    while care != 0 {
+      shift = 31 - care.leading_zeros()
+      care ^= u32(1) << shift
+      visit(2 * (32 * word + shift) + Int((pattern.value[word] >> shift) & 1))
+    }
   }
-}
-
-// Clears the highest of a word's care bits, and returns what the pattern demands there. The highest
-// goes first because nearly all address prefixes care about it, so it rules out the most rows.
-inline fn take_demand<n>(edit care: u32, word: Size, pattern: Pattern<n>) -> Int {
-  require care != 0
-
-  shift = 31 - care.leading_zeros()
-  care ^= u32(1) << shift
-  2 * (32 * word + shift) + Int((pattern.value[word] >> shift) & 1)
 }
 
 // The first row that's met in the next aligned group of rows.
