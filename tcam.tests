@@ -1,4 +1,5 @@
 import random { Rng }
+import tasks
 import ./registers { Register }
 import ./samples { rule }
 import ./simulator { SimulatedChip }
@@ -268,4 +269,37 @@ test "rules that arrive sorted take at most a move each, even if they all overla
   expect moves_to_load(rising.reversed()) == 0
   expect moves_to_load(rising) < 200
   expect moves_to_load([-1] + rising.reversed()) == 1
+}
+
+shared port SharedRig = Rig { make_change, damage_and_scrub, finish }
+
+fn Rig.make_change(edit self, seed: Int) fails Full | UnknownRule {
+  var rng = random.new(seed)
+  @change(edit rng)
+}
+
+fn Rig.damage_and_scrub(edit self, seed: Int) {
+  var rng = random.new(seed)
+  @corrupt(rng.below(@watched.chip.rows.size), edit rng)
+  _ = @scrub(2)
+}
+
+fn Rig.finish(edit self) {
+  _ = @scrub(@watched.chip.rows.size)
+  @watched.history.clear()
+  @watched.check_change(@rules, @rules)
+}
+
+test "several tasks can change a table while another scrubs it" with SharedRig = Rig.new(8) {
+  simulate(only: [], () => {
+    _ = tasks.map_index(4, task => {
+      for step in 0..10 {
+        _ = tasks.sleep(1ms)
+        seed = 10 * task + step
+        if task == 0 { SharedRig.damage_and_scrub(seed) } else { SharedRig.make_change(seed) }
+      }
+    })
+  })
+
+  SharedRig.finish()
 }
