@@ -12,3 +12,11 @@
 4. Once a change has returned, the chip holds exactly the rules that I asked for. A change that's refused writes nothing.
 5. My rule is never refused while the table has room, however the rules in it are arranged.
 6. One pass of reading back repairs every corrupt row, and writes nothing to a healthy chip.
+
+## Other rules
+- A replaced rule keeps its id, and its age in a tie.
+- An id only means something to the table that returned it, and that table never returns it again.
+- Opening a table fails if the chip has another key width or fewer than 2 rows. It doesn't adopt the rules that an earlier driver left, so after a restart they have to be inserted again.
+- A flipped bit that can't affect any packet isn't corruption: one in an unused, disabled row, a value bit that the rule doesn't care about, or an upper bit of `enable`.
+- A row isn't retired if its corruption comes back. Each pass repairs and reports it again.
+- `Pattern.parse` takes 0, 1, * and spaces, and treats the bits after a short text as don't-care. `with_field` panics if the field doesn't fit in the key or the number doesn't fit in the field.
