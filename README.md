@@ -61,13 +61,13 @@ These are means for made-up rules, on one core of an AMD EPYC. The time is the d
 Filling in sorted order took at most 1 move an insert on average. One insert can take far more than the mean: the worst was 2 moves for routes, and 6,419 for 65,536 access rules. If rules overlap heavily, leave some rows free. To measure it yourself, run `stet build bench/main.stet -o tmp/bench && tmp/bench 65536`.
 
 ## What's proved, checked and tested
-**Proved,** at a few key widths that include 1 and 16 words:
+**Proved.** The code is the same for every key width, but the proofs are checked at 1, 3 and 16 words for the first line, and at 1 and 4 for the others.
 - Two patterns count as overlapping exactly when some packet matches both.
 - When a rule is put in a row, the row is disabled, or found disabled, before any of the rule is written. It's enabled last, once each register has been written with the rule's contents or found to hold them.
 - A move doesn't touch the old row until the new one is enabled, and then disables it.
 - An edit or a repair in place writes to an enabled row at most once, and only if all its other registers were found to be right. It only reports a rule's row as healthy after reading all of it.
 
-**Checked on every call:** before a rule's row is written, the rule is compared with each rule that the index says it overlaps. If a plan had them out of order, the driver would panic without writing any of it.
+**Checked on every call:** whenever a plan puts a rule in a row, it's compared with each rule that the index says it overlaps. If a plan had them out of order, the driver would panic without writing any of it.
 
 **Only tested,** against plain models:
 - After every write of random inserts, replacements and removals on small chips, every packet gets the old answer or the new one, every enabled row is whole, and overlapping rules are in order. The same goes for a repair, apart from the corrupt row itself.
