@@ -43,9 +43,7 @@ fn Switch.remove_any(edit self, edit rng: Rng) {
 // Sends packets that are aimed at rules, and compares the answers with a search of all the rules.
 fn Switch.answers_correctly(self, edit rng: Rng) -> Bool {
   for _ in 0..300 {
-    aimed_at = @rules[rng.below(@rules.size)].1.pattern
-    var key = aimed_at.value
-    for word in 0..n { key[word] |= u32.wrap(rng.next()) & ~aimed_at.care[word] }
+    key = workloads.key_for(@rules[rng.below(@rules.size)].1, edit rng)
     matching = @rules.filter(((_, rule)) => rule.pattern.matches(key))
     winner = matching.max_by(((id, rule)) => (rule.priority, -Int(id)))
     if @chip.lookup(key) != winner?.1.action { return false }

@@ -7,12 +7,40 @@ const length_weights: [F64; 17] = [
   0.02, 0.02, 0.05, 0.1, 0.3, 0.6, 1.2, 2.0, 14.0, 9.0, 15.0, 27.0, 47.0, 55.0, 115.0, 104.0, 610.0,
 ]
 
-// An IPv4 route, in which the longest prefix wins. A small table draws on fewer addresses, so that
-// its routes are nested as often as a large one's.
+pub data Prefix { address: u32, length: u8 }
+
+// An IPv4 route, in which the longest prefix wins.
+pub fn Prefix.route(self, action: u32) -> Rule<1> {
+  pattern = with_prefix(Pattern<1>.anything(), 0, @length, @address)
+  Rule { pattern, priority: @length, action }
+}
+
+// A small table draws on fewer addresses, so that its routes are nested as often as a large one's.
 pub fn route(edit rng: Rng, row_count: Size, action: u32) -> Rule<1> {
-  length = 8 + (rng.weighted(length_weights) else panic("the weights are positive"))
-  address = u32(rng.below(min(row_count * 4096, 1 << 32)))
-  Rule { pattern: with_prefix(Pattern<1>.anything(), 0, length, address), priority: length, action }
+  length = random_length(edit rng)
+  Prefix { address: u32(rng.below(min(row_count * 4096, 1 << 32))), length }.route(action)
+}
+
+// Prefixes in no order, of which no two are the same, as in a routing table.
+pub fn distinct_prefixes(edit rng: Rng, count: Size) -> List<Prefix> {
+  var prefixes = List<Prefix>(), seen = List.filled(1 << 22, u8(0))
+  prefixes.reserve(count)
+  while prefixes.size < count {
+    length = random_length(edit rng)
+    bits = rng.below(1 << Int(length))
+    number = (1 << Int(length)) | bits
+    flag = u8(1) << (number % 8)
+    if (seen[number / 8] & flag) != 0 { continue }
+    seen[number / 8] |= flag
+    prefixes.push(Prefix { address: u32(bits << (32 - length)), length })
+  }
+
+  rng.shuffle(edit prefixes)
+  prefixes
+}
+
+fn random_length(edit rng: Rng) -> u8 {
+  u8(8 + (rng.weighted(length_weights) else panic("the weights are positive")))
 }
 
 // An access rule on source, destination, ports and protocol, whose priority has nothing to do with
@@ -38,6 +66,13 @@ pub fn access_rule(edit rng: Rng, action: u32) -> Rule<4> {
 pub fn tangled_rule(edit rng: Rng, action: u32) -> Rule<1> {
   care = u32.wrap(rng.next())
   Rule { pattern: Pattern.new([care], [care]), priority: rng.below(1_000_000), action }
+}
+
+// A packet that a rule matches.
+pub fn key_for<n>(rule: Rule<n>, edit rng: Rng) -> [u32; n] {
+  var key = rule.pattern.value
+  for word in 0..n { key[word] |= u32.wrap(rng.next()) & ~rule.pattern.care[word] }
+  key
 }
 
 fn with_prefix<n>(pattern: Pattern<n>, at: Size, length: Size, address: u32) -> Pattern<n> {
