@@ -15,7 +15,7 @@ data Chain { displaced: List<Size>, span: Span, free_row: Size }
 // rule.
 fn Layout.make_room(edit self, spans: [Span], priority: Int, edit moves: List<Move<n>>) -> Size {
   var chains = spans.filter_map(span => {
-    Chain { displaced: [], span, free_row: try @free.nearest(span.first, span.direction) }
+    Chain { displaced: [], span, free_row: try @entries.free.nearest(span.first, span.direction) }
   })
 
   if chains.is_empty() { panic("there's a free row for a chain to end at") }
@@ -51,7 +51,7 @@ fn Layout.follow(edit self, chain: Chain, priority: Int, edit moves: List<Move<n
   Span { direction, first, last } = chain.span
   before_first = first - direction.step
   bounds = Bounds { above: min(before_first, last), below: max(before_first, last) }
-  last_priority = chain.displaced.last().map(row => @entry(row).rule.priority) else priority
+  last_priority = chain.displaced.last().map(row => @entries.priority(row)) else priority
   var to =
     @free_row_within(bounds, last_priority) else panic("a finished chain's span has a free row")
   for from in reverse chain.displaced {

@@ -3,15 +3,11 @@
 
 part chain, reorder
 
+import ./entries { Entries, Entry, RuleId }
 import ./homes { Homes }
 import ./overlap_index { OverlapIndex }
 import ./pattern { Rule }
 import ./row_set { Direction, RowSet }
-
-// Ids count up and are never reused, so a lower one is an older rule's.
-pub type RuleId = distinct Int
-
-pub data Entry<n> { id: RuleId, rule: Rule<n> }
 
 pub data Move<n> { rule: Rule<n>, from: Size, to: Size }
 
@@ -25,9 +21,7 @@ pub data Placement<n> { moves: List<Move<n>>, row: Size, replaced: Size? }
 // `fences[Int(direction)][row]` may fall short of the real fence, but is never beyond it. That way
 // a rule's removal needn't update the rules that it was the fence of.
 pub type Layout<n> {
-  pub readonly entries: List<Entry<n>?>,
-  pub readonly row_of: Map<RuleId, Size>,
-  free: RowSet,
+  pub readonly entries: Entries<n>,
   index: OverlapIndex<n>,
   fences: [List<Int>; 2],
   homes: Homes,
@@ -38,13 +32,8 @@ pub type Layout<n> {
 data Bounds { above: Int, below: Int }
 
 pub fn Layout.new(row_count: Size) -> Layout<n> {
-  var free = RowSet.new(row_count)
-  for row in 0..row_count { free.add(row) }
-
   Layout {
-    entries: List.filled(row_count, none),
-    row_of: Map(),
-    free,
+    entries: Entries.new(row_count),
     index: OverlapIndex.new(row_count),
     fences: [List.filled(row_count, 0), List.filled(row_count, 0)],
     homes: Homes.new(),
@@ -54,7 +43,7 @@ pub fn Layout.new(row_count: Size) -> Layout<n> {
 // Finds a row for a rule, moving others if it has to. A rule with the same id keeps a row of its
 // own until the new one is in place.
 pub fn Layout.place(edit self, entry: Entry<n>) -> Placement<n> {
-  require @row_of.size < @entries.size
+  require @entries.size < @entries.row_count
 
   @homes.note_arrival(entry.rule.priority)
   var moves = List<Move<n>>(), neighbors = @index.overlapping(entry.rule.pattern)
@@ -73,7 +62,7 @@ pub fn Layout.place(edit self, entry: Entry<n>) -> Placement<n> {
     freed
   }
 
-  replaced: Size? = copy @row_of.get(entry.id)
+  replaced = @entries.row_of(entry.id)
   @put(row, entry, neighbors)
   if replaced is some(old_row) { _ = @vacate(old_row) }
   Placement { moves, row, replaced }
@@ -94,53 +83,42 @@ pub fn Layout.overwrite(edit self, row: Size, entry: Entry<n>) {
 // Moves the rule in a row to any other row. No rule passes that row on the way, so it does no harm
 // if the chip's copy of it is corrupt, and overlaps rules that it shouldn't.
 pub fn Layout.evacuate(edit self, row: Size) -> List<Move<n>> {
-  require @row_of.size < @entries.size
+  require @entries.size < @entries.row_count
 
   var moves = List<Move<n>>()
   downward = Span { direction: :down, first: row + 1, last: @fence(row, :down) }
   upward = Span { direction: :up, first: row - 1, last: @fence(row, :up) }
-  to = @make_room([downward, upward], @entry(row).rule.priority, edit moves)
+  to = @make_room([downward, upward], @entries.priority(row), edit moves)
   @move(row, to, edit moves)
   moves
 }
 
 // Forgets a rule, and returns the row that it was in.
 pub fn Layout.remove(edit self, id: RuleId) -> Size? {
-  row = try @row_of.swap_remove(id)
+  row = try @entries.row_of(id)
   _ = @vacate(row)
   row
-}
-
-// Where two rules overlap, the higher priority wins, or if those are equal, the older rule. A rule
-// that's being replaced counts as older than its replacement.
-fn Entry.precedes(self, other: Entry<n>) -> Bool {
-  if @rule.priority != other.rule.priority { return @rule.priority > other.rule.priority }
-  @id <= other.id
-}
-
-fn Layout.entry(self, row: Size) -> read Entry<n> {
-  @entries[row] else panic("a row that's in use has an entry")
 }
 
 // `neighbors` are the rows that overlap the entry, in order.
 fn Layout.bounds(self, entry: Entry<n>, neighbors: [Size]) -> Bounds {
   Bounds {
-    above: neighbors.last_where(row => @entry(row).precedes(entry)) else @edge(:up),
-    below: neighbors.first_where(row => not @entry(row).precedes(entry)) else @edge(:down),
+    above: neighbors.last_where(row => @entries.precedes(row, entry)) else @edge(:up),
+    below: neighbors.first_where(row => not @entries.precedes(row, entry)) else @edge(:down),
   }
 }
 
 fn Layout.edge(self, direction: Direction) -> Int {
-  if direction is :up { -1 } else { @entries.size }
+  if direction is :up { -1 } else { @entries.row_count }
 }
 
 // Picks the free row that's closest to the home of a rule with this priority.
 fn Layout.free_row_within(self, bounds: Bounds, priority: Int) -> Size? {
   if bounds.below - bounds.above < 2 { return none }
 
-  target = @homes.row_for(priority, @entries.size).clamp(bounds.above + 1, bounds.below - 1)
+  target = @homes.row_for(priority, @entries.row_count).clamp(bounds.above + 1, bounds.below - 1)
   Direction.all
-    .filter_map(direction => @free.nearest(target, direction))
+    .filter_map(direction => @entries.free.nearest(target, direction))
     .filter(row => bounds.above < row < bounds.below)
     .min_by(row => (row - target).abs())
 }
@@ -149,8 +127,8 @@ fn Layout.fence(edit self, row: Size, direction: Direction) -> Int {
   known = @fences[Int(direction)][row]
   if known == @edge(direction) { return known }
 
-  pattern = @entry(row).rule.pattern
-  if @entries[known] is some(other) and other.rule.pattern.overlaps(pattern) { return known }
+  pattern = @entries.pattern(row)
+  if @entries.is_used(known) and @entries.pattern(known).overlaps(pattern) { return known }
 
   found = @index.nearest(pattern, known, direction) else @edge(direction)
   @fences[Int(direction)][row] = found
@@ -165,11 +143,9 @@ fn Layout.move(edit self, from: Size, to: Size, edit moves: List<Move<n>>) {
 
 // Every rule reaches its row through here, and is checked against each one that it overlaps.
 fn Layout.put(edit self, row: Size, entry: Entry<n>, neighbors: [Size]) {
-  require @entries[row] is none
-
   var above = @edge(:up), below = @edge(:down)
   for neighbor in neighbors {
-    if (neighbor < row) != @entry(neighbor).precedes(entry) {
+    if (neighbor < row) != @entries.precedes(neighbor, entry) {
       panic("a plan keeps overlapping rules in order of priority")
     }
 
@@ -186,16 +162,14 @@ fn Layout.put(edit self, row: Size, entry: Entry<n>, neighbors: [Size]) {
 
   @fences[Int(Direction.up)][row] = above
   @fences[Int(Direction.down)][row] = below
-  @entries[row] = entry
-  @row_of[entry.id] = row
-  @free.remove(row)
+  @entries.put(row, entry)
   @index.add(row, entry.rule.pattern)
   @homes.add(entry.rule.priority)
 }
 
 fn Layout.vacate(edit self, row: Size) -> Entry<n> {
-  entry = @entries[row].take() else panic("only a row that's in use is vacated")
-  @free.add(row)
+  entry = @entries.entry(row)
+  @entries.vacate(row)
   @index.remove(row, entry.rule.pattern)
   @homes.remove(entry.rule.priority)
   entry

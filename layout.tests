@@ -13,6 +13,14 @@ fn layout_of(texts: [Str]) -> Layout<1> {
   layout
 }
 
+fn Layout.listed(self) -> List<Entry<n>?> {
+  List<Entry<n>?>.filled_by(@entries.row_count, row => if @entries.is_used(row) {
+    @entries.entry(row)
+  } else {
+    none
+  })
+}
+
 fn newcomer(text: Str, priority: Int) -> Entry<1> {
   Entry { id: RuleId(1000), rule: rule(text, priority) }
 }
@@ -90,8 +98,8 @@ test "no chain in one direction is shorter than the one that's found" (seed: u32
   text = random_text(edit rng, 5, chance_of_care)
   entry = newcomer(text, priority: 5 - 10 * rng.below(41))
   Bounds { above, below } = layout.bounds(entry, layout.index.overlapping(entry.rule.pattern))
-  downward = fewest_moves(layout.entries, above + 1, below, step: 1)
-  upward = fewest_moves(layout.entries, below - 1, above, step: -1)
+  downward = fewest_moves(layout.listed(), above + 1, below, step: 1)
+  upward = fewest_moves(layout.listed(), below - 1, above, step: -1)
   expect layout.place(entry).moves.size == [downward, upward].filter_map(moves => moves).min()
 }
 
@@ -102,7 +110,7 @@ test "a rule that links two unrelated ones swaps them, with one free row on eith
   layout.put(first + 1, Entry { id: RuleId(1), rule: rule("1", priority: 3) }, [])
 
   placement = layout.place(newcomer("*", priority: 2))
-  expect layout.entries.map(entry => entry?.rule.priority) == [3, 2, 1]
+  expect layout.listed().map(entry => entry?.rule.priority) == [3, 2, 1]
   expect placement.moves.size <= 3
 }
 
@@ -136,7 +144,8 @@ test "any rule fits in the last free row, and every move keeps the order" (seed:
   row_count = rng.between(1, 24)
   var layout = Layout<1>.new(row_count), replayed = List<Entry<1>?>.filled(row_count, none)
   for number in 0..80 {
-    if layout.row_of.size == row_count and rng.choice(layout.row_of.keys()) is some(id) {
+    if layout.entries.size == row_count {
+      id = layout.entries.id(rng.below(row_count))
       replayed[layout.remove(id) else panic("the id is in the layout")] = none
     }
 
@@ -152,6 +161,6 @@ test "any rule fits in the last free row, and every move keeps the order" (seed:
 
     expect replayed[placement.row] is none
     replayed[placement.row] = entry
-    expect is_in_order(replayed) and replayed == layout.entries
+    expect is_in_order(replayed) and replayed == layout.listed()
   }
 }

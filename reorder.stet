@@ -19,13 +19,13 @@ fn Layout.reorder(
 ) {
   require bounds.below < bounds.above
 
-  followers = @dragged_along(neighbors.filter(row => not @entry(row).precedes(entry)), Span {
+  followers = @dragged_along(neighbors.filter(row => not @entries.precedes(row, entry)), Span {
     direction: :down,
     first: bounds.below,
     last: bounds.above,
   })
 
-  leaders = @dragged_along(neighbors.filter(row => @entry(row).precedes(entry)), Span {
+  leaders = @dragged_along(neighbors.filter(row => @entries.precedes(row, entry)), Span {
     direction: :up,
     first: bounds.above,
     last: bounds.below,
@@ -35,10 +35,10 @@ fn Layout.reorder(
 
   // These are ids, since a chain may move a rule that's still waiting to cross. The one that was
   // nearest to the cut goes first, so none is held back by another.
-  var sinking = followers[..cut.sinking].map(row => @entry(row).id)
-  var rising = leaders[..cut.rising].map(row => @entry(row).id)
+  var sinking = followers[..cut.sinking].map(row => @entries.id(row))
+  var rising = leaders[..cut.rising].map(row => @entries.id(row))
   loop {
-    if @free.nearest(cut.row, :down) is not none and sinking.pop() is some(id) {
+    if @entries.free.nearest(cut.row, :down) is not none and sinking.pop() is some(id) {
       @carry(id, :down, cut.row, edit moves)
     } else if rising.pop() is some(id) {
       @carry(id, :up, cut.row - 1, edit moves)
@@ -51,7 +51,7 @@ fn Layout.reorder(
 // Lists the rows in a span that can't stay behind if the given ones move in its direction: those
 // rows, any that overlap them from farther along, and so on. They're in the span's order.
 fn Layout.dragged_along(self, rows: [Size], span: Span) -> List<Size> {
-  var marked = RowSet.new(@entries.size), dragged = List<Size>(), next = span.first
+  var marked = RowSet.new(@entries.row_count), dragged = List<Size>(), next = span.first
   for row in rows { marked.add(row) }
 
   // Some rows behind `next` are marked too, but they're never looked at.
@@ -59,7 +59,7 @@ fn Layout.dragged_along(self, rows: [Size], span: Span) -> List<Size> {
       and not span.direction.is_beyond(row, span.last) {
     dragged.push(row)
     @index.mark_overlapping(
-      @entry(row).rule.pattern,
+      @entries.pattern(row),
       min(row, span.last),
       max(row, span.last),
       edit marked,
@@ -75,9 +75,9 @@ fn Layout.dragged_along(self, rows: [Size], span: Span) -> List<Size> {
 // There always is one. `free_below` is the number of free rows that would end up below the cut. It
 // starts at 0 or more, ends at `free_count` or less, and drops by at most 1 from row to row.
 fn Layout.cheapest_cut(self, bounds: Bounds, followers: [Size], leaders: [Size]) -> Cut {
-  free_count = @entries.size - @row_of.size
+  free_count = @entries.row_count - @entries.size
   var sinking = 0, rising = leaders.size, best: Cut? = none
-  var free_below = @free.count_from(bounds.below) + rising
+  var free_below = @entries.free.count_from(bounds.below) + rising
   for row in bounds.below..=bounds.above + 1 {
     is_cheaper = best is not some(cut) or sinking + rising < cut.sinking + cut.rising
     if is_cheaper and 0 <= free_below <= free_count { best = Cut { row, sinking, rising } }
@@ -87,7 +87,7 @@ fn Layout.cheapest_cut(self, bounds: Bounds, followers: [Size], leaders: [Size])
       sinking += 1
     } else if leaders.get(rising - 1) == row {
       rising -= 1
-    } else if not @free.has(row) {
+    } else if not @entries.free.has(row) {
       continue
     }
 
@@ -105,10 +105,10 @@ fn Layout.carry(
   first: Int,
   edit moves: List<Move<n>>,
 ) {
-  from = @row_of.get(id) else panic("no rule is removed while others are moving")
+  from = @entries.row_of(id) else panic("no rule is removed while others are moving")
   to = @make_room(
     [Span { direction, first, last: @fence(from, direction) }],
-    @entry(from).rule.priority,
+    @entries.priority(from),
     edit moves,
   )
   @move(from, to, edit moves)

@@ -5,7 +5,8 @@
 
 pub module
 
-import ./layout { Entry, Layout }
+import ./entries { Entry }
+import ./layout { Layout }
 import ./pattern
 import ./registers { Registers }
 import ./rows
@@ -14,7 +15,7 @@ pub type Pattern<n> = pattern.Pattern<n>
 pub type Rule<n> = pattern.Rule<n>
 
 // Names a rule for as long as it's in its table, whichever row it's in. Ids aren't reused.
-pub type RuleId = layout.RuleId
+pub type RuleId = entries.RuleId
 
 // The driver for a chip whose keys are n words of 32 bits. It's unique, since a copy would go on
 // writing by a stale record of the chip. `moves` counts the times that a rule has changed rows.
@@ -59,14 +60,14 @@ pub fn Table.open() -> Table<n> fails WrongChip uses Registers {
 
 // The most rules that fit. One row is kept spare, so that a rule can be copied before it's erased
 // even when the table is full.
-pub fn Table.capacity(self) -> Size { @layout.entries.size - 1 }
+pub fn Table.capacity(self) -> Size { @layout.entries.row_count - 1 }
 
-pub fn Table.size(self) -> Size { @layout.row_of.size }
+pub fn Table.size(self) -> Size { @layout.entries.size }
 
-pub fn Table.get(self, id: RuleId) -> Rule<n>? { @layout.entries[try @row_of(id)]?.rule }
+pub fn Table.get(self, id: RuleId) -> Rule<n>? { @layout.entries.rule(try @row_of(id)) }
 
 // The row that a rule is in now. Any later change may move it.
-pub fn Table.row_of(self, id: RuleId) -> Size? { try @layout.row_of.get(id) }
+pub fn Table.row_of(self, id: RuleId) -> Size? { @layout.entries.row_of(id) }
 
 // Adds a rule. Where it overlaps another of the same priority, the older one wins.
 pub fn Table.insert(edit self, rule: Rule<n>) -> RuleId fails Full uses Registers {
@@ -105,7 +106,7 @@ pub fn Table.scrub(edit self, row_count: Size) -> ignorable List<Size> uses Regi
   for _ in 0..row_count {
     row = @next_to_scrub
     if @repair(row) { repaired.push(row) }
-    @next_to_scrub = (row + 1) % @layout.entries.size
+    @next_to_scrub = (row + 1) % @layout.entries.row_count
   }
 
   repaired
@@ -113,13 +114,13 @@ pub fn Table.scrub(edit self, row_count: Size) -> ignorable List<Size> uses Regi
 
 // Returns whether the row was corrupt.
 fn Table.repair(edit self, row: Size) -> Bool {
-  rule = @layout.entries[row]?.rule else {
+  if not @layout.entries.is_used(row) {
     is_stray = rows.is_enabled(row)
     if is_stray { rows.disable(row) }
     return is_stray
   }
 
-  outcome = rows.rewrite(row, rule)
+  outcome = rows.rewrite(row, @layout.entries.rule(row))
 
   // Disabling the row to mend it would drop the packets that it still answers correctly.
   if outcome is :needs_another_row { @make_moves(@layout.evacuate(row)) }
