@@ -2,17 +2,13 @@
 // a free row. A rule only passes rules that it doesn't overlap, so no move changes any answer.
 part of layout
 
-// The rows that a rule could take, in the order that they're met in a direction. The last is its
-// fence, which it can take because the rule that's there moves on first.
-data Span { direction: Direction, first: Int, last: Int }
-
 // A chain that's being found. `span` has the rows that the last of the `displaced` rules can reach
 // and the earlier ones can't, and `free_row` is the nearest free row in that direction.
 data Chain { displaced: List<Size>, span: Span, free_row: Size }
 
 // Frees a row in one of the spans by as few moves as any chain in one direction takes, and returns
 // it. There has to be a free row in or beyond one of them. `priority` is that of the row's new
-// rule.
+// rule, and each span ends at its fence, which it can take because the rule there moves on first.
 fn Layout.make_room(edit self, spans: [Span], priority: Int, edit moves: List<Move<n>>) -> Size {
   var chains = spans.filter_map(span => {
     Chain { displaced: [], span, free_row: try @entries.free.nearest(span.first, span.direction) }
@@ -34,24 +30,46 @@ fn Chain.reaches_free_row(self, fence: Int) -> Bool { @span.direction.is_beyond(
 // Displaces whichever rule in the span can go farthest. After any number of moves, that reaches at
 // least as far as another choice would have, so the chain is a shortest one.
 fn Layout.lengthen(edit self, edit chain: Chain) {
-  Span { direction, first, last } = chain.span
-  var best_row = last, best_fence = @fence(last, direction), row = last
-  while row != first and not chain.reaches_free_row(best_fence) {
+  Span { direction, last, .. } = chain.span
+  limit = chain.free_row + direction.step
+  var best_row = last, best_fence = last, row = last
+  while chain.span.has(row) and best_fence != limit {
+    if not @was_fenced_by(row, direction, best_fence) {
+      fence = @fence(row, direction, limit)
+      if fence != limit { @past_fences[Int(direction)].set(row, (fence - row).abs()) }
+      if direction.is_beyond(fence, best_fence) { (best_row, best_fence) = (row, fence) }
+    }
+
     row -= direction.step
-    fence = @fence(row, direction)
-    if direction.is_beyond(fence, best_fence) { (best_row, best_fence) = (row, fence) }
   }
 
   chain.displaced.push(best_row)
   chain.span = Span { direction, first: last + direction.step, last: best_fence }
 }
 
+// Whether a row's past fence shows that its rule can't get beyond `limit`, which saves a search.
+fn Layout.was_fenced_by(self, row: Size, direction: Direction, limit: Int) -> Bool {
+  fence = row + direction.step * @past_fences[Int(direction)].get(row)
+  fence != row
+    and not direction.is_beyond(fence, limit)
+    and @entries.is_used(fence)
+    and @entries.pattern(fence).overlaps(@entries.pattern(row))
+}
+
 // Makes a chain's moves, from its free end back, and returns the row that's left free.
 fn Layout.follow(edit self, chain: Chain, priority: Int, edit moves: List<Move<n>>) -> Size {
-  Span { direction, first, last } = chain.span
-  before_first = first - direction.step
-  bounds = Bounds { above: min(before_first, last), below: max(before_first, last) }
-  last_priority = chain.displaced.last().map(row => @entries.priority(row)) else priority
+  var span = chain.span, last_priority = priority
+  if chain.displaced.last() is some(row) {
+    // The search stopped at the nearest free row, but this rule may belong farther on.
+    last_priority = @entries.priority(row)
+    best = @free_row_within(@whole_table(), last_priority) else panic("a row is free")
+    if span.direction.is_beyond(best, chain.free_row) {
+      span.last = @fence(row, span.direction, limit: best + span.direction.step)
+    }
+  }
+
+  before_first = span.first - span.direction.step
+  bounds = Bounds { above: min(before_first, span.last), below: max(before_first, span.last) }
   var to =
     @free_row_within(bounds, last_priority) else panic("a finished chain's span has a free row")
   for from in reverse chain.displaced {

@@ -1,9 +1,14 @@
 // What's in each row, kept a column at a time so that it's small and quick to search.
 
+part scan
+
 import ./packed_ints { PackedInts }
 import ./pattern { Pattern, Rule }
 import ./pattern_block { PatternBlock, lanes }
-import ./row_set { RowSet }
+import ./priority_ranges { PriorityRange, PriorityRanges, empty_range, group_rows, region_groups }
+import ./row_set { RowSet, Span, bits_from, first_bit }
+
+const group_blocks = group_rows / lanes
 
 // Ids count up and are never reused, so a lower one is an older rule's.
 pub type RuleId = distinct Int
@@ -16,7 +21,9 @@ pub data Entry<n> { id: RuleId, rule: Rule<n> }
 pub type Entries<n> {
   pub readonly row_count: Size,
   pub readonly size: Size = 0,
+  pub readonly newest_id: RuleId = RuleId(0),
   pub readonly free: RowSet,
+  ranges: PriorityRanges,
   patterns: List<PatternBlock<n>>,
   priorities: PackedInts,
   actions: PackedInts,
@@ -26,13 +33,11 @@ pub type Entries<n> {
 }
 
 pub fn Entries.new(row_count: Size) -> Entries<n> {
-  var free = RowSet.new(row_count)
-  for row in 0..row_count { free.add(row) }
-
   Entries {
     row_count,
-    free,
-    patterns: List.filled(row_count.ceil_div(lanes), PatternBlock<n>.blank()),
+    free: RowSet.full(row_count),
+    ranges: PriorityRanges.new(row_count),
+    patterns: List.filled(row_count.ceil_div(group_rows) * group_blocks, PatternBlock<n>.blank()),
     priorities: PackedInts.zeros(row_count),
     actions: PackedInts.zeros(row_count),
     ids: PackedInts.zeros(row_count),
@@ -86,17 +91,22 @@ pub fn Entries.put(edit self, row: Size, entry: Entry<n>) {
   @ids.set(row, Int(entry.id))
   @free.remove(row)
   @size += 1
+  if entry.id > @newest_id { @newest_id = entry.id }
+  @ranges.include(row / group_rows, entry.rule.priority)
 
   bucket = @bucket(entry.id)
   @next_links.set(row, @first_links.get(bucket))
   @first_links.set(bucket, row + 1)
 }
 
+pub fn Entries.set_action(edit self, row: Size, action: u32) { @actions.set(row, action) }
+
 pub fn Entries.vacate(edit self, row: Size) {
   require @is_used(row)
 
   @free.add(row)
   @size -= 1
+  @narrow_range(row / group_rows, @priority(row))
 
   bucket = @bucket(@id(row))
   var link = @first_links.get(bucket)

@@ -1,13 +1,13 @@
 // The driver's record of which rule belongs in which row. It plans each change in full and touches
 // no register, so a plan that breaks the order of the rules panics before the chip has seen it.
 
-part chain, reorder
+part chain, overlaps, reorder
 
 import ./entries { Entries, Entry, RuleId }
 import ./homes { Homes }
-import ./overlap_index { OverlapIndex }
-import ./pattern { Rule }
-import ./row_set { Direction, RowSet }
+import ./packed_ints { PackedInts }
+import ./pattern { Pattern, Rule }
+import ./row_set { Direction, RowSet, Span }
 
 pub data Move<n> { rule: Rule<n>, from: Size, to: Size }
 
@@ -15,15 +15,12 @@ pub data Move<n> { rule: Rule<n>, from: Size, to: Size }
 // it replaces another rule.
 pub data Placement<n> { moves: List<Move<n>>, row: Size, replaced: Size? }
 
-// A rule's fence in a direction is the nearest row that overlaps it, or else the position just
-// outside the table. The rule can move anywhere short of that without changing any answer.
-//
-// `fences[Int(direction)][row]` may fall short of the real fence, but is never beyond it. That way
-// a rule's removal needn't update the rules that it was the fence of.
+// `past_fences[Int(direction)]` has the distance from each row to the fence that a chain last found
+// for it, or 0. Nothing keeps those up to date, so one is checked before it's used.
 pub type Layout<n> {
   pub readonly entries: Entries<n>,
-  index: OverlapIndex<n>,
-  fences: [List<Int>; 2],
+  effort: Int = 0,
+  past_fences: [PackedInts; 2],
   homes: Homes,
 }
 
@@ -34,8 +31,7 @@ data Bounds { above: Int, below: Int }
 pub fn Layout.new(row_count: Size) -> Layout<n> {
   Layout {
     entries: Entries.new(row_count),
-    index: OverlapIndex.new(row_count),
-    fences: [List.filled(row_count, 0), List.filled(row_count, 0)],
+    past_fences: [PackedInts.zeros(row_count), PackedInts.zeros(row_count)],
     homes: Homes.new(),
   }
 }
@@ -46,38 +42,55 @@ pub fn Layout.place(edit self, entry: Entry<n>) -> Placement<n> {
   require @entries.size < @entries.row_count
 
   @homes.note_arrival(entry.rule.priority)
-  var moves = List<Move<n>>(), neighbors = @index.overlapping(entry.rule.pattern)
-  var bounds = @bounds(entry, neighbors)
-  if bounds.below < bounds.above {
-    @reorder(entry, neighbors, bounds, edit moves)
-    neighbors = @index.overlapping(entry.rule.pattern)
-    bounds = @bounds(entry, neighbors)
-  }
-
-  row = @free_row_within(bounds, entry.rule.priority) else {
-    downward = Span { direction: :down, first: bounds.above + 1, last: bounds.below }
-    upward = Span { direction: :up, first: bounds.below - 1, last: bounds.above }
-    freed = @make_room([downward, upward], entry.rule.priority, edit moves)
-    neighbors = @index.overlapping(entry.rule.pattern)
-    freed
+  var moves = List<Move<n>>()
+  var row = @free_row_within(@whole_table(), entry.rule.priority) else panic("a row is free")
+  if not @fits(row, entry) {
+    row = @find_room(entry, edit moves)
+    if not @fits(row, entry) { panic("a plan keeps overlapping rules in order of priority") }
   }
 
   replaced = @entries.row_of(entry.id)
-  @put(row, entry, neighbors)
+  @put(row, entry)
   if replaced is some(old_row) { _ = @vacate(old_row) }
   Placement { moves, row, replaced }
 }
 
-// Whether the rules would still be in order if an entry took the place of the one in a row.
-pub fn Layout.can_overwrite(self, row: Size, entry: Entry<n>) -> Bool {
-  others = @index.overlapping(entry.rule.pattern).filter(neighbor => neighbor != row)
-  bounds = @bounds(entry, others)
-  bounds.above < row < bounds.below
+// Returns a free row between a rule's bounds, after any moves that it takes to have one.
+fn Layout.find_room(edit self, entry: Entry<n>, edit moves: List<Move<n>>) -> Size {
+  var bounds = @bounds(entry, @whole_table())
+  if bounds.below < bounds.above {
+    @reorder(entry, bounds, edit moves)
+    bounds = @bounds(entry, @whole_table())
+  }
+
+  @free_row_within(bounds, entry.rule.priority) else {
+    downward = Span { direction: :down, first: bounds.above + 1, last: bounds.below }
+    upward = Span { direction: :up, first: bounds.below - 1, last: bounds.above }
+    @make_room([downward, upward], entry.rule.priority, edit moves)
+  }
 }
 
+// Whether the rules would still be in order if an entry took the place of the one in a row.
+pub fn Layout.can_overwrite(edit self, row: Size, entry: Entry<n>) -> Bool {
+  if @only_changes_action(row, entry.rule) { return true }
+
+  // The row's present rule can't be beyond either edge of this window.
+  window = Bounds { above: row, below: row }
+  @bounds(entry, window) == window
+}
+
+// Takes an entry with the id of the one that's in the row.
 pub fn Layout.overwrite(edit self, row: Size, entry: Entry<n>) {
-  _ = @vacate(row)
-  @put(row, entry, @index.overlapping(entry.rule.pattern))
+  if @only_changes_action(row, entry.rule) {
+    @entries.set_action(row, entry.rule.action)
+  } else {
+    _ = @vacate(row)
+    @put(row, entry)
+  }
+}
+
+fn Layout.only_changes_action(self, row: Size, rule: Rule<n>) -> Bool {
+  @entries.pattern(row) == rule.pattern and @entries.priority(row) == rule.priority
 }
 
 // Moves the rule in a row to any other row. No rule passes that row on the way, so it does no harm
@@ -86,8 +99,8 @@ pub fn Layout.evacuate(edit self, row: Size) -> List<Move<n>> {
   require @entries.size < @entries.row_count
 
   var moves = List<Move<n>>()
-  downward = Span { direction: :down, first: row + 1, last: @fence(row, :down) }
-  upward = Span { direction: :up, first: row - 1, last: @fence(row, :up) }
+  downward = Span { direction: :down, first: row + 1, last: @fence(row, :down, @edge(:down)) }
+  upward = Span { direction: :up, first: row - 1, last: @fence(row, :up, @edge(:up)) }
   to = @make_room([downward, upward], @entries.priority(row), edit moves)
   @move(row, to, edit moves)
   moves
@@ -100,13 +113,7 @@ pub fn Layout.remove(edit self, id: RuleId) -> Size? {
   row
 }
 
-// `neighbors` are the rows that overlap the entry, in order.
-fn Layout.bounds(self, entry: Entry<n>, neighbors: [Size]) -> Bounds {
-  Bounds {
-    above: neighbors.last_where(row => @entries.precedes(row, entry)) else @edge(:up),
-    below: neighbors.first_where(row => not @entries.precedes(row, entry)) else @edge(:down),
-  }
-}
+fn Layout.whole_table(self) -> Bounds { Bounds { above: @edge(:up), below: @edge(:down) } }
 
 fn Layout.edge(self, direction: Direction) -> Int {
   if direction is :up { -1 } else { @entries.row_count }
@@ -123,54 +130,24 @@ fn Layout.free_row_within(self, bounds: Bounds, priority: Int) -> Size? {
     .min_by(row => (row - target).abs())
 }
 
-fn Layout.fence(edit self, row: Size, direction: Direction) -> Int {
-  known = @fences[Int(direction)][row]
-  if known == @edge(direction) { return known }
-
-  pattern = @entries.pattern(row)
-  if @entries.is_used(known) and @entries.pattern(known).overlaps(pattern) { return known }
-
-  found = @index.nearest(pattern, known, direction) else @edge(direction)
-  @fences[Int(direction)][row] = found
-  found
-}
-
 fn Layout.move(edit self, from: Size, to: Size, edit moves: List<Move<n>>) {
+  if @fence(from, if to < from { :up } else { :down }, limit: to) != to {
+    panic("a plan moves no rule past one that it overlaps")
+  }
+
   entry = @vacate(from)
-  @put(to, entry, @index.overlapping(entry.rule.pattern))
+  @put(to, entry)
   moves.push(Move { rule: entry.rule, from, to })
 }
 
-// Every rule reaches its row through here, and is checked against each one that it overlaps.
-fn Layout.put(edit self, row: Size, entry: Entry<n>, neighbors: [Size]) {
-  var above = @edge(:up), below = @edge(:down)
-  for neighbor in neighbors {
-    if (neighbor < row) != @entries.precedes(neighbor, entry) {
-      panic("a plan keeps overlapping rules in order of priority")
-    }
-
-    if neighbor < row {
-      above = max(above, neighbor)
-      edit fence = @fences[Int(Direction.down)][neighbor]
-      fence = min(fence, row)
-    } else {
-      below = min(below, neighbor)
-      edit fence = @fences[Int(Direction.up)][neighbor]
-      fence = max(fence, row)
-    }
-  }
-
-  @fences[Int(Direction.up)][row] = above
-  @fences[Int(Direction.down)][row] = below
+fn Layout.put(edit self, row: Size, entry: Entry<n>) {
   @entries.put(row, entry)
-  @index.add(row, entry.rule.pattern)
   @homes.add(entry.rule.priority)
 }
 
 fn Layout.vacate(edit self, row: Size) -> Entry<n> {
   entry = @entries.entry(row)
   @entries.vacate(row)
-  @index.remove(row, entry.rule.pattern)
   @homes.remove(entry.rule.priority)
   entry
 }

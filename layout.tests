@@ -1,4 +1,4 @@
-import random
+import random { Rng }
 import ./samples { random_text, rule }
 
 // Builds a layout by hand. The first rule has the highest priority, and "" is a free row.
@@ -7,7 +7,7 @@ fn layout_of(texts: [Str]) -> Layout<1> {
   for row, text in texts {
     if text.is_empty() { continue }
     entry = Entry { id: RuleId(row), rule: rule(text, priority: -10 * row) }
-    layout.put(row, entry, layout.index.overlapping(entry.rule.pattern))
+    layout.put(row, entry)
   }
 
   layout
@@ -97,7 +97,7 @@ test "no chain in one direction is shorter than the one that's found" (seed: u32
 
   text = random_text(edit rng, 5, chance_of_care)
   entry = newcomer(text, priority: 5 - 10 * rng.below(41))
-  Bounds { above, below } = layout.bounds(entry, layout.index.overlapping(entry.rule.pattern))
+  Bounds { above, below } = layout.bounds(entry, layout.whole_table())
   downward = fewest_moves(layout.listed(), above + 1, below, step: 1)
   upward = fewest_moves(layout.listed(), below - 1, above, step: -1)
   expect layout.place(entry).moves.size == [downward, upward].filter_map(moves => moves).min()
@@ -106,8 +106,8 @@ test "no chain in one direction is shorter than the one that's found" (seed: u32
 test "a rule that links two unrelated ones swaps them, with one free row on either side" {
   var layout = Layout<1>.new(3)
   first = each(0, 1)
-  layout.put(first, Entry { id: RuleId(0), rule: rule("0", priority: 1) }, [])
-  layout.put(first + 1, Entry { id: RuleId(1), rule: rule("1", priority: 3) }, [])
+  layout.put(first, Entry { id: RuleId(0), rule: rule("0", priority: 1) })
+  layout.put(first + 1, Entry { id: RuleId(1), rule: rule("1", priority: 3) })
 
   placement = layout.place(newcomer("*", priority: 2))
   expect layout.listed().map(entry => entry?.rule.priority) == [3, 2, 1]
@@ -118,10 +118,10 @@ test "one rule rises past many, where they could all have sunk past it" {
   var layout = Layout<1>.new(20)
   for row in 5..10 {
     entry = Entry { id: RuleId(row), rule: rule("0", priority: 1) }
-    layout.put(row, entry, layout.index.overlapping(entry.rule.pattern))
+    layout.put(row, entry)
   }
 
-  layout.put(10, Entry { id: RuleId(10), rule: rule("1", priority: 3) }, [])
+  layout.put(10, Entry { id: RuleId(10), rule: rule("1", priority: 3) })
   placement = layout.place(newcomer("*", priority: 2))
   expect placement.moves.size == 1 and placement.moves[0].from == 10
 }
@@ -163,4 +163,82 @@ test "any rule fits in the last free row, and every move keeps the order" (seed:
     replayed[placement.row] = entry
     expect is_in_order(replayed) and replayed == layout.listed()
   }
+}
+
+// A pattern that cares about roughly one bit in every 2 ^ sparseness.
+fn random_pattern(edit rng: Rng, sparseness: Int) -> Pattern<2> {
+  var care = [u32.max_value(); 2]
+  for _ in 0..sparseness {
+    for edit word in care { word &= u32.wrap(rng.next()) }
+  }
+
+  Pattern.new([u32.wrap(rng.next()), u32.wrap(rng.next())], care)
+}
+
+// The plain search, which compares every pattern.
+fn Layout.plain_overlapping(self, pattern: Pattern<n>) -> List<Size> {
+  var rows = List<Size>()
+  for row in 0..@entries.row_count {
+    if @entries.is_used(row) and @entries.pattern(row).overlaps(pattern) { rows.push(row) }
+  }
+
+  rows
+}
+
+fn Layout.check_searches(edit self, entry: Entry<n>, edit rng: Rng) {
+  row_count = @entries.row_count
+  expected = @plain_overlapping(entry.rule.pattern)
+  first = rng.below(row_count)
+  last = rng.between(first, row_count - 1)
+  for span in [
+    Span { direction: :down, first: 0, last: row_count },
+    Span { direction: :down, first, last },
+    Span { direction: :up, first: last, last: first },
+  ] {
+    expect @overlapping(entry.rule.pattern, span).sorted() == expected.filter(row => span.has(row))
+  }
+
+  rank = (-entry.rule.priority, Int(entry.id))
+  leaders = expected.filter(row => (-@entries.priority(row), Int(@entries.id(row))) <= rank)
+  above: Int = leaders.last() else -1
+  below = expected.first_where(row => not leaders.has(row)) else row_count
+  expect @bounds(entry, @whole_table()) == Bounds { above, below }
+  expect @bounds(entry, Bounds { above: first, below: last })
+    == Bounds { above: max(above, first), below: min(below, last) }
+
+  from = rng.choice(expected) else return
+  neighbors = @plain_overlapping(@entries.pattern(from))
+  expect @fence(from, :down, row_count) == (neighbors.first_where(row => row > from) else row_count)
+  expect @fence(from, :up, -1) == (neighbors.last_where(row => row < from) else -1)
+}
+
+test "the searches find what comparing every pattern does" (seed: u32) {
+  var rng = random.new(seed)
+  row_count = rng.between(1, 5000)
+  var layout = Layout<2>.new(row_count)
+
+  // Priorities mostly fall from row to row, so that their ranges rule some rows out.
+  for id in 0..rng.below(300) {
+    row = rng.below(row_count)
+    if layout.entries.is_used(row) { _ = layout.remove(layout.entries.id(row)) }
+    priority = if rng.chance(0.05) { rng.below(20) } else { 20 - 20 * row / row_count }
+    added = Rule { pattern: random_pattern(edit rng, rng.below(4)), priority, action: 0 }
+    layout.put(row, Entry { id: RuleId(id), rule: added })
+    if rng.chance(0.3) { _ = layout.remove(RuleId(rng.between(0, id))) }
+  }
+
+  for sparseness in 0..8 {
+    wanted = Rule {
+      pattern: random_pattern(edit rng, sparseness),
+      priority: rng.below(22),
+      action: 0,
+    }
+
+    layout.check_searches(Entry { id: RuleId(rng.below(400)), rule: wanted }, edit rng)
+  }
+}
+
+test "nothing is found beyond either end" {
+  var layout = layout_of(["*"] + List<Str>.filled(1022, "") + ["*"])
+  expect layout.fence(0, :up, -1) == -1 and layout.fence(1023, :down, 1024) == 1024
 }

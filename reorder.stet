@@ -10,27 +10,12 @@ part of layout
 data Cut { row: Size, sinking: Size, rising: Size }
 
 // Moves rules until the entry's bounds are no longer crossed.
-fn Layout.reorder(
-  edit self,
-  entry: Entry<n>,
-  neighbors: [Size],
-  bounds: Bounds,
-  edit moves: List<Move<n>>,
-) {
+fn Layout.reorder(edit self, entry: Entry<n>, bounds: Bounds, edit moves: List<Move<n>>) {
   require bounds.below < bounds.above
 
-  followers = @dragged_along(neighbors.filter(row => not @entries.precedes(row, entry)), Span {
-    direction: :down,
-    first: bounds.below,
-    last: bounds.above,
-  })
-
-  leaders = @dragged_along(neighbors.filter(row => @entries.precedes(row, entry)), Span {
-    direction: :up,
-    first: bounds.above,
-    last: bounds.below,
-  })
-
+  followers =
+    @dragged_along(entry, Span { direction: :down, first: bounds.below, last: bounds.above })
+  leaders = @dragged_along(entry, Span { direction: :up, first: bounds.above, last: bounds.below })
   cut = @cheapest_cut(bounds, followers, leaders)
 
   // These are ids, since a chain may move a rule that's still waiting to cross. The one that was
@@ -48,23 +33,19 @@ fn Layout.reorder(
   }
 }
 
-// Lists the rows in a span that can't stay behind if the given ones move in its direction: those
-// rows, any that overlap them from farther along, and so on. They're in the span's order.
-fn Layout.dragged_along(self, rows: [Size], span: Span) -> List<Size> {
-  var marked = RowSet.new(@entries.row_count), dragged = List<Size>(), next = span.first
-  for row in rows { marked.add(row) }
+// Lists the rows in a span that have to end up beyond an entry: those that overlap it and belong on
+// that side, any that overlap those from farther along, and so on. They're in the span's order.
+fn Layout.dragged_along(edit self, entry: Entry<n>, span: Span) -> List<Size> {
+  var marked = RowSet.new(@entries.row_count)
+  for row in @overlapping(entry.rule.pattern, span) {
+    if @entries.precedes(row, entry) == (span.direction is :up) { marked.add(row) }
+  }
 
-  // Some rows behind `next` are marked too, but they're never looked at.
-  while marked.nearest(next, span.direction) is some(row)
-      and not span.direction.is_beyond(row, span.last) {
+  var dragged = List<Size>(), rest = span
+  while marked.nearest(rest.first, span.direction) is some(row) {
     dragged.push(row)
-    @index.mark_overlapping(
-      @entries.pattern(row),
-      min(row, span.last),
-      max(row, span.last),
-      edit marked,
-    )
-    next = row + span.direction.step
+    rest.first = row + span.direction.step
+    for other in @overlapping(@entries.pattern(row), rest) { marked.add(other) }
   }
 
   dragged
@@ -107,7 +88,7 @@ fn Layout.carry(
 ) {
   from = @entries.row_of(id) else panic("no rule is removed while others are moving")
   to = @make_room(
-    [Span { direction, first, last: @fence(from, direction) }],
+    [Span { direction, first, last: @fence(from, direction, @edge(direction)) }],
     @entries.priority(from),
     edit moves,
   )

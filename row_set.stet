@@ -1,9 +1,4 @@
-// Sets of row numbers, as bits that are grouped into blocks for vector code.
-
-pub const block_words = 16
-pub const block_rows = 64 * block_words
-
-pub type Block = [u64; block_words]
+// Sets of row numbers, as bits.
 
 // Up is toward row 0, which the chip checks first.
 pub table Direction | step: Int {
@@ -16,50 +11,80 @@ pub fn Direction.is_beyond(self, row: Int, other: Int) -> Bool {
   if self is :down { row > other } else { row < other }
 }
 
-pub type RowSet { pub blocks: List<Block> }
+// The rows from `first` to `last`, in the order that they're met in a direction. There are none if
+// `first` is beyond `last`.
+pub data Span { direction: Direction, first: Int, last: Int }
+
+pub fn Span.has(self, row: Int) -> Bool {
+  if @direction is :down { @first <= row <= @last } else { @last <= row <= @first }
+}
+
+// `words` has a bit for each row, and `nonzero` has one for each of those words.
+pub type RowSet { pub readonly words: List<u64>, nonzero: List<u64> }
 
 // Makes an empty set that can hold the rows below row_count.
 pub fn RowSet.new(row_count: Size) -> RowSet {
-  RowSet { blocks: List.filled(row_count.ceil_div(block_rows), [u64(0); block_words]) }
+  word_count = row_count.ceil_div(64)
+  RowSet { words: List.filled(word_count, 0), nonzero: List.filled(word_count.ceil_div(64), 0) }
 }
 
-pub fn RowSet.has(self, row: Size) -> Bool { (@word(row / 64) & row_bit(row)) != 0 }
+pub fn RowSet.full(row_count: Size) -> RowSet {
+  RowSet { words: ones(row_count), nonzero: ones(row_count.ceil_div(64)) }
+}
 
-pub fn RowSet.add(edit self, row: Size) { @word(row / 64) |= row_bit(row) }
+pub inline fn RowSet.has(self, row: Size) -> Bool { (@words[row / 64] & bit_for(row)) != 0 }
 
-pub fn RowSet.remove(edit self, row: Size) { @word(row / 64) &= ~row_bit(row) }
+pub inline fn RowSet.add(edit self, row: Size) {
+  @words[row / 64] |= bit_for(row)
+  @nonzero[row / 64 / 64] |= bit_for(row / 64)
+}
+
+pub inline fn RowSet.remove(edit self, row: Size) {
+  @words[row / 64] &= ~bit_for(row)
+  if @words[row / 64] == 0 { @nonzero[row / 64 / 64] &= ~bit_for(row / 64) }
+}
 
 // Returns the first member that's met on the way from a row, which may be that row. There's none
-// if the row is outside the set's blocks.
-pub fn RowSet.nearest(self, from: Int, direction: Direction) -> Size? {
-  word_count = @blocks.size * block_words
-  if not 0 <= from < 64 * word_count { return none }
+// if the row is outside the set's words.
+pub inline fn RowSet.nearest(self, from: Int, direction: Direction) -> Size? {
+  if not 0 <= from < 64 * @words.size { return none }
+
+  bits = bits_from(@words[from / 64], from % 64, direction)
+  if bits != 0 { return from / 64 * 64 + first_bit(bits, direction) }
+
+  index = try nearest_bit(@nonzero, from / 64 + direction.step, direction)
+  64 * index + first_bit(@words[index], direction)
+}
+
+// Counts the members from a row to the end.
+pub simd fn RowSet.count_from(self, from: Size) -> Size {
+  if from >= 64 * @words.size { return 0 }
+
+  first_word = bits_from(@words[from / 64], from % 64, :down)
+  first_word.count_ones() + @words[from / 64 + 1..].sum(word => word.count_ones())
+}
+
+inline fn nearest_bit(words: [u64], from: Int, direction: Direction) -> Size? {
+  if not 0 <= from < 64 * words.size { return none }
 
   var index = from / 64
-  var bits = bits_from(@word(index), from % 64, direction)
+  var bits = bits_from(words[index], from % 64, direction)
   while bits == 0 {
     index += direction.step
-    if not 0 <= index < word_count { return none }
-    bits = @word(index)
+    if not 0 <= index < words.size { return none }
+    bits = words[index]
   }
 
   64 * index + first_bit(bits, direction)
 }
 
-// Counts the members from a row to the end.
-pub fn RowSet.count_from(self, from: Size) -> Size {
-  var count = 0
-  for index in from / 64..@blocks.size * block_words {
-    first = if index == from / 64 { from % 64 } else { 0 }
-    count += bits_from(@word(index), first, :down).count_ones()
-  }
-
-  count
+fn ones(count: Size) -> List<u64> {
+  var words = List.filled(count / 64, u64.max_value())
+  if count % 64 != 0 { words.push(bit_for(count) - 1) }
+  words
 }
 
-fn RowSet.word(self, index: Size) -> edit u64 { @blocks[index / block_words][index % block_words] }
-
-fn row_bit(row: Size) -> u64 { u64(1) << (row % 64) }
+inline fn bit_for(position: Size) -> u64 { u64(1) << (position % 64) }
 
 // Keeps the bits of a word that are at a position or beyond it.
 pub fn bits_from(bits: u64, position: Int, direction: Direction) -> u64 {

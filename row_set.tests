@@ -1,4 +1,4 @@
-const row_count = 2100  // This takes three blocks, and leaves most of the last unused.
+const row_count = 8300  // This takes three words of `nonzero`, and leaves most of the last unused.
 
 type Row = Int where 0 <= it < row_count
 
@@ -14,12 +14,12 @@ test "a set agrees with a list" (added: List<Row>, removed: List<Row>, from: Row
   expect set.count_from(from) == members.count(row => row >= from)
 }
 
-test "a search crosses the edges of words and blocks" {
-  member = each(0, 63, 64, 1023, 1024, 2047)
-  var set = RowSet.new(2048)
+test "a search crosses the edges of words" {
+  member = each(0, 63, 64, 1023, 1024, 2047, 4095, 4096, 12_287)
+  var set = RowSet.new(12_288)
   set.add(member)
 
-  expect set.nearest(0, :down) == member and set.nearest(2047, :up) == member
+  expect set.nearest(0, :down) == member and set.nearest(12_287, :up) == member
   expect set.nearest(member, :down) == member and set.nearest(member, :up) == member
   expect set.nearest(member + 1, :down) is none and set.nearest(member - 1, :up) is none
   expect set.count_from(member) == 1 and set.count_from(member + 1) == 0

@@ -1,0 +1,47 @@
+// The lowest and highest priority in each group of rows, and in each region of groups. A table is
+// usually close to sorted, so these rule out nearly all rows in a search for one that's out of
+// order.
+
+pub const group_rows = 64
+pub const region_groups = 32
+
+// It's empty if `lowest` is above `highest`.
+pub data PriorityRange { lowest: Int, highest: Int }
+
+pub const empty_range = PriorityRange { lowest: Int.max_value(), highest: Int.min_value() }
+
+pub inline fn PriorityRange.include(edit self, priority: Int) {
+  @lowest = min(@lowest, priority)
+  @highest = max(@highest, priority)
+}
+
+pub type PriorityRanges {
+  pub readonly groups: List<PriorityRange>,
+  pub readonly regions: List<PriorityRange>,
+}
+
+pub fn PriorityRanges.new(row_count: Size) -> PriorityRanges {
+  group_count = row_count.ceil_div(group_rows)
+  PriorityRanges {
+    groups: List.filled(group_count, empty_range),
+    regions: List.filled(group_count.ceil_div(region_groups), empty_range),
+  }
+}
+
+pub inline fn PriorityRanges.include(edit self, group: Size, priority: Int) {
+  @groups[group].include(priority)
+  @regions[group / region_groups].include(priority)
+}
+
+// Takes the range of the rules that are left in a group.
+pub fn PriorityRanges.narrow(edit self, group: Size, range: PriorityRange) {
+  before = replace(edit @groups[group], range)
+  edit region = @regions[group / region_groups]
+  if region.lowest < before.lowest and before.highest < region.highest { return }
+
+  region = empty_range
+  for other in @groups[group.round_down(region_groups)..].first_items(region_groups) {
+    region.lowest = min(region.lowest, other.lowest)
+    region.highest = max(region.highest, other.highest)
+  }
+}

@@ -1,0 +1,74 @@
+// Searches a span of rows for the rules that overlap a pattern, 64 rows at a time.
+part of entries
+
+// Passes the overlapping rows to `is_wanted` in the span's order, and returns the first that it
+// accepts. Rows are skipped if `may_hold` rejects their range of priorities. `effort` counts the
+// groups that are compared.
+pub inline fn Entries.scan(
+  self,
+  pattern: Pattern<n>,
+  span: Span,
+  edit effort: Int,
+  may_hold: fn(PriorityRange) -> Bool,
+  is_wanted: fn(Size) -> Bool,
+) -> Size? {
+  direction = span.direction
+  if direction.is_beyond(span.first, span.last) { return none }
+
+  top = max(min(span.first, span.last), 0)
+  bottom = min(max(span.first, span.last), @row_count - 1)
+  if top > bottom { return none }
+
+  (top_group, bottom_group) = (top / group_rows, bottom / group_rows)
+  var group: Int = if direction is :down { top_group } else { bottom_group }
+  while top_group <= group <= bottom_group {
+    if not may_hold(@ranges.regions[group / region_groups]) {
+      start = group / region_groups * region_groups
+      group = if direction is :down { start + region_groups } else { start - 1 }
+      continue
+    }
+
+    used = ~@free.words[group]
+    if may_hold(@ranges.groups[group]) and used != 0 {
+      effort += 1
+      var bits = @overlapping_in(group, pattern) & used
+      if group == top_group { bits = bits_from(bits, top % group_rows, :down) }
+      if group == bottom_group { bits = bits_from(bits, bottom % group_rows, :up) }
+      while bits != 0 {
+        position = first_bit(bits, direction)
+        if is_wanted(group * group_rows + position) { return group * group_rows + position }
+        bits ^= u64(1) << position
+      }
+    }
+
+    group += direction.step
+  }
+
+  none
+}
+
+// Returns a bit for each row of a group, free or not, which is set if its pattern overlaps this
+// one.
+simd fn Entries.overlapping_in(self, group: Size, pattern: Pattern<n>) -> u64 {
+  blocks = @patterns[group * group_blocks..(group + 1) * group_blocks]
+  var bits: u64 = 0
+  for index in 0..group_blocks {
+    bits |= blocks[index].overlapping(pattern) << (lanes * index)
+  }
+
+  bits
+}
+
+// Brings a group's range up to date, after a rule with this priority has left it.
+fn Entries.narrow_range(edit self, group: Size, priority: Int) {
+  before = @ranges.groups[group]
+  if before.lowest < priority < before.highest { return }
+
+  var range = empty_range
+  for row in group * group_rows..min((group + 1) * group_rows, @row_count) {
+    if @is_used(row) { range.include(@priority(row)) }
+    if range == before { return }
+  }
+
+  @ranges.narrow(group, range)
+}
