@@ -5,6 +5,7 @@ part chain, overlaps, reorder
 
 import ./entries { Entries, Entry, RuleId }
 import ./homes { Homes }
+import ./overlap_tree { OverlapTree }
 import ./packed_ints { PackedInts }
 import ./pattern { Pattern, Rule }
 import ./row_set { Direction, RowSet, Span }
@@ -19,7 +20,9 @@ pub data Placement<n> { moves: List<Move<n>>, row: Size, replaced: Size? }
 // for it, or 0. Nothing keeps those up to date, so one is checked before it's used.
 pub type Layout<n> {
   pub readonly entries: Entries<n>,
-  effort: Int = 0,
+  tree: OverlapTree<n>? = none,
+  candidates: List<Size> = [],
+  meter: Meter = Meter {},
   past_fences: [PackedInts; 2],
   homes: Homes,
 }
@@ -41,6 +44,7 @@ pub fn Layout.new(row_count: Size) -> Layout<n> {
 pub fn Layout.place(edit self, entry: Entry<n>) -> Placement<n> {
   require @entries.size < @entries.row_count
 
+  @review_method()
   @homes.note_arrival(entry.rule.priority)
   var moves = List<Move<n>>()
   var row = @free_row_within(@whole_table(), entry.rule.priority) else panic("a row is free")
@@ -142,12 +146,14 @@ fn Layout.move(edit self, from: Size, to: Size, edit moves: List<Move<n>>) {
 
 fn Layout.put(edit self, row: Size, entry: Entry<n>) {
   @entries.put(row, entry)
+  if edit @tree is some(tree) { tree.add(row, entry.rule.pattern, @entries) }
   @homes.add(entry.rule.priority)
 }
 
 fn Layout.vacate(edit self, row: Size) -> Entry<n> {
   entry = @entries.entry(row)
   @entries.vacate(row)
+  if edit @tree is some(tree) { tree.remove(row, entry.rule.pattern) }
   @homes.remove(entry.rule.priority)
   entry
 }

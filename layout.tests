@@ -1,5 +1,5 @@
 import random { Rng }
-import ./samples { random_text, rule }
+import ./samples { random_pattern, random_text, rule }
 
 // Builds a layout by hand. The first rule has the highest priority, and "" is a free row.
 fn layout_of(texts: [Str]) -> Layout<1> {
@@ -165,16 +165,6 @@ test "any rule fits in the last free row, and every move keeps the order" (seed:
   }
 }
 
-// A pattern that cares about roughly one bit in every 2 ^ sparseness.
-fn random_pattern(edit rng: Rng, sparseness: Int) -> Pattern<2> {
-  var care = [u32.max_value(); 2]
-  for _ in 0..sparseness {
-    for edit word in care { word &= u32.wrap(rng.next()) }
-  }
-
-  Pattern.new([u32.wrap(rng.next()), u32.wrap(rng.next())], care)
-}
-
 // The plain search, which compares every pattern.
 fn Layout.plain_overlapping(self, pattern: Pattern<n>) -> List<Size> {
   var rows = List<Size>()
@@ -214,6 +204,7 @@ fn Layout.check_searches(edit self, entry: Entry<n>, edit rng: Rng) {
 
 test "the searches find what comparing every pattern does" (seed: u32) {
   var rng = random.new(seed)
+  has_tree = each(false, true)
   row_count = rng.between(1, 5000)
   var layout = Layout<2>.new(row_count)
 
@@ -225,6 +216,7 @@ test "the searches find what comparing every pattern does" (seed: u32) {
     added = Rule { pattern: random_pattern(edit rng, rng.below(4)), priority, action: 0 }
     layout.put(row, Entry { id: RuleId(id), rule: added })
     if rng.chance(0.3) { _ = layout.remove(RuleId(rng.between(0, id))) }
+    if has_tree and (id == 0 or rng.chance(0.01)) { layout.build_tree() }
   }
 
   for sparseness in 0..8 {

@@ -1,15 +1,80 @@
 // Answers the planner's questions about which rules overlap.
+//
+// There are two methods, which give the same answers. Scanning the rows is quickest if few of them
+// have priorities that are out of order. The tree is quickest if each rule overlaps few others. The
+// layout counts the effort that they take, and only keeps a tree while that's the cheaper one.
 part of layout
+
+// Measures the searches for rules' bounds, in roughly nanoseconds. `effort` and `searches` count
+// from the last review, and `rival_effort` is what a search took when the other method was last in
+// use, or else a guess.
+type Meter { effort: Int = 0, searches: Int = 0, rival_effort: Int = 300 }
+
+// A span is always scanned if it's no longer than this.
+const short_span = 512
+
+// Changes method if the other was cheaper. A review waits until the searches have taken about as
+// long as building a tree would.
+inline fn Layout.review_method(edit self) {
+  if @tree is some(tree) and tree.is_outgrown() { @build_tree() }
+  if @meter.effort < 20_000 + 64 * @entries.size + @entries.row_count { return }
+
+  mean = @meter.effort / @meter.searches
+  if mean > @meter.rival_effort {
+    if @tree is none { @build_tree() } else { @tree = none }
+  }
+
+  @meter = Meter { rival_effort: max(mean, @meter.rival_effort) }
+}
+
+fn Layout.build_tree(edit self) {
+  @tree = none  // This frees the old one first.
+  @tree = OverlapTree.of(@entries)
+}
+
+// Fills `candidates` with the rows that may overlap a pattern, and returns the effort. Returns none
+// if there's no tree, or if it would take a good part of the time that scanning this many rows
+// does.
+inline fn Layout.ask_tree(edit self, pattern: Pattern<n>, row_count: Int) -> Int? {
+  if @tree is not some(tree) or row_count <= short_span { return none }
+
+  budget = tree_budget(row_count)
+  @candidates.clear()
+  effort = tree.search(pattern, budget, edit @candidates)
+  if effort <= budget { effort } else { none }
+}
+
+fn tree_budget(row_count: Int) -> Int { row_count / 4 }
 
 // Returns a rule's bounds. A bound that doesn't rule out any row within `window` is replaced by the
 // window's own, which saves looking for it.
 fn Layout.bounds(edit self, entry: Entry<n>, window: Bounds) -> Bounds {
+  @meter.searches += 1
+  effort = @ask_tree(entry.rule.pattern, @entries.row_count) else {
+    if @tree is not none { @meter.effort += tree_budget(@entries.row_count) }
+    return @scan_for_bounds(entry, window)
+  }
+
+  @meter.effort += effort
+  var bounds = window
+  for row in @candidates {
+    precedes = @entries.precedes(row, entry)
+    is_tighter = if precedes { row > bounds.above } else { row < bounds.below }
+    if is_tighter and @entries.pattern(row).overlaps(entry.rule.pattern) {
+      if precedes { bounds.above = row } else { bounds.below = row }
+    }
+  }
+
+  bounds
+}
+
+fn Layout.scan_for_bounds(edit self, entry: Entry<n>, window: Bounds) -> Bounds {
   Rule { pattern, priority, .. } = entry.rule
   upward = Span { direction: :up, first: @edge(:down), last: window.above + 1 }
   above = @entries.scan(
     pattern,
     upward,
-    edit @effort,
+    edit @meter.effort,
     range => range.highest >= priority,
     row => @entries.precedes(row, entry),
   )
@@ -19,7 +84,7 @@ fn Layout.bounds(edit self, entry: Entry<n>, window: Bounds) -> Bounds {
   below = @entries.scan(
     pattern,
     downward,
-    edit @effort,
+    edit @meter.effort,
     range => range.lowest < priority or (can_win_tie and range.lowest == priority),
     row => not @entries.precedes(row, entry),
   )
@@ -36,23 +101,40 @@ fn Layout.fits(edit self, row: Size, entry: Entry<n>) -> Bool {
 // A rule's fence in a direction is the nearest row that overlaps it. The rule can move anywhere
 // short of that without changing any answer. This returns `limit` if there's no fence before it.
 fn Layout.fence(edit self, row: Size, direction: Direction, limit: Int) -> Int {
-  span = Span { direction, first: row + direction.step, last: limit - direction.step }
-  @entries.scan(@entries.pattern(row), span, edit @effort, _ => true, _ => true) else limit
+  pattern = @entries.pattern(row)
+  distance = (limit - row).abs()
+
+  // A rule that overlaps many others is slow to look up in the tree, but has its fence close by.
+  near = Span {
+    direction,
+    first: row + direction.step,
+    last: row + direction.step * min(distance - 1, short_span),
+  }
+
+  if @entries.scan_for_any(pattern, near) is some(fence) { return fence }
+
+  far = Span { direction, first: near.last + direction.step, last: limit - direction.step }
+  if @ask_tree(pattern, distance - short_span) is none {
+    return @entries.scan_for_any(pattern, far) else limit
+  }
+
+  var fence = limit
+  for other in @candidates {
+    if far.has(other)
+        and direction.is_beyond(fence, other)
+        and @entries.pattern(other).overlaps(pattern) {
+      fence = other
+    }
+  }
+
+  fence
 }
 
 // Lists the rows of a span that overlap a pattern, in any order.
 fn Layout.overlapping(edit self, pattern: Pattern<n>, span: Span) -> List<Size> {
-  var rows = List<Size>()
-  _ = @entries.scan(
-    pattern,
-    span,
-    edit @effort,
-    _ => true,
-    row => {
-      rows.push(row)
-      false
-    },
-  )
+  if @ask_tree(pattern, (span.last - span.first).abs()) is not none {
+    return @candidates.filter(row => span.has(row) and @entries.pattern(row).overlaps(pattern))
+  }
 
-  rows
+  @entries.scan_for_all(pattern, span)
 }

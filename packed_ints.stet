@@ -13,6 +13,12 @@ pub fn PackedInts.zeros(size: Size) -> PackedInts {
   PackedInts { size, width: 0, mask: 0, bytes: List.filled(8, u8(0)) }
 }
 
+// Adds zeros at the end.
+pub fn PackedInts.grow_by(edit self, count: Size) {
+  @size += count
+  @bytes.grow_by(count * @width, 0)
+}
+
 pub inline fn PackedInts.get(self, index: Size) -> Int {
   require index < @size
 

@@ -15,3 +15,13 @@ pub fn random_text(edit rng: Rng, bit_count: Size, chance_of_care: F64) -> Text 
 
   text
 }
+
+// A pattern that cares about roughly one bit in every 2 ^ sparseness.
+pub fn random_pattern(edit rng: Rng, sparseness: Int) -> Pattern<2> {
+  var care = [u32.max_value(); 2]
+  for _ in 0..sparseness {
+    for edit word in care { word &= u32.wrap(rng.next()) }
+  }
+
+  Pattern.new([u32.wrap(rng.next()), u32.wrap(rng.next())], care)
+}

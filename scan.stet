@@ -2,8 +2,8 @@
 part of entries
 
 // Passes the overlapping rows to `is_wanted` in the span's order, and returns the first that it
-// accepts. Rows are skipped if `may_hold` rejects their range of priorities. `effort` counts the
-// groups that are compared.
+// accepts. Rows are skipped if `may_hold` rejects their range of priorities. `effort` goes up by
+// roughly the nanoseconds that this takes.
 pub inline fn Entries.scan(
   self,
   pattern: Pattern<n>,
@@ -22,6 +22,7 @@ pub inline fn Entries.scan(
   (top_group, bottom_group) = (top / group_rows, bottom / group_rows)
   var group: Int = if direction is :down { top_group } else { bottom_group }
   while top_group <= group <= bottom_group {
+    effort += 1
     if not may_hold(@ranges.regions[group / region_groups]) {
       start = group / region_groups * region_groups
       group = if direction is :down { start + region_groups } else { start - 1 }
@@ -30,7 +31,7 @@ pub inline fn Entries.scan(
 
     used = ~@free.words[group]
     if may_hold(@ranges.groups[group]) and used != 0 {
-      effort += 1
+      effort += 4 + 4 * n
       var bits = @overlapping_in(group, pattern) & used
       if group == top_group { bits = bits_from(bits, top % group_rows, :down) }
       if group == bottom_group { bits = bits_from(bits, bottom % group_rows, :up) }
@@ -45,6 +46,27 @@ pub inline fn Entries.scan(
   }
 
   none
+}
+
+pub fn Entries.scan_for_any(self, pattern: Pattern<n>, span: Span) -> Size? {
+  var effort = 0
+  @scan(pattern, span, edit effort, _ => true, _ => true)
+}
+
+pub fn Entries.scan_for_all(self, pattern: Pattern<n>, span: Span) -> List<Size> {
+  var rows = List<Size>(), effort = 0
+  _ = @scan(
+    pattern,
+    span,
+    edit effort,
+    _ => true,
+    row => {
+      rows.push(row)
+      false
+    },
+  )
+
+  rows
 }
 
 // Returns a bit for each row of a group, free or not, which is set if its pattern overlaps this
