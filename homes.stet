@@ -1,71 +1,64 @@
-// Guesses which row a rule would have if the table were full and sorted by priority. Rules that sit
-// near those rows seldom have to move for each other. A bad guess only costs moves.
+// Guesses which rows a rule would have if the table were sorted by priority, and stayed so. Rules
+// that sit near those rows seldom have to move for each other. A bad guess only costs moves.
 
-const max_chunk_size = 512
+import ./curve { Band, Curve }
+import ./entries { Entries }
+import ./sorted_load { SortedLoad }
 
-// `chunks` has the priority of every rule in ascending order, cut into lists that are never empty
-// and are short enough to insert into. `rises` and `falls` count the new rules whose priority was
-// above or below the previous one's.
-pub type Homes {
-  chunks: List<List<Int>> = [],
-  size: Size = 0,
-  latest: Int? = none,
-  rises: Int = 0,
-  falls: Int = 0,
-}
+// The curve is fitted to no more rules than this.
+const sample_size = 2048
 
-pub fn Homes.new() -> Homes { Homes {} }
+// How closely the curve follows the rules of a table that has stopped growing, in rows.
+const settled_tolerance = 16
 
-pub fn Homes.add(edit self, priority: Int) {
-  if @chunks.is_empty() { @chunks.push([]) }
-  index = @chunks[..@chunks.size - 1].partition_point(chunk => chunk[chunk.size - 1] < priority)
-  edit chunk = @chunks[index]
-  chunk.insert(chunk.partition_point(other => other < priority), priority)
-  if chunk.size > max_chunk_size {
-    upper_half = chunk.split_off(max_chunk_size / 2)
-    @chunks.insert(index + 1, upper_half)
-  }
+// `fitted_size` is the table's size when the curve was fitted, and `arrivals` counts from then.
+pub type Homes { pub load: SortedLoad, curve: Curve, fitted_size: Size = 0, arrivals: Int = 0 }
 
-  @size += 1
-}
-
-// Takes a priority that was added.
-pub fn Homes.remove(edit self, priority: Int) {
-  index = @chunks.partition_point(chunk => chunk[chunk.size - 1] < priority)
-  edit chunk = @chunks[index]
-  _ = chunk.remove(chunk.partition_point(other => other < priority))
-  if chunk.is_empty() { _ = @chunks.remove(index) }
-  @size -= 1
+pub fn Homes.new(first_priority: Int = 0) -> Homes {
+  Homes { load: SortedLoad.new(first_priority), curve: Curve.fit([], [], 0) }
 }
 
 // Records the priority of a rule that's about to be placed. An empty table starts a new record.
-pub fn Homes.note_arrival(edit self, priority: Int) {
-  if @size == 0 {
-    (@rises, @falls) = (0, 0)
-  } else if @latest is some(previous) {
-    @rises += Int(priority > previous)
-    @falls += Int(priority < previous)
+pub inline fn Homes.note_arrival<n>(edit self, priority: Int, entries: Entries<n>) {
+  if entries.size == 0 { self = Homes.new(priority) }
+  @load.note_arrival(priority, entries)
+  @arrivals += 1
+}
+
+pub inline fn Homes.band_for<n>(edit self, priority: Int, entries: Entries<n>) -> Band {
+  if @load.is_next(priority) { return Band.at(@load.next_row) }
+
+  // Rules that came in order are beyond the end of the curve, so fewer of those make it stale.
+  growth = entries.size - @fitted_size
+  allowed_growth = if @load.is_under_way() { @fitted_size / 256 } else { @fitted_size / 4 }
+  if growth > allowed_growth or @arrivals > entries.size / 8 + entries.row_count / 64 {
+    @fit(entries)
   }
 
-  @latest = priority
+  // A rule that came before a load's direction was known may be at the wrong end of the table.
+  band = @curve.band_for(priority)
+  is_in_the_way = @load.is_under_way() and @load.direction.is_beyond(band.middle(), @load.next_row)
+  if is_in_the_way { Band.at(@load.next_row - @load.direction.step) } else { band }
 }
 
-// If rules have been arriving in order, as from a sorted file, the rest will need all the free rows
-// to be on one side. Otherwise their priorities will probably be spread as the present ones are.
-pub fn Homes.row_for(self, priority: Int, row_count: Size) -> Int {
-  higher = @size - @count_while(other => other <= priority)
-  lower = @count_while(other => other < priority)
-  rank = (@size + higher - lower) / 2
+// While the table is filling in no order, the rules to come will probably be spread as the present
+// ones are, so the curve spans all the rows. Otherwise it follows the rows that the rules are in.
+fn Homes.fit<n>(edit self, entries: Entries<n>) {
+  var rows = entries.every_nth_row(max(entries.size.ceil_div(sample_size), 1))
+  var priorities = rows.map(row => entries.priority(row))
+  priorities.sort_by_int(priority => ~priority)
 
-  // One rule in 16 may be out of order, and one more, such as a catch-all that came first.
-  is_in_order = min(@rises, @falls) <= 1 + max(@rises, @falls) / 16
-  if not is_in_order { return (2 * rank + 1) * row_count / (2 * @size + 2) }
-  if @falls >= @rises { rank } else { row_count - 1 - (@size - rank) }
-}
+  var tolerance = settled_tolerance
+  if not @load.is_under_way() and 2 * (entries.size - @fitted_size) > @arrivals {
+    count = rows.size
+    rows = List.filled_by(count, rank => (2 * rank + 1) * entries.row_count / (2 * count))
 
-// Counts the priorities, from the lowest up, until one fails the test.
-fn Homes.count_while(self, passes: fn(Int) -> Bool) -> Int {
-  index = @chunks.partition_point(chunk => passes(chunk[chunk.size - 1]))
-  partial = if @chunks.get(index) is some(chunk) { chunk.partition_point(passes) } else { 0 }
-  @chunks[..index].sum(chunk => chunk.size) + partial
+    // In a sample of k rules, chance seldom puts a rank out by more than 1.5 times the root of k.
+    noise = 3 * entries.row_count / (2 * entries.size.isqrt())
+    tolerance = min(noise, (entries.row_count - entries.size) / 4)
+  }
+
+  @curve = Curve.fit(priorities, rows, tolerance)
+  @fitted_size = entries.size
+  @arrivals = 0
 }

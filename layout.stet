@@ -45,7 +45,7 @@ pub fn Layout.place(edit self, entry: Entry<n>) -> Placement<n> {
   require @entries.size < @entries.row_count
 
   @review_method()
-  @homes.note_arrival(entry.rule.priority)
+  @homes.note_arrival(entry.rule.priority, @entries)
   var moves = List<Move<n>>()
   var row = @free_row_within(@whole_table(), entry.rule.priority) else panic("a row is free")
   if not @fits(row, entry) {
@@ -53,6 +53,7 @@ pub fn Layout.place(edit self, entry: Entry<n>) -> Placement<n> {
     if not @fits(row, entry) { panic("a plan keeps overlapping rules in order of priority") }
   }
 
+  @homes.load.note_row(row, entry.rule, @entries)
   replaced = @entries.row_of(entry.id)
   @put(row, entry)
   if replaced is some(old_row) { _ = @vacate(old_row) }
@@ -67,11 +68,35 @@ fn Layout.find_room(edit self, entry: Entry<n>, edit moves: List<Move<n>>) -> Si
     bounds = @bounds(entry, @whole_table())
   }
 
-  @free_row_within(bounds, entry.rule.priority) else {
+  if @free_row_within(bounds, entry.rule.priority) is some(row) { return row }
+
+  if @homes.load.rows_to_pack(@entries.row_count) is some(span) {
+    @pack(span, edit moves)
+  } else {
     downward = Span { direction: :down, first: bounds.above + 1, last: bounds.below }
     upward = Span { direction: :up, first: bounds.below - 1, last: bounds.above }
-    @make_room([downward, upward], entry.rule.priority, edit moves)
+    freed = @make_room([downward, upward], entry.rule.priority, edit moves)
+
+    // In a sorted load, the next rule would only displace this one from that row again.
+    if not @homes.load.is_steady() { return freed }
   }
+
+  @find_room(entry, edit moves)
+}
+
+// Moves the rules in a span toward its first row, until there are no free rows between them.
+fn Layout.pack(edit self, span: Span, edit moves: List<Move<n>>) {
+  var from = span.first, to = span.first
+  while span.has(from) {
+    if @entries.is_used(from) {
+      if from != to { @move(from, to, edit moves) }
+      to += span.direction.step
+    }
+
+    from += span.direction.step
+  }
+
+  @homes.load.note_packed(next_row: to)
 }
 
 // Whether the rules would still be in order if an entry took the place of the one in a row.
@@ -124,14 +149,18 @@ fn Layout.edge(self, direction: Direction) -> Int {
 }
 
 // Picks the free row that's closest to the home of a rule with this priority.
-fn Layout.free_row_within(self, bounds: Bounds, priority: Int) -> Size? {
+fn Layout.free_row_within(edit self, bounds: Bounds, priority: Int) -> Size? {
   if bounds.below - bounds.above < 2 { return none }
 
-  target = @homes.row_for(priority, @entries.row_count).clamp(bounds.above + 1, bounds.below - 1)
-  Direction.all
-    .filter_map(direction => @entries.free.nearest(target, direction))
-    .filter(row => bounds.above < row < bounds.below)
-    .min_by(row => (row - target).abs())
+  target = @homes.band_for(priority, @entries).middle().clamp(bounds.above + 1, bounds.below - 1)
+  var best: Size? = none
+  for direction in Direction.all {
+    row = @entries.free.nearest(target, direction) else continue
+    is_closer = best is not some(other) or (row - target).abs() < (other - target).abs()
+    if is_closer and bounds.above < row < bounds.below { best = row }
+  }
+
+  best
 }
 
 fn Layout.move(edit self, from: Size, to: Size, edit moves: List<Move<n>>) {
@@ -147,13 +176,11 @@ fn Layout.move(edit self, from: Size, to: Size, edit moves: List<Move<n>>) {
 fn Layout.put(edit self, row: Size, entry: Entry<n>) {
   @entries.put(row, entry)
   if edit @tree is some(tree) { tree.add(row, entry.rule.pattern, @entries) }
-  @homes.add(entry.rule.priority)
 }
 
 fn Layout.vacate(edit self, row: Size) -> Entry<n> {
   entry = @entries.entry(row)
   @entries.vacate(row)
   if edit @tree is some(tree) { tree.remove(row, entry.rule.pattern) }
-  @homes.remove(entry.rule.priority)
   entry
 }

@@ -24,9 +24,9 @@ fn Layout.reorder(edit self, entry: Entry<n>, bounds: Bounds, edit moves: List<M
   var rising = leaders[..cut.rising].map(row => @entries.id(row))
   loop {
     if @entries.free.nearest(cut.row, :down) is not none and sinking.pop() is some(id) {
-      @carry(id, :down, cut.row, edit moves)
+      @carry(id, :down, cut.row, sinking.size + Int(cut.rising == 0), edit moves)
     } else if rising.pop() is some(id) {
-      @carry(id, :up, cut.row - 1, edit moves)
+      @carry(id, :up, cut.row - 1, rising.size + 1, edit moves)
     } else {
       break
     }
@@ -78,19 +78,25 @@ fn Layout.cheapest_cut(self, bounds: Bounds, followers: [Size], leaders: [Size])
   best else panic("some cut leaves enough rows on each side")
 }
 
-// Moves a rule to the row `first` or beyond it.
+// Moves a rule to the row `first` or beyond it. If it can, it passes enough free rows for the rules
+// that are still to come, so that they needn't push it on.
 fn Layout.carry(
   edit self,
   id: RuleId,
   direction: Direction,
   first: Int,
+  still_to_come: Size,
   edit moves: List<Move<n>>,
 ) {
   from = @entries.row_of(id) else panic("no rule is removed while others are moving")
-  to = @make_room(
-    [Span { direction, first, last: @fence(from, direction, @edge(direction)) }],
-    @entries.priority(from),
-    edit moves,
-  )
+  var span = Span { direction, first, last: @fence(from, direction, @edge(direction)) }
+  for _ in 0..still_to_come {
+    passed = @entries.free.nearest(span.first, direction) else break
+    next = @entries.free.nearest(passed + direction.step, direction) else break
+    if not span.has(next) { break }
+    span.first = next
+  }
+
+  to = @make_room([span], @entries.priority(from), edit moves)
   @move(from, to, edit moves)
 }

@@ -29,10 +29,9 @@ pub inline fn Entries.scan(
       continue
     }
 
-    used = ~@free.words[group]
-    if may_hold(@ranges.groups[group]) and used != 0 {
+    if may_hold(@ranges.groups[group]) and @used_in(group) != 0 {
       effort += 4 + 4 * n
-      var bits = @overlapping_in(group, pattern) & used
+      var bits = @overlapping_in(group, pattern) & @used_in(group)
       if group == top_group { bits = bits_from(bits, top % group_rows, :down) }
       if group == bottom_group { bits = bits_from(bits, bottom % group_rows, :up) }
       while bits != 0 {
@@ -67,6 +66,41 @@ pub fn Entries.scan_for_all(self, pattern: Pattern<n>, span: Span) -> List<Size>
   )
 
   rows
+}
+
+// Estimates how many rules in 128 overlap a pattern, from those in the two groups nearest to a row.
+pub fn Entries.breadth(self, pattern: Pattern<n>, near: Size) -> Int {
+  first = max(near - group_rows / 2, 0) / group_rows
+  var overlapping = 0, compared = 0
+  for group in first..min(first + 2, @free.words.size) {
+    used = @used_in(group)
+    overlapping += (@overlapping_in(group, pattern) & used).count_ones()
+    compared += used.count_ones()
+  }
+
+  128 * overlapping / max(compared, 1)
+}
+
+// Lists one in every `stride` of the rows that are in use.
+pub simd fn Entries.every_nth_row(self, stride: Size) -> List<Int> {
+  var rows = List<Int>(), to_skip = stride / 2
+  for group in 0..@free.words.size {
+    var used = @used_in(group)
+    while to_skip < used.count_ones() {
+      for _ in 0..to_skip { used &= used - 1 }
+      rows.push(group * group_rows + used.trailing_zeros())
+      to_skip = stride
+    }
+
+    to_skip -= used.count_ones()
+  }
+
+  rows
+}
+
+// Returns a bit for each row of a group, which is set if the row is in use.
+inline fn Entries.used_in(self, group: Size) -> u64 {
+  bits_from(~@free.words[group], min(@row_count - 1 - group * group_rows, 63), :up)
 }
 
 // Returns a bit for each row of a group, free or not, which is set if its pattern overlaps this

@@ -303,3 +303,17 @@ test "several tasks can change a table while another scrubs it" with SharedRig =
 
   SharedRig.finish()
 }
+
+test "a sorted load gets back the gaps that it left, in few moves and with no wrong answer" {
+  step = each(-1, 1)
+  var rig = Rig.new(49)
+  for number in 0..48 {
+    before = copy rig.rules
+    text = if number % 8 == 7 { "*****" } else { packets[number % 32][..] }
+    rig.rules.push(ModelRule { text, priority: step * number, action: u32(number) })
+    _ = with Registers = edit rig.watched { rig.table.insert(rig.rules[number].real()) }
+    rig.watched.check_change(before, rig.rules)
+  }
+
+  expect 0 < rig.table.moves <= 48 * 4 / 3
+}
