@@ -7,9 +7,10 @@ part of layout
 data Chain { displaced: List<Size>, span: Span, free_row: Size }
 
 // Frees a row in one of the spans by as few moves as any chain in one direction takes, and returns
-// it. There has to be a free row in or beyond one of them. `priority` is that of the row's new
-// rule, and each span ends at its fence, which it can take because the rule there moves on first.
-fn Layout.make_room(edit self, spans: [Span], priority: Int, edit moves: List<Move<n>>) -> Size {
+// it. There has to be a free row in or beyond one of them. `rule` is the one that
+// needs the row, and each span ends at its fence, which it can take because the rule there moves on
+// first.
+fn Layout.make_room(edit self, spans: [Span], rule: Rule<n>, edit moves: List<Move<n>>) -> Size {
   var chains = spans.filter_map(span => {
     Chain { displaced: [], span, free_row: try @entries.free.nearest(span.first, span.direction) }
   })
@@ -19,7 +20,7 @@ fn Layout.make_room(edit self, spans: [Span], priority: Int, edit moves: List<Mo
   // The chains grow in turn, so no more of a long one is searched than the shortest one takes.
   loop {
     for edit chain in chains {
-      if chain.reaches_free_row(chain.span.last) { return @follow(chain, priority, edit moves) }
+      if chain.reaches_free_row(chain.span.last) { return @follow(chain, rule, edit moves) }
       @lengthen(edit chain)
     }
   }
@@ -57,12 +58,12 @@ fn Layout.was_fenced_by(self, row: Size, direction: Direction, limit: Int) -> Bo
 }
 
 // Makes a chain's moves, from its free end back, and returns the row that's left free.
-fn Layout.follow(edit self, chain: Chain, priority: Int, edit moves: List<Move<n>>) -> Size {
-  var span = chain.span, last_priority = priority
+fn Layout.follow(edit self, chain: Chain, rule: Rule<n>, edit moves: List<Move<n>>) -> Size {
+  var span = chain.span, last_rule = rule
   if chain.displaced.last() is some(row) {
     // The search stopped at the nearest free row, but this rule may belong farther on.
-    last_priority = @entries.priority(row)
-    best = @free_row_within(@whole_table(), last_priority) else panic("a row is free")
+    last_rule = @entries.rule(row)
+    best = @free_row_within(@whole_table(), last_rule) else panic("a row is free")
     if span.direction.is_beyond(best, chain.free_row) {
       span.last = @fence(row, span.direction, limit: best + span.direction.step)
     }
@@ -70,8 +71,7 @@ fn Layout.follow(edit self, chain: Chain, priority: Int, edit moves: List<Move<n
 
   before_first = span.first - span.direction.step
   bounds = Bounds { above: min(before_first, span.last), below: max(before_first, span.last) }
-  var to =
-    @free_row_within(bounds, last_priority) else panic("a finished chain's span has a free row")
+  var to = @free_row_within(bounds, last_rule) else panic("a finished chain's span has a free row")
   for from in reverse chain.displaced {
     @move(from, to, edit moves)
     to = from

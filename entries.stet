@@ -72,6 +72,18 @@ pub inline fn Entries.precedes(self, row: Size, other: Entry<n>) -> Bool {
   @id(row) <= other.id
 }
 
+// Estimates how many of a free row's registers differ from a rule's, by the rule that it last held.
+pub inline fn Entries.registers_to_change(self, row: Size, rule: Rule<n>) -> Int {
+  (held, wanted) = (@pattern(row), rule.pattern)
+  var count = Int(@actions.get(row) != rule.action)
+  for word in 0..n {
+    count += Int(held.care[word] != wanted.care[word])
+    count += Int((held.value[word] & wanted.care[word]) != wanted.value[word])
+  }
+
+  count
+}
+
 pub fn Entries.row_of(self, id: RuleId) -> Size? {
   var link = @first_links.get(@bucket(id))
   while link != 0 {

@@ -1,10 +1,12 @@
 // The driver's record of which rule belongs in which row. It plans each change in full and touches
 // no register, so a plan that breaks the order of the rules panics before the chip has seen it.
 
-part chain, overlaps, reorder
+part chain, free_rows, overlaps, reorder
 
+import ./curve { Band }
 import ./entries { Entries, Entry, RuleId }
 import ./homes { Homes }
+import ./leftovers { Leftovers }
 import ./overlap_tree { OverlapTree }
 import ./packed_ints { PackedInts }
 import ./pattern { Pattern, Rule }
@@ -25,6 +27,7 @@ pub type Layout<n> {
   meter: Meter = Meter {},
   past_fences: [PackedInts; 2],
   homes: Homes,
+  leftovers: Leftovers,
 }
 
 // The last overlapping row that has to come before a rule, and the first that has to come after.
@@ -36,6 +39,7 @@ pub fn Layout.new(row_count: Size) -> Layout<n> {
     entries: Entries.new(row_count),
     past_fences: [PackedInts.zeros(row_count), PackedInts.zeros(row_count)],
     homes: Homes.new(),
+    leftovers: Leftovers.new(),
   }
 }
 
@@ -47,7 +51,7 @@ pub fn Layout.place(edit self, entry: Entry<n>) -> Placement<n> {
   @review_method()
   @homes.note_arrival(entry.rule.priority, @entries)
   var moves = List<Move<n>>()
-  var row = @free_row_within(@whole_table(), entry.rule.priority) else panic("a row is free")
+  var row = @free_row_within(@whole_table(), entry.rule) else panic("a row is free")
   if not @fits(row, entry) {
     row = @find_room(entry, edit moves)
     if not @fits(row, entry) { panic("a plan keeps overlapping rules in order of priority") }
@@ -68,14 +72,14 @@ fn Layout.find_room(edit self, entry: Entry<n>, edit moves: List<Move<n>>) -> Si
     bounds = @bounds(entry, @whole_table())
   }
 
-  if @free_row_within(bounds, entry.rule.priority) is some(row) { return row }
+  if @free_row_within(bounds, entry.rule) is some(row) { return row }
 
   if @homes.load.rows_to_pack(@entries.row_count) is some(span) {
     @pack(span, edit moves)
   } else {
     downward = Span { direction: :down, first: bounds.above + 1, last: bounds.below }
     upward = Span { direction: :up, first: bounds.below - 1, last: bounds.above }
-    freed = @make_room([downward, upward], entry.rule.priority, edit moves)
+    freed = @make_room([downward, upward], entry.rule, edit moves)
 
     // In a sorted load, the next rule would only displace this one from that row again.
     if not @homes.load.is_steady() { return freed }
@@ -130,7 +134,7 @@ pub fn Layout.evacuate(edit self, row: Size) -> List<Move<n>> {
   var moves = List<Move<n>>()
   downward = Span { direction: :down, first: row + 1, last: @fence(row, :down, @edge(:down)) }
   upward = Span { direction: :up, first: row - 1, last: @fence(row, :up, @edge(:up)) }
-  to = @make_room([downward, upward], @entries.priority(row), edit moves)
+  to = @make_room([downward, upward], @entries.rule(row), edit moves)
   @move(row, to, edit moves)
   moves
 }
@@ -138,7 +142,8 @@ pub fn Layout.evacuate(edit self, row: Size) -> List<Move<n>> {
 // Forgets a rule, and returns the row that it was in.
 pub fn Layout.remove(edit self, id: RuleId) -> Size? {
   row = try @entries.row_of(id)
-  _ = @vacate(row)
+  removed = @vacate(row)
+  @leftovers.add(row, removed.rule)
   row
 }
 
@@ -146,21 +151,6 @@ fn Layout.whole_table(self) -> Bounds { Bounds { above: @edge(:up), below: @edge
 
 fn Layout.edge(self, direction: Direction) -> Int {
   if direction is :up { -1 } else { @entries.row_count }
-}
-
-// Picks the free row that's closest to the home of a rule with this priority.
-fn Layout.free_row_within(edit self, bounds: Bounds, priority: Int) -> Size? {
-  if bounds.below - bounds.above < 2 { return none }
-
-  target = @homes.band_for(priority, @entries).middle().clamp(bounds.above + 1, bounds.below - 1)
-  var best: Size? = none
-  for direction in Direction.all {
-    row = @entries.free.nearest(target, direction) else continue
-    is_closer = best is not some(other) or (row - target).abs() < (other - target).abs()
-    if is_closer and bounds.above < row < bounds.below { best = row }
-  }
-
-  best
 }
 
 fn Layout.move(edit self, from: Size, to: Size, edit moves: List<Move<n>>) {

@@ -234,3 +234,11 @@ test "nothing is found beyond either end" {
   var layout = layout_of(["*"] + List<Str>.filled(1022, "") + ["*"])
   expect layout.fence(0, :up, -1) == -1 and layout.fence(1023, :down, 1024) == 1024
 }
+
+test "a rule passes over the nearest free row for one that last held its pattern" {
+  var layout = layout_of(List.filled_by(12, row => row.to_radix(2, 4)).map(text => text[..]))
+  for id in [4, 6, 8] { _ = layout.remove(RuleId(id)) }
+  for priority in [1, 0, 1, 0] { layout.homes.note_arrival(priority, layout.entries) }
+  expect layout.free_row_within(layout.whole_table(), rule("1111", priority: -60)) == 6
+  expect layout.free_row_within(layout.whole_table(), rule("1000", priority: -60)) == 8
+}

@@ -97,6 +97,6 @@ fn Layout.carry(
     span.first = next
   }
 
-  to = @make_room([span], @entries.priority(from), edit moves)
+  to = @make_room([span], @entries.rule(from), edit moves)
   @move(from, to, edit moves)
 }

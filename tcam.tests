@@ -317,3 +317,18 @@ test "a sorted load gets back the gaps that it left, in few moves and with no wr
 
   expect 0 < rig.table.moves <= 48 * 4 / 3
 }
+
+test "a route takes over the row of one with its length and next hop, in two writes"
+    with Registers = SimulatedChip<1>.new(1024) {
+  var table = Table<1>.open(), ids = List<RuleId>()
+  for number in 0..800 {
+    length = 12 + number % 2
+    ids.push(table.insert(rule(number.to_radix(2, 12).pad_end(length, '0'), length, u32(number))))
+  }
+
+  row = table.row_of(ids[301])
+  for number in [101, 301, 501] { _ = table.remove(ids[number]) }
+  writes = Registers.writes
+  id = table.insert(rule("1".repeat(13), priority: 13, action: 301))
+  expect table.row_of(id) == row and Registers.writes == writes + 2
+}
