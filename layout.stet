@@ -48,6 +48,7 @@ pub fn Layout.new(row_count: Size) -> Layout<n> {
 pub fn Layout.place(edit self, entry: Entry<n>) -> Placement<n> {
   require @entries.size < @entries.row_count
 
+  if @tree is some(tree) { tree.prefetch(entry.rule.pattern) }
   @review_method()
   @homes.note_arrival(entry.rule.priority, @entries)
   var moves = List<Move<n>>()

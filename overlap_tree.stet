@@ -54,6 +54,16 @@ pub fn OverlapTree.of(entries: Entries<n>) -> OverlapTree<n> {
 // Whether it has grown so much that its fields may no longer suit its rules.
 pub fn OverlapTree.is_outgrown(self) -> Bool { @nodes.size > 2 * @nodes_when_built + 64 }
 
+// Starts loading the root's child for a pattern. In a large tree, waiting for that is most of the
+// time that a search takes.
+pub inline fn OverlapTree.prefetch(self, pattern: Pattern<n>) {
+  :branch(root) = @nodes[0].kind else return
+  child = root.first_child + root.field.of(pattern.value)
+  @nodes.prefetch(child)
+  @rows.prefetch(child * leaf_size)
+  @rows.prefetch((child + 1) * leaf_size)
+}
+
 // Adds a row that's in use.
 pub fn OverlapTree.add(edit self, row: Size, pattern: Pattern<n>, entries: Entries<n>) {
   first = @first_leaf(pattern)
@@ -74,6 +84,7 @@ pub fn OverlapTree.add(edit self, row: Size, pattern: Pattern<n>, entries: Entri
 
 // Takes the pattern that the row was added with.
 pub fn OverlapTree.remove(edit self, row: Size, pattern: Pattern<n>) {
+  @prefetch(pattern)
   var at = @first_leaf(pattern)
   loop {
     var found: Size? = none

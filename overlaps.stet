@@ -58,6 +58,12 @@ fn Layout.bounds(edit self, entry: Entry<n>, window: Bounds) -> Bounds {
   @meter.effort += effort
   var bounds = window
   for row in @candidates {
+    // The range is nearly always enough, and it's in the cache when the row's own priority isn't.
+    range = @entries.range_around(row)
+    may_be_above = range.highest >= entry.rule.priority and row > bounds.above
+    may_be_below = range.lowest <= entry.rule.priority and row < bounds.below
+    if not may_be_above and not may_be_below { continue }
+
     precedes = @entries.precedes(row, entry)
     is_tighter = if precedes { row > bounds.above } else { row < bounds.below }
     if is_tighter and @entries.pattern(row).overlaps(entry.rule.pattern) {

@@ -34,6 +34,8 @@ pub inline fn PackedInts.set(edit self, index: Size, number: Int) {
   @bytes.store_le64(at, (@bytes.load_le64(at) & ~@mask) | code)
 }
 
+pub inline fn PackedInts.prefetch(self, index: Size) { @bytes.prefetch(index * @width) }
+
 fn PackedInts.widen(edit self, width: Width) {
   hint.no_inline()
 

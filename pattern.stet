@@ -31,13 +31,18 @@ pub fn Pattern.anything() -> Pattern<n> { Pattern { value: [0; n], care: [0; n] 
 pub fn Pattern.with_field(self, at: Size, width: Size, bits: u32) -> Pattern<n> {
   require width <= 32, at + width <= 32 * n, bits.bit_width() <= width
 
+  if width == 0 { return self }
+
+  // The field is lined up in 64 bits, of which any in the lower half belong to the next word.
+  word = at / 32
+  shift = 64 - at % 32 - width
+  (mask, field) = (((u64(1) << width) - 1) << shift, u64(bits) << shift)
   var value = @value, care = @care
-  for offset in 0..width {
-    word = (at + offset) / 32
-    mask = bit_mask(at + offset)
-    is_one = ((bits >> (width - 1 - offset)) & 1) == 1
-    value[word] = if is_one { value[word] | mask } else { value[word] & ~mask }
-    care[word] |= mask
+  value[word] = (value[word] & ~u32(mask >> 32)) | u32(field >> 32)
+  care[word] |= u32(mask >> 32)
+  if word + 1 < n {
+    value[word + 1] = (value[word + 1] & ~u32.wrap(mask)) | u32.wrap(field)
+    care[word + 1] |= u32.wrap(mask)
   }
 
   Pattern.new(value, care)
@@ -85,9 +90,6 @@ pub fn Pattern.overlaps(self, other: Pattern<n>) -> Bool {
 
   true
 }
-
-// The mask of one of a key's bits within its word.
-fn bit_mask(bit: Size) -> u32 { u32(1) << (31 - bit % 32) }
 
 // If a packet can tell which of two rules comes first, they count as overlapping.
 pub proof fn no_overlap_is_missed<n>(a: Pattern<n>, b: Pattern<n>, key: [u32; n]) {

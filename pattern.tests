@@ -28,3 +28,31 @@ test "patterns overlap unless one has a 0 where the other has a 1" {
   expect not parsed("1*").overlaps(parsed("00"))
   expect not parsed("*".repeat(63) + "1").overlaps(parsed("*".repeat(63) + "0"))
 }
+
+// The plain version, which sets a bit at a time.
+fn plain_with_field(pattern: Pattern<3>, at: Size, width: Size, bits: u32) -> Pattern<3> {
+  var value = pattern.value, care = pattern.care
+  for offset in 0..width {
+    word = (at + offset) / 32
+    mask = u32(1) << (31 - (at + offset) % 32)
+    is_one = ((bits >> (width - 1 - offset)) & 1) == 1
+    value[word] = if is_one { value[word] | mask } else { value[word] & ~mask }
+    care[word] |= mask
+  }
+
+  Pattern.new(value, care)
+}
+
+test "a field is set as it would be a bit at a time" (
+  value: [u32; 3],
+  care: [u32; 3],
+  number: u32,
+  start: u8,
+) {
+  pattern = Pattern.new(value, care)
+  at = start % 97
+  for width in 0..=min(32, 96 - at) {
+    bits = u32(u64(number) >> (32 - width))
+    expect pattern.with_field(at, width, bits) == plain_with_field(pattern, at, width, bits)
+  }
+}

@@ -115,6 +115,11 @@ simd fn Entries.overlapping_in(self, group: Size, pattern: Pattern<n>) -> u64 {
   bits
 }
 
+// A range that includes the priority of the rule in a row.
+pub inline fn Entries.range_around(self, row: Size) -> PriorityRange {
+  @ranges.regions[row / group_rows / region_groups]
+}
+
 // Brings a group's range up to date, after a rule with this priority has left it.
 fn Entries.narrow_range(edit self, group: Size, priority: Int) {
   before = @ranges.groups[group]
