@@ -14,13 +14,37 @@ const row_cost = 8
 
 const most_rows_tried = 16
 
+// Up to one row in this many is left waiting for a rule like its last, while others take new rows.
+const leftover_share = 128
+
+// Gives a new rule the next row of its priority's stretch, unless a leftover would save it writes.
+inline fn Layout.row_in_stretch(edit self, entry: Entry<n>) -> Size? {
+  if entry.id <= @entries.newest_id or not @wants_stretches() { return none }
+
+  anywhere = Band { first: 0, last: @entries.row_count - 1 }
+  if @leftovers.find(entry.rule, anywhere, @entries) is not none { return none }
+  @stretches.take_row(entry.rule)
+}
+
+fn Layout.open_stretch(edit self, priority: Int) {
+  if not @wants_stretches() { return }
+
+  band = @homes.band_for(priority, @entries)
+  if is_wide(band) { @stretches.open(priority, band, @entries) }
+}
+
+inline fn Layout.wants_stretches(self) -> Bool {
+  not @homes.load.is_under_way() and @leftovers.size <= @entries.row_count / leftover_share
+}
+
+fn is_wide(band: Band) -> Bool { band.last - band.first >= wide_band }
+
 // Picks a free row between some bounds, if there is one.
 fn Layout.free_row_within(edit self, bounds: Bounds, rule: Rule<n>) -> Size? {
   if bounds.below - bounds.above < 2 { return none }
 
   band = @homes.band_for(rule.priority, @entries)
-  is_wide = band.last - band.first >= wide_band
-  if is_wide {
+  if is_wide(band) {
     allowed = Band {
       first: max(band.first, bounds.above + 1),
       last: min(band.last, bounds.below - 1),
@@ -38,7 +62,7 @@ fn Layout.free_row_within(edit self, bounds: Bounds, rule: Rule<n>) -> Size? {
   }
 
   var best = try walk.nearest()
-  if is_wide or @leftovers.is_empty() or @homes.load.is_next(rule.priority) { return best }
+  if is_wide(band) or @leftovers.is_empty() or @homes.load.is_next(rule.priority) { return best }
 
   var least_cost = Int.max_value()
   for _ in 0..most_rows_tried {

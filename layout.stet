@@ -11,6 +11,7 @@ import ./overlap_tree { OverlapTree }
 import ./packed_ints { PackedInts }
 import ./pattern { Pattern, Rule }
 import ./row_set { Direction, RowSet, Span }
+import ./stretches { Stretches }
 
 pub data Move<n> { rule: Rule<n>, from: Size, to: Size }
 
@@ -28,6 +29,7 @@ pub type Layout<n> {
   past_fences: [PackedInts; 2],
   homes: Homes,
   leftovers: Leftovers,
+  stretches: Stretches<n>,
 }
 
 // The last overlapping row that has to come before a rule, and the first that has to come after.
@@ -40,17 +42,24 @@ pub fn Layout.new(row_count: Size) -> Layout<n> {
     past_fences: [PackedInts.zeros(row_count), PackedInts.zeros(row_count)],
     homes: Homes.new(),
     leftovers: Leftovers.new(),
+    stretches: Stretches.new(),
   }
 }
 
 // Finds a row for a rule, moving others if it has to. A rule with the same id keeps a row of its
 // own until the new one is in place.
-pub fn Layout.place(edit self, entry: Entry<n>) -> Placement<n> {
+pub inline fn Layout.place(edit self, entry: Entry<n>) -> Placement<n> {
   require @entries.size < @entries.row_count
 
   if @tree is some(tree) { tree.prefetch(entry.rule.pattern) }
-  @review_method()
   @homes.note_arrival(entry.rule.priority, @entries)
+  row = @row_in_stretch(entry) else return @place_by_search(entry)
+  @record(row, entry)
+  Placement { moves: [], row, replaced: none }
+}
+
+fn Layout.place_by_search(edit self, entry: Entry<n>) -> Placement<n> {
+  @review_method()
   var moves = List<Move<n>>()
   var row = @free_row_within(@whole_table(), entry.rule) else panic("a row is free")
   if not @fits(row, entry) {
@@ -62,6 +71,8 @@ pub fn Layout.place(edit self, entry: Entry<n>) -> Placement<n> {
   replaced = @entries.row_of(entry.id)
   @put(row, entry)
   if replaced is some(old_row) { _ = @vacate(old_row) }
+  @leftovers.note_use()
+  @open_stretch(entry.rule.priority)
   Placement { moves, row, replaced }
 }
 
@@ -165,6 +176,11 @@ fn Layout.move(edit self, from: Size, to: Size, edit moves: List<Move<n>>) {
 }
 
 fn Layout.put(edit self, row: Size, entry: Entry<n>) {
+  @stretches.note_rule(row, entry.rule)
+  @record(row, entry)
+}
+
+inline fn Layout.record(edit self, row: Size, entry: Entry<n>) {
   @entries.put(row, entry)
   if edit @tree is some(tree) { tree.add(row, entry.rule.pattern, @entries) }
 }

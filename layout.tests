@@ -242,3 +242,29 @@ test "a rule passes over the nearest free row for one that last held its pattern
   expect layout.free_row_within(layout.whole_table(), rule("1111", priority: -60)) == 6
   expect layout.free_row_within(layout.whole_table(), rule("1000", priority: -60)) == 8
 }
+
+// Compares a rule with every other.
+fn Layout.is_plainly_in_order(self, row: Size) -> Bool {
+  rank = (-@entries.priority(row), Int(@entries.id(row)))
+  @plain_overlapping(@entries.pattern(row))
+    .all(other => (other < row) == ((-@entries.priority(other), Int(@entries.id(other))) < rank))
+}
+
+test "rules that share a few priorities stay in order, as their mix shifts" (seed: u32) {
+  var rng = random.new(seed), layout = Layout<1>.new(rng.between(700, 1500))
+  priorities = [0, 1, 2, rng.choice([3, 32, -1]) else 3]
+  chance_of_care = rng.float().sqrt()
+  var weights = [1.0; 4]
+  for number in 0..200 {
+    if rng.chance(0.05) { weights[rng.below(4)] = 8.0 * rng.float() }
+    if rng.chance(0.1) { _ = layout.remove(RuleId(rng.between(0, number))) }
+
+    id = RuleId(if rng.chance(0.05) { rng.between(0, number) } else { number })
+    priority = priorities[rng.weighted(weights) else 0]
+    added = rule(random_text(edit rng, 10, chance_of_care), priority)
+    placement = layout.place(Entry { id, rule: added })
+    expect layout.is_plainly_in_order(placement.row)
+  }
+
+  expect is_in_order(layout.listed())
+}

@@ -11,8 +11,8 @@ const bucket_bits = 10
 const bucket_size = 64
 
 // Nothing tells it when a row is used again, so each is checked when it's found. There are no
-// buckets until the first row is added.
-pub type Leftovers { buckets: List<List<Size>> = [] }
+// buckets until the first row is added. `size` is roughly how many rows are waiting.
+pub type Leftovers { buckets: List<List<Size>> = [], pub readonly size: Size = 0 }
 
 pub fn Leftovers.new() -> Leftovers { Leftovers {} }
 
@@ -23,7 +23,11 @@ pub fn Leftovers.add<n>(edit self, row: Size, rule: Rule<n>) {
   edit rows = @buckets[bucket_for(rule)]
   if rows.size == bucket_size { rows.remove_range(0, bucket_size / 2) }
   rows.push(row)
+  @size += 1
 }
+
+// Records that a rule has taken a row that was probably one of these.
+pub fn Leftovers.note_use(edit self) { @size = max(@size - 1, 0) }
 
 // Finds a free row in a band that last held a rule like this one.
 pub inline fn Leftovers.find<n>(

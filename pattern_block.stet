@@ -13,6 +13,12 @@ pub fn PatternBlock.blank() -> PatternBlock<n> {
   PatternBlock { values: [[0; lanes]; n], cares: [[0; lanes]; n] }
 }
 
+pub fn PatternBlock.filled(pattern: Pattern<n>) -> PatternBlock<n> {
+  var block = PatternBlock<n>.blank()
+  for lane in 0..lanes { block.set(lane, pattern) }
+  block
+}
+
 pub inline fn PatternBlock.get(self, lane: Lane) -> Pattern<n> {
   var value = [u32(0); n], care = [u32(0); n]
   for word in 0..n {

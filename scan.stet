@@ -81,6 +81,14 @@ pub fn Entries.breadth(self, pattern: Pattern<n>, near: Size) -> Int {
   128 * overlapping / max(compared, 1)
 }
 
+// Returns the first row of the first group that has no rules and lies between two rows.
+pub fn Entries.first_vacant_group(self, first: Int, last: Int) -> Size? {
+  start = max(first, 0).ceil_div(group_rows)
+  end = min(last + 1, @row_count) / group_rows
+  if start >= end { return none }
+  (start + try @free.words[start..end].find(u64.max_value())) * group_rows
+}
+
 // Lists one in every `stride` of the rows that are in use.
 pub simd fn Entries.every_nth_row(self, stride: Size) -> List<Int> {
   var rows = List<Int>(), to_skip = stride / 2
