@@ -40,8 +40,8 @@ pub fn Entries.new(row_count: Size) -> Entries<n> {
     patterns: List.filled(row_count.ceil_div(group_rows) * group_blocks, PatternBlock<n>.blank()),
     priorities: PackedInts.zeros(row_count),
     actions: PackedInts.zeros(row_count),
-    ids: PackedInts.zeros(row_count),
-    first_links: PackedInts.zeros(1 << (row_count - 1).bit_width()),
+    ids: PackedInts.zeros(row_count, expected: row_count),
+    first_links: PackedInts.zeros(1 << (row_count - 1).bit_width(), expected: row_count),
     next_links: PackedInts.zeros(row_count),
   }
 }
@@ -85,8 +85,11 @@ pub inline fn Entries.registers_to_change(self, row: Size, rule: Rule<n>) -> Int
 }
 
 pub fn Entries.row_of(self, id: RuleId) -> Size? {
+  if id > @newest_id { return none }
+
   var link = @first_links.get(@bucket(id))
   while link != 0 {
+    @prefetch(link - 1)
     if @id(link - 1) == id { return link - 1 }
     link = @next_links.get(link - 1)
   }
@@ -128,6 +131,13 @@ pub fn Entries.vacate(edit self, row: Size) {
     while @next_links.get(link - 1) != row + 1 { link = @next_links.get(link - 1) }
     @next_links.set(link - 1, @next_links.get(row))
   }
+}
+
+// Starts loading a row's rule, so that the cache misses of its columns come all at once.
+inline fn Entries.prefetch(self, row: Size) {
+  @patterns.prefetch(row / lanes)
+  @priorities.prefetch(row)
+  @actions.prefetch(row)
 }
 
 inline fn Entries.bucket(self, id: RuleId) -> Size { Int(id) & (@first_links.size - 1) }

@@ -54,6 +54,7 @@ pub inline fn Layout.place(edit self, entry: Entry<n>) -> Placement<n> {
   if @tree is some(tree) { tree.prefetch(entry.rule.pattern) }
   @homes.note_arrival(entry.rule.priority, @entries)
   row = @row_in_stretch(entry) else return @place_by_search(entry)
+  @note_no_search()
   @record(row, entry)
   Placement { moves: [], row, replaced: none }
 }
@@ -187,6 +188,7 @@ inline fn Layout.record(edit self, row: Size, entry: Entry<n>) {
 
 fn Layout.vacate(edit self, row: Size) -> Entry<n> {
   entry = @entries.entry(row)
+  if @tree is some(tree) { tree.prefetch(entry.rule.pattern) }
   @entries.vacate(row)
   if edit @tree is some(tree) { tree.remove(row, entry.rule.pattern) }
   entry

@@ -5,7 +5,6 @@
 // rules, so the tree may report rows that don't overlap, but it misses none that do.
 
 import masks
-import random
 import ./entries { Entries }
 import ./fields { Field }
 import ./packed_ints { PackedInts }
@@ -16,7 +15,7 @@ const leaf_size = 16
 // A full leaf goes on in its `rest`, until there are this many in a list.
 const leaves_to_split = 4
 
-// Fields are chosen from at most this many patterns.
+// Fields are chosen from about this many patterns.
 const sample_size = 128
 
 // The effort of a visit to a node, or of reporting a row, in roughly nanoseconds.
@@ -40,13 +39,18 @@ type Leaf<n> {
 pub type OverlapTree<n> { nodes: List<Node<n>>, rows: PackedInts, nodes_when_built: Size = 0 }
 
 pub fn OverlapTree.of(entries: Entries<n>) -> OverlapTree<n> {
-  var rows = List<Size>()
+  var tree = OverlapTree<n> { nodes: [], rows: PackedInts.zeros(0, expected: entries.row_count) }
+  root = tree.add_leaves(1, [0; n])
+  tree.make_node(root, entries.every_nth_row(sample_stride(entries.size)), entries.size, entries)
+
+  var overflow = Map<Size, List<Size>>()
   for row in 0..entries.row_count {
-    if entries.is_used(row) { rows.push(row) }
+    if not entries.is_used(row) { continue }
+    tree.prefetch(entries.pattern(min(row + 16, entries.row_count - 1)))
+    tree.append_or_set_aside(root, row, entries.pattern(row), edit overflow)
   }
 
-  var tree = OverlapTree<n> { nodes: [], rows: PackedInts.zeros(0) }
-  tree.build(tree.add_leaves(1, [0; n]), rows, entries)
+  for first, rows in overflow { tree.split(first, rows, entries) }
   tree.nodes_when_built = tree.nodes.size
   tree
 }
@@ -70,21 +74,11 @@ pub fn OverlapTree.add(edit self, row: Size, pattern: Pattern<n>, entries: Entri
   length = @append(first, row, pattern) else return
 
   // A list that can't be split is only tried again when it has doubled.
-  if length > leaves_to_split and (length - 1).is_power_of_two() {
-    var rows = List<Size>(), at = first
-    loop {
-      @each_in_leaf(at, Pattern<n>.anything(), slot => rows.push(@rows.get(slot)))
-      at = @nodes[at].rest
-      if at == 0 { break }
-    }
-
-    @build(first, rows, entries)
-  }
+  if length > leaves_to_split and (length - 1).is_power_of_two() { @split(first, [], entries) }
 }
 
 // Takes the pattern that the row was added with.
 pub fn OverlapTree.remove(edit self, row: Size, pattern: Pattern<n>) {
-  @prefetch(pattern)
   var at = @first_leaf(pattern)
   loop {
     var found: Size? = none
@@ -163,8 +157,8 @@ inline fn Leaf.bytes_of(self, pattern: Pattern<n>, word: Size) -> (u8, u8) {
 }
 
 // The start of the list of leaves that a pattern belongs in.
-inline fn OverlapTree.first_leaf(self, pattern: Pattern<n>) -> Size {
-  var at: Size = 0
+inline fn OverlapTree.first_leaf(self, pattern: Pattern<n>, start: Size = 0) -> Size {
+  var at = start
   while @nodes[at].kind is :branch(branch) { at = branch.child_for(pattern) else @nodes[at].rest }
   at
 }
@@ -202,6 +196,10 @@ inline fn OverlapTree.append(edit self, first: Size, row: Size, pattern: Pattern
 // Returns the index of the first new leaf.
 fn OverlapTree.add_leaves(edit self, count: Size, shifts: [u8; n]) -> Size {
   first = @nodes.size
+
+  // Some of them will fill up and need another, which shouldn't make the lists be copied.
+  @nodes.reserve(count * 3 / 2)
+  @rows.reserve(count * 3 / 2 * leaf_size)
   @nodes.grow_by(count, empty_leaf(shifts))
   @rows.grow_by(count * leaf_size)
   first
@@ -211,51 +209,74 @@ fn empty_leaf<n>(shifts: [u8; n]) -> Node<n> {
   Node { kind: :leaf(Leaf { values: [[0; leaf_size]; n], cares: [[0; leaf_size]; n], shifts }) }
 }
 
-// Replaces a node with a tree of some rows. It has room for as many more like them as there would
-// be if the table filled up.
-fn OverlapTree.build(edit self, at: Size, rows: [Size], entries: Entries<n>) {
-  sample = sample_of(rows).map(row => entries.pattern(row))
-  leaves = rows.size.ceil_div(leaf_size)
-  max_width = (leaves * (entries.row_count / max(entries.size, 1)) * 3 / 4).bit_width()
-  best = if leaves >= leaves_to_split { fields.best_field(sample, max_width) } else { none }
-  shifts = fields.best_bytes(sample, used: best)
-  field = best else {
-    @nodes[at] = empty_leaf(shifts)
-    var last = at
+// Rebuilds a list of leaves, with some more rows, as a tree if there's a field to split them by.
+fn OverlapTree.split(edit self, first: Size, take rows: List<Size>, entries: Entries<n>) {
+  var at = first
+  loop {
+    @each_in_leaf(at, Pattern<n>.anything(), slot => rows.push(@rows.get(slot)))
+    at = @nodes[at].rest
+    if at == 0 { break }
+  }
+
+  var sample = List<Int>()
+  for index in 0..rows.size by sample_stride(rows.size) { sample.push(rows[index]) }
+  @make_node(first, sample, rows.size, entries)
+
+  if @nodes[first].kind is :leaf(_) {
+    var last = first
     for row in rows {
       if @append(last, row, entries.pattern(row)) is not none { last = @nodes[last].rest }
     }
+  } else {
+    var overflow = Map<Size, List<Size>>()
+    for row in rows {
+      @append_or_set_aside(first, row, entries.pattern(row), edit overflow)
+    }
 
+    for child, its_rows in overflow { @split(child, its_rows, entries) }
+  }
+}
+
+// Once a list of leaves is too long, its other rows wait in `overflow`, so that it's split only
+// once, by what all of them are like.
+inline fn OverlapTree.append_or_set_aside(
+  edit self,
+  start: Size,
+  row: Size,
+  pattern: Pattern<n>,
+  edit overflow: Map<Size, List<Size>>,
+) {
+  first = @first_leaf(pattern, start)
+  if @nodes[first].rest != 0 and edit overflow.get(first) is some(waiting) {
+    waiting.push(row)
+  } else if @append(first, row, pattern) is some(length) and length > leaves_to_split {
+    overflow[first] = []
+  }
+}
+
+// Makes a node an empty branch or leaf for some rules, of which it's given a sample. A branch has
+// room for as many more like them as there would be if the table filled up.
+fn OverlapTree.make_node(
+  edit self,
+  at: Size,
+  sample: [Int],
+  rule_count: Size,
+  entries: Entries<n>,
+) {
+  patterns = sample.map(row => entries.pattern(row))
+  leaves = rule_count.ceil_div(leaf_size)
+  max_width = (leaves * (entries.row_count / max(entries.size, 1)) * 3 / 4).bit_width()
+  best = if leaves > leaves_to_split { fields.best_field(patterns, max_width) } else { none }
+  shifts = fields.best_bytes(patterns, used: none)
+  field = best else {
+    @nodes[at] = empty_leaf(shifts)
     return
   }
 
-  branch = Branch { field, first_child: @add_leaves(Int(field.mask) + 1, shifts) }
-  rest = @add_leaves(1, fields.best_bytes(sample, used: none))
-  @nodes[at] = Node { rest, kind: :branch(branch) }
-
-  var counts = List.filled(rest + 1 - branch.first_child, 0)
-  for row in rows {
-    counts[(branch.child_for(entries.pattern(row)) else rest) - branch.first_child] += 1
-  }
-
-  var crowded = Map<Size, List<Size>>()
-  for row in rows {
-    pattern = entries.pattern(row)
-    child = branch.child_for(pattern) else rest
-    if counts[child - branch.first_child] > leaves_to_split * leaf_size {
-      crowded.get_or_insert(child, []).push(row)
-    } else {
-      _ = @append(child, row, pattern)
-    }
-  }
-
-  for child, its_rows in crowded { @build(child, its_rows, entries) }
+  first_child = @add_leaves(Int(field.mask) + 1, fields.best_bytes(patterns, used: field))
+  rest = @add_leaves(1, shifts)
+  @nodes[at] = Node { rest, kind: :branch(Branch { field, first_child }) }
 }
 
-// Picks at random, since even steps through consecutive addresses would all have the same low bits.
-fn sample_of(rows: [Size]) -> List<Size> {
-  if rows.size <= sample_size { return rows }
-
-  var rng = random.new(rows.size)
-  List.filled_by(sample_size, _ => rows[rng.below(rows.size)])
-}
+// It's odd, since even steps through consecutive addresses would all have the same low bits.
+fn sample_stride(rule_count: Size) -> Size { (rule_count / sample_size) | 1 }

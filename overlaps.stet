@@ -10,14 +10,17 @@ part of layout
 // use, or else a guess.
 type Meter { effort: Int = 0, searches: Int = 0, rival_effort: Int = 300 }
 
+// The effort of adding a rule to a large tree.
+const upkeep_effort = 100
+
 // A span is always scanned if it's no longer than this.
 const short_span = 512
 
-// Changes method if the other was cheaper. A review waits until the searches have taken about as
-// long as building a tree would.
+// Changes method if the other was cheaper. A review waits until the searches have taken a good
+// part of the time that building a tree would.
 inline fn Layout.review_method(edit self) {
   if @tree is some(tree) and tree.is_outgrown() { @build_tree() }
-  if @meter.effort < 20_000 + 64 * @entries.size + @entries.row_count { return }
+  if @meter.effort < 20_000 + 4 * @entries.size + @entries.row_count { return }
 
   mean = @meter.effort / @meter.searches
   if mean > @meter.rival_effort {
@@ -25,6 +28,14 @@ inline fn Layout.review_method(edit self) {
   }
 
   @meter = Meter { rival_effort: max(mean, @meter.rival_effort) }
+}
+
+// Records a rule that was placed without a search, which a tree would only have slowed down.
+inline fn Layout.note_no_search(edit self) {
+  if @tree is not none { return }
+
+  @meter.effort -= upkeep_effort
+  if @meter.effort < 0 { @meter = Meter { rival_effort: @meter.rival_effort } }
 }
 
 fn Layout.build_tree(edit self) {

@@ -9,9 +9,14 @@ pub type PackedInts { pub readonly size: Size, width: Width, mask: u64, bytes: L
 
 type Width = Int where 0 <= it <= 8
 
-pub fn PackedInts.zeros(size: Size) -> PackedInts {
-  PackedInts { size, width: 0, mask: 0, bytes: List.filled(8, u8(0)) }
+// It starts out wide enough for the `expected` number, which saves widening it later.
+pub fn PackedInts.zeros(size: Size, expected: Int = 0) -> PackedInts {
+  var zeros = PackedInts { size, width: 0, mask: 0, bytes: [] }
+  zeros.widen(encode(expected))
+  zeros
 }
+
+pub fn PackedInts.reserve(edit self, count: Size) { @bytes.reserve(count * @width) }
 
 // Adds zeros at the end.
 pub fn PackedInts.grow_by(edit self, count: Size) {
@@ -29,15 +34,17 @@ pub inline fn PackedInts.set(edit self, index: Size, number: Int) {
   require index < @size
 
   code = encode(number)
-  if code > @mask { @widen(code.bit_width().ceil_div(8)) }
+  if code > @mask { @widen(code) }
   at = index * @width
   @bytes.store_le64(at, (@bytes.load_le64(at) & ~@mask) | code)
 }
 
 pub inline fn PackedInts.prefetch(self, index: Size) { @bytes.prefetch(index * @width) }
 
-fn PackedInts.widen(edit self, width: Width) {
+fn PackedInts.widen(edit self, largest_code: u64) {
   hint.no_inline()
+
+  width = largest_code.bit_width().ceil_div(8)
 
   // Zeros aren't copied, so that pages which hold nothing else are never given memory.
   var bytes = List.filled(@size * width + 8, u8(0))
@@ -50,7 +57,7 @@ fn PackedInts.widen(edit self, width: Width) {
 
   @bytes = bytes
   @width = width
-  @mask = u64.max_value() >> (64 - 8 * width)
+  @mask = if width == 0 { 0 } else { u64.max_value() >> (64 - 8 * width) }
 }
 
 // The sign goes in the lowest bit, so that small negative numbers are short too.
