@@ -31,7 +31,9 @@ pub fn Curve.fit(priorities: [Int], rows: [Int], tolerance: Int) -> Curve {
   // A line from `start` is tried to the nearest of `ends`, and cut in two if it's too far off.
   var points: List<Point> = [all[0]], start = 0, ends: List<Int> = [all.size - 1]
   while ends.last() is some(end) {
-    if worst_miss(all[start..=end], tolerance) is some(offset) {
+    // If one line won't do, the priorities aren't evenly spread, and have to be followed closely.
+    allowed = if end - start == all.size - 1 { tolerance } else { tolerance / 32 }
+    if worst_miss(all[start..=end], allowed) is some(offset) {
       ends.push(start + offset)
     } else {
       points.push(all[end])
