@@ -7,7 +7,11 @@ pub type Shift = Int where 0 <= it < 32
 // A run of bits in one word of a key. `mask` has a 1 for each, once they're shifted down.
 pub data Field { word: Size, shift: Shift, mask: u32 }
 
-pub inline fn Field.of<n>(self, words: [u32; n]) -> u32 { (words[@word] >> @shift) & @mask }
+pub inline fn Field.of<n>(self, words: [u32; n]) -> u32 {
+  require @word < n
+
+  (words[@word] >> @shift) & @mask
+}
 
 // A field that scores less than this would rule out too few patterns to be worth a branch.
 const least_score = 0.05
@@ -62,6 +66,8 @@ pub fn best_bytes<n>(patterns: [Pattern<n>], used: Field?) -> [u8; n] {
 data DigitCounts { zeros: Int, ones: Int }
 
 fn digit_counts<n>(patterns: [Pattern<n>], word: Size) -> List<DigitCounts> {
+  require word < n
+
   List.filled_by(32, shift => {
     caring = patterns.sum(pattern => Int((pattern.care[word] >> shift) & 1))
     ones = patterns.sum(pattern => Int((pattern.value[word] >> shift) & 1))

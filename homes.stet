@@ -53,8 +53,8 @@ fn Homes.fit<n>(edit self, entries: Entries<n>) {
     count = rows.size
     rows = List.filled_by(count, rank => (2 * rank + 1) * entries.row_count / (2 * count))
 
-    // In a sample of k rules, chance seldom puts a rank out by more than 1.5 times the root of k.
-    noise = 3 * entries.row_count / (2 * entries.size.isqrt())
+    // In a sample of k rules, chance hardly ever puts a rank out by more than twice the root of k.
+    noise = 2 * entries.row_count / entries.size.isqrt()
     tolerance = min(noise, (entries.row_count - entries.size) / 4)
   }
 

@@ -13,6 +13,12 @@ import ./pattern { Pattern, Rule }
 import ./row_set { Direction, RowSet, Span }
 import ./stretches { Stretches }
 
+// A rule counts as a stray if it's this many rows from home.
+const stray_distance = 64
+
+// No more strays than this are sent home for one rule.
+const most_strays = 4
+
 pub data Move<n> { rule: Rule<n>, from: Size, to: Size }
 
 // The moves to make, in order, then the row to put the new rule in, and last the row to disable if
@@ -79,26 +85,61 @@ fn Layout.place_by_search(edit self, entry: Entry<n>) -> Placement<n> {
 
 // Returns a free row between a rule's bounds, after any moves that it takes to have one.
 fn Layout.find_room(edit self, entry: Entry<n>, edit moves: List<Move<n>>) -> Size {
-  var bounds = @bounds(entry, @whole_table())
-  if bounds.below < bounds.above {
-    @reorder(entry, bounds, edit moves)
-    bounds = @bounds(entry, @whole_table())
+  loop {
+    var bounds = @bounds(entry, @whole_table())
+    while @send_stray_home(bounds, entry.rule, edit moves) {
+      bounds = @bounds(entry, @whole_table())
+    }
+
+    if bounds.below < bounds.above {
+      @reorder(entry, bounds, edit moves)
+      bounds = @bounds(entry, @whole_table())
+    }
+
+    if @free_row_within(bounds, entry.rule) is some(row) { return row }
+
+    if @homes.load.rows_to_pack(@entries.row_count) is some(span) {
+      @pack(span, edit moves)
+    } else {
+      downward = Span { direction: :down, first: bounds.above + 1, last: bounds.below }
+      upward = Span { direction: :up, first: bounds.below - 1, last: bounds.above }
+      freed = @make_room([downward, upward], entry.rule, edit moves)
+
+      // In a sorted load, the next rule would only displace this one from that row again.
+      if not @homes.load.is_steady() { return freed }
+    }
+  }
+}
+
+// If one of its bounds would keep a rule far from home, and the rule there can get well out of the
+// way in one move, this makes that move and returns true. Otherwise one stray leads many astray.
+fn Layout.send_stray_home(
+  edit self,
+  bounds: Bounds,
+  rule: Rule<n>,
+  edit moves: List<Move<n>>,
+) -> Bool {
+  if @homes.load.is_under_way() or moves.size >= most_strays { return false }
+
+  home = @homes.band_for(rule.priority, @entries)
+  if is_wide(home) { return false }
+
+  for direction in Direction.all {
+    from = if direction is :up { bounds.above } else { bounds.below }
+    if not 0 <= from < @entries.row_count
+        or (home.middle() - from) * direction.step < stray_distance {
+      continue
+    }
+
+    stray = @entries.rule(from)
+    to = @free_row_within(@whole_table(), stray) else panic("a row is free")
+    if (to - from) * direction.step >= stray_distance and @fence(from, direction, limit: to) == to {
+      @move(from, to, edit moves)
+      return true
+    }
   }
 
-  if @free_row_within(bounds, entry.rule) is some(row) { return row }
-
-  if @homes.load.rows_to_pack(@entries.row_count) is some(span) {
-    @pack(span, edit moves)
-  } else {
-    downward = Span { direction: :down, first: bounds.above + 1, last: bounds.below }
-    upward = Span { direction: :up, first: bounds.below - 1, last: bounds.above }
-    freed = @make_room([downward, upward], entry.rule, edit moves)
-
-    // In a sorted load, the next rule would only displace this one from that row again.
-    if not @homes.load.is_steady() { return freed }
-  }
-
-  @find_room(entry, edit moves)
+  false
 }
 
 // Moves the rules in a span toward its first row, until there are no free rows between them.

@@ -268,3 +268,16 @@ test "rules that share a few priorities stay in order, as their mix shifts" (see
 
   expect is_in_order(layout.listed())
 }
+
+test "a stray is sent home, and doesn't drag a new rule after it" {
+  var layout = Layout<1>.new(1000)
+  for priority in [1, 0, 1, 0] { layout.homes.load.note_arrival(priority, layout.entries) }
+  for row in 0..1000 by 10 {
+    layout.put(row, Entry { id: RuleId(row), rule: rule("0", -row) })
+  }
+
+  layout.put(905, Entry { id: RuleId(905), rule: rule("1", priority: -105) })
+
+  placement = layout.place(newcomer("1", priority: -205))
+  expect steps(placement) is [(905, to)] and to < placement.row < 250
+}

@@ -118,6 +118,8 @@ fn OverlapTree.search_from(
       var filling: u32 = 0
       loop {
         child = branch.first_child + (branch.field.of(pattern.value) | filling)
+
+        // allow(may-not-terminate): a child always comes after its parent in `nodes`
         effort += @search_from(child, pattern, budget - effort, edit found)
         filling = (filling -% wild) & wild
         if filling == 0 or effort > budget { break }
@@ -233,6 +235,7 @@ fn OverlapTree.split(edit self, first: Size, take rows: List<Size>, entries: Ent
       @append_or_set_aside(first, row, entries.pattern(row), edit overflow)
     }
 
+    // allow(may-not-terminate): a field that was chosen gives no child all the rows
     for child, its_rows in overflow { @split(child, its_rows, entries) }
   }
 }
