@@ -7,9 +7,8 @@ part of layout
 data Chain { displaced: List<Size>, span: Span, free_row: Size }
 
 // Frees a row in one of the spans by as few moves as any chain in one direction takes, and returns
-// it. There has to be a free row in or beyond one of them. `rule` is the one that
-// needs the row, and each span ends at its fence, which it can take because the rule there moves on
-// first.
+// it. There has to be a free row in or beyond one of them. `rule` is the one that needs the row.
+// Each span ends at its fence, which it can take because the rule there moves on first.
 fn Layout.make_room(edit self, spans: [Span], rule: Rule<n>, edit moves: List<Move<n>>) -> Size {
   var chains = spans.filter_map(span => {
     Chain { displaced: [], span, free_row: try @entries.free.nearest(span.first, span.direction) }

@@ -8,9 +8,8 @@ pub type Shift = Int where 0 <= it < 32
 pub data Field { word: Size, shift: Shift, mask: u32 }
 
 pub inline fn Field.of<n>(self, words: [u32; n]) -> u32 {
-  require @word < n
-
-  (words[@word] >> @shift) & @mask
+  word = words.get(@word) else panic("a field is within its key")
+  (word >> @shift) & @mask
 }
 
 // A field that scores less than this would rule out too few patterns to be worth a branch.

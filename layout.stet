@@ -161,7 +161,7 @@ fn Layout.pack(edit self, span: Span, edit moves: List<Move<n>>) {
 pub fn Layout.can_overwrite(edit self, row: Size, entry: Entry<n>) -> Bool {
   if @only_changes_action(row, entry.rule) { return true }
 
-  // The row's present rule can't be beyond either edge of this window.
+  // With this window, every row counts but the one that's being overwritten.
   window = Bounds { above: row, below: row }
   @bounds(entry, window) == window
 }

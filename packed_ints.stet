@@ -1,8 +1,6 @@
 // A list of Ints that keeps each in as few bytes as the largest one so far needs. Priorities, ids
 // and row numbers can be any size, but most tables need just 1 to 3 bytes for them.
 
-import hint
-
 // Each number takes `width` bytes, and `mask` has that many bytes of ones. There are 8 bytes to
 // spare at the end, so that any number can be reached by one 64-bit load.
 pub type PackedInts { pub readonly size: Size, width: Width, mask: u64, bytes: List<u8> }
@@ -42,8 +40,6 @@ pub inline fn PackedInts.set(edit self, index: Size, number: Int) {
 pub inline fn PackedInts.prefetch(self, index: Size) { @bytes.prefetch(index * @width) }
 
 fn PackedInts.widen(edit self, largest_code: u64) {
-  hint.no_inline()
-
   width = largest_code.bit_width().ceil_div(8)
 
   // Zeros aren't copied, so that pages which hold nothing else are never given memory.

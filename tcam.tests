@@ -332,3 +332,16 @@ test "a route takes over the row of one with its length and next hop, in two wri
   id = table.insert(rule("1".repeat(13), priority: 13, action: 301))
   expect table.row_of(id) == row and Registers.writes == writes + 2
 }
+
+test "a key may have no bits" with Registers = SimulatedChip<0>.new(600) {
+  var table = Table<0>.open()
+  for number in 0..100 {
+    _ = table.insert(Rule {
+      pattern: Pattern<0>.anything(),
+      priority: number * 7 % 100,
+      action: u32(number),
+    })
+  }
+
+  expect Registers.lookup([]) == 57
+}
