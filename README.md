@@ -40,25 +40,42 @@ The higher priority wins, and in a tie the older rule does. To drive real hardwa
 `stet run demo/main.stet` prints each write of a few changes beside the answers that packets get, while a background task scrubs the chip.
 
 ## How it works
-- **Overlaps** (overlap_index.stet). The patterns are also kept as a bitmap for each key bit, so one is compared with 1,024 rows at a time.
-- **Placing** (homes.stet). A rule takes the free row nearest to where its priority belongs, among those that keep it in order with the rules that it overlaps.
-- **Chains** (chain.stet). If there's none, it displaces a rule, which jumps past those that it doesn't overlap and displaces another, until one reaches a free row. The driver takes the shortest such chain up or down.
+- **Placing** (homes.stet, free_rows.stet). A rule takes a free row near where its priority belongs, among those that keep it in order with the rules that it overlaps. It prefers one whose old contents save writes.
+- **Overlaps** (overlaps.stet). That keeps the table nearly sorted, so a scan only has to look at the few rows whose priorities could be out of order (scan.stet). Where that's slow, the driver keeps a tree of the patterns (overlap_tree.stet). A priority that many rules share gets a stretch of rows that needs neither (stretches.stet).
+- **Sorted loads** (sorted_load.stet). Rules that arrive in order go one after another, with a row in ten left free for later changes if they don't overlap much.
+- **Chains** (chain.stet). If no free row will do, it displaces a rule, which jumps past those that it doesn't overlap and displaces another, until one reaches a free row. The driver takes the shortest such chain up or down. Before that, it may move up to four rules that are in the way and far from where they belong.
 - **Reordering** (reorder.stet). If the new rule links two unrelated rules that are the wrong way round, they're swapped first. One free row is always enough.
 - **Writing** (rows.stet). A rule is copied before it's erased, and registers that are already right aren't written.
 - **Repair** (tcam.stet). One bad register takes one write. If an enabled row has more, its rule is copied to another row before the bad one is disabled.
 
-## What an insert costs
-These are means for made-up rules, on one core of an AMD EPYC. The time is the driver's own, since the simulated chip's writes don't wait.
+## What it costs
+The rules here are made up, and the times are for one core of an AMD EPYC. They're the driver's own, since the simulated chip's writes don't wait.
+
+These are the updates of a backbone switch, with 64 rows read back after every 100. At 1 µs a write they take 5.1 s in all, of which 0.2 s is the driver's. The process peaks at 56 MB, including 32 MB for the simulated chip and the benchmark's lists. To measure it, run `stet build bench/backbone.stet -o tmp/backbone && tmp/backbone`.
+
+| Updates | Moves | Writes | Time |
+|-|-:|-:|-:|
+| 940,000 IPv4 routes with 64 next hops, in no order, into 1,048,576 rows | 7 | 3,745,332 | 49 ms |
+| Then 200,000 withdrawals, new routes and changes of next hop | 1 | 278,272 | 107 ms |
+| 29,500 access rules, highest priority first, into 32,768 rows | 0 | 260,580 | 3 ms |
+| Then 20,000 removed and 20,000 inserted | 1,415 | 158,088 | 18 ms |
+| The same 29,500, in no order | 707 | 266,489 | 8 ms |
+| Then 20,000 removed and 20,000 inserted | 2,183 | 165,202 | 18 ms |
+
+These are the means for an insert, in tables that are filled to the last row. To measure them, run `stet build bench/main.stet -o tmp/bench && tmp/bench 65536`.
 
 | Rules | Rows | Filling in random order | Changing at 90% full | Changing when full |
 |-|-:|-|-|-|
-| IPv4 routes | 65,536 | 0.00 moves, 4 writes, 2 µs | 0.00 moves, 3 writes, 2 µs | 0.07 moves, 4 writes, 3 µs |
-| IPv4 routes | 1,048,576 | 0.00 moves, 4 writes, 31 µs | 0.00 moves, 3 writes, 45 µs | 0.06 moves, 4 writes, 56 µs |
-| Access rules, 128-bit key | 4,096 | 0.2 moves, 11 writes, 2 µs | 0.3 moves, 10 writes, 3 µs | 2.7 moves, 30 writes, 10 µs |
-| Access rules, 128-bit key | 65,536 | 3.9 moves, 39 writes, 150 µs | 0.8 moves, 14 writes, 53 µs | 35 moves, 298 writes, 2 ms |
-| Every two overlap | 1,024 | 18 moves, 94 writes, 49 µs | 7 moves, 41 writes, 25 µs | 223 moves, 1,119 writes, 670 µs |
+| IPv4 routes | 65,536 | 0.00 moves, 4 writes, 0.1 µs | 0.00 moves, 3 writes, 0.4 µs | 0.07 moves, 4 writes, 0.5 µs |
+| IPv4 routes | 1,048,576 | 0.00 moves, 4 writes, 0.1 µs | 0.00 moves, 3 writes, 1 µs | 0.06 moves, 4 writes, 1.3 µs |
+| Access rules, 128-bit key | 4,096 | 0.1 moves, 10 writes, 0.8 µs | 0.3 moves, 8 writes, 1.5 µs | 2.5 moves, 28 writes, 11 µs |
+| Access rules, 128-bit key | 65,536 | 0.8 moves, 15 writes, 6 µs | 0.7 moves, 11 writes, 3 µs | 33 moves, 282 writes, 350 µs |
+| Every two overlap | 1,024 | 13 moves, 71 writes, 2 µs | 7 moves, 40 writes, 2 µs | 223 moves, 1,119 writes, 17 µs |
 
-Filling in sorted order took at most 1 move an insert on average. One insert can take far more than the mean: the worst was 2 moves for routes, and 6,419 for 65,536 access rules. If rules overlap heavily, leave some rows free. To measure it yourself, run `stet build bench/main.stet -o tmp/bench && tmp/bench 65536`.
+One insert can take far more than the mean, so if rules overlap heavily, leave a tenth of the rows free.
+- In random order, the worst was 2 moves for routes, and 1,406 for 65,536 access rules.
+- A sorted load takes hardly any moves until the table is nine tenths full. Beyond that it may have to close the gaps that it left. Filling every row took 1.2 moves a rule, and **one insert moved nearly every rule in the table**.
+- The insert that builds the tree takes 10 to 20 ms for a million rules.
 
 ## What's proved, checked and tested
 **Proved.** The code is the same for every key width, but the proofs are checked at 1, 3 and 16 words for the first line, and at 1 and 4 for the others.
@@ -67,12 +84,13 @@ Filling in sorted order took at most 1 move an insert on average. One insert can
 - A move doesn't touch the old row until the new one is enabled, and then disables it.
 - An edit or a repair in place writes to an enabled row at most once, and only if all its other registers were found to be right. It only reports a rule's row as healthy after reading all of it.
 
-**Checked on every call:** whenever a plan puts a rule in a row, it's compared with each rule that the index says it overlaps. If a plan had them out of order, the driver would panic without writing any of it.
+**Checked on every call:** a new rule only gets a row once a search has found no overlapping rule on the wrong side of it, and a rule only moves once a search has found none on its way. If a plan failed either check, the driver would panic without writing any of it.
 
 **Only tested,** against plain models:
 - After every write of random inserts, replacements and removals on small chips, every packet gets the old answer or the new one, every enabled row is whole, and overlapping rules are in order. The same goes for a repair, apart from the corrupt row itself.
-- The index finds all overlaps, a chain is a shortest one in its direction, and any rule fits in the last free row.
+- The scan, the tree and the stretches miss no overlap that matters, a chain is a shortest one in its direction, and any rule fits in the last free row.
 - One pass of `scrub` repairs any corruption, and writes nothing to a healthy chip. Until then, packets that the corrupt rows don't affect still get the right answers.
-- A full chip of 65,536 rows gives the right answers to a sample of packets, after the benchmark's changes.
+- On chips of up to 4,000 rows, each row is whole and in order when it's enabled, and no rule is ever missing.
+- After both benchmarks, on up to 1,048,576 rows, the chip gives the right answers to a sample of packets.
 
 NOTES.md has the rules that must always hold, and what was decided where SPEC.md is silent.
