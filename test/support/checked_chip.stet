@@ -1,0 +1,120 @@
+// A chip that checks each write against a plain list of rules, and is quick enough for large
+// tables.
+import random { Rng }
+import tcam { Pattern, Rule, RuleId }
+import ../../bench/workloads
+import ../../registers { Register, Registers }
+import ../../simulator { Row, SimulatedChip }
+
+// After a write, packets are aimed at where its row meets this many of the rules that it overlaps.
+const rivals_tried = 3
+
+pub data Held<n> { id: RuleId, age: Int, rule: Rule<n> }
+
+fn Held.rank(self) -> (Int, Int) { (@rule.priority, -@age) }
+
+// A rule's action is its position in `known`, and `copies` counts the enabled rows that have each.
+// `staying` has the rules that the current change leaves alone. The slow checks are skipped unless
+// `is_thorough`.
+pub type CheckedChip<n> {
+  pub chip: SimulatedChip<n>,
+  pub staying: List<Held<n>> = [],
+  pub is_thorough: Bool = true,
+  pub readonly known: List<Held<n>> = [],
+  pub readonly copies: List<Int> = [],
+  leaving: Held<n>? = none,
+  arriving: Held<n>? = none,
+  rng: Rng,
+}
+
+pub fn CheckedChip.new(row_count: Size, seed: Int) -> CheckedChip<n> {
+  CheckedChip { chip: SimulatedChip<n>.new(row_count), rng: random.new(seed) }
+}
+
+pub fn CheckedChip.expect_change(edit self, leaving: Held<n>?, arriving: Held<n>?) {
+  (@leaving, @arriving) = (leaving, arriving)
+  if arriving is some(held) {
+    @known.push(held)
+    @copies.push(0)
+  }
+}
+
+pub CheckedChip<n> is Registers {
+  fn row_count(self) -> Size { @chip.rows.size }
+
+  fn key_words(self) -> Size { n }
+
+  fn read(edit self, row: Size, register: Register) -> u32 {
+    with Registers = edit @chip { Registers.read(row, register) }
+  }
+
+  fn write(edit self, row: Size, register: Register, contents: u32) {
+    before = @chip.rows[row]
+    with Registers = edit @chip { Registers.write(row, register, contents) }
+    after = @chip.rows[row]
+    if after.is_enabled() { @copies[after.action] += 1 }
+    if before.is_enabled() { @forget_copy(before.action) }
+    if not @is_thorough { return }
+
+    if after.is_enabled() { @check_enabled(row) }
+
+    // No other packet's answer can have changed.
+    if before.is_enabled() { @check_packets(pattern_in(before)) }
+    if after.is_enabled() { @check_packets(pattern_in(after)) }
+  }
+}
+
+fn pattern_in<n>(row: Row<n>) -> Pattern<n> { Pattern.new(row.value, row.care) }
+
+fn CheckedChip.forget_copy(edit self, action: u32) {
+  @copies[action] -= 1
+  if @copies[action] == 0 and @leaving?.rule.action != action { panic("a rule was lost") }
+}
+
+fn CheckedChip.check_enabled(self, row: Size) {
+  contents = @chip.rows[row]
+  held = @known[contents.action]
+  if pattern_in(contents) != held.rule.pattern { panic("a row is half written") }
+
+  for other_row, other in @chip.rows {
+    if not other.is_enabled() or other.action == contents.action { continue }
+    rival = @known[other.action]
+    if rival.age == held.age or not rival.rule.pattern.overlaps(held.rule.pattern) { continue }
+    if (other_row < row) != (rival.rank() > held.rank()) { panic("two rules are out of order") }
+  }
+}
+
+// Sends packets that match a pattern. Most also match a rule that overlaps it, since a packet that
+// only one rule matches can't show that two are out of order.
+fn CheckedChip.check_packets(edit self, pattern: Pattern<n>) {
+  rivals = @staying.filter(held => held.rule.pattern.overlaps(pattern))
+  var targets: List<Pattern<n>> = [pattern]
+  for _ in 0..min(rivals_tried, rivals.size) {
+    targets.push(intersection(pattern, rivals[@rng.below(rivals.size)].rule.pattern))
+  }
+
+  for target in targets {
+    key = workloads.key_for(Rule { pattern: target, priority: 0, action: 0 }, edit @rng)
+    best = winner(rivals, key)
+    allowed = [answer(best, @leaving, key), answer(best, @arriving, key)]
+    if not allowed.has(@chip.lookup(key)) { panic("a packet got neither answer after a write") }
+  }
+}
+
+fn intersection<n>(a: Pattern<n>, b: Pattern<n>) -> Pattern<n> {
+  var value = a.value, care = a.care
+  for word in 0..n {
+    value[word] |= b.value[word]
+    care[word] |= b.care[word]
+  }
+
+  Pattern.new(value, care)
+}
+
+pub fn winner<n>(rules: [Held<n>], key: [u32; n]) -> Held<n>? {
+  rules.filter(held => held.rule.pattern.matches(key)).max_by(held => held.rank())
+}
+
+fn answer<n>(best: Held<n>?, changing: Held<n>?, key: [u32; n]) -> u32? {
+  winner([best, changing].filter_map(held => held), key)?.rule.action
+}

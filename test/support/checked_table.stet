@@ -1,0 +1,66 @@
+// A table on a checked chip. It numbers the rules' actions itself, and panics at any fault.
+import random { Rng }
+import tcam { Rule, RuleId, Table }
+import ../../bench/workloads
+import ../../registers { Registers }
+import ./checked_chip { CheckedChip, Held, winner }
+
+pub unique type CheckedTable<n> { pub checked: CheckedChip<n>, pub readonly table: Table<n> }
+
+pub fn CheckedTable.open(row_count: Size, edit rng: Rng) -> CheckedTable<n> {
+  var checked = CheckedChip<n>.new(row_count, seed: rng.below(1 << 32))
+  table = with Registers = edit checked { Table<n>.open() }
+  CheckedTable { checked, table: take table }
+}
+
+pub fn CheckedTable.size(self) -> Size { @checked.staying.size }
+
+pub fn CheckedTable.insert(edit self, rule: Rule<n>) {
+  var held = Held { id: RuleId(0), age: @checked.known.size, rule: @numbered(rule) }
+  @checked.expect_change(leaving: none, arriving: held)
+  held.id = with Registers = edit @checked { @table.insert(held.rule) }
+  @checked.staying.push(held)
+  @finish_change()
+}
+
+pub fn CheckedTable.replace_any(edit self, rule: Rule<n>, edit rng: Rng) {
+  leaving = @checked.staying.swap_remove(rng.below(@size()))
+  held = Held { ..leaving, rule: @numbered(rule) }
+  @checked.expect_change(leaving, arriving: held)
+  with Registers = edit @checked { @table.replace(held.id, held.rule) }
+  @checked.staying.push(held)
+  @finish_change()
+}
+
+pub fn CheckedTable.remove_any(edit self, edit rng: Rng) {
+  leaving = @checked.staying.swap_remove(rng.below(@size()))
+  @checked.expect_change(leaving, arriving: none)
+  removed = with Registers = edit @checked { @table.remove(leaving.id) }
+  if removed != leaving.rule { panic("another rule was removed") }
+  @finish_change()
+}
+
+fn CheckedTable.numbered(self, rule: Rule<n>) -> Rule<n> {
+  Rule { ..rule, action: u32(@checked.known.size) }
+}
+
+fn CheckedTable.finish_change(edit self) {
+  @checked.expect_change(leaving: none, arriving: none)
+  repaired = with Registers = edit @checked { @table.scrub(2) }
+  if not repaired.is_empty() { panic("a healthy row was repaired") }
+}
+
+// Checks that the chip and the table have just the rules that they were given, and sends packets.
+pub fn CheckedTable.check_all(self, edit rng: Rng) {
+  CheckedChip { chip, staying, known, copies, .. } = @checked
+  if copies.sum() != staying.size or staying.any(held => @table.get(held.id) != held.rule) {
+    panic("the table has other rules than it was given")
+  }
+
+  for _ in 0..200 {
+    key = workloads.key_for(known[rng.below(known.size)].rule, edit rng)
+    if chip.lookup(key) != winner(staying, key)?.rule.action {
+      panic("a packet got a wrong answer")
+    }
+  }
+}
