@@ -29,13 +29,13 @@ pub data Placement<n> { moves: List<Move<n>>, row: Size, replaced: Size? }
 // for it, or 0. Nothing keeps those up to date, so one is checked before it's used.
 pub type Layout<n> {
   pub readonly entries: Entries<n>,
-  tree: OverlapTree<n>? = none,
+  pub readonly tree: OverlapTree<n>? = none,
   candidates: List<Size> = [],
   meter: Meter = Meter {},
   past_fences: [PackedInts; 2],
   homes: Homes,
   leftovers: Leftovers,
-  stretches: Stretches<n>,
+  pub readonly stretches: Stretches<n>,
 }
 
 // The last overlapping row that has to come before a rule, and the first that has to come after.

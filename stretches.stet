@@ -36,7 +36,7 @@ type Slot<n> { stretch: Stretch<n>, wait: Size = 0 }
 
 // `open_slots` has a bit for each slot whose stretch may have rows left. Those stretches are in
 // order of priority, so the rules that take one are never suspects for another.
-pub type Stretches<n> { slots: List<Slot<n>>, open_slots: u32 = 0 }
+pub type Stretches<n> { slots: List<Slot<n>>, pub readonly open_slots: u32 = 0 }
 
 pub fn Stretches.new() -> Stretches<n> {
   unused = Slot<n> { stretch: Stretch { priority: 0, rows: Band { first: 0, last: -1 } } }

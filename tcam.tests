@@ -3,6 +3,7 @@ import tasks
 import ./registers { Register }
 import ./samples { rule }
 import ./simulator { SimulatedChip }
+import ./test/support/checked_table { CheckedTable }
 import ./watch { ModelRule, WatchedChip, answer, check_rows, key_of, packets, random_rule }
 
 // A table on a watched chip, beside the rules that it should hold and their ids, oldest first.
@@ -238,6 +239,39 @@ test "corruption amid changes spares other packets, and one pass repairs it all"
       affected.clear()
     }
   }
+}
+
+// A prefix with one of two priorities, which have nothing to do with its length.
+fn random_prefix(edit rng: Rng) -> Rule<1> {
+  length = rng.between(12, 18)
+  pattern = Pattern<1>.anything().with_field(0, length, u32(rng.below(1 << length)))
+  Rule { pattern, priority: Int(rng.chance(0.1)), action: 0 }
+}
+
+test "a repair is safe at each write in a table that has a tree and a stretch" {
+  set_time_limit(120s)
+  var rng = random.new(each(1, 2))
+  var checked = CheckedTable<1>.open(8000, edit rng)
+  checked.checked.is_thorough = false
+  while checked.table.layout.tree is none {
+    checked.insert(random_prefix(edit rng))
+    checked.replace_any(random_prefix(edit rng), edit rng)
+  }
+
+  checked.checked.is_thorough = true
+  var moving_repairs = 0
+  for _ in 0..40 {
+    checked.insert(random_prefix(edit rng))
+    has_both =
+      checked.table.layout.tree is not none and checked.table.layout.stretches.open_slots != 0
+    moves = checked.table.moves
+    id = checked.checked.staying[rng.below(checked.size())].id
+    checked.corrupt_and_repair(checked.table.row_of(id) else panic("the rule is in the table"))
+    moving_repairs += Int(has_both and checked.table.moves > moves)
+  }
+
+  checked.check_all(edit rng)
+  expect moving_repairs >= 5
 }
 
 test "scrubbing goes on from where it stopped, and one bad register takes one write"

@@ -1,5 +1,6 @@
 // Compares the driver with a plain list of rules, on tables that are large enough for its tree, its
-// stretches and its gaps to come into use. Rows and packets are checked after each write.
+// stretches and its gaps to come into use. Rows and packets are checked after each write, of
+// a change or of a repair.
 import random { Rng }
 import tcam { Rule }
 import ../bench/workloads
@@ -27,6 +28,8 @@ fn compare<n>(
   capacity = checked.table.capacity()
   size = if rng.chance(0.5) { capacity } else { rng.between(row_count / 2, capacity) }
   for step in 0..size + row_count / 4 {
+    if rng.chance(0.05) { checked.corrupt_and_repair(rng.below(row_count)) }
+
     var rule = make_rule(edit rng, 0)
     rule.priority = priority_for(kind, rule.priority, step, edit rng)
     if checked.size() == size or (checked.size() > 0 and rng.chance(0.02)) {

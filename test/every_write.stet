@@ -1,5 +1,5 @@
 // Fills a backbone switch's two tables, and then checks rows and packets after each write of some
-// changes.
+// changes and repairs.
 import random { Rng }
 import tcam { Rule }
 import ../bench/workloads
@@ -18,6 +18,7 @@ fn fill_and_change<n>(
 
   table.checked.is_thorough = true
   for _ in 0..changes {
+    table.corrupt_and_repair(rng.below(row_count))
     table.remove_any(edit rng)
     table.insert(make_rule(edit rng))
     table.replace_any(make_rule(edit rng), edit rng)

@@ -13,6 +13,9 @@ pub data Held<n> { id: RuleId, age: Int, rule: Rule<n> }
 
 fn Held.rank(self) -> (Int, Int) { (@rule.priority, -@age) }
 
+// The chip as it was when a row had just been corrupted. `is_untouched` until that row is written.
+type Damage<n> { row: Size, chip: SimulatedChip<n>, is_untouched: Bool = true }
+
 // A rule's action is its position in `known`, and `copies` counts the enabled rows that have each.
 // `staying` has the rules that the current change leaves alone. The slow checks are skipped unless
 // `is_thorough`.
@@ -24,6 +27,7 @@ pub type CheckedChip<n> {
   pub readonly copies: List<Int> = [],
   leaving: Held<n>? = none,
   arriving: Held<n>? = none,
+  damage: Damage<n>? = none,
   rng: Rng,
 }
 
@@ -32,11 +36,38 @@ pub fn CheckedChip.new(row_count: Size, seed: Int) -> CheckedChip<n> {
 }
 
 pub fn CheckedChip.expect_change(edit self, leaving: Held<n>?, arriving: Held<n>?) {
-  (@leaving, @arriving) = (leaving, arriving)
+  (@leaving, @arriving, @damage) = (leaving, arriving, none)
   if arriving is some(held) {
     @known.push(held)
     @copies.push(0)
   }
+}
+
+// Flips bits in up to four registers of a row, and returns whether that could affect a packet.
+pub fn CheckedChip.corrupt(edit self, row: Size) -> Bool {
+  healthy = @chip.rows[row]
+  for _ in 0..@rng.between(1, 4) {
+    word = @rng.below(n)
+    register = [Register.value(word), :care(word), :care(word), :action, :enable][@rng.below(5)]
+
+    // Clearing its care bits makes a row overlap rules that it shouldn't.
+    bits = if @rng.chance(0.5) { healthy.care[word] | 1 } else { u32(1) << @rng.below(32) }
+    @chip.corrupt(row, register, bits)
+  }
+
+  if meaning(@chip.rows[row]) == meaning(healthy) { return false }
+
+  if healthy.is_enabled() { @copies[healthy.action] -= 1 }
+  @damage = Damage { row, chip: @chip }
+  true
+}
+
+fn meaning<n>(row: Row<n>) -> (Pattern<n>, u32)? {
+  if row.is_enabled() { (pattern_in(row), row.action) } else { none }
+}
+
+pub fn CheckedChip.is_corrupt(self, row: Size) -> Bool {
+  @damage is some(damage) and damage.row == row and damage.is_untouched
 }
 
 pub CheckedChip<n> is Registers {
@@ -53,7 +84,8 @@ pub CheckedChip<n> is Registers {
     with Registers = edit @chip { Registers.write(row, register, contents) }
     after = @chip.rows[row]
     if after.is_enabled() { @copies[after.action] += 1 }
-    if before.is_enabled() { @forget_copy(before.action) }
+    if before.is_enabled() and not @is_corrupt(row) { @forget_copy(before.action) }
+    if edit @damage is some(damage) and damage.row == row { damage.is_untouched = false }
     if not @is_thorough { return }
 
     if after.is_enabled() { @check_enabled(row) }
@@ -77,7 +109,7 @@ fn CheckedChip.check_enabled(self, row: Size) {
   if pattern_in(contents) != held.rule.pattern { panic("a row is half written") }
 
   for other_row, other in @chip.rows {
-    if not other.is_enabled() or other.action == contents.action { continue }
+    if not other.is_enabled() or other_row == row or @is_corrupt(other_row) { continue }
     rival = @known[other.action]
     if rival.age == held.age or not rival.rule.pattern.overlaps(held.rule.pattern) { continue }
     if (other_row < row) != (rival.rank() > held.rank()) { panic("two rules are out of order") }
@@ -93,11 +125,23 @@ fn CheckedChip.check_packets(edit self, pattern: Pattern<n>) {
     targets.push(intersection(pattern, rivals[@rng.below(rivals.size)].rule.pattern))
   }
 
+  if @damage is some(damage) {
+    corrupt = pattern_in(damage.chip.rows[damage.row])
+    if corrupt.overlaps(pattern) { targets.push(intersection(pattern, corrupt)) }
+  }
+
   for target in targets {
     key = workloads.key_for(Rule { pattern: target, priority: 0, action: 0 }, edit @rng)
     best = winner(rivals, key)
-    allowed = [answer(best, @leaving, key), answer(best, @arriving, key)]
-    if not allowed.has(@chip.lookup(key)) { panic("a packet got neither answer after a write") }
+    before = if @damage is some(damage) {
+      damage.chip.lookup(key)
+    } else {
+      answer(best, @leaving, key)
+    }
+
+    if not [before, answer(best, @arriving, key)].has(@chip.lookup(key)) {
+      panic("a packet got neither answer after a write")
+    }
   }
 }
 

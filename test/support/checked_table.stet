@@ -40,6 +40,17 @@ pub fn CheckedTable.remove_any(edit self, edit rng: Rng) {
   @finish_change()
 }
 
+// Corrupts a row, and has one pass repair it.
+pub fn CheckedTable.corrupt_and_repair(edit self, row: Size) {
+  is_harmful = @checked.corrupt(row)
+  writes = @checked.chip.writes
+  repaired = with Registers = edit @checked { @table.scrub(@table.capacity() + 1) }
+  if repaired != (if is_harmful { [row] } else { [] }) { panic("the wrong rows were reported") }
+  if not is_harmful and @checked.chip.writes != writes { panic("a healthy chip was written") }
+  if @checked.is_corrupt(row) or @checked.copies.sum() != @size() { panic("a row wasn't repaired") }
+  @finish_change()
+}
+
 fn CheckedTable.numbered(self, rule: Rule<n>) -> Rule<n> {
   Rule { ..rule, action: u32(@checked.known.size) }
 }
