@@ -80,15 +80,21 @@ pub fn Pattern.matches(self, key: [u32; n]) -> Bool {
 
 // Whether some key matches both patterns.
 pub fn Pattern.overlaps(self, other: Pattern<n>) -> Bool {
-  claim result == every word in 0..n {
-    ((@value[word] ^ other.value[word]) & @care[word] & other.care[word]) == 0
-  }
+  claim result == overlap(self, other)
 
   for word in 0..n {
     if ((@value[word] ^ other.value[word]) & @care[word] & other.care[word]) != 0 { return false }
   }
 
   true
+}
+
+// Neither has a 0 where the other has a 1.
+pub spec fn overlap<n>(a: Pattern<n>, b: Pattern<n>) -> Bool {
+  opaque
+  every word in 0..n {
+    ((a.value[word] ^ b.value[word]) & a.care[word] & b.care[word]) == 0
+  }
 }
 
 // If a packet can tell which of two rules comes first, they count as overlapping.
