@@ -2,6 +2,7 @@
 
 part scan
 
+import ./id_index { IdIndex }
 import ./packed_ints { PackedInts }
 import ./pattern { Pattern, Rule }
 import ./pattern_block { PatternBlock, lanes }
@@ -15,9 +16,6 @@ pub type RuleId = distinct Int
 
 pub data Entry<n> { id: RuleId, rule: Rule<n> }
 
-// Rows are found by id in a hash table whose hash is the id's lowest bits, since ids count up.
-// `first_links` starts each bucket's list of rows, and `next_links` goes on from each row. A link
-// is a row's number plus 1, or 0 at the end of a list.
 pub type Entries<n> {
   pub readonly row_count: Size,
   pub readonly size: Size = 0,
@@ -27,9 +25,7 @@ pub type Entries<n> {
   patterns: List<PatternBlock<n>>,
   priorities: PackedInts,
   actions: PackedInts,
-  ids: PackedInts,
-  first_links: PackedInts,
-  next_links: PackedInts,
+  ids: IdIndex,
 }
 
 pub fn Entries.new(row_count: Size) -> Entries<n> {
@@ -40,9 +36,7 @@ pub fn Entries.new(row_count: Size) -> Entries<n> {
     patterns: List.filled(row_count.ceil_div(group_rows) * group_blocks, PatternBlock<n>.blank()),
     priorities: PackedInts.zeros(row_count),
     actions: PackedInts.zeros(row_count),
-    ids: PackedInts.zeros(row_count, expected: row_count),
-    first_links: PackedInts.zeros(1 << (row_count - 1).bit_width(), expected: row_count),
-    next_links: PackedInts.zeros(row_count),
+    ids: IdIndex.new(row_count),
   }
 }
 
@@ -86,15 +80,7 @@ pub inline fn Entries.registers_to_change(self, row: Size, rule: Rule<n>) -> Int
 
 pub fn Entries.row_of(self, id: RuleId) -> Size? {
   if id > @newest_id { return none }
-
-  var link = @first_links.get(@bucket(id))
-  while link != 0 {
-    @prefetch(link - 1)
-    if @id(link - 1) == id { return link - 1 }
-    link = @next_links.get(link - 1)
-  }
-
-  none
+  @ids.row_of(Int(id), row => @prefetch(row))
 }
 
 pub fn Entries.put(edit self, row: Size, entry: Entry<n>) {
@@ -103,15 +89,11 @@ pub fn Entries.put(edit self, row: Size, entry: Entry<n>) {
   @patterns[row / lanes].set(row % lanes, entry.rule.pattern)
   @priorities.set(row, entry.rule.priority)
   @actions.set(row, entry.rule.action)
-  @ids.set(row, Int(entry.id))
+  @ids.add(row, Int(entry.id))
   @free.remove(row)
   @size += 1
   if entry.id > @newest_id { @newest_id = entry.id }
   @ranges.include(row / group_rows, entry.rule.priority)
-
-  bucket = @bucket(entry.id)
-  @next_links.set(row, @first_links.get(bucket))
-  @first_links.set(bucket, row + 1)
 }
 
 pub fn Entries.set_action(edit self, row: Size, action: u32) { @actions.set(row, action) }
@@ -122,15 +104,7 @@ pub fn Entries.vacate(edit self, row: Size) {
   @free.add(row)
   @size -= 1
   @narrow_range(row / group_rows, @priority(row))
-
-  bucket = @bucket(@id(row))
-  var link = @first_links.get(bucket)
-  if link == row + 1 {
-    @first_links.set(bucket, @next_links.get(row))
-  } else {
-    while @next_links.get(link - 1) != row + 1 { link = @next_links.get(link - 1) }
-    @next_links.set(link - 1, @next_links.get(row))
-  }
+  @ids.remove(row)
 }
 
 // Starts loading a row's rule, so that the cache misses of its columns come all at once.
@@ -139,5 +113,3 @@ inline fn Entries.prefetch(self, row: Size) {
   @priorities.prefetch(row)
   @actions.prefetch(row)
 }
-
-inline fn Entries.bucket(self, id: RuleId) -> Size { Int(id) & (@first_links.size - 1) }
