@@ -29,17 +29,39 @@ pub fn RowSet.new(row_count: Size) -> RowSet {
 }
 
 pub fn RowSet.full(row_count: Size) -> RowSet {
+  claim result.words.size == row_count.ceil_div(64)
+  claim every row in 0..row_count { result.contains(row) }
+
   RowSet { words: ones(row_count), nonzero: ones(row_count.ceil_div(64)) }
 }
 
-pub inline fn RowSet.has(self, row: Size) -> Bool { (@words[row / 64] & bit_for(row)) != 0 }
+pub spec fn RowSet.contains(self, row: Int) -> Bool {
+  opaque
+  0 <= row < 64 * @words.size and has_bit(@words[row / 64], row % 64)
+}
+
+pub inline fn RowSet.has(self, row: Size) -> Bool {
+  claim result == @contains(row)
+
+  (@words[row / 64] & bit_for(row)) != 0
+}
 
 pub inline fn RowSet.add(edit self, row: Size) {
+  claim @words.size == old @words.size
+  claim every other: Size {
+    @contains(other) == (other == row or (old self).contains(other))
+  }
+
   @words[row / 64] |= bit_for(row)
   @nonzero[row / 64 / 64] |= bit_for(row / 64)
 }
 
 pub inline fn RowSet.remove(edit self, row: Size) {
+  claim @words.size == old @words.size
+  claim every other: Size {
+    @contains(other) == (other != row and (old self).contains(other))
+  }
+
   @words[row / 64] &= ~bit_for(row)
   if @words[row / 64] == 0 { @nonzero[row / 64 / 64] &= ~bit_for(row / 64) }
 }
@@ -79,6 +101,9 @@ inline fn nearest_bit(words: [u64], from: Int, direction: Direction) -> Size? {
 }
 
 fn ones(count: Size) -> List<u64> {
+  claim result.size == count.ceil_div(64)
+  claim every position in 0..count { has_bit(result[position / 64], position % 64) }
+
   var words = List.filled(count / 64, u64.max_value())
   if count % 64 != 0 { words.push(bit_for(count) - 1) }
   words
@@ -89,6 +114,9 @@ inline fn bit_for(position: Size) -> u64 { u64(1) << (position % 64) }
 // Keeps the bits of a word that are at a position or beyond it.
 pub fn bits_from(bits: u64, position: Int, direction: Direction) -> u64 {
   require 0 <= position < 64
+  claim every bit in 0..64 {
+    has_bit(result, bit) == (has_bit(bits, bit) and not direction.is_beyond(position, bit))
+  }
 
   match direction {
     :down => bits & (u64.max_value() <<% position)
@@ -99,6 +127,10 @@ pub fn bits_from(bits: u64, position: Int, direction: Direction) -> u64 {
 // The position of the first set bit that's met on the way through a word.
 pub fn first_bit(bits: u64, direction: Direction) -> Int {
   require bits != 0
+  claim has_bit(bits, result)
+  claim every bit in 0..64 {
+    not (has_bit(bits, bit) and direction.is_beyond(result, bit))
+  }
 
   match direction {
     :down => bits.trailing_zeros()

@@ -130,11 +130,17 @@ pub inline fn Entries.range_around(self, row: Size) -> PriorityRange {
 
 // Brings a group's range up to date, after a rule with this priority has left it.
 fn Entries.narrow_range(edit self, group: Size, priority: Int) {
+  claim @held == old @held
+
   before = @ranges.groups[group]
   if before.lowest < priority < before.highest { return }
 
   var range = empty_range
   for row in group * group_rows..min((group + 1) * group_rows, @row_count) {
+    invariant every done in group * group_rows..row {
+      if @held[done] is some(entry) { range.has(entry.rule.priority) }
+    }
+
     if @is_used(row) { range.include(@priority(row)) }
     if range == before { return }
   }
