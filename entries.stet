@@ -65,6 +65,11 @@ pub fn Entries.new(row_count: Size) -> Entries<n> {
   }
 }
 
+// Whether a row holds a rule that overlaps a pattern.
+pub spec fn overlaps_at<n>(held: [Entry<n>?], row: Int, pattern: Pattern<n>) -> Bool {
+  0 <= row < held.size and held[row] is some(entry) and overlap(entry.rule.pattern, pattern)
+}
+
 spec fn no_entry<n>() -> Entry<n>? { none }
 
 pub inline fn Entries.is_used(self, row: Size) -> Bool {

@@ -12,6 +12,19 @@ pub inline fn Entries.scan(
   may_hold: fn(PriorityRange) -> Bool,
   is_wanted: fn(Size) -> Bool,
 ) -> Size? {
+  claim if result is some(row) {
+    span.has(row) and overlaps_at(@held, row, pattern) and is_wanted(row)
+  }
+
+  // It only passes over an overlapping row if it was told to.
+  claim every row in 0..@row_count {
+    if span.has(row)
+        and overlaps_at(@held, row, pattern)
+        and (result is not some(found) or span.direction.is_beyond(found, row)) {
+      @is_ruled_out(row, may_hold) or not is_wanted(row)
+    }
+  }
+
   direction = span.direction
   if direction.is_beyond(span.first, span.last) { return none }
 
@@ -22,6 +35,13 @@ pub inline fn Entries.scan(
   (top_group, bottom_group) = (top / group_rows, bottom / group_rows)
   var group: Int = if direction is :down { top_group } else { bottom_group }
   while top_group <= group <= bottom_group {
+    invariant if direction is :down { group >= top_group } else { group <= bottom_group }
+    invariant every row in top..bottom + 1 {
+      if direction.is_beyond(group, row / group_rows) and overlaps_at(@held, row, pattern) {
+        @is_ruled_out(row, may_hold) or not is_wanted(row)
+      }
+    }
+
     effort += 1
     if not may_hold(@ranges.regions[group / region_groups]) {
       start = group / region_groups * region_groups
@@ -35,6 +55,19 @@ pub inline fn Entries.scan(
       if group == top_group { bits = bits_from(bits, top % group_rows, :down) }
       if group == bottom_group { bits = bits_from(bits, bottom % group_rows, :up) }
       while bits != 0 {
+        invariant every bit in 0..64 {
+          if has_bit(bits, bit) {
+            top <= group * group_rows + bit <= bottom
+              and overlaps_at(@held, group * group_rows + bit, pattern)
+          }
+        }
+
+        invariant every row in top..bottom + 1 {
+          if row / group_rows == group and overlaps_at(@held, row, pattern) {
+            has_bit(bits, row % group_rows) or not is_wanted(row)
+          }
+        }
+
         position = first_bit(bits, direction)
         if is_wanted(group * group_rows + position) { return group * group_rows + position }
         bits ^= u64(1) << position
@@ -47,7 +80,21 @@ pub inline fn Entries.scan(
   none
 }
 
+spec fn Entries.is_ruled_out(self, row: Int, may_hold: fn(PriorityRange) -> Bool) -> Bool {
+  require 0 <= row < @row_count
+
+  not may_hold(@ranges.groups[row / group_rows])
+    or not may_hold(@ranges.regions[row / group_rows / region_groups])
+}
+
 pub fn Entries.scan_for_any(self, pattern: Pattern<n>, span: Span) -> Size? {
+  claim if result is some(row) { span.has(row) and overlaps_at(@held, row, pattern) }
+  claim every row in 0..@row_count {
+    if span.has(row) and overlaps_at(@held, row, pattern) {
+      result is some(found) and not span.direction.is_beyond(found, row)
+    }
+  }
+
   var effort = 0
   @scan(pattern, span, edit effort, _ => true, _ => true)
 }
@@ -108,15 +155,33 @@ pub simd fn Entries.every_nth_row(self, stride: Size) -> List<Int> {
 
 // Returns a bit for each row of a group, which is set if the row is in use.
 inline fn Entries.used_in(self, group: Size) -> u64 {
+  claim every bit in 0..64 {
+    has_bit(result, bit)
+      == (group * group_rows + bit < @row_count and @held[group * group_rows + bit] is not none)
+  }
+
   bits_from(~@free.words[group], min(@row_count - 1 - group * group_rows, 63), :up)
 }
 
 // Returns a bit for each row of a group, free or not, which is set if its pattern overlaps this
 // one.
 simd fn Entries.overlapping_in(self, group: Size, pattern: Pattern<n>) -> u64 {
+  claim every bit in 0..64 {
+    if @held.get(group * group_rows + bit) is some(some(entry)) {
+      has_bit(result, bit) == overlap(entry.rule.pattern, pattern)
+    }
+  }
+
   blocks = @patterns[group * group_blocks..(group + 1) * group_blocks]
   var bits: u64 = 0
   for index in 0..group_blocks {
+    invariant every bit in lanes * index..64 { not has_bit(bits, bit) }
+    invariant every bit in 0..lanes * index {
+      if @held.get(group * group_rows + bit) is some(some(entry)) {
+        has_bit(bits, bit) == overlap(entry.rule.pattern, pattern)
+      }
+    }
+
     bits |= blocks[index].overlapping(pattern) << (lanes * index)
   }
 
@@ -125,6 +190,8 @@ simd fn Entries.overlapping_in(self, group: Size, pattern: Pattern<n>) -> u64 {
 
 // A range that includes the priority of the rule in a row.
 pub inline fn Entries.range_around(self, row: Size) -> PriorityRange {
+  claim if @held.get(row) is some(some(entry)) { result.has(entry.rule.priority) }
+
   @ranges.regions[row / group_rows / region_groups]
 }
 
