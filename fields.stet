@@ -8,8 +8,14 @@ pub type Shift = Int where 0 <= it < 32
 pub data Field { word: Size, shift: Shift, mask: u32 }
 
 pub inline fn Field.of<n>(self, words: [u32; n]) -> u32 {
+  claim result == @bits(words)
+
   word = words.get(@word) else panic("a field is within its key")
   (word >> @shift) & @mask
+}
+
+pub spec fn Field.bits<n>(self, words: [u32; n]) -> u32 {
+  ((words.get(@word) else 0) >> @shift) & @mask
 }
 
 // A field that scores less than this would rule out too few patterns to be worth a branch.

@@ -24,7 +24,11 @@ pub fn Pattern.new(value: [u32; n], care: [u32; n]) -> Pattern<n> {
 }
 
 // The pattern that matches every key.
-pub fn Pattern.anything() -> Pattern<n> { Pattern { value: [0; n], care: [0; n] } }
+pub fn Pattern.anything() -> Pattern<n> {
+  claim every other: Pattern<n> { overlap(other, result) }
+
+  Pattern { value: [0; n], care: [0; n] }
+}
 
 // Returns a pattern whose `width` bits from bit `at` on have to equal `bits`, and which is
 // otherwise the same. For 10.0.0.0/8 at the start of a key, write `with_field(0, 8, 10)`.
