@@ -5,8 +5,8 @@
 // priority can be listed once. A new rule only has to be compared with those.
 
 import ./curve { Band }
-import ./entries { Entries }
-import ./pattern { Pattern, Rule }
+import ./entries { Entries, Entry }
+import ./pattern { Pattern, Rule, overlap }
 import ./pattern_block { PatternBlock, lanes }
 import ./row_set { Span }
 
@@ -29,6 +29,7 @@ type Stretch<n> {
   suspects: List<PatternBlock<n>> = [],
   suspect_count: Size = 0,
 }
+  claim @suspects.size == @suspect_count.ceil_div(lanes)
 
 // A priority's slot is given by its lowest bits. A stretch with no rows left stays there to show
 // where the next should start.
@@ -37,8 +38,36 @@ type Slot<n> { stretch: Stretch<n>, wait: Size = 0 }
 // `open_slots` has a bit for each slot whose stretch may have rows left. Those stretches are in
 // order of priority, so the rules that take one are never suspects for another.
 pub type Stretches<n> { slots: List<Slot<n>>, pub readonly open_slots: u32 = 0 }
+  claim @slots.size == slot_count
+  claim every index, slot in @slots {
+    slot.stretch.is_used_up()
+      or (has_bit(@open_slots, index) and slot_for(slot.stretch.priority) == index)
+  }
+  claim every index, slot in @slots {
+    every other_index, other in @slots {
+      index == other_index
+        or slot.stretch.is_used_up()
+        or other.stretch.is_used_up()
+        or slot.stretch.is_in_order_with(other.stretch)
+    }
+  }
+
+// Whether every stretch's rows are free of these rules, and its suspects are all that they should
+// be.
+pub spec fn Stretches.suit(self, held: [Entry<n>?]) -> Bool {
+  every row in 0..held.size {
+    if held[row] is some(entry) { @allow(row, entry.rule.pattern, entry.rule.priority) }
+  }
+}
+
+pub spec fn Stretches.allow(self, row: Int, pattern: Pattern<n>, priority: Int) -> Bool {
+  opaque
+  every slot in @slots { slot.stretch.allows(row, pattern, priority) }
+}
 
 pub fn Stretches.new() -> Stretches<n> {
+  claim every row: Size, pattern: Pattern<n>, priority: Int { result.allow(row, pattern, priority) }
+
   unused = Slot<n> { stretch: Stretch { priority: 0, rows: Band { first: 0, last: -1 } } }
   Stretches { slots: List.filled(slot_count, unused) }
 }
@@ -46,6 +75,18 @@ pub fn Stretches.new() -> Stretches<n> {
 // Gives a row to a rule that's newer than all the others, if its priority has a stretch and it
 // would be in order there.
 pub inline fn Stretches.take_row(edit self, rule: Rule<n>) -> Size? {
+  claim @allow_all_that(old self)
+  claim if result is some(row) { @allow(row, rule.pattern, rule.priority) }
+
+  // Each rule that it overlaps is above that row, unless it has a lower priority.
+  claim every other: Size, pattern: Pattern<n>, priority: Int {
+    if result is some(row)
+        and (old self).allow(other, pattern, priority)
+        and overlap(pattern, rule.pattern) {
+      if priority >= rule.priority { other < row } else { other > row }
+    }
+  }
+
   edit stretch = @slots[slot_for(rule.priority)].stretch
   if stretch.priority != rule.priority or stretch.is_used_up() { return none }
   if stretch.suspect_count > 0 and overlaps_any(stretch.suspects, rule.pattern) { return none }
@@ -56,19 +97,36 @@ pub inline fn Stretches.take_row(edit self, rule: Rule<n>) -> Size? {
 
 // Has to be called for every rule that's put in a row which `take_row` didn't give it.
 pub inline fn Stretches.note_rule(edit self, row: Size, rule: Rule<n>) {
+  claim @allow_all_that(old self) and @allow(row, rule.pattern, rule.priority)
+
   var open = @open_slots
   while open != 0 {
+    invariant @slots.size == slot_count and open & ~@open_slots == 0
+    invariant every index, slot in @slots {
+      slot.stretch.narrows((old @slots)[index].stretch)
+        and (slot.stretch.is_used_up() or has_bit(@open_slots, index))
+        and (has_bit(open, index) or slot.stretch.allows(row, rule.pattern, rule.priority))
+    }
+
     slot = open.trailing_zeros()
     open &= open - 1
     edit stretch = @slots[slot].stretch
-    if stretch.rows.first <= row <= stretch.rows.last { stretch.rows.last = row - 1 }
-    if stretch.is_on_wrong_side(row, rule.priority) { stretch.add_suspect(rule.pattern) }
+    stretch.note_rule(row, rule)
     if stretch.is_used_up() { @open_slots ^= u32(1) << slot }
   }
 }
 
+inline fn Stretch.note_rule(edit self, row: Size, rule: Rule<n>) {
+  claim @narrows(old self) and @allows(row, rule.pattern, rule.priority)
+
+  if @rows.first <= row <= @rows.last { @rows.last = row - 1 }
+  if @is_on_wrong_side(row, rule.priority) { @add_suspect(rule.pattern) }
+}
+
 // Tries to give a priority a stretch within its band, unless its slot has one.
 pub fn Stretches.open(edit self, priority: Int, band: Band, entries: Entries<n>) {
+  claim if (old self).suit(entries.held) { @suit(entries.held) }
+
   edit slot = @slots[slot_for(priority)]
   if not slot.stretch.is_used_up() { return }
   if slot.wait > 0 {
@@ -85,7 +143,14 @@ pub fn Stretches.open(edit self, priority: Int, band: Band, entries: Entries<n>)
       return
     }
 
-  for edit other in @slots {
+  spec before = @slots
+  for index, edit other in @slots {
+    invariant @slots.size == slot_count
+    invariant every at, now in @slots {
+      now.stretch.narrows(before[at].stretch)
+        and (at >= index or now.stretch.is_used_up() or now.stretch.is_in_order_with(stretch))
+    }
+
     if not other.stretch.is_in_order_with(stretch) { other.stretch.close() }
   }
 
@@ -95,6 +160,12 @@ pub fn Stretches.open(edit self, priority: Int, band: Band, entries: Entries<n>)
 
 // Returns the first stretch in a band, unless it has too many suspects.
 fn Stretch.find(priority: Int, band: Band, entries: Entries<n>) -> Stretch<n>? {
+  claim if result is some(stretch) {
+    stretch.priority == priority and every row, held in entries.held {
+      if held is some(entry) { stretch.allows(row, entry.rule.pattern, entry.rule.priority) }
+    }
+  }
+
   first = try entries.first_vacant_group(band.first, band.last)
 
   // A band is a poor guess at first, so a stretch only lasts until the table has doubled.
@@ -104,30 +175,56 @@ fn Stretch.find(priority: Int, band: Band, entries: Entries<n>) -> Stretch<n>? {
   end = entries.scan_for_any(Pattern<n>.anything(), ahead) else (last + 1)
   var stretch = Stretch<n> { priority, rows: Band { first, last: min(end - 1, band.last) } }
 
-  above = Span { direction: :up, first: first - 1, last: 0 }
-  below = Span { direction: :down, first: end, last: entries.row_count - 1 }
-  var effort = 0
-  for span in [above, below] {
-    too_many = entries.scan(
-      Pattern<n>.anything(),
-      span,
-      edit effort,
-      range => {
-        if span.direction is :up { range.lowest < priority } else { range.highest >= priority }
-      },
-      row => {
-        if stretch.is_on_wrong_side(row, entries.priority(row)) {
-          stretch.add_suspect(entries.pattern(row))
-        }
+  stretch.add_suspects_in(Span { direction: :up, first: first - 1, last: 0 }, entries)
+  stretch.add_suspects_in(
+    Span { direction: :down, first: end, last: entries.row_count - 1 },
+    entries,
+  )
+  if stretch.is_used_up() { none } else { stretch }
+}
 
-        stretch.is_used_up()
-      },
-    )
-
-    if too_many is not none { return none }
+// Takes a span that leads away from the stretch.
+fn Stretch.add_suspects_in(edit self, span: Span, entries: Entries<n>) {
+  proved require if span.direction is :up {
+    span.first < @rows.first
+  } else {
+    span.first >= @rows.first
   }
 
-  stretch
+  claim @narrows(old self)
+  claim every row, held in entries.held {
+    if span.has(row) and held is some(entry) {
+      @is_wary_of(row, entry.rule.pattern, entry.rule.priority)
+    }
+  }
+
+  var rest = span, effort = 0
+  while not @is_used_up() {
+    invariant @narrows(old self)
+    invariant rest.direction == span.direction
+      and rest.last == span.last
+      and not span.direction.is_beyond(span.first, rest.first)
+    invariant every row, held in entries.held {
+      if span.has(row) and not rest.has(row) and held is some(entry) {
+        @is_wary_of(row, entry.rule.pattern, entry.rule.priority)
+      }
+    }
+
+    suspect = entries.scan(
+      Pattern<n>.anything(),
+      rest,
+      edit effort,
+      range => if span.direction is :up {
+        range.lowest < @priority
+      } else {
+        range.highest >= @priority
+      },
+      row => @is_on_wrong_side(row, entries.priority(row)),
+    ) else return
+
+    @add_suspect(entries.pattern(suspect))
+    rest.first = suspect + span.direction.step
+  }
 }
 
 inline fn Stretch.is_on_wrong_side(self, row: Size, priority: Int) -> Bool {
@@ -144,6 +241,8 @@ fn Stretch.is_in_order_with(self, other: Stretch<n>) -> Bool {
 
 // Closes the stretch if it has too many.
 fn Stretch.add_suspect(edit self, pattern: Pattern<n>) {
+  claim @narrows(old self) and (@is_used_up() or @has_suspect(pattern))
+
   if @suspect_count == max_suspects {
     @close()
     return
@@ -153,13 +252,27 @@ fn Stretch.add_suspect(edit self, pattern: Pattern<n>) {
   if @suspect_count % lanes == 0 { @suspects.push(PatternBlock.filled(pattern)) }
   @suspects[@suspect_count / lanes].set(@suspect_count % lanes, pattern)
   @suspect_count += 1
+  prove @has_suspect_at(@suspect_count - 1, pattern)
+  prove every index: Size, other: Pattern<n> {
+    if (old self).has_suspect_at(index, other) { @has_suspect_at(index, other) }
+  }
 }
 
 inline fn Stretch.is_used_up(self) -> Bool { @rows.first > @rows.last }
 
-fn Stretch.close(edit self) { @rows.last = @rows.first - 1 }
+fn Stretch.close(edit self) {
+  claim @is_used_up() and @narrows(old self)
+
+  @rows.last = @rows.first - 1
+}
 
 simd fn overlaps_any<n>(blocks: [PatternBlock<n>], pattern: Pattern<n>) -> Bool {
+  claim result or every block in blocks {
+    every lane in 0..lanes {
+      every held: Pattern<n> { not (block.holds(lane, held) and overlap(held, pattern)) }
+    }
+  }
+
   for block in blocks {
     if block.overlapping(pattern) != 0 { return true }
   }
@@ -168,3 +281,38 @@ simd fn overlaps_any<n>(blocks: [PatternBlock<n>], pattern: Pattern<n>) -> Bool 
 }
 
 inline fn slot_for(priority: Int) -> Size { priority & (slot_count - 1) }
+
+spec fn Stretches.allow_all_that(self, before: Stretches<n>) -> Bool {
+  every row: Size, pattern: Pattern<n>, priority: Int {
+    if before.allow(row, pattern, priority) { @allow(row, pattern, priority) }
+  }
+}
+
+spec fn Stretch.allows(self, row: Int, pattern: Pattern<n>, priority: Int) -> Bool {
+  not @rows.first <= row <= @rows.last and @is_wary_of(row, pattern, priority)
+}
+
+spec fn Stretch.is_wary_of(self, row: Int, pattern: Pattern<n>, priority: Int) -> Bool {
+  @is_used_up() or (row < @rows.first) == (priority >= @priority) or @has_suspect(pattern)
+}
+
+spec fn Stretch.has_suspect(self, pattern: Pattern<n>) -> Bool {
+  opaque
+  any index in 0..@suspect_count { @has_suspect_at(index, pattern) }
+}
+
+spec fn Stretch.has_suspect_at(self, index: Int, pattern: Pattern<n>) -> Bool {
+  0 <= index < @suspect_count
+    and @suspects.get(index / lanes) is some(block)
+    and block.holds(index % lanes, pattern)
+}
+
+// It has only lost rows from its end, and gained suspects.
+spec fn Stretch.narrows(self, before: Stretch<n>) -> Bool {
+  @priority == before.priority
+    and @rows.first == before.rows.first
+    and (@is_used_up()
+      or (@rows.last <= before.rows.last and every pattern: Pattern<n> {
+        if before.has_suspect(pattern) { @has_suspect(pattern) }
+      }))
+}
