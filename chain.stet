@@ -10,6 +10,9 @@ data Chain { displaced: List<Size>, span: Span, free_row: Size }
 // it. There has to be a free row in or beyond one of them. `rule` is the one that needs the row.
 // Each span ends at its fence, which it can take because the rule there moves on first.
 fn Layout.make_room(edit self, spans: [Span], rule: Rule<n>, edit moves: List<Move<n>>) -> Size {
+  proved require @has_made(moves)
+  claim @has_made(moves)
+
   var chains = spans.filter_map(span => {
     Chain { displaced: [], span, free_row: try @entries.free.nearest(span.first, span.direction) }
   })
@@ -58,6 +61,9 @@ fn Layout.was_fenced_by(self, row: Size, direction: Direction, limit: Int) -> Bo
 
 // Makes a chain's moves, from its free end back, and returns the row that's left free.
 fn Layout.follow(edit self, chain: Chain, rule: Rule<n>, edit moves: List<Move<n>>) -> Size {
+  proved require @has_made(moves)
+  claim @has_made(moves)
+
   var span = chain.span, last_rule = rule
   if chain.displaced.last() is some(row) {
     // The search stopped at the nearest free row, but this rule may belong farther on.
@@ -72,6 +78,8 @@ fn Layout.follow(edit self, chain: Chain, rule: Rule<n>, edit moves: List<Move<n
   bounds = Bounds { above: min(before_first, span.last), below: max(before_first, span.last) }
   var to = @free_row_within(bounds, last_rule) else panic("a finished chain's span has a free row")
   for from in reverse chain.displaced {
+    invariant @has_made(moves)
+
     @move(from, to, edit moves)
     to = from
   }

@@ -4,9 +4,10 @@
 part chain, free_rows, overlaps, reorder
 
 import ./curve { Band }
-import ./entries { Entries, Entry, RuleId }
+import ./entries { Entries, Entry, RuleId, overlaps_at }
 import ./homes { Homes }
 import ./leftovers { Leftovers }
+import ./order { after_move, after_moves, fits_at, is_in_order, is_safe }
 import ./overlap_tree { OverlapTree }
 import ./packed_ints { PackedInts }
 import ./pattern { Pattern, Rule }
@@ -21,12 +22,16 @@ const most_strays = 4
 
 pub data Move<n> { rule: Rule<n>, from: Size, to: Size }
 
+// Whether it starts at a row, passes it or ends at it.
+pub fn Move.touches(self, row: Size) -> Bool { min(@from, @to) <= row <= max(@from, @to) }
+
 // The moves to make, in order, then the row to put the new rule in, and last the row to disable if
 // it replaces another rule.
 pub data Placement<n> { moves: List<Move<n>>, row: Size, replaced: Size? }
 
 // `past_fences[Int(direction)]` has the distance from each row to the fence that a chain last found
 // for it, or 0. Nothing keeps those up to date, so one is checked before it's used.
+// `planned_from` is what the rows held when the latest plan began.
 pub type Layout<n> {
   pub readonly entries: Entries<n>,
   pub readonly tree: OverlapTree<n>? = none,
@@ -36,13 +41,52 @@ pub type Layout<n> {
   homes: Homes,
   leftovers: Leftovers,
   pub readonly stretches: Stretches<n>,
+  planned_from: ProofOnly<List<Entry<n>?>> = proof_only([]),
 }
+  // Where rules overlap, the one with the higher priority always has the earlier row.
+  claim is_in_order(@entries.held)
+  // Neither shortcut is ever out of date.
+  claim if @tree is some(tree) { tree.covers(@entries.held) }
+  claim @stretches.suit(@entries.held)
 
 // The last overlapping row that has to come before a rule, and the first that has to come after.
 // If there's no such row, it's the position just outside the table.
 data Bounds { above: Int, below: Int }
 
+// Whether the rule in a row is on its own side of an entry's bounds, if the two overlap.
+spec fn Bounds.keeps_out<n>(self, held: [Entry<n>?], row: Int, entry: Entry<n>) -> Bool {
+  if overlaps_at(held, row, entry.rule.pattern) and held[row] is some(rival) {
+    if rival.outranks(entry) { row <= @above } else { row >= @below }
+  }
+}
+
+// Whether making its moves and then placing an entry takes the rows from `before` to `after`.
+pub spec fn Placement.leads(
+  self,
+  before: [Entry<n>?],
+  entry: Entry<n>,
+  after: [Entry<n>?],
+) -> Bool {
+  after_moves(before, @moves) is some(moved)
+    and @row < moved.size
+    and moved[@row] is none
+    and if @replaced is some(old_row) {
+      old_row < moved.size
+        and moved[old_row]?.id == entry.id
+        and after == moved.with_item_at(@row, entry).with_item_at(old_row, none)
+    } else {
+      (every held in moved { held?.id != entry.id }) and after == moved.with_item_at(@row, entry)
+    }
+}
+
+// Whether the rows have only changed by these moves since the plan began, and each was safe.
+spec fn Layout.has_made(self, moves: [Move<n>]) -> Bool {
+  after_moves(@planned_from, moves) == @entries.held
+}
+
 pub fn Layout.new(row_count: Size) -> Layout<n> {
+  claim result.entries.row_count == row_count and every held in result.entries.held { held is none }
+
   Layout {
     entries: Entries.new(row_count),
     past_fences: [PackedInts.zeros(row_count), PackedInts.zeros(row_count)],
@@ -56,6 +100,7 @@ pub fn Layout.new(row_count: Size) -> Layout<n> {
 // own until the new one is in place.
 pub inline fn Layout.place(edit self, entry: Entry<n>) -> Placement<n> {
   require @entries.size < @entries.row_count
+  claim result.leads(old @entries.held, entry, @entries.held)
 
   if @tree is some(tree) { tree.prefetch(entry.rule.pattern) }
   @homes.note_arrival(entry.rule.priority, @entries)
@@ -66,8 +111,11 @@ pub inline fn Layout.place(edit self, entry: Entry<n>) -> Placement<n> {
 }
 
 fn Layout.place_by_search(edit self, entry: Entry<n>) -> Placement<n> {
+  claim result.leads(old @entries.held, entry, @entries.held)
+
   @review_method()
   var moves = List<Move<n>>()
+  @planned_from = proof_only(@entries.held)
   var row = @free_row_within(@whole_table(), entry.rule) else panic("a row is free")
   if not @fits(row, entry) {
     row = @find_room(entry, edit moves)
@@ -85,9 +133,16 @@ fn Layout.place_by_search(edit self, entry: Entry<n>) -> Placement<n> {
 
 // Returns a free row between a rule's bounds, after any moves that it takes to have one.
 fn Layout.find_room(edit self, entry: Entry<n>, edit moves: List<Move<n>>) -> Size {
+  proved require @has_made(moves)
+  claim @has_made(moves)
+
   loop {
+    invariant @has_made(moves)
+
     var bounds = @bounds(entry, @whole_table())
     while @send_stray_home(bounds, entry.rule, edit moves) {
+      invariant @has_made(moves)
+
       bounds = @bounds(entry, @whole_table())
     }
 
@@ -119,6 +174,9 @@ fn Layout.send_stray_home(
   rule: Rule<n>,
   edit moves: List<Move<n>>,
 ) -> Bool {
+  proved require @has_made(moves)
+  claim @has_made(moves)
+
   if @homes.load.is_under_way() or moves.size >= most_strays { return false }
 
   home = @homes.band_for(rule.priority, @entries)
@@ -144,8 +202,13 @@ fn Layout.send_stray_home(
 
 // Moves the rules in a span toward its first row, until there are no free rows between them.
 fn Layout.pack(edit self, span: Span, edit moves: List<Move<n>>) {
+  proved require @has_made(moves)
+  claim @has_made(moves)
+
   var from = span.first, to = span.first
   while span.has(from) {
+    invariant @has_made(moves)
+
     if @entries.is_used(from) {
       if from != to { @move(from, to, edit moves) }
       to += span.direction.step
@@ -159,6 +222,10 @@ fn Layout.pack(edit self, span: Span, edit moves: List<Move<n>>) {
 
 // Whether the rules would still be in order if an entry took the place of the one in a row.
 pub fn Layout.can_overwrite(edit self, row: Size, entry: Entry<n>) -> Bool {
+  proved require @entries.held.get(row) is some(some(held)) and held.id == entry.id
+  claim if result { fits_at(@entries.held, row, entry) }
+
+  proof order.held_rule_fits(@entries.held, row)
   if @only_changes_action(row, entry.rule) { return true }
 
   // With this window, every row counts but the one that's being overwritten.
@@ -168,7 +235,12 @@ pub fn Layout.can_overwrite(edit self, row: Size, entry: Entry<n>) -> Bool {
 
 // Takes an entry with the id of the one that's in the row.
 pub fn Layout.overwrite(edit self, row: Size, entry: Entry<n>) {
+  proved require @entries.held.get(row) is some(some(held)) and held.id == entry.id
+  proved require fits_at(@entries.held, row, entry)
+  claim @entries.held == (old @entries.held).with_item_at(row, entry)
+
   if @only_changes_action(row, entry.rule) {
+    proof order.fitting_keeps_order(@entries.held, row, entry)
     @entries.set_action(row, entry.rule.action)
   } else {
     _ = @vacate(row)
@@ -184,17 +256,29 @@ fn Layout.only_changes_action(self, row: Size, rule: Rule<n>) -> Bool {
 // if the chip's copy of it is corrupt, and overlaps rules that it shouldn't.
 pub fn Layout.evacuate(edit self, row: Size) -> List<Move<n>> {
   require @entries.size < @entries.row_count
+  claim after_moves(old @entries.held, result) == @entries.held
+  claim result.last() is some(last) and last.from == row
+  claim every index in 0..result.size - 1 { not result[index].touches(row) }
 
   var moves = List<Move<n>>()
+  @planned_from = proof_only(@entries.held)
   downward = Span { direction: :down, first: row + 1, last: @fence(row, :down, @edge(:down)) }
   upward = Span { direction: :up, first: row - 1, last: @fence(row, :up, @edge(:up)) }
   to = @make_room([downward, upward], @entries.rule(row), edit moves)
+  if moves.any(move => move.touches(row)) { panic("no rule passes a corrupt row") }
   @move(row, to, edit moves)
   moves
 }
 
 // Forgets a rule, and returns the row that it was in.
 pub fn Layout.remove(edit self, id: RuleId) -> Size? {
+  spec before = old @entries.held
+  claim if result is some(row) {
+    row < before.size and before[row]?.id == id and @entries.held == before.with_item_at(row, none)
+  } else {
+    @entries.held == before and every held in before { held?.id != id }
+  }
+
   row = try @entries.row_of(id)
   removed = @vacate(row)
   @leftovers.add(row, removed.rule)
@@ -208,29 +292,58 @@ fn Layout.edge(self, direction: Direction) -> Int {
 }
 
 fn Layout.move(edit self, from: Size, to: Size, edit moves: List<Move<n>>) {
-  if @fence(from, if to < from { :up } else { :down }, limit: to) != to {
+  proved require @has_made(moves)
+  claim @has_made(moves)
+  claim moves.last() is some(move) and move.from == from and moves == old moves + [move]
+
+  if to == from or @fence(from, if to < from { :up } else { :down }, limit: to) != to {
     panic("a plan moves no rule past one that it overlaps")
   }
 
+  spec before = @entries.held
+  proof if from < before.size { order.held_rule_fits(before, from) }
   entry = @vacate(from)
   @put(to, entry)
-  moves.push(Move { rule: entry.rule, from, to })
+  move = Move { rule: entry.rule, from, to }
+  prove is_safe(before, move) and after_move(before, move) == @entries.held
+  moves.push(move)
+  prove moves[..moves.size - 1] == old moves
 }
 
 fn Layout.put(edit self, row: Size, entry: Entry<n>) {
+  proved require @is_ready_for(row, entry)
+  claim (old @entries.held).get(row) == some(none)
+    and @entries.held == (old @entries.held).with_item_at(row, entry)
+
   @stretches.note_rule(row, entry.rule)
   @record(row, entry)
 }
 
 inline fn Layout.record(edit self, row: Size, entry: Entry<n>) {
+  proved require @is_ready_for(row, entry)
+    and @stretches.allow(row, entry.rule.pattern, entry.rule.priority)
+  claim (old @entries.held).get(row) == some(none)
+    and @entries.held == (old @entries.held).with_item_at(row, entry)
+
   @entries.put(row, entry)
+  proof order.fitting_keeps_order(old @entries.held, row, entry)
+  prove @entries.held.with_item_at(row, none) == old @entries.held
   if edit @tree is some(tree) { tree.add(row, entry.rule.pattern, @entries) }
 }
 
 fn Layout.vacate(edit self, row: Size) -> Entry<n> {
+  claim (old @entries.held).get(row) == some(some(result))
+    and @entries.held == (old @entries.held).with_item_at(row, none)
+
   entry = @entries.entry(row)
   if @tree is some(tree) { tree.prefetch(entry.rule.pattern) }
   @entries.vacate(row)
+  proof order.freeing_keeps_order(old @entries.held, row)
   if edit @tree is some(tree) { tree.remove(row, entry.rule.pattern) }
   entry
+}
+
+// A row that isn't free is refused at run time.
+spec fn Layout.is_ready_for(self, row: Int, entry: Entry<n>) -> Bool {
+  @entries.held.get(row) != some(none) or fits_at(@entries.held, row, entry)
 }

@@ -126,7 +126,7 @@ test "one rule rises past many, where they could all have sunk past it" {
   expect placement.moves.size == 1 and placement.moves[0].from == 10
 }
 
-fn is_in_order(entries: [Entry<1>?]) -> Bool {
+fn are_plainly_in_order(entries: [Entry<1>?]) -> Bool {
   rules = entries.filter_map(entry => entry?.rule)
   for row, later in rules {
     is_overtaken = rules[..row].any(earlier => {
@@ -155,13 +155,13 @@ test "any rule fits in the last free row, and every move keeps the order" (seed:
     for move in placement.moves {
       expect replayed[move.to] is none and replayed[move.from]?.rule == move.rule
       replayed[move.to] = replayed[move.from]
-      expect is_in_order(replayed)
+      expect are_plainly_in_order(replayed)
       replayed[move.from] = none
     }
 
     expect replayed[placement.row] is none
     replayed[placement.row] = entry
-    expect is_in_order(replayed) and replayed == layout.listed()
+    expect are_plainly_in_order(replayed) and replayed == layout.listed()
   }
 }
 
@@ -266,7 +266,7 @@ test "rules that share a few priorities stay in order, as their mix shifts" (see
     expect layout.is_plainly_in_order(placement.row)
   }
 
-  expect is_in_order(layout.listed())
+  expect are_plainly_in_order(layout.listed())
 }
 
 test "a stray is sent home, and doesn't drag a new rule after it" {

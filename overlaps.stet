@@ -47,6 +47,10 @@ fn Layout.build_tree(edit self) {
 // if there's no tree, or if it would take a good part of the time that scanning this many rows
 // does.
 inline fn Layout.ask_tree(edit self, pattern: Pattern<n>, row_count: Int) -> Int? {
+  claim result is none or every row: Size {
+    if overlaps_at(@entries.held, row, pattern) { @candidates.has(row) }
+  }
+
   if @tree is not some(tree) or row_count <= short_span { return none }
 
   budget = tree_budget(row_count)
@@ -60,6 +64,8 @@ fn tree_budget(row_count: Int) -> Int { row_count / 4 }
 // Returns a rule's bounds. A bound that doesn't rule out any row within `window` is replaced by the
 // window's own, which saves looking for it.
 fn Layout.bounds(edit self, entry: Entry<n>, window: Bounds) -> Bounds {
+  claim every row in 0..@entries.row_count { result.keeps_out(@entries.held, row, entry) }
+
   @meter.searches += 1
   effort = @ask_tree(entry.rule.pattern, @entries.row_count) else {
     if @tree is not none { @meter.effort += tree_budget(@entries.row_count) }
@@ -68,7 +74,9 @@ fn Layout.bounds(edit self, entry: Entry<n>, window: Bounds) -> Bounds {
 
   @meter.effort += effort
   var bounds = window
-  for row in @candidates {
+  for index, row in @candidates {
+    invariant every done in @candidates[..index] { bounds.keeps_out(@entries.held, done, entry) }
+
     // The range is nearly always enough, and it's in the cache when the row's own priority isn't.
     range = @entries.range_around(row)
     may_be_above = range.highest >= entry.rule.priority and row > bounds.above
@@ -86,6 +94,8 @@ fn Layout.bounds(edit self, entry: Entry<n>, window: Bounds) -> Bounds {
 }
 
 fn Layout.scan_for_bounds(edit self, entry: Entry<n>, window: Bounds) -> Bounds {
+  claim every row in 0..@entries.row_count { result.keeps_out(@entries.held, row, entry) }
+
   Rule { pattern, priority, .. } = entry.rule
   upward = Span { direction: :up, first: @edge(:down), last: window.above + 1 }
   above = @entries.scan(
@@ -111,6 +121,8 @@ fn Layout.scan_for_bounds(edit self, entry: Entry<n>, window: Bounds) -> Bounds 
 
 // Whether a rule in this row would be in order with each rule that it overlaps.
 fn Layout.fits(edit self, row: Size, entry: Entry<n>) -> Bool {
+  claim if result { fits_at(@entries.held, row, entry) }
+
   window = Bounds { above: row - 1, below: row + 1 }
   @bounds(entry, window) == window
 }
@@ -118,6 +130,15 @@ fn Layout.fits(edit self, row: Size, entry: Entry<n>) -> Bool {
 // A rule's fence in a direction is the nearest row that overlaps it. The rule can move anywhere
 // short of that without changing any answer. This returns `limit` if there's no fence before it.
 fn Layout.fence(edit self, row: Size, direction: Direction, limit: Int) -> Int {
+  claim every other in 0..@entries.row_count {
+    if @entries.held.get(row) is some(some(entry))
+        and direction.is_beyond(limit, row)
+        and direction.is_beyond(other, row)
+        and direction.is_beyond(result, other) {
+      not overlaps_at(@entries.held, other, entry.rule.pattern)
+    }
+  }
+
   pattern = @entries.pattern(row)
   distance = (limit - row).abs()
 
@@ -136,7 +157,14 @@ fn Layout.fence(edit self, row: Size, direction: Direction, limit: Int) -> Int {
   }
 
   var fence = limit
-  for other in @candidates {
+  for index, other in @candidates {
+    invariant not direction.is_beyond(fence, limit)
+    invariant every done in @candidates[..index] {
+      if far.has(done) and overlaps_at(@entries.held, done, pattern) {
+        not direction.is_beyond(fence, done)
+      }
+    }
+
     if far.has(other)
         and direction.is_beyond(fence, other)
         and @entries.pattern(other).overlaps(pattern) {

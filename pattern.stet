@@ -101,6 +101,11 @@ pub spec fn overlap<n>(a: Pattern<n>, b: Pattern<n>) -> Bool {
   }
 }
 
+pub proof fn overlap_is_mutual<n>(a: Pattern<n>, b: Pattern<n>) {
+  about overlap(a, b)
+  claim overlap(a, b) == overlap(b, a)
+}
+
 // If a packet can tell which of two rules comes first, they count as overlapping.
 pub proof fn no_overlap_is_missed<n>(a: Pattern<n>, b: Pattern<n>, key: [u32; n]) {
   require a.matches(key), b.matches(key)

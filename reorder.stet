@@ -12,6 +12,8 @@ data Cut { row: Size, sinking: Size, rising: Size }
 // Moves rules until the entry's bounds are no longer crossed.
 fn Layout.reorder(edit self, entry: Entry<n>, bounds: Bounds, edit moves: List<Move<n>>) {
   require bounds.below < bounds.above
+  proved require @has_made(moves)
+  claim @has_made(moves)
 
   followers =
     @dragged_along(entry, Span { direction: :down, first: bounds.below, last: bounds.above })
@@ -23,6 +25,8 @@ fn Layout.reorder(edit self, entry: Entry<n>, bounds: Bounds, edit moves: List<M
   var sinking = followers[..cut.sinking].map(row => @entries.id(row))
   var rising = leaders[..cut.rising].map(row => @entries.id(row))
   loop {
+    invariant @has_made(moves)
+
     if @entries.free.nearest(cut.row, :down) is not none and sinking.pop() is some(id) {
       @carry(id, :down, cut.row, sinking.size + Int(cut.rising == 0), edit moves)
     } else if rising.pop() is some(id) {
@@ -88,6 +92,9 @@ fn Layout.carry(
   still_to_come: Size,
   edit moves: List<Move<n>>,
 ) {
+  proved require @has_made(moves)
+  claim @has_made(moves)
+
   from = @entries.row_of(id) else panic("no rule is removed while others are moving")
   var span = Span { direction, first, last: @fence(from, direction, @edge(direction)) }
   for _ in 0..still_to_come {
