@@ -7,6 +7,7 @@ pub module
 
 import ./entries { Entry }
 import ./layout { Layout }
+import ./mirror { Mirror }
 import ./pattern
 import ./registers { Registers }
 import ./rows
@@ -21,6 +22,7 @@ pub type RuleId = entries.RuleId
 // writing by a stale record of the chip. `moves` counts the times that a rule has changed rows.
 pub unique type Table<n> {
   layout: Layout<n>,
+  chip: Mirror<n>,
   next_id: Int = 0,
   next_to_scrub: Size = 0,
   pub readonly moves: Int = 0,
@@ -51,11 +53,12 @@ pub fn Table.open() -> Table<n> fails WrongChip uses Registers {
   if row_count < 2 or key_words != n { fail WrongChip { row_count, key_words } }
 
   // From the last row up, so that a packet never falls through to a rule that had been hidden.
+  var chip = Mirror<n>.blank(row_count)
   for row in reverse 0..row_count {
-    if rows.is_enabled(row) { rows.disable(row) }
+    if rows.is_enabled(row, edit chip) { rows.disable(row, edit chip) }
   }
 
-  Table { layout: Layout.new(row_count) }
+  Table { layout: Layout.new(row_count), chip }
 }
 
 // The most rules that fit. One row is kept spare, so that a rule can be copied before it's erased
@@ -84,7 +87,8 @@ pub fn Table.insert(edit self, rule: Rule<n>) -> RuleId fails Full uses Register
 pub fn Table.replace(edit self, id: RuleId, rule: Rule<n>) fails UnknownRule uses Registers {
   row = @row_of(id) else fail UnknownRule { id }
   entry = Entry { id, rule }
-  if @layout.can_overwrite(row, entry) and rows.rewrite(row, rule) is not :needs_another_row {
+  if @layout.can_overwrite(row, entry)
+      and rows.rewrite(row, rule, edit @chip) is not :needs_another_row {
     @layout.overwrite(row, entry)
   } else {
     @place(entry)
@@ -94,7 +98,7 @@ pub fn Table.replace(edit self, id: RuleId, rule: Rule<n>) fails UnknownRule use
 // Removes a rule with one write, and returns it. Returns none if it isn't in the table.
 pub fn Table.remove(edit self, id: RuleId) -> Rule<n>? uses Registers {
   rule = try @get(id)
-  rows.disable(try @layout.remove(id))
+  rows.disable(try @layout.remove(id), edit @chip)
   rule
 }
 
@@ -115,12 +119,12 @@ pub fn Table.scrub(edit self, row_count: Size) -> ignorable List<Size> uses Regi
 // Returns whether the row was corrupt.
 fn Table.repair(edit self, row: Size) -> Bool {
   if not @layout.entries.is_used(row) {
-    is_stray = rows.is_enabled(row)
-    if is_stray { rows.disable(row) }
+    is_stray = rows.is_enabled(row, edit @chip)
+    if is_stray { rows.disable(row, edit @chip) }
     return is_stray
   }
 
-  outcome = rows.rewrite(row, @layout.entries.rule(row))
+  outcome = rows.rewrite(row, @layout.entries.rule(row), edit @chip)
 
   // Disabling the row to mend it would drop the packets that it still answers correctly.
   if outcome is :needs_another_row { @make_moves(@layout.evacuate(row)) }
@@ -130,11 +134,11 @@ fn Table.repair(edit self, row: Size) -> Bool {
 fn Table.place(edit self, entry: Entry<n>) {
   placement = @layout.place(entry)
   @make_moves(placement.moves)
-  rows.install(placement.row, entry.rule)
-  if placement.replaced is some(row) { rows.disable(row) }
+  rows.install(placement.row, entry.rule, edit @chip)
+  if placement.replaced is some(row) { rows.disable(row, edit @chip) }
 }
 
 fn Table.make_moves(edit self, moves: [layout.Move<n>]) {
-  for move in moves { rows.move(move.rule, move.from, move.to) }
+  for move in moves { rows.move(move.rule, move.from, move.to, edit @chip) }
   @moves += moves.size
 }
