@@ -69,3 +69,43 @@ pub proof fn held_rule_fits<n>(held: [Entry<n>?], row: Int) {
   require is_in_order(held), 0 <= row < held.size
   claim if held[row] is some(entry) { fits_at(held, row, entry) }
 }
+
+pub spec fn has_unique_ids<n>(held: [Entry<n>?]) -> Bool {
+  every later in 0..held.size {
+    every earlier in 0..later { held[later] is none or held[earlier]?.id != held[later]?.id }
+  }
+}
+
+pub spec fn rule_count<n>(held: [Entry<n>?]) -> Int { held.count(each => each is not none) }
+
+pub proof fn moves_keep_the_rules<n>(held: [Entry<n>?], moves: [Move<n>], moved: [Entry<n>?]) {
+  require after_moves(held, moves) == moved, has_unique_ids(held)
+  decreases moves.size
+  claim has_unique_ids(moved) and rule_count(moved) == rule_count(held)
+  claim every entry: Entry<n> { moved.has(entry) == held.has(entry) }
+
+  unfold after_moves(held, moves)
+  if moves.last() is some(last) and after_moves(held, moves[..moves.size - 1]) is some(before) {
+    moves_keep_the_rules(held, moves[..moves.size - 1], before)
+    prove moved[last.to] == before[last.from]
+    prove every entry: Entry<n> { moved.has(entry) == before.has(entry) }
+  }
+}
+
+// If a list of moves is safe, so is each one when its turn comes.
+pub proof fn each_move_is_safe<n>(held: [Entry<n>?], moves: [Move<n>], index: Int) {
+  require after_moves(held, moves) is not none, 0 <= index < moves.size
+  decreases moves.size
+  claim after_moves(held, moves[..index]) is some(before)
+    and is_safe(before, moves[index])
+    and after_moves(held, moves[..index + 1]) == after_move(before, moves[index])
+
+  unfold after_moves(held, moves)
+  earlier = moves[..moves.size - 1]
+  if index < earlier.size {
+    each_move_is_safe(held, earlier, index)
+    prove earlier[..index] == moves[..index] and earlier[..index + 1] == moves[..index + 1]
+  } else {
+    prove moves[..index + 1] == moves
+  }
+}
