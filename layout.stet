@@ -23,7 +23,7 @@ const most_strays = 4
 pub data Move<n> { rule: Rule<n>, from: Size, to: Size }
 
 // Whether it starts at a row, passes it or ends at it.
-pub fn Move.touches(self, row: Size) -> Bool { min(@from, @to) <= row <= max(@from, @to) }
+pub fn Move.touches(self, row: Int) -> Bool { min(@from, @to) <= row <= max(@from, @to) }
 
 // The moves to make, in order, then the row to put the new rule in, and last the row to disable if
 // it replaces another rule.

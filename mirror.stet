@@ -121,17 +121,36 @@ pub spec fn shows<n>(row: Row<n>, rule: Rule<n>) -> Bool {
 
 // Whether no other row has changed since `before`.
 pub spec fn Mirror.changed_only(self, before: Mirror<n>, row: Int) -> Bool {
-  (before.is_true or not @is_true)
-    and @packet == before.packet
+  @goes_on_from(before)
     and 0 <= row < @rows.size
-    and @rows.size == before.rows.size
     and @rows == before.rows.with_item_at(row, @rows[row])
 }
 
 // Whether nothing has been written since `before`.
 pub spec fn Mirror.is_untouched(self, before: Mirror<n>) -> Bool {
-  (before.is_true or not @is_true)
-    and @packet == before.packet
-    and @rows == before.rows
-    and @answers == before.answers
+  @goes_on_from(before) and @rows == before.rows and @answers == before.answers
+}
+
+// Whether a rule has been put in one row and another has been disabled since `before`. The packet
+// saw the new row empty, then both rows, and then just the new one.
+pub spec fn Mirror.has_moved(self, before: Mirror<n>, rule: Rule<n>, from: Size, to: Size) -> Bool {
+  @goes_on_from(before)
+    and from < @rows.size
+    and to < @rows.size
+    and @rows == before.rows.with_item_at(to, @rows[to]).with_item_at(from, @rows[from])
+    and if @is_true {
+      shows(@rows[to], rule)
+        and not is_on(@rows[from])
+        and before.answers.is_prefix_of(@answers)
+        and every write in before.answers.size..@answers.size {
+          @answers[write] == first_hit(before.hits().with_item_at(to, none))
+            or @answers[write] == first_hit(before.hits().with_item_at(to, @hits()[to]))
+            or @answers[write] == @answer()
+        }
+    }
+}
+
+// Whether it could be a later state of `before`.
+pub spec fn Mirror.goes_on_from(self, before: Mirror<n>) -> Bool {
+  (before.is_true or not @is_true) and @packet == before.packet and @rows.size == before.rows.size
 }

@@ -102,21 +102,7 @@ pub fn install<n>(row: Size, rule: Rule<n>, edit chip: Mirror<n>) {
 pub fn move<n>(rule: Rule<n>, from: Size, to: Size, edit chip: Mirror<n>) {
   require from != to
   proved require from < chip.rows.size and to < chip.rows.size
-
-  // The packet sees the new row empty, then both rows, and then just the new one.
-  spec before = old chip
-  claim (before.is_true or not chip.is_true) and chip.rows.size == before.rows.size
-  claim chip.rows == before.rows.with_item_at(to, chip.rows[to]).with_item_at(from, chip.rows[from])
-  claim if chip.is_true {
-    shows(chip.rows[to], rule)
-      and not is_on(chip.rows[from])
-      and before.answers.is_prefix_of(chip.answers)
-      and every write in before.answers.size..chip.answers.size {
-        chip.answers[write] == first_hit(before.hits().with_item_at(to, none))
-          or chip.answers[write] == first_hit(before.hits().with_item_at(to, chip.hits()[to]))
-          or chip.answers[write] == chip.answer()
-      }
-  }
+  claim chip.has_moved(old chip, rule, from, to)
 
   // The old row isn't touched until the new one is enabled, and then it's disabled.
   claim before Registers.write(written, _, _) {
@@ -129,7 +115,7 @@ pub fn move<n>(rule: Rule<n>, from: Size, to: Size, edit chip: Mirror<n>) {
   install(to, rule, edit chip)
   spec copied = chip.hits()
   disable(from, edit chip)
-  prove copied == before.hits().with_item_at(to, chip.hits()[to])
+  prove copied == (old chip).hits().with_item_at(to, chip.hits()[to])
 }
 
 pub type Rewrite = already_right | written | needs_another_row

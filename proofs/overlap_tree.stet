@@ -373,6 +373,19 @@ proof fn overlapping_bytes_agree<n>(
         & byte_at(pattern.care[word], shift)
       == 0
   } by {
-    if leaf.shifts[word] < 32 { shifted_words_agree(held, pattern, word, leaf.shifts[word]) }
+    prove (held.value[word] ^ pattern.value[word]) & held.care[word] & pattern.care[word] == 0
+    bytes_of_words_agree(
+      held.value[word],
+      held.care[word],
+      pattern.value[word],
+      pattern.care[word],
+      leaf.shifts[word],
+    )
   }
+}
+
+proof fn bytes_of_words_agree(a: u32, a_care: u32, b: u32, b_care: u32, shift: u8) {
+  require (a ^ b) & a_care & b_care == 0
+  claim (byte_at(a, shift) ^ byte_at(b, shift)) & byte_at(a_care, shift) & byte_at(b_care, shift)
+    == 0 by bits
 }
