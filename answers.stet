@@ -174,3 +174,42 @@ pub proof fn leaving_a_corrupt_row_is_safe<n>(
   prove hits.with_item_at(move.to, none) == hits and both.with_item_at(move.to, none) == hits
   prove both.with_item_at(move.from, none) == after.hits()
 }
+
+// No packet is affected by a row that's right.
+pub proof fn right_rows_agree<n>(chip: Mirror<n>, held: [Entry<n>?], corrupt: Int) {
+  require chip.rows.size == held.size
+  claim if every row in 0..held.size { row == corrupt or is_right(chip.rows[row], held[row]) } {
+    agrees_but_for(chip, held, corrupt)
+  }
+
+  prove every row in 0..held.size {
+    if is_right(chip.rows[row], held[row]) { chip.hits()[row] == rule_hits(held, chip.packet)[row] }
+  } by {
+    right_row_hits_alike(chip.rows[row], held[row], chip.packet)
+  }
+}
+
+pub proof fn mending_keeps_agreement<n>(
+  before: Mirror<n>,
+  after: Mirror<n>,
+  held: [Entry<n>?],
+  row: Int,
+  wanted: Entry<n>?,
+) {
+  require after.changed_only(before, row),
+    held.size == after.rows.size,
+    is_right(after.rows[row], wanted)
+  claim if agrees_but_for(before, held, row) { agrees(after, held.with_item_at(row, wanted)) }
+
+  right_row_hits_alike(after.rows[row], wanted, after.packet)
+}
+
+// Disabling all the rows from one on leaves a packet its answer, or none.
+pub proof fn clearing_exposes_nothing(before: [u32?], after: [u32?], first: Int) {
+  require after.size == before.size
+  require every row, hit in after {
+    hit == if row < first { before[row] } else { none }
+  }
+
+  claim first_hit(after) is none or first_hit(after) == first_hit(before)
+}

@@ -25,6 +25,13 @@ pub data Move<n> { rule: Rule<n>, from: Size, to: Size }
 // Whether it starts at a row, passes it or ends at it.
 pub fn Move.touches(self, row: Int) -> Bool { min(@from, @to) <= row <= max(@from, @to) }
 
+// Whether the last move leaves a row, and the others all keep clear of it.
+pub spec fn only_last_touches<n>(moves: [Move<n>], row: Int) -> Bool {
+  moves.last() is some(last)
+    and last.from == row
+    and every index in 0..moves.size - 1 { not moves[index].touches(row) }
+}
+
 // The moves to make, in order, then the row to put the new rule in, and last the row to disable if
 // it replaces another rule.
 pub data Placement<n> { moves: List<Move<n>>, row: Size, replaced: Size? }
@@ -257,8 +264,7 @@ fn Layout.only_changes_action(self, row: Size, rule: Rule<n>) -> Bool {
 pub fn Layout.evacuate(edit self, row: Size) -> List<Move<n>> {
   require @entries.size < @entries.row_count
   claim after_moves(old @entries.held, result) == @entries.held
-  claim result.last() is some(last) and last.from == row
-  claim every index in 0..result.size - 1 { not result[index].touches(row) }
+  claim only_last_touches(result, row)
 
   var moves = List<Move<n>>()
   @planned_from = proof_only(@entries.held)

@@ -5,6 +5,7 @@
 
 pub module
 
+import ./answers { agrees, agrees_but_for, is_right, right_answer }
 import ./entries { Entry }
 import ./layout { Layout }
 import ./mirror { Mirror }
@@ -34,6 +35,9 @@ pub unique type Table<n> {
   // No id is used twice.
   claim has_unique_ids(@held())
   claim every held in @held() { held is not some(entry) or Int(entry.id) < @next_id }
+  // After every write, each packet that no corrupt row affects gets the answer from either before
+  // or after the change. No change corrupts a row, or lets corruption affect another packet.
+  claim every pub method { @is_hitless(old self) }
   claim every pub method {
     @next_id >= old @next_id and @held().size == (old self).held().size
   }
@@ -66,12 +70,34 @@ pub fn Table.open() -> Table<n> fails WrongChip uses Registers {
   key_words = Registers.key_words()
   if row_count < 2 or key_words != n { fail WrongChip { row_count, key_words } }
 
-  // From the last row up, so that a packet never falls through to a rule that had been hidden.
-  var chip = Mirror<n>.blank(row_count)
-  for row in reverse 0..row_count {
-    invariant chip.rows.size == row_count
+  Table.take_over(row_count, Mirror<n>.blank(row_count))
+}
 
-    if rows.is_enabled(row, edit chip) { rows.disable(row, edit chip) }
+// This is apart from `open` so that its claims are about a chip that holds anything at all.
+fn Table.take_over(row_count: Size, take chip: Mirror<n>) -> Table<n> {
+  spec before = old chip
+  proved require chip.rows.size == row_count and row_count > 0
+  claim every held in result.held() { held is none }
+  claim if result.chip.is_true {
+    result.is_healthy() and result.chip.gave_only(before, before.answer(), none)
+  }
+
+  // From the last row up, so that a packet never falls through to a rule that had been hidden.
+  for row in reverse 0..row_count {
+    invariant chip.goes_on_from(before)
+    invariant every earlier in 0..row { chip.rows[earlier] == before.rows[earlier] }
+    invariant if chip.is_true {
+      every done in row..row_count { not mirror.is_on(chip.rows[done]) }
+    }
+
+    invariant if chip.is_true { chip.gave_only(before, before.answer(), none) }
+
+    if rows.is_enabled(row, edit chip) {
+      rows.disable(row, edit chip)
+      proof if chip.is_true {
+        answers.clearing_exposes_nothing(before.hits(), chip.hits(), row)
+      }
+    }
   }
 
   Table { layout: Layout.new(row_count), chip }
@@ -130,6 +156,9 @@ pub fn Table.replace(edit self, id: RuleId, rule: Rule<n>) fails UnknownRule use
   if @layout.can_overwrite(row, entry)
       and rows.rewrite(row, rule, edit @chip) is not :needs_another_row {
     @layout.overwrite(row, entry)
+    proof if @chip.is_true {
+      answers.mending_keeps_agreement(old @chip, @chip, (old self).held(), row, entry)
+    }
   } else {
     @place(entry)
   }
@@ -147,7 +176,9 @@ pub fn Table.remove(edit self, id: RuleId) -> Rule<n>? uses Registers {
   claim every entry: Entry<n> { @has(entry) == ((old self).has(entry) and entry.id != id) }
 
   rule = try @get(id)
-  rows.disable(try @layout.remove(id), edit @chip)
+  row = try @layout.remove(id)
+  rows.disable(row, edit @chip)
+  proof answers.mending_keeps_agreement(old @chip, @chip, (old self).held(), row, none)
   rule
 }
 
@@ -155,11 +186,53 @@ pub fn Table.remove(edit self, id: RuleId) -> Rule<n>? uses Registers {
 // Each call goes on from where the last one stopped, and starts again after the chip's last row.
 // Call it from a timer or an idle loop, with as many rows as an update can afford to wait for.
 pub fn Table.scrub(edit self, row_count: Size) -> ignorable List<Size> uses Registers {
-  claim @has_same_rules(old self)
+  spec before = old self
+  claim @has_same_rules(before) and @answer() == before.answer()
+
+  // Each row that it reads back is right afterward, and the next call goes on after those.
+  claim if @chip.is_true {
+    every row in 0..@held().size {
+      if before.scrubs_before(row) < row_count { @is_right(row) }
+    }
+  }
+
+  claim if row_count < @held().size { before.scrubs_before(@next_to_scrub) == row_count }
+
+  // It only reports corrupt rows, and writes nothing to a healthy chip.
+  claim if @chip.is_true {
+    every row in result { row < @held().size and not before.is_right(row) }
+  }
+
+  claim if @chip.is_true and before.is_healthy() { @chip.is_untouched(before.chip) }
+
+  // If just one row is corrupt, every packet gets the corrupt answer or the right one.
+  claim every corrupt: Size {
+    if @chip.is_true and before.is_healthy_but_for(corrupt) {
+      @chip.gave_only(before.chip, before.chip.answer(), @answer())
+    }
+  }
 
   var repaired = List<Size>()
-  for _ in 0..row_count {
-    invariant @has_same_rules(old self)
+  for _done in 0..row_count {
+    invariant @has_same_rules(before) and @answer() == before.answer() and @is_hitless(before)
+    invariant if @chip.is_true {
+      every row in 0..@held().size {
+        if before.scrubs_before(row) < _done { @is_right(row) }
+      }
+    }
+
+    invariant if _done < @held().size { before.scrubs_before(@next_to_scrub) == _done }
+    invariant if @chip.is_true {
+      every row in repaired { row < @held().size and not before.is_right(row) }
+    }
+
+    invariant if @chip.is_true and before.is_healthy() { @chip.is_untouched(before.chip) }
+    invariant every corrupt: Size {
+      if @chip.is_true and before.is_healthy_but_for(corrupt) {
+        @chip.gave_only(before.chip, before.chip.answer(), @answer())
+          and (@chip.answer() == before.chip.answer() or @chip.answer() == @answer())
+      }
+    }
 
     row = @next_to_scrub
     if @repair(row) { repaired.push(row) }
@@ -172,11 +245,22 @@ pub fn Table.scrub(edit self, row_count: Size) -> ignorable List<Size> uses Regi
 // Returns whether the row was corrupt.
 fn Table.repair(edit self, row: Size) -> Bool {
   proved require row < @held().size
-  claim @has_same_rules(old self)
+  spec before = old self
+  claim @has_same_rules(before) and @answer() == before.answer() and @is_hitless(before)
+  claim if @chip.is_true { @is_right(row) and result == not before.is_right(row) }
+  claim result or (@chip.is_untouched(before.chip) and @held() == before.held())
+  claim if @chip.is_true and before.is_healthy_but_for(row) {
+    @chip.answer() == @answer() and @chip.gave_only(before.chip, before.chip.answer(), @answer())
+  }
 
+  proof answers.right_rows_agree(@chip, @held(), row)
   if not @layout.entries.is_used(row) {
     is_stray = rows.is_enabled(row, edit @chip)
     if is_stray { rows.disable(row, edit @chip) }
+    proof if @chip.is_true {
+      answers.mending_keeps_agreement(before.chip, @chip, @held(), row, none)
+    }
+
     return is_stray
   }
 
@@ -186,7 +270,11 @@ fn Table.repair(edit self, row: Size) -> Bool {
   if outcome is :needs_another_row {
     moves = @layout.evacuate(row)
     proof order.moves_keep_the_rules((old self).held(), moves, @held())
-    @make_moves(moves, from: proof_only((old self).held()))
+    @make_moves(moves, from: proof_only(before.held()), corrupt: proof_only(row))
+  } else {
+    proof if @chip.is_true {
+      answers.mending_keeps_agreement(before.chip, @chip, @held(), row, @held()[row])
+    }
   }
 
   outcome is not :already_right
@@ -195,26 +283,98 @@ fn Table.repair(edit self, row: Size) -> Bool {
 fn Table.place(edit self, entry: Entry<n>) {
   proved require Int(entry.id) < @next_id
   proved require @has_id(entry.id) or rule_count(@held()) < @held().size - 1
-  claim @has_set(old self, entry)
+  claim @has_set(old self, entry) and @is_hitless(old self)
 
   spec before = @held()
   placement = @layout.place(entry)
   spec moved = after_moves(before, placement.moves) else []
   proof order.moves_keep_the_rules(before, placement.moves, moved)
-  @make_moves(placement.moves, from: proof_only(before))
+  @make_moves(placement.moves, from: proof_only(before), corrupt: proof_only(-1))
+  spec with_room = @chip
   rows.install(placement.row, entry.rule, edit @chip)
-  if placement.replaced is some(row) { rows.disable(row, edit @chip) }
+  spec with_both = @chip
+  spec placed = moved.with_item_at(placement.row, entry)
+  proof if @chip.is_true {
+    answers.mending_keeps_agreement(with_room, @chip, moved, placement.row, entry)
+  }
+
+  prove if agrees(with_room, moved) {
+    with_room.hits().with_item_at(placement.row, none) == with_room.hits()
+  }
+
+  if placement.replaced is some(row) {
+    rows.disable(row, edit @chip)
+    proof answers.mending_keeps_agreement(with_both, @chip, placed, row, none)
+    proof answers.one_row_is_needless(with_both.hits(), placement.row, row)
+    prove with_both.hits().with_item_at(placement.row, none)
+      == with_room.hits().with_item_at(placement.row, none)
+  }
 }
 
-fn Table.make_moves(edit self, moves: [layout.Move<n>], from: ProofOnly<List<Entry<n>?>>) {
+// `from` is what the rows held before the moves were planned. `corrupt` is the row that a repair is
+// leaving, or -1.
+fn Table.make_moves(
+  edit self,
+  moves: [layout.Move<n>],
+  from: ProofOnly<List<Entry<n>?>>,
+  corrupt: ProofOnly<Int>,
+) {
+  spec before = old @chip
+  spec to = after_moves(from, moves) else []
   proved require from.size == @chip.rows.size and after_moves(from, moves) is not none
-
-  for index, move in moves {
-    invariant @chip.rows.size == from.size
-
-    proof order.each_move_is_safe(from, moves, index)
-    rows.move(move.rule, move.from, move.to, edit @chip)
+  proved require corrupt == -1 or layout.only_last_touches(moves, corrupt)
+  claim @chip.goes_on_from(before)
+    and right_answer(to, @chip.packet) == right_answer(from, @chip.packet)
+  claim if @chip.is_true {
+    every row in 0..to.size {
+      if row == corrupt or is_right(before.rows[row], from[row]) {
+        is_right(@chip.rows[row], to[row])
+      }
+    }
   }
+
+  claim if @chip.is_true and agrees_but_for(before, from, corrupt) {
+    agrees(@chip, to) and @chip.gave_only(before, before.answer(), @chip.answer())
+  }
+
+  prove after_moves(from, moves[..0]) == from
+  for index, move in moves {
+    spec now = after_moves(from, moves[..index]) else []
+    spec has_left = index == moves.size and corrupt != -1
+
+    invariant @chip.goes_on_from(before) and now.size == from.size
+    invariant right_answer(now, @chip.packet) == right_answer(from, @chip.packet)
+    invariant if @chip.is_true {
+      every row in 0..now.size {
+        if (has_left and row == corrupt) or is_right(before.rows[row], from[row]) {
+          is_right(@chip.rows[row], now[row])
+        }
+      }
+    }
+
+    invariant if @chip.is_true and agrees_but_for(before, from, corrupt) {
+      @chip.gave_only(before, before.answer(), @chip.answer())
+        and if has_left {
+          agrees(@chip, now)
+        } else {
+          agrees_but_for(@chip, now, corrupt) and @chip.answer() == before.answer()
+        }
+    }
+
+    spec last_chip = @chip
+    proof order.each_move_is_safe(from, moves, index)
+    proof answers.safe_move_keeps_the_right_answer(now, move, @chip.packet)
+    rows.move(move.rule, move.from, move.to, edit @chip)
+    proof if @chip.is_true and agrees_but_for(last_chip, now, corrupt) {
+      if move.from == corrupt {
+        answers.leaving_a_corrupt_row_is_safe(last_chip, @chip, now, move)
+      } else {
+        answers.safe_move_is_unseen(last_chip, @chip, now, move, corrupt)
+      }
+    }
+  }
+
+  prove moves[..moves.size] == moves
 
   @moves += moves.size
 }
@@ -237,4 +397,34 @@ spec fn Table.has_set(self, before: Table<n>, added: Entry<n>) -> Bool {
   @held().size == before.held().size and every entry: Entry<n> {
     @has(entry) == (entry == added or (before.has(entry) and entry.id != added.id))
   }
+}
+
+// The answer that the rules give the mirror's packet.
+spec fn Table.answer(self) -> u32? { right_answer(@held(), @chip.packet) }
+
+spec fn Table.is_right(self, row: Int) -> Bool {
+  0 <= row < @held().size and is_right(@chip.rows[row], @held()[row])
+}
+
+spec fn Table.is_healthy(self) -> Bool { @is_healthy_but_for(-1) }
+
+spec fn Table.is_healthy_but_for(self, corrupt: Int) -> Bool {
+  every row in 0..@held().size { row == corrupt or @is_right(row) }
+}
+
+spec fn Table.is_hitless(self, before: Table<n>) -> Bool {
+  @chip.goes_on_from(before.chip)
+    and if @chip.is_true {
+      (every row in 0..@held().size {
+        if before.is_right(row) { @is_right(row) }
+      })
+        and if agrees(before.chip, before.held()) {
+          agrees(@chip, @held()) and @chip.gave_only(before.chip, before.answer(), @answer())
+        }
+    }
+}
+
+// How many rows will be read back before this one.
+spec fn Table.scrubs_before(self, row: Int) -> Int {
+  if row >= @next_to_scrub { row - @next_to_scrub } else { row + @held().size - @next_to_scrub }
 }
