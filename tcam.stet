@@ -14,6 +14,9 @@ import ./pattern
 import ./registers { Registers }
 import ./rows
 
+// Every write is one that the claims in rows.stet are about.
+claim never uses Mirror.write except [rows.install, rows.rewrite, rows.disable]
+
 pub type Pattern<n> = pattern.Pattern<n>
 pub type Rule<n> = pattern.Rule<n>
 
@@ -65,6 +68,8 @@ pub fn Table.open() -> Table<n> fails WrongChip uses Registers {
   claim if succeeds {
     every held in result.held() { held is none }
   }
+
+  claim if succeeds { Table.take_over called } else { Registers.write never called }
 
   row_count = Registers.row_count()
   key_words = Registers.key_words()
