@@ -8,6 +8,7 @@ import ./curve { Band }
 import ./entries { Entries, Entry }
 import ./pattern { Pattern, Rule, overlap }
 import ./pattern_block { PatternBlock, lanes }
+import ./priority_ranges { group_rows }
 import ./row_set { Span }
 
 const min_length = 8
@@ -198,8 +199,8 @@ fn Stretch.add_suspects_in(edit self, span: Span, entries: Entries<n>) {
     }
   }
 
-  var rest = span, effort = 0
-  while not @is_used_up() {
+  var rest = span, crowded_group = -1
+  while rest.has(rest.first) and not @is_used_up() {
     invariant @narrows(old self)
     invariant rest.direction == span.direction
       and rest.last == span.last
@@ -210,21 +211,34 @@ fn Stretch.add_suspects_in(edit self, span: Span, entries: Entries<n>) {
       }
     }
 
-    suspect = entries.scan(
-      Pattern<n>.anything(),
-      rest,
-      edit effort,
-      range => if span.direction is :up {
-        range.lowest < @priority
-      } else {
-        range.highest >= @priority
-      },
-      row => @is_on_wrong_side(row, entries.priority(row)),
-    ) else return
+    // Suspects come in crowds, so the rest of a group that has one is read row by row.
+    if rest.first / group_rows != crowded_group {
+      rest.first = @next_suspect(rest, entries) else return
+      crowded_group = rest.first / group_rows
+    }
 
-    @add_suspect(entries.pattern(suspect))
-    rest.first = suspect + span.direction.step
+    next = rest.first
+    if entries.is_used(next) and @is_on_wrong_side(next, entries.priority(next)) {
+      @add_suspect(entries.pattern(next))
+    }
+
+    rest.first += span.direction.step
   }
+}
+
+inline fn Stretch.next_suspect(self, span: Span, entries: Entries<n>) -> Size? {
+  var effort = 0
+  entries.scan(
+    Pattern<n>.anything(),
+    span,
+    edit effort,
+    range => if span.direction is :up {
+      range.lowest < @priority
+    } else {
+      range.highest >= @priority
+    },
+    row => @is_on_wrong_side(row, entries.priority(row)),
+  )
 }
 
 inline fn Stretch.is_on_wrong_side(self, row: Size, priority: Int) -> Bool {
