@@ -71,6 +71,12 @@ pub fn Table.open() -> Table<n> fails WrongChip uses Registers {
 
   claim if succeeds { Table.take_over called } else { Registers.write never called }
 
+  claim any Registers.row_count() returned count {
+    any Registers.key_words() returned words {
+      if count >= 2 and words == n { succeeds and result.held().size == count } else { fails }
+    }
+  }
+
   row_count = Registers.row_count()
   key_words = Registers.key_words()
   if row_count < 2 or key_words != n { fail WrongChip { row_count, key_words } }
@@ -82,7 +88,7 @@ pub fn Table.open() -> Table<n> fails WrongChip uses Registers {
 fn Table.take_over(row_count: Size, take chip: Mirror<n>) -> Table<n> {
   spec before = old chip
   proved require chip.rows.size == row_count and row_count > 0
-  claim every held in result.held() { held is none }
+  claim result.chip.goes_on_from(before) and every held in result.held() { held is none }
   claim if result.chip.is_true {
     result.is_healthy() and result.chip.gave_only(before, before.answer(), none)
   }
@@ -110,7 +116,11 @@ fn Table.take_over(row_count: Size, take chip: Mirror<n>) -> Table<n> {
 
 // The most rules that fit. One row is kept spare, so that a rule can be copied before it's erased
 // even when the table is full.
-pub fn Table.capacity(self) -> Size { @layout.entries.row_count - 1 }
+pub fn Table.capacity(self) -> Size {
+  claim result == @held().size - 1
+
+  @layout.entries.row_count - 1
+}
 
 pub fn Table.size(self) -> Size {
   claim result == rule_count(@held())
@@ -125,7 +135,15 @@ pub fn Table.get(self, id: RuleId) -> Rule<n>? {
 }
 
 // The row that a rule is in now. Any later change may move it.
-pub fn Table.row_of(self, id: RuleId) -> Size? { @layout.entries.row_of(id) }
+pub fn Table.row_of(self, id: RuleId) -> Size? {
+  claim if result is some(row) {
+    row < @held().size and @held()[row]?.id == id
+  } else {
+    not @has_id(id)
+  }
+
+  @layout.entries.row_of(id)
+}
 
 // Adds a rule. Where it overlaps another of the same priority, the older one wins.
 pub fn Table.insert(edit self, rule: Rule<n>) -> RuleId fails Full uses Registers {
