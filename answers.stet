@@ -76,14 +76,7 @@ pub proof fn right_row_hits_alike<n>(row: Row<n>, held: Entry<n>?, key: [u32; n]
   require is_right(row, held)
   claim hit(row, key) == rule_hit(held, key)
 
-  if held is some(entry) {
-    unfold hit(row, key)
-    unfold is_matched(entry.rule.pattern, key)
-    prove every word in 0..n {
-      ((key[word] ^ row.value[word]) & row.care[word] == 0)
-        == ((key[word] & entry.rule.pattern.care[word]) == entry.rule.pattern.value[word])
-    }
-  }
+  if held is some(entry) { unfold is_matched(entry.rule.pattern, key) }
 }
 
 proof fn shared_packet_is_an_overlap<n>(a: Pattern<n>, b: Pattern<n>, key: [u32; n]) {
@@ -129,6 +122,7 @@ pub proof fn safe_move_keeps_the_right_answer<n>(held: [Entry<n>?], move: Move<n
   require is_safe(held, move)
   claim right_answer(after_move(held, move), key) == right_answer(held, key)
 
+  // No row between the two answers the packet, so it can't tell which of them has the rule.
   safe_move_passes_no_hit(held, move, key)
   copy_gives_the_same(rule_hits(held, key), move.from, move.to)
 }
@@ -151,7 +145,6 @@ pub proof fn safe_move_is_unseen<n>(
   right_row_hits_alike(after.rows[move.to], held[move.from], after.packet)
   safe_move_passes_no_hit(held, move, after.packet)
   copy_gives_the_same(hits, move.from, move.to)
-  prove hits.with_item_at(move.to, none) == hits
   prove after.hits() == hits.with_item_at(move.to, hits[move.from]).with_item_at(move.from, none)
 }
 

@@ -78,8 +78,6 @@ fn Layout.follow(edit self, chain: Chain, rule: Rule<n>, edit moves: List<Move<n
   bounds = Bounds { above: min(before_first, span.last), below: max(before_first, span.last) }
   var to = @free_row_within(bounds, last_rule) else panic("a finished chain's span has a free row")
   for from in reverse chain.displaced {
-    invariant @has_made(moves)
-
     @move(from, to, edit moves)
     to = from
   }

@@ -148,8 +148,6 @@ fn Layout.find_room(edit self, entry: Entry<n>, edit moves: List<Move<n>>) -> Si
 
     var bounds = @bounds(entry, @whole_table())
     while @send_stray_home(bounds, entry.rule, edit moves) {
-      invariant @has_made(moves)
-
       bounds = @bounds(entry, @whole_table())
     }
 
@@ -214,8 +212,6 @@ fn Layout.pack(edit self, span: Span, edit moves: List<Move<n>>) {
 
   var from = span.first, to = span.first
   while span.has(from) {
-    invariant @has_made(moves)
-
     if @entries.is_used(from) {
       if from != to { @move(from, to, edit moves) }
       to += span.direction.step
@@ -247,7 +243,6 @@ pub fn Layout.overwrite(edit self, row: Size, entry: Entry<n>) {
   claim @entries.held == (old @entries.held).with_item_at(row, entry)
 
   if @only_changes_action(row, entry.rule) {
-    proof order.fitting_keeps_order(@entries.held, row, entry)
     @entries.set_action(row, entry.rule.action)
   } else {
     _ = @vacate(row)
@@ -332,8 +327,9 @@ inline fn Layout.record(edit self, row: Size, entry: Entry<n>) {
     and @entries.held == (old @entries.held).with_item_at(row, entry)
 
   @entries.put(row, entry)
+
+  // This is the only place where a rule gets a row, so it's where the order is kept.
   proof order.fitting_keeps_order(old @entries.held, row, entry)
-  prove @entries.held.with_item_at(row, none) == old @entries.held
   if edit @tree is some(tree) { tree.add(row, entry.rule.pattern, @entries) }
 }
 

@@ -84,11 +84,8 @@ pub proof fn moves_keep_the_rules<n>(held: [Entry<n>?], moves: [Move<n>], moved:
   claim has_unique_ids(moved) and rule_count(moved) == rule_count(held)
   claim every entry: Entry<n> { moved.has(entry) == held.has(entry) }
 
-  unfold after_moves(held, moves)
   if moves.last() is some(last) and after_moves(held, moves[..moves.size - 1]) is some(before) {
     moves_keep_the_rules(held, moves[..moves.size - 1], before)
-    prove moved[last.to] == before[last.from]
-    prove every entry: Entry<n> { moved.has(entry) == before.has(entry) }
   }
 }
 
@@ -100,12 +97,6 @@ pub proof fn each_move_is_safe<n>(held: [Entry<n>?], moves: [Move<n>], index: In
     and is_safe(before, moves[index])
     and after_moves(held, moves[..index + 1]) == after_move(before, moves[index])
 
-  unfold after_moves(held, moves)
   earlier = moves[..moves.size - 1]
-  if index < earlier.size {
-    each_move_is_safe(held, earlier, index)
-    prove earlier[..index] == moves[..index] and earlier[..index + 1] == moves[..index + 1]
-  } else {
-    prove moves[..index + 1] == moves
-  }
+  if index < earlier.size { each_move_is_safe(held, earlier, index) }
 }

@@ -63,7 +63,6 @@ pub fn OverlapTree.of(entries: Entries<n>) -> OverlapTree<n> {
 
   var overflow = Map<Size, List<Size>>()
   for row in 0..entries.row_count {
-    invariant tree.are_long(overflow)
     invariant every done in 0..row {
       entries.held[done] is none or tree.will_find(root, done, entries.held, overflow)
     }
@@ -188,14 +187,6 @@ fn OverlapTree.search_from(
       effort += step_effort * @search_leaf(at, pattern, edit found)
     }
 
-    prove every row: Size, held: Pattern<n> {
-      if effort <= budget and overlap(held, pattern) and @finds(at, row, held) {
-        found.has(row) or (@nodes[at].rest != 0 and @finds(@nodes[at].rest, row, held))
-      }
-    } by {
-      unfold @finds(at, row, held)
-    }
-
     at = @nodes[at].rest
     if at == 0 or effort > budget { return effort }
   }
@@ -223,8 +214,6 @@ inline fn OverlapTree.search_children(
   wild = branch.field.mask & ~branch.field.of(pattern.care)
   var filling: u32 = 0, effort = 0
   loop {
-    invariant filling & wild == filling
-    invariant effort >= 0 and every row in old found { found.has(row) }
     invariant every row: Size, held: Pattern<n> {
       if field.bits(held.value) & wild < filling
           and overlap(held, pattern)
@@ -276,7 +265,6 @@ inline fn OverlapTree.search_leaf(
   matching = @matching_lanes(at, pattern)
   var lanes = matching, count = 0
   while lanes != 0 {
-    invariant count >= 0 and every row in old found { found.has(row) }
     invariant every lane in 0..leaf_size {
       if has_bit(matching, lane) {
         has_bit(lanes, lane) or found.has(@rows.items[at * leaf_size + lane])
@@ -309,10 +297,6 @@ inline fn OverlapTree.matching_lanes(self, at: Size, pattern: Pattern<n>) -> u16
 
     (value, care) = leaf.bytes_of(pattern, word)
     for lane in 0..leaf_size {
-      invariant every other in 0..leaf_size {
-        differences[other] == 0 or not leaf.agrees(other, pattern, n)
-      }
-
       differences[lane] |= (leaf.values[word][lane] ^ value) & leaf.cares[word][lane] & care
     }
   }
@@ -376,7 +360,6 @@ inline fn OverlapTree.append(edit self, first: Size, row: Size, pattern: Pattern
 
     has_grown = @nodes[at].rest == 0
     if has_grown { @add_rest(at) }
-    proof list_is_kept(before, self, first, at)
     proof list_goes_on(self, first, at)
     at = @nodes[at].rest
     length += 1
@@ -394,8 +377,6 @@ inline fn OverlapTree.put_in_leaf(edit self, at: Size, row: Size, pattern: Patte
 
   leaf.put(lane, pattern)
   @rows.set(at * leaf_size + lane, row)
-  prove @has_in_lane(at, lane, row, pattern)
-  prove @has(at, row, pattern)
   prove every node in 0..@nodes.size {
     if node != at { @keeps_node(old self, node) }
   } by {
@@ -430,9 +411,7 @@ fn OverlapTree.add_rest(edit self, at: Size) {
   :leaf(leaf) = @nodes[at].kind else panic("only leaves follow a leaf")
   shifts = leaf.shifts
   @nodes[at].rest = @add_leaves(1, shifts)
-  prove every node in 0..old @nodes.size { @keeps_node(old self, node) } by {
-    untouched_node_is_kept(old self, self, node)
-  }
+  prove every node in 0..old @nodes.size { @keeps_node(old self, node) }
 }
 
 // Returns the index of the first new leaf.
@@ -512,12 +491,7 @@ fn OverlapTree.append_all(edit self, first: Size, rows: [Size], entries: Entries
   }
 
   var last = first
-  for index, row in rows {
-    invariant @extends(old self) and @follows(first, last)
-    invariant every done in rows[..index] {
-      held.get(done) is not some(some(_)) or @finds_rule(first, done, held)
-    }
-
+  for row in rows {
     spec before = self
     pattern = entries.pattern(row)
     has_grown = @append(last, row, pattern) is not none
@@ -548,16 +522,7 @@ fn OverlapTree.distribute(
   claim every first, _ in result { first == at or first >= (old self).least_next(at) }
 
   var overflow = Map<Size, List<Size>>()
-  for index, row in rows {
-    invariant @extends(old self) and @are_long(overflow)
-    invariant every done in rows[..index] {
-      held.get(done) is not some(some(_)) or @will_find(at, done, held, overflow)
-    }
-
-    invariant every first, _ in overflow { first == at or first >= (old self).least_next(at) }
-
-    @append_or_set_aside(at, row, entries, edit overflow)
-  }
+  for row in rows { @append_or_set_aside(at, row, entries, edit overflow) }
 
   overflow
 }
@@ -572,8 +537,6 @@ fn OverlapTree.split_each(edit self, overflow: Map<Size, List<Size>>, entries: E
 
   for first, rows in overflow {
     invariant @keeps_paths(old self, held)
-    invariant @nodes.size >= old @nodes.size
-      and every at in 0..old @nodes.size { overflow.has(at) or @keeps_node(old self, at) }
     invariant every done, its_rows in overflow {
       _rest.has(done) or every row in its_rows {
         held.get(row) is not some(some(_)) or @finds_rule(done, row, held)

@@ -23,7 +23,6 @@ pub fn PackedInts.zeros(size: Size, expected: Int = 0) -> PackedInts {
 
   width = width_for(encode(expected))
   bytes = List.filled(size * width + 8, u8(0))
-  proof zeros_are_packed(List.filled(8, u8(0)), bytes, width, [], size)
   PackedInts { size, items: proof_only(zero_list(size)), width, mask: mask_for(width), bytes }
 }
 
@@ -47,7 +46,6 @@ pub inline fn PackedInts.get(self, index: Size) -> Int {
   require index < @size
   claim result == @items[index]
 
-  proof item_is_packed(@bytes, @width, @items, index)
   decode(@bytes.load_le64(index * @width) & @mask)
 }
 
@@ -78,7 +76,6 @@ fn PackedInts.widen(edit self, largest_code: u64) {
   if @width > 0 {
     for index in 0..@size {
       invariant packs(bytes, width, @items[..index] + zero_list(@size - index))
-      invariant is_zero_from(bytes, index * width)
 
       code = @bytes.load_le64(index * @width) & @mask
       spec before = bytes
@@ -87,15 +84,9 @@ fn PackedInts.widen(edit self, largest_code: u64) {
       proof zeros_load_as_zero(bytes, index * width)
       if code != 0 { bytes.store_le64(index * width, code) }
       proof store_sets_one_item(before, bytes, width, items, index, code, @items[index])
-      prove items.with_item_at(index, @items[index])
-        == @items[..index + 1] + zero_list(@size - index - 1)
     }
   } else {
-    prove every index in 0..@size { @items[index] == 0 } by {
-      item_is_packed(@bytes, 0, @items, index)
-    }
-
-    prove @items == zero_list(@size)
+    prove every index in 0..@size { @items[index] == 0 }
   }
 
   @bytes = bytes

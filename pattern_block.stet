@@ -17,11 +17,7 @@ pub fn PatternBlock.filled(pattern: Pattern<n>) -> PatternBlock<n> {
   claim every lane in 0..lanes { result.holds(lane, pattern) }
 
   var block = PatternBlock<n>.blank()
-  for lane in 0..lanes {
-    invariant every done in 0..lane { block.holds(done, pattern) }
-
-    block.set(lane, pattern)
-  }
+  for lane in 0..lanes { block.set(lane, pattern) }
 
   block
 }
@@ -69,11 +65,6 @@ pub inline fn PatternBlock.overlapping(self, pattern: Pattern<n>) -> u64 {
 
     (value, care) = (pattern.value[word], pattern.care[word])
     for lane in 0..lanes {
-      invariant every other in 0..lanes {
-        (differences[other] == 0)
-          == @agrees(other, pattern, if other < lane { word + 1 } else { word })
-      }
-
       differences[lane] |= (@values[word][lane] ^ value) & @cares[word][lane] & care
     }
   }

@@ -65,11 +65,7 @@ pub fn PriorityRanges.narrow(edit self, group: Size, range: PriorityRange) {
 
   region = empty_range
   first = group.round_down(region_groups)
-  for done, other in @groups[first..].first_items(region_groups) {
-    invariant every earlier in first..first + done {
-      region.lowest <= @groups[earlier].lowest and @groups[earlier].highest <= region.highest
-    }
-
+  for other in @groups[first..].first_items(region_groups) {
     region.lowest = min(region.lowest, other.lowest)
     region.highest = max(region.highest, other.highest)
   }

@@ -25,8 +25,6 @@ fn Layout.reorder(edit self, entry: Entry<n>, bounds: Bounds, edit moves: List<M
   var sinking = followers[..cut.sinking].map(row => @entries.id(row))
   var rising = leaders[..cut.rising].map(row => @entries.id(row))
   loop {
-    invariant @has_made(moves)
-
     if @entries.free.nearest(cut.row, :down) is not none and sinking.pop() is some(id) {
       @carry(id, :down, cut.row, sinking.size + Int(cut.rising == 0), edit moves)
     } else if rising.pop() is some(id) {

@@ -113,9 +113,7 @@ pub fn move<n>(rule: Rule<n>, from: Size, to: Size, edit chip: Mirror<n>) {
   claim Registers.write(row: from, register: :enable, contents: 0) called
 
   install(to, rule, edit chip)
-  spec copied = chip.hits()
   disable(from, edit chip)
-  prove copied == (old chip).hits().with_item_at(to, chip.hits()[to])
 }
 
 pub type Rewrite = already_right | written | needs_another_row

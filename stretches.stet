@@ -102,7 +102,6 @@ pub inline fn Stretches.note_rule(edit self, row: Size, rule: Rule<n>) {
 
   var open = @open_slots
   while open != 0 {
-    invariant @slots.size == slot_count and open & ~@open_slots == 0
     invariant every index, slot in @slots {
       slot.stretch.narrows((old @slots)[index].stretch)
         and (slot.stretch.is_used_up() or has_bit(@open_slots, index))
@@ -146,7 +145,6 @@ pub fn Stretches.open(edit self, priority: Int, band: Band, entries: Entries<n>)
 
   spec before = @slots
   for index, edit other in @slots {
-    invariant @slots.size == slot_count
     invariant every at, now in @slots {
       now.stretch.narrows(before[at].stretch)
         and (at >= index or now.stretch.is_used_up() or now.stretch.is_in_order_with(stretch))
@@ -201,10 +199,6 @@ fn Stretch.add_suspects_in(edit self, span: Span, entries: Entries<n>) {
 
   var rest = span, crowded_group = -1
   while rest.has(rest.first) and not @is_used_up() {
-    invariant @narrows(old self)
-    invariant rest.direction == span.direction
-      and rest.last == span.last
-      and not span.direction.is_beyond(span.first, rest.first)
     invariant every row, held in entries.held {
       if span.has(row) and not rest.has(row) and held is some(entry) {
         @is_wary_of(row, entry.rule.pattern, entry.rule.priority)
@@ -266,10 +260,6 @@ fn Stretch.add_suspect(edit self, pattern: Pattern<n>) {
   if @suspect_count % lanes == 0 { @suspects.push(PatternBlock.filled(pattern)) }
   @suspects[@suspect_count / lanes].set(@suspect_count % lanes, pattern)
   @suspect_count += 1
-  prove @has_suspect_at(@suspect_count - 1, pattern)
-  prove every index: Size, other: Pattern<n> {
-    if (old self).has_suspect_at(index, other) { @has_suspect_at(index, other) }
-  }
 }
 
 inline fn Stretch.is_used_up(self) -> Bool { @rows.first > @rows.last }

@@ -245,11 +245,7 @@ pub fn Table.scrub(edit self, row_count: Size) -> ignorable List<Size> uses Regi
     }
 
     invariant if _done < @held().size { before.scrubs_before(@next_to_scrub) == _done }
-    invariant if @chip.is_true {
-      every row in repaired { row < @held().size and not before.is_right(row) }
-    }
 
-    invariant if @chip.is_true and before.is_healthy() { @chip.is_untouched(before.chip) }
     invariant every corrupt: Size {
       if @chip.is_true and before.is_healthy_but_for(corrupt) {
         @chip.gave_only(before.chip, before.chip.answer(), @answer())
@@ -280,9 +276,6 @@ fn Table.repair(edit self, row: Size) -> Bool {
   if not @layout.entries.is_used(row) {
     is_stray = rows.is_enabled(row, edit @chip)
     if is_stray { rows.disable(row, edit @chip) }
-    proof if @chip.is_true {
-      answers.mending_keeps_agreement(before.chip, @chip, @held(), row, none)
-    }
 
     return is_stray
   }
@@ -360,7 +353,6 @@ fn Table.make_moves(
     agrees(@chip, to) and @chip.gave_only(before, before.answer(), @chip.answer())
   }
 
-  prove after_moves(from, moves[..0]) == from
   for index, move in moves {
     spec now = after_moves(from, moves[..index]) else []
     spec has_left = index == moves.size and corrupt != -1
@@ -396,8 +388,6 @@ fn Table.make_moves(
       }
     }
   }
-
-  prove moves[..moves.size] == moves
 
   @moves += moves.size
 }

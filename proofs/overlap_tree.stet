@@ -187,8 +187,6 @@ proof fn finding_is_kept<n>(
   decreases before.nodes.size - at
   claim after.finds(at, row, pattern)
 
-  unfold before.finds(at, row, pattern)
-  unfold after.finds(at, row, pattern)
   if not before.has(at, row, pattern) {
     finding_is_kept(before, after, before.next(at, pattern), row, pattern)
   }
@@ -209,8 +207,6 @@ proof fn descent_is_kept<n>(
   decreases before.nodes.size - at
   claim after.descends(at, pattern, target)
 
-  unfold before.descends(at, pattern, target)
-  unfold after.descends(at, pattern, target)
   if at != target {
     descent_is_kept(before, after, before.next(at, pattern), pattern, target)
   }
@@ -248,8 +244,6 @@ proof fn list_is_kept<n>(before: OverlapTree<n>, after: OverlapTree<n>, at: Int,
   decreases before.nodes.size - at
   claim after.follows(at, target)
 
-  unfold before.follows(at, target)
-  unfold after.follows(at, target)
   if at != target { list_is_kept(before, after, before.nodes[at].rest, target) }
 }
 
@@ -260,8 +254,6 @@ proof fn descent_goes_on<n>(tree: OverlapTree<n>, start: Int, pattern: Pattern<n
     tree.descends(start, pattern, tree.next(at, pattern))
   }
 
-  unfold tree.descends(start, pattern, at)
-  unfold tree.descends(start, pattern, tree.next(at, pattern)) 2
   if start != at {
     descent_goes_on(tree, tree.next(start, pattern), pattern, at)
   }
@@ -272,8 +264,6 @@ proof fn list_goes_on<n>(tree: OverlapTree<n>, start: Int, at: Int) {
   decreases tree.nodes.size - start
   claim tree.follows(start, tree.nodes[at].rest)
 
-  unfold tree.follows(start, at)
-  unfold tree.follows(start, tree.nodes[at].rest) 2
   if start != at { list_goes_on(tree, tree.nodes[start].rest, at) }
 }
 
@@ -288,8 +278,6 @@ proof fn found_from_above<n>(
   decreases tree.nodes.size - start
   claim tree.finds(start, row, pattern)
 
-  unfold tree.descends(start, pattern, at)
-  unfold tree.finds(start, row, pattern)
   if start != at {
     found_from_above(tree, tree.next(start, pattern), at, row, pattern)
   }
@@ -306,8 +294,6 @@ proof fn found_from_first_leaf<n>(
   decreases tree.nodes.size - start
   claim tree.finds(start, row, pattern)
 
-  unfold tree.follows(start, at)
-  unfold tree.finds(start, row, pattern)
   if start != at {
     found_from_first_leaf(tree, tree.nodes[start].rest, at, row, pattern)
   }
@@ -322,7 +308,6 @@ proof fn overlap_is_in_a_filling<n>(field: Field, held: Pattern<n>, pattern: Pat
 
   word = field.word
   if word < n {
-    shifted_words_agree(held, pattern, word, field.shift)
     (value, care) = (pattern.value[word] >> field.shift, pattern.care[word] >> field.shift)
     wild_bits_fill_in(
       held.value[word] >> field.shift,
@@ -337,18 +322,6 @@ proof fn overlap_is_in_a_filling<n>(field: Field, held: Pattern<n>, pattern: Pat
 proof fn wild_bits_fill_in(held: u32, held_care: u32, value: u32, care: u32, mask: u32) {
   require (held ^ value) & held_care & care == 0, value & ~care == 0, held_care & mask == mask
   claim held & mask == (value & mask) | ((held & mask) & (mask & ~(care & mask))) by bits
-}
-
-proof fn shifted_words_agree<n>(a: Pattern<n>, b: Pattern<n>, word: Int, shift: Int) {
-  require overlap(a, b), 0 <= word < n, 0 <= shift < 32
-  claim ((a.value[word] >> shift) ^ (b.value[word] >> shift))
-      & (a.care[word] >> shift)
-      & (b.care[word] >> shift)
-    == 0
-  claim (b.value[word] >> shift) & ~(b.care[word] >> shift) == 0
-
-  prove (a.value[word] ^ b.value[word]) & a.care[word] & b.care[word] == 0
-  prove b.value[word] & ~b.care[word] == 0
 }
 
 // Subtracting the wild bits goes through all their fillings, from the least to the greatest.

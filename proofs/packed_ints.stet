@@ -29,8 +29,6 @@ proof fn item_is_packed(bytes: List<u8>, width: Width, items: [Int], index: Int)
 proof fn zeros_load_as_zero(bytes: [u8], at: Int) {
   require 0 <= at, at + 8 <= bytes.size <= 1 << 48, is_zero_from(bytes, at)
   claim bytes.load_le64(at) == 0
-
-  loaded_word_has_bytes(bytes, at)
 }
 
 proof fn code_is_in_its_bytes(a: [u8], b: [u8], at: Int, width: Width) {
@@ -38,8 +36,6 @@ proof fn code_is_in_its_bytes(a: [u8], b: [u8], at: Int, width: Width) {
   require every k in at..at + width { a[k] == b[k] }
   claim code_at(a, at, width) == code_at(b, at, width)
 
-  loaded_word_has_bytes(a, at)
-  loaded_word_has_bytes(b, at)
   mask_keeps_low_bytes(a.load_le64(at), b.load_le64(at), width)
 }
 
@@ -61,16 +57,6 @@ proof fn zeros_are_packed(before: [u8], after: [u8], width: Width, items: [Int],
   require after.size == before.size + count * width, after.size <= 1 << 48
   require before.is_prefix_of(after), is_zero_from(after, before.size)
   claim packs(after, width, items + zero_list(count))
-
-  prove every index, item in items { decode(code_at(after, index * width, width)) == item } by {
-    code_is_in_its_bytes(before, after, index * width, width)
-  }
-
-  prove every index in items.size..items.size + count {
-    code_at(after, index * width, width) == 0
-  } by {
-    zeros_load_as_zero(after, index * width)
-  }
 }
 
 proof fn store_sets_one_item(
@@ -96,8 +82,6 @@ proof fn store_sets_one_item(
   loaded_word_has_bytes(before, at)
   loaded_word_has_bytes(after, at)
   merging_keeps_high_bytes(before.load_le64(at), code, width)
-  prove every k in 0..after.size { at <= k < at + width or after[k] == before[k] }
-  prove code_at(after, at, width) == code
   prove every other in 0..items.size {
     if other != index {
       code_at(after, other * width, width) == code_at(before, other * width, width)
