@@ -78,19 +78,35 @@ One insert can take far more than the mean, so if rules overlap heavily, leave a
 - The insert that builds the tree takes 10 to 20 ms for a million rules.
 
 ## What's proved, checked and tested
-**Proved.** The code is the same for every key width, but the proofs are checked at 1, 3 and 16 words for the first line, and at 1 and 4 for the others.
-- Two patterns count as overlapping exactly when some packet matches both.
-- When a rule is put in a row, the row is disabled, or found disabled, before any of the rule is written. It's enabled last, once each register has been written with the rule's contents or found to hold them.
-- A move doesn't touch the old row until the new one is enabled, and then disables it.
-- An edit or a repair in place writes to an enabled row at most once, and only if all its other registers were found to be right. It only reports a rule's row as healthy after reading all of it.
+**Proved,** for a table of any size, with any rules, and for every packet:
+- After every write of an insert, a replacement, a removal or a scrub, a packet gets the answer from either before or after the change, unless a corrupt row matches it or should. That answer is the action of the matching rule with the highest priority, or in a tie, of the oldest.
+- A row is disabled, or found disabled, before a rule is written to it, and is only enabled once it has the whole rule. An edit or a repair in place writes to an enabled row at most once, and only if that makes it whole.
+- In the driver's record, overlapping rules are in order after every move and every change. Each row of the chip that agreed with that record before a call agrees with it afterward.
+- A change adds, replaces or removes just the rule that it names, `get` and `size` report just those rules, and no id is returned twice.
+- An insert is only refused if the table is at its capacity, and a replacement only if its id isn't in the table. A refusal writes nothing.
+- Each row that `scrub` reads back is right afterward, however many were corrupt, so one pass repairs them all. It reports no healthy row, and writes nothing to a healthy chip. While it repairs a chip's only corrupt row, every packet gets the corrupt answer or the right one.
+- Opening a table disables every row. Meanwhile, a packet gets the answer that it had or none.
+- Two patterns count as overlapping exactly when some packet matches both. The scan, its ranges of priorities, the tree and the stretches miss no overlap that could put two rules out of order.
 
-**Checked on every call:** a new rule only gets a row once a search has found no overlapping rule on the wrong side of it, and a rule only moves once a search has found none on its way. If a plan failed either check, the driver would panic without writing any of it.
+**Checked on every call.** The proofs don't follow how a plan is found. They rely on three checks of it, which are proved to let no unsafe plan through. If one failed, the driver would panic without writing any of the plan.
+- A new rule's row is in order with each rule that it overlaps. A rule that takes a row in a stretch is proved to be, and isn't checked.
+- A move goes to a free row, and passes no rule that it overlaps.
+- A repair moves no other rule past the corrupt row.
+
+**Where the proofs stop.**
+- They don't say that a call finishes or never panics.
+- They're about a model of the chip (mirror.stet), which may hold anything when a call starts. They assume that each write takes effect, and that the call's reads agree with that model. So if a row is corrupted in the middle of a call, they promise that call's packets nothing, though the record stays right and a later pass repairs the row. The simulated chip is proved to act as the model does (proved.stet), but a provider for real hardware isn't.
+- The code is the same for every key width, but the proofs are checked at 1, 3 and 16 words, and most at 4 too.
 
 **Only tested,** against plain models:
-- After every write of random inserts, replacements and removals on small chips, every packet gets the old answer or the new one, every enabled row is whole, and overlapping rules are in order. The same goes for a repair, apart from the corrupt row itself.
-- The scan, the tree and the stretches miss no overlap that matters, a chain is a shortest one in its direction, and any rule fits in the last free row.
-- One pass of `scrub` repairs any corruption, and writes nothing to a healthy chip. Until then, packets that the corrupt rows don't affect still get the right answers.
-- On chips of up to 4,000 rows, each row is whole and in order when it's enabled, and no rule is ever missing.
-- After both benchmarks, on up to 1,048,576 rows, the chip gives the right answers to a sample of packets.
+- A plan is always found, so any rule fits in the last free row and any corrupt row can be vacated. That includes heavy overlap, awkward orders, and full tables of up to 65,536 rows.
+- Moves and writes are few: a chain is a shortest one in its direction, and a small change is made in place.
+- Between the writes of one change, the chip's overlapping rows are in order too. The proofs only say what packets get there.
+- `scrub` returns the number of the row that was corrupt.
+- `Pattern.parse` and `with_field` make the pattern that was meant.
+
+The tests also repeat much of what's proved, on the running code. After each write of a change or a repair, they try every packet that matters on small chips. On larger ones, of up to 1,048,576 rows, they try packets that are aimed at where the written row overlaps other rules.
+
+The main claims are in tcam.stet, and the words that they use are defined there and in answers.stet, order.stet and mirror.stet. `stet doc FILE --code` prints a file without its proofs.
 
 NOTES.md has the rules that must always hold, and what was decided where SPEC.md is silent.
