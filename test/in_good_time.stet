@@ -7,31 +7,76 @@ import ../registers { Registers }
 import ../simulator { SimulatedChip }
 
 const row_count = 1_048_576
+const route_count = row_count * 9 / 10
 
 // Work that grows with the square of the table's size takes hundreds of times as long as the load.
-const most_loads = 80
+const most_loads = 100
 
-data TooSlow { change: Text, time: Duration, limit: Duration }
+type Order = shuffled | by_address | longest_first | shortest_first
 
-fn routes(edit rng: Rng, count: Size) -> List<Rule<1>> {
-  workloads.distinct_prefixes(edit rng, count).map(prefix => prefix.route(0))
+// A key's second word says which of several networks a packet is on.
+fn routes(edit rng: Rng, count: Size, order: Order, network: u32) -> List<Rule<2>> {
+  var prefixes = workloads.distinct_prefixes(edit rng, count)
+  match order {
+    :shuffled => {}
+    :by_address => prefixes.sort_by_int(prefix => prefix.address)
+    :longest_first => prefixes.sort_by_int(prefix => -Int(prefix.length))
+    :shortest_first => prefixes.sort_by_int(prefix => prefix.length)
+  }
+
+  prefixes.map(prefix => {
+    Rule { pattern, priority, action } = prefix.route(0)
+    wide = Pattern.new([pattern.value[0], network], [pattern.care[0], 0xff])
+    Rule { pattern: wide, priority, action }
+  })
 }
 
-fn time_to_insert<n>(edit table: Table<n>, rules: [Rule<n>]) -> Duration {
+fn time_to_insert(edit table: Table<2>, rules: [Rule<2>]) -> Duration {
   start = Clock.monotonic()
   for rule in rules { _ = table.insert(rule) }
   Clock.monotonic() - start
 }
 
-fn main() {
-  var rng = random.new(1)
-  with Registers = SimulatedChip<1>.new(row_count) {
-    var table = Table<1>.open()
-    limit = time_to_insert(edit table, routes(edit rng, row_count * 9 / 10)) * most_loads
-    catch_all = Rule { pattern: Pattern<1>.anything(), priority: 23, action: 0 }
-    time = time_to_insert(edit table, [catch_all])
-    if time > limit {
-      fail TooSlow { change: "a catch-all among the routes", time, limit }
+// `is_passing` until a change takes longer than `limit`.
+type Judge { limit: Duration, is_passing: Bool = true }
+
+fn Judge.insert(edit self, title: Str, edit table: Table<2>, rules: [Rule<2>]) {
+  time = time_to_insert(edit table, rules)
+  if time > @limit {
+    Console.print("{title} took {time}, and the limit is {@limit}")
+    @is_passing = false
+  }
+}
+
+// Each of these overlaps at least a quarter of the routes, and may belong anywhere among them.
+fn Judge.try_broad_rules(edit self, order: Order, networks: Size, edit rng: Rng) {
+  with Registers = SimulatedChip<2>.new(row_count) {
+    var table = Table<2>.open()
+    for network in 0..networks {
+      loaded = routes(edit rng, route_count / networks, order, u32(network))
+      @insert("loading network {network} {order}", edit table, loaded)
+    }
+
+    for priority in [23, rng.between(8, 24), 100] {
+      width = if priority == 23 { 0 } else { rng.below(3) }
+      pattern = Pattern<2>.anything().with_field(0, width, u32(rng.below(1 << width)))
+      title = "a /{width} at {priority} among {networks} networks loaded {order}"
+      @insert(title, edit table, [Rule { pattern, priority, action: 0 }])
     }
   }
+}
+
+fn main() -> u8 {
+  var rng = random.new(1)
+  plain_load = with Registers = SimulatedChip<2>.new(row_count) {
+    var table = Table<2>.open()
+    time_to_insert(edit table, routes(edit rng, route_count, :shuffled, network: 0))
+  }
+
+  var judge = Judge { limit: plain_load * most_loads }
+  for order in Order.all {
+    for networks in 1..=2 { judge.try_broad_rules(order, networks, edit rng) }
+  }
+
+  if judge.is_passing { 0 } else { 1 }
 }
