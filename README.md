@@ -76,6 +76,7 @@ One insert can take far more than the mean, so if rules overlap heavily, leave a
 - In random order, the worst was 2 moves for routes, and 1,406 for 65,536 access rules.
 - A sorted load takes hardly any moves until the table is nine tenths full. Beyond that it may have to close the gaps that it left. Filling every row took 1.2 moves a rule, and **one insert moved nearly every rule in the table**.
 - The insert that builds the tree takes 10 to 20 ms for a million rules.
+- A rule that overlaps most of a million routes, such as a catch-all with a priority among theirs, can take a second or two.
 
 ## What's proved, checked and tested
 **Proved,** for a table of any size, with any rules, and for every packet:

@@ -38,12 +38,14 @@ pub data Placement<n> { moves: List<Move<n>>, row: Size, replaced: Size? }
 
 // `past_fences[Int(direction)]` has the distance from each row to the fence that a chain last found
 // for it, or 0. Nothing keeps those up to date, so one is checked before it's used.
+// `effort_without_tree` is what the slow scans for moves have taken since a tree was last built.
 // `planned_from` is what the rows held when the latest plan began.
 pub type Layout<n> {
   pub readonly entries: Entries<n>,
   pub readonly tree: OverlapTree<n>? = none,
   candidates: List<Size> = [],
   meter: Meter = Meter {},
+  effort_without_tree: Int = 0,
   past_fences: [PackedInts; 2],
   homes: Homes,
   leftovers: Leftovers,

@@ -13,14 +13,20 @@ type Meter { effort: Int = 0, searches: Int = 0, rival_effort: Int = 300 }
 // The effort of adding a rule to a large tree.
 const upkeep_effort = 100
 
+// Where rules overlap heavily, the tree is no quicker than a scan that takes less than this.
+const slow_scan_effort = 8000
+
 // A span is always scanned if it's no longer than this.
 const short_span = 512
 
-// Changes method if the other was cheaper. A review waits until the searches have taken a good
-// part of the time that building a tree would.
+// A review waits until the searches have taken this much, which is about a quarter of the effort of
+// building a tree.
+inline fn Layout.review_effort(self) -> Int { 20_000 + 4 * @entries.size + @entries.row_count }
+
+// Changes method if the other was cheaper.
 inline fn Layout.review_method(edit self) {
   if @tree is some(tree) and tree.is_outgrown() { @build_tree() }
-  if @meter.effort < 20_000 + 4 * @entries.size + @entries.row_count { return }
+  if @meter.effort < @review_effort() { return }
 
   mean = @meter.effort / @meter.searches
   if mean > @meter.rival_effort {
@@ -38,9 +44,20 @@ inline fn Layout.note_no_search(edit self) {
   if @meter.effort < 0 { @meter = Meter { rival_effort: @meter.rival_effort } }
 }
 
+// Records a scan that was made for a move. One plan may make such a scan for each rule in the
+// table, so the tree can't wait for a review. It's built once they've taken about as long as that
+// will.
+fn Layout.note_scan(edit self, effort: Int) {
+  if @tree is not none or effort < slow_scan_effort { return }
+
+  @effort_without_tree += effort
+  if @effort_without_tree > 4 * @review_effort() { @build_tree() }
+}
+
 fn Layout.build_tree(edit self) {
   @tree = none  // This frees the old one first.
   @tree = OverlapTree.of(@entries)
+  @effort_without_tree = 0
 }
 
 // Fills `candidates` with the rows that may overlap a pattern, and returns the effort. Returns none
@@ -149,11 +166,14 @@ fn Layout.fence(edit self, row: Size, direction: Direction, limit: Int) -> Int {
     last: row + direction.step * min(distance - 1, short_span),
   }
 
-  if @entries.scan_for_any(pattern, near) is some(fence) { return fence }
+  var effort = 0
+  if @entries.scan_for_any(pattern, near, edit effort) is some(fence) { return fence }
 
   far = Span { direction, first: near.last + direction.step, last: limit - direction.step }
   if @ask_tree(pattern, distance - short_span) is none {
-    return @entries.scan_for_any(pattern, far) else limit
+    found = @entries.scan_for_any(pattern, far, edit effort)
+    @note_scan(effort)
+    return found else limit
   }
 
   var fence = limit
@@ -181,5 +201,8 @@ fn Layout.overlapping(edit self, pattern: Pattern<n>, span: Span) -> List<Size> 
     return @candidates.filter(row => span.has(row) and @entries.pattern(row).overlaps(pattern))
   }
 
-  @entries.scan_for_all(pattern, span)
+  var effort = 0
+  rows = @entries.scan_for_all(pattern, span, edit effort)
+  @note_scan(effort)
+  rows
 }

@@ -95,13 +95,7 @@ fn Layout.carry(
 
   from = @entries.row_of(id) else panic("no rule is removed while others are moving")
   var span = Span { direction, first, last: @fence(from, direction, @edge(direction)) }
-  for _ in 0..still_to_come {
-    passed = @entries.free.nearest(span.first, direction) else break
-    next = @entries.free.nearest(passed + direction.step, direction) else break
-    if not span.has(next) { break }
-    span.first = next
-  }
-
+  span.first = @entries.free.skip_within(span, still_to_come) else first
   to = @make_room([span], @entries.rule(from), edit moves)
   @move(from, to, edit moves)
 }

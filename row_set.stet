@@ -6,6 +6,10 @@ pub table Direction | step: Int {
   down              | 1
 }
 
+pub fn Direction.opposite(self) -> Direction {
+  if self is :down { :up } else { :down }
+}
+
 // Whether `row` is farther in this direction than `other`.
 pub fn Direction.is_beyond(self, row: Int, other: Int) -> Bool {
   if self is :down { row > other } else { row < other }
@@ -76,6 +80,31 @@ pub inline fn RowSet.nearest(self, from: Int, direction: Direction) -> Size? {
 
   index = try nearest_bit(@nonzero, from / 64 + direction.step, direction)
   64 * index + first_bit(@words[index], direction)
+}
+
+// Passes over some of a span's members and returns the next, or else the span's last, if it has
+// any.
+pub simd fn RowSet.skip_within(self, span: Span, count: Size) -> Size? {
+  direction = span.direction
+  var from = span.first, to_skip = count, found: Size? = none
+  while @nearest(from, direction) is some(row) and span.has(row) {
+    start = row.round_down(64)
+    var bits = bits_from(@words[row / 64], row % 64, direction)
+    if start <= span.last < start + 64 {
+      bits = bits_from(bits, span.last % 64, direction.opposite())
+    }
+
+    if to_skip < bits.count_ones() {
+      for _ in 0..to_skip { bits ^= bit_for(first_bit(bits, direction)) }
+      return start + first_bit(bits, direction)
+    }
+
+    to_skip -= bits.count_ones()
+    found = start + first_bit(bits, direction.opposite())
+    from = if direction is :down { start + 64 } else { start - 1 }
+  }
+
+  found
 }
 
 // Counts the members from a row to the end.

@@ -14,6 +14,25 @@ test "a set agrees with a list" (added: List<Row>, removed: List<Row>, from: Row
   expect set.count_from(from) == members.count(row => row >= from)
 }
 
+test "skipping within a span agrees with a list" (
+  added: List<Row>,
+  first: Row,
+  last: Row,
+  count: u8,
+) {
+  var set = RowSet.new(row_count)
+  for row in added {
+    for neighbor in row..min(row + 9, row_count) by 4 { set.add(neighbor) }
+  }
+
+  span = Span { direction: each(Direction.all), first, last }
+  var members = List.filled_by(row_count, row => row).filter(row => set.has(row) and span.has(row))
+  if span.direction is :up { members.reverse() }
+  for skipped in [0, 1, 2, count] {
+    expect set.skip_within(span, skipped) == (members.get(skipped) else members.last())
+  }
+}
+
 test "a search crosses the edges of words" {
   member = each(0, 63, 64, 1023, 1024, 2047, 4095, 4096, 12_287)
   var set = RowSet.new(12_288)

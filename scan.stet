@@ -87,7 +87,7 @@ spec fn Entries.is_ruled_out(self, row: Int, may_hold: fn(PriorityRange) -> Bool
     or not may_hold(@ranges.regions[row / group_rows / region_groups])
 }
 
-pub fn Entries.scan_for_any(self, pattern: Pattern<n>, span: Span) -> Size? {
+pub fn Entries.scan_for_any(self, pattern: Pattern<n>, span: Span, edit effort: Int) -> Size? {
   claim if result is some(row) { span.has(row) and overlaps_at(@held, row, pattern) }
   claim every row in 0..@row_count {
     if span.has(row) and overlaps_at(@held, row, pattern) {
@@ -95,12 +95,11 @@ pub fn Entries.scan_for_any(self, pattern: Pattern<n>, span: Span) -> Size? {
     }
   }
 
-  var effort = 0
   @scan(pattern, span, edit effort, _ => true, _ => true)
 }
 
-pub fn Entries.scan_for_all(self, pattern: Pattern<n>, span: Span) -> List<Size> {
-  var rows = List<Size>(), effort = 0
+pub fn Entries.scan_for_all(self, pattern: Pattern<n>, span: Span, edit effort: Int) -> List<Size> {
+  var rows = List<Size>()
   _ = @scan(
     pattern,
     span,

@@ -171,7 +171,8 @@ fn Stretch.find(priority: Int, band: Band, entries: Entries<n>) -> Stretch<n>? {
   share = (band.last - band.first) / (entries.row_count / entries.size)
   last = min(first + share.clamp(min_length, max_length), entries.row_count) - 1
   ahead = Span { direction: :down, first, last }
-  end = entries.scan_for_any(Pattern<n>.anything(), ahead) else (last + 1)
+  var effort = 0
+  end = entries.scan_for_any(Pattern<n>.anything(), ahead, edit effort) else (last + 1)
   var stretch = Stretch<n> { priority, rows: Band { first, last: min(end - 1, band.last) } }
 
   stretch.add_suspects_in(Span { direction: :up, first: first - 1, last: 0 }, entries)
