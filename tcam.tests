@@ -290,8 +290,8 @@ test "scrubbing goes on from where it stopped, and one bad register takes one wr
 }
 
 // Returns the number of moves that it takes to fill a chip with rules that all overlap.
-fn moves_to_load(priorities: [Int]) -> Int {
-  with Registers = SimulatedChip<1>.new(priorities.size + 1) {
+fn moves_to_load(priorities: [Int], spare_rows: Size = 1) -> Int {
+  with Registers = SimulatedChip<1>.new(priorities.size + spare_rows) {
     var table = Table<1>.open()
     for priority in priorities { _ = table.insert(rule("*", priority)) }
     table.moves
@@ -303,6 +303,11 @@ test "rules that arrive sorted take at most a move each, even if they all overla
   expect moves_to_load(rising.reversed()) == 0
   expect moves_to_load(rising) < 200
   expect moves_to_load([-1] + rising.reversed()) == 1
+}
+
+test "a sorted load takes few moves though the table has some rules already" {
+  falling = List.filled_by(1000, number => 1000 - number)
+  expect moves_to_load([700, 200, 900, 400, 800] + falling, spare_rows: 1000) < 2000
 }
 
 shared port SharedRig = Rig { make_change, damage_and_scrub, finish }
