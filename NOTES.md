@@ -4,7 +4,7 @@
 - **Which of two overlapping rules wins if their priorities are equal?** The spec doesn't say. Here it's the one that was inserted first, so that a move can never change the winner.
 - **What is a packet owed while a row is corrupt?** No driver can stop a corrupt row from answering before it has been read back, and a move past it can expose more packets to it. So rule 1 is promised to every packet that no corrupt row matches or should match, and to all packets during the repair of a table's only corrupt row.
 - **What are the chip's registers?** The spec gives none. Here a row has 32-bit registers for its key's value and care bits, one for its action and one that enables it. One write is atomic and can't fail. A write that's lost counts as corruption.
-- **Does "few row moves" apply to each update, or to the mean?** Here it's the mean. A sorted load leaves a row in ten free, which saves later changes nearly all their moves. If that load goes on past nine tenths full, up to four of its inserts close the gaps, and the last of those can move nearly every rule.
+- **Does "few row moves" apply to each update, or to the mean?** Here it's the mean. Where new rules have used up the free rows near them, one insert slides other rules aside for those to come, and can move every rule. A sorted load leaves a row in ten free, which saves later changes nearly all their moves. If that load goes on past nine tenths full, up to four of its inserts close the gaps, and the last of those can move nearly every rule.
 
 ## Rules that must always hold
 1. After every single register write, each packet gets the answer from either before or after the current change.

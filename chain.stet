@@ -46,6 +46,7 @@ fn Layout.lengthen(edit self, edit chain: Chain) {
     row -= direction.step
   }
 
+  @congestion.note_link()
   chain.displaced.push(best_row)
   chain.span = Span { direction, first: last + direction.step, last: best_fence }
 }

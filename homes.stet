@@ -25,6 +25,9 @@ pub inline fn Homes.note_arrival<n>(edit self, priority: Int, entries: Entries<n
   @arrivals += 1
 }
 
+// Rules that have changed rows make the curve as stale as new ones do.
+pub fn Homes.note_moves(edit self, count: Size) { @arrivals += count }
+
 pub inline fn Homes.band_for<n>(edit self, priority: Int, entries: Entries<n>) -> Band {
   if @load.is_next(priority) { return Band.at(@load.next_row) }
 

@@ -1,8 +1,9 @@
 // The driver's record of which rule belongs in which row. It plans each change in full and touches
 // no register, so a plan that breaks the order of the rules panics before the chip has seen it.
 
-part chain, free_rows, overlaps, reorder
+part chain, free_rows, overlaps, reorder, spacing
 
+import ./congestion { Congestion, rows_per_move }
 import ./curve { Band }
 import ./entries { Entries, Entry, RuleId, overlaps_at }
 import ./homes { Homes }
@@ -12,6 +13,7 @@ import ./overlap_tree { OverlapTree }
 import ./packed_ints { PackedInts }
 import ./pattern { Pattern, Rule }
 import ./row_set { Direction, RowSet, Span }
+import ./sorted_load { SortedLoad }
 import ./stretches { Stretches }
 
 // A rule counts as a stray if it's this many rows from home.
@@ -48,6 +50,7 @@ pub type Layout<n> {
   effort_without_tree: Int = 0,
   past_fences: [PackedInts; 2],
   homes: Homes,
+  congestion: Congestion,
   leftovers: Leftovers,
   pub readonly stretches: Stretches<n>,
   planned_from: ProofOnly<List<Entry<n>?>> = proof_only([]),
@@ -100,6 +103,7 @@ pub fn Layout.new(row_count: Size) -> Layout<n> {
     entries: Entries.new(row_count),
     past_fences: [PackedInts.zeros(row_count), PackedInts.zeros(row_count)],
     homes: Homes.new(),
+    congestion: Congestion.new(),
     leftovers: Leftovers.new(),
     stretches: Stretches.new(),
   }
@@ -113,6 +117,7 @@ pub inline fn Layout.place(edit self, entry: Entry<n>) -> Placement<n> {
 
   if @tree is some(tree) { tree.prefetch(entry.rule.pattern) }
   @homes.note_arrival(entry.rule.priority, @entries)
+  @congestion.note_arrival(entry.rule.priority, @entries)
   row = @row_in_stretch(entry) else return @place_by_search(entry)
   @note_no_search()
   @record(row, entry)
@@ -160,12 +165,13 @@ fn Layout.find_room(edit self, entry: Entry<n>, edit moves: List<Move<n>>) -> Si
 
     if @free_row_within(bounds, entry.rule) is some(row) { return row }
 
-    if @homes.load.rows_to_pack(@entries.row_count) is some(span) {
+    if @homes.load.rows_to_pack(@entries.size, @entries.row_count) is some(span) {
       @pack(span, edit moves)
     } else {
       downward = Span { direction: :down, first: bounds.above + 1, last: bounds.below }
       upward = Span { direction: :up, first: bounds.below - 1, last: bounds.above }
       freed = @make_room([downward, upward], entry.rule, edit moves)
+      if @open_gap(entry, bounds, edit moves) { continue }
 
       // In a sorted load, the next rule would only displace this one from that row again.
       if not @homes.load.is_steady() { return freed }

@@ -5,10 +5,11 @@
 pub const group_rows = 64
 pub const region_groups = 32
 
-// It's empty if `lowest` is above `highest`.
 pub data PriorityRange { lowest: Int, highest: Int }
 
 pub const empty_range = PriorityRange { lowest: Int.max_value(), highest: Int.min_value() }
+
+pub inline fn PriorityRange.is_empty(self) -> Bool { @lowest > @highest }
 
 pub spec fn PriorityRange.has(self, priority: Int) -> Bool { @lowest <= priority <= @highest }
 

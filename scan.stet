@@ -95,7 +95,7 @@ pub fn Entries.scan_for_any(self, pattern: Pattern<n>, span: Span, edit effort: 
     }
   }
 
-  @scan(pattern, span, edit effort, _ => true, _ => true)
+  @scan(pattern, span, edit effort, range => not range.is_empty(), _ => true)
 }
 
 pub fn Entries.scan_for_all(self, pattern: Pattern<n>, span: Span, edit effort: Int) -> List<Size> {
@@ -108,6 +108,25 @@ pub fn Entries.scan_for_all(self, pattern: Pattern<n>, span: Span, edit effort: 
     row => {
       rows.push(row)
       false
+    },
+  )
+
+  rows
+}
+
+// Lists the first few rows of a span that are in use, in its order.
+pub fn Entries.first_used(self, span: Span, count: Size) -> List<Size> {
+  require count > 0
+
+  var rows = List<Size>(), effort = 0
+  _ = @scan(
+    Pattern<n>.anything(),
+    span,
+    edit effort,
+    range => not range.is_empty(),
+    row => {
+      rows.push(row)
+      rows.size == count
     },
   )
 

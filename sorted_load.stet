@@ -35,6 +35,13 @@ pub fn SortedLoad.new(first_priority: Int) -> SortedLoad {
   SortedLoad { latest: first_priority, frontier: first_priority }
 }
 
+// A load that's found to be going on in a table that has other rules. It's taken to have had a few
+// rules already, so that one that's out of order can't turn it around.
+pub fn SortedLoad.resumed(priority: Int, direction: Direction, next_row: Int) -> SortedLoad {
+  (rises, falls) = if direction is :up { (4 * long_run, 0) } else { (0, 4 * long_run) }
+  SortedLoad { latest: priority, rises, falls, direction, frontier: priority, next_row }
+}
+
 // One rule in 16 may be out of order, and one more, such as a catch-all that came first.
 pub inline fn SortedLoad.is_under_way(self) -> Bool {
   min(@rises, @falls) <= 1 + max(@rises, @falls) / 16
@@ -84,7 +91,10 @@ pub inline fn SortedLoad.note_row<n>(edit self, row: Size, rule: Rule<n>, entrie
 // If the load has reached the end of the table and left gaps on the way, returns some rows at that
 // end whose rules should be packed together. It's four times as many each time, up to the whole
 // table, so a rule moves 4/3 times at most on average.
-pub fn SortedLoad.rows_to_pack(self, row_count: Size) -> Span? {
+pub fn SortedLoad.rows_to_pack(self, size: Size, row_count: Size) -> Span? {
+  // If the table has more free rows than the gaps account for, they may be anywhere.
+  if (row_count - size - 1) * (rules_per_gap + 1) > row_count { return none }
+
   has_gaps = @rules_toward_gaps >= rules_per_gap and @times_packed <= 3
   if not has_gaps or not @is_steady() or 0 <= @next_row < row_count { return none }
 

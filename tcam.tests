@@ -357,6 +357,25 @@ test "a sorted load gets back the gaps that it left, in few moves and with no wr
   expect 0 < rig.table.moves <= 48 * 4 / 3
 }
 
+test "no write of sliding rules aside gives a packet a wrong answer" {
+  set_time_limit(120s)
+  step = each(-1, 0, 1)
+  var rng = random.new(1), rig = Rig.new(100), gaps_opened = 0
+  for number in 0..60 {
+    before = copy rig.rules
+    var added = rig.random_rule(edit rng)
+    if rng.chance(0.8) { added.text = "*****" }
+    added.priority = if number < 20 { rng.below(1000) } else { 500 + step * number }
+    debt = rig.table.layout.congestion.debt
+    _ = with Registers = edit rig.watched { rig.table.insert(added.real()) }
+    rig.rules.push(added)
+    rig.watched.check_change(before, rig.rules)
+    gaps_opened += Int(debt > 10 and rig.table.layout.congestion.debt == 0)
+  }
+
+  expect gaps_opened > 0
+}
+
 test "a route takes over the row of one with its length and next hop, in two writes"
     with Registers = SimulatedChip<1>.new(1024) {
   var table = Table<1>.open(), ids = List<RuleId>()

@@ -1,0 +1,54 @@
+// Notices when new rules keep needing long chains, which means that the free rows are in the wrong
+// place. Bringing those to the rules takes moves too, so it waits until the chains have cost as
+// much.
+
+import ./entries { Entries }
+import ./row_set { Direction }
+
+// Looking through this many rows takes about as long as writing one move.
+pub const rows_per_move = 512
+
+const least_debt = 32
+
+// `debt` is what the chains have cost in moves, less an allowance for each rule since then.
+// `rises` and `falls` have a bit for each of the latest rules, which is set if its priority was
+// above or below the previous one's.
+pub type Congestion {
+  pub readonly debt: Size = 0,
+  next_review: Size = least_debt,
+  latest: Int = 0,
+  rises: u32 = 0,
+  falls: u32 = 0,
+}
+
+pub fn Congestion.new() -> Congestion { Congestion {} }
+
+pub inline fn Congestion.note_arrival<n>(edit self, priority: Int, entries: Entries<n>) {
+  @rises = (@rises <<% 1) | u32(Int(priority > @latest))
+  @falls = (@falls <<% 1) | u32(Int(priority < @latest))
+  @latest = priority
+  if @debt == 0 { return }
+
+  // A chain may take this many moves even if the free rows are spread evenly.
+  allowance = entries.row_count / (entries.row_count - entries.size)
+  if @debt > allowance { @debt -= allowance } else { @clear_debt() }
+}
+
+// Records one move of a chain.
+pub fn Congestion.note_link(edit self) { @debt += 1 }
+
+// Returns whether it's time to look for free rows. The next time is when the debt is half as much
+// again, so that looking takes little time.
+pub fn Congestion.start_review(edit self) -> Bool {
+  if @debt < @next_review { return false }
+  @next_review = @debt * 3 / 2
+  true
+}
+
+pub inline fn Congestion.clear_debt(edit self) { (@debt, @next_review) = (0, least_debt) }
+
+// The direction in which the latest rules belong one after another, if all but one of them do.
+// Equal priorities go down, since the older rule wins.
+pub fn Congestion.trend(self) -> Direction? {
+  if @rises.count_ones() <= 1 { :down } else if @falls.count_ones() <= 1 { :up } else { none }
+}
