@@ -1,7 +1,7 @@
 // Checks that the driver's own time stays in proportion, on a chip of a backbone switch's size.
 // Times are compared with that of a plain load, so that they don't depend on the machine.
 import random { Rng }
-import tcam { Pattern, Rule, Table }
+import tcam { Pattern, Rule, RuleId, Table }
 import ../bench/workloads
 import ../registers { Registers }
 import ../simulator { SimulatedChip }
@@ -66,6 +66,21 @@ fn Judge.try_broad_rules(edit self, order: Order, networks: Size, edit rng: Rng)
   }
 }
 
+// An engineer withdraws all but one of the routes, and loads them again from a file.
+fn Judge.try_reloads(edit self, orders: [Order], edit rng: Rng) {
+  with Registers = SimulatedChip<2>.new(row_count) {
+    var table = Table<2>.open(), first_id = 0
+    for index, order in orders {
+      loaded = routes(edit rng, row_count * 4 / 5, order, network: 0)
+      @insert("loading {orders[..=index]} in turn", edit table, loaded)
+      while table.size() > 1 {
+        _ = table.remove(RuleId(first_id))
+        first_id += 1
+      }
+    }
+  }
+}
+
 fn main() -> u8 {
   var rng = random.new(1)
   plain_load = with Registers = SimulatedChip<2>.new(row_count) {
@@ -77,6 +92,8 @@ fn main() -> u8 {
   for order in Order.all {
     for networks in 1..=2 { judge.try_broad_rules(order, networks, edit rng) }
   }
+
+  judge.try_reloads([:shortest_first, :shortest_first], edit rng)
 
   if judge.is_passing { 0 } else { 1 }
 }
