@@ -66,14 +66,14 @@ fn Judge.try_broad_rules(edit self, order: Order, networks: Size, edit rng: Rng)
   }
 }
 
-// An engineer withdraws all but one of the routes, and loads them again from a file.
-fn Judge.try_reloads(edit self, orders: [Order], edit rng: Rng) {
+// An engineer loads routes until the table is four fifths full, and withdraws all but the last few.
+fn Judge.try_reloads(edit self, orders: [Order], left: Size, edit rng: Rng) {
   with Registers = SimulatedChip<2>.new(row_count) {
     var table = Table<2>.open(), first_id = 0
     for index, order in orders {
-      loaded = routes(edit rng, row_count * 4 / 5, order, network: 0)
-      @insert("loading {orders[..=index]} in turn", edit table, loaded)
-      while table.size() > 1 {
+      loaded = routes(edit rng, row_count * 4 / 5 - table.size(), order, network: 0)
+      @insert("loading {orders[..=index]} in turn, with {left} left", edit table, loaded)
+      while table.size() > left {
         _ = table.remove(RuleId(first_id))
         first_id += 1
       }
@@ -93,7 +93,12 @@ fn main() -> u8 {
     for networks in 1..=2 { judge.try_broad_rules(order, networks, edit rng) }
   }
 
-  judge.try_reloads([:shortest_first, :shortest_first], edit rng)
+  for first in Order.all {
+    for second in Order.all {
+      judge.try_reloads([first, second], left: 1, edit rng)
+      judge.try_reloads([first, second], left: row_count * 2 / 5, edit rng)
+    }
+  }
 
   if judge.is_passing { 0 } else { 1 }
 }
