@@ -44,7 +44,7 @@ The higher priority wins, and in a tie the older rule does. To drive real hardwa
 - **Overlaps** (overlaps.stet). That keeps the table nearly sorted, so a scan only has to look at the few rows whose priorities could be out of order (scan.stet). Where that's slow, the driver keeps a tree of the patterns (overlap_tree.stet). A priority that many rules share gets a stretch of rows that needs neither (stretches.stet).
 - **Sorted loads** (sorted_load.stet). Rules that arrive in order go one after another, with a row in ten left free for later changes if they don't overlap much.
 - **Chains** (chain.stet). If no free row will do, it displaces a rule, which jumps past those that it doesn't overlap and displaces another, until one reaches a free row. The driver takes the shortest such chain up or down. Before that, it may move up to four rules that are in the way and far from where they belong.
-- **Spacing** (spacing.stet, congestion.stet). If chains keep being long though the table has room, the rules nearby slide apart, which brings free rows to where the new rules are arriving.
+- **Spacing** (spacing.stet, congestion.stet). If chains keep being long or slow to find though the table has room, the rules nearby slide apart, which brings free rows to where the new rules are arriving.
 - **Reordering** (reorder.stet). If the new rule links two unrelated rules that are the wrong way round, they're swapped first. One free row is always enough.
 - **Writing** (rows.stet). A rule is copied before it's erased, and registers that are already right aren't written.
 - **Repair** (tcam.stet). One bad register takes one write. If an enabled row has more, its rule is copied to another row before the bad one is disabled.
@@ -70,11 +70,11 @@ These are the means for an insert, in tables that are filled to the last row. To
 | IPv4 routes | 65,536 | 0.00 moves, 4 writes, 0.1 µs | 0.00 moves, 3 writes, 0.4 µs | 0.07 moves, 4 writes, 0.5 µs |
 | IPv4 routes | 1,048,576 | 0.00 moves, 4 writes, 0.1 µs | 0.00 moves, 3 writes, 1 µs | 0.06 moves, 4 writes, 1.3 µs |
 | Access rules, 128-bit key | 4,096 | 0.1 moves, 10 writes, 0.8 µs | 0.3 moves, 8 writes, 1.5 µs | 2.5 moves, 28 writes, 11 µs |
-| Access rules, 128-bit key | 65,536 | 0.8 moves, 15 writes, 6 µs | 0.7 moves, 11 writes, 3 µs | 33 moves, 282 writes, 350 µs |
-| Every two overlap | 1,024 | 13 moves, 71 writes, 2 µs | 7 moves, 40 writes, 2 µs | 223 moves, 1,119 writes, 17 µs |
+| Access rules, 128-bit key | 65,536 | 0.9 moves, 16 writes, 5 µs | 1.0 moves, 13 writes, 3 µs | 33 moves, 282 writes, 350 µs |
+| Every two overlap | 1,024 | 7 moves, 38 writes, 2 µs | 10 moves, 54 writes, 4 µs | 223 moves, 1,119 writes, 17 µs |
 
 One insert can take far more than the mean, so if rules overlap heavily, leave a tenth of the rows free.
-- In random order, the worst was 2 moves for routes, and 1,406 for 65,536 access rules.
+- In random order, the worst was 2 moves for routes, and 3,376 for 65,536 access rules.
 - If many rules arrive at one place, or go in among those of a sorted load, an insert now and then slides others aside, and **may move every rule in the table**. With a fifth of the rows free, the mean is then up to about 8 moves for sorted rules, and a few tens for the most awkward orders.
 - A sorted load into an empty table takes hardly any moves until the table is nine tenths full, unless it's lowest first and many of its rules tie and overlap. Beyond that it may have to close the gaps that it left. Filling every row took 1.2 moves a rule, and **one insert moved nearly every rule in the table**.
 - The insert that builds the tree takes 10 to 20 ms for a million rules.

@@ -46,7 +46,7 @@ fn Layout.lengthen(edit self, edit chain: Chain) {
     row -= direction.step
   }
 
-  @congestion.note_link()
+  @congestion.note_link(rows_searched: (last - row).abs())
   chain.displaced.push(best_row)
   chain.span = Span { direction, first: last + direction.step, last: best_fence }
 }

@@ -34,8 +34,10 @@ pub inline fn Congestion.note_arrival<n>(edit self, priority: Int, entries: Entr
   if @debt > allowance { @debt -= allowance } else { @clear_debt() }
 }
 
-// Records one move of a chain.
-pub fn Congestion.note_link(edit self) { @debt += 1 }
+// Records one move of a chain, which was chosen from this many rows.
+pub fn Congestion.note_link(edit self, rows_searched: Size) {
+  @debt += 1 + rows_searched / rows_per_move
+}
 
 // Returns whether it's time to look for free rows. The next time is when the debt is half as much
 // again, so that looking takes little time.
