@@ -87,7 +87,7 @@ One insert can take far more than the mean, so if rules overlap heavily, leave a
 - In the driver's record, overlapping rules are in order after every move and every change. Each row of the chip that agreed with that record before a call agrees with it afterward.
 - A change adds, replaces or removes just the rule that it names, `get` and `size` report just those rules, and no id is returned twice.
 - An insert is only refused if the table is at its capacity, and a replacement only if its id isn't in the table. A refusal writes nothing.
-- Each row that `scrub` reads back is right afterward, however many were corrupt, so one pass repairs them all. It reports no healthy row, and writes nothing to a healthy chip. While it repairs a chip's only corrupt row, every packet gets the corrupt answer or the right one.
+- Each row that `scrub` reads back is right afterward, however many were corrupt, so one pass repairs them all. No change of the rules sets a pass back. It reports no healthy row, and writes nothing to a healthy chip. While it repairs a chip's only corrupt row, every packet gets the corrupt answer or the right one.
 - Opening a table disables every row. Meanwhile, a packet gets the answer that it had or none.
 - Two patterns count as overlapping exactly when some packet matches both. The scan, its ranges of priorities, the tree and the stretches miss no overlap that could put two rules out of order.
 

@@ -44,6 +44,8 @@ pub unique type Table<n> {
   claim every pub method {
     @next_id >= old @next_id and @held().size == (old self).held().size
   }
+  // However often the rules change, a pass of reading back goes on to reach every row.
+  claim every pub method except [scrub] { @next_to_scrub == old @next_to_scrub }
 
 pub data WrongChip { row_count: Size, key_words: Size }
 pub data Full { capacity: Size }
