@@ -35,7 +35,7 @@ fn main() {
 | `get(id)`, `row_of(id)`, `size()`, `moves` | Read the driver's own record, and not the chip. |
 | `Pattern<n>.parse("10*1")`, `Pattern.new(value, care)` | Are the other ways to make a pattern. |
 
-The higher priority wins, and in a tie the older rule does. To drive real hardware, provide the four operations in registers.stet.
+The higher priority wins, and in a tie the older rule does. To drive real hardware, provide the four operations in registers.stet. They can't fail or sleep, so they suit memory-mapped registers.
 
 `stet run demo/main.stet` prints each write of a few changes beside the answers that packets get, while a background task scrubs the chip.
 
@@ -103,7 +103,8 @@ One insert can take far more than the mean, so if rules overlap heavily, leave a
 
 **Only tested,** against plain models:
 - A plan is always found, so any rule fits in the last free row and any corrupt row can be vacated. That includes heavy overlap, awkward orders, and full tables of up to 65,536 rows.
-- Moves and writes are few: a chain is a shortest one in its direction, and a small change is made in place.
+- Moves and writes are few: a chain is a shortest one in its direction, a small change is made in place, and the mean stays low in nine orders of arrival while a fifth of the rows are free.
+- With a million routes, no load or broad rule keeps the driver busy for 100 times as long as a plain load.
 - Between the writes of one change, the chip's overlapping rows are in order too. The proofs only say what packets get there.
 - `scrub` returns the number of the row that was corrupt.
 - `Pattern.parse` and `with_field` make the pattern that was meant.
