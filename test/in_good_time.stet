@@ -12,7 +12,7 @@ const route_count = row_count * 9 / 10
 // Work that grows with the square of the table's size takes hundreds of times as long as the load.
 const most_loads = 100
 
-type Order = shuffled | by_address | longest_first | shortest_first
+pub type Order = shuffled | by_address | longest_first | shortest_first
 
 // A key's second word says which of several networks a packet is on.
 fn routes(edit rng: Rng, count: Size, order: Order, network: u32) -> List<Rule<2>> {
@@ -81,7 +81,8 @@ fn Judge.try_reloads(edit self, orders: [Order], left: Size, edit rng: Rng) {
   }
 }
 
-fn main() -> u8 {
+// Returns whether everything was done in good time. The reloads are of each pair of `reloaded`.
+pub fn run(reloaded: [Order]) -> Bool {
   var rng = random.new(1)
   plain_load = with Registers = SimulatedChip<2>.new(row_count) {
     var table = Table<2>.open()
@@ -93,12 +94,17 @@ fn main() -> u8 {
     for networks in 1..=2 { judge.try_broad_rules(order, networks, edit rng) }
   }
 
-  for first in Order.all {
-    for second in Order.all {
+  for first in reloaded {
+    for second in reloaded {
       judge.try_reloads([first, second], left: 1, edit rng)
       judge.try_reloads([first, second], left: row_count * 2 / 5, edit rng)
     }
   }
 
-  if judge.is_passing { 0 } else { 1 }
+  judge.is_passing
+}
+
+// slow/every_reload.stet tries the other orders.
+fn main() -> u8 {
+  if run(reloaded: [:shortest_first]) { 0 } else { 1 }
 }
