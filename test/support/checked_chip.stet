@@ -43,10 +43,10 @@ pub fn CheckedChip.expect_change(edit self, leaving: Held<n>?, arriving: Held<n>
   }
 }
 
-// Flips bits in up to four registers of a row, and returns whether that could affect a packet.
-pub fn CheckedChip.corrupt(edit self, row: Size) -> Bool {
+// Flips bits in some registers of a row, and returns whether that could affect a packet.
+pub fn CheckedChip.corrupt(edit self, row: Size, most_registers: Size) -> Bool {
   healthy = @chip.rows[row]
-  for _ in 0..@rng.between(1, 4) {
+  for _ in 0..@rng.between(1, most_registers) {
     word = @rng.below(n)
     register = [Register.value(word), :care(word), :care(word), :action, :enable][@rng.below(5)]
 

@@ -1,6 +1,6 @@
 // A table on a checked chip. It numbers the rules' actions itself, and panics at any fault.
 import random { Rng }
-import tcam { Rule, RuleId, Table }
+import tcam { Full, Rule, RuleId, Table }
 import ../../bench/workloads
 import ../../registers { Registers }
 import ./checked_chip { CheckedChip, Held, winner }
@@ -23,8 +23,24 @@ pub fn CheckedTable.insert(edit self, rule: Rule<n>) {
   @finish_change()
 }
 
+// The table has to be full.
+pub fn CheckedTable.insert_in_vain(edit self, rule: Rule<n>) {
+  writes = @checked.chip.writes
+  _ = with Registers = edit @checked { @table.insert(rule) } catch Full { .. } {
+    if @checked.chip.writes != writes { panic("a refusal wrote to the chip") }
+    return
+  }
+
+  panic("a full table took a rule")
+}
+
 pub fn CheckedTable.replace_any(edit self, rule: Rule<n>, edit rng: Rng) {
-  leaving = @checked.staying.swap_remove(rng.below(@size()))
+  @replace(rng.below(@size()), rule)
+}
+
+// The index is a position in `checked.staying`, as it is for `remove`.
+pub fn CheckedTable.replace(edit self, index: Size, rule: Rule<n>) {
+  leaving = @checked.staying.swap_remove(index)
   held = Held { ..leaving, rule: @numbered(rule) }
   @checked.expect_change(leaving, arriving: held)
   with Registers = edit @checked { @table.replace(held.id, held.rule) }
@@ -32,17 +48,21 @@ pub fn CheckedTable.replace_any(edit self, rule: Rule<n>, edit rng: Rng) {
   @finish_change()
 }
 
-pub fn CheckedTable.remove_any(edit self, edit rng: Rng) {
-  leaving = @checked.staying.swap_remove(rng.below(@size()))
+pub fn CheckedTable.remove_any(edit self, edit rng: Rng) { @remove(rng.below(@size())) }
+
+pub fn CheckedTable.remove(edit self, index: Size) {
+  leaving = @checked.staying.swap_remove(index)
   @checked.expect_change(leaving, arriving: none)
+  writes = @checked.chip.writes
   removed = with Registers = edit @checked { @table.remove(leaving.id) }
   if removed != leaving.rule { panic("another rule was removed") }
+  if @checked.chip.writes != writes + 1 { panic("a removal wasn't one write") }
   @finish_change()
 }
 
 // Corrupts a row, and has one pass repair it.
-pub fn CheckedTable.corrupt_and_repair(edit self, row: Size) {
-  is_harmful = @checked.corrupt(row)
+pub fn CheckedTable.corrupt_and_repair(edit self, row: Size, most_registers: Size = 4) {
+  is_harmful = @checked.corrupt(row, most_registers)
   writes = @checked.chip.writes
   repaired = with Registers = edit @checked { @table.scrub(@table.capacity() + 1) }
   if repaired != (if is_harmful { [row] } else { [] }) { panic("the wrong rows were reported") }
@@ -57,8 +77,14 @@ fn CheckedTable.numbered(self, rule: Rule<n>) -> Rule<n> {
 
 fn CheckedTable.finish_change(edit self) {
   @checked.expect_change(leaving: none, arriving: none)
-  repaired = with Registers = edit @checked { @table.scrub(2) }
+  @read_back_healthy(2)
+}
+
+pub fn CheckedTable.read_back_healthy(edit self, row_count: Size) {
+  writes = @checked.chip.writes
+  repaired = with Registers = edit @checked { @table.scrub(row_count) }
   if not repaired.is_empty() { panic("a healthy row was repaired") }
+  if @checked.chip.writes != writes { panic("a healthy chip was written") }
 }
 
 // Checks that the chip and the table have just the rules that they were given, and sends packets.
