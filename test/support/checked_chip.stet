@@ -11,14 +11,14 @@ const rivals_tried = 3
 
 pub data Held<n> { id: RuleId, age: Int, rule: Rule<n> }
 
-fn Held.rank(self) -> (Int, Int) { (@rule.priority, -@age) }
+pub fn Held.rank(self) -> (Int, Int) { (@rule.priority, -@age) }
 
 // The chip as it was when a row had just been corrupted. `is_untouched` until that row is written.
 type Damage<n> { row: Size, chip: SimulatedChip<n>, is_untouched: Bool = true }
 
 // A rule's action is its position in `known`, and `copies` counts the enabled rows that have each.
 // `staying` has the rules that the current change leaves alone. The slow checks are skipped unless
-// `is_thorough`.
+// `is_thorough`. `overwritten` has what a row held before each write of the current change.
 pub type CheckedChip<n> {
   pub chip: SimulatedChip<n>,
   pub staying: List<Held<n>> = [],
@@ -28,6 +28,7 @@ pub type CheckedChip<n> {
   leaving: Held<n>? = none,
   arriving: Held<n>? = none,
   damage: Damage<n>? = none,
+  overwritten: List<(Size, Row<n>)> = [],
   rng: Rng,
 }
 
@@ -37,6 +38,7 @@ pub fn CheckedChip.new(row_count: Size, seed: Int) -> CheckedChip<n> {
 
 pub fn CheckedChip.expect_change(edit self, leaving: Held<n>?, arriving: Held<n>?) {
   (@leaving, @arriving, @damage) = (leaving, arriving, none)
+  @overwritten.clear()
   if arriving is some(held) {
     @known.push(held)
     @copies.push(0)
@@ -46,6 +48,7 @@ pub fn CheckedChip.expect_change(edit self, leaving: Held<n>?, arriving: Held<n>
 // Flips bits in some registers of a row, and returns whether that could affect a packet.
 pub fn CheckedChip.corrupt(edit self, row: Size, most_registers: Size) -> Bool {
   healthy = @chip.rows[row]
+  @overwritten.push((row, healthy))
   for _ in 0..@rng.between(1, most_registers) {
     word = @rng.below(n)
     register = [Register.value(word), :care(word), :care(word), :action, :enable][@rng.below(5)]
@@ -70,6 +73,13 @@ pub fn CheckedChip.is_corrupt(self, row: Size) -> Bool {
   @damage is some(damage) and damage.row == row and damage.is_untouched
 }
 
+// The rule that was in each row before the current change, and before any corruption.
+pub fn CheckedChip.rows_before(self) -> List<Held<n>?> {
+  var rows = copy @chip.rows
+  for _, (row, contents) in reverse @overwritten { rows[row] = contents }
+  rows.map(row => if row.is_enabled() { some(@known[row.action]) } else { none })
+}
+
 pub CheckedChip<n> is Registers {
   fn row_count(self) -> Size { @chip.rows.size }
 
@@ -81,6 +91,7 @@ pub CheckedChip<n> is Registers {
 
   fn write(edit self, row: Size, register: Register, contents: u32) {
     before = @chip.rows[row]
+    @overwritten.push((row, before))
     with Registers = edit @chip { Registers.write(row, register, contents) }
     after = @chip.rows[row]
     if after.is_enabled() { @copies[after.action] += 1 }

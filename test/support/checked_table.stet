@@ -4,8 +4,17 @@ import tcam { Full, Rule, RuleId, Table }
 import ../../bench/workloads
 import ../../registers { Registers }
 import ./checked_chip { CheckedChip, Held, winner }
+import ./needed_moves
 
-pub unique type CheckedTable<n> { pub checked: CheckedChip<n>, pub readonly table: Table<n> }
+// A change may make this many moves for later rules, or as many as it needs itself if that's more.
+const spare_moves = 500
+
+// `earlier_moves` are those that were made before the current change.
+pub unique type CheckedTable<n> {
+  pub checked: CheckedChip<n>,
+  pub readonly table: Table<n>,
+  earlier_moves: Int = 0,
+}
 
 pub fn CheckedTable.open(row_count: Size, edit rng: Rng) -> CheckedTable<n> {
   var checked = CheckedChip<n>.new(row_count, seed: rng.below(1 << 32))
@@ -19,6 +28,7 @@ pub fn CheckedTable.insert(edit self, rule: Rule<n>) {
   var held = Held { id: RuleId(0), age: @checked.known.size, rule: @numbered(rule) }
   @checked.expect_change(leaving: none, arriving: held)
   held.id = with Registers = edit @checked { @table.insert(held.rule) }
+  @check_moves(rows => needed_moves.to_place(rows, held))
   @checked.staying.push(held)
   @finish_change()
 }
@@ -44,6 +54,7 @@ pub fn CheckedTable.replace(edit self, index: Size, rule: Rule<n>) {
   held = Held { ..leaving, rule: @numbered(rule) }
   @checked.expect_change(leaving, arriving: held)
   with Registers = edit @checked { @table.replace(held.id, held.rule) }
+  @check_moves(rows => needed_moves.to_place(rows, held))
   @checked.staying.push(held)
   @finish_change()
 }
@@ -68,11 +79,22 @@ pub fn CheckedTable.corrupt_and_repair(edit self, row: Size, most_registers: Siz
   if repaired != (if is_harmful { [row] } else { [] }) { panic("the wrong rows were reported") }
   if not is_harmful and @checked.chip.writes != writes { panic("a healthy chip was written") }
   if @checked.is_corrupt(row) or @checked.copies.sum() != @size() { panic("a row wasn't repaired") }
+  @check_moves(rows => needed_moves.to_vacate(rows, row))
   @finish_change()
 }
 
 fn CheckedTable.numbered(self, rule: Rule<n>) -> Rule<n> {
   Rule { ..rule, action: u32(@checked.known.size) }
+}
+
+fn CheckedTable.check_moves(edit self, count_needed: fn([Held<n>?]) -> Int?) {
+  moves = @table.moves - replace(edit @earlier_moves, @table.moves)
+  if moves <= spare_moves { return }
+
+  needed = count_needed(@checked.rows_before()) else return
+  if moves - needed > max(needed, spare_moves) {
+    panic("a change that needed {needed} moves made {moves}")
+  }
 }
 
 fn CheckedTable.finish_change(edit self) {
