@@ -65,6 +65,10 @@ fn Layout.follow(edit self, chain: Chain, rule: Rule<n>, edit moves: List<Move<n
   proved require @has_made(moves)
   claim @has_made(moves)
 
+  if chain.displaced.first() is some(first) {
+    @congestion.note_jumps(chain.displaced.size, (chain.free_row - first).abs(), @entries)
+  }
+
   var span = chain.span, last_rule = rule
   if chain.displaced.last() is some(row) {
     // The search stopped at the nearest free row, but this rule may belong farther on.

@@ -35,8 +35,8 @@ pub spec fn only_last_touches<n>(moves: [Move<n>], row: Int) -> Bool {
 }
 
 // The moves to make, in order, then the row to put the new rule in, and last the row to disable if
-// it replaces another rule.
-pub data Placement<n> { moves: List<Move<n>>, row: Size, replaced: Size? }
+// it replaces another rule. The last `chain_length` of the moves are the chain that frees that row.
+pub data Placement<n> { moves: List<Move<n>>, chain_length: Size, row: Size, replaced: Size? }
 
 // `past_fences[Int(direction)]` has the distance from each row to the fence that a chain last found
 // for it, or 0. Nothing keeps those up to date, so one is checked before it's used.
@@ -51,6 +51,7 @@ pub type Layout<n> {
   past_fences: [PackedInts; 2],
   homes: Homes,
   congestion: Congestion,
+  slide: Slide? = none,
   leftovers: Leftovers,
   pub readonly stretches: Stretches<n>,
   planned_from: ProofOnly<List<Entry<n>?>> = proof_only([]),
@@ -121,62 +122,60 @@ pub inline fn Layout.place(edit self, entry: Entry<n>) -> Placement<n> {
   row = @row_in_stretch(entry) else return @place_by_search(entry)
   @note_no_search()
   @record(row, entry)
-  Placement { moves: [], row, replaced: none }
+  Placement { moves: [], chain_length: 0, row, replaced: none }
 }
 
 fn Layout.place_by_search(edit self, entry: Entry<n>) -> Placement<n> {
   claim result.leads(old @entries.held, entry, @entries.held)
 
   @review_method()
-  var moves = List<Move<n>>()
+  var moves = List<Move<n>>(), chain_length: Size = 0
   @planned_from = proof_only(@entries.held)
   var row = @free_row_within(@whole_table(), entry.rule) else panic("a row is free")
   if not @fits(row, entry) {
-    row = @find_room(entry, edit moves)
+    (row, chain_length) = @find_room(entry, edit moves)
     if not @fits(row, entry) { panic("a plan keeps overlapping rules in order of priority") }
   }
 
   @homes.load.note_row(row, entry.rule, @entries)
+  if edit @slide is some(slide) { slide.note_row(row) }
   replaced = @entries.row_of(entry.id)
   @put(row, entry)
   if replaced is some(old_row) { _ = @vacate(old_row) }
   @leftovers.note_use()
   @open_stretch(entry.rule.priority)
-  Placement { moves, row, replaced }
+  Placement { moves, chain_length, row, replaced }
 }
 
-// Returns a free row between a rule's bounds, after any moves that it takes to have one.
-fn Layout.find_room(edit self, entry: Entry<n>, edit moves: List<Move<n>>) -> Size {
+// Returns a free row between a rule's bounds, after any moves that it takes to have one. It also
+// returns how many of those are its chain.
+fn Layout.find_room(edit self, entry: Entry<n>, edit moves: List<Move<n>>) -> (Size, Size) {
   proved require @has_made(moves)
   claim @has_made(moves)
 
-  loop {
-    invariant @has_made(moves)
+  var bounds = @bounds(entry, @whole_table())
+  while @send_stray_home(bounds, entry.rule, edit moves) { bounds = @bounds(entry, @whole_table()) }
 
-    var bounds = @bounds(entry, @whole_table())
-    while @send_stray_home(bounds, entry.rule, edit moves) {
-      bounds = @bounds(entry, @whole_table())
-    }
-
-    if bounds.below < bounds.above {
-      @reorder(entry, bounds, edit moves)
-      bounds = @bounds(entry, @whole_table())
-    }
-
-    if @free_row_within(bounds, entry.rule) is some(row) { return row }
-
-    if @homes.load.rows_to_pack(@entries.size, @entries.row_count) is some(span) {
-      @pack(span, edit moves)
-    } else {
-      downward = Span { direction: :down, first: bounds.above + 1, last: bounds.below }
-      upward = Span { direction: :up, first: bounds.below - 1, last: bounds.above }
-      freed = @make_room([downward, upward], entry.rule, edit moves)
-      if @open_gap(entry, bounds, edit moves) { continue }
-
-      // In a sorted load, the next rule would only displace this one from that row again.
-      if not @homes.load.is_steady() { return freed }
-    }
+  if bounds.below < bounds.above {
+    @reorder(entry, bounds, edit moves)
+    bounds = @bounds(entry, @whole_table())
   }
+
+  if @free_row_within(bounds, entry.rule) is some(row) { return (row, 0) }
+
+  earlier_moves = moves.size
+  downward = Span { direction: :down, first: bounds.above + 1, last: bounds.below }
+  upward = Span { direction: :up, first: bounds.below - 1, last: bounds.above }
+  var row = @make_room([downward, upward], entry.rule, edit moves)
+  if @slide is none { @slide = @plan_slide(entry, bounds) }
+
+  // In a sorted load, the next rule would only displace this one from that row again.
+  if @homes.load.is_steady() {
+    bounds = @bounds(entry, @whole_table())
+    row = @free_row_within(bounds, entry.rule) else panic("a chain frees a row")
+  }
+
+  (row, moves.size - earlier_moves)
 }
 
 // If one of its bounds would keep a rule far from home, and the rule there can get well out of the
@@ -211,24 +210,6 @@ fn Layout.send_stray_home(
   }
 
   false
-}
-
-// Moves the rules in a span toward its first row, until there are no free rows between them.
-fn Layout.pack(edit self, span: Span, edit moves: List<Move<n>>) {
-  proved require @has_made(moves)
-  claim @has_made(moves)
-
-  var from = span.first, to = span.first
-  while span.has(from) {
-    if @entries.is_used(from) {
-      if from != to { @move(from, to, edit moves) }
-      to += span.direction.step
-    }
-
-    from += span.direction.step
-  }
-
-  @homes.load.note_packed(next_row: to)
 }
 
 // Whether the rules would still be in order if an entry took the place of the one in a row.
@@ -291,6 +272,7 @@ pub fn Layout.remove(edit self, id: RuleId) -> Size? {
   row = try @entries.row_of(id)
   removed = @vacate(row)
   @leftovers.add(row, removed.rule)
+  if @entries.size == 0 { @end_slide() }
   row
 }
 

@@ -165,6 +165,30 @@ test "any rule fits in the last free row, and every move keeps the order" (seed:
   }
 }
 
+test "a slide keeps the order and comes to an end, whatever happens between its moves" (seed: u32) {
+  var rng = random.new(seed), layout = Layout<1>.new(60)
+  (step, chance_of_care) = (rng.between(-1, 1), rng.float() / 2.0)
+  for number in 0..70 {
+    if layout.entries.size == 50 or rng.chance(0.1) {
+      row = rng.below(60)
+      if layout.entries.is_used(row) { _ = layout.remove(layout.entries.id(row)) }
+    }
+
+    if layout.entries.size == 50 { continue }
+    priority = if number < 20 { 1000 - 50 * number } else { 500 + step * number + rng.below(2) }
+    added = rule(random_text(edit rng, 5, chance_of_care), priority)
+    _ = layout.place(Entry { id: RuleId(number), rule: added })
+
+    most_moves = rng.below(4)
+    moves = layout.continue_slide(most_moves)
+    expect moves.size == most_moves or (moves.size < most_moves and not layout.is_sliding())
+    expect are_plainly_in_order(layout.listed())
+  }
+
+  _ = layout.continue_slide(2 * layout.entries.size + 1)
+  expect not layout.is_sliding()
+}
+
 // The plain search, which compares every pattern.
 fn Layout.plain_overlapping(self, pattern: Pattern<n>) -> List<Size> {
   var rows = List<Size>()

@@ -2,7 +2,8 @@
 // have gone, each rule would need a longer chain than the last, however empty the table is.
 //
 // The rules around that place slide up or down, and keep their order. If the new rules are sorted,
-// that makes one gap for them to fill. Otherwise it spaces the rules out evenly.
+// that makes one gap for them to fill. Otherwise it spaces the rules out evenly. A slide may take
+// in the whole table, so each change makes just a part of it, once its own rule is in place.
 part of layout
 
 // With fewer free rows than this, a few chains are cheaper than sliding the rules.
@@ -11,31 +12,27 @@ const least_free_rows = 4
 // Where the new rules aren't sorted, the gap gets one in this many of the free rows.
 const gap_share = 16
 
-// The rows from `first` up to `end`. `used` lists those that have rules, of which `above_count` are
-// above the place where a new rule belongs.
-type Window { first: Int, end: Int, used: List<Size>, above_count: Size }
+// What's left of a slide. The rules in each span are to be packed toward its first row, and the
+// last span is the next. It names no rules, so it's safe whatever happens to those rows meanwhile.
+type Slide { spans: List<Span>, aim: Aim }
+
+// A gap is for a sorted load that's going in that direction.
+type Aim = even_spacing | gap(Direction) | packed_load
+
+// The rows from `first` up to `end`. `used` lists those that have rules, and a new rule belongs
+// just above the row `place`.
+type Window { first: Int, end: Int, used: List<Size>, place: Int }
 
 fn Window.free_count(self) -> Int { @end - @first - @used.size }
 
-// Opens a gap between a rule's bounds and returns true, if the chains have cost enough to pay for
-// it.
-fn Layout.open_gap(edit self, entry: Entry<n>, bounds: Bounds, edit moves: List<Move<n>>) -> Bool {
-  proved require @has_made(moves)
-  claim @has_made(moves)
-
-  window = @window_to_space(entry, bounds) else return false
-  (free_count, trend) = (window.free_count(), @congestion.trend())
-  gap_size = if trend is none { 1 + free_count / gap_share } else { free_count }
-  @slide(window, gap_size, edit moves)
-  @congestion.clear_debt()
-  @homes.note_moves(window.used.size)
-  if trend is some(direction) {
-    top = window.first + window.above_count
-    next_row = if direction is :down { top } else { top + gap_size - 1 }
-    @homes.load = SortedLoad.resumed(entry.rule.priority, direction, next_row)
+// Returns a slide if one would pay, now that a rule with these bounds has needed a chain.
+fn Layout.plan_slide(edit self, entry: Entry<n>, bounds: Bounds) -> Slide? {
+  if @homes.load.rows_to_pack(@entries.size, @entries.row_count) is some(span) {
+    return Slide { spans: [span], aim: :packed_load }
   }
 
-  true
+  window = try @window_to_space(entry, bounds)
+  if @congestion.trend() is some(trend) { window.with_gap(trend) } else { window.spaced_evenly() }
 }
 
 // Takes as many rules on each side of a new one as there are moves in the debt. It returns none if
@@ -57,30 +54,90 @@ fn Layout.window_to_space(edit self, entry: Entry<n>, bounds: Bounds) -> Window?
     first: (above.get(count) else @edge(:up)) + 1,
     end: below.get(count) else @edge(:down),
     used: above.first_items(count).reversed() + below.first_items(count),
-    above_count: min(above.size, count),
+    place,
   }
 
   has_its_share = 2 * window.free_count() * size >= window.used.size * (row_count - size)
   if has_its_share and window.free_count() >= least_free_rows { window } else { none }
 }
 
-// Leaves a gap at the new rule's place, and spaces a window's rules evenly over its other rows.
-fn Layout.slide(edit self, window: Window, gap_size: Int, edit moves: List<Move<n>>) {
-  proved require @has_made(moves)
-  claim @has_made(moves)
+// The side that the load is coming from goes first, so that it can go on from where that ends.
+fn Window.with_gap(self, trend: Direction) -> Slide {
+  above = Span { direction: :down, first: @first, last: @place - 1 }
+  below = Span { direction: :up, first: @end - 1, last: @place }
+  Slide { spans: if trend is :down { [below, above] } else { [above, below] }, aim: :gap(trend) }
+}
 
-  count = window.used.size
-  targets = List.filled_by(count, rank => {
-    offset = (2 * rank + 1) * (window.end - window.first - gap_size) / (2 * count)
-    window.first + offset + if rank < window.above_count { 0 } else { gap_size }
-  })
+// Leaves a small gap at the new rule's place, and spaces the rules evenly over the other rows.
+fn Window.spaced_evenly(self) -> Slide {
+  gap_size = 1 + @free_count() / gap_share
+  var rising = List<Span>(), sinking = List<Span>()
+  for rank, row in @used {
+    offset = (2 * rank + 1) * (@end - @first - gap_size) / (2 * @used.size)
+    target = @first + offset + if row < @place { 0 } else { gap_size }
+    if target < row {
+      rising.push(Span { direction: :down, first: target, last: row })
+    }
 
-  // In this order, each rule only passes free rows.
-  for rank, row in window.used {
-    if targets[rank] < row { @move(row, targets[rank], edit moves) }
+    if target > row {
+      sinking.push(Span { direction: :up, first: target, last: row })
+    }
   }
 
-  for rank, row in reverse window.used {
-    if targets[rank] > row { @move(row, targets[rank], edit moves) }
+  // In this order, the other rules have left each span by the time that its turn comes.
+  Slide { spans: sinking + rising.reversed(), aim: :even_spacing }
+}
+
+// Records a new rule's row. If it's where a gap is to open, the gap will be beyond it instead.
+fn Slide.note_row(edit self, row: Size) {
+  if @aim is :gap(trend) and @spans[0].last == row {
+    for edit span in @spans { span.last += trend.step }
+  }
+}
+
+pub inline fn Layout.is_sliding(self) -> Bool { @slide is not none }
+
+// Plans the next moves of the slide that's under way, if any is.
+pub fn Layout.continue_slide(edit self, most_moves: Size) -> List<Move<n>> {
+  claim after_moves(old @entries.held, result) == @entries.held
+  claim result.size <= most_moves
+
+  var moves = List<Move<n>>()
+  @planned_from = proof_only(@entries.held)
+  var slide = @slide.take() else return moves
+  while moves.size < most_moves and edit slide.spans.last() is some(span) {
+    if @next_to_pack(edit span) is some(from) {
+      @move(from, span.first, edit moves)
+    } else {
+      @redirect_load(slide.aim, span)
+      _ = slide.spans.pop()
+    }
+  }
+
+  @homes.note_moves(moves.size)
+  if slide.spans.is_empty() { @end_slide() } else { @slide = slide }
+  moves
+}
+
+fn Layout.end_slide(edit self) {
+  @slide = none
+  @congestion.clear_debt()
+}
+
+// Has a span start at its first free row, and returns the row of the next rule after that.
+fn Layout.next_to_pack(self, edit span: Span) -> Size? {
+  while span.has(span.first) and @entries.is_used(span.first) { span.first += span.direction.step }
+
+  var effort = 0
+  @entries.scan_for_any(Pattern<n>.anything(), span, edit effort)
+}
+
+// Points a sorted load at the rows that packing a span has freed for it, if it's still going on.
+fn Layout.redirect_load(edit self, aim: Aim, freed: Span) {
+  match aim {
+    :gap(trend) if freed.direction == trend and @congestion.trend() == trend =>
+      @homes.load = SortedLoad.resumed(@congestion.latest, trend, next_row: freed.first)
+    :packed_load if @homes.load.is_steady() => @homes.load.note_packed(next_row: freed.first)
+    else => {}
   }
 }

@@ -17,6 +17,10 @@ import ./rows
 // Every write is one that the claims in rows.stet are about.
 claim never uses Mirror.write except [rows.install, rows.rewrite, rows.disable]
 
+// Besides its chain, a change may make this many moves, or as many as the chain's if that's more,
+// before it has to leave a slide to later changes.
+const spare_moves = 500
+
 pub type Pattern<n> = pattern.Pattern<n>
 pub type Rule<n> = pattern.Rule<n>
 
@@ -230,6 +234,9 @@ pub fn Table.scrub(edit self, row_count: Size) -> ignorable List<Size> uses Regi
 
   claim if @chip.is_true and before.is_healthy() { @chip.is_untouched(before.chip) }
 
+  // A repair makes no moves for the sake of later rules.
+  claim Layout.continue_slide never called
+
   // If just one row is corrupt, every packet gets the corrupt answer or the right one.
   claim every corrupt: Size {
     if @chip.is_true and before.is_healthy_but_for(corrupt) {
@@ -303,6 +310,11 @@ fn Table.place(edit self, entry: Entry<n>) {
   proved require @has_id(entry.id) or rule_count(@held()) < @held().size - 1
   claim @has_set(old self, entry) and @is_hitless(old self)
 
+  // Sliding never takes a change beyond its chain and as many moves again, or 500 if that's more.
+  claim any Layout<n>.place(_, _) returned own {
+    @moves - old @moves <= max(own.moves.size, own.chain_length + max(own.chain_length, 500))
+  }
+
   spec before = @held()
   placement = @layout.place(entry)
   spec moved = after_moves(before, placement.moves) else []
@@ -327,6 +339,22 @@ fn Table.place(edit self, entry: Entry<n>) {
     prove with_both.hits().with_item_at(placement.row, none)
       == with_room.hits().with_item_at(placement.row, none)
   }
+
+  if @layout.is_sliding() {
+    most_moves = placement.chain_length + max(placement.chain_length, spare_moves)
+    @continue_slide(max(most_moves - placement.moves.size, 0))
+  }
+}
+
+// Makes room for later rules.
+fn Table.continue_slide(edit self, most_moves: Size) {
+  spec before = old self
+  claim @has_same_rules(before) and @answer() == before.answer() and @is_hitless(before)
+  claim @moves - before.moves <= most_moves
+
+  moves = @layout.continue_slide(most_moves)
+  proof order.moves_keep_the_rules(before.held(), moves, @held())
+  @make_moves(moves, from: proof_only(before.held()), corrupt: proof_only(-1))
 }
 
 // `from` is what the rows held before the moves were planned. `corrupt` is the row that a repair is

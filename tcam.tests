@@ -376,6 +376,43 @@ test "no write of sliding rules aside gives a packet a wrong answer" {
   expect gaps_opened > 0
 }
 
+// Adds rules that all overlap, in order and at one place, until a slide is left unfinished.
+fn start_a_long_slide(edit table: Table<1>) -> List<RuleId> {
+  var ids =
+    List.filled_by(1500, number => table.insert(rule(number.to_radix(2, 11), -1000 * number)))
+  var priority = -750_001
+  while not table.layout.is_sliding() {
+    ids.push(table.insert(rule("*", priority)))
+    priority -= 1
+  }
+
+  ids
+}
+
+test "only a change that needs a row goes on with a slide"
+    with Registers = SimulatedChip<1>.new(3000) {
+  var table = Table<1>.open()
+  ids = start_a_long_slide(edit table)
+  (moves, writes) = (table.moves, Registers.writes)
+
+  expect table.scrub(3000).is_empty() and Registers.writes == writes
+  expect table.remove(ids[10]) is not none and Registers.writes == writes + 1
+  table.replace(ids[0], rule("0".repeat(11), priority: 0, action: 7))
+  expect Registers.writes == writes + 2 and table.layout.is_sliding()
+
+  _ = table.insert(rule("1".repeat(11), priority: 0))
+  expect table.moves == moves + 500
+}
+
+test "a table that's emptied during a slide takes a sorted load as a new one does"
+    with Registers = SimulatedChip<1>.new(3000) {
+  var table = Table<1>.open()
+  for id in start_a_long_slide(edit table) { _ = table.remove(id) }
+  moves = table.moves
+  for number in 0..2999 { _ = table.insert(rule("*", priority: -800_000 - number)) }
+  expect table.moves == moves
+}
+
 test "a route takes over the row of one with its length and next hop, in two writes"
     with Registers = SimulatedChip<1>.new(1024) {
   var table = Table<1>.open(), ids = List<RuleId>()

@@ -42,7 +42,12 @@ fn try_history(edit rng: Rng) {
     order = Order.all[rng.below(Order.all.size)]
     middle = rng.between(-5000, 5000)
     chance_of_another_call = [0.0, 0.02, 0.3][rng.below(3)]
-    size = if rng.chance(0.4) { row_count - 1 } else { rng.between(table.size(), row_count - 1) }
+    size = if rng.chance(0.4) {
+      row_count - 1
+    } else {
+      rng.between(max(table.size(), 1), row_count - 1)
+    }
+
     var step = 0
     while table.size() < size {
       table.insert(random_rule(middle + priority_for(order, step, edit rng), kinds, edit rng))
