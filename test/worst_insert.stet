@@ -78,13 +78,14 @@ fn any_of_list(checked: CheckedTable<4>, edit rng: Rng) -> Size {
   }
 }
 
-// Rows and packets are checked after each write.
-fn mix_other_calls_into_a_load(edit rng: Rng) {
+// Rows and packets are checked after each write of the other calls, and of every nth insert.
+pub fn mix_other_calls_into_a_load(nth: Size, edit rng: Rng) {
   load = Load.into_middle
   var checked = load.open(edit rng)
-  checked.checked.is_thorough = true
   for step in 0..load.count {
+    checked.checked.is_thorough = step % nth == 0
     checked.insert(load.rule(load.priority(step, edit rng), edit rng))
+    checked.checked.is_thorough = true
     if step % 10 == 9 {
       checked.remove(any_of_list(checked, edit rng))
       index = any_of_list(checked, edit rng)
@@ -116,7 +117,7 @@ fn main() -> u8 {
   failed = Load.all.filter(load => not load.measure(draws))
 
   var rng = random.new(1)
-  mix_other_calls_into_a_load(edit rng)
+  mix_other_calls_into_a_load(nth: 20, edit rng)  // slow/every_insert.stet checks them all.
   fill_every_row(edit rng)
 
   if failed.is_empty() { return 0 }
