@@ -44,7 +44,7 @@ The higher priority wins, and in a tie the older rule does. To drive real hardwa
 - **Overlaps** (overlaps.stet). That keeps the table nearly sorted, so a scan only has to look at the few rows whose priorities could be out of order (scan.stet). Where that's slow, the driver keeps a tree of the patterns (overlap_tree.stet). A priority that many rules share gets a stretch of rows that needs neither (stretches.stet).
 - **Sorted loads** (sorted_load.stet). Rules that arrive in order go one after another, with a row in ten left free for later changes if they don't overlap much.
 - **Chains** (chain.stet). If no free row will do, it displaces a rule, which jumps past those that it doesn't overlap and displaces another, until one reaches a free row. The driver takes the shortest such chain up or down. Before that, it may move up to four rules that are in the way and far from where they belong.
-- **Spacing** (spacing.stet, congestion.stet). If chains keep being long or slow to find though the table has room, the rules nearby slide apart, which brings free rows to where the new rules are arriving.
+- **Spacing** (spacing.stet, congestion.stet). If chains keep being long or slow to find, or throw rules far out of order, the rules nearby slide apart, which brings free rows to where the new rules are arriving. A slide is spread over the inserts and replacements that follow.
 - **Reordering** (reorder.stet). If the new rule links two unrelated rules that are the wrong way round, they're swapped first. One free row is always enough.
 - **Writing** (rows.stet). A rule is copied before it's erased, and registers that are already right aren't written.
 - **Repair** (tcam.stet). One bad register takes one write. If an enabled row has more, its rule is copied to another row before the bad one is disabled.
@@ -70,13 +70,24 @@ These are the means for an insert, in tables that are filled to the last row. To
 | IPv4 routes | 65,536 | 0.00 moves, 4 writes, 0.1 µs | 0.00 moves, 3 writes, 0.4 µs | 0.07 moves, 4 writes, 0.5 µs |
 | IPv4 routes | 1,048,576 | 0.00 moves, 4 writes, 0.1 µs | 0.00 moves, 3 writes, 1 µs | 0.06 moves, 4 writes, 1.3 µs |
 | Access rules, 128-bit key | 4,096 | 0.1 moves, 10 writes, 0.8 µs | 0.3 moves, 8 writes, 1.5 µs | 2.5 moves, 28 writes, 11 µs |
-| Access rules, 128-bit key | 65,536 | 0.9 moves, 16 writes, 5 µs | 1.0 moves, 13 writes, 3 µs | 33 moves, 282 writes, 350 µs |
-| Every two overlap | 1,024 | 7 moves, 38 writes, 2 µs | 10 moves, 54 writes, 4 µs | 223 moves, 1,119 writes, 17 µs |
+| Access rules, 128-bit key | 65,536 | 0.9 moves, 16 writes, 5 µs | 1.3 moves, 16 writes, 3 µs | 33 moves, 281 writes, 350 µs |
+| Every two overlap | 1,024 | 6 moves, 34 writes, 2 µs | 10 moves, 55 writes, 4 µs | 223 moves, 1,117 writes, 17 µs |
 
-One insert can take far more than the mean, so if rules overlap heavily, leave a tenth of the rows free.
-- In random order, the worst was 2 moves for routes, and 3,376 for 65,536 access rules.
-- If many rules arrive at one place, or go in among those of a sorted load, an insert now and then slides others aside, and **may move every rule in the table**. With a fifth of the rows free, the mean is then up to about 8 moves for sorted rules, and a few tens for the most awkward orders.
-- A sorted load into an empty table takes hardly any moves until the table is nine tenths full, unless it's lowest first and many of its rules tie and overlap. Beyond that it may have to close the gaps that it left. Filling every row took 1.2 moves a rule, and **one insert moved nearly every rule in the table**.
+**A change makes the moves that it needs itself, and for later rules at most as many again, or 500 if that's more.** These loads of access rules into 32,768 rows all need free rows from far away. "The list" is 20,000 rules that were loaded highest priority first. To measure them, run `stet build test/worst_insert.stet -o tmp/worst && tmp/worst`, which tries five draws.
+
+| Inserts | Mean moves | Worst insert |
+|-|-:|-:|
+| 31,000, highest priority first | 1.3 to 1.4 | 554 |
+| 26,000, highest first, after three other rules | 0.1 to 0.5 | 522 |
+| 6,000 in order, into the middle of the list | 3.4 to 5.4 | 504 |
+| 6,000 in order, on top of the list | 3.4 | 514 |
+| 6,000 at random, among the list | 3.7 to 4.8 | 516 |
+
+A change's own moves have no limit, so if rules overlap heavily, leave a tenth of the rows free.
+- **Expect a long chain if most rules overlap and the nearest free row is far away,** as it is in a nearly full table, or once a sorted load has packed the rules together. A rule on top of 20,000 that all overlap it moves every one, and then as many again for later rules.
+- **Expect a long reordering if a broad rule links many that are the wrong way round.** Filling 65,536 rows with access rules in random order took 1,413 moves at worst. Adding 6,000 to the list in sorted blocks of 100, each at a new place, took about 13,000 at worst. A catch-all among two networks' million routes took about 320,000. In random order, routes alone took 2 at worst.
+- If many rules arrive at one place, or go in among those of a sorted load, a run of inserts take about 500 moves each while other rules slide aside. With a fifth of the rows free, the mean is then up to about 8 moves for one sorted load, a few tens for awkward orders, and about 90 for those blocks of 100.
+- A sorted load into an empty table takes hardly any moves until the table is nine tenths full, unless it's lowest first and many of its rules tie and overlap. Beyond that it may have to close the gaps that it left. Filling 65,536 rows with access rules took 1.4 moves a rule, and 607 at worst.
 - The insert that builds the tree takes 10 to 20 ms for a million rules.
 - A rule that overlaps most of a million routes, such as a catch-all with a priority among theirs, can take a second or two.
 
@@ -88,6 +99,7 @@ One insert can take far more than the mean, so if rules overlap heavily, leave a
 - A change adds, replaces or removes just the rule that it names, `get` and `size` report just those rules, and no id is returned twice.
 - An insert is only refused if the table is at its capacity, and a replacement only if its id isn't in the table. A refusal writes nothing.
 - Each row that `scrub` reads back is right afterward, however many were corrupt, so one pass repairs them all. No change of the rules sets a pass back. It reports no healthy row, and writes nothing to a healthy chip. While it repairs a chip's only corrupt row, every packet gets the corrupt answer or the right one.
+- Sliding rules aside never takes an insert or a replacement beyond the moves of its chain and as many again, or 500 if that's more. A repair slides nothing, and a removal is at most one write. That the chain is no longer than the change needs is only tested.
 - Opening a table disables every row. Meanwhile, a packet gets the answer that it had or none.
 - Two patterns count as overlapping exactly when some packet matches both. The scan, its ranges of priorities, the tree and the stretches miss no overlap that could put two rules out of order.
 
@@ -104,6 +116,7 @@ One insert can take far more than the mean, so if rules overlap heavily, leave a
 **Only tested,** against plain models:
 - A plan is always found, so any rule fits in the last free row and any corrupt row can be vacated. That includes heavy overlap, awkward orders, and full tables of up to 65,536 rows.
 - Moves and writes are few: a chain is a shortest one in its direction, a small change is made in place, and the mean stays low in nine orders of arrival while a fifth of the rows are free.
+- No change makes more moves for later rules than a shortest chain would take, or than 500. A change that needs a reordering isn't judged by that, though no insert of the five loads above may take over 1,000.
 - With a million routes, no load or broad rule keeps the driver busy for 100 times as long as a plain load.
 - Between the writes of one change, the chip's overlapping rows are in order too. The proofs only say what packets get there.
 - `scrub` returns the number of the row that was corrupt.
