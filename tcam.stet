@@ -6,7 +6,7 @@
 pub module
 
 import ./answers { agrees, agrees_but_for, is_right, right_answer }
-import ./entries { Entry }
+import ./entries
 import ./layout { Layout }
 import ./mirror { Mirror }
 import ./order { after_moves, has_unique_ids, rule_count }
@@ -26,6 +26,12 @@ pub type Rule<n> = pattern.Rule<n>
 
 // Names a rule for as long as it's in its table, whichever row it's in. Ids aren't reused.
 pub type RuleId = entries.RuleId
+
+// A rule and its id.
+pub type Entry<n> = entries.Entry<n>
+
+// All that has to be kept of a table in order to resume it.
+pub data Listing<n> { entries: List<Entry<n>>, next_id: RuleId }
 
 // The driver for a chip whose keys are n words of 32 bits. It's unique, since a copy would go on
 // writing by a stale record of the chip. `moves` counts the times that a rule has changed rows.
@@ -149,6 +155,17 @@ pub fn Table.row_of(self, id: RuleId) -> Size? {
   }
 
   @layout.entries.row_of(id)
+}
+
+// Returns the rules, lowest id first, and the id that the next insert would return.
+pub fn Table.list(self) -> Listing<n> uses nothing {
+  var listed = List<Entry<n>>()
+  for row in 0..@layout.entries.row_count {
+    if @layout.entries.is_used(row) { listed.push(@layout.entries.entry(row)) }
+  }
+
+  listed.sort_by_int(entry => Int(entry.id))
+  Listing { entries: listed, next_id: RuleId(@next_id) }
 }
 
 // Adds a rule. Where it overlaps another of the same priority, the older one wins.

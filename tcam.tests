@@ -100,6 +100,21 @@ test "a removed rule's id finds nothing" with Registers = SimulatedChip<1>.new(2
   expect Registers.writes == writes and table.size() == 1
 }
 
+test "a list has the rules by id and the next id, and doesn't touch the chip"
+    with Registers = SimulatedChip<1>.new(4) {
+  var table = Table<1>.open()
+  expect table.list() == Listing<1> { entries: [], next_id: RuleId(0) }
+
+  ids = [1, 2, 3].map(priority => table.insert(rule("*", priority)))
+  table.replace(ids[0], rule("1", priority: 0, action: 7))
+  _ = table.remove(ids[2])
+  accesses = Registers.reads + Registers.writes
+  Listing { entries: listed, next_id } = table.list()
+  expect listed.map(entry => (Int(entry.id), entry.rule))
+    == [(0, rule("1", 0, 7)), (1, rule("*", 2))]
+  expect Int(next_id) == 3 and Registers.reads + Registers.writes == accesses
+}
+
 test "a small change is made in place" with Registers = SimulatedChip<1>.new(4) {
   var table = Table<1>.open()
   id = table.insert(rule("10", priority: 5, action: 1))
