@@ -1,7 +1,7 @@
 // The driver's record of which rule belongs in which row. It plans each change in full and touches
 // no register, so a plan that breaks the order of the rules panics before the chip has seen it.
 
-part chain, free_rows, overlaps, reorder, spacing
+part adoption, chain, free_rows, overlaps, reorder, spacing
 
 import ./congestion { Congestion, rows_per_move }
 import ./curve { Band }

@@ -1,0 +1,24 @@
+// Builds a record of rules that have their rows already, as they do when a chip is resumed.
+part of layout
+
+// Records a rule in a free row, unless it would be out of order there. Then it returns the row of
+// a rule that's on the wrong side of it.
+pub fn Layout.adopt(edit self, row: Size, entry: Entry<n>) -> Size? {
+  @review_method()
+  window = Bounds { above: row - 1, below: row + 1 }
+  bounds = @bounds(entry, window)
+  if bounds.above != window.above { return bounds.above }
+  if bounds.below != window.below { return bounds.below }
+
+  @put(row, entry)
+  none
+}
+
+// Records a rule in the first of some rows where it would be in order, if there is one. The rows
+// have to be sorted, and free unless their rules overlap this one.
+pub fn Layout.adopt_in_any(edit self, rows: [Size], entry: Entry<n>) {
+  @review_method()
+  bounds = @bounds(entry, @whole_table())
+  row = rows.get(rows.partition_point(row => row <= bounds.above)) else return
+  if row < bounds.below { @put(row, entry) }
+}

@@ -1,0 +1,78 @@
+// Works out which of a chip's rows can stay when it's resumed. A row has no id or priority, so all
+// that ties it to a rule is its pattern, its action and its order among the rows that it overlaps.
+//
+// Throughout, `found` has what's in each enabled row, and `rules` has the wanted rules from the
+// highest priority down. A rule's rank is its position there.
+
+import ./entries { Entry, RuleId }
+import ./layout { Layout }
+import ./pattern { Rule }
+
+// Some rules and rows that are alike, each in order.
+pub data Group { ranks: List<Size> = [], rows: List<Size> = [] }
+
+// Returns a row for each rule that can keep one. Those rows have their rules' patterns and are in
+// order, but may have other actions. If the chip has all the rules in order, whatever else it has,
+// every rule gets a row that's right.
+pub fn rows_to_keep<n>(found: [Rule<n>?], rules: [Rule<n>]) -> List<Size?> {
+  var kept = Layout<n>.new(found.size)
+  twins = groups(found, rules, rule => rule.action)
+
+  // Of two rules that are out of order, either may be the one that has changed, so both are put
+  // aside. The other then gets its row back below, and a rule that has changed displaces no more.
+  for group in twins {
+    if group.ranks.size != group.rows.size { continue }
+    for index, rank in group.ranks {
+      if kept.adopt(group.rows[index], ranked(rules, rank)) is some(rival) {
+        _ = kept.remove(kept.entries.id(rival))
+      }
+    }
+  }
+
+  keep_more(edit kept, twins, rules)
+  if kept.entries.size < rules.size { keep_more(edit kept, groups(found, rules, _ => 0), rules) }
+  List.filled_by(rules.size, rank => kept.entries.row_of(RuleId(rank)))
+}
+
+// Gives each rule that has no row the first of its group's that will do, which leaves the most rows
+// for the rules below it.
+fn keep_more<n>(edit kept: Layout<n>, groups: [Group], rules: [Rule<n>]) {
+  var waiting = List<(Int, Size, Size)>()
+  for index, group in groups {
+    if group.rows.is_empty() { continue }
+    for rank in group.ranks {
+      if kept.entries.row_of(RuleId(rank)) is none { waiting.push((group.doubt(), rank, index)) }
+    }
+  }
+
+  waiting.sort()
+  for (_, rank, index) in waiting { kept.adopt_in_any(groups[index].rows, ranked(rules, rank)) }
+}
+
+// How likely one of its rules is to take another's row, and so get in the way of surer ones.
+fn Group.doubt(self) -> Int {
+  if @ranks.size > @rows.size { 2 } else if @rows.size > 1 { 1 } else { 0 }
+}
+
+// Groups the rules and rows that have the same pattern and the same tag.
+pub fn groups<n>(found: [Rule<n>?], rules: [Rule<n>], tag: fn(Rule<n>) -> u32) -> List<Group> {
+  var alike = Map<([u32; n], [u32; n], u32), Group>()
+  for rank, rule in rules {
+    alike.get_or_insert((rule.pattern.value, rule.pattern.care, tag(rule)), Group {}).ranks
+      .push(rank)
+  }
+
+  for row, contents in found {
+    rule = contents else continue
+    alike.get_or_insert((rule.pattern.value, rule.pattern.care, tag(rule)), Group {}).rows.push(row)
+  }
+
+  var all = List<Group>()
+  for _, group in take alike { all.push(group) }
+  all
+}
+
+// A rule whose id and priority both stand for its rank, so that it ties with no other.
+pub fn ranked<n>(rules: [Rule<n>], rank: Size) -> Entry<n> {
+  Entry { id: RuleId(rank), rule: Rule { ..rules[rank], priority: -rank } }
+}
