@@ -22,3 +22,9 @@ pub fn Layout.adopt_in_any(edit self, rows: [Size], entry: Entry<n>) {
   row = rows.get(rows.partition_point(row => row <= bounds.above)) else return
   if row < bounds.below { @put(row, entry) }
 }
+
+// Gets ready for changes. The searches so far say nothing about what theirs will cost.
+pub fn Layout.finish_adopting(edit self) {
+  @homes = Homes.around(@entries)
+  (@tree, @meter) = (none, Meter {})
+}

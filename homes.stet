@@ -18,6 +18,18 @@ pub fn Homes.new(first_priority: Int = 0) -> Homes {
   Homes { load: SortedLoad.new(first_priority), curve: Curve.fit([], [], 0) }
 }
 
+// For rules that have their rows already, which are taken to be where they belong.
+pub fn Homes.around<n>(entries: Entries<n>) -> Homes {
+  var homes = Homes {
+    ..Homes.new(),
+    load: SortedLoad.ended(entries.size),
+    fitted_size: entries.size,
+  }
+
+  homes.fit(entries)
+  homes
+}
+
 // Records the priority of a rule that's about to be placed. An empty table starts a new record.
 pub inline fn Homes.note_arrival<n>(edit self, priority: Int, entries: Entries<n>) {
   if entries.size == 0 { self = Homes.new(priority) }

@@ -16,6 +16,8 @@ pub fn mirror_sees_every_write<n>(rule: Rule<n>) {
   table.replace(id, rule)
   table.scrub(1)
   _ = table.remove(id)
+  listing = table.list()
+  _ = Table<n>.resume(listing.entries, listing.next_id)
 }
 
 pub fn mirror_follows_a_read<n>(

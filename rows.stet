@@ -1,7 +1,7 @@
 // Reads and writes whole rows of the chip. The driver writes registers nowhere else.
 
 import ./mirror { Mirror, contents_of, exists, first_hit, is_on, shows, written }
-import ./pattern { Rule }
+import ./pattern { Pattern, Rule }
 import ./registers { Register, Registers }
 
 const all_bits: u32 = 0xffff_ffff
@@ -14,6 +14,21 @@ pub fn is_enabled<n>(row: Size, edit chip: Mirror<n>) -> Bool {
   }
 
   (chip.read(row, :enable) & 1) == 1
+}
+
+// Returns what's in a row, if it's enabled. The chip knows no priorities, so the rule's is 0.
+pub fn read<n>(row: Size, edit chip: Mirror<n>) -> Rule<n>? {
+  proved require row < chip.rows.size
+
+  if not is_enabled(row, edit chip) { return none }
+
+  var value = [u32(0); n], care = [u32(0); n]
+  for word in 0..n {
+    value[word] = chip.read(row, :value(word))
+    care[word] = chip.read(row, :care(word))
+  }
+
+  Rule { pattern: Pattern.new(value, care), priority: 0, action: chip.read(row, :action) }
 }
 
 pub fn disable<n>(row: Size, edit chip: Mirror<n>) {

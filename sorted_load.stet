@@ -42,6 +42,11 @@ pub fn SortedLoad.resumed(priority: Int, direction: Direction, next_row: Int) ->
   SortedLoad { latest: priority, rises, falls, direction, frontier: priority, next_row }
 }
 
+// What's known after this many rules have come in no order.
+pub fn SortedLoad.ended(count: Size) -> SortedLoad {
+  SortedLoad { latest: 0, rises: count / 2, falls: count / 2, frontier: 0 }
+}
+
 // One rule in 16 may be out of order, and one more, such as a catch-all that came first.
 pub inline fn SortedLoad.is_under_way(self) -> Bool {
   min(@rises, @falls) <= 1 + max(@rises, @falls) / 16

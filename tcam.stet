@@ -5,9 +5,12 @@
 
 pub module
 
+part resume
+
 import ./answers { agrees, agrees_but_for, is_right, right_answer }
 import ./entries
 import ./layout { Layout }
+import ./matching
 import ./mirror { Mirror }
 import ./order { after_moves, has_unique_ids, rule_count }
 import ./pattern
@@ -89,15 +92,21 @@ pub fn Table.open() -> Table<n> fails WrongChip uses Registers {
     }
   }
 
+  row_count = checked_row_count<n>()
+  Table.take_over(Layout<n>.new(row_count), Mirror<n>.blank(row_count), next_id: 0)
+}
+
+fn checked_row_count<n>() -> Size {
   row_count = Registers.row_count()
   key_words = Registers.key_words()
   if row_count < 2 or key_words != n { fail WrongChip { row_count, key_words } }
-
-  Table.take_over(row_count, Mirror<n>.blank(row_count))
+  row_count
 }
 
-// This is apart from `open` so that its claims are about a chip that holds anything at all.
-fn Table.take_over(row_count: Size, take chip: Mirror<n>) -> Table<n> {
+// Disables the rows that a layout doesn't use. This is apart from `open` so that its claims are
+// about a chip that holds anything at all.
+fn Table.take_over(take layout: Layout<n>, take chip: Mirror<n>, next_id: Int) -> Table<n> {
+  spec row_count = (old layout).entries.row_count
   spec before = old chip
   proved require chip.rows.size == row_count and row_count > 0
   claim result.chip.goes_on_from(before) and every held in result.held() { held is none }
@@ -106,7 +115,7 @@ fn Table.take_over(row_count: Size, take chip: Mirror<n>) -> Table<n> {
   }
 
   // From the last row up, so that a packet never falls through to a rule that had been hidden.
-  for row in reverse 0..row_count {
+  for row in reverse 0..layout.entries.row_count {
     invariant chip.goes_on_from(before)
     invariant every earlier in 0..row { chip.rows[earlier] == before.rows[earlier] }
     invariant if chip.is_true {
@@ -115,7 +124,7 @@ fn Table.take_over(row_count: Size, take chip: Mirror<n>) -> Table<n> {
 
     invariant if chip.is_true { chip.gave_only(before, before.answer(), none) }
 
-    if rows.is_enabled(row, edit chip) {
+    if not layout.entries.is_used(row) and rows.is_enabled(row, edit chip) {
       rows.disable(row, edit chip)
       proof if chip.is_true {
         answers.clearing_exposes_nothing(before.hits(), chip.hits(), row)
@@ -123,7 +132,7 @@ fn Table.take_over(row_count: Size, take chip: Mirror<n>) -> Table<n> {
     }
   }
 
-  Table { layout: Layout.new(row_count), chip }
+  Table { layout, chip, next_id }
 }
 
 // The most rules that fit. One row is kept spare, so that a rule can be copied before it's erased

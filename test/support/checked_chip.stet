@@ -156,7 +156,7 @@ fn CheckedChip.check_packets(edit self, pattern: Pattern<n>) {
   }
 }
 
-fn intersection<n>(a: Pattern<n>, b: Pattern<n>) -> Pattern<n> {
+pub fn intersection<n>(a: Pattern<n>, b: Pattern<n>) -> Pattern<n> {
   var value = a.value, care = a.care
   for word in 0..n {
     value[word] |= b.value[word]

@@ -1,0 +1,85 @@
+// Takes over a chip that's in use, and changes its rules to those of a list as one change.
+part of tcam
+
+pub data TooManyRules { count: Size, capacity: Size }
+pub type BadId = repeated(RuleId) | negative(RuleId) | not_below_next(RuleId) | negative_next
+
+// `ids` are those of the rules that need a new row, lowest first.
+pub data TooFewRows { ids: List<RuleId> }
+
+TooManyRules is Shown {
+  fn text(self) -> Text {
+    "the list has {@count} rules, but the table only holds {@capacity}"
+  }
+}
+
+BadId is Shown {
+  fn text(self) -> Text {
+    match self {
+      :repeated(id) => "id {Int(id)} is repeated"
+      :negative(id) => "id {Int(id)} is negative"
+      :not_below_next(id) => "id {Int(id)} isn't below the next id"
+      :negative_next => "the next id is negative"
+    }
+  }
+}
+
+TooFewRows is Shown {
+  fn text(self) -> Text {
+    "there are too few rows to make the change safely, with {@ids.size} rules that need a new one"
+  }
+}
+
+// Takes over a chip, whatever it holds, and returns a table with just these rules. They may be in
+// any order. Each packet keeps getting the answer that it got before, or the one that they give.
+// Nothing is written if the chip is right already, or if the call is refused.
+pub fn Table.resume(wanted: [Entry<n>], next_id: RuleId) -> Table<n>
+    fails WrongChip | TooManyRules | BadId | TooFewRows uses Registers {
+  row_count = checked_row_count<n>()
+  if wanted.size >= row_count {
+    fail TooManyRules { count: wanted.size, capacity: row_count - 1 }
+  }
+
+  check_ids(wanted, next_id)
+
+  var ranked = copy wanted
+  ranked.sort_by_int(entry => Int(entry.id))
+  ranked.sort_by_int(entry => ~entry.rule.priority)
+  Table.change_over(ranked, Int(next_id), row_count, Mirror<n>.blank(row_count))
+}
+
+fn check_ids<n>(wanted: [Entry<n>], next_id: RuleId) {
+  if Int(next_id) < 0 { fail BadId.negative_next }
+
+  var seen = Set<Int>()
+  for entry in wanted {
+    if Int(entry.id) < 0 { fail BadId.negative(entry.id) }
+    if entry.id >= next_id { fail BadId.not_below_next(entry.id) }
+    if not seen.add(Int(entry.id)) { fail BadId.repeated(entry.id) }
+  }
+}
+
+// Takes the rules from the highest priority down.
+fn Table.change_over(
+  ranked: [Entry<n>],
+  next_id: Int,
+  row_count: Size,
+  take chip: Mirror<n>,
+) -> Table<n> {
+  var found = List<Rule<n>?>()
+  for row in 0..row_count { found.push(rows.read(row, edit chip)) }
+
+  kept = matching.rows_to_keep(found, ranked.map(entry => entry.rule))
+  var layout = Layout<n>.new(row_count), missing = List<RuleId>()
+  for rank, entry in ranked {
+    if kept[rank] is some(row) and found[row]?.action == entry.rule.action {
+      if layout.adopt(row, entry) is not none { panic("the rows that are kept are in order") }
+    } else {
+      missing.push(entry.id)
+    }
+  }
+
+  if not missing.is_empty() { fail TooFewRows { ids: missing.sorted() } }
+  layout.finish_adopting()
+  Table.take_over(layout, chip, next_id)
+}
