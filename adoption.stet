@@ -23,6 +23,42 @@ pub fn Layout.adopt_in_any(edit self, rows: [Size], entry: Entry<n>) {
   if row < bounds.below { @put(row, entry) }
 }
 
+// Records the newest rule in a row below all the others, with as much of its priority as it can
+// have there.
+pub fn Layout.adopt_last(edit self, row: Size, take entry: Entry<n>) {
+  if @adopt(row, entry) is none { return }
+
+  entry.rule.priority = @lowest_priority(entry.rule, row)
+  if @adopt(row, entry) is not none { panic("the newest rule loses every tie") }
+}
+
+// The lowest among a rule and those that overlap it above a row.
+fn Layout.lowest_priority(edit self, rule: Rule<n>, row: Size) -> Int {
+  var lowest = rule.priority
+  if @ask_tree(rule.pattern, row) is not none {
+    for other in @candidates {
+      if @entries.pattern(other).overlaps(rule.pattern) {
+        lowest = min(lowest, @entries.priority(other))
+      }
+    }
+
+    return lowest
+  }
+
+  var rest = Span { direction: :up, first: row - 1, last: 0 }
+  loop {
+    other = @entries.scan(
+      rule.pattern,
+      rest,
+      edit @meter.effort,
+      range => range.lowest < lowest,
+      other => @entries.priority(other) < lowest,
+    ) else return lowest
+
+    (lowest, rest.first) = (@entries.priority(other), other - 1)
+  }
+}
+
 // Gets ready for changes. The searches so far say nothing about what theirs will cost.
 pub fn Layout.finish_adopting(edit self) {
   @homes = Homes.around(@entries)

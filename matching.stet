@@ -73,6 +73,6 @@ pub fn groups<n>(found: [Rule<n>?], rules: [Rule<n>], tag: fn(Rule<n>) -> u32) -
 }
 
 // A rule whose id and priority both stand for its rank, so that it ties with no other.
-pub fn ranked<n>(rules: [Rule<n>], rank: Size) -> Entry<n> {
+fn ranked<n>(rules: [Rule<n>], rank: Size) -> Entry<n> {
   Entry { id: RuleId(rank), rule: Rule { ..rules[rank], priority: -rank } }
 }

@@ -69,17 +69,34 @@ fn Table.change_over(
   var found = List<Rule<n>?>()
   for row in 0..row_count { found.push(rows.read(row, edit chip)) }
 
-  kept = matching.rows_to_keep(found, ranked.map(entry => entry.rule))
-  var layout = Layout<n>.new(row_count), missing = List<RuleId>()
-  for rank, entry in ranked {
-    if kept[rank] is some(row) and found[row]?.action == entry.rule.action {
-      if layout.adopt(row, entry) is not none { panic("the rows that are kept are in order") }
-    } else {
-      missing.push(entry.id)
-    }
+  plan = changeover.plan(found, ranked.map(entry => entry.rule)) catch Shortage { ranks } {
+    fail TooFewRows { ids: ranks.map(rank => ranked[rank].id).sorted() }
   }
 
-  if not missing.is_empty() { fail TooFewRows { ids: missing.sorted() } }
+  Plan { interim, steps, ids } = take plan
+  var placed = interim, moves = 0
+  if not steps.is_empty() {
+    var table = Table { layout: placed, chip, next_id: row_count + ranked.size }
+    for step in steps { table.take_step(step) }
+    (placed, chip, moves) = (take table.layout, take table.chip, table.moves)
+  }
+
+  var layout = Layout<n>.new(row_count)
+  for rank, entry in ranked {
+    row = placed.entries.row_of(ids[rank]) else panic("every rule has been placed")
+    if layout.adopt(row, entry) is not none { panic("the rules have been placed in order") }
+  }
+
   layout.finish_adopting()
-  Table.take_over(layout, chip, next_id)
+  var table = Table.take_over(layout, chip, next_id)
+  table.moves = moves
+  table
+}
+
+fn Table.take_step(edit self, step: Entry<n>) {
+  if @row_of(step.id) is none {
+    @place(step)
+  } else {
+    @replace(step.id, step.rule) catch _ { panic("the id was just found") }
+  }
 }

@@ -104,3 +104,90 @@ test "each rule that's left out takes one write, and the others take none" (seed
   _ = chip.resume(wanted)
   expect chip.writes() == rules.size - wanted.entries.size
 }
+
+// Each key's answers, from before the latest resume and after each of its writes, without repeats.
+fn answers_seen(before: SimulatedChip<1>, chip: ResumedChip<1>, key: u32) -> List<u32?> {
+  var answers = ([before] + chip.history).map(state => state.lookup([key]))
+  answers.dedup()
+  answers
+}
+
+test "routes come and go as one change" {
+  before = chip_with(8, three_routes)
+  var chip = ResumedChip.new(before, [])
+  entries: List<Entry<1>> = [
+    entry(1, three_routes[1]),
+    entry(3, route(0x0a01_0200, 23, 4)),
+    entry(4, route(0x0a01_0200, 24, 5)),
+  ]
+
+  _ = chip.resume(Listing { entries, next_id: RuleId(5) })
+  expect answers_seen(before, chip, 0x0a01_0203) == [2, 5]
+  expect answers_seen(before, chip, 0x0a01_0303) == [2, 4]
+  expect answers_seen(before, chip, 0x0a01_0909) == [2, 9]
+  expect answers_seen(before, chip, 0x0a02_0001) == [1, 9]
+  expect answers_seen(before, chip, 0x0b00_0001) == [9]
+  expect chip.chip.rows.count(row => row.is_enabled()) == 3
+}
+
+test "priorities are turned around as one change, and the lower id wins a tie" {
+  first = chip_with(16, [rule("*", 3, 1), rule("*", 2, 2), rule("*", 1, 3)])
+  var chip = ResumedChip.new(first, every_packet)
+  _ = chip.resume(listing(0, [rule("*", 1, 1), rule("*", 2, 2), rule("*", 3, 3)]))
+  expect answers_seen(first, chip, 0) == [1, 3]
+
+  second = copy chip.chip
+  var tied = listing(0, [rule("*", 5, 1), rule("*", 5, 2), rule("*", 5, 3)])
+  tied.entries.reverse()
+  _ = chip.resume(tied)
+  expect answers_seen(second, chip, 0) == [3, 1]
+}
+
+test "too few rows are refused, with the rules that need one" {
+  old_rules = [rule("1", 3, 1), rule("*1", 2, 2), rule("**1", 1, 3)]
+  wanted = listing(3, [rule("***1", 3, 4), rule("****1", 2, 5), rule("*****1", 1, 6)])
+  var chip = ResumedChip.new(chip_with(4, old_rules), every_packet)
+  expect chip.resume(wanted) fails TooFewRows { ids } and ids.map(id => Int(id)) == [3, 4, 5]
+  expect chip.writes() == 0
+
+  _ = chip.resume(listing(6, []))
+  expect chip.writes() == 3
+
+  var roomy = ResumedChip.new(chip_with(8, old_rules), every_packet)
+  expect roomy.resume(wanted) succeeds
+}
+
+test "a changed action takes one write" {
+  var chip = ResumedChip.new(chip_with(4, three_routes), [])
+  var wanted = listing(0, three_routes)
+  wanted.entries[each(0..3)].rule.action = 7
+  _ = chip.resume(wanted)
+  expect chip.writes() == 1
+}
+
+// Makes a chip whose rows are just as given, in order or not.
+fn chip_of(rows: [Rule<1>?]) -> SimulatedChip<1> {
+  var chip = SimulatedChip<1>.new(rows.size)
+  for row, contents in rows {
+    held = contents else continue
+    chip.corrupt(row, :value(0), held.pattern.value[0])
+    chip.corrupt(row, :care(0), held.pattern.care[0])
+    chip.corrupt(row, :action, held.action)
+    chip.corrupt(row, :enable, 1)
+  }
+
+  chip
+}
+
+test "a stray row between two unrelated rules moves neither" {
+  (low, high) = (rule("0", 1, 1), rule("1", 5, 2))
+  var chip = ResumedChip.new(chip_of([low, rule("*", 0, 3), high, none, none]), every_packet)
+  table = chip.resume(listing(0, [low, high, rule("*", 0, 4)]))
+  expect table.row_of(RuleId(0)) == 0 and table.row_of(RuleId(1)) == 2 and table.moves == 0
+}
+
+test "two rules that a stale row links one way can be linked the other way by a new one" {
+  (low, high) = (rule("0", 1, 1), rule("1", 5, 2))
+  var chip = ResumedChip.new(chip_of([low, rule("**0", 0, 3), high, none, none]), every_packet)
+  expect chip.resume(listing(0, [low, high, rule("*1", 3, 4)])) succeeds
+}

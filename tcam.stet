@@ -8,9 +8,9 @@ pub module
 part resume
 
 import ./answers { agrees, agrees_but_for, is_right, right_answer }
+import ./changeover { Plan, Shortage }
 import ./entries
 import ./layout { Layout }
-import ./matching
 import ./mirror { Mirror }
 import ./order { after_moves, has_unique_ids, rule_count }
 import ./pattern
