@@ -5,30 +5,67 @@
 // the new answer. A stale row only answers while every row that was above it is there, so it gives
 // the old one. That holds wherever the new rows are among the stale ones.
 //
+// Only the first row with each pattern can answer a packet, and only the first rule. The others are
+// hidden, so a stale one can go before the change, and a missing one can come after it.
+//
 // Meanwhile the rows make an interim table, which takes the missing rules as any table would. A
 // stale row has no priority, so that table has made-up ones, and each row's number as its id.
 // `found`, `rules` and ranks are as in matching.stet, and `kept` has the row that each rule keeps.
 
 import ./entries { Entry, RuleId }
 import ./layout { Layout }
-import ./matching
+import ./matching { Group }
 import ./pattern { Rule }
 
-// `steps` are to be inserted in the interim table, or to replace the entries with their ids.
-// `ids` has each rule's id there.
-pub data Plan<n> { interim: Layout<n>, steps: List<Entry<n>>, ids: List<RuleId> }
+// The rows in `hidden_rows` go first, and each is given with the row that hides it. The rest are in
+// `interim`. Each of the `steps` is inserted there, or replaces the entry with its id.
+pub data Plan<n> {
+  hidden_rows: Map<Size, Size>,
+  interim: Layout<n>,
+  steps: List<Entry<n>>,
+  sources: List<Source>,
+}
+
+// A rule ends up in the row of an interim entry, or comes last behind the rule with some rank.
+pub type Source = interim(RuleId) | hidden_by(Size)
 
 // The ranks of the rules that need a new row.
 pub data Shortage { ranks: List<Size> }
 
 pub fn plan<n>(found: [Rule<n>?], rules: [Rule<n>]) -> Plan<n> fails Shortage {
-  kept = matching.rows_to_keep(found, rules)
-  plan_keeping(kept, found, rules) else fail shortage(kept, found, rules)
+  groups = matching.group_by_pattern(found, rules)
+  kept = matching.rows_to_keep(found, rules, groups)
+  plan_keeping(kept, found, rules, groups)
+    else plan_keeping(sparing_rows(kept, found.size, groups), found, rules, groups)
+    else fail shortage(kept, found, rules, groups)
 }
 
-fn shortage<n>(kept: [Size?], found: [Rule<n>?], rules: [Rule<n>]) -> Shortage {
+// Keeps other rows, so that the change takes fewer rows but more writes. One pattern after another
+// gets down to a single row, until one is spare. Its first rule keeps its first row even if that's
+// out of order, since a rule can rise above the rows in its way without keeping the one it leaves.
+fn sparing_rows(take kept: List<Size?>, row_count: Size, groups: [Group]) -> List<Size?> {
+  var total = groups.sum(group => rows_needed(group, kept))
+  for group in groups {
+    if total < row_count { break }
+    total -= rows_needed(group, kept) - 1
+    for index, rank in group.ranks {
+      kept[rank] = if index == 0 { group.rows.first() } else { none }
+    }
+  }
+
+  kept
+}
+
+// The rows that a pattern takes up once the new rules are in, and before the stale rows are out.
+fn rows_needed(group: Group, kept: [Size?]) -> Int {
+  has_stale_row = group.rows.first() is some(row) and not group.ranks.any(rank => kept[rank] == row)
+  has_new_rule = group.ranks.first() is some(rank) and kept[rank] is none
+  group.ranks.count(rank => kept[rank] is not none) + Int(has_stale_row) + Int(has_new_rule)
+}
+
+fn shortage<n>(kept: [Size?], found: [Rule<n>?], rules: [Rule<n>], groups: [Group]) -> Shortage {
   // An interim table needs a spare row, even to change an action.
-  has_spare = found.has(none)
+  has_spare = groups.count(group => not group.rows.is_empty()) < found.size
   var ranks = List<Size>()
   for rank, rule in rules {
     if kept[rank] is not some(row) or not (has_spare or found[row]?.action == rule.action) {
@@ -40,42 +77,75 @@ fn shortage<n>(kept: [Size?], found: [Rule<n>?], rules: [Rule<n>]) -> Shortage {
 }
 
 // Returns none if there are too few rows.
-fn plan_keeping<n>(kept: [Size?], found: [Rule<n>?], rules: [Rule<n>]) -> Plan<n>? {
-  interim = interim_layout(kept, found)
-  ids = List.filled_by(rules.size, rank => RuleId(kept[rank] else (found.size + rank)))
-  steps = steps_for(rules, ids, interim)
-  rows_needed = interim.entries.size + kept.count(row => row is none)
-  if not steps.is_empty() and rows_needed >= found.size { return none }
-  Plan { interim, steps, ids }
+fn plan_keeping<n>(
+  kept: [Size?],
+  found: [Rule<n>?],
+  rules: [Rule<n>],
+  groups: [Group],
+) -> Plan<n>? {
+  var ranks = List<Size?>.filled(found.size, none)
+  for rank, place in kept {
+    if place is some(row) { ranks[row] = rank }
+  }
+
+  var sources =
+    List.filled_by(rules.size, rank => Source.interim(RuleId(kept[rank] else (found.size + rank))))
+  var hidden_rows = Map<Size, Size>(), stale_rows = List<Size>()
+  for group in groups {
+    for index, row in group.rows {
+      if ranks[row] is not none { continue }
+      if index == 0 { stale_rows.push(row) } else { hidden_rows[row] = group.rows[0] }
+    }
+
+    for index, rank in group.ranks {
+      if index > 0 and kept[rank] is none { sources[rank] = :hidden_by(group.ranks[0]) }
+    }
+  }
+
+  interim = interim_layout(found, wished_priorities(ranks, rules.size), hidden_rows)
+  var steps = steps_for(rules, sources, interim)
+  var total = groups.sum(group => rows_needed(group, kept))
+
+  // The last new rule can replace an only stale row, which works even in a full table.
+  if stale_rows is [row] and edit steps.last() is some(step) and Int(step.id) >= found.size {
+    sources[Int(step.id) - found.size] = :interim(RuleId(row))
+    step.id = RuleId(row)
+    total -= 1
+  }
+
+  if total >= found.size and not steps.is_empty() { return none }
+  Plan { hidden_rows, interim, steps, sources }
 }
 
 // The odd numbers are left for stale rows.
 fn priority_for(rank: Size) -> Int { -2 * rank }
 
-// A stale row is put above every rule that's kept below it, and otherwise about where a sorted
-// table would have it. Any row is then lowered to the priority of those that overlap it from above.
-fn interim_layout<n>(kept: [Size?], found: [Rule<n>?]) -> Layout<n> {
-  var priorities = List.filled_by(found.size, row => priority_for(row * kept.size / found.size) + 1)
-  var is_kept = List.filled(found.size, false), highest_below = priority_for(kept.size)
-  for rank, place in kept {
-    if place is some(row) { (priorities[row], is_kept[row]) = (priority_for(rank), true) }
-  }
-
-  for row, edit priority in reverse priorities {
-    if is_kept[row] {
-      highest_below = max(highest_below, priority)
+// Takes the rank of the rule that keeps each row. A stale row is put above every rule that's kept
+// below it, and otherwise about where a sorted table would have it.
+fn wished_priorities(ranks: [Size?], rule_count: Size) -> List<Int> {
+  var priorities = List.filled(ranks.size, 0), best_below = rule_count
+  for row, keeper in reverse ranks {
+    if keeper is some(rank) {
+      best_below = min(best_below, rank)
+      priorities[row] = priority_for(rank)
     } else {
-      priority = max(priority, highest_below + 1)
+      priorities[row] = priority_for(min(best_below, row * rule_count / ranks.size)) + 1
     }
   }
 
+  priorities
+}
+
+// A row's priority is lowered to that of any row that overlaps it from above.
+fn interim_layout<n>(found: [Rule<n>?], priorities: [Int], left_out: Map<Size, Size>) -> Layout<n> {
   var layout = Layout<n>.new(found.size)
   for row, contents in found {
-    rule = contents else continue
-    layout.adopt_last(row, Entry {
-      id: RuleId(row),
-      rule: Rule { ..rule, priority: priorities[row] },
-    })
+    if contents is some(rule) and not left_out.has(row) {
+      layout.adopt_last(row, Entry {
+        id: RuleId(row),
+        rule: Rule { ..rule, priority: priorities[row] },
+      })
+    }
   }
 
   layout.finish_adopting()
@@ -84,16 +154,17 @@ fn interim_layout<n>(kept: [Size?], found: [Rule<n>?]) -> Layout<n> {
 
 // Lists the rules that have to be written, from the highest priority down. A rule that was lowered
 // is only one of those if it wouldn't otherwise end up above the rules that it should beat.
-fn steps_for<n>(rules: [Rule<n>], ids: [RuleId], interim: Layout<n>) -> List<Entry<n>> {
+fn steps_for<n>(rules: [Rule<n>], sources: [Source], interim: Layout<n>) -> List<Entry<n>> {
   // Each rule's row here is its rank, so this only takes priorities that keep the list's order.
   var by_rank = Layout<n>.new(interim.entries.row_count), steps = List<Entry<n>>()
   for rank, rule in reverse rules {
-    if interim.entries.row_of(ids[rank]) is some(row) {
+    :interim(id) = sources[rank] else continue
+    if interim.entries.row_of(id) is some(row) {
       held = interim.entries.entry(row)
       if held.rule.action == rule.action and by_rank.adopt(rank, held) is none { continue }
     }
 
-    step = Entry { id: ids[rank], rule: Rule { ..rule, priority: priority_for(rank) } }
+    step = Entry { id, rule: Rule { ..rule, priority: priority_for(rank) } }
     if by_rank.adopt(rank, step) is not none { panic("no rule is raised above its rank") }
     steps.push(step)
   }

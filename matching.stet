@@ -14,7 +14,7 @@ pub data Group { ranks: List<Size> = [], rows: List<Size> = [] }
 // Returns a row for each rule that can keep one. Those rows have their rules' patterns and are in
 // order, but may have other actions. If the chip has all the rules in order, whatever else it has,
 // every rule gets a row that's right.
-pub fn rows_to_keep<n>(found: [Rule<n>?], rules: [Rule<n>]) -> List<Size?> {
+pub fn rows_to_keep<n>(found: [Rule<n>?], rules: [Rule<n>], by_pattern: [Group]) -> List<Size?> {
   var kept = Layout<n>.new(found.size)
   twins = groups(found, rules, rule => rule.action)
 
@@ -30,7 +30,7 @@ pub fn rows_to_keep<n>(found: [Rule<n>?], rules: [Rule<n>]) -> List<Size?> {
   }
 
   keep_more(edit kept, twins, rules)
-  if kept.entries.size < rules.size { keep_more(edit kept, groups(found, rules, _ => 0), rules) }
+  keep_more(edit kept, by_pattern, rules)
   List.filled_by(rules.size, rank => kept.entries.row_of(RuleId(rank)))
 }
 
@@ -54,8 +54,12 @@ fn Group.doubt(self) -> Int {
   if @ranks.size > @rows.size { 2 } else if @rows.size > 1 { 1 } else { 0 }
 }
 
+pub fn group_by_pattern<n>(found: [Rule<n>?], rules: [Rule<n>]) -> List<Group> {
+  groups(found, rules, _ => 0)
+}
+
 // Groups the rules and rows that have the same pattern and the same tag.
-pub fn groups<n>(found: [Rule<n>?], rules: [Rule<n>], tag: fn(Rule<n>) -> u32) -> List<Group> {
+fn groups<n>(found: [Rule<n>?], rules: [Rule<n>], tag: fn(Rule<n>) -> u32) -> List<Group> {
   var alike = Map<([u32; n], [u32; n], u32), Group>()
   for rank, rule in rules {
     alike.get_or_insert((rule.pattern.value, rule.pattern.care, tag(rule)), Group {}).ranks

@@ -1,7 +1,10 @@
 import random { Rng }
 import ./samples { random_text, rule }
 
-fn in_rows(rules: [Rule<1>]) -> List<Rule<1>?> { rules.map(each => some(each)) }
+fn kept_in(chip: [Rule<1>], rules: [Rule<1>]) -> List<Size?> {
+  found = chip.map(each => some(each))
+  rows_to_keep(found, rules, group_by_pattern(found, rules))
+}
 
 // These have few patterns and actions, so many are twins.
 fn random_rules(edit rng: Rng, count: Size) -> List<Rule<1>> {
@@ -19,7 +22,7 @@ test "every rule keeps a right row if the chip has them all in order, among othe
     }
   }
 
-  kept = rows_to_keep(in_rows(chip), rules).filter_map(row => row)
+  kept = kept_in(chip, rules).filter_map(row => row)
   expect kept.map(row => chip[row]) == rules
   for later, row in kept {
     expect kept[..later].all(
@@ -33,16 +36,16 @@ test "a rule whose priority has changed costs no other rule its row" {
   var rules = copy chip
   moved = rules.remove(each(0..6))
   rules.insert(each(0..6), moved)
-  expect rows_to_keep(in_rows(chip), rules).count(row => row is none) == Int(rules != chip)
+  expect kept_in(chip, rules).count(row => row is none) == Int(rules != chip)
 }
 
 test "a new rule doesn't take the row of its twin" {
   chip = [rule("*", 0, 1), rule("*", 0, 2), rule("1", 0, 3)]
-  expect rows_to_keep(in_rows(chip), [chip[2], chip[0], chip[1], chip[2]]) == [none, 0, 1, 2]
+  expect kept_in(chip, [chip[2], chip[0], chip[1], chip[2]]) == [none, 0, 1, 2]
 }
 
 test "a rule whose action has changed keeps its row, unless another rule has that action" {
   chip = [rule("1", 0, 1), rule("*", 0, 2)]
-  expect rows_to_keep(in_rows(chip), [rule("1", 0, 7), chip[1]]) == [0, 1]
-  expect rows_to_keep(in_rows(chip), [rule("1", 0, 7), chip[0], chip[1]]) == [none, 0, 1]
+  expect kept_in(chip, [rule("1", 0, 7), chip[1]]) == [0, 1]
+  expect kept_in(chip, [rule("1", 0, 7), chip[0], chip[1]]) == [none, 0, 1]
 }

@@ -73,7 +73,9 @@ fn Table.change_over(
     fail TooFewRows { ids: ranks.map(rank => ranked[rank].id).sorted() }
   }
 
-  Plan { interim, steps, ids } = take plan
+  Plan { hidden_rows, interim, steps, sources } = take plan
+  for row, _ in hidden_rows { rows.disable(row, edit chip) }
+
   var placed = interim, moves = 0
   if not steps.is_empty() {
     var table = Table { layout: placed, chip, next_id: row_count + ranked.size }
@@ -83,13 +85,18 @@ fn Table.change_over(
 
   var layout = Layout<n>.new(row_count)
   for rank, entry in ranked {
-    row = placed.entries.row_of(ids[rank]) else panic("every rule has been placed")
+    :interim(id) = sources[rank] else continue
+    row = placed.entries.row_of(id) else panic("every rule has been placed")
     if layout.adopt(row, entry) is not none { panic("the rules have been placed in order") }
   }
 
   layout.finish_adopting()
   var table = Table.take_over(layout, chip, next_id)
   table.moves = moves
+  for rank, entry in ranked {
+    if sources[rank] is :hidden_by(_) { table.place(entry) }
+  }
+
   table
 }
 

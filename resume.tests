@@ -191,3 +191,59 @@ test "two rules that a stale row links one way can be linked the other way by a 
   var chip = ResumedChip.new(chip_of([low, rule("**0", 0, 3), high, none, none]), every_packet)
   expect chip.resume(listing(0, [low, high, rule("*1", 3, 4)])) succeeds
 }
+
+test "a full table that was left in the middle of a move can have one rule changed" {
+  (first, second, third) = (rule("1", 3, 1), rule("*1", 2, 2), rule("**1", 1, 3))
+  var chip = ResumedChip.new(chip_of([first, second, second, third]), every_packet)
+  var wanted = listing(0, [first, second, third])
+  wanted.entries[each(0..3)].rule = rule(each("1", "*1", "*0*1"), each(0, 2, 4), each(2, 7))
+  expect chip.resume(wanted) succeeds
+}
+
+test "a full table's priorities can all be changed" {
+  rules = List.filled_by(5, bit => rule("*".repeat(bit) + "1", -bit, u32(bit)))
+  var chip = ResumedChip.new(chip_with(6, rules), every_packet)
+  expect chip.resume(listing(0, rules.map(each => Rule {
+    ..each,
+    priority: -each.priority,
+  }))) succeeds
+}
+
+fn patterns_of(rules: [Rule<1>]) -> Set<(u32, u32)> {
+  Set.of(rules.map(each => (each.pattern.value[0], each.pattern.care[0])))
+}
+
+test "any chip is resumed with any list, unless it's short of rows for the new patterns" (
+  seed: u32,
+) {
+  var rng = random.new(seed)
+  (row_count, width, fullness) = (rng.between(2, 24), rng.between(1, 6), 0.5 + rng.float())
+  held = List.filled_by(row_count, _ => if rng.chance(fullness) {
+    some(random_rule(edit rng, width))
+  } else {
+    none
+  })
+
+  (enabled, likeness) = (held.filter_map(contents => contents), rng.float())
+  rules = List.filled_by(rng.below(row_count), index => {
+    if enabled.get(index) is some(same) and rng.chance(likeness) {
+      same
+    } else {
+      random_rule(edit rng, width)
+    }
+  })
+
+  var chip = ResumedChip.new(chip_of(held), every_packet), wanted = listing(0, rules)
+  _ = chip.resume(wanted) catch TooFewRows { ids } {
+    expect chip.writes() == 0 and patterns_of(enabled + rules).size >= row_count
+
+    wanted.entries.retain(each => not ids.has(each.id))
+    var table = chip.resume(wanted)
+    with Registers = copy chip.chip {
+      for id in ids { expect table.insert(rules[Int(id)]) succeeds }
+    }
+  }
+
+  _ = chip.resume(wanted)
+  expect chip.writes() == 0
+}
