@@ -25,11 +25,11 @@ pub fn Layout.adopt_in_any(edit self, rows: [Size], entry: Entry<n>) {
 
 // Records the newest rule in a row below all the others, with as much of its priority as it can
 // have there.
-pub fn Layout.adopt_last(edit self, row: Size, take entry: Entry<n>) {
+pub fn Layout.adopt_last(edit self, row: Size, entry: Entry<n>) {
   if @adopt(row, entry) is none { return }
 
-  entry.rule.priority = @lowest_priority(entry.rule, row)
-  if @adopt(row, entry) is not none { panic("the newest rule loses every tie") }
+  rule = Rule { ..entry.rule, priority: @lowest_priority(entry.rule, row) }
+  if @adopt(row, Entry { ..entry, rule }) is not none { panic("the newest rule loses every tie") }
 }
 
 // The lowest among a rule and those that overlap it above a row.
