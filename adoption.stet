@@ -60,7 +60,6 @@ fn Layout.lowest_priority(edit self, rule: Rule<n>, row: Size) -> Int {
 }
 
 // Gets ready for changes. The searches so far say nothing about what theirs will cost.
-pub fn Layout.finish_adopting(edit self) {
-  @homes = Homes.around(@entries)
-  (@tree, @meter) = (none, Meter {})
+pub fn Layout.finish_adopting(edit self, take homes: Homes) {
+  (@homes, @tree, @meter) = (homes, none, Meter {})
 }

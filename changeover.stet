@@ -13,6 +13,7 @@
 // `found`, `rules` and ranks are as in matching.stet, and `kept` has the row that each rule keeps.
 
 import ./entries { Entry, RuleId }
+import ./homes { Homes, sample_size }
 import ./layout { Layout }
 import ./matching { Group }
 import ./pattern { Rule }
@@ -102,8 +103,10 @@ fn plan_keeping<n>(
     }
   }
 
-  interim = interim_layout(found, wished_priorities(ranks, rules.size), hidden_rows)
+  var interim = interim_layout(found, wished_priorities(ranks, rules.size), hidden_rows)
   var steps = steps_for(rules, sources, interim)
+  arriving = steps.filter(step => Int(step.id) >= found.size).map(step => step.rule.priority)
+  interim.finish_adopting(homes_among(kept, arriving, found.size))
   var total = groups.sum(group => rows_needed(group, kept))
 
   // The last new rule can replace an only stale row, which works even in a full table.
@@ -118,7 +121,7 @@ fn plan_keeping<n>(
 }
 
 // The odd numbers are left for stale rows.
-fn priority_for(rank: Size) -> Int { -2 * rank }
+fn priority_for(rank: Int) -> Int { -2 * rank }
 
 // Takes the rank of the rule that keeps each row. A stale row is put above every rule that's kept
 // below it, and otherwise about where a sorted table would have it.
@@ -148,8 +151,27 @@ fn interim_layout<n>(found: [Rule<n>?], priorities: [Int], left_out: Map<Size, S
     }
   }
 
-  layout.finish_adopting()
   layout
+}
+
+// New rules belong beside the kept ones of about their rank, wherever that leaves a row for each,
+// and are otherwise spread evenly. Taking them for a sorted load would pack them in at the top.
+fn homes_among(kept: [Size?], arriving: [Int], row_count: Size) -> Homes {
+  ranks = List.filled_by(kept.size, rank => rank).filter(rank => kept[rank] is not none)
+  var kept_rows = kept.filter_map(row => row)
+  kept_rows.sort_by_int(row => row)
+
+  var priorities: List<Int> = [priority_for(-1)], rows: List<Int> = [-1], free_above = 0
+  for index in 0..ranks.size by ranks.size / sample_size + 1 {
+    (rank, row) = (ranks[index], kept_rows[index])
+    if free_above <= row - rank <= row_count - kept.size {
+      free_above = row - rank
+      priorities.push(priority_for(rank))
+      rows.push(row)
+    }
+  }
+
+  Homes.expecting(arriving, priorities + [priority_for(kept.size)], rows + [row_count])
 }
 
 // Lists the rules that have to be written, from the highest priority down. A rule that was lowered

@@ -6,13 +6,21 @@ import ./entries { Entries }
 import ./sorted_load { SortedLoad }
 
 // The curve is fitted to no more rules than this.
-const sample_size = 2048
+pub const sample_size = 2048
 
 // How closely the curve follows the rules of a table that has stopped growing, in rows.
 const settled_tolerance = 16
 
 // `fitted_size` is the table's size when the curve was fitted, and `arrivals` counts from then.
-pub type Homes { pub load: SortedLoad, curve: Curve, fitted_size: Size = 0, arrivals: Int = 0 }
+// `expected` has the priorities of the rules to come, from the highest down, if they're all known.
+// The curve then allows for those, and isn't fitted to the rules that are there.
+pub type Homes {
+  pub load: SortedLoad,
+  curve: Curve,
+  fitted_size: Size = 0,
+  arrivals: Int = 0,
+  pub readonly expected: List<Int> = [],
+}
 
 pub fn Homes.new(first_priority: Int = 0) -> Homes {
   Homes { load: SortedLoad.new(first_priority), curve: Curve.fit([], [], 0) }
@@ -30,9 +38,22 @@ pub fn Homes.around<n>(entries: Entries<n>) -> Homes {
   homes
 }
 
+// The curve goes by a row for each of some priorities, from the highest down. The expected rules
+// come in order, but aren't enough to count as a sorted load, which would pack them together.
+pub fn Homes.expecting(expected: [Int], priorities: [Int], rows: [Int]) -> Homes {
+  curve = Curve.fit(every_nth(priorities), every_nth(rows), settled_tolerance)
+  Homes { load: SortedLoad.ended(expected.size + sample_size), curve, expected }
+}
+
+// A sample that has the first item and the last.
+fn every_nth(items: [Int]) -> List<Int> {
+  if items.size <= sample_size { return items }
+  List.filled_by(sample_size, index => items[index * (items.size - 1) / (sample_size - 1)])
+}
+
 // Records the priority of a rule that's about to be placed. An empty table starts a new record.
 pub inline fn Homes.note_arrival<n>(edit self, priority: Int, entries: Entries<n>) {
-  if entries.size == 0 { self = Homes.new(priority) }
+  if entries.size == 0 and @expected.is_empty() { self = Homes.new(priority) }
   @load.note_arrival(priority, entries)
   @arrivals += 1
 }
@@ -59,6 +80,8 @@ pub inline fn Homes.band_for<n>(edit self, priority: Int, entries: Entries<n>) -
 // While the table is filling in no order, the rules to come will probably be spread as the present
 // ones are, so the curve spans all the rows. Otherwise it follows the rows that the rules are in.
 fn Homes.fit<n>(edit self, entries: Entries<n>) {
+  if not @expected.is_empty() { return }
+
   var rows = entries.every_nth_row(max(entries.size.ceil_div(sample_size), 1))
   var priorities = rows.map(row => entries.priority(row))
   priorities.sort_by_int(priority => ~priority)

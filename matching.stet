@@ -30,7 +30,13 @@ pub fn rows_to_keep<n>(found: [Rule<n>?], rules: [Rule<n>], by_pattern: [Group])
   }
 
   keep_more(edit kept, twins, rules)
-  keep_more(edit kept, by_pattern, rules)
+
+  // If most of the chip's patterns are leaving, those that are in the list too are there by chance.
+  // Their rows could be anywhere, and would cost more moves than they save writes.
+  on_chip = by_pattern.count(group => not group.rows.is_empty())
+  leaving = by_pattern.count(group => group.ranks.is_empty())
+  if 2 * leaving <= on_chip { keep_more(edit kept, by_pattern, rules) }
+
   List.filled_by(rules.size, rank => kept.entries.row_of(RuleId(rank)))
 }
 

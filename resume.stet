@@ -90,7 +90,7 @@ fn Table.change_over(
     if layout.adopt(row, entry) is not none { panic("the rules have been placed in order") }
   }
 
-  layout.finish_adopting()
+  layout.finish_adopting(Homes.around(layout.entries))
   var table = Table.take_over(layout, chip, next_id)
   table.moves = moves
   for rank, entry in ranked {

@@ -12,6 +12,10 @@ const least_free_rows = 4
 // Where the new rules aren't sorted, the gap gets one in this many of the free rows.
 const gap_share = 16
 
+// If the rules to come are known, the whole table slides once chains have cost a move for one in
+// this many of its rules.
+const respacing_share = 8
+
 // What's left of a slide. The rules in each span are to be packed toward its first row, and the
 // last span is the next. It names no rules, so it's safe whatever happens to those rows meanwhile.
 type Slide { spans: List<Span>, aim: Aim }
@@ -27,6 +31,7 @@ fn Window.free_count(self) -> Int { @end - @first - @used.size }
 
 // Returns a slide if one would pay, now that a rule with these bounds has needed a chain.
 fn Layout.plan_slide(edit self, entry: Entry<n>, bounds: Bounds) -> Slide? {
+  if not @homes.expected.is_empty() { return @space_for_expected(entry.rule.priority) }
   if @homes.load.rows_to_pack(@entries.size, @entries.row_count) is some(span) {
     return Slide { spans: [span], aim: :packed_load }
   }
@@ -71,10 +76,44 @@ fn Window.with_gap(self, trend: Direction) -> Slide {
 // Leaves a small gap at the new rule's place, and spaces the rules evenly over the other rows.
 fn Window.spaced_evenly(self) -> Slide {
   gap_size = 1 + @free_count() / gap_share
-  var rising = List<Span>(), sinking = List<Span>()
-  for rank, row in @used {
+  targets = List.filled_by(@used.size, rank => {
     offset = (2 * rank + 1) * (@end - @first - gap_size) / (2 * @used.size)
-    target = @first + offset + if row < @place { 0 } else { gap_size }
+    @first + offset + if @used[rank] < @place { 0 } else { gap_size }
+  })
+
+  slide_to(targets, from: @used)
+}
+
+// Spaces out the whole table as it will be with the rules still to come, which are those below a
+// priority. That makes room for them all at once, and keeps the table sorted.
+fn Layout.space_for_expected(edit self, latest: Int) -> Slide? {
+  to_come = @homes.expected[@homes.expected.partition_point(priority => priority >= latest)..]
+  is_worth_it =
+    @congestion.debt * respacing_share >= @entries.size and to_come.size >= least_free_rows
+  if not is_worth_it { return none }
+
+  used = @entries.first_used(
+    Span { direction: :down, first: 0, last: @entries.row_count },
+    @entries.size,
+  )
+  var all =
+    used.map(row => (@entries.priority(row), true)) + to_come.map(priority => (priority, false))
+  all.sort_by_int(((priority, _)) => ~priority)
+  rows = List.filled_by(all.size, index => index * @entries.row_count / all.size)
+  var targets = List<Int>()
+  for index, (_, is_there) in all {
+    if is_there { targets.push(rows[index]) }
+  }
+
+  @homes = Homes.expecting(to_come, all.map(((priority, _)) => priority), rows)
+  slide_to(targets, from: used)
+}
+
+// Takes the rules in some rows to others, in the same order.
+fn slide_to(targets: [Int], from: [Size]) -> Slide {
+  var rising = List<Span>(), sinking = List<Span>()
+  for rank, row in from {
+    target = targets[rank]
     if target < row {
       rising.push(Span { direction: :down, first: target, last: row })
     }

@@ -10,6 +10,7 @@ part resume
 import ./answers { agrees, agrees_but_for, is_right, right_answer }
 import ./changeover { Plan, Shortage }
 import ./entries
+import ./homes { Homes }
 import ./layout { Layout }
 import ./mirror { Mirror }
 import ./order { after_moves, has_unique_ids, rule_count }

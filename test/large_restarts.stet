@@ -1,0 +1,82 @@
+// However much of the list differs from the chip, a resume takes few moves for each rule, and
+// leaves a table that's about as cheap to change as one that was loaded in no order.
+import random { Rng }
+import tcam { Rule, Table }
+import ../bench/workloads
+import ../registers { Registers }
+import ../simulator { SimulatedChip }
+import ./support/resumed_chip
+
+// This is for each rule on the chip or in the list.
+const most_moves_per_rule = 2
+
+// Later changes may take this many times their usual writes.
+const most_slowdown = 2
+
+data TooCostly { title: Text, moves: Int, later_writes: Int, usual_writes: Int }
+
+fn writes_to_change<n>(edit chip: SimulatedChip<n>, edit table: Table<n>, added: [Rule<n>]) -> Int {
+  var rng = random.new(1), ids = table.list().entries.map(entry => entry.id)
+  start = chip.writes
+  with Registers = edit chip {
+    for rule in added {
+      _ = table.remove(ids.swap_remove(rng.below(ids.size)))
+      ids.push(table.insert(rule))
+    }
+  }
+
+  chip.writes - start
+}
+
+fn load<n>(edit chip: SimulatedChip<n>, rules: [Rule<n>]) -> Table<n> {
+  with Registers = edit chip {
+    var table = Table<n>.open()
+    for rule in rules { _ = table.insert(rule) }
+    table
+  }
+}
+
+type Trial<n> { row_count: Size, later: List<Rule<n>> }
+
+fn Trial.resume(self, title: Str, had: [Rule<n>], wanted: [Rule<n>]) {
+  var chip = SimulatedChip<n>.new(@row_count), other = SimulatedChip<n>.new(@row_count)
+  _ = load(edit chip, had)
+  var usual = load(edit other, wanted)
+  listing = usual.list()
+  var table = with Registers = edit chip { Table<n>.resume(listing.entries, listing.next_id) }
+  resumed_chip.check_holds(chip, table, listing)
+
+  moves = table.moves
+  later_writes = writes_to_change(edit chip, edit table, @later)
+  usual_writes = writes_to_change(edit other, edit usual, @later)
+  if moves > most_moves_per_rule * (had.size + wanted.size)
+      or later_writes > most_slowdown * usual_writes {
+    fail TooCostly { title, moves, later_writes, usual_writes }
+  }
+}
+
+fn try_differences<n>(seed: Int, row_count: Size, make_rule: fn(edit Rng, u32) -> Rule<n>) {
+  var rng = random.new(seed)
+  size = row_count * 17 / 20
+  rules = List.filled_by(size, number => make_rule(edit rng, u32(number)))
+  trial = Trial { row_count, later: List.filled_by(size / 2, _ => make_rule(edit rng, 0)) }
+  sorted = rules.sorted_by(rule => -rule.priority)
+
+  trial.resume("a blank chip", [], rules)
+  trial.resume("three of the rules", rules[..3], rules)
+  trial.resume("a tenth of them", rules[..size / 10], rules)
+  trial.resume("half of them", rules[..size / 2], rules)
+  trial.resume("the highest half", sorted[..size / 2], rules)
+  trial.resume("half, packed", rules[..size / 2].sorted_by(rule => -rule.priority), rules)
+  trial.resume("all but the middle", sorted[..size / 3] + sorted[size * 2 / 3..], rules)
+  trial.resume("half replaced", rules[..size / 2], rules[size / 4..size * 3 / 4])
+  trial.resume("all replaced", rules[..size / 2], rules[size / 2..])
+}
+
+// Its argument is the number of seeds to try.
+fn main() {
+  for seed in 0..(Env.args().first()?.to_int() else 4) {
+    try_differences(seed, 4096, workloads.tangled_rule)
+    try_differences(seed, 16_384, workloads.access_rule)
+  }
+}
