@@ -36,9 +36,21 @@ pub data Shortage { ranks: List<Size> }
 pub fn plan<n>(found: [Rule<n>?], rules: [Rule<n>]) -> Plan<n> fails Shortage {
   groups = matching.group_by_pattern(found, rules)
   kept = matching.rows_to_keep(found, rules, groups)
-  plan_keeping(kept, found, rules, groups)
-    else plan_keeping(sparing_rows(kept, found.size, groups), found, rules, groups)
-    else fail shortage(kept, found, rules, groups)
+  first = plan_keeping(kept, found, rules, groups) else {
+    return plan_keeping(sparing_rows(kept, found.size, groups), found, rules, groups)
+      else fail shortage(kept, found, rules, groups)
+  }
+
+  if not first.rewrites_a_right_row(kept, found) { return first }
+  second = plan_keeping(matching.without_strays(kept, found, rules), found, rules, groups)
+  if second is some(other) and other.steps.size < first.steps.size { other } else { first }
+}
+
+fn Plan.rewrites_a_right_row(self, kept: [Size?], found: [Rule<n>?]) -> Bool {
+  @steps.any(
+    step => kept[rank_for(step.rule.priority)] is some(row)
+      and found[row]?.action == step.rule.action
+  )
 }
 
 // Keeps other rows, so that the change takes fewer rows but more writes. One pattern after another
@@ -122,6 +134,8 @@ fn plan_keeping<n>(
 
 // The odd numbers are left for stale rows.
 fn priority_for(rank: Int) -> Int { -2 * rank }
+
+fn rank_for(priority: Int) -> Int { priority / -2 }
 
 // Takes the rank of the rule that keeps each row. A stale row is put above every rule that's kept
 // below it, and otherwise about where a sorted table would have it.

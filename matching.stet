@@ -7,6 +7,7 @@
 import ./entries { Entry, RuleId }
 import ./layout { Layout }
 import ./pattern { Rule }
+import ./row_set { Span }
 
 // Some rules and rows that are alike, each in order.
 pub data Group { ranks: List<Size> = [], rows: List<Size> = [] }
@@ -58,6 +59,62 @@ fn keep_more<n>(edit kept: Layout<n>, groups: [Group], rules: [Rule<n>]) {
 // How likely one of its rules is to take another's row, and so get in the way of surer ones.
 fn Group.doubt(self) -> Int {
   if @ranks.size > @rows.size { 2 } else if @rows.size > 1 { 1 } else { 0 }
+}
+
+// A rule whose priority has dropped may still be in order with the other kept rules, but not with
+// those below a stale row that it overlaps. They'd all have to rise above that row for a new rule
+// to go between. This gives up the rows of such rules, unless the others are fewer.
+pub fn without_strays<n>(
+  take kept: List<Size?>,
+  found: [Rule<n>?],
+  rules: [Rule<n>],
+) -> List<Size?> {
+  var layout = Layout<n>.new(found.size)
+  for rank, place in kept {
+    if place is some(row) { _ = layout.adopt(row, ranked(rules, rank)) }
+  }
+
+  for row, contents in reverse found {
+    if contents is not some(rule) or layout.entries.is_used(row) { continue }
+
+    above = rivals(edit layout, rule, Span { direction: :up, first: row - 1, last: 0 })
+    below = rivals(edit layout, rule, Span { direction: :down, first: row + 1, last: found.size })
+    priority = cheapest_priority(above, below) else -rules.size
+    for stray in above.filter(other => other.rule.priority <= priority) {
+      kept[Int(stray.id)] = none
+      _ = layout.remove(stray.id)
+    }
+
+    for other in below.filter(other => other.rule.priority > priority) {
+      _ = layout.remove(other.id)
+    }
+
+    // The id is the lowest yet, so it wins a tie with any row below.
+    _ = layout.adopt(row, Entry { id: RuleId(row - found.size), rule: Rule { ..rule, priority } })
+  }
+
+  kept
+}
+
+fn rivals<n>(edit layout: Layout<n>, rule: Rule<n>, span: Span) -> List<Entry<n>> {
+  layout.overlapping(rule.pattern, span).map(row => layout.entries.entry(row))
+}
+
+// Finds the priority for a row that leaves the fewest of its rivals on the wrong side of it. It's
+// that of one below it, or none if it's best to be lower than all of those.
+fn cheapest_priority<n>(above: [Entry<n>], below: [Entry<n>]) -> Int? {
+  highest = try below.map(entry => entry.rule.priority).max()
+  blocking =
+    above.map(entry => entry.rule.priority).filter(priority => priority <= highest).sorted()
+  if blocking.is_empty() { return highest }
+
+  var best: Int? = none, fewest = below.size
+  for index, priority in below.map(entry => entry.rule.priority).sorted() {
+    count = blocking.partition_point(other => other <= priority) + (below.size - 1 - index)
+    if count <= fewest { (best, fewest) = (priority, count) }
+  }
+
+  best
 }
 
 pub fn group_by_pattern<n>(found: [Rule<n>?], rules: [Rule<n>]) -> List<Group> {

@@ -196,7 +196,7 @@ fn Layout.fence(edit self, row: Size, direction: Direction, limit: Int) -> Int {
 }
 
 // Lists the rows of a span that overlap a pattern, in any order.
-fn Layout.overlapping(edit self, pattern: Pattern<n>, span: Span) -> List<Size> {
+pub fn Layout.overlapping(edit self, pattern: Pattern<n>, span: Span) -> List<Size> {
   if @ask_tree(pattern, (span.last - span.first).abs()) is not none {
     return @candidates.filter(row => span.has(row) and @entries.pattern(row).overlaps(pattern))
   }

@@ -247,3 +247,14 @@ test "any chip is resumed with any list, unless it's short of rows for the new p
   _ = chip.resume(wanted)
   expect chip.writes() == 0
 }
+
+test "a rule whose priority has dropped is rewritten, and not all that a stale row links it to" {
+  (dropped, stale, added) = (rule("00", 0, 1), rule("**0", 0, 2), rule("**1", 3, 3))
+  others = [rule("01", 7, 4), rule("10", 6, 5), rule("11", 5, 6)]
+  var chip = ResumedChip.new(
+    chip_of([dropped, stale, others[0], others[1], others[2], none, none, none]),
+    every_packet,
+  )
+  table = chip.resume(listing(0, [others[0], others[1], others[2], dropped, added]))
+  expect [0, 1, 2].map(id => table.row_of(RuleId(id))) == [2, 3, 4] and table.moves == 0
+}

@@ -71,6 +71,10 @@ fn try_differences<n>(seed: Int, row_count: Size, make_rule: fn(edit Rng, u32) -
   trial.resume("all but the middle", sorted[..size / 3] + sorted[size * 2 / 3..], rules)
   trial.resume("half replaced", rules[..size / 2], rules[size / 4..size * 3 / 4])
   trial.resume("all replaced", rules[..size / 2], rules[size / 2..])
+
+  var reordered = copy rules
+  for index in 0..size by 20 { reordered[index].priority = rng.below(1_000_000) }
+  trial.resume("one priority in 20 changed", rules, reordered)
 }
 
 // Its argument is the number of seeds to try.
