@@ -4,7 +4,7 @@ part proofs/id_index
 
 import ./packed_ints { PackedInts, zero_list }
 
-// The hash is the id's lowest bits, since ids count up. `first_links` starts each bucket's list of
+// Ids that count up get one bucket after another. `first_links` starts each bucket's list of
 // rows, and `next_links` goes on from each row. A link is a row's number plus 1, or 0 at the end of
 // a list. Each list has the newest row first.
 pub type IdIndex {
@@ -108,5 +108,12 @@ pub inline fn IdIndex.remove(edit self, row: Size) {
 inline fn IdIndex.bucket(self, id: Int) -> Size {
   claim result == bucket_of(id, @first_links.size)
 
-  id & (@first_links.size - 1)
+  hash(id, @first_links.size) & (@first_links.size - 1)
+}
+
+// A resume may bring ids that only differ in their upper bits, so those are mixed into the lower.
+inline fn hash(id: Int, bucket_count: Size) -> Int {
+  var mixed = u64.wrap(id & -bucket_count)
+  for _ in 0..2 { mixed = (mixed ^ (mixed >> 32)) *% 0x9e37_79b9_7f4a_7c15 }
+  id ^ Int(mixed >> 32)
 }

@@ -24,9 +24,12 @@ spec fn Arrivals.without_row(self, row: Int) -> Arrivals {
 spec fn no_id() -> Int? { none }
 
 spec fn bucket_of(id: Int, bucket_count: Int) -> Int {
+  opaque
+
   claim if bucket_count > 0 { 0 <= result < bucket_count }
 
-  id & (bucket_count - 1)
+  fits = Int.min_value() <= id <= Int.max_value() and 0 <= bucket_count <= 1 << 56
+  if fits { hash(id, bucket_count) & (bucket_count - 1) } else { 0 }
 }
 
 spec fn is_in(arrivals: Arrivals, row: Int, bucket: Int) -> Bool {
