@@ -191,20 +191,35 @@ fn homes_among(kept: [Size?], arriving: [Int], row_count: Size) -> Homes {
 // Lists the rules that have to be written, from the highest priority down. A rule that was lowered
 // is only one of those if it wouldn't otherwise end up above the rules that it should beat.
 fn steps_for<n>(rules: [Rule<n>], sources: [Source], interim: Layout<n>) -> List<Entry<n>> {
-  // Each rule's row here is its rank, so this only takes priorities that keep the list's order.
+  var first_lowered = 0
+  while sources.get(first_lowered) is some(source)
+      and (held_for(source, interim) is not some(held)
+        or held.rule.priority == priority_for(first_lowered)) {
+    first_lowered += 1
+  }
+
+  // A rule's row here is its rank, so this only takes priorities that keep the list's order.
   var by_rank = Layout<n>.new(interim.entries.row_count), steps = List<Entry<n>>()
   for rank, rule in reverse rules {
     :interim(id) = sources[rank] else continue
-    if interim.entries.row_of(id) is some(row) {
-      held = interim.entries.entry(row)
-      if held.rule.action == rule.action and by_rank.adopt(rank, held) is none { continue }
+    if held_for(sources[rank], interim) is some(held)
+        and held.rule.action == rule.action
+        and (rank < first_lowered or by_rank.adopt(rank, held) is none) {
+      continue
     }
 
     step = Entry { id, rule: Rule { ..rule, priority: priority_for(rank) } }
-    if by_rank.adopt(rank, step) is not none { panic("no rule is raised above its rank") }
     steps.push(step)
+    if rank > first_lowered and by_rank.adopt(rank, step) is not none {
+      panic("no rule is raised above its rank")
+    }
   }
 
   steps.reverse()
   steps
+}
+
+fn held_for<n>(source: Source, interim: Layout<n>) -> Entry<n>? {
+  :interim(id) = source else return none
+  interim.entries.entry(try interim.entries.row_of(id))
 }
