@@ -1,0 +1,155 @@
+// Times resumes of a backbone switch's tables, and the changes that follow them.
+import random { Rng }
+import tcam { Entry, Listing, Rule, RuleId, Table }
+import ../registers { Register, Registers }
+import ../simulator { SimulatedChip }
+import ./workloads { Prefix }
+
+const next_hops = 64
+const route_count = 940_000
+const access_rule_count = 29_500
+
+pub data Cost { reads: Int, writes: Int, moves: Int, time: Duration }
+
+// A chip and the driver that has it.
+pub unique type Switch<n> { pub chip: SimulatedChip<n>, pub table: Table<n> }
+
+pub fn Switch.load(row_count: Size, rules: [Rule<n>]) -> Switch<n> {
+  var chip = SimulatedChip<n>.new(row_count)
+  var table = with Registers = edit chip { Table<n>.open() }
+  with Registers = edit chip {
+    for rule in rules { _ = table.insert(rule) }
+  }
+
+  Switch { chip, table: take table }
+}
+
+pub fn Switch.resume(take chip: SimulatedChip<n>, listing: Listing<n>) -> (Switch<n>, Cost) {
+  (reads, writes, start) = (chip.reads, chip.writes, Clock.monotonic())
+  table = with Registers = edit chip { Table<n>.resume(listing.entries, listing.next_id) }
+  time = Clock.monotonic() - start
+  cost = Cost { reads: chip.reads - reads, writes: chip.writes - writes, moves: table.moves, time }
+  (Switch { chip, table: take table }, cost)
+}
+
+// The routes of bench/backbone.stet, and the state of its generator once they're loaded.
+pub type Routes { pub readonly loaded: List<Rule<1>>, later: List<Prefix>, rng: Rng }
+
+pub fn Routes.draw() -> Routes {
+  var rng = random.new(1)
+  prefixes = workloads.distinct_prefixes(edit rng, route_count + 200_000)
+  loaded = prefixes[..route_count].map(prefix => prefix.route(u32(rng.below(next_hops))))
+  Routes { loaded, later: prefixes[route_count..], rng }
+}
+
+// Makes that benchmark's 200,000 changes.
+pub fn Routes.change(self, edit switch: Switch<1>) -> Cost {
+  var rng = @rng, ids = List.filled_by(route_count, id => RuleId(id))
+  (reads, writes, moves) = (switch.chip.reads, switch.chip.writes, switch.table.moves)
+  start = Clock.monotonic()
+  with Registers = edit switch.chip {
+    for index, prefix in @later {
+      match rng.below(3) {
+        0 => _ = switch.table.remove(ids.swap_remove(rng.below(ids.size)))
+        1 => ids.push(switch.table.insert(prefix.route(u32(rng.below(next_hops)))))
+        else => {
+          id = ids[rng.below(ids.size)]
+          rule = switch.table.get(id) else panic("the id is in use")
+          switch.table.replace(id, rerouted(rule, edit rng))
+        }
+      }
+
+      if (index + 1) % 100 == 0 { switch.table.scrub(64) }
+    }
+  }
+
+  Cost {
+    time: Clock.monotonic() - start,
+    reads: switch.chip.reads - reads,
+    writes: switch.chip.writes - writes,
+    moves: switch.table.moves - moves,
+  }
+}
+
+fn rerouted(rule: Rule<1>, edit rng: Rng) -> Rule<1> {
+  Rule { ..rule, action: (rule.action + u32(rng.between(1, next_hops - 1))) % next_hops }
+}
+
+// Leaves out 1,000 routes, changes the next hops of 1,000 and adds 1,000.
+pub fn Routes.edited(self, listing: Listing<1>, edit rng: Rng) -> Listing<1> {
+  added = @later[..1000].map(prefix => prefix.route(u32(rng.below(next_hops))))
+  edited(listing, added, edit rng, (rule, edit draws) => rerouted(rule, edit draws))
+}
+
+// Returns a chip with 10 corrupt rows, and a list that leaves out 100 of its access rules, changes
+// the priorities of 100 and adds 100.
+pub fn damaged_access_rules(seed: Int) -> (SimulatedChip<4>, Listing<4>) {
+  var rng = random.new(seed)
+  rules =
+    List.filled_by(access_rule_count + 100, number => workloads.access_rule(edit rng, u32(number)))
+  var switch = Switch<4>.load(32_768, rules[..access_rule_count])
+  listing = switch.table.list()
+  for entry in rng.sample(listing.entries, 10) {
+    row = switch.table.row_of(entry.id) else panic("the rule was listed")
+    word = rng.below(4)
+    register = [Register.value(word), :care(word), :care(word), :action, :enable][rng.below(5)]
+
+    // Clearing its care bits makes a row overlap rules that it shouldn't.
+    bits = if rng.chance(0.5) { entry.rule.pattern.care[word] | 1 } else { u32.wrap(rng.next()) }
+    switch.chip.corrupt(row, register, bits)
+  }
+
+  wanted = edited(listing, rules[access_rule_count..], edit rng, (rule, edit draws) => {
+    Rule { ..rule, priority: draws.below(1_000_000) }
+  })
+
+  (switch.chip, wanted)
+}
+
+// Adds some rules, leaves out as many, and changes as many more.
+fn edited<n>(
+  take listing: Listing<n>,
+  added: [Rule<n>],
+  edit rng: Rng,
+  change: fn(Rule<n>, edit Rng) -> Rule<n>,
+) -> Listing<n> {
+  rng.shuffle(edit listing.entries)
+  for index, rule in added {
+    listing.entries[index] = Entry { id: listing.next_id, rule }
+    listing.next_id = RuleId(Int(listing.next_id) + 1)
+    edit other = listing.entries[added.size + index].rule
+    other = change(other, edit rng)
+  }
+
+  listing
+}
+
+fn report(title: Str, cost: Cost) {
+  counts = [cost.reads, cost.writes, cost.moves, cost.time.ms()]
+  Console.print(title.pad_end(36) + counts.map(count => count.with_commas().pad_start(12)).join(""))
+}
+
+fn main() {
+  titles = ["reads", "writes", "moves", "own ms"]
+  Console.print("".pad_end(36) + titles.map(title => title.pad_start(12)).join(""))
+
+  var rng = random.new(3)
+  routes = Routes.draw()
+  var first = Switch<1>.load(1_048_576, routes.loaded), listing = first.table.list()
+  loaded = copy first.chip
+  rng.shuffle(edit listing.entries)
+  report("changing routes, with no restart", routes.change(edit first))
+
+  for (title, chip) in [("right", loaded), ("blank", SimulatedChip<1>.new(1_048_576))] {
+    var (switch, cost) = Switch<1>.resume(chip, listing)
+    report("resuming a chip that's {title}", cost)
+    report("  then changing", routes.change(edit switch))
+  }
+
+  report(
+    "resuming with 3,000 differences",
+    Switch<1>.resume(loaded, routes.edited(listing, edit rng)).1,
+  )
+  (damaged, wanted) = damaged_access_rules(2)
+  report("access rules, 310 differences", Switch<4>.resume(damaged, wanted).1)
+}
