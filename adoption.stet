@@ -4,6 +4,13 @@ part of layout
 // Records a rule in a free row, unless it would be out of order there. Then it returns the row of
 // a rule that's on the wrong side of it.
 pub fn Layout.adopt(edit self, row: Size, entry: Entry<n>) -> Size? {
+  spec before = old @entries.held
+  claim if result is none {
+    before.get(row) == some(none) and @entries.held == before.with_item_at(row, entry)
+  } else {
+    @entries.held == before
+  }
+
   @review_method()
   window = Bounds { above: row - 1, below: row + 1 }
   bounds = @bounds(entry, window)
@@ -20,7 +27,7 @@ pub fn Layout.adopt_in_any(edit self, rows: [Size], entry: Entry<n>) {
   @review_method()
   bounds = @bounds(entry, @whole_table())
   row = rows.get(rows.partition_point(row => row <= bounds.above)) else return
-  if row < bounds.below { @put(row, entry) }
+  if bounds.above < row < bounds.below { @put(row, entry) }
 }
 
 // Records the newest rule in a row below all the others, with as much of its priority as it can
@@ -61,5 +68,7 @@ fn Layout.lowest_priority(edit self, rule: Rule<n>, row: Size) -> Int {
 
 // Gets ready for changes. The searches so far say nothing about what theirs will cost.
 pub fn Layout.finish_adopting(edit self, take homes: Homes) {
+  claim @entries.held == old @entries.held
+
   (@homes, @tree, @meter) = (homes, none, Meter {})
 }

@@ -1,11 +1,11 @@
 // The answer that a table's rules give a packet, and how the chip's can differ from it. It's only
 // used in claims.
 
-import ./entries { Entry }
+import ./entries { Entry, RuleId }
 import ./layout { Move }
 import ./mirror { Mirror, first_hit, hit, is_on, shows }
 import ./order { after_move, is_in_order, is_safe }
-import ./pattern { Pattern, overlap }
+import ./pattern { Pattern, Rule, overlap }
 import ./simulator { Row }
 
 pub spec fn is_matched<n>(pattern: Pattern<n>, key: [u32; n]) -> Bool {
@@ -61,6 +61,10 @@ pub spec fn is_right<n>(row: Row<n>, held: Entry<n>?) -> Bool {
   if held is some(entry) { shows(row, entry.rule) } else { not is_on(row) }
 }
 
+pub spec fn are_right<n>(chip: Mirror<n>, held: [Entry<n>?]) -> Bool {
+  chip.rows.size == held.size and every row in 0..held.size { is_right(chip.rows[row], held[row]) }
+}
+
 // Whether each row, except perhaps one, does for the packet just what its rule should.
 pub spec fn agrees_but_for<n>(chip: Mirror<n>, held: [Entry<n>?], corrupt: Int) -> Bool {
   chip.rows.size == held.size and every row in 0..held.size {
@@ -79,7 +83,7 @@ pub proof fn right_row_hits_alike<n>(row: Row<n>, held: Entry<n>?, key: [u32; n]
   if held is some(entry) { unfold is_matched(entry.rule.pattern, key) }
 }
 
-proof fn shared_packet_is_an_overlap<n>(a: Pattern<n>, b: Pattern<n>, key: [u32; n]) {
+pub proof fn shared_packet_is_an_overlap<n>(a: Pattern<n>, b: Pattern<n>, key: [u32; n]) {
   require is_matched(a, key), is_matched(b, key)
   claim overlap(a, b)
 }
@@ -175,11 +179,7 @@ pub proof fn right_rows_agree<n>(chip: Mirror<n>, held: [Entry<n>?], corrupt: In
     agrees_but_for(chip, held, corrupt)
   }
 
-  prove every row in 0..held.size {
-    if is_right(chip.rows[row], held[row]) { chip.hits()[row] == rule_hits(held, chip.packet)[row] }
-  } by {
-    right_row_hits_alike(chip.rows[row], held[row], chip.packet)
-  }
+  right_rows_hit_alike(chip, held)
 }
 
 pub proof fn mending_keeps_agreement<n>(
@@ -197,12 +197,45 @@ pub proof fn mending_keeps_agreement<n>(
   right_row_hits_alike(after.rows[row], wanted, after.packet)
 }
 
-// Disabling all the rows from one on leaves a packet its answer, or none.
-pub proof fn clearing_exposes_nothing(before: [u32?], after: [u32?], first: Int) {
-  require after.size == before.size
-  require every row, hit in after {
-    hit == if row < first { before[row] } else { none }
+// Disabling some rows from the last up leaves a packet its answer, or the one that it will end
+// with.
+pub proof fn clearing_exposes_nothing(before: [u32?], now: [u32?], after: [u32?], first: Int) {
+  require now.size == before.size, after.size == before.size
+  require every row, hit in after { hit is none or hit == before[row] }
+  require every row, hit in now {
+    hit == if row < first { before[row] } else { after[row] }
   }
 
-  claim first_hit(after) is none or first_hit(after) == first_hit(before)
+  claim first_hit(now) == first_hit(before) or first_hit(now) == first_hit(after)
+}
+
+// No packet reaches a row if an earlier one has the same pattern.
+pub proof fn hidden_row_is_needless<n>(
+  chip: Mirror<n>,
+  row: Int,
+  hidden: Rule<n>,
+  above: Int,
+  hider: Rule<n>,
+) {
+  require 0 <= above < row < chip.rows.size, hider.pattern == hidden.pattern
+  require shows(chip.rows[row], hidden), shows(chip.rows[above], hider)
+  claim first_hit(chip.hits().with_item_at(row, none)) == chip.answer()
+
+  right_row_hits_alike(chip.rows[row], Entry { id: RuleId(0), rule: hidden }, chip.packet)
+  right_row_hits_alike(chip.rows[above], Entry { id: RuleId(0), rule: hider }, chip.packet)
+  prove chip.hits()[row] is none or chip.hits()[above] is not none
+}
+
+// A row that's right does for the packet just what its rule should.
+pub proof fn right_rows_hit_alike<n>(chip: Mirror<n>, held: [Entry<n>?]) {
+  require chip.rows.size == held.size
+  claim every row in 0..held.size {
+    if is_right(chip.rows[row], held[row]) { chip.hits()[row] == rule_hits(held, chip.packet)[row] }
+  }
+
+  prove every row in 0..held.size {
+    if is_right(chip.rows[row], held[row]) { chip.hits()[row] == rule_hits(held, chip.packet)[row] }
+  } by {
+    right_row_hits_alike(chip.rows[row], held[row], chip.packet)
+  }
 }

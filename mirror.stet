@@ -111,11 +111,29 @@ pub spec fn Mirror.gave_only(self, before: Mirror<n>, one: u32?, other: u32?) ->
   }
 }
 
+pub proof fn writes_add_up<n>(
+  before: Mirror<n>,
+  between: Mirror<n>,
+  after: Mirror<n>,
+  one: u32?,
+  other: u32?,
+) {
+  require between.gave_only(before, one, other), after.gave_only(between, one, other)
+  claim after.gave_only(before, one, other)
+}
+
 // Whether a row is enabled, and has the whole of a rule.
 pub spec fn shows<n>(row: Row<n>, rule: Rule<n>) -> Bool {
   is_on(row) and row.action == rule.action and every word in 0..n {
     row.care[word] == rule.pattern.care[word]
       and row.value[word] & rule.pattern.care[word] == rule.pattern.value[word]
+  }
+}
+
+// Whether its first rows have these rules, and are disabled where there's none.
+pub spec fn Mirror.begins_with(self, found: [Rule<n>?]) -> Bool {
+  found.size <= @rows.size and every row, contents in found {
+    if contents is some(rule) { shows(@rows[row], rule) } else { not is_on(@rows[row]) }
   }
 }
 

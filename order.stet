@@ -76,6 +76,13 @@ pub spec fn has_unique_ids<n>(held: [Entry<n>?]) -> Bool {
   }
 }
 
+// Whether each of some rules has the pattern and the action of what's held in the same row.
+pub spec fn is_part_of<n>(some_rows: [Entry<n>?], held: [Entry<n>?]) -> Bool {
+  some_rows.size == held.size and every row in 0..held.size {
+    if some_rows[row] is some(entry) { held[row] is some(other) and other.rule.is_like(entry.rule) }
+  }
+}
+
 pub spec fn rule_count<n>(held: [Entry<n>?]) -> Int { held.count(each => each is not none) }
 
 pub proof fn moves_keep_the_rules<n>(held: [Entry<n>?], moves: [Move<n>], moved: [Entry<n>?]) {

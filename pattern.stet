@@ -13,6 +13,11 @@ Pattern is Equal
 // means, such as a port or a next hop, is up to the caller.
 pub data Rule<n> { pattern: Pattern<n>, priority: Int, action: u32 }
 
+// Whether a chip would hold the same for both, since it knows no priorities.
+internal fn Rule.is_like(self, other: Rule<n>) -> Bool {
+  @pattern == other.pattern and @action == other.action
+}
+
 // Ignores the bits of `value` that aren't set in `care`.
 pub fn Pattern.new(value: [u32; n], care: [u32; n]) -> Pattern<n> {
   claim result.care == care

@@ -16,14 +16,41 @@ pub fn is_enabled<n>(row: Size, edit chip: Mirror<n>) -> Bool {
   (chip.read(row, :enable) & 1) == 1
 }
 
-// Returns what's in a row, if it's enabled. The chip knows no priorities, so the rule's is 0.
-pub fn read<n>(row: Size, edit chip: Mirror<n>) -> Rule<n>? {
+// Returns what's in each row that's enabled. The chip knows no priorities, so they're all 0.
+pub fn read_all<n>(row_count: Size, edit chip: Mirror<n>) -> List<Rule<n>?> {
+  proved require row_count == chip.rows.size
+  claim chip.is_untouched(old chip) and result.size == row_count
+  claim if chip.is_true { chip.begins_with(result) }
+
+  var found = List<Rule<n>?>()
+  for row in 0..row_count {
+    invariant chip.is_untouched(old chip) and found.size == row
+    invariant if chip.is_true { chip.begins_with(found) }
+
+    found.push(read(row, edit chip))
+  }
+
+  found
+}
+
+fn read<n>(row: Size, edit chip: Mirror<n>) -> Rule<n>? {
   proved require row < chip.rows.size
+  claim chip.is_untouched(old chip)
+  claim if chip.is_true {
+    if result is some(rule) { shows(chip.rows[row], rule) } else { not is_on(chip.rows[row]) }
+  }
 
   if not is_enabled(row, edit chip) { return none }
 
   var value = [u32(0); n], care = [u32(0); n]
   for word in 0..n {
+    invariant chip.is_untouched(old chip)
+    invariant if chip.is_true {
+      is_on(chip.rows[row]) and every done in 0..word {
+        value[done] == chip.rows[row].value[done] and care[done] == chip.rows[row].care[done]
+      }
+    }
+
     value[word] = chip.read(row, :value(word))
     care[word] = chip.read(row, :care(word))
   }

@@ -7,16 +7,17 @@ pub module
 
 part resume
 
-import ./answers { agrees, agrees_but_for, is_right, right_answer }
-import ./changeover { Plan, Shortage }
+import ./answers { agrees, agrees_but_for, are_right, is_right, right_answer, rule_hits }
+import ./changeover { Plan, Shortage, Source }
 import ./entries
 import ./homes { Homes }
 import ./layout { Layout }
 import ./mirror { Mirror }
-import ./order { after_moves, has_unique_ids, rule_count }
+import ./order { after_moves, has_unique_ids, is_part_of, rule_count }
 import ./pattern
 import ./registers { Registers }
 import ./rows
+import ./winners { is_winner }
 
 // Every write is one that the claims in rows.stet are about.
 claim never uses Mirror.write except [rows.install, rows.rewrite, rows.disable]
@@ -97,7 +98,7 @@ pub fn Table.open() -> Table<n> fails WrongChip uses Registers {
   Table.take_over(Layout<n>.new(row_count), Mirror<n>.blank(row_count), next_id: 0)
 }
 
-fn checked_row_count<n>() -> Size {
+inline fn checked_row_count<n>() -> Size {
   row_count = Registers.row_count()
   key_words = Registers.key_words()
   if row_count < 2 or key_words != n { fail WrongChip { row_count, key_words } }
@@ -107,28 +108,43 @@ fn checked_row_count<n>() -> Size {
 // Disables the rows that a layout doesn't use. This is apart from `open` so that its claims are
 // about a chip that holds anything at all.
 fn Table.take_over(take layout: Layout<n>, take chip: Mirror<n>, next_id: Int) -> Table<n> {
-  spec row_count = (old layout).entries.row_count
   spec before = old chip
-  proved require chip.rows.size == row_count and row_count > 0
-  claim result.chip.goes_on_from(before) and every held in result.held() { held is none }
-  claim if result.chip.is_true {
-    result.is_healthy() and result.chip.gave_only(before, before.answer(), none)
+  spec held = (old layout).entries.held
+  spec has_the_rules = every row in 0..held.size {
+    held[row] is none or is_right(before.rows[row], held[row])
   }
+
+  proved require chip.rows.size == held.size
+    and rule_count(held) < held.size
+    and has_unique_ids(held)
+  proved require every each in held { each is not some(entry) or Int(entry.id) < next_id }
+  claim result.chip.goes_on_from(before) and result.held() == held and result.next_id == next_id
+  claim if result.chip.is_true and has_the_rules {
+    result.is_healthy() and result.chip.gave_only(before, before.answer(), result.answer())
+  }
+
+  claim if rule_count(held) == 0 { result.answer() is none }
+
+  spec after = rule_hits(held, chip.packet)
+  proof answers.right_rows_hit_alike(before, held)
 
   // From the last row up, so that a packet never falls through to a rule that had been hidden.
   for row in reverse 0..layout.entries.row_count {
     invariant chip.goes_on_from(before)
     invariant every earlier in 0..row { chip.rows[earlier] == before.rows[earlier] }
-    invariant if chip.is_true {
-      every done in row..row_count { not mirror.is_on(chip.rows[done]) }
+    invariant if chip.is_true and has_the_rules {
+      every done in row..held.size { is_right(chip.rows[done], held[done]) }
     }
 
-    invariant if chip.is_true { chip.gave_only(before, before.answer(), none) }
+    invariant if chip.is_true and has_the_rules {
+      chip.gave_only(before, before.answer(), right_answer(held, before.packet))
+    }
 
     if not layout.entries.is_used(row) and rows.is_enabled(row, edit chip) {
       rows.disable(row, edit chip)
-      proof if chip.is_true {
-        answers.clearing_exposes_nothing(before.hits(), chip.hits(), row)
+      proof if chip.is_true and has_the_rules {
+        answers.right_rows_hit_alike(chip, held)
+        answers.clearing_exposes_nothing(before.hits(), chip.hits(), after, row)
       }
     }
   }
@@ -169,8 +185,17 @@ pub fn Table.row_of(self, id: RuleId) -> Size? {
 
 // Returns the rules, lowest id first, and the id that the next insert would return.
 pub fn Table.list(self) -> Listing<n> uses nothing {
+  claim every entry: Entry<n> { result.entries.has(entry) == @has(entry) }
+  claim result.entries.size == rule_count(@held()) and Int(result.next_id) == @next_id
+  claim every index in 1..result.entries.size {
+    result.entries[index - 1].id <= result.entries[index].id
+  }
+
   var listed = List<Entry<n>>()
   for row in 0..@layout.entries.row_count {
+    invariant every entry: Entry<n> { listed.has(entry) == @held()[..row].has(entry) }
+    invariant listed.size == rule_count(@held()[..row])
+
     if @layout.entries.is_used(row) { listed.push(@layout.entries.entry(row)) }
   }
 
@@ -367,6 +392,11 @@ fn Table.place(edit self, entry: Entry<n>) {
       == with_room.hits().with_item_at(placement.row, none)
   }
 
+  // So far it has only made its own moves.
+  prove any Layout<n>.place(_, _) returned own {
+    @moves - old @moves == own.moves.size and own.chain_length == placement.chain_length
+  }
+
   if @layout.is_sliding() {
     most_moves = placement.chain_length + max(placement.chain_length, spare_moves)
     @continue_slide(max(most_moves - placement.moves.size, 0))
@@ -396,6 +426,7 @@ fn Table.make_moves(
   spec to = after_moves(from, moves) else []
   proved require from.size == @chip.rows.size and after_moves(from, moves) is not none
   proved require corrupt == -1 or layout.only_last_touches(moves, corrupt)
+  claim @moves == old @moves + moves.size
   claim @chip.goes_on_from(before)
     and right_answer(to, @chip.packet) == right_answer(from, @chip.packet)
   claim if @chip.is_true {

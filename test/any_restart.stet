@@ -132,7 +132,7 @@ fn try_history(edit rng: Rng) {
   for _ in 0..row_count + 20 {
     before = copy switch.wanted
     switch.make_a_call(rules, edit rng)
-    lists = [before, switch.wanted]
+    lists = [before, copy switch.wanted]
     for left in replace(edit switch.recorded.copies, []) {
       for wanted in lists {
         for stopped in restart(left, wanted, rules, edit rng) {
