@@ -6,7 +6,8 @@
 // the old one. That holds wherever the new rows are among the stale ones.
 //
 // Only the first row with each pattern can answer a packet, and only the first rule. The others are
-// hidden, so a stale one can go before the change, and a missing one can come after it.
+// hidden, so a stale one can go before the change, and if rows are short, a missing one can come
+// after it.
 //
 // Meanwhile the rows make an interim table, which takes the missing rules as any table would. A
 // stale row has no priority, so that table has made-up ones, and each row's number as its id.
@@ -27,13 +28,32 @@ pub data Plan<n> {
   sources: List<Source>,
 }
 
-// A rule ends up in the row of an interim entry, or comes last behind the rule with some rank.
+// A rule ends up in the row of an interim entry, or comes last behind the rule at some index.
 pub type Source = interim(RuleId) | hidden_by(Size)
 
-// The ranks of the rules that need a new row.
-pub data Shortage { ranks: List<Size> }
+// The indexes of the rules that need a new row.
+pub data Shortage { indexes: List<Size> }
 
-pub fn plan<n>(found: [Rule<n>?], rules: [Rule<n>]) -> Plan<n> fails Shortage {
+// Takes the wanted rules oldest first. The sources and the indexes go by that order too.
+pub fn plan<n>(found: [Rule<n>?], wanted: [Rule<n>]) -> Plan<n> fails Shortage {
+  var ranking = List.filled_by(wanted.size, index => Size(index))
+  ranking.sort_by_int(index => ~wanted[index].priority)
+  var made = plan_by_rank(found, ranking.map(index => wanted[index])) catch Shortage { indexes } {
+    fail Shortage { indexes: indexes.map(rank => ranking[rank]).sorted() }
+  }
+
+  for rank, source in copy made.sources {
+    made.sources[ranking[rank]] = if source is :hidden_by(hider) {
+      :hidden_by(ranking[hider])
+    } else {
+      source
+    }
+  }
+
+  made
+}
+
+fn plan_by_rank<n>(found: [Rule<n>?], rules: [Rule<n>]) -> Plan<n> fails Shortage {
   groups = matching.group_by_pattern(found, rules)
   kept = matching.rows_to_keep(found, rules, groups)
   first = plan_keeping(kept, found, rules, groups) else {
@@ -86,7 +106,7 @@ fn shortage<n>(kept: [Size?], found: [Rule<n>?], rules: [Rule<n>], groups: [Grou
     }
   }
 
-  Shortage { ranks }
+  Shortage { indexes: ranks }
 }
 
 // Returns none if there are too few rows.
@@ -101,6 +121,10 @@ fn plan_keeping<n>(
     if place is some(row) { ranks[row] = rank }
   }
 
+  var total = groups.sum(group => rows_needed(group, kept))
+  missing_hidden =
+    groups.sum(group => group.ranks.count(rank => rank != group.ranks[0] and kept[rank] is none))
+  is_short = total + missing_hidden >= found.size
   var sources =
     List.filled_by(rules.size, rank => Source.interim(RuleId(kept[rank] else (found.size + rank))))
   var hidden_rows = Map<Size, Size>(), stale_rows = List<Size>()
@@ -111,7 +135,9 @@ fn plan_keeping<n>(
     }
 
     for index, rank in group.ranks {
-      if index > 0 and kept[rank] is none { sources[rank] = :hidden_by(group.ranks[0]) }
+      if is_short and index > 0 and kept[rank] is none {
+        sources[rank] = :hidden_by(group.ranks[0])
+      }
     }
   }
 
@@ -119,7 +145,6 @@ fn plan_keeping<n>(
   var steps = steps_for(rules, sources, interim)
   arriving = steps.filter(step => Int(step.id) >= found.size).map(step => step.rule.priority)
   interim.finish_adopting(homes_among(kept, arriving, found.size))
-  var total = groups.sum(group => rows_needed(group, kept))
 
   // The last new rule can replace an only stale row, which works even in a full table.
   if stale_rows is [row] and edit steps.last() is some(step) and Int(step.id) >= found.size {

@@ -64,10 +64,9 @@ pub fn Table.resume(wanted: [Entry<n>], next_id: RuleId) -> Table<n>
 
   check_ids(wanted, next_id)
 
-  var ranked = copy wanted
-  ranked.sort_by_int(entry => Int(entry.id))
-  ranked.sort_by_int(entry => ~entry.rule.priority)
-  Table.change_over(ranked, Int(next_id), row_count, Mirror<n>.blank(row_count))
+  var by_id = copy wanted
+  by_id.sort_by_int(entry => Int(entry.id))
+  Table.change_over(by_id, Int(next_id), row_count, Mirror<n>.blank(row_count))
 }
 
 spec fn are_good_ids<n>(wanted: [Entry<n>], next_id: RuleId) -> Bool {
@@ -95,23 +94,22 @@ fn check_ids<n>(wanted: [Entry<n>], next_id: RuleId) fails BadId {
   }
 }
 
-// Takes the rules from the highest priority down. This is apart from `resume` so that its claims
-// are about a chip that holds anything at all. They don't rely on the plan, since each part of it
-// is checked before it's carried out.
+// Takes the rules lowest id first. This is apart from `resume` so that its claims are about a chip
+// that holds anything at all. They don't rely on the plan, which is checked as it's carried out.
 fn Table.change_over(
-  ranked: [Entry<n>],
+  wanted: [Entry<n>],
   next_id: Int,
   row_count: Size,
   take chip: Mirror<n>,
 ) -> Table<n> fails TooFewRows {
   spec before = old chip
-  proved require chip.rows.size == row_count and ranked.size < row_count
-  proved require every entry in ranked { Int(entry.id) < next_id }
+  proved require chip.rows.size == row_count and wanted.size < row_count
+  proved require every entry in wanted { Int(entry.id) < next_id }
   claim if fails { Registers.write never called }
   claim if succeeds {
     result.next_id == next_id
       and result.chip.goes_on_from(before)
-      and every entry: Entry<n> { result.has(entry) == ranked.has(entry) }
+      and every entry: Entry<n> { result.has(entry) == wanted.has(entry) }
   }
 
   // After every write, each packet gets the chip's first answer or the list's. Every row ends
@@ -121,25 +119,25 @@ fn Table.change_over(
   }
 
   found = rows.read_all(row_count, edit chip)
-  plan = changeover.plan(found, ranked.map(entry => entry.rule)) catch Shortage { ranks } {
-    fail TooFewRows { ids: ranks.map(rank => ranked[rank].id).sorted() }
+  plan = changeover.plan(found, wanted.map(entry => entry.rule)) catch Shortage { indexes } {
+    fail TooFewRows { ids: indexes.map(index => wanted[index].id) }
   }
 
   Plan { hidden_rows, interim, steps, sources } = take plan
-  if sources.size != ranked.size { panic("a plan has a source for each rule") }
+  if sources.size != wanted.size { panic("a plan has a source for each rule") }
   disable_hidden_rows(found, hidden_rows, interim.entries, edit chip)
   spec unhidden = chip
   overlay = Overlay.write(steps, interim, chip)
   spec overlaid = overlay.chip
   proof answers.right_rows_agree(overlaid, overlay.layout.entries.held, -1)
-  layout = layout_for(ranked, sources, overlay.layout.entries)
+  layout = layout_for(wanted, sources, overlay.layout.entries)
   overlay.check_stale_rows(steps, layout.entries)
   moves = overlay.moves
   var table = Table.take_over(layout, take overlay.chip, next_id)
   table.moves = moves
   spec cleared = table.chip
   proof answers.right_rows_agree(cleared, table.held(), -1)
-  table.add_hidden_rules(ranked, sources)
+  table.add_hidden_rules(wanted, sources)
 
   // If the steps changed the packet's answer, nothing since has changed it again.
   spec first = before.answer()
@@ -298,27 +296,28 @@ fn Table.take_step(edit self, step: Entry<n>) {
 }
 
 // Gives the rules their own ids and priorities, in the rows that they have in an interim table.
-fn layout_for<n>(ranked: [Entry<n>], sources: [Source], interim: entries.Entries<n>) -> Layout<n> {
-  proved require sources.size == ranked.size
+// They go in oldest first, since a search is quickest for a rule that loses every tie.
+fn layout_for<n>(wanted: [Entry<n>], sources: [Source], interim: entries.Entries<n>) -> Layout<n> {
+  proved require sources.size == wanted.size
   claim result.entries.row_count == interim.row_count
     and is_part_of(result.entries.held, interim.held)
-  claim has_unique_ids(result.entries.held) and result.entries.size <= ranked.size
+  claim has_unique_ids(result.entries.held) and result.entries.size <= wanted.size
   claim every entry: Entry<n> {
     result.entries.held.has(entry)
-      == any rank in 0..ranked.size { ranked[rank] == entry and sources[rank] is :interim(_) }
+      == any index in 0..wanted.size { wanted[index] == entry and sources[index] is :interim(_) }
   }
 
   var layout = Layout<n>.new(interim.row_count)
-  for rank, entry in ranked {
+  for index, entry in wanted {
     invariant layout.entries.row_count == interim.row_count
       and is_part_of(layout.entries.held, interim.held)
-    invariant has_unique_ids(layout.entries.held) and layout.entries.size <= rank
+    invariant has_unique_ids(layout.entries.held) and layout.entries.size <= index
     invariant every held: Entry<n> {
       layout.entries.held.has(held)
-        == any done in 0..rank { ranked[done] == held and sources[done] is :interim(_) }
+        == any done in 0..index { wanted[done] == held and sources[done] is :interim(_) }
     }
 
-    :interim(id) = sources[rank] else continue
+    :interim(id) = sources[index] else continue
     row = interim.row_of(id) else panic("every rule has been placed")
     if not interim.rule(row).is_like(entry.rule)
         or layout.entries.row_of(entry.id) is not none
@@ -363,27 +362,28 @@ fn Overlay.check_stale_rows(self, steps: [Entry<n>], staying: entries.Entries<n>
   prove rule_hits(staying.held, @chip.packet) == rule_hits(held, @chip.packet)
 }
 
-fn Table.add_hidden_rules(edit self, ranked: [Entry<n>], sources: [Source]) {
+fn Table.add_hidden_rules(edit self, wanted: [Entry<n>], sources: [Source]) {
   spec before = old self
-  proved require sources.size == ranked.size
-  proved require every entry in ranked { Int(entry.id) < @next_id }
+  proved require sources.size == wanted.size
+  proved require every entry in wanted { Int(entry.id) < @next_id }
   claim @is_hitless(before) and @answer() == before.answer() and @next_id == before.next_id
   claim every entry: Entry<n> {
     @has(entry)
-      == (before.has(entry)
-        or any rank in 0..ranked.size { ranked[rank] == entry and sources[rank] is :hidden_by(_) })
+      == (before.has(entry) or any index in 0..wanted.size {
+        wanted[index] == entry and sources[index] is :hidden_by(_)
+      })
   }
 
-  for rank, entry in ranked {
+  for index, entry in wanted {
     invariant @is_hitless(before) and @answer() == before.answer() and @next_id == before.next_id
     invariant every held: Entry<n> {
       @has(held)
         == (before.has(held)
-          or any done in 0..rank { ranked[done] == held and sources[done] is :hidden_by(_) })
+          or any done in 0..index { wanted[done] == held and sources[done] is :hidden_by(_) })
     }
 
-    :hidden_by(other) = sources[rank] else continue
-    @add_hidden_rule(entry, hider: ranked[other].id)
+    :hidden_by(other) = sources[index] else continue
+    @add_hidden_rule(entry, hider: wanted[other].id)
   }
 }
 

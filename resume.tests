@@ -258,3 +258,25 @@ test "a rule whose priority has dropped is rewritten, and not all that a stale r
   table = chip.resume(listing(0, [others[0], others[1], others[2], dropped, added]))
   expect [0, 1, 2].map(id => table.row_of(RuleId(id))) == [2, 3, 4] and table.moves == 0
 }
+
+test "no write of sliding rules aside for the missing ones gives a packet a wrong answer" {
+  var rng = random.new(each(1, 2))
+  rules = List.filled_by(150, rank => rule(random_text(edit rng, 6, 0.3), -rank, u32(rank)))
+  var chip = ResumedChip.new(chip_with(200, rules[..40] + rules[110..]), every_packet)
+  expect chip.resume(listing(0, rules)).moves > 40
+}
+
+test "a chip whose keys have no bits can be resumed" {
+  var chip = ResumedChip<0>.new(SimulatedChip<0>.new(4), [[]])
+  for step in [1, -1] {
+    wanted = List.filled_by(3, id => {
+      Entry {
+        id: RuleId(id),
+        rule: Rule { pattern: Pattern<0>.anything(), priority: step * id, action: u32(id) },
+      }
+    })
+
+    _ = chip.resume(Listing { entries: wanted, next_id: RuleId(3) })
+    expect chip.chip.lookup([]) == if step == 1 { 2 } else { 0 }
+  }
+}

@@ -12,8 +12,10 @@ const least_free_rows = 4
 // Where the new rules aren't sorted, the gap gets one in this many of the free rows.
 const gap_share = 16
 
-// If the rules to come are known, the whole table slides once chains have cost a move for one in
-// this many of its rules.
+// In a resume, the whole table slides if there's a rule to come for one in this many of its rules.
+const many_expected_share = 64
+
+// It waits until chains have cost a move for one in this many.
 const respacing_share = 8
 
 // What's left of a slide. The rules in each span are to be packed toward its first row, and the
@@ -31,13 +33,27 @@ fn Window.free_count(self) -> Int { @end - @first - @used.size }
 
 // Returns a slide if one would pay, now that a rule with these bounds has needed a chain.
 fn Layout.plan_slide(edit self, entry: Entry<n>, bounds: Bounds) -> Slide? {
-  if not @homes.expected.is_empty() { return @space_for_expected(entry.rule.priority) }
+  if not @homes.expected.is_empty() { return @plan_slide_for_expected(entry, bounds) }
   if @homes.load.rows_to_pack(@entries.size, @entries.row_count) is some(span) {
     return Slide { spans: [span], aim: :packed_load }
   }
 
   window = try @window_to_space(entry, bounds)
   if @congestion.trend() is some(trend) { window.with_gap(trend) } else { window.spaced_evenly() }
+}
+
+// The rules of a resume arrive sorted, but may belong anywhere, so a gap would be no use to them.
+fn Layout.plan_slide_for_expected(edit self, entry: Entry<n>, bounds: Bounds) -> Slide? {
+  done = @homes.expected.partition_point(priority => priority >= entry.rule.priority)
+  if (@homes.expected.size - done) * many_expected_share < @entries.size {
+    return (try @window_to_space(entry, bounds)).spaced_evenly()
+  }
+
+  if @congestion.debt * respacing_share < @entries.size or not @congestion.start_review() {
+    return none
+  }
+
+  @space_for(copy @homes.expected[done..])
 }
 
 // Takes as many rules on each side of a new one as there are moves in the debt. It returns none if
@@ -84,14 +100,9 @@ fn Window.spaced_evenly(self) -> Slide {
   slide_to(targets, from: @used)
 }
 
-// Spaces out the whole table as it will be with the rules still to come, which are those below a
-// priority. That makes room for them all at once, and keeps the table sorted.
-fn Layout.space_for_expected(edit self, latest: Int) -> Slide? {
-  to_come = @homes.expected[@homes.expected.partition_point(priority => priority >= latest)..]
-  is_worth_it =
-    @congestion.debt * respacing_share >= @entries.size and to_come.size >= least_free_rows
-  if not is_worth_it { return none }
-
+// Spaces out the whole table as it will be once rules with these priorities have come. That makes
+// room for them all at once, and keeps the table sorted.
+fn Layout.space_for(edit self, to_come: [Int]) -> Slide {
   used = @entries.first_used(
     Span { direction: :down, first: 0, last: @entries.row_count },
     @entries.size,
