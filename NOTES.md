@@ -1,7 +1,7 @@
 # Notes
 
 ## Open questions about the spec
-None.
+- **Is a half-finished replacement one difference or two?** If the driver dies in a full table with both versions of a rule enabled, every row is in use. The list from before that call or after it is accepted. A list with a third version may be refused, since there's no row to write it in and neither of the others can safely go first.
 
 ## Rules that must always hold
 1. After every single register write, each packet gets the answer from either before or after the current change, whichever calls come in whatever order.
@@ -32,6 +32,10 @@ These were left to the programmer:
 - Only an insert, or a replacement that needs a new row, goes on making room for later rules. Its own rule takes effect before those moves, and any moves that it made ahead of its chain count against them.
 - A replaced rule keeps its id, and its age in a tie.
 - An id only means something to the table that returned it or was resumed with it, and that table never returns it again.
+- If several refusals apply to a resume, it gives the first in README.md's table. Too few rows names the rules lowest id first.
+- The chip knows no ids, so a resume gives a row to any rule with its pattern and action that's in order there. If two rules have changed places, either may be the one that's rewritten or named in a refusal.
+- A resumed table's `moves` starts at the moves that the resume made, and reading back starts at the first row.
+- A resume takes any next id from 0 up. Once the next id is the largest Int, an insert panics and writes nothing.
 - Opening a table fails if the chip has another key width or fewer than 2 rows.
 - A flipped bit that can't affect any packet isn't corruption: one in an unused, disabled row, a value bit that the rule doesn't care about, or an upper bit of `enable`.
 - A corrupt row isn't reported if a change or another row's repair rewrites it before it's read back.

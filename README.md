@@ -28,6 +28,8 @@ fn main() {
 | Call | What it does |
 |-|-|
 | `Table<n>.open()` | Takes over a chip, and **disables every row in it**. |
+| `Table<n>.resume(entries, next_id)` | Takes over a chip without stopping it, and makes it hold just those rules, as one change. |
+| `list()` | Returns the rules with their ids, lowest id first, and the next id. It doesn't touch the chip. |
 | `insert(rule)` | Adds a rule and returns its id. It only fails if the table is at `capacity()`, which is one less than the chip's rows. |
 | `replace(id, rule)` | Changes a rule's pattern, priority or action as one change, even in a full table. |
 | `remove(id)` | Removes a rule with one write. |
@@ -35,9 +37,50 @@ fn main() {
 | `get(id)`, `row_of(id)`, `size()`, `moves` | Read the driver's own record, and not the chip. |
 | `Pattern<n>.parse("10*1")`, `Pattern.new(value, care)` | Are the other ways to make a pattern. |
 
-The higher priority wins, and in a tie the older rule does. To drive real hardware, provide the four operations in registers.stet. They can't fail or sleep, so they suit memory-mapped registers.
+The higher priority wins, and in a tie the older rule does, which has the lower id. To drive real hardware, provide the four operations in registers.stet. They can't fail or sleep, so they suit memory-mapped registers.
 
 `stet run demo/main.stet` prints each write of a few changes beside the answers that packets get, while a background task scrubs the chip.
+
+## Restarting the driver
+Keep each rule with its id, and the next id. They're all plain numbers: an id is `Int(id)`, and a pattern is its `value` and `care` words. No row number is needed.
+
+```stet
+import local/tcam { Entry, Pattern, Rule, RuleId, Table }
+import local/tcam/registers { Registers }
+import local/tcam/simulator { SimulatedChip }
+
+fn main() {
+  with Registers = SimulatedChip<1>.new(1024) {
+    var first = Table<1>.open()
+    _ = first.insert(Rule { pattern: Pattern<1>.anything(), priority: 0, action: 9 })
+    listing = first.list()
+    next_id = Int(listing.next_id)
+    stored = listing.entries.map(entry => {
+      Rule { pattern, priority, action } = entry.rule
+      (Int(entry.id), pattern.value, pattern.care, priority, action)
+    })
+
+    // The driver dies here, and another starts. The chip goes on answering packets.
+    entries = stored.map(((id, value, care, priority, action)) => {
+      Entry { id: RuleId(id), rule: Rule { pattern: Pattern.new(value, care), priority, action } }
+    })
+
+    var table = Table<1>.resume(entries, RuleId(next_id))  // This writes nothing.
+    table.replace(RuleId(0), Rule { pattern: Pattern<1>.anything(), priority: 0, action: 2 })
+  }
+}
+```
+
+The chip may hold anything, and the list may be in any order, with rules added, changed or left out. After every write, each packet gets the answer that it got when the resume began, or the one that the list gives. Don't use the old table again. A refusal writes nothing:
+
+| Failure | When |
+|-|-|
+| `WrongChip` | The chip couldn't be opened either. |
+| `TooManyRules` | The list has more rules than the table's capacity. |
+| `BadId` | An id is repeated, negative or not below the next id, or the next id is negative. |
+| `TooFewRows` | Old rows have to stay until the new ones are in, and there isn't room for both. Its `ids` are the rules that need a new row. Resume without those, and then insert them, which gives them new ids. |
+
+**`TooFewRows` is never given if the chip and the list differ in just one rule,** even in a full table that was left in the middle of a move. **Nor is it given if the chip has, besides the spare, a disabled row for each new rule and two for each changed or corrupt one.** In fact it's enough that the enabled rows and the list together have fewer different patterns than the chip has rows, though rules that were right may then have to be rewritten.
 
 ## How it works
 - **Placing** (homes.stet, free_rows.stet). A rule takes a free row near where its priority belongs, among those that keep it in order with the rules that it overlaps. It prefers one whose old contents save writes.
@@ -48,6 +91,7 @@ The higher priority wins, and in a tie the older rule does. To drive real hardwa
 - **Reordering** (reorder.stet). If the new rule links two unrelated rules that are the wrong way round, they're swapped first. One free row is always enough.
 - **Writing** (rows.stet). A rule is copied before it's erased, and registers that are already right aren't written.
 - **Repair** (tcam.stet). One bad register takes one write. If an enabled row has more, its rule is copied to another row before the bad one is disabled.
+- **Resuming** (resume.stet). Rules keep the rows that are right and in order (matching.stet). The missing rules go in from the highest priority down, and then the stale rows go out from the last up (changeover.stet). If many are missing and chains get long, the table slides apart to make room for them all.
 
 ## What it costs
 The rules here are made up, and the times are for one core of an AMD EPYC. They're the driver's own, since the simulated chip's writes don't wait.
@@ -62,6 +106,18 @@ These are the updates of a backbone switch, with 64 rows read back after every 1
 | Then 20,000 removed and 20,000 inserted | 1,415 | 158,088 | 18 ms |
 | The same 29,500, in no order | 707 | 266,489 | 8 ms |
 | Then 20,000 removed and 20,000 inserted | 2,183 | 165,202 | 18 ms |
+
+These are restarts of the same switch. A resume reads every row, and while it plans it needs about 450 bytes for each rule, or 420 MB for these routes. Listing them takes 45 ms. To measure the resumes, run `stet build bench/restart.stet -o tmp/restart && tmp/restart`.
+
+| Resume | Reads | Writes | Time |
+|-|-:|-:|-:|
+| The 940,000 routes, on a chip that's right | 3,977,152 | 0 | 1.5 s |
+| Then the 200,000 changes, which took 278,272 writes and 120 ms with no restart | 1,043,735 | 278,971 | 120 ms |
+| With 1,000 routes left out, 1,000 new and 1,000 changed next hops | 3,985,152 | 5,985 | 1.4 s |
+| The 940,000, on a blank chip | 4,917,152 | 3,745,299 | 0.9 s |
+| The 29,500 access rules, with 10 corrupt rows, 100 left out, 100 new and 100 new priorities | 303,968 | 2,345 | 20 ms |
+
+In 1,000 draws of the last, the most was 3,993 writes. If much of the list is missing from the chip, expect up to about two moves for each rule on it or in the list. Changing a third of the priorities or more takes about five.
 
 These are the means for an insert, in tables that are filled to the last row. To measure them, run `stet build bench/main.stet -o tmp/bench && tmp/bench 65536`.
 
@@ -100,6 +156,9 @@ A change's own moves have no limit, so if rules overlap heavily, leave a tenth o
 - An insert is only refused if the table is at its capacity, and a replacement only if its id isn't in the table. A refusal writes nothing.
 - Each row that `scrub` reads back is right afterward, however many were corrupt, so one pass repairs them all. No change of the rules sets a pass back. It reports no healthy row, and writes nothing to a healthy chip. While it repairs a chip's only corrupt row, every packet gets the corrupt answer or the right one.
 - Sliding rules aside never takes an insert or a replacement beyond the moves of its chain and as many again, or 500 if that's more. A repair slides nothing, and a removal is at most one write. That the chain is no longer than the change needs is only tested.
+- After every write of a resume, a packet gets the answer that the chip gave when it began, or the list's, whatever the chip held. Afterward every row is right, the table has just the listed rules under their ids and in order, and its ids go on from the next id. Each rule that a resume writes is within the limit on sliding above.
+- A resume is refused for its chip, its number of rules or its ids just when one of those is wrong, and no refusal writes anything. That it's refused for too few rows no more often than is said above is only tested.
+- `list` gives each of the table's rules once, lowest id first, and the next id. It doesn't touch the chip.
 - Opening a table disables every row. Meanwhile, a packet gets the answer that it had or none.
 - Two patterns count as overlapping exactly when some packet matches both. The scan, its ranges of priorities, the tree and the stretches miss no overlap that could put two rules out of order.
 
@@ -107,6 +166,8 @@ A change's own moves have no limit, so if rules overlap heavily, leave a tenth o
 - A new rule's row is in order with each rule that it overlaps. A rule that takes a row in a stretch is proved to be, and isn't checked.
 - A move goes to a free row, and passes no rule that it overlaps.
 - A repair moves no other rule past the corrupt row.
+
+A resume's plan is checked too, but as it's carried out: that the rules go in from the highest priority down, that what goes early or comes late is hidden by a row with the same pattern, and that the rows end up with the list's rules in order. If one of those checks failed, the driver would panic partway through, and the proof says nothing of that call.
 
 **Where the proofs stop.**
 - They don't say that a call finishes or never panics.
@@ -119,11 +180,12 @@ A change's own moves have no limit, so if rules overlap heavily, leave a tenth o
 - No change makes more moves for later rules than a shortest chain would take, or than 500. A change that needs a reordering isn't judged by that, though no insert of the five loads above may take over 1,000.
 - With a million routes, no load or broad rule keeps the driver busy for 100 times as long as a plain load.
 - Between the writes of one change, the chip's overlapping rows are in order too. The proofs only say what packets get there.
+- Resuming a chip that's right writes nothing, and a rule that's only left out takes one write. A resume is accepted within the limit above, after any write of any call or of another resume, and without the rules that a refusal names. Later changes then cost about what they usually do.
 - `scrub` returns the number of the row that was corrupt.
 - `Pattern.parse` and `with_field` make the pattern that was meant.
 
-The tests also repeat much of what's proved, on the running code. After each write of a change or a repair, they try every packet that matters on small chips. On larger ones, of up to 1,048,576 rows, they try packets that are aimed at where the written row overlaps other rules.
+The tests also repeat much of what's proved, on the running code. After each write of a change, a repair or a resume, they try every packet that matters on small chips. On larger ones, of up to 1,048,576 rows, they try packets that are aimed at where the written row overlaps other rules.
 
-The main claims are in tcam.stet, and the words that they use are defined there and in answers.stet, order.stet and mirror.stet. `stet doc FILE --code` prints a file without its proofs.
+The main claims are in tcam.stet and resume.stet, and the words that they use are defined there and in answers.stet, order.stet and mirror.stet. `stet doc FILE --code` prints a file without its proofs.
 
 NOTES.md has the rules that must always hold, and what was decided where SPEC.md is silent.
