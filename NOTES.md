@@ -1,7 +1,7 @@
 # Notes
 
 ## Open questions about the spec
-- **Is a half-finished replacement one difference or two?** If the driver dies in a full table with both versions of a rule enabled, every row is in use. The list from before that call or after it is accepted. A list with a third version may be refused, since there's no row to write it in and neither of the others can safely go first.
+None.
 
 ## Rules that must always hold
 1. After every single register write, each packet gets the answer from either before or after the current change, whichever calls come in whatever order.
@@ -14,6 +14,7 @@
 8. After every register write of a resume, each packet gets either the answer that the chip gave it when the resume began, or the one that my list gives, whatever the chip held.
 9. Resuming a chip that's already right writes nothing.
 10. After a resume, the chip holds exactly my rules, in order and under my ids, and no id below the next id that I gave is ever handed out.
+11. Once a removal of several rules is accepted, the table and the chip hold exactly the rules that they had, less those that I named. One that's refused removes nothing and writes nothing.
 
 ## Other rules
 The owner has decided these:
@@ -27,6 +28,9 @@ The owner has decided these:
 - `open` disables every row and starts the ids again, so an id that was kept from an earlier table may name another rule. `resume` keeps the ids that it's given.
 - A resume leaves the rows that are already right, unless they have to make way.
 - A resume may be refused for too few rows, within the limit that README.md gives. It's accepted without the rules that the refusal names.
+- A half-finished replacement, with a third version of that rule in my list, is two differences, so a full table may refuse that resume.
+- Removing several rules is one change, so rule 1 holds of the whole call. It takes at most one write for each rule, moves nothing and leaves the next id as it was. The freed rows can be used at once, and its time goes with the number of ids.
+- It takes the ids in any order, or none, and returns the rules in that order. It's refused for the first id that isn't in the table or is repeated, and a repeated id is wrong at its second mention.
 
 These were left to the programmer:
 - Only an insert, or a replacement that needs a new row, goes on making room for later rules. Its own rule takes effect before those moves, and any moves that it made ahead of its chain count against them.

@@ -82,6 +82,8 @@ The chip may hold anything, and the list may be in any order, with rules added, 
 
 **`TooFewRows` is never given if the chip and the list differ in just one rule,** even in a full table that was left in the middle of a move. **Nor is it given if the chip has, besides the spare, a disabled row for each new rule and two for each changed or corrupt one.** In fact it's enough that the enabled rows and the list together have fewer different patterns than the chip has rows, though rules that were right may then have to be rewritten.
 
+If the driver died halfway through a replacement, with both versions of the rule enabled, a list with a third version counts as two differences, so a full table may refuse it. The list from before that call or after it is accepted.
+
 ## How it works
 - **Placing** (homes.stet, free_rows.stet). A rule takes a free row near where its priority belongs, among those that keep it in order with the rules that it overlaps. It prefers one whose old contents save writes.
 - **Overlaps** (overlaps.stet). That keeps the table nearly sorted, so a scan only has to look at the few rows whose priorities could be out of order (scan.stet). Where that's slow, the driver keeps a tree of the patterns (overlap_tree.stet). A priority that many rules share gets a stretch of rows that needs neither (stretches.stet).
