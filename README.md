@@ -33,6 +33,7 @@ fn main() {
 | `insert(rule)` | Adds a rule and returns its id. It only fails if the table is at `capacity()`, which is one less than the chip's rows. |
 | `replace(id, rule)` | Changes a rule's pattern, priority or action as one change, even in a full table. |
 | `remove(id)` | Removes a rule with one write. |
+| `remove_many(ids)` | Removes several rules as one change, with one write each, and returns them in the order of `ids`. It fails for the first id that isn't in the table (`UnknownRule`) or has come before (`RepeatedRule`), and then removes nothing. |
 | `scrub(row_count)` | Reads back the next few rows, repairs them, and returns those that were corrupt. Call it from a timer or an idle loop. |
 | `get(id)`, `row_of(id)`, `size()`, `moves` | Read the driver's own record, and not the chip. |
 | `Pattern<n>.parse("10*1")`, `Pattern.new(value, care)` | Are the other ways to make a pattern. |
@@ -92,6 +93,7 @@ If the driver died halfway through a replacement, with both versions of the rule
 - **Spacing** (spacing.stet, congestion.stet). If chains keep being long or slow to find, or throw rules far out of order, the rules nearby slide apart, which brings free rows to where the new rules are arriving. A slide is spread over the inserts and replacements that follow.
 - **Reordering** (reorder.stet). If the new rule links two unrelated rules that are the wrong way round, they're swapped first. One free row is always enough.
 - **Writing** (rows.stet). A rule is copied before it's erased, and registers that are already right aren't written.
+- **Removing several** (tcam.stet). Every id is checked first. The rows are then disabled from the last up, so a packet never falls through to a rule that's about to go.
 - **Repair** (tcam.stet). One bad register takes one write. If an enabled row has more, its rule is copied to another row before the bad one is disabled.
 - **Resuming** (resume.stet). Rules keep the rows that are right and in order (matching.stet). The missing rules go in from the highest priority down, and then the stale rows go out from the last up (changeover.stet). If many are missing and chains get long, the table slides apart to make room for them all.
 

@@ -16,6 +16,7 @@ pub fn mirror_sees_every_write<n>(rule: Rule<n>) {
   table.replace(id, rule)
   table.scrub(1)
   _ = table.remove(id)
+  _ = table.remove_many([table.insert(rule)])
   listing = table.list()
   _ = Table<n>.resume(listing.entries, listing.next_id)
 }

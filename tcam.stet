@@ -65,6 +65,7 @@ pub unique type Table<n> {
 pub data WrongChip { row_count: Size, key_words: Size }
 pub data Full { capacity: Size }
 pub data UnknownRule { id: RuleId }
+pub data RepeatedRule { id: RuleId }
 
 WrongChip is Shown {
   fn text(self) -> Text {
@@ -78,6 +79,10 @@ Full is Shown {
 
 UnknownRule is Shown {
   fn text(self) -> Text { "rule {Int(@id)} isn't in the table" }
+}
+
+RepeatedRule is Shown {
+  fn text(self) -> Text { "rule {Int(@id)} is named twice" }
 }
 
 // Takes over a chip, and disables any rows that are enabled in it.
@@ -261,6 +266,30 @@ pub fn Table.remove(edit self, id: RuleId) -> Rule<n>? uses Registers {
   rows.disable(row, edit @chip)
   proof answers.mending_keeps_agreement(old @chip, @chip, (old self).held(), row, none)
   rule
+}
+
+// Removes some rules as one change, with one write each, and returns them in the order of `ids`.
+// It's refused for the first id that isn't in the table or has come before, and then does nothing.
+pub fn Table.remove_many(edit self, ids: [RuleId]) -> List<Rule<n>> fails UnknownRule | RepeatedRule
+    uses Registers {
+  var leaving = @rows_of(ids)
+  removed = leaving.map(row => @layout.entries.rule(row))
+
+  // From the last row up, so that a packet never falls through to a rule that's about to go.
+  leaving.sort_by_int(row => row)
+  for _, row in reverse leaving { _ = @remove(@layout.entries.id(row)) }
+  removed
+}
+
+fn Table.rows_of(self, ids: [RuleId]) -> List<Size> fails UnknownRule | RepeatedRule {
+  var found = List<Size>(), seen = Set<Int>()
+  for id in ids {
+    row = @row_of(id) else fail UnknownRule { id }
+    if not seen.add(Int(id)) { fail RepeatedRule { id } }
+    found.push(row)
+  }
+
+  found
 }
 
 // Reads back the next few rows, repairs any that are corrupt, and returns the numbers of those.

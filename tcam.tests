@@ -100,6 +100,102 @@ test "a removed rule's id finds nothing" with Registers = SimulatedChip<1>.new(2
   expect Registers.writes == writes and table.size() == 1
 }
 
+// 10.0.0.0/8, 11.0.0.0/8, 12.0.0.0/8 and a default.
+const four_rules: List<Rule<1>> = [
+  rule("00001010", priority: 8, action: 1),
+  rule("00001011", priority: 8, action: 2),
+  rule("00001100", priority: 8, action: 3),
+  rule("*", priority: 0, action: 9),
+]
+
+fn table_of(rules: [Rule<1>]) -> Table<1> {
+  var table = Table<1>.open()
+  for each in rules { _ = table.insert(each) }
+  table
+}
+
+fn ids_of(numbers: [Int]) -> List<RuleId> { numbers.map(number => RuleId(number)) }
+
+test "several rules are removed with a write each, and returned in the order of their ids"
+    with Registers = SimulatedChip<1>.new(8) {
+  var table = table_of(four_rules)
+  staying = ids_of([1, 3])
+  (rows_before, writes, moves) =
+    (staying.map(id => table.row_of(id)), Registers.writes, table.moves)
+
+  expect table.remove_many(ids_of([2, 0])) == [four_rules[2], four_rules[0]]
+  expect Registers.writes == writes + 2 and table.moves == moves
+  expect Registers.lookup([0x0a00_0001]) == 9 and Registers.lookup([0x0c00_0001]) == 9
+  expect Registers.lookup([0x0b00_0001]) == 2
+  expect table.list().entries.map(entry => entry.id) == staying and Int(table.list().next_id) == 4
+  expect staying.map(id => table.row_of(id)) == rows_before
+}
+
+test "a removal of several is refused for its first wrong id, and does nothing"
+    with Registers = SimulatedChip<1>.new(8) {
+  var table = table_of(four_rules)
+  (listing, writes) = (table.list(), Registers.writes)
+
+  expect table.remove_many(ids_of([0, 7, 1])) fails UnknownRule { id } and Int(id) == 7
+  expect table.remove_many(ids_of([7, 7])) fails UnknownRule { id } and Int(id) == 7
+  expect table.remove_many(ids_of([7, 0, 0])) fails UnknownRule { id } and Int(id) == 7
+  expect table.remove_many(ids_of([1, 0, 1])) fails RepeatedRule { id } and Int(id) == 1
+  expect table.remove_many(ids_of([0, 0, 7])) fails RepeatedRule { id } and Int(id) == 0
+  expect table.remove_many(ids_of([2, -1])) fails UnknownRule { id } and Int(id) == -1
+  expect table.remove_many(ids_of([0, 1, 1, 0])) fails RepeatedRule { id } and Int(id) == 1
+  expect table.remove_many(ids_of([0, 7, 0])) fails UnknownRule { id } and Int(id) == 7
+  expect Registers.writes == writes and table.list() == listing
+
+  _ = table.remove(RuleId(0))
+  expect table.remove_many(ids_of([1, 0])) fails UnknownRule { id } and Int(id) == 0
+  expect Registers.writes == writes + 1 and Registers.lookup([0x0b00_0001]) == 2
+}
+
+test "removing no rules writes nothing, in an empty table or a full one"
+    with Registers = SimulatedChip<1>.new(5) {
+  var table = table_of(four_rules[..each(0, 4)])
+  (listing, writes) = (table.list(), Registers.writes)
+  expect table.remove_many([]).is_empty()
+  expect Registers.writes == writes and table.list() == listing
+}
+
+test "a full table can be emptied in one call, and filled again at once"
+    with Registers = SimulatedChip<1>.new(4) {
+  var table = table_of(four_rules[..3])
+  writes = Registers.writes
+
+  _ = table.remove_many(ids_of([1, 2, 0]))
+  expect Registers.writes == writes + 3 and not Registers.rows.any(row => row.is_enabled())
+  expect table.scrub(4).is_empty() and Registers.writes == writes + 3
+  expect four_rules[..3].map(each => table.insert(each)) == ids_of([3, 4, 5])
+  expect table.insert(four_rules[3]) fails Full { capacity: 3 }
+}
+
+test "rules whose ids are far apart are removed in one call"
+    with Registers = SimulatedChip<1>.new(8) {
+  ids = ids_of([7, 5_000_000_000])
+  wanted = List.filled_by(2, index => Entry { id: ids[index], rule: four_rules[index] })
+  var table = Table<1>.resume(wanted, RuleId(5_000_000_001))
+  writes = Registers.writes
+
+  expect table.remove_many(ids) == four_rules[..2] and Registers.writes == writes + 2
+  expect Int(table.insert(four_rules[2])) == 5_000_000_001
+}
+
+test "no packet falls through to a rule that's leaving in the same call" {
+  var rig = Rig.new(8)
+  for priority in [2, 0, 3, 1] {
+    added = ModelRule { text: "*****", priority, action: u32(priority) }
+    rig.ids.push(with Registers = edit rig.watched { rig.table.insert(added.real()) })
+  }
+
+  rig.watched.history.clear()
+  leaving = each([0, 2, 3], [0, 3, 2], [2, 0, 3], [2, 3, 0], [3, 0, 2], [3, 2, 0])
+  _ = with Registers = edit rig.watched { rig.table.remove_many(leaving.map(at => rig.ids[at])) }
+  expect rig.watched.history.map(chip => chip.lookup([0, 0]) else panic("a rule stays"))
+    == [3, 3, 0]
+}
+
 test "a list has the rules by id and the next id, and doesn't touch the chip"
     with Registers = SimulatedChip<1>.new(4) {
   var table = Table<1>.open()
