@@ -26,13 +26,19 @@ fn Rig.random_rule(edit self, edit rng: Rng) -> ModelRule {
   random_rule(edit rng, @last_action)
 }
 
-// Inserts, replaces or removes a rule. The table is nearly full most of the time.
+// Inserts, replaces or removes a rule, or removes several. The table is nearly full most of the
+// time.
 fn Rig.change(edit self, edit rng: Rng) {
   if @rules.is_empty() or (@rules.size < @watched.chip.rows.size - 1 and rng.chance(0.8)) {
     added = @random_rule(edit rng)
     id = with Registers = edit @watched { @table.insert(added.real()) }
     @ids.push(id)
     @rules.push(added)
+    return
+  }
+
+  if rng.chance(0.1) {
+    @remove_many(edit rng)
     return
   }
 
@@ -44,6 +50,22 @@ fn Rig.change(edit self, edit rng: Rng) {
 
   removed = with Registers = edit @watched { @table.remove(@ids.remove(index)) }
   expect removed == @rules.remove(index).real()
+}
+
+// Removes any number of the rules, in any order.
+fn Rig.remove_many(edit self, edit rng: Rng) {
+  var leaving = List<RuleId>(), expected = List<Rule<2>>()
+  count = rng.between(0, @ids.size)
+  for _ in 0..count {
+    index = rng.below(@ids.size)
+    leaving.push(@ids.remove(index))
+    expected.push(@rules.remove(index).real())
+  }
+
+  (rows_before, writes) = (@ids.map(id => @table.row_of(id)), @watched.chip.writes)
+  removed = with Registers = edit @watched { @table.remove_many(leaving) }
+  expect removed == expected and @watched.chip.writes == writes + leaving.size
+  expect @ids.map(id => @table.row_of(id)) == rows_before
 }
 
 // Changes some parts of a rule, and perhaps none. The checks tell rules apart by their actions, so
@@ -423,7 +445,7 @@ test "a sorted load takes few moves though the table has some rules already" {
 
 shared port SharedRig = Rig { make_change, damage_and_scrub, finish }
 
-fn Rig.make_change(edit self, seed: Int) fails Full | UnknownRule {
+fn Rig.make_change(edit self, seed: Int) fails Full | UnknownRule | RepeatedRule {
   var rng = random.new(seed)
   @change(edit rng)
 }
@@ -510,6 +532,8 @@ test "only a change that needs a row goes on with a slide"
   expect table.remove(ids[10]) is not none and Registers.writes == writes + 1
   table.replace(ids[0], rule("0".repeat(11), priority: 0, action: 7))
   expect Registers.writes == writes + 2 and table.layout.is_sliding()
+  _ = table.remove_many(ids[20..23])
+  expect Registers.writes == writes + 5 and table.layout.is_sliding()
 
   _ = table.insert(rule("1".repeat(11), priority: 0))
   expect table.moves == moves + 500

@@ -55,6 +55,11 @@ fn Switch.make_a_call(edit self, rules: Rules, edit rng: Rng) {
     return
   }
 
+  if rng.chance(0.1) {
+    @remove_many(edit rng)
+    return
+  }
+
   match rng.below(4) {
     0 => {
       id = @wanted.entries.remove(rng.below(size)).id
@@ -70,6 +75,13 @@ fn Switch.make_a_call(edit self, rules: Rules, edit rng: Rng) {
       with Registers = edit @recorded { @table.replace(entry.id, entry.rule) }
     }
   }
+}
+
+fn Switch.remove_many(edit self, edit rng: Rng) {
+  count = rng.between(0, min(@wanted.entries.size, 5))
+  ids = rng.sample(@wanted.entries, count).map(entry => entry.id)
+  @wanted.entries.retain(entry => not ids.has(entry.id))
+  _ = with Registers = edit @recorded { @table.remove_many(ids) }
 }
 
 fn Switch.corrupt_and_repair(edit self, rules: Rules, edit rng: Rng) {

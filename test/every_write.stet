@@ -25,6 +25,10 @@ fn fill_and_change<n>(
   }
 
   table.check_all(edit rng)
+
+  table.remove_many(changes * 2, edit rng)
+  for _ in 0..changes { table.insert(make_rule(edit rng)) }
+  table.check_all(edit rng)
 }
 
 fn main() {

@@ -55,6 +55,7 @@ fn fill_and_drain(edit rng: Rng) {
 
     table.check_all(edit rng)
     left = if rng.chance(0.2) { 0 } else { rng.below(row_count) }
+    if rng.chance(0.3) { table.remove_many(max(table.size() - left, 0), edit rng) }
     while table.size() > left { table.remove_any(edit rng) }
   }
 }

@@ -25,7 +25,7 @@ pub type CheckedChip<n> {
   pub is_thorough: Bool = true,
   pub readonly known: List<Held<n>> = [],
   pub readonly copies: List<Int> = [],
-  leaving: Held<n>? = none,
+  leaving: List<Held<n>> = [],
   arriving: Held<n>? = none,
   damage: Damage<n>? = none,
   overwritten: List<(Size, Row<n>)> = [],
@@ -36,7 +36,7 @@ pub fn CheckedChip.new(row_count: Size, seed: Int) -> CheckedChip<n> {
   CheckedChip { chip: SimulatedChip<n>.new(row_count), rng: random.new(seed) }
 }
 
-pub fn CheckedChip.expect_change(edit self, leaving: Held<n>?, arriving: Held<n>?) {
+pub fn CheckedChip.expect_change(edit self, take leaving: List<Held<n>>, arriving: Held<n>?) {
   (@leaving, @arriving, @damage) = (leaving, arriving, none)
   @overwritten.clear()
   if arriving is some(held) {
@@ -111,7 +111,9 @@ fn pattern_in<n>(row: Row<n>) -> Pattern<n> { Pattern.new(row.value, row.care) }
 
 fn CheckedChip.forget_copy(edit self, action: u32) {
   @copies[action] -= 1
-  if @copies[action] == 0 and @leaving?.rule.action != action { panic("a rule was lost") }
+  if @copies[action] == 0 and not @leaving.any(held => held.rule.action == action) {
+    panic("a rule was lost")
+  }
 }
 
 fn CheckedChip.check_enabled(self, row: Size) {
@@ -136,6 +138,12 @@ fn CheckedChip.check_packets(edit self, pattern: Pattern<n>) {
     targets.push(intersection(pattern, rivals[@rng.below(rivals.size)].rule.pattern))
   }
 
+  for held in @leaving {
+    if held.rule.pattern != pattern and held.rule.pattern.overlaps(pattern) {
+      targets.push(intersection(pattern, held.rule.pattern))
+    }
+  }
+
   if @damage is some(damage) {
     corrupt = pattern_in(damage.chip.rows[damage.row])
     if corrupt.overlaps(pattern) { targets.push(intersection(pattern, corrupt)) }
@@ -150,7 +158,9 @@ fn CheckedChip.check_packets(edit self, pattern: Pattern<n>) {
       answer(best, @leaving, key)
     }
 
-    if not [before, answer(best, @arriving, key)].has(@chip.lookup(key)) {
+    if not [before, answer(best, [@arriving].filter_map(held => held), key)].has(
+      @chip.lookup(key)
+    ) {
       panic("a packet got neither answer after a write")
     }
   }
@@ -170,6 +180,6 @@ pub fn winner<n>(rules: [Held<n>], key: [u32; n]) -> Held<n>? {
   rules.filter(held => held.rule.pattern.matches(key)).max_by(held => held.rank())
 }
 
-fn answer<n>(best: Held<n>?, changing: Held<n>?, key: [u32; n]) -> u32? {
-  winner([best, changing].filter_map(held => held), key)?.rule.action
+fn answer<n>(best: Held<n>?, changing: [Held<n>], key: [u32; n]) -> u32? {
+  winner([best].filter_map(held => held) + changing, key)?.rule.action
 }

@@ -26,7 +26,7 @@ pub fn CheckedTable.size(self) -> Size { @checked.staying.size }
 
 pub fn CheckedTable.insert(edit self, rule: Rule<n>) {
   var held = Held { id: RuleId(0), age: @checked.known.size, rule: @numbered(rule) }
-  @checked.expect_change(leaving: none, arriving: held)
+  @checked.expect_change(leaving: [], arriving: held)
   held.id = with Registers = edit @checked { @table.insert(held.rule) }
   @check_moves(rows => needed_moves.to_place(rows, held))
   @checked.staying.push(held)
@@ -52,7 +52,7 @@ pub fn CheckedTable.replace_any(edit self, rule: Rule<n>, edit rng: Rng) {
 pub fn CheckedTable.replace(edit self, index: Size, rule: Rule<n>) {
   leaving = @checked.staying.swap_remove(index)
   held = Held { ..leaving, rule: @numbered(rule) }
-  @checked.expect_change(leaving, arriving: held)
+  @checked.expect_change([leaving], arriving: held)
   with Registers = edit @checked { @table.replace(held.id, held.rule) }
   @check_moves(rows => needed_moves.to_place(rows, held))
   @checked.staying.push(held)
@@ -63,11 +63,26 @@ pub fn CheckedTable.remove_any(edit self, edit rng: Rng) { @remove(rng.below(@si
 
 pub fn CheckedTable.remove(edit self, index: Size) {
   leaving = @checked.staying.swap_remove(index)
-  @checked.expect_change(leaving, arriving: none)
+  @checked.expect_change([leaving], arriving: none)
   writes = @checked.chip.writes
   removed = with Registers = edit @checked { @table.remove(leaving.id) }
   if removed != leaving.rule { panic("another rule was removed") }
   if @checked.chip.writes != writes + 1 { panic("a removal wasn't one write") }
+  @finish_change()
+}
+
+// Removes some rules at random, in one call.
+pub fn CheckedTable.remove_many(edit self, count: Size, edit rng: Rng) {
+  var leaving = List<Held<n>>()
+  for _ in 0..count {
+    leaving.push(@checked.staying.swap_remove(rng.below(@size())))
+  }
+
+  @checked.expect_change(leaving, arriving: none)
+  writes = @checked.chip.writes
+  removed = with Registers = edit @checked { @table.remove_many(leaving.map(held => held.id)) }
+  if removed != leaving.map(held => held.rule) { panic("other rules were removed") }
+  if @checked.chip.writes != writes + count { panic("a removal wasn't one write for each rule") }
   @finish_change()
 }
 
@@ -98,7 +113,7 @@ fn CheckedTable.check_moves(edit self, count_needed: fn([Held<n>?]) -> Int?) {
 }
 
 fn CheckedTable.finish_change(edit self) {
-  @checked.expect_change(leaving: none, arriving: none)
+  @checked.expect_change(leaving: [], arriving: none)
   @read_back_healthy(2)
 }
 
