@@ -123,6 +123,8 @@ These are restarts of the same switch. A resume reads every row, and while it pl
 
 In 1,000 draws of the last, the most was 3,993 writes. If much of the list is missing from the chip, expect up to about two moves for each rule on it or in the list. Changing a third of the priorities or more takes about five.
 
+Removing one next hop's 14,701 routes from the 940,000 takes a write each, and 7 ms in one call. Two to a call, as many take 5 ms in all. To measure that, run `stet build bench/withdrawal.stet -o tmp/withdrawal && tmp/withdrawal`.
+
 These are the means for an insert, in tables that are filled to the last row. To measure them, run `stet build bench/main.stet -o tmp/bench && tmp/bench 65536`.
 
 | Rules | Rows | Filling in random order | Changing at 90% full | Changing when full |
