@@ -155,13 +155,14 @@ A change's own moves have no limit, so if rules overlap heavily, leave a tenth o
 
 ## What's proved, checked and tested
 **Proved,** for a table of any size, with any rules, and for every packet:
-- After every write of an insert, a replacement, a removal or a scrub, a packet gets the answer from either before or after the change, unless a corrupt row matches it or should. That answer is the action of the matching rule with the highest priority, or in a tie, of the oldest.
+- After every write of an insert, a replacement, a removal of one rule or several, or a scrub, a packet gets the answer from either before or after the change, unless a corrupt row matches it or should. That answer is the action of the matching rule with the highest priority, or in a tie, of the oldest.
 - A row is disabled, or found disabled, before a rule is written to it, and is only enabled once it has the whole rule. An edit or a repair in place writes to an enabled row at most once, and only if that makes it whole.
 - In the driver's record, overlapping rules are in order after every move and every change. Each row of the chip that agreed with that record before a call agrees with it afterward.
-- A change adds, replaces or removes just the rule that it names, `get` and `size` report just those rules, and no id is returned twice.
+- A change adds, replaces or removes just the rules that it names, `get` and `size` report just those rules, and no id is returned twice.
 - An insert is only refused if the table is at its capacity, and a replacement only if its id isn't in the table. A refusal writes nothing.
+- `remove_many` frees and disables the rows of just the rules that it names, in at most one write for each, and returns those rules in the order that their ids were given. Every other row, in the record and on the chip, stays as it was, and so does the next id. It's refused just when an id isn't in the table or is repeated. The refusal names the first such id and says which way it's wrong, and nothing is changed or written.
 - Each row that `scrub` reads back is right afterward, however many were corrupt, so one pass repairs them all. No change of the rules sets a pass back. It reports no healthy row, and writes nothing to a healthy chip. While it repairs a chip's only corrupt row, every packet gets the corrupt answer or the right one.
-- Sliding rules aside never takes an insert or a replacement beyond the moves of its chain and as many again, or 500 if that's more. A repair slides nothing, and a removal is at most one write. That the chain is no longer than the change needs is only tested.
+- Sliding rules aside never takes an insert or a replacement beyond the moves of its chain and as many again, or 500 if that's more. A repair slides nothing, and a removal is at most one write for each rule. That the chain is no longer than the change needs is only tested.
 - After every write of a resume, a packet gets the answer that the chip gave when it began, or the list's, whatever the chip held. Afterward every row is right, the table has just the listed rules under their ids and in order, and its ids go on from the next id. Each rule that a resume writes is within the limit on sliding above.
 - A resume is refused for its chip, its number of rules or its ids just when one of those is wrong, and no refusal writes anything. That it's refused for too few rows no more often than is said above is only tested.
 - `list` gives each of the table's rules once, lowest id first, and the next id. It doesn't touch the chip.
@@ -185,6 +186,7 @@ A resume's plan is checked too, but as it's carried out: that the rules go in fr
 - Moves and writes are few: a chain is a shortest one in its direction, a small change is made in place, and the mean stays low in nine orders of arrival while a fifth of the rows are free.
 - No change makes more moves for later rules than a shortest chain would take, or than 500. A change that needs a reordering isn't judged by that, though no insert of the five loads above may take over 1,000.
 - With a million routes, no load or broad rule keeps the driver busy for 100 times as long as a plain load.
+- Removing some 14,700 of a million routes takes under a second, in one call or two to a call.
 - Between the writes of one change, the chip's overlapping rows are in order too. The proofs only say what packets get there.
 - Resuming a chip that's right writes nothing, and a rule that's only left out takes one write. A resume is accepted within the limit above, after any write of any call or of another resume, and without the rules that a refusal names. Later changes then cost about what they usually do.
 - `scrub` returns the number of the row that was corrupt.

@@ -4,7 +4,7 @@
 import ./entries { Entry, RuleId }
 import ./layout { Move }
 import ./mirror { Mirror, first_hit, hit, is_on, shows }
-import ./order { after_move, is_in_order, is_safe }
+import ./order { after_move, is_in_order, is_rising, is_safe, without_rows }
 import ./pattern { Pattern, Rule, overlap }
 import ./simulator { Row }
 
@@ -207,6 +207,28 @@ pub proof fn clearing_exposes_nothing(before: [u32?], now: [u32?], after: [u32?]
   }
 
   claim first_hit(now) == first_hit(before) or first_hit(now) == first_hit(after)
+}
+
+// If some rows are freed from the last up, a packet's answer changes once at most.
+pub proof fn later_rows_can_go_first<n>(
+  held: [Entry<n>?],
+  leaving: [Size],
+  index: Int,
+  key: [u32; n],
+) {
+  require is_rising(leaving), 0 <= index < leaving.size
+
+  spec last = without_rows(held, leaving[index + 1..])
+  spec now = without_rows(held, leaving[index..])
+  claim right_answer(last, key) == right_answer(held, key)
+    or right_answer(last, key) == right_answer(now, key)
+
+  first = leaving[index] + 1
+  prove every row in 0..held.size {
+    last[row] == if row < first { held[row] } else { now[row] }
+  }
+
+  clearing_exposes_nothing(rule_hits(held, key), rule_hits(last, key), rule_hits(now, key), first)
 }
 
 // No packet reaches a row if an earlier one has the same pattern.

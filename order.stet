@@ -83,6 +83,25 @@ pub spec fn is_part_of<n>(some_rows: [Entry<n>?], held: [Entry<n>?]) -> Bool {
   }
 }
 
+// What the rows hold once some of them have been freed.
+pub spec fn without_rows<n>(held: [Entry<n>?], freed: [Size]) -> [Entry<n>?] {
+  opaque
+
+  claim result.size == held.size and every row in 0..held.size {
+    result[row] == if (any each in freed { each == row }) { none } else { held[row] }
+  }
+
+  first = freed.first() else return held
+  rest = without_rows(held, freed[1..])
+  if first < held.size { rest.with_item_at(first, none) } else { rest }
+}
+
+pub spec fn is_rising(rows: [Size]) -> Bool {
+  every later in 0..rows.size {
+    every earlier in 0..later { rows[earlier] < rows[later] }
+  }
+}
+
 pub spec fn rule_count<n>(held: [Entry<n>?]) -> Int { held.count(each => each is not none) }
 
 pub proof fn moves_keep_the_rules<n>(held: [Entry<n>?], moves: [Move<n>], moved: [Entry<n>?]) {

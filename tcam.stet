@@ -13,7 +13,7 @@ import ./entries
 import ./homes { Homes }
 import ./layout { Layout }
 import ./mirror { Mirror }
-import ./order { after_moves, has_unique_ids, is_part_of, rule_count }
+import ./order { after_moves, has_unique_ids, is_part_of, is_rising, rule_count, without_rows }
 import ./pattern
 import ./registers { Registers }
 import ./rows
@@ -272,24 +272,102 @@ pub fn Table.remove(edit self, id: RuleId) -> Rule<n>? uses Registers {
 // It's refused for the first id that isn't in the table or has come before, and then does nothing.
 pub fn Table.remove_many(edit self, ids: [RuleId]) -> List<Rule<n>> fails UnknownRule | RepeatedRule
     uses Registers {
+  spec before = old self
+  claim succeeds == before.has_each_once(ids)
+  claim if fails { Registers.write never called and identical(self, before) }
+
+  // A refusal names the first id that's wrong, and says which way.
+  claim every index, wrong in ids {
+    if before.has_each_once(ids[..index]) {
+      (if not before.has_id(wrong) { fails UnknownRule { id } and id == wrong })
+        and (if ids[..index].has(wrong) { fails RepeatedRule { id } and id == wrong })
+    }
+  }
+
+  claim if succeeds {
+    result.size == ids.size
+      and every index, id in ids { before.has(Entry { id, rule: result[index] }) }
+  }
+
+  // The named rules' rows are freed and disabled. Every other stays as it was, on the chip too.
+  claim if succeeds {
+    every row, held in before.held() {
+      if held is some(entry) and ids.has(entry.id) {
+        @held()[row] is none and @is_right(row)
+      } else {
+        @held()[row] == held and @chip.rows[row] == before.chip.rows[row]
+      }
+    }
+  }
+
+  claim Registers.write.calls.size <= ids.size and @moves == before.moves
+  claim @next_id == before.next_id
+
   var leaving = @rows_of(ids)
   removed = leaving.map(row => @layout.entries.rule(row))
-
-  // From the last row up, so that a packet never falls through to a rule that's about to go.
+  spec named = leaving
   leaving.sort_by_int(row => row)
-  for _, row in reverse leaving { _ = @remove(@layout.entries.id(row)) }
+  proof permutation_distinct(leaving, named, row => row)
+  prove every row, held in @held() {
+    named.has(row) == (held is some(entry) and ids.has(entry.id))
+  }
+
+  prove every row: Size { leaving.has(row) == named.has(row) }
+  @clear_rows(leaving)
   removed
 }
 
+// Checks the ids, and returns the row of each.
 fn Table.rows_of(self, ids: [RuleId]) -> List<Size> fails UnknownRule | RepeatedRule {
+  claim succeeds == @has_each_once(ids)
+  claim every index, wrong in ids {
+    if @has_each_once(ids[..index]) {
+      (if not @has_id(wrong) { fails UnknownRule { id } and id == wrong })
+        and (if ids[..index].has(wrong) { fails RepeatedRule { id } and id == wrong })
+    }
+  }
+
+  claim if succeeds {
+    @are_rows_of(result, ids) and result.all_distinct(row => row)
+  }
+
   var found = List<Size>(), seen = Set<Int>()
-  for id in ids {
+  for index, id in ids {
+    invariant @has_each_once(ids[..index]) and @are_rows_of(found, ids[..index])
+    invariant every number: Int {
+      seen.has(number) == any done in 0..index { Int(ids[done]) == number }
+    }
+
     row = @row_of(id) else fail UnknownRule { id }
     if not seen.add(Int(id)) { fail RepeatedRule { id } }
     found.push(row)
   }
 
   found
+}
+
+// Removes the rules in some rows, which are listed from the first down.
+fn Table.clear_rows(edit self, leaving: [Size]) {
+  spec before = old self
+  proved require is_rising(leaving)
+  proved require every row in leaving { row < @held().size and @held()[row] is not none }
+  claim @has_cleared(before, leaving) and @is_hitless(before)
+  claim Registers.write.calls.size <= leaving.size
+
+  // From the last row up, so that a packet never falls through to a rule that's about to go.
+  for index, row in reverse leaving {
+    invariant @has_cleared(before, leaving[index..])
+    invariant Registers.write.calls.size <= leaving.size - index
+    invariant @is_hitless(before)
+
+    spec last = self
+    _ = @remove(@layout.entries.id(row))
+    prove @held() == last.held().with_item_at(row, none)
+      and @chip.changed_only(last.chip, row)
+      and @is_right(row)
+    prove @has_cleared(before, leaving[index..])
+    proof answers.later_rows_can_go_first(before.held(), leaving, index, @chip.packet)
+  }
 }
 
 // Reads back the next few rows, repairs any that are corrupt, and returns the numbers of those.
@@ -516,6 +594,27 @@ spec fn Table.has(self, entry: Entry<n>) -> Bool { @held().has(entry) }
 
 spec fn Table.has_id(self, id: RuleId) -> Bool {
   any held in @held() { held?.id == id }
+}
+
+// Whether each id is in the table, and none is repeated.
+spec fn Table.has_each_once(self, ids: [RuleId]) -> Bool {
+  every index, id in ids {
+    @has_id(id) and every earlier in 0..index { ids[earlier] != id }
+  }
+}
+
+spec fn Table.are_rows_of(self, found: [Size], ids: [RuleId]) -> Bool {
+  found.size == ids.size
+    and every index, row in found { row < @held().size and @held()[row]?.id == ids[index] }
+}
+
+// Whether some rows have been freed and disabled, and the others are as they were.
+spec fn Table.has_cleared(self, before: Table<n>, cleared: [Size]) -> Bool {
+  @held() == without_rows(before.held(), cleared)
+    and @chip.goes_on_from(before.chip)
+    and every row in 0..@held().size {
+      if cleared.has(row) { @is_right(row) } else { @chip.rows[row] == before.chip.rows[row] }
+    }
 }
 
 spec fn Table.has_same_rules(self, before: Table<n>) -> Bool {

@@ -138,7 +138,7 @@ fn table_of(rules: [Rule<1>]) -> Table<1> {
 
 fn ids_of(numbers: [Int]) -> List<RuleId> { numbers.map(number => RuleId(number)) }
 
-test "several rules are removed with a write each, and returned in the order of their ids"
+test "several rules are removed with a write each, and returned in the order given"
     with Registers = SimulatedChip<1>.new(8) {
   var table = table_of(four_rules)
   staying = ids_of([1, 3])
