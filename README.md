@@ -157,17 +157,17 @@ A change's own moves have no limit, so if rules overlap heavily, leave a tenth o
 **Proved,** for a table of any size, with any rules, and for every packet:
 - After every write of an insert, a replacement, a removal of one rule or several, or a scrub, a packet gets the answer from either before or after the change, unless a corrupt row matches it or should. That answer is the action of the matching rule with the highest priority, or in a tie, of the oldest.
 - A row is disabled, or found disabled, before a rule is written to it, and is only enabled once it has the whole rule. An edit or a repair in place writes to an enabled row at most once, and only if that makes it whole.
-- In the driver's record, overlapping rules are in order after every move and every change. Each row of the chip that agreed with that record before a call agrees with it afterward.
+- In the driver's record of which rule belongs in each row, overlapping rules are in order after every move and every change. Each row of the chip that agreed with that record before a call agrees with it afterward.
 - A change adds, replaces or removes just the rules that it names, `get` and `size` report just those rules, and no id is returned twice.
 - An insert is only refused if the table is at its capacity, and a replacement only if its id isn't in the table. A refusal writes nothing.
 - `remove_many` frees and disables the rows of just the rules that it names, in at most one write for each, and returns those rules in the order that their ids were given. Every other row, in the record and on the chip, stays as it was, and so does the next id. It's refused just when an id isn't in the table or is repeated. The refusal names the first such id and says which way it's wrong, and nothing is changed or written.
-- Each row that `scrub` reads back is right afterward, however many were corrupt, so one pass repairs them all. No change of the rules sets a pass back. It reports no healthy row, and writes nothing to a healthy chip. While it repairs a chip's only corrupt row, every packet gets the corrupt answer or the right one.
-- Sliding rules aside never takes an insert or a replacement beyond the moves of its chain and as many again, or 500 if that's more. A repair slides nothing, and a removal is at most one write for each rule. That the chain is no longer than the change needs is only tested.
+- Each row that `scrub` reads back is right afterward, however many were corrupt, so one pass repairs them all. Changing the rules doesn't restart a pass. It reports no healthy row, and writes nothing to a healthy chip. While it repairs a chip's only corrupt row, every packet gets the corrupt answer or the right one.
+- To make room for later rules, an insert or a replacement slides others aside by at most 500 moves, or by as many as its own chain took if that's more. A repair slides nothing, and a removal is at most one write for each rule. That the chain is counted rightly, and is no longer than the change needs, is only tested.
 - After every write of a resume, a packet gets the answer that the chip gave when it began, or the list's, whatever the chip held. Afterward every row is right, the table has just the listed rules under their ids and in order, and its ids go on from the next id. Each rule that a resume writes is within the limit on sliding above.
 - A resume is refused for its chip, its number of rules or its ids just when one of those is wrong, and no refusal writes anything. That it's refused for too few rows no more often than is said above is only tested.
 - `list` gives each of the table's rules once, lowest id first, and the next id. It doesn't touch the chip.
 - Opening a table disables every row. Meanwhile, a packet gets the answer that it had or none.
-- Two patterns count as overlapping exactly when some packet matches both. The scan, its ranges of priorities, the tree and the stretches miss no overlap that could put two rules out of order.
+- Two patterns count as overlapping exactly when some packet matches both. The driver's searches miss no overlap that could put two rules out of order.
 
 **Checked on every call.** The proofs don't follow how a plan is found. They rely on three checks of it, which are proved to let no unsafe plan through. If one failed, the driver would panic without writing any of the plan.
 - A new rule's row is in order with each rule that it overlaps. A rule that takes a row in a stretch is proved to be, and isn't checked.
@@ -177,7 +177,8 @@ A change's own moves have no limit, so if rules overlap heavily, leave a tenth o
 A resume's plan is checked too, but as it's carried out: that the rules go in from the highest priority down, that what goes early or comes late is hidden by a row with the same pattern, and that the rows end up with the list's rules in order. If one of those checks failed, the driver would panic partway through, and the proof says nothing of that call.
 
 **Where the proofs stop.**
-- They don't say that a call finishes or never panics.
+- They don't say that a call finishes, how long it takes, or that it never panics.
+- What `open` and `resume` do to the chip, and the limit on sliding, are proved of the inner function that does that work. That the call makes no other writes before or after it is only tested.
 - They're about a model of the chip (mirror.stet), which may hold anything when a call starts. They assume that each write takes effect, and that the call's reads agree with that model. So if a row is corrupted in the middle of a call, they promise that call's packets nothing, though the record stays right and a later pass repairs the row. The simulated chip is proved to act as the model does (proved.stet), but a provider for real hardware isn't.
 - The code is the same for every key width, but the proofs are checked at 1, 3 and 16 words, and most at 4 too.
 
