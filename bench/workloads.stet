@@ -39,6 +39,39 @@ pub fn distinct_prefixes(edit rng: Rng, count: Size) -> List<Prefix> {
   prefixes
 }
 
+// Routes with 64 next hops, whose destination is the given word of the key.
+pub fn routes<n>(edit rng: Rng, count: Size, word: Size) -> List<Rule<n>> {
+  distinct_prefixes(edit rng, count).map(prefix => Rule {
+    pattern: with_prefix(Pattern<n>.anything(), 32 * word, prefix.length, prefix.address),
+    priority: prefix.length,
+    action: u32(rng.below(64)),
+  })
+}
+
+pub type Order = shuffled | by_address | longest_first | shortest_first
+
+// Takes routes that are in no order.
+pub fn in_order<n>(take rules: List<Rule<n>>, order: Order) -> List<Rule<n>> {
+  match order {
+    :shuffled => {}
+    :by_address => rules.sort_by(rule => (rule.pattern.value, rule.priority))
+    :longest_first => rules.sort_by_int(rule => -rule.priority)
+    :shortest_first => rules.sort_by_int(rule => rule.priority)
+  }
+
+  rules
+}
+
+// A blocklist, in which each rule is for one source and any destination, so it overlaps every
+// route.
+pub fn blocks(count: Size) -> List<Rule<2>> {
+  List.filled_by(count, index => Rule {
+    pattern: Pattern<2>.anything().with_field(0, 32, u32(0x0a00_0000 + index)),
+    priority: 1000,
+    action: 99,
+  })
+}
+
 fn random_length(edit rng: Rng) -> u8 {
   u8(8 + (rng.weighted(length_weights) else panic("the weights are positive")))
 }
