@@ -41,34 +41,40 @@ pub fn Layout.adopt_last(edit self, row: Size, entry: Entry<n>) {
 
 // The lowest among a rule and those that overlap it above a row.
 fn Layout.lowest_priority(edit self, rule: Rule<n>, row: Size) -> Int {
-  var lowest = rule.priority
-  if @ask_tree(rule.pattern, row) is not none {
-    for other in @candidates {
-      if @entries.pattern(other).overlaps(rule.pattern) {
-        lowest = min(lowest, @entries.priority(other))
+  var lowest = rule.priority, effort = 0
+  for part in 0..@forest.part_count() {
+    if @ask_tree(part, rule.pattern, row, edit effort) {
+      for other in @candidates {
+        if @entries.pattern(other).overlaps(rule.pattern) {
+          lowest = min(lowest, @entries.priority(other))
+        }
       }
+
+      continue
     }
 
-    return lowest
+    var rest = Span { direction: :up, first: row - 1, last: 0 }
+    loop {
+      other = @entries.scan(
+        rule.pattern,
+        rest,
+        @forest.rows_in(part),
+        edit effort,
+        range => range.lowest < lowest,
+        other => @entries.priority(other) < lowest,
+      ) else break
+
+      (lowest, rest.first) = (@entries.priority(other), other - 1)
+    }
   }
 
-  var rest = Span { direction: :up, first: row - 1, last: 0 }
-  loop {
-    other = @entries.scan(
-      rule.pattern,
-      rest,
-      edit @meter.effort,
-      range => range.lowest < lowest,
-      other => @entries.priority(other) < lowest,
-    ) else return lowest
-
-    (lowest, rest.first) = (@entries.priority(other), other - 1)
-  }
+  @meter.effort += effort
+  lowest
 }
 
 // Gets ready for changes. The searches so far say nothing about what theirs will cost.
 pub fn Layout.finish_adopting(edit self, take homes: Homes) {
   claim @entries.held == old @entries.held
 
-  (@homes, @tree, @meter) = (homes, none, Meter {})
+  (@homes, @forest, @meter) = (homes, Forest.empty(), Meter {})
 }

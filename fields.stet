@@ -18,6 +18,11 @@ pub spec fn Field.bits<n>(self, words: [u32; n]) -> u32 {
   ((words.get(@word) else 0) >> @shift) & @mask
 }
 
+// Whether a pattern cares about all of it.
+pub inline fn Field.is_fixed_in<n>(self, pattern: Pattern<n>) -> Bool {
+  @mask == 0 or @of(pattern.care) == @mask
+}
+
 // A field that scores less than this would rule out too few patterns to be worth a branch.
 const least_score = 0.05
 

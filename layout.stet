@@ -6,10 +6,10 @@ part adoption, chain, free_rows, overlaps, reorder, spacing
 import ./congestion { Congestion, rows_per_move }
 import ./curve { Band }
 import ./entries { Entries, Entry, RuleId, overlaps_at }
+import ./forest { Forest }
 import ./homes { Homes }
 import ./leftovers { Leftovers }
 import ./order { after_move, after_moves, fits_at, is_in_order, is_safe }
-import ./overlap_tree { OverlapTree }
 import ./packed_ints { PackedInts }
 import ./pattern { Pattern, Rule }
 import ./row_set { Direction, RowSet, Span }
@@ -40,14 +40,14 @@ pub data Placement<n> { moves: List<Move<n>>, chain_length: Size, row: Size, rep
 
 // `past_fences[Int(direction)]` has the distance from each row to the fence that a chain last found
 // for it, or 0. Nothing keeps those up to date, so one is checked before it's used.
-// `effort_without_tree` is what the slow scans for moves have taken since a tree was last built.
+// `effort_without_trees` is what the slow scans for moves have taken since trees were last built.
 // `planned_from` is what the rows held when the latest plan began.
 pub type Layout<n> {
   pub readonly entries: Entries<n>,
-  pub readonly tree: OverlapTree<n>? = none,
+  pub readonly forest: Forest<n>,
   candidates: List<Size> = [],
   meter: Meter = Meter {},
-  effort_without_tree: Int = 0,
+  effort_without_trees: Int = 0,
   past_fences: [PackedInts; 2],
   homes: Homes,
   congestion: Congestion,
@@ -59,7 +59,7 @@ pub type Layout<n> {
   // Where rules overlap, the one with the higher priority always has the earlier row.
   claim is_in_order(@entries.held)
   // Neither shortcut is ever out of date.
-  claim if @tree is some(tree) { tree.covers(@entries.held) }
+  claim @forest.covers(@entries.held)
   claim @stretches.suit(@entries.held)
 
 // The last overlapping row that has to come before a rule, and the first that has to come after.
@@ -102,6 +102,7 @@ pub fn Layout.new(row_count: Size) -> Layout<n> {
 
   Layout {
     entries: Entries.new(row_count),
+    forest: Forest.empty(),
     past_fences: [PackedInts.zeros(row_count), PackedInts.zeros(row_count)],
     homes: Homes.new(),
     congestion: Congestion.new(),
@@ -116,7 +117,7 @@ pub inline fn Layout.place(edit self, entry: Entry<n>) -> Placement<n> {
   require @entries.size < @entries.row_count
   claim result.leads(old @entries.held, entry, @entries.held)
 
-  if @tree is some(tree) { tree.prefetch(entry.rule.pattern) }
+  @forest.prefetch(entry.rule.pattern)
   @homes.note_arrival(entry.rule.priority, @entries)
   @congestion.note_arrival(entry.rule.priority, @entries)
   row = @row_in_stretch(entry) else return @place_by_search(entry)
@@ -320,7 +321,7 @@ inline fn Layout.record(edit self, row: Size, entry: Entry<n>) {
 
   // This is the only place where a rule gets a row, so it's where the order is kept.
   proof order.fitting_keeps_order(old @entries.held, row, entry)
-  if edit @tree is some(tree) { tree.add(row, entry.rule.pattern, @entries) }
+  @forest.add(row, entry.rule.pattern, @entries)
 }
 
 fn Layout.vacate(edit self, row: Size) -> Entry<n> {
@@ -328,10 +329,10 @@ fn Layout.vacate(edit self, row: Size) -> Entry<n> {
     and @entries.held == (old @entries.held).with_item_at(row, none)
 
   entry = @entries.entry(row)
-  if @tree is some(tree) { tree.prefetch(entry.rule.pattern) }
+  @forest.prefetch(entry.rule.pattern)
   @entries.vacate(row)
   proof order.freeing_keeps_order(old @entries.held, row)
-  if edit @tree is some(tree) { tree.remove(row, entry.rule.pattern) }
+  @forest.remove(row, entry.rule.pattern)
   entry
 }
 

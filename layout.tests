@@ -229,7 +229,7 @@ fn Layout.check_searches(edit self, entry: Entry<n>, edit rng: Rng) {
 test "the searches find what comparing every pattern does" (seed: u32) {
   var rng = random.new(seed)
   has_tree = each(false, true)
-  row_count = rng.between(1, 5000)
+  (row_count, chance_of_one_word) = (rng.between(1, 5000), [0.0, 0.9][rng.below(2)])
   var layout = Layout<2>.new(row_count)
 
   // Priorities mostly fall from row to row, so that their ranges rule some rows out.
@@ -237,10 +237,17 @@ test "the searches find what comparing every pattern does" (seed: u32) {
     row = rng.below(row_count)
     if layout.entries.is_used(row) { _ = layout.remove(layout.entries.id(row)) }
     priority = if rng.chance(0.05) { rng.below(20) } else { 20 - 20 * row / row_count }
-    added = Rule { pattern: random_pattern(edit rng, rng.below(4)), priority, action: 0 }
+    var pattern = random_pattern(edit rng, rng.below(4))
+
+    // Rules that care about just one word make separate families.
+    if rng.chance(chance_of_one_word) {
+      pattern = Pattern<2>.anything().with_field(32 * rng.below(2), 8, u32(rng.below(256)))
+    }
+
+    added = Rule { pattern, priority, action: 0 }
     layout.put(row, Entry { id: RuleId(id), rule: added })
     if rng.chance(0.3) { _ = layout.remove(RuleId(rng.between(0, id))) }
-    if has_tree and (id == 0 or rng.chance(0.01)) { layout.build_tree() }
+    if has_tree and (id == 0 or rng.chance(0.01)) { layout.build_trees() }
   }
 
   for sparseness in 0..8 {

@@ -11,6 +11,7 @@ import ./entries { Entries, Entry, overlaps_at }
 import ./fields { Field }
 import ./packed_ints { PackedInts }
 import ./pattern { Pattern, overlap }
+import ./row_set { RowSet }
 
 const leaf_size = 16
 
@@ -48,26 +49,29 @@ pub type OverlapTree<n> { nodes: List<Node<n>>, rows: PackedInts, nodes_when_bui
     }
   }
 
-// Whether the tree has each of these rules, where a search will look for it.
-pub spec fn OverlapTree.covers(self, held: [Entry<n>?]) -> Bool {
+// Whether the tree has a row's rule, if there is one, where a search will look for it.
+pub spec fn OverlapTree.covers(self, held: [Entry<n>?], row: Int) -> Bool {
   opaque
-  every row in 0..held.size { held[row] is none or @finds_rule(0, row, held) }
+  held.get(row) is not some(some(_)) or @finds_rule(0, row, held)
 }
 
-pub fn OverlapTree.of(entries: Entries<n>) -> OverlapTree<n> {
-  claim result.covers(entries.held)
+pub fn OverlapTree.of(entries: Entries<n>, rows: RowSet) -> OverlapTree<n> {
+  claim every row: Size { not rows.contains(row) or result.covers(entries.held, row) }
 
   var tree = OverlapTree<n> { nodes: [], rows: PackedInts.zeros(0, expected: entries.row_count) }
   root = tree.add_leaves(1, [0; n])
-  tree.make_node(root, entries.every_nth_row(sample_stride(entries.size)), entries.size, entries)
+  size = rows.count_from(0)
+  tree.make_node(root, rows.every_nth(sample_stride(size)), size, entries)
 
   var overflow = Map<Size, List<Size>>()
   for row in 0..entries.row_count {
     invariant every done in 0..row {
-      entries.held[done] is none or tree.will_find(root, done, entries.held, overflow)
+      entries.held[done] is none
+        or not rows.contains(done)
+        or tree.will_find(root, done, entries.held, overflow)
     }
 
-    if not entries.is_used(row) { continue }
+    if not rows.has(row) { continue }
     tree.prefetch(entries.pattern(min(row + 16, entries.row_count - 1)))
     tree.append_or_set_aside(root, row, entries, edit overflow)
   }
@@ -99,7 +103,10 @@ pub inline fn OverlapTree.prefetch(self, pattern: Pattern<n>) {
 // Adds a row that's in use.
 pub fn OverlapTree.add(edit self, row: Size, pattern: Pattern<n>, entries: Entries<n>) {
   proved require row < entries.held.size and entries.held[row]?.rule.pattern == pattern
-  claim if (old self).covers(entries.held.with_item_at(row, none)) { @covers(entries.held) }
+  claim @covers(entries.held, row)
+  claim every other: Size {
+    if (old self).covers(entries.held, other) { @covers(entries.held, other) }
+  }
 
   first = @first_leaf(pattern)
   grown_to = @append(first, row, pattern)
@@ -114,8 +121,8 @@ pub fn OverlapTree.add(edit self, row: Size, pattern: Pattern<n>, entries: Entri
 
 // Takes the pattern that the row was added with.
 pub fn OverlapTree.remove(edit self, row: Size, pattern: Pattern<n>) {
-  claim every held: List<Entry<n>?> {
-    if row < held.size and (old self).covers(held) { @covers(held.with_item_at(row, none)) }
+  claim every held: List<Entry<n>?>, other: Size {
+    if other != row and (old self).covers(held, other) { @covers(held, other) }
   }
 
   (at, lane) = @place_of(row, pattern)
@@ -153,7 +160,9 @@ inline fn OverlapTree.place_of(self, row: Size, pattern: Pattern<n>) -> (Size, S
 // more than `budget`, it has given up, and some rows are missing.
 pub fn OverlapTree.search(self, pattern: Pattern<n>, budget: Int, edit found: List<Size>) -> Int {
   claim every held: List<Entry<n>?>, row: Size {
-    if result <= budget and @covers(held) and overlaps_at(held, row, pattern) { found.has(row) }
+    if result <= budget and @covers(held, row) and overlaps_at(held, row, pattern) {
+      found.has(row)
+    }
   }
 
   @search_from(0, pattern, budget, edit found)
@@ -627,4 +636,4 @@ fn OverlapTree.make_node(
 }
 
 // It's odd, since even steps through consecutive addresses would all have the same low bits.
-fn sample_stride(rule_count: Size) -> Size { (rule_count / sample_size) | 1 }
+pub fn sample_stride(rule_count: Size) -> Size { (rule_count / sample_size) | 1 }

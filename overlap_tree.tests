@@ -19,7 +19,7 @@ fn pattern_of(shape: Shape, edit rng: Rng) -> Pattern<2> {
 test "the tree misses no overlap, as it splits and loses rows" (seed: u32, shape: Shape) {
   var rng = random.new(seed)
   row_count = rng.between(1, 900)
-  var entries = Entries<2>.new(row_count), tree = OverlapTree.of(entries)
+  var entries = Entries<2>.new(row_count), tree = OverlapTree.of(entries, entries.used_rows())
   for id in 0..row_count {
     row = rng.below(row_count)
     if entries.is_used(row) {
@@ -30,7 +30,7 @@ test "the tree misses no overlap, as it splits and loses rows" (seed: u32, shape
     pattern = pattern_of(shape, edit rng)
     entries.put(row, Entry { id: RuleId(id), rule: Rule { pattern, priority: 0, action: 0 } })
     tree.add(row, pattern, entries)
-    if rng.chance(0.002) { tree = OverlapTree.of(entries) }
+    if rng.chance(0.002) { tree = OverlapTree.of(entries, entries.used_rows()) }
   }
 
   used = List<Size>.filled_by(row_count, row => row).filter(row => entries.is_used(row))
@@ -54,6 +54,7 @@ test "a search among many prefixes visits few nodes" {
   }
 
   var found = List<Size>()
-  effort = OverlapTree.of(entries).search(entries.pattern(77), Int.max_value(), edit found)
+  effort = OverlapTree.of(entries, entries.used_rows())
+    .search(entries.pattern(77), Int.max_value(), edit found)
   expect found == [77] and effort <= 8 * step_effort
 }

@@ -1,8 +1,8 @@
 // Answers the planner's questions about which rules overlap.
 //
 // There are two methods, which give the same answers. Scanning the rows is quickest if few of them
-// have priorities that are out of order. The tree is quickest if each rule overlaps few others. The
-// layout counts the effort that they take, and only keeps a tree while that's the cheaper one.
+// have priorities that are out of order. A tree is quickest if a rule overlaps few of those in it.
+// The layout counts the effort that they take, and only keeps trees while that's the cheaper way.
 part of layout
 
 // Measures the searches for rules' bounds, in roughly nanoseconds. `effort` and `searches` count
@@ -25,12 +25,12 @@ inline fn Layout.review_effort(self) -> Int { 20_000 + 4 * @entries.size + @entr
 
 // Changes method if the other was cheaper.
 inline fn Layout.review_method(edit self) {
-  if @tree is some(tree) and tree.is_outgrown() { @build_tree() }
+  if @forest.is_outgrown() { @build_trees() }
   if @meter.effort < @review_effort() { return }
 
   mean = @meter.effort / @meter.searches
   if mean > @meter.rival_effort {
-    if @tree is none { @build_tree() } else { @tree = none }
+    if @forest.is_empty() { @build_trees() } else { @forest = Forest.empty() }
   }
 
   @meter = Meter { rival_effort: max(mean, @meter.rival_effort) }
@@ -38,7 +38,7 @@ inline fn Layout.review_method(edit self) {
 
 // Records a rule that was placed without a search, which a tree would only have slowed down.
 inline fn Layout.note_no_search(edit self) {
-  if @tree is not none { return }
+  if not @forest.is_empty() { return }
 
   @meter.effort -= upkeep_effort
   if @meter.effort < 0 { @meter = Meter { rival_effort: @meter.rival_effort } }
@@ -48,35 +48,36 @@ inline fn Layout.note_no_search(edit self) {
 // table, so the tree can't wait for a review. It's built once they've taken about as long as that
 // will.
 fn Layout.note_scan(edit self, effort: Int) {
-  if @tree is not none or effort < slow_scan_effort { return }
+  if not @forest.is_empty() or effort < slow_scan_effort { return }
 
-  @effort_without_tree += effort
-  if @effort_without_tree > 4 * @review_effort() { @build_tree() }
+  @effort_without_trees += effort
+  if @effort_without_trees > 4 * @review_effort() { @build_trees() }
 }
 
-fn Layout.build_tree(edit self) {
-  @tree = none  // This frees the old one first.
-  @tree = OverlapTree.of(@entries)
-  @effort_without_tree = 0
+fn Layout.build_trees(edit self) {
+  @forest = Forest.empty()  // This frees the old ones first.
+  @forest = Forest.of(@entries)
+  @effort_without_trees = 0
 }
 
-// Fills `candidates` with the rows that may overlap a pattern, and returns the effort. Returns none
-// if there's no tree, or if it would take a good part of the time that scanning this many rows
-// does.
-inline fn Layout.ask_tree(edit self, pattern: Pattern<n>, row_count: Int) -> Int? {
-  claim result is none or every row: Size {
-    if overlaps_at(@entries.held, row, pattern) { @candidates.has(row) }
+// Fills `candidates` with the rows of a part that may overlap a pattern, unless it's better to scan
+// this many rows.
+inline fn Layout.ask_tree(
+  edit self,
+  part: Size,
+  pattern: Pattern<n>,
+  row_count: Int,
+  edit effort: Int,
+) -> Bool {
+  claim every row: Size {
+    if result and @forest.has(part, row) and overlaps_at(@entries.held, row, pattern) {
+      @candidates.has(row)
+    }
   }
 
-  if @tree is not some(tree) or row_count <= short_span { return none }
-
-  budget = tree_budget(row_count)
   @candidates.clear()
-  effort = tree.search(pattern, budget, edit @candidates)
-  if effort <= budget { effort } else { none }
+  row_count > short_span and @forest.search(part, pattern, row_count, edit @candidates, edit effort)
 }
-
-fn tree_budget(row_count: Int) -> Int { row_count / 4 }
 
 // Returns a rule's bounds. A bound that doesn't rule out any row within `window` is replaced by the
 // window's own, which saves looking for it.
@@ -84,12 +85,23 @@ fn Layout.bounds(edit self, entry: Entry<n>, window: Bounds) -> Bounds {
   claim every row in 0..@entries.row_count { result.keeps_out(@entries.held, row, entry) }
 
   @meter.searches += 1
-  effort = @ask_tree(entry.rule.pattern, @entries.row_count) else {
-    if @tree is not none { @meter.effort += tree_budget(@entries.row_count) }
-    return @scan_for_bounds(entry, window)
+  var bounds = window, effort = 0
+  for part in 0..@forest.part_count() {
+    bounds = if @ask_tree(part, entry.rule.pattern, @entries.row_count, edit effort) {
+      @bounds_among_candidates(entry, bounds)
+    } else {
+      @scan_for_bounds(part, entry, bounds)
+    }
   }
 
   @meter.effort += effort
+  bounds
+}
+
+inline fn Layout.bounds_among_candidates(self, entry: Entry<n>, window: Bounds) -> Bounds {
+  claim result.above >= window.above and result.below <= window.below
+  claim every row in @candidates { result.keeps_out(@entries.held, row, entry) }
+
   var bounds = window
   for index, row in @candidates {
     invariant every done in @candidates[..index] { bounds.keeps_out(@entries.held, done, entry) }
@@ -110,14 +122,18 @@ fn Layout.bounds(edit self, entry: Entry<n>, window: Bounds) -> Bounds {
   bounds
 }
 
-fn Layout.scan_for_bounds(edit self, entry: Entry<n>, window: Bounds) -> Bounds {
-  claim every row in 0..@entries.row_count { result.keeps_out(@entries.held, row, entry) }
+fn Layout.scan_for_bounds(edit self, part: Size, entry: Entry<n>, window: Bounds) -> Bounds {
+  claim result.above >= window.above and result.below <= window.below
+  claim every row in 0..@entries.row_count {
+    if @forest.has(part, row) { result.keeps_out(@entries.held, row, entry) }
+  }
 
   Rule { pattern, priority, .. } = entry.rule
   upward = Span { direction: :up, first: @edge(:down), last: window.above + 1 }
   above = @entries.scan(
     pattern,
     upward,
+    @forest.rows_in(part),
     edit @meter.effort,
     range => range.highest >= priority,
     row => @entries.precedes(row, entry),
@@ -128,6 +144,7 @@ fn Layout.scan_for_bounds(edit self, entry: Entry<n>, window: Bounds) -> Bounds 
   below = @entries.scan(
     pattern,
     downward,
+    @forest.rows_in(part),
     edit @meter.effort,
     range => range.lowest < priority or (can_win_tie and range.lowest == priority),
     row => not @entries.precedes(row, entry),
@@ -169,40 +186,65 @@ fn Layout.fence(edit self, row: Size, direction: Direction, limit: Int) -> Int {
   var effort = 0
   if @entries.scan_for_any(pattern, near, edit effort) is some(fence) { return fence }
 
-  far = Span { direction, first: near.last + direction.step, last: limit - direction.step }
-  if @ask_tree(pattern, distance - short_span) is none {
-    found = @entries.scan_for_any(pattern, far, edit effort)
-    @note_scan(effort)
-    return found else limit
+  var fence = limit
+  for part in 0..@forest.part_count() {
+    far = Span { direction, first: near.last + direction.step, last: fence - direction.step }
+    fence = @first_overlapping(part, pattern, far, edit effort) else fence
   }
 
-  var fence = limit
-  for index, other in @candidates {
-    invariant not direction.is_beyond(fence, limit)
+  @note_scan(effort)
+  fence
+}
+
+// Finds the first of a part's rows in a span that overlaps a pattern.
+inline fn Layout.first_overlapping(
+  edit self,
+  part: Size,
+  pattern: Pattern<n>,
+  span: Span,
+  edit effort: Int,
+) -> Size? {
+  claim if result is some(row) { span.has(row) }
+  claim every row in 0..@entries.row_count {
+    if span.has(row) and @forest.has(part, row) and overlaps_at(@entries.held, row, pattern) {
+      result is some(found) and not span.direction.is_beyond(found, row)
+    }
+  }
+
+  if not @ask_tree(part, pattern, (span.last - span.first) * span.direction.step, edit effort) {
+    return @entries.scan_for_any(pattern, span, edit effort, @forest.rows_in(part))
+  }
+
+  var first: Size? = none
+  for index, row in @candidates {
+    invariant if first is some(found) { span.has(found) }
     invariant every done in @candidates[..index] {
-      if far.has(done) and overlaps_at(@entries.held, done, pattern) {
-        not direction.is_beyond(fence, done)
+      if span.has(done) and overlaps_at(@entries.held, done, pattern) {
+        first is some(found) and not span.direction.is_beyond(found, done)
       }
     }
 
-    if far.has(other)
-        and direction.is_beyond(fence, other)
-        and @entries.pattern(other).overlaps(pattern) {
-      fence = other
+    if span.has(row)
+        and (first is not some(found) or span.direction.is_beyond(found, row))
+        and @entries.pattern(row).overlaps(pattern) {
+      first = row
     }
   }
 
-  fence
+  first
 }
 
 // Lists the rows of a span that overlap a pattern, in any order.
 pub fn Layout.overlapping(edit self, pattern: Pattern<n>, span: Span) -> List<Size> {
-  if @ask_tree(pattern, (span.last - span.first).abs()) is not none {
-    return @candidates.filter(row => span.has(row) and @entries.pattern(row).overlaps(pattern))
+  var rows = List<Size>(), effort = 0
+  for part in 0..@forest.part_count() {
+    rows += if @ask_tree(part, pattern, (span.last - span.first).abs(), edit effort) {
+      @candidates.filter(row => span.has(row) and @entries.pattern(row).overlaps(pattern))
+    } else {
+      @entries.scan_for_all(pattern, span, edit effort, @forest.rows_in(part))
+    }
   }
 
-  var effort = 0
-  rows = @entries.scan_for_all(pattern, span, edit effort)
   @note_scan(effort)
   rows
 }

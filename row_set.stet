@@ -39,6 +39,18 @@ pub fn RowSet.full(row_count: Size) -> RowSet {
   RowSet { words: ones(row_count), nonzero: ones(row_count.ceil_div(64)) }
 }
 
+// Makes a set from its bits, of which each word has 64 rows'.
+pub fn RowSet.of_words(take words: List<u64>) -> RowSet {
+  claim result.words == old words
+
+  var nonzero = List.filled(words.size.ceil_div(64), u64(0))
+  for index, word in words {
+    if word != 0 { nonzero[index / 64] |= bit_for(index) }
+  }
+
+  RowSet { words, nonzero }
+}
+
 pub spec fn RowSet.contains(self, row: Int) -> Bool {
   opaque
   0 <= row < 64 * @words.size and has_bit(@words[row / 64], row % 64)
@@ -113,6 +125,23 @@ pub simd fn RowSet.count_from(self, from: Size) -> Size {
 
   first_word = bits_from(@words[from / 64], from % 64, :down)
   first_word.count_ones() + @words[from / 64 + 1..].sum(word => word.count_ones())
+}
+
+// Lists one in every `stride` of the members.
+pub simd fn RowSet.every_nth(self, stride: Size) -> List<Int> {
+  var rows = List<Int>(), to_skip = stride / 2
+  for index, word in @words {
+    var bits = word
+    while to_skip < bits.count_ones() {
+      for _ in 0..to_skip { bits &= bits - 1 }
+      rows.push(64 * index + bits.trailing_zeros())
+      to_skip = stride
+    }
+
+    to_skip -= bits.count_ones()
+  }
+
+  rows
 }
 
 inline fn nearest_bit(words: [u64], from: Int, direction: Direction) -> Size? {

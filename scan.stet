@@ -2,12 +2,13 @@
 part of entries
 
 // Passes the overlapping rows to `is_wanted` in the span's order, and returns the first that it
-// accepts. Rows are skipped if `may_hold` rejects their range of priorities. `effort` goes up by
-// roughly the nanoseconds that this takes.
+// accepts. Rows are skipped if `may_hold` rejects their range of priorities, or if they aren't in a
+// set that's given as `among`. `effort` goes up by roughly the nanoseconds that this takes.
 pub inline fn Entries.scan(
   self,
   pattern: Pattern<n>,
   span: Span,
+  among: read RowSet?,
   edit effort: Int,
   may_hold: fn(PriorityRange) -> Bool,
   is_wanted: fn(Size) -> Bool,
@@ -19,6 +20,7 @@ pub inline fn Entries.scan(
   // It only passes over an overlapping row if it was told to.
   claim every row in 0..@row_count {
     if span.has(row)
+        and is_among(row, among)
         and overlaps_at(@held, row, pattern)
         and (result is not some(found) or span.direction.is_beyond(found, row)) {
       @is_ruled_out(row, may_hold) or not is_wanted(row)
@@ -37,12 +39,24 @@ pub inline fn Entries.scan(
   while top_group <= group <= bottom_group {
     invariant if direction is :down { group >= top_group } else { group <= bottom_group }
     invariant every row in top..bottom + 1 {
-      if direction.is_beyond(group, row / group_rows) and overlaps_at(@held, row, pattern) {
+      if direction.is_beyond(group, row / group_rows)
+          and is_among(row, among)
+          and overlaps_at(@held, row, pattern) {
         @is_ruled_out(row, may_hold) or not is_wanted(row)
       }
     }
 
     effort += 1
+    var members = u64.max_value()
+    if among is some(set) {
+      members = set.words[group]
+      if members == 0 {
+        group = (try set.nearest(group * group_rows, direction)) / group_rows
+        effort += 8
+        continue
+      }
+    }
+
     if not may_hold(@ranges.regions[group / region_groups]) {
       start = group / region_groups * region_groups
       group = if direction is :down { start + region_groups } else { start - 1 }
@@ -51,7 +65,7 @@ pub inline fn Entries.scan(
 
     if may_hold(@ranges.groups[group]) and @used_in(group) != 0 {
       effort += 4 + 4 * n
-      var bits = @overlapping_in(group, pattern) & @used_in(group)
+      var bits = @overlapping_in(group, pattern) & @used_in(group) & members
       if group == top_group { bits = bits_from(bits, top % group_rows, :down) }
       if group == bottom_group { bits = bits_from(bits, bottom % group_rows, :up) }
       while bits != 0 {
@@ -63,7 +77,9 @@ pub inline fn Entries.scan(
         }
 
         invariant every row in top..bottom + 1 {
-          if row / group_rows == group and overlaps_at(@held, row, pattern) {
+          if row / group_rows == group
+              and is_among(row, among)
+              and overlaps_at(@held, row, pattern) {
             has_bit(bits, row % group_rows) or not is_wanted(row)
           }
         }
@@ -80,6 +96,10 @@ pub inline fn Entries.scan(
   none
 }
 
+pub spec fn is_among(row: Int, among: read RowSet?) -> Bool {
+  among is not some(set) or set.contains(row)
+}
+
 spec fn Entries.is_ruled_out(self, row: Int, may_hold: fn(PriorityRange) -> Bool) -> Bool {
   require 0 <= row < @row_count
 
@@ -87,22 +107,35 @@ spec fn Entries.is_ruled_out(self, row: Int, may_hold: fn(PriorityRange) -> Bool
     or not may_hold(@ranges.regions[row / group_rows / region_groups])
 }
 
-pub fn Entries.scan_for_any(self, pattern: Pattern<n>, span: Span, edit effort: Int) -> Size? {
+pub fn Entries.scan_for_any(
+  self,
+  pattern: Pattern<n>,
+  span: Span,
+  edit effort: Int,
+  among: read RowSet? = none,
+) -> Size? {
   claim if result is some(row) { span.has(row) and overlaps_at(@held, row, pattern) }
   claim every row in 0..@row_count {
-    if span.has(row) and overlaps_at(@held, row, pattern) {
+    if span.has(row) and is_among(row, among) and overlaps_at(@held, row, pattern) {
       result is some(found) and not span.direction.is_beyond(found, row)
     }
   }
 
-  @scan(pattern, span, edit effort, range => not range.is_empty(), _ => true)
+  @scan(pattern, span, among, edit effort, range => not range.is_empty(), _ => true)
 }
 
-pub fn Entries.scan_for_all(self, pattern: Pattern<n>, span: Span, edit effort: Int) -> List<Size> {
+pub fn Entries.scan_for_all(
+  self,
+  pattern: Pattern<n>,
+  span: Span,
+  edit effort: Int,
+  among: read RowSet?,
+) -> List<Size> {
   var rows = List<Size>()
   _ = @scan(
     pattern,
     span,
+    among,
     edit effort,
     _ => true,
     row => {
@@ -122,6 +155,7 @@ pub fn Entries.first_used(self, span: Span, count: Size) -> List<Size> {
   _ = @scan(
     Pattern<n>.anything(),
     span,
+    none,
     edit effort,
     range => not range.is_empty(),
     row => {
@@ -154,21 +188,10 @@ pub fn Entries.first_vacant_group(self, first: Int, last: Int) -> Size? {
   (start + try @free.words[start..end].find(u64.max_value())) * group_rows
 }
 
-// Lists one in every `stride` of the rows that are in use.
-pub simd fn Entries.every_nth_row(self, stride: Size) -> List<Int> {
-  var rows = List<Int>(), to_skip = stride / 2
-  for group in 0..@free.words.size {
-    var used = @used_in(group)
-    while to_skip < used.count_ones() {
-      for _ in 0..to_skip { used &= used - 1 }
-      rows.push(group * group_rows + used.trailing_zeros())
-      to_skip = stride
-    }
+pub fn Entries.used_rows(self) -> RowSet {
+  claim every row in 0..@row_count { result.contains(row) == (@held[row] is not none) }
 
-    to_skip -= used.count_ones()
-  }
-
-  rows
+  RowSet.of_words(List.filled_by(@free.words.size, group => @used_in(group)))
 }
 
 // Returns a bit for each row of a group, which is set if the row is in use.

@@ -226,6 +226,7 @@ inline fn Stretch.next_suspect(self, span: Span, entries: Entries<n>) -> Size? {
   entries.scan(
     Pattern<n>.anything(),
     span,
+    none,
     edit effort,
     range => if span.direction is :up {
       range.lowest < @priority

@@ -386,7 +386,7 @@ test "a repair is safe at each write in a table that has a tree and a stretch" {
   var rng = random.new(each(1, 2))
   var checked = CheckedTable<1>.open(8000, edit rng)
   checked.checked.is_thorough = false
-  while checked.table.layout.tree is none {
+  while checked.table.layout.forest.is_empty() {
     checked.insert(random_prefix(edit rng))
     checked.replace_any(random_prefix(edit rng), edit rng)
   }
@@ -396,7 +396,7 @@ test "a repair is safe at each write in a table that has a tree and a stretch" {
   for _ in 0..40 {
     checked.insert(random_prefix(edit rng))
     has_both =
-      checked.table.layout.tree is not none and checked.table.layout.stretches.open_slots != 0
+      not checked.table.layout.forest.is_empty() and checked.table.layout.stretches.open_slots != 0
     moves = checked.table.moves
     id = checked.checked.staying[rng.below(checked.size())].id
     checked.corrupt_and_repair(checked.table.row_of(id) else panic("the rule is in the table"))
