@@ -33,22 +33,39 @@ fn Chain.reaches_free_row(self, fence: Int) -> Bool { @span.direction.is_beyond(
 // Displaces whichever rule in the span can go farthest. After any number of moves, that reaches at
 // least as far as another choice would have, so the chain is a shortest one.
 fn Layout.lengthen(edit self, edit chain: Chain) {
-  Span { direction, last, .. } = chain.span
+  Span { direction, first, last } = chain.span
   limit = chain.free_row + direction.step
-  var best_row = last, best_fence = last, row = last
-  while chain.span.has(row) and best_fence != limit {
-    if not @was_fenced_by(row, direction, best_fence) {
-      fence = @fence(row, direction, limit)
-      if fence != limit { @past_fences[Int(direction)].set(row, (fence - row).abs()) }
+  var best_row = last, best_fence = @note_fence(last, direction, limit), rows_searched = 1
+  var rest = Span { direction: direction.opposite(), first: last - direction.step, last: first }
+  while rest.has(rest.first) and best_fence != limit {
+    // A rule that overlaps the best fence can't get past it, and a broad one may stop nearly all.
+    start = rest.first.round_down(group_rows)
+    var bits = @entries.rows_clear_of(@entries.pattern(best_fence), rest)
+    while bits != 0 and best_fence != limit {
+      position = first_bit(bits, rest.direction)
+      bits ^= u64(1) << position
+      rows_searched += 1
+      row = start + position
+      if @was_fenced_by(row, direction, best_fence) { continue }
+
+      fence = @note_fence(row, direction, limit)
       if direction.is_beyond(fence, best_fence) { (best_row, best_fence) = (row, fence) }
     }
 
-    row -= direction.step
+    rows_searched += 1
+    rest.first = if rest.direction is :down { start + group_rows } else { start - 1 }
   }
 
-  @congestion.note_link(rows_searched: (last - row).abs())
+  @congestion.note_link(rows_searched)
   chain.displaced.push(best_row)
   chain.span = Span { direction, first: last + direction.step, last: best_fence }
+}
+
+// Finds a row's fence, and keeps it for later chains.
+fn Layout.note_fence(edit self, row: Size, direction: Direction, limit: Int) -> Int {
+  fence = @fence(row, direction, limit)
+  if fence != limit { @past_fences[Int(direction)].set(row, (fence - row).abs()) }
+  fence
 }
 
 // Whether a row's past fence shows that its rule can't get beyond `limit`, which saves a search.

@@ -12,7 +12,8 @@ import ./leftovers { Leftovers }
 import ./order { after_move, after_moves, fits_at, is_in_order, is_safe }
 import ./packed_ints { PackedInts }
 import ./pattern { Pattern, Rule }
-import ./row_set { Direction, RowSet, Span }
+import ./priority_ranges { group_rows }
+import ./row_set { Direction, RowSet, Span, first_bit }
 import ./sorted_load { SortedLoad }
 import ./stretches { Stretches }
 

@@ -167,6 +167,16 @@ pub fn Entries.first_used(self, span: Span, count: Size) -> List<Size> {
   rows
 }
 
+// Returns a bit for each row of the group that a span starts in, which is set if it's in the span
+// and has a rule that doesn't overlap a pattern.
+pub inline fn Entries.rows_clear_of(self, pattern: Pattern<n>, span: Span) -> u64 {
+  group = span.first / group_rows
+  clear = ~@overlapping_in(group, pattern) & @used_in(group)
+  bits = bits_from(clear, span.first % group_rows, span.direction)
+  if span.last / group_rows != group { return bits }
+  bits_from(bits, span.last % group_rows, span.direction.opposite())
+}
+
 // Estimates how many rules in 128 overlap a pattern, from those in the two groups nearest to a row.
 pub fn Entries.breadth(self, pattern: Pattern<n>, near: Size) -> Int {
   first = max(near - group_rows / 2, 0) / group_rows
