@@ -3,8 +3,12 @@
 part of layout
 
 // A chain that's being found. `span` has the rows that the last of the `displaced` rules can reach
-// and the earlier ones can't, and `free_row` is the nearest free row in that direction.
-data Chain { displaced: List<Size>, span: Span, free_row: Size }
+// and the earlier ones can't, and `free_row` is the nearest free row in that direction. `wall` is a
+// rule that held back very many of those that were tried.
+data Chain { displaced: List<Size>, span: Span, free_row: Size, wall: Size? = none }
+
+// A wall holds back at least this many rows.
+const least_walled = 4096
 
 // Frees a row in one of the spans by as few moves as any chain in one direction takes, and returns
 // it. There has to be a free row in or beyond one of them. `rule` is the one that needs the row.
@@ -37,10 +41,13 @@ fn Layout.lengthen(edit self, edit chain: Chain) {
   limit = chain.free_row + direction.step
   var best_row = last, best_fence = @note_fence(last, direction, limit), rows_searched = 1
   var rest = Span { direction: direction.opposite(), first: last - direction.step, last: first }
+
+  // A broad rule may be the fence of nearly all the others, so once it has held one back, those
+  // that overlap it are passed over a group at a time.
+  var wall = best_fence
   while rest.has(rest.first) and best_fence != limit {
-    // A rule that overlaps the best fence can't get past it, and a broad one may stop nearly all.
     start = rest.first.round_down(group_rows)
-    var bits = @entries.rows_clear_of(@entries.pattern(best_fence), rest)
+    var bits = @entries.rows_clear_of(@entries.pattern(wall), rest)
     while bits != 0 and best_fence != limit {
       position = first_bit(bits, rest.direction)
       bits ^= u64(1) << position
@@ -49,13 +56,19 @@ fn Layout.lengthen(edit self, edit chain: Chain) {
       if @was_fenced_by(row, direction, best_fence) { continue }
 
       fence = @note_fence(row, direction, limit)
-      if direction.is_beyond(fence, best_fence) { (best_row, best_fence) = (row, fence) }
+      if direction.is_beyond(fence, best_fence) {
+        (best_row, best_fence) = (row, fence)
+      } else if bits != 0 {
+        clear = bits & @entries.rows_clear_of(@entries.pattern(fence), rest)
+        if clear != bits { (wall, bits) = (fence, clear) }
+      }
     }
 
-    rows_searched += 1
+    rows_searched += n
     rest.first = if rest.direction is :down { start + group_rows } else { start - 1 }
   }
 
+  if (last - rest.first).abs() > max(least_walled, 2 * rows_searched) { chain.wall = wall }
   @congestion.note_link(rows_searched)
   chain.displaced.push(best_row)
   chain.span = Span { direction, first: last + direction.step, last: best_fence }
@@ -82,6 +95,7 @@ fn Layout.follow(edit self, chain: Chain, rule: Rule<n>, edit moves: List<Move<n
   proved require @has_made(moves)
   claim @has_made(moves)
 
+  @congestion.wall = chain.wall
   if chain.displaced.first() is some(first) {
     @congestion.note_jumps(chain.displaced.size, (chain.free_row - first).abs(), @entries)
   }

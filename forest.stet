@@ -5,17 +5,11 @@
 
 import ./entries { Entries, Entry, overlaps_at }
 import ./fields { Field }
-import ./overlap_tree { OverlapTree, sample_stride }
+import ./overlap_tree { OverlapTree, field_to_split, sample_stride }
 import ./pattern { Pattern }
 import ./row_set { RowSet }
 
-const max_families = 4
-
-// With no more rules than this left over, they all go in the last family.
-const few_rules = 64
-
-// A field this wide tells a family's rules apart, and is still one that nearly all of them have.
-const field_width = 8
+const max_families = 8
 
 // A tree may take this much effort, however few rules it has.
 const least_budget = 300
@@ -54,8 +48,8 @@ pub fn Forest.of(entries: Entries<n>) -> Forest<n> {
   loop {
     size = left.count_from(0)
     sample = left.every_nth(sample_stride(size)).map(row => entries.pattern(row))
-    is_last = size <= few_rules or families.size == max_families - 1
-    best = if is_last { none } else { fields.best_field(sample, field_width) }
+    is_last = families.size == max_families - 1
+    best = if is_last { none } else { field_to_split(sample, size, entries) }
     field = best else Field { word: 0, shift: 0, mask: 0 }
     rows = take_rows(field, edit left, entries)
     tree = OverlapTree.of(entries, rows)

@@ -3,6 +3,7 @@
 
 part adoption, chain, free_rows, overlaps, reorder, spacing
 
+import ./arrivals { Arrivals }
 import ./congestion { Congestion, rows_per_move }
 import ./curve { Band }
 import ./entries { Entries, Entry, RuleId, overlaps_at }
@@ -51,6 +52,7 @@ pub type Layout<n> {
   effort_without_trees: Int = 0,
   past_fences: [PackedInts; 2],
   homes: Homes,
+  arrivals: Arrivals,
   congestion: Congestion,
   slide: Slide? = none,
   leftovers: Leftovers,
@@ -106,6 +108,7 @@ pub fn Layout.new(row_count: Size) -> Layout<n> {
     forest: Forest.empty(),
     past_fences: [PackedInts.zeros(row_count), PackedInts.zeros(row_count)],
     homes: Homes.new(),
+    arrivals: Arrivals.new(),
     congestion: Congestion.new(),
     leftovers: Leftovers.new(),
     stretches: Stretches.new(),
@@ -121,6 +124,7 @@ pub inline fn Layout.place(edit self, entry: Entry<n>) -> Placement<n> {
   @forest.prefetch(entry.rule.pattern)
   @homes.note_arrival(entry.rule.priority, @entries)
   @congestion.note_arrival(entry.rule.priority, @entries)
+  if @arrivals.note(entry.rule.priority) { @review_arrivals() }
   row = @row_in_stretch(entry) else return @place_by_search(entry)
   @note_no_search()
   @record(row, entry)

@@ -91,12 +91,13 @@ fn fewest_moves(entries: [Entry<1>?], first: Int, last: Int, step: Int) -> Int? 
 test "no chain in one direction is shorter than the one that's found" (seed: u32) {
   var rng = random.new(seed)
   chance_of_care = rng.float()
-  var texts = List.filled_by(40, _ => random_text(edit rng, 5, chance_of_care))
-  for _ in 0..rng.between(1, 3) { texts[rng.below(40)] = "" }
+  row_count = each(40, 300)  // The search goes by groups of 64 rows.
+  var texts = List.filled_by(row_count, _ => random_text(edit rng, 5, chance_of_care))
+  for _ in 0..rng.between(1, 3) { texts[rng.below(row_count)] = "" }
   var layout = layout_of(texts.map(text => text[..]))
 
   text = random_text(edit rng, 5, chance_of_care)
-  entry = newcomer(text, priority: 5 - 10 * rng.below(41))
+  entry = newcomer(text, priority: 5 - 10 * rng.below(row_count + 1))
   Bounds { above, below } = layout.bounds(entry, layout.whole_table())
   downward = fewest_moves(layout.listed(), above + 1, below, step: 1)
   upward = fewest_moves(layout.listed(), below - 1, above, step: -1)
@@ -124,6 +125,20 @@ test "one rule rises past many, where they could all have sunk past it" {
   layout.put(10, Entry { id: RuleId(10), rule: rule("1", priority: 3) })
   placement = layout.place(newcomer("*", priority: 2))
   expect placement.moves.size == 1 and placement.moves[0].from == 10
+}
+
+test "the fewer rules cross, however many there are on each side" {
+  (low_count, high_count) = (each(1, 63, 64, 65, 600), each(1, 63, 64, 65, 600))
+  fewer = min(low_count, high_count)
+  var layout = Layout<1>.new(4000)
+  for index in 0..low_count + high_count {
+    added = if index < low_count { rule("0", priority: 1) } else { rule("1", priority: 3) }
+    pattern = added.pattern.with_field(1, 11, u32(index))
+    layout.put(1000 + index, Entry { id: RuleId(2000 + index), rule: Rule { ..added, pattern } })
+  }
+
+  // One more move may free a row between the two sides.
+  expect fewer <= layout.place(newcomer("*", priority: 2)).moves.size <= fewer + 1
 }
 
 fn are_plainly_in_order(entries: [Entry<1>?]) -> Bool {

@@ -603,8 +603,7 @@ inline fn OverlapTree.append_or_set_aside(
   }
 }
 
-// Makes a node an empty branch or leaf for some rules, of which it's given a sample. A branch has
-// room for as many more like them as there would be if the table filled up.
+// Makes a node an empty branch or leaf for some rules, of which it's given a sample.
 fn OverlapTree.make_node(
   edit self,
   at: Size,
@@ -616,9 +615,7 @@ fn OverlapTree.make_node(
   claim @extends_but_for(old self, at) and (@is_leaf(at) or @least_next(at) >= old @nodes.size)
 
   patterns = sample.map(row => entries.pattern(row))
-  leaves = rule_count.ceil_div(leaf_size)
-  max_width = (leaves * (entries.row_count / max(entries.size, 1)) * 3 / 4).bit_width()
-  best = if leaves > leaves_to_split { fields.best_field(patterns, max_width) } else { none }
+  best = field_to_split(patterns, rule_count, entries)
   shifts = fields.best_bytes(patterns, used: none)
   if best is some(field) {
     first_child = @add_leaves(Int(field.mask) + 1, fields.best_bytes(patterns, used: field))
@@ -633,6 +630,14 @@ fn OverlapTree.make_node(
   } by {
     untouched_node_is_kept(old self, self, node)
   }
+}
+
+// Chooses the field for a branch over some rules, from a sample, unless they're few or alike. It
+// has room for as many more like them as there would be if the table filled up.
+pub fn field_to_split<n>(sample: [Pattern<n>], rule_count: Size, entries: Entries<n>) -> Field? {
+  leaves = rule_count.ceil_div(leaf_size)
+  max_width = (leaves * (entries.row_count / max(entries.size, 1)) * 3 / 4).bit_width()
+  if leaves > leaves_to_split { fields.best_field(sample, max_width) } else { none }
 }
 
 // It's odd, since even steps through consecutive addresses would all have the same low bits.

@@ -8,7 +8,18 @@ part of layout
 // Measures the searches for rules' bounds, in roughly nanoseconds. `effort` and `searches` count
 // from the last review, and `rival_effort` is what a search took when the other method was last in
 // use, or else a guess.
-type Meter { effort: Int = 0, searches: Int = 0, rival_effort: Int = 300 }
+type Meter {
+  effort: Int = 0,
+  searches: Int = 0,
+  rival_effort: Int = guessed_effort,
+  reviews: Int = 0,
+}
+
+const guessed_effort = 300
+
+// Trees that were slow may only have been wrong for the rules of that time, so they're tried again
+// after this many reviews.
+const reviews_to_retry = 128
 
 // The effort of adding a rule to a large tree.
 const upkeep_effort = 100
@@ -31,9 +42,12 @@ inline fn Layout.review_method(edit self) {
   mean = @meter.effort / @meter.searches
   if mean > @meter.rival_effort {
     if @forest.is_empty() { @build_trees() } else { @forest = Forest.empty() }
+    @meter = Meter { rival_effort: mean }
+  } else if @forest.is_empty() and @meter.reviews == reviews_to_retry {
+    @meter = Meter {}
+  } else {
+    @meter = Meter { rival_effort: @meter.rival_effort, reviews: @meter.reviews + 1 }
   }
-
-  @meter = Meter { rival_effort: max(mean, @meter.rival_effort) }
 }
 
 // Records a rule that was placed without a search, which a tree would only have slowed down.
@@ -41,7 +55,7 @@ inline fn Layout.note_no_search(edit self) {
   if not @forest.is_empty() { return }
 
   @meter.effort -= upkeep_effort
-  if @meter.effort < 0 { @meter = Meter { rival_effort: @meter.rival_effort } }
+  if @meter.effort < 0 { (@meter.effort, @meter.searches) = (0, 0) }
 }
 
 // Records a scan that was made for a move. One plan may make such a scan for each rule in the
@@ -234,14 +248,20 @@ inline fn Layout.first_overlapping(
   first
 }
 
-// Lists the rows of a span that overlap a pattern, in any order.
-pub fn Layout.overlapping(edit self, pattern: Pattern<n>, span: Span) -> List<Size> {
+// Lists the rows of a span that overlap a pattern, in any order. It may leave out those that come
+// after the first `most`.
+pub fn Layout.overlapping(
+  edit self,
+  pattern: Pattern<n>,
+  span: Span,
+  most: Size = 1 << 48,
+) -> List<Size> {
   var rows = List<Size>(), effort = 0
   for part in 0..@forest.part_count() {
     rows += if @ask_tree(part, pattern, (span.last - span.first).abs(), edit effort) {
       @candidates.filter(row => span.has(row) and @entries.pattern(row).overlaps(pattern))
     } else {
-      @entries.scan_for_all(pattern, span, edit effort, @forest.rows_in(part))
+      @entries.scan_for_all(pattern, span, most, edit effort, @forest.rows_in(part))
     }
   }
 

@@ -15,10 +15,32 @@ fn Layout.reorder(edit self, entry: Entry<n>, bounds: Bounds, edit moves: List<M
   proved require @has_made(moves)
   claim @has_made(moves)
 
-  followers =
-    @dragged_along(entry, Span { direction: :down, first: bounds.below, last: bounds.above })
-  leaders = @dragged_along(entry, Span { direction: :up, first: bounds.above, last: bounds.below })
-  cut = @cheapest_cut(bounds, followers, leaders)
+  // One side may be most of the table, so no more is listed than shows which cut is the cheapest.
+  downward = Span { direction: :down, first: bounds.below, last: bounds.above }
+  upward = Span { direction: :up, first: bounds.above, last: bounds.below }
+  var most: Size = 64
+  loop {
+    (followers, leaders) =
+      (@dragged_along(entry, downward, most), @dragged_along(entry, upward, most))
+    if @cheapest_cut(bounds, followers, leaders, most) is some(cut) {
+      @cross(cut, followers, leaders, edit moves)
+      return
+    }
+
+    if most > 2 * @entries.size { panic("some cut leaves enough rows on each side") }
+    most *= 8
+  }
+}
+
+fn Layout.cross(
+  edit self,
+  cut: Cut,
+  followers: [Size],
+  leaders: [Size],
+  edit moves: List<Move<n>>,
+) {
+  proved require @has_made(moves)
+  claim @has_made(moves)
 
   // These are ids, since a chain may move a rule that's still waiting to cross. The one that was
   // nearest to the cut goes first, so none is held back by another.
@@ -36,35 +58,47 @@ fn Layout.reorder(edit self, entry: Entry<n>, bounds: Bounds, edit moves: List<M
 }
 
 // Lists the rows in a span that have to end up beyond an entry: those that overlap it and belong on
-// that side, any that overlap those from farther along, and so on. They're in the span's order.
-fn Layout.dragged_along(edit self, entry: Entry<n>, span: Span) -> List<Size> {
+// that side, any that overlap those from farther along, and so on. They're in the span's order, and
+// it stops at `most`.
+fn Layout.dragged_along(edit self, entry: Entry<n>, span: Span, most: Size) -> List<Size> {
   var marked = RowSet.new(@entries.row_count)
-  for row in @overlapping(entry.rule.pattern, span) {
-    if @entries.precedes(row, entry) == (span.direction is :up) { marked.add(row) }
-  }
+  for row in @entries.first_beyond(entry, span, most) { marked.add(row) }
 
   var dragged = List<Size>(), rest = span
-  while marked.nearest(rest.first, span.direction) is some(row) {
+  while dragged.size < most and marked.nearest(rest.first, span.direction) is some(row) {
     dragged.push(row)
     rest.first = row + span.direction.step
-    for other in @overlapping(@entries.pattern(row), rest) { marked.add(other) }
+    for other in @overlapping(@entries.pattern(row), rest, most) { marked.add(other) }
   }
 
   dragged
 }
 
-// Finds the cut that the fewest rules have to cross, among those that leave enough rows each side.
+// Finds the cut that the fewest rules have to cross, among those that leave enough rows each side,
+// if that's fewer than `most`. The lists only go as far as that.
 //
-// There always is one. `free_below` is the number of free rows that would end up below the cut. It
-// starts at 0 or more, ends at `free_count` or less, and drops by at most 1 from row to row.
-fn Layout.cheapest_cut(self, bounds: Bounds, followers: [Size], leaders: [Size]) -> Cut {
+// There always is one. `free_below` is the number of free rows that would end up below the cut.
+// From one bound to the other it starts at 0 or more, ends at `free_count` or less, and drops by at
+// most 1 from row to row.
+fn Layout.cheapest_cut(
+  self,
+  bounds: Bounds,
+  followers: [Size],
+  leaders: [Size],
+  most: Size,
+) -> Cut? {
+  first = (leaders.get(most - 1) else (bounds.below - 1)) + 1
+  last = followers.get(most - 1) else (bounds.above + 1)
   free_count = @entries.row_count - @entries.size
-  var sinking = 0, rising = leaders.size, best: Cut? = none
-  var free_below = @entries.free.count_from(bounds.below) + rising
-  for row in bounds.below..=bounds.above + 1 {
-    is_cheaper = best is not some(cut) or sinking + rising < cut.sinking + cut.rising
-    if is_cheaper and 0 <= free_below <= free_count { best = Cut { row, sinking, rising } }
-    if row > bounds.above { break }
+  var sinking = followers.count(row => row < first), rising = leaders.count(row => row >= first)
+  var free_below = @entries.free.count_from(first) + rising - sinking
+  var best: Cut? = none, fewest = most
+  for row in first..=last {
+    if sinking + rising < fewest and 0 <= free_below <= free_count {
+      (best, fewest) = (Cut { row, sinking, rising }, sinking + rising)
+    }
+
+    if row == last or sinking >= fewest { break }
 
     if followers.get(sinking) == row {
       sinking += 1
@@ -77,7 +111,7 @@ fn Layout.cheapest_cut(self, bounds: Bounds, followers: [Size], leaders: [Size])
     free_below -= 1
   }
 
-  best else panic("some cut leaves enough rows on each side")
+  best
 }
 
 // Moves a rule to the row `first` or beyond it. If it can, it passes enough free rows for the rules

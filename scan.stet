@@ -84,6 +84,7 @@ pub inline fn Entries.scan(
           }
         }
 
+        effort += 2
         position = first_bit(bits, direction)
         if is_wanted(group * group_rows + position) { return group * group_rows + position }
         bits ^= u64(1) << position
@@ -124,23 +125,46 @@ pub fn Entries.scan_for_any(
   @scan(pattern, span, among, edit effort, range => not range.is_empty(), _ => true)
 }
 
+// Lists the rows of a span that overlap a pattern, in its order, and stops at `most`.
 pub fn Entries.scan_for_all(
   self,
   pattern: Pattern<n>,
   span: Span,
+  most: Size,
   edit effort: Int,
-  among: read RowSet?,
+  among: read RowSet? = none,
 ) -> List<Size> {
+  require most > 0
+
   var rows = List<Size>()
   _ = @scan(
     pattern,
     span,
     among,
     edit effort,
-    _ => true,
+    range => not range.is_empty(),
     row => {
       rows.push(row)
-      false
+      rows.size == most
+    },
+  )
+
+  rows
+}
+
+// Lists the first few rows of a span that overlap an entry, and belong beyond it in that direction.
+pub fn Entries.first_beyond(self, entry: Entry<n>, span: Span, most: Size) -> List<Size> {
+  (priority, is_upward) = (entry.rule.priority, span.direction is :up)
+  var rows = List<Size>(), effort = 0
+  _ = @scan(
+    entry.rule.pattern,
+    span,
+    none,
+    edit effort,
+    range => if is_upward { range.highest >= priority } else { range.lowest <= priority },
+    row => {
+      if @precedes(row, entry) == is_upward { rows.push(row) }
+      rows.size == most
     },
   )
 
@@ -149,22 +173,8 @@ pub fn Entries.scan_for_all(
 
 // Lists the first few rows of a span that are in use, in its order.
 pub fn Entries.first_used(self, span: Span, count: Size) -> List<Size> {
-  require count > 0
-
-  var rows = List<Size>(), effort = 0
-  _ = @scan(
-    Pattern<n>.anything(),
-    span,
-    none,
-    edit effort,
-    range => not range.is_empty(),
-    row => {
-      rows.push(row)
-      rows.size == count
-    },
-  )
-
-  rows
+  var effort = 0
+  @scan_for_all(Pattern<n>.anything(), span, count, edit effort)
 }
 
 // Returns a bit for each row of the group that a span starts in, which is set if it's in the span

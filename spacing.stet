@@ -31,11 +31,26 @@ type Window { first: Int, end: Int, used: List<Size>, place: Int }
 
 fn Window.free_count(self) -> Int { @end - @first - @used.size }
 
+// Packs the rules that the new ones have left behind. A resume knows what's to come instead.
+fn Layout.review_arrivals(edit self) {
+  spans = @arrivals.review(@entries)
+  if spans.is_empty() or not @homes.expected.is_empty() { return }
+
+  @slide = Slide { spans, aim: :even_spacing }
+}
+
 // Returns a slide if one would pay, now that a rule with these bounds has needed a chain.
 fn Layout.plan_slide(edit self, entry: Entry<n>, bounds: Bounds) -> Slide? {
   if not @homes.expected.is_empty() { return @plan_slide_for_expected(entry, bounds) }
   if @homes.load.rows_to_pack(@entries.size, @entries.row_count) is some(span) {
     return Slide { spans: [span], aim: :packed_load }
+  }
+
+  // The rules behind a wall can jump as far as that, so they only need free rows on their side of
+  // it.
+  if @congestion.wall is some(row) and @congestion.trend() is none {
+    if not @congestion.start_review() { return none }
+    return (try @window_around(row)).spaced_evenly()
   }
 
   window = try @window_to_space(entry, bounds)
@@ -56,19 +71,23 @@ fn Layout.plan_slide_for_expected(edit self, entry: Entry<n>, bounds: Bounds) ->
   @space_for(copy @homes.expected[done..])
 }
 
-// Takes as many rules on each side of a new one as there are moves in the debt. It returns none if
-// those have less than half their share of the free rows, since a wider window will do better.
+// Takes the rules around where a new one would be, if those between its bounds were sorted.
 fn Layout.window_to_space(edit self, entry: Entry<n>, bounds: Bounds) -> Window? {
-  (size, row_count, count) = (@entries.size, @entries.row_count, @congestion.debt)
-  is_worth_reading = bounds.below - bounds.above <= count * rows_per_move
+  is_worth_reading = bounds.below - bounds.above <= @congestion.debt * rows_per_move
   if not is_worth_reading or not @congestion.start_review() { return none }
 
-  // This is where the rule would be if those between its bounds were sorted.
   var place = bounds.above + 1
   for row in bounds.above + 1..bounds.below {
     if @entries.is_used(row) and @entries.precedes(row, entry) { place += 1 }
   }
 
+  @window_around(place)
+}
+
+// Takes as many rules on each side of a place as there are moves in the debt. It returns none if
+// those have less than half their share of the free rows, since a wider window will do better.
+fn Layout.window_around(self, place: Int) -> Window? {
+  (size, row_count, count) = (@entries.size, @entries.row_count, @congestion.debt)
   above = @entries.first_used(Span { direction: :up, first: place - 1, last: 0 }, count + 1)
   below = @entries.first_used(Span { direction: :down, first: place, last: row_count }, count + 1)
   window = Window {

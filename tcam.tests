@@ -513,7 +513,7 @@ test "no write of sliding rules aside gives a packet a wrong answer" {
 fn start_a_long_slide(edit table: Table<1>) -> List<RuleId> {
   var ids =
     List.filled_by(1500, number => table.insert(rule(number.to_radix(2, 11), -1000 * number)))
-  var priority = -750_001
+  var priority = -350_001
   while not table.layout.is_sliding() {
     ids.push(table.insert(rule("*", priority)))
     priority -= 1
