@@ -1,0 +1,24 @@
+// Times many more costly restarts than the gate has time for.
+// To run it: stet build slow/every_restart.stet -o tmp/every_restart && tmp/every_restart
+import ../bench/workloads { Order }
+import ../test/any_costly_restart
+import ../test/costly_restarts
+import ../test/support/timed_switch
+
+fn main() {
+  second = timed_switch.measure_second()
+  for seed, order in Order.all {
+    any_costly_restart.try_corrupt_rows(order, parts: 30, seed, second)
+    for other in Order.all {
+      for kept in [1, 100_000, 700_000] {
+        costly_restarts.resume_after_a_reload([order, other], kept, seed, second)
+      }
+    }
+
+    for nth in 1..=20 {
+      for draw in 0..3 {
+        costly_restarts.change_priorities(nth, order, 3 * nth + draw, second)
+      }
+    }
+  }
+}
