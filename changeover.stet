@@ -18,6 +18,7 @@ import ./homes { Homes, sample_size }
 import ./layout { Layout }
 import ./matching { Group }
 import ./pattern { Rule }
+import ./zones { Reranking }
 
 // The rows in `hidden_rows` go first, and each is given with the row that hides it. The rest are in
 // `interim`. Each of the `steps` is inserted there, or replaces the entry with its id.
@@ -38,7 +39,18 @@ pub data Shortage { indexes: List<Size> }
 pub fn plan<n>(found: [Rule<n>?], wanted: [Rule<n>]) -> Plan<n> fails Shortage {
   var ranking = List.filled_by(wanted.size, index => Size(index))
   ranking.sort_by_int(index => ~wanted[index].priority)
-  var made = plan_by_rank(found, ranking.map(index => wanted[index])) catch Shortage { indexes } {
+  var rules = ranking.map(index => wanted[index]), groups = matching.group_by_pattern(found, rules)
+  var kept = matching.rows_to_keep(found, rules, groups), walls = Map<Size, Size>()
+
+  // If rows are short, it matters which rule is the last.
+  has_room = groups.sum(group => rows_needed(group, kept)) < found.size
+  if has_room and zones.rerank(kept, found, rules) is some(Reranking { order, walls: ranks }) {
+    ranking = order.map(rank => ranking[rank])
+    (rules, kept) = (order.map(rank => rules[rank]), order.map(rank => kept[rank]))
+    (groups, walls) = (matching.group_by_pattern(found, rules), ranks)
+  }
+
+  var made = plan_by_rank(kept, found, rules, groups, walls) catch Shortage { indexes } {
     fail Shortage { indexes: indexes.map(rank => ranking[rank]).sorted() }
   }
 
@@ -53,16 +65,20 @@ pub fn plan<n>(found: [Rule<n>?], wanted: [Rule<n>]) -> Plan<n> fails Shortage {
   made
 }
 
-fn plan_by_rank<n>(found: [Rule<n>?], rules: [Rule<n>]) -> Plan<n> fails Shortage {
-  groups = matching.group_by_pattern(found, rules)
-  kept = matching.rows_to_keep(found, rules, groups)
-  first = plan_keeping(kept, found, rules, groups) else {
-    return plan_keeping(sparing_rows(kept, found.size, groups), found, rules, groups)
+fn plan_by_rank<n>(
+  kept: [Size?],
+  found: [Rule<n>?],
+  rules: [Rule<n>],
+  groups: [Group],
+  walls: Map<Size, Size>,
+) -> Plan<n> fails Shortage {
+  first = plan_keeping(kept, found, rules, groups, walls) else {
+    return plan_keeping(sparing_rows(kept, found.size, groups), found, rules, groups, walls)
       else fail shortage(kept, found, rules, groups)
   }
 
   if not first.rewrites_a_right_row(kept, found) { return first }
-  second = plan_keeping(matching.without_strays(kept, found, rules), found, rules, groups)
+  second = plan_keeping(matching.without_strays(kept, found, rules), found, rules, groups, walls)
   if second is some(other) and other.steps.size < first.steps.size { other } else { first }
 }
 
@@ -115,6 +131,7 @@ fn plan_keeping<n>(
   found: [Rule<n>?],
   rules: [Rule<n>],
   groups: [Group],
+  walls: Map<Size, Size>,
 ) -> Plan<n>? {
   var ranks = List<Size?>.filled(found.size, none)
   for rank, place in kept {
@@ -141,7 +158,7 @@ fn plan_keeping<n>(
     }
   }
 
-  var interim = interim_layout(found, wished_priorities(ranks, rules.size), hidden_rows)
+  var interim = interim_layout(found, wished_priorities(ranks, rules.size, walls), hidden_rows)
   var steps = steps_for(rules, sources, interim)
   arriving = steps.filter(step => Int(step.id) >= found.size).map(step => step.rule.priority)
   interim.finish_adopting(homes_among(kept, arriving, found.size))
@@ -163,13 +180,17 @@ fn priority_for(rank: Int) -> Int { -2 * rank }
 fn rank_for(priority: Int) -> Int { priority / -2 }
 
 // Takes the rank of the rule that keeps each row. A stale row is put above every rule that's kept
-// below it, and otherwise about where a sorted table would have it.
-fn wished_priorities(ranks: [Size?], rule_count: Size) -> List<Int> {
+// below it, and otherwise about where a sorted table would have it. A wall is put between
+// its two zones.
+fn wished_priorities(ranks: [Size?], rule_count: Size, walls: Map<Size, Size>) -> List<Int> {
   var priorities = List.filled(ranks.size, 0), best_below = rule_count
   for row, keeper in reverse ranks {
     if keeper is some(rank) {
       best_below = min(best_below, rank)
       priorities[row] = priority_for(rank)
+    } else if walls.get(row) is some(first_below) {
+      best_below = min(best_below, first_below)
+      priorities[row] = priority_for(first_below) + 1
     } else {
       priorities[row] = priority_for(min(best_below, row * rule_count / ranks.size)) + 1
     }

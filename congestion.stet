@@ -2,7 +2,7 @@
 // place. Bringing those to the rules takes moves too, so it waits until the chains have cost as
 // much.
 
-import ./entries { Entries }
+import ./entries { Entries, RuleId }
 import ./row_set { Direction }
 
 // Looking through this many rows takes about as long as writing one move.
@@ -16,13 +16,13 @@ const long_jump = 512
 
 // `debt` is what the chains have cost or may yet cost in moves, less an allowance for each rule
 // since then. `rises` and `falls` have a bit for each of the latest rules, which is set if its
-// priority was above or below the previous one's. `wall` is the row of a broad rule that kept many
+// priority was above or below the previous one's. `wall` is a broad rule that kept many
 // from the free rows in the latest chain.
 pub type Congestion {
   pub readonly debt: Size = 0,
   next_review: Size = least_debt,
   pub readonly latest: Int = 0,
-  pub wall: Size? = none,
+  pub wall: RuleId? = none,
   rises: u32 = 0,
   falls: u32 = 0,
 }

@@ -18,6 +18,9 @@ const many_expected_share = 64
 // It waits until chains have cost a move for one in this many.
 const respacing_share = 8
 
+// A chain that has to get past a wall moves that, and a rule beyond it.
+const moves_past_wall = 2
+
 // What's left of a slide. The rules in each span are to be packed toward its first row, and the
 // last span is the next. It names no rules, so it's safe whatever happens to those rows meanwhile.
 type Slide { spans: List<Span>, aim: Aim }
@@ -48,7 +51,7 @@ fn Layout.plan_slide(edit self, entry: Entry<n>, bounds: Bounds) -> Slide? {
 
   // The rules behind a wall can jump as far as that, so they only need free rows on their side of
   // it.
-  if @congestion.wall is some(row) and @congestion.trend() is none {
+  if @wall_row() is some(row) and @congestion.trend() is none {
     if not @congestion.start_review() { return none }
     return (try @window_around(row)).spaced_evenly()
   }
@@ -57,9 +60,12 @@ fn Layout.plan_slide(edit self, entry: Entry<n>, bounds: Bounds) -> Slide? {
   if @congestion.trend() is some(trend) { window.with_gap(trend) } else { window.spaced_evenly() }
 }
 
+fn Layout.wall_row(self) -> Size? { @entries.row_of(try @congestion.wall) }
+
 // The rules of a resume arrive sorted, but may belong anywhere, so a gap would be no use to them.
 fn Layout.plan_slide_for_expected(edit self, entry: Entry<n>, bounds: Bounds) -> Slide? {
   done = @homes.expected.partition_point(priority => priority >= entry.rule.priority)
+  if @wall_row() is some(wall) and @move_wall(wall, entry, done) is some(slide) { return slide }
   if (@homes.expected.size - done) * many_expected_share < @entries.size {
     return (try @window_to_space(entry, bounds)).spaced_evenly()
   }
@@ -69,6 +75,28 @@ fn Layout.plan_slide_for_expected(edit self, entry: Entry<n>, bounds: Bounds) ->
   }
 
   @space_for(copy @homes.expected[done..])
+}
+
+// Makes room on an entry's side of a wall for all the expected rules that belong there, of which
+// some are `done`. It returns none if that takes more moves than getting each past the wall would.
+fn Layout.move_wall(self, wall: Size, entry: Entry<n>, done: Size) -> Slide? {
+  direction: Direction = if @entries.precedes(wall, entry) { :up } else { :down }
+  above = @homes.expected.partition_point(priority => priority > @entries.priority(wall))
+  free_below = @entries.free.count_from(wall)
+  lacking = match direction {
+    :down => above - done - (@entries.row_count - @entries.size - free_below)
+    :up => @homes.expected.size - done - free_below
+  }
+
+  if lacking < least_free_rows { return none }
+
+  beyond = Span { direction, first: wall, last: @edge(direction) - direction.step }
+  end = try @entries.free.skip_within(beyond, lacking)
+  if (end - wall).abs() - lacking > moves_past_wall * lacking { return none }
+  Slide {
+    spans: [Span { direction: direction.opposite(), first: end, last: wall }],
+    aim: :even_spacing,
+  }
 }
 
 // Takes the rules around where a new one would be, if those between its bounds were sorted.

@@ -1,0 +1,101 @@
+// Ranks a resume's rules so that a broad stale row doesn't keep the new ones from the free rows.
+//
+// Such a row is a wall: nothing that it overlaps can pass it until it goes, so the walls cut the
+// chip into zones. A new rule is safe in any zone, but its rank decides which it's given. Any
+// ranking will do in which each rule comes before those that it overlaps and beats. So the rules
+// are ranked zone by zone, and a new one goes in a zone with free rows unless its rivals hold it in
+// another.
+//
+// `found`, `rules`, `kept` and ranks are as in changeover.stet.
+
+import ./entries { Entry, RuleId }
+import ./layout { Layout }
+import ./pattern { Rule }
+
+const sample_size = 64
+
+// A wall overlaps at least one in this many of the new rules.
+const wall_share = 8
+
+// `order` has the old ranks in their new order. Each wall's row is given with the first new rank
+// that's below it.
+pub data Reranking { order: List<Size>, walls: Map<Size, Size> }
+
+// Returns none if there's no wall.
+pub fn rerank<n>(kept: [Size?], found: [Rule<n>?], rules: [Rule<n>]) -> Reranking? {
+  missing = List<Size>.filled_by(rules.size, rank => rank).filter(rank => kept[rank] is none)
+  walls = walls_for(missing, kept, found, rules)
+  if walls.is_empty() { return none }
+
+  // No rule can be in a later zone than a kept one that it has to beat.
+  latest = least_so_far(
+    rules.reversed(),
+    kept.reversed().map(row => { zone_of(row else found.size, walls) }),
+  ).reversed()
+
+  var wished = copy latest
+  for index, row in free_rows_for(missing, kept, found) {
+    wished[missing[index]] = min(zone_of(row, walls), latest[missing[index]])
+  }
+
+  zones = least_so_far(rules, wished.map(zone => -zone)).map(zone => -zone)
+  var order = List<Size>.filled_by(rules.size, rank => rank), ranks = Map<Size, Size>()
+  order.sort_by_int(rank => zones[rank])
+  for zone, row in walls {
+    ranks[row] = order.partition_point(rank => zones[rank] <= zone)
+  }
+
+  Reranking { order, walls: ranks }
+}
+
+fn zone_of(row: Size, walls: [Size]) -> Int { walls.partition_point(wall => wall < row) }
+
+fn walls_for<n>(missing: [Size], kept: [Size?], found: [Rule<n>?], rules: [Rule<n>]) -> List<Size> {
+  if missing.is_empty() { return [] }
+
+  var is_kept = List.filled(found.size, false), walls = List<Size>()
+  for place in kept {
+    if place is some(row) { is_kept[row] = true }
+  }
+
+  sample = List.filled_by(sample_size, index => {
+    rules[missing[index * missing.size / sample_size]].pattern
+  })
+
+  for row, contents in found {
+    if contents is some(stale)
+        and not is_kept[row]
+        and sample.count(pattern => pattern.overlaps(stale.pattern)) * wall_share >= sample_size {
+      walls.push(row)
+    }
+  }
+
+  walls
+}
+
+// Gives each missing rule a free row of its own, in order, near the kept rules of about its rank.
+fn free_rows_for<n>(missing: [Size], kept: [Size?], found: [Rule<n>?]) -> List<Size> {
+  free = List<Size>.filled_by(found.size, row => row).filter(row => found[row] is none)
+  if free.size < missing.size { return [] }
+
+  var kept_rows = kept.filter_map(row => row), rows = List<Size>(), next = 0
+  kept_rows.sort_by_int(row => row)
+  for index, rank in missing {
+    home = kept_rows.get(rank - index - 1) else 0
+    taken = max(free.partition_point(row => row < home), next)
+    next = min(taken, free.size - (missing.size - index)) + 1
+    rows.push(free[next - 1])
+  }
+
+  rows
+}
+
+// Lowers each rule's number to the least that any earlier rule which overlaps it has ended up with.
+fn least_so_far<n>(rules: [Rule<n>], numbers: [Int]) -> List<Int> {
+  var layout = Layout<n>.new(rules.size)
+  for row, rule in rules {
+    layout.adopt_last(row, Entry { id: RuleId(row), rule: Rule { ..rule, priority: numbers[row] } })
+  }
+
+  List.filled_by(rules.size, row => layout.entries.priority(row))
+}
