@@ -20,6 +20,13 @@ import ./matching { Group }
 import ./pattern { Rule }
 import ./zones { Reranking }
 
+// A sort is only thought of if a rule has changed for one in this many of the free rows, or of the
+// rules if those are fewer.
+const changed_share = 4
+
+// It needs a free row for one in this many rules, or each would slide too often.
+const least_free_share = 64
+
 // The rows in `hidden_rows` go first, and each is given with the row that hides it. The rest are in
 // `interim`. Each of the `steps` is inserted there, or replaces the entry with its id.
 pub data Plan<n> {
@@ -54,6 +61,7 @@ pub fn plan<n>(found: [Rule<n>?], wanted: [Rule<n>]) -> Plan<n> fails Shortage {
     fail Shortage { indexes: indexes.map(rank => ranking[rank]).sorted() }
   }
 
+  if made.sorted_if_cheaper(found, rules, groups) is some(sorted) { made = sorted }
   for rank, source in copy made.sources {
     made.sources[ranking[rank]] = if source is :hidden_by(hider) {
       :hidden_by(ranking[hider])
@@ -80,6 +88,41 @@ fn plan_by_rank<n>(
   if not first.rewrites_a_right_row(kept, found) { return first }
   second = plan_keeping(matching.without_strays(kept, found, rules), found, rules, groups, walls)
   if second is some(other) and other.steps.size < first.steps.size { other } else { first }
+}
+
+// Once many rules have to rise past others, the table may fill up and every chain be long. It's
+// then cheaper to write every rule again from the top down, while those still to come slide out of
+// the way.
+fn Plan.sorted_if_cheaper(self, found: [Rule<n>?], rules: [Rule<n>], groups: [Group]) -> Plan<n>? {
+  size = groups.sum(group => max(group.ranks.size, 1))
+  free_count = found.size - size
+  changed = @interim.entries.size + @steps.size - size
+  if changed * changed_share <= min(free_count, size) or free_count * least_free_share < size {
+    return none
+  }
+
+  // At worst, all that are still to come slide each time that the free rows have been filled.
+  if not @writes_more_rows_than(size + size * size / (2 * free_count)) { return none }
+
+  kept = sparing_rows(List.filled(rules.size, none), 0, groups)
+  plan_keeping(kept, found, rules, groups, Map(), is_sorting: true)
+}
+
+// Tries the steps on a copy of the interim table.
+fn Plan.writes_more_rows_than(self, most: Int) -> Bool {
+  var layout = copy @interim, written = 0
+  for step in @steps {
+    if layout.entries.row_of(step.id) is some(row) and layout.can_overwrite(row, step) {
+      layout.overwrite(row, step)
+      continue
+    }
+
+    placement = layout.place(step)
+    written += 1 + placement.moves.size + layout.continue_slide(placement.moves_to_spare()).size
+    if written > most { return true }
+  }
+
+  false
 }
 
 fn Plan.rewrites_a_right_row(self, kept: [Size?], found: [Rule<n>?]) -> Bool {
@@ -132,6 +175,7 @@ fn plan_keeping<n>(
   rules: [Rule<n>],
   groups: [Group],
   walls: Map<Size, Size>,
+  is_sorting: Bool = false,
 ) -> Plan<n>? {
   var ranks = List<Size?>.filled(found.size, none)
   for rank, place in kept {
@@ -158,10 +202,15 @@ fn plan_keeping<n>(
     }
   }
 
-  var interim = interim_layout(found, wished_priorities(ranks, rules.size, walls), hidden_rows)
-  var steps = steps_for(rules, sources, interim)
-  arriving = steps.filter(step => Int(step.id) >= found.size).map(step => step.rule.priority)
-  interim.finish_adopting(homes_among(kept, arriving, found.size))
+  var (interim, steps) = if is_sorting {
+    sorting_steps(found, rules, sources, hidden_rows)
+  } else {
+    var layout = interim_layout(found, wished_priorities(ranks, rules.size, walls), hidden_rows)
+    needed = steps_for(rules, sources, layout)
+    arriving = needed.filter(step => Int(step.id) >= found.size).map(step => step.rule.priority)
+    layout.finish_adopting(homes_among(kept, arriving, found.size))
+    (layout, needed)
+  }
 
   // The last new rule can replace an only stale row, which works even in a full table.
   if stale_rows is [row] and edit steps.last() is some(step) and Int(step.id) >= found.size {
@@ -172,6 +221,29 @@ fn plan_keeping<n>(
 
   if total >= found.size and not steps.is_empty() { return none }
   Plan { hidden_rows, interim, steps, sources }
+}
+
+// Every row is below every rank at first, so each rule rises above all those that are still to
+// come. The rules leave half of the free rows among them for later changes.
+fn sorting_steps<n>(
+  found: [Rule<n>?],
+  rules: [Rule<n>],
+  sources: [Source],
+  left_out: Map<Size, Size>,
+) -> (Layout<n>, List<Entry<n>>) {
+  var layout = interim_layout(found, List.filled(found.size, priority_for(rules.size)), left_out)
+  var steps = List<Entry<n>>()
+  for rank, rule in rules {
+    :interim(id) = sources[rank] else continue
+    steps.push(Entry { id, rule: Rule { ..rule, priority: priority_for(rank) } })
+  }
+
+  free_count = found.size - layout.entries.size - steps.count(step => Int(step.id) >= found.size)
+  priorities = steps.map(step => step.rule.priority)
+  rows = List.filled_by(steps.size, index => index + index * (free_count / 2) / steps.size)
+  layout.finish_adopting(Homes.expecting(priorities, priorities, rows))
+  layout.start_sorting()
+  (layout, steps)
 }
 
 // The odd numbers are left for stale rows.

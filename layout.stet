@@ -1,7 +1,7 @@
 // The driver's record of which rule belongs in which row. It plans each change in full and touches
 // no register, so a plan that breaks the order of the rules panics before the chip has seen it.
 
-part adoption, chain, free_rows, overlaps, reorder, spacing
+part adoption, chain, free_rows, overlaps, reorder, sorting, spacing
 
 import ./arrivals { Arrivals }
 import ./congestion { Congestion, rows_per_move }
@@ -24,6 +24,10 @@ const stray_distance = 64
 // No more strays than this are sent home for one rule.
 const most_strays = 4
 
+// Besides its chain, a change may make this many moves, or as many as the chain's if that's more,
+// before it has to leave a slide to later changes.
+const spare_moves = 500
+
 pub data Move<n> { rule: Rule<n>, from: Size, to: Size }
 
 // Whether it starts at a row, passes it or ends at it.
@@ -40,9 +44,15 @@ pub spec fn only_last_touches<n>(moves: [Move<n>], row: Int) -> Bool {
 // it replaces another rule. The last `chain_length` of the moves are the chain that frees that row.
 pub data Placement<n> { moves: List<Move<n>>, chain_length: Size, row: Size, replaced: Size? }
 
+// How many more moves the change may make, for the sake of later rules.
+pub fn Placement.moves_to_spare(self) -> Size {
+  max(@chain_length + max(@chain_length, spare_moves) - @moves.size, 0)
+}
+
 // `past_fences[Int(direction)]` has the distance from each row to the fence that a chain last found
 // for it, or 0. Nothing keeps those up to date, so one is checked before it's used.
 // `effort_without_trees` is what the slow scans for moves have taken since trees were last built.
+// `gap_start` is the row after the latest rule's, if the table is being sorted.
 // `planned_from` is what the rows held when the latest plan began.
 pub type Layout<n> {
   pub readonly entries: Entries<n>,
@@ -55,6 +65,7 @@ pub type Layout<n> {
   arrivals: Arrivals,
   congestion: Congestion,
   slide: Slide? = none,
+  gap_start: Size? = none,
   leftovers: Leftovers,
   pub readonly stretches: Stretches<n>,
   planned_from: ProofOnly<List<Entry<n>?>> = proof_only([]),
@@ -135,9 +146,15 @@ fn Layout.place_by_search(edit self, entry: Entry<n>) -> Placement<n> {
   claim result.leads(old @entries.held, entry, @entries.held)
 
   @review_method()
-  var moves = List<Move<n>>(), chain_length: Size = 0
+  var moves = List<Move<n>>()
   @planned_from = proof_only(@entries.held)
-  var row = @free_row_within(@whole_table(), entry.rule) else panic("a row is free")
+  var row = if @gap_start is some(start) {
+    @row_in_gap(start, entry.rule, edit moves)
+  } else {
+    @free_row_within(@whole_table(), entry.rule) else panic("a row is free")
+  }
+
+  var chain_length: Size = moves.size
   if not @fits(row, entry) {
     (row, chain_length) = @find_room(entry, edit moves)
     if not @fits(row, entry) { panic("a plan keeps overlapping rules in order of priority") }
@@ -225,6 +242,7 @@ pub fn Layout.can_overwrite(edit self, row: Size, entry: Entry<n>) -> Bool {
 
   proof order.held_rule_fits(@entries.held, row)
   if @only_changes_action(row, entry.rule) { return true }
+  if @gap_start is not none { return false }
 
   // With this window, every row counts but the one that's being overwritten.
   window = Bounds { above: row, below: row }

@@ -280,3 +280,31 @@ test "a chip whose keys have no bits can be resumed" {
     expect chip.chip.lookup([]) == if step == 1 { 2 } else { 0 }
   }
 }
+
+const every_byte: List<[u32; 1]> = List.filled_by(256, bits => [u32(bits) << 24])
+
+test "no write of sorting the table again gives a packet a wrong answer" {
+  // Every two of these overlap, so chains would cost more than a sort.
+  var rng = random.new(each(1, 2, 3))
+  var rules = List.filled_by(113, number => {
+    rule((128 + number).to_radix(2, 8).replace("0", "*"), -number, u32(number))
+  })
+
+  var chip = ResumedChip.new(chip_with(128, rules[..110]), every_byte)
+  for edit each in rules { each.priority = rng.below(1000) }
+  wanted = listing(0, rules[4..])
+  expect chip.resume(wanted).moves <= 5 * rules.size
+}
+
+test "new rules go past a corrupt row to the free rows, and no packet gets a wrong answer" {
+  var rng = random.new(1), numbers = List.filled_by(256, number => number)
+  rng.shuffle(edit numbers)
+  short = List.filled_by(8, number => rule(number.to_radix(2, 7), 7, 1))
+  long = numbers[..170].map(number => rule(number.to_radix(2, 8), 8, u32(2 + number)))
+  var before = chip_with(200, long[..100] + short)
+  row = each(0, 50, 99, 103, 107)
+  before.corrupt(row, :care(0), before.rows[row].care[0])
+
+  var chip = ResumedChip.new(before, every_byte)
+  expect chip.resume(listing(0, long + short)).moves <= 3 * 2 * short.size
+}

@@ -22,10 +22,6 @@ import ./winners { is_winner }
 // Every write is one that the claims in rows.stet are about.
 claim never uses Mirror.write except [rows.install, rows.rewrite, rows.disable]
 
-// Besides its chain, a change may make this many moves, or as many as the chain's if that's more,
-// before it has to leave a slide to later changes.
-const spare_moves = 500
-
 pub type Pattern<n> = pattern.Pattern<n>
 pub type Rule<n> = pattern.Rule<n>
 
@@ -504,10 +500,7 @@ fn Table.place(edit self, entry: Entry<n>) {
     @moves - old @moves == own.moves.size and own.chain_length == placement.chain_length
   }
 
-  if @layout.is_sliding() {
-    most_moves = placement.chain_length + max(placement.chain_length, spare_moves)
-    @continue_slide(max(most_moves - placement.moves.size, 0))
-  }
+  if @layout.is_sliding() { @continue_slide(placement.moves_to_spare()) }
 }
 
 // Makes room for later rules.

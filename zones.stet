@@ -12,7 +12,11 @@ import ./entries { Entry, RuleId }
 import ./layout { Layout }
 import ./pattern { Rule }
 
+// With fewer new rules than this, it costs little to get each past a wall.
 const sample_size = 64
+
+// If the sample's rules have more rivals among them than this, few are free to change zones.
+const most_overlaps = 8
 
 // A wall overlaps at least one in this many of the new rules.
 const wall_share = 8
@@ -23,10 +27,11 @@ pub data Reranking { order: List<Size>, walls: Map<Size, Size> }
 
 // Returns none if there's no wall.
 pub fn rerank<n>(kept: [Size?], found: [Rule<n>?], rules: [Rule<n>]) -> Reranking? {
-  missing = List<Size>.filled_by(rules.size, rank => rank).filter(rank => kept[rank] is none)
-  walls = walls_for(missing, kept, found, rules)
-  if walls.is_empty() { return none }
+  walls = walls_for(kept, found, rules)
+  if walls.is_empty() { none } else { rank_by_zone(walls, kept, found, rules) }
+}
 
+fn rank_by_zone<n>(walls: [Size], kept: [Size?], found: [Rule<n>?], rules: [Rule<n>]) -> Reranking {
   // No rule can be in a later zone than a kept one that it has to beat.
   latest = least_so_far(
     rules.reversed(),
@@ -34,8 +39,8 @@ pub fn rerank<n>(kept: [Size?], found: [Rule<n>?], rules: [Rule<n>]) -> Rerankin
   ).reversed()
 
   var wished = copy latest
-  for index, row in free_rows_for(missing, kept, found) {
-    wished[missing[index]] = min(zone_of(row, walls), latest[missing[index]])
+  for (rank, row) in free_rows_for(kept, found) {
+    wished[rank] = min(zone_of(row, walls), latest[rank])
   }
 
   zones = least_so_far(rules, wished.map(zone => -zone)).map(zone => -zone)
@@ -48,19 +53,33 @@ pub fn rerank<n>(kept: [Size?], found: [Rule<n>?], rules: [Rule<n>]) -> Rerankin
   Reranking { order, walls: ranks }
 }
 
+fn missing_ranks(kept: [Size?]) -> List<Size> {
+  var ranks = List<Size>()
+  for rank, place in kept {
+    if place is none { ranks.push(rank) }
+  }
+
+  ranks
+}
+
 fn zone_of(row: Size, walls: [Size]) -> Int { walls.partition_point(wall => wall < row) }
 
-fn walls_for<n>(missing: [Size], kept: [Size?], found: [Rule<n>?], rules: [Rule<n>]) -> List<Size> {
-  if missing.is_empty() { return [] }
+fn walls_for<n>(kept: [Size?], found: [Rule<n>?], rules: [Rule<n>]) -> List<Size> {
+  missing = missing_ranks(kept)
+  if missing.size < sample_size { return [] }
+
+  sample = List.filled_by(sample_size, index => {
+    rules[missing[index * missing.size / sample_size]].pattern
+  })
+
+  // Each is counted as overlapping itself.
+  overlaps = sample.sum(pattern => sample.count(other => other.overlaps(pattern)))
+  if overlaps > sample_size + most_overlaps { return [] }
 
   var is_kept = List.filled(found.size, false), walls = List<Size>()
   for place in kept {
     if place is some(row) { is_kept[row] = true }
   }
-
-  sample = List.filled_by(sample_size, index => {
-    rules[missing[index * missing.size / sample_size]].pattern
-  })
 
   for row, contents in found {
     if contents is some(stale)
@@ -73,18 +92,20 @@ fn walls_for<n>(missing: [Size], kept: [Size?], found: [Rule<n>?], rules: [Rule<
   walls
 }
 
-// Gives each missing rule a free row of its own, in order, near the kept rules of about its rank.
-fn free_rows_for<n>(missing: [Size], kept: [Size?], found: [Rule<n>?]) -> List<Size> {
+// Pairs each missing rank with a free row of its own, in order, near the kept rules of about that
+// rank. If there are too few, it gives none.
+fn free_rows_for<n>(kept: [Size?], found: [Rule<n>?]) -> List<(Size, Size)> {
+  missing = missing_ranks(kept)
   free = List<Size>.filled_by(found.size, row => row).filter(row => found[row] is none)
   if free.size < missing.size { return [] }
 
-  var kept_rows = kept.filter_map(row => row), rows = List<Size>(), next = 0
+  var kept_rows = kept.filter_map(row => row), rows = List<(Size, Size)>(), next = 0
   kept_rows.sort_by_int(row => row)
   for index, rank in missing {
     home = kept_rows.get(rank - index - 1) else 0
     taken = max(free.partition_point(row => row < home), next)
     next = min(taken, free.size - (missing.size - index)) + 1
-    rows.push(free[next - 1])
+    rows.push((rank, free[next - 1]))
   }
 
   rows
