@@ -244,6 +244,8 @@ pub fn Layout.can_overwrite(edit self, row: Size, entry: Entry<n>) -> Bool {
   if @only_changes_action(row, entry.rule) { return true }
   if @gap_start is not none { return false }
 
+  @review_method()
+
   // With this window, every row counts but the one that's being overwritten.
   window = Bounds { above: row, below: row }
   @bounds(entry, window) == window

@@ -41,7 +41,10 @@ fn time_to_insert(edit table: Table<2>, rules: [Rule<2>]) -> Duration {
 type Judge { limit: Duration, is_passing: Bool = true }
 
 fn Judge.insert(edit self, title: Str, edit table: Table<2>, rules: [Rule<2>]) {
-  time = time_to_insert(edit table, rules)
+  @note(title, time_to_insert(edit table, rules))
+}
+
+fn Judge.note(edit self, title: Str, time: Duration) {
   if time > @limit {
     Console.print("{title} took {time}, and the limit is {@limit}")
     @is_passing = false
@@ -81,6 +84,21 @@ fn Judge.try_reloads(edit self, orders: [Order], left: Size, edit rng: Rng) {
   }
 }
 
+// An engineer makes room between the priorities, which leaves the rules in the same order.
+fn Judge.try_renumbering(edit self, edit rng: Rng) {
+  with Registers = SimulatedChip<2>.new(row_count) {
+    var table = Table<2>.open()
+    @insert("loading", edit table, routes(edit rng, route_count, :shuffled, network: 0))
+    (entries, start) =
+      (table.list().entries.sorted_by(entry => -entry.rule.priority), Clock.monotonic())
+    for entry in entries {
+      table.replace(entry.id, Rule { ..entry.rule, priority: 10 * entry.rule.priority })
+    }
+
+    @note("renumbering", Clock.monotonic() - start)
+  }
+}
+
 // Returns whether everything was done in good time. The reloads are of each pair of `reloaded`.
 pub fn run(reloaded: [Order]) -> Bool {
   var rng = random.new(1)
@@ -101,6 +119,7 @@ pub fn run(reloaded: [Order]) -> Bool {
     }
   }
 
+  judge.try_renumbering(edit rng)
   judge.is_passing
 }
 
