@@ -3,7 +3,7 @@
 // A tree is no help with rules that a pattern mostly overlaps, as a route does every block. A scan
 // of just their rows soon comes to one that matters, so each family is searched in its own way.
 
-import ./entries { Entries, Entry, overlaps_at }
+import ./entries { Entries, Entry, overlaps_at, with_action }
 import ./fields { Field }
 import ./overlap_tree { OverlapTree, field_to_split, sample_stride }
 import ./pattern { Pattern }
@@ -23,16 +23,38 @@ pub type Forest<n> { families: List<Family<n>> }
 // Whether each of these rules is in a part, and in that part's tree if it has one.
 pub spec fn Forest.covers(self, held: [Entry<n>?]) -> Bool {
   opaque
+  (every family in @families { family.covers(held) })
+    and every row in 0..held.size { held[row] is none or @has_anywhere(row) }
+}
+
+spec fn Family.covers(self, held: [Entry<n>?]) -> Bool {
   every row in 0..held.size {
-    (held[row] is none or any part in 0..@part_count() { @has(part, row) })
-      and every family in @families {
-        if family.rows.contains(row) { held[row] is not none and family.tree.covers(held, row) }
-      }
+    if @rows.contains(row) { held[row] is not none and @tree.covers(held, row) }
   }
+}
+
+pub spec fn Forest.has_anywhere(self, row: Int) -> Bool {
+  any part in 0..@part_count() { @has(part, row) }
 }
 
 pub spec fn Forest.has(self, part: Int, row: Int) -> Bool {
   @families.get(part) is not some(family) or family.rows.contains(row)
+}
+
+pub proof fn actions_are_ignored<n>(forest: Forest<n>, held: [Entry<n>?], row: Int, action: u32) {
+  spec after = held.with_item_at(row, with_action(held[row], action))
+
+  require 0 <= row < held.size, forest.covers(held)
+
+  claim forest.covers(after)
+
+  prove every family in forest.families {
+    every other in 0..held.size {
+      if family.rows.contains(other) { family.tree.covers(after, other) }
+    }
+  } by {
+    overlap_tree.only_the_pattern_matters(family.tree, held, after, other)
+  }
 }
 
 pub fn Forest.empty() -> Forest<n> {
@@ -46,22 +68,43 @@ pub fn Forest.of(entries: Entries<n>) -> Forest<n> {
 
   var families = List<Family<n>>(), left = entries.used_rows()
   loop {
+    invariant every family in families { family.covers(entries.held) }
+    invariant every row, held in entries.held {
+      (held is not none)
+        == (left.contains(row) or any family in families { family.rows.contains(row) })
+    }
+
     size = left.count_from(0)
     sample = left.every_nth(sample_stride(size)).map(row => entries.pattern(row))
-    is_last = families.size == max_families - 1
-    best = if is_last { none } else { field_to_split(sample, size, entries) }
-    field = best else Field { word: 0, shift: 0, mask: 0 }
-    rows = take_rows(field, edit left, entries)
-    tree = OverlapTree.of(entries, rows)
-    families.push(Family { field, rows, size: rows.count_from(0), tree })
-    if best is none { return Forest { families } }
+    field = field_to_split(sample, size, entries) else break
+    if families.size == max_families - 1 { break }
+    families.push(Family.of(field, take_rows(field, edit left, entries), entries))
   }
+
+  families.push(Family.of(Field { word: 0, shift: 0, mask: 0 }, left, entries))
+  Forest { families }
+}
+
+fn Family.of(field: Field, take rows: RowSet, entries: Entries<n>) -> Family<n> {
+  proved require every row, held in entries.held { held is not none or not rows.contains(row) }
+  claim result.rows == old rows and result.covers(entries.held)
+
+  (size, tree) = (rows.count_from(0), OverlapTree.of(entries, rows))
+  Family { field, rows, size, tree }
 }
 
 // Removes the rows whose rules care about all of a field, and returns them.
 fn take_rows<n>(field: Field, edit left: RowSet, entries: Entries<n>) -> RowSet {
+  claim every row: Size {
+    (old left).contains(row) == (left.contains(row) or result.contains(row))
+  }
+
   var rows = RowSet.new(entries.row_count), from = 0
-  while left.nearest(from, :down) is some(row) {
+  while left.nearest(from, :down) is some(row) and left.has(row) {
+    invariant every any_row: Size {
+      (old left).contains(any_row) == (left.contains(any_row) or rows.contains(any_row))
+    }
+
     if field.is_fixed_in(entries.pattern(row)) {
       left.remove(row)
       rows.add(row)
@@ -97,7 +140,7 @@ pub inline fn Forest.prefetch(self, pattern: Pattern<n>) {
 }
 
 // Adds a row that's in use.
-pub inline fn Forest.add(edit self, row: Size, pattern: Pattern<n>, entries: Entries<n>) {
+pub fn Forest.add(edit self, row: Size, pattern: Pattern<n>, entries: Entries<n>) {
   proved require row < entries.held.size and entries.held[row]?.rule.pattern == pattern
   claim if (old self).covers(entries.held.with_item_at(row, none)) { @covers(entries.held) }
 
@@ -111,23 +154,61 @@ pub inline fn Forest.add(edit self, row: Size, pattern: Pattern<n>, entries: Ent
   family.tree.add(row, pattern, entries)
 }
 
-// Takes the pattern that the row was added with.
-pub inline fn Forest.remove(edit self, row: Size, pattern: Pattern<n>) {
-  claim every held: List<Entry<n>?> {
-    if row < held.size and (old self).covers(held) { @covers(held.with_item_at(row, none)) }
+// Takes the pattern that the row was added with, and what the rows held before it was freed.
+pub fn Forest.remove(edit self, row: Size, pattern: Pattern<n>, held: ProofOnly<List<Entry<n>?>>) {
+  proved require row < held.size and @covers(held)
+  claim @covers(held.with_item_at(row, none))
+
+  spec after = held.with_item_at(row, none)
+  for part, edit family in @families {
+    invariant @families.size == old @families.size
+    invariant every index, now in @families {
+      if index < part {
+        now.covers(after) and now.has_all_but(row, old @families[index])
+      } else {
+        now == old @families[index]
+      }
+    }
+
+    family.remove(row, pattern, held)
   }
 
-  for edit family in @families {
-    if not family.rows.has(row) { continue }
-    family.rows.remove(row)
-    family.size -= 1
-    family.tree.remove(row, pattern)
+  prove every other in 0..held.size {
+    every part in 0..@part_count() {
+      if other != row and (old self).has(part, other) { @has(part, other) }
+    }
+  }
+}
+
+fn Family.remove(edit self, row: Size, pattern: Pattern<n>, held: ProofOnly<List<Entry<n>?>>) {
+  spec after = held.with_item_at(row, none)
+  proved require row < held.size and @covers(held)
+  claim @covers(after) and @has_all_but(row, old self)
+
+  if @rows.has(row) {
+    @rows.remove(row)
+    @size -= 1
+    @tree.remove(row, pattern)
+  }
+
+  prove every other in 0..held.size {
+    if @rows.contains(other) { @tree.covers(after, other) }
+  } by {
+    prove (old self).tree.covers(held, other) and other != row
+    prove @tree.covers(held, other)
+    overlap_tree.only_the_pattern_matters(@tree, held, after, other)
+  }
+}
+
+spec fn Family.has_all_but(self, row: Int, before: Family<n>) -> Bool {
+  every other: Size {
+    other == row or @rows.contains(other) == before.rows.contains(other)
   }
 }
 
 // Adds each of a part's rows that may overlap a pattern to `found`. It returns false if there's no
 // tree, or if that would take a good part of the time that scanning this many rows does.
-pub inline fn Forest.search(
+pub fn Forest.search(
   self,
   part: Size,
   pattern: Pattern<n>,
@@ -142,7 +223,6 @@ pub inline fn Forest.search(
   }
 
   family = @families.get(part) else return false
-  if family.size == 0 { return true }
   if family.field.mask != 0 and family.field.of(pattern.care) == 0 { return false }
 
   budget = min(row_count / 4, max(family.size / 4, least_budget))

@@ -258,6 +258,7 @@ pub fn Layout.overwrite(edit self, row: Size, entry: Entry<n>) {
   claim @entries.held == (old @entries.held).with_item_at(row, entry)
 
   if @only_changes_action(row, entry.rule) {
+    proof forest.actions_are_ignored(@forest, @entries.held, row, entry.rule.action)
     @entries.set_action(row, entry.rule.action)
   } else {
     _ = @vacate(row)
@@ -353,11 +354,12 @@ fn Layout.vacate(edit self, row: Size) -> Entry<n> {
   claim (old @entries.held).get(row) == some(some(result))
     and @entries.held == (old @entries.held).with_item_at(row, none)
 
+  spec before = @entries.held
   entry = @entries.entry(row)
   @forest.prefetch(entry.rule.pattern)
   @entries.vacate(row)
   proof order.freeing_keeps_order(old @entries.held, row)
-  @forest.remove(row, entry.rule.pattern)
+  @forest.remove(row, entry.rule.pattern, proof_only(before))
   entry
 }
 

@@ -101,6 +101,12 @@ fn Layout.bounds(edit self, entry: Entry<n>, window: Bounds) -> Bounds {
   @meter.searches += 1
   var bounds = window, effort = 0
   for part in 0..@forest.part_count() {
+    invariant every done in 0..part {
+      every row in 0..@entries.row_count {
+        if @forest.has(done, row) { bounds.keeps_out(@entries.held, row, entry) }
+      }
+    }
+
     bounds = if @ask_tree(part, entry.rule.pattern, @entries.row_count, edit effort) {
       @bounds_among_candidates(entry, bounds)
     } else {
@@ -202,6 +208,17 @@ fn Layout.fence(edit self, row: Size, direction: Direction, limit: Int) -> Int {
 
   var fence = limit
   for part in 0..@forest.part_count() {
+    invariant not direction.is_beyond(fence, limit)
+    invariant every done in 0..part {
+      every other in 0..@entries.row_count {
+        if @forest.has(done, other)
+            and direction.is_beyond(other, near.last)
+            and direction.is_beyond(fence, other) {
+          not overlaps_at(@entries.held, other, pattern)
+        }
+      }
+    }
+
     far = Span { direction, first: near.last + direction.step, last: fence - direction.step }
     fence = @first_overlapping(part, pattern, far, edit effort) else fence
   }

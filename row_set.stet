@@ -25,9 +25,14 @@ pub fn Span.has(self, row: Int) -> Bool {
 
 // `words` has a bit for each row, and `nonzero` has one for each of those words.
 pub type RowSet { pub readonly words: List<u64>, nonzero: List<u64> }
+  claim @nonzero.size == @words.size.ceil_div(64)
+  claim every index, word in @words { word == 0 or has_bit(@nonzero[index / 64], index % 64) }
 
 // Makes an empty set that can hold the rows below row_count.
 pub fn RowSet.new(row_count: Size) -> RowSet {
+  claim result.words.size == row_count.ceil_div(64)
+  claim every row: Int { not result.contains(row) }
+
   word_count = row_count.ceil_div(64)
   RowSet { words: List.filled(word_count, 0), nonzero: List.filled(word_count.ceil_div(64), 0) }
 }
@@ -45,6 +50,9 @@ pub fn RowSet.of_words(take words: List<u64>) -> RowSet {
 
   var nonzero = List.filled(words.size.ceil_div(64), u64(0))
   for index, word in words {
+    invariant nonzero.size == words.size.ceil_div(64)
+    invariant every done in 0..index { words[done] == 0 or has_bit(nonzero[done / 64], done % 64) }
+
     if word != 0 { nonzero[index / 64] |= bit_for(index) }
   }
 
@@ -92,6 +100,19 @@ pub inline fn RowSet.nearest(self, from: Int, direction: Direction) -> Size? {
 
   index = try nearest_bit(@nonzero, from / 64 + direction.step, direction)
   64 * index + first_bit(@words[index], direction)
+}
+
+// Returns the index of the first word with a member that's met on the way from a word.
+pub inline fn RowSet.nearest_word(self, from: Size, direction: Direction) -> Size? {
+  require from < @words.size
+  claim if result is some(index) { not direction.is_beyond(from, index) }
+  claim every row: Size {
+    if @contains(row) and not direction.is_beyond(from, row / 64) {
+      result is some(index) and not direction.is_beyond(index, row / 64)
+    }
+  }
+
+  nearest_bit(@nonzero, from, direction)
 }
 
 // Passes over some of a span's members and returns the next, or else the span's last, if it has
@@ -145,11 +166,32 @@ pub simd fn RowSet.every_nth(self, stride: Size) -> List<Int> {
 }
 
 inline fn nearest_bit(words: [u64], from: Int, direction: Direction) -> Size? {
+  claim if result is some(found) { not direction.is_beyond(from, found) }
+  claim every position in 0..64 * words.size {
+    if 0 <= from < 64 * words.size
+        and has_bit(words[position / 64], position % 64)
+        and not direction.is_beyond(from, position) {
+      result is some(found) and not direction.is_beyond(found, position)
+    }
+  }
+
   if not 0 <= from < 64 * words.size { return none }
 
   var index = from / 64
   var bits = bits_from(words[index], from % 64, direction)
   while bits == 0 {
+    invariant 0 <= index < words.size and not direction.is_beyond(from / 64, index)
+    invariant every bit in 0..64 {
+      has_bit(bits, bit)
+        == (has_bit(words[index], bit) and not direction.is_beyond(from, 64 * index + bit))
+    }
+
+    invariant every position in 0..64 * words.size {
+      if not direction.is_beyond(from, position) and direction.is_beyond(index, position / 64) {
+        not has_bit(words[position / 64], position % 64)
+      }
+    }
+
     index += direction.step
     if not 0 <= index < words.size { return none }
     bits = words[index]

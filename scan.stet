@@ -47,14 +47,10 @@ pub inline fn Entries.scan(
     }
 
     effort += 1
-    var members = u64.max_value()
-    if among is some(set) {
-      members = set.words[group]
-      if members == 0 {
-        group = (try set.nearest(group * group_rows, direction)) / group_rows
-        effort += 8
-        continue
-      }
+    if among is some(set) and set.words[group] == 0 {
+      group = try set.nearest_word(group, direction)
+      effort += 8
+      continue
     }
 
     if not may_hold(@ranges.regions[group / region_groups]) {
@@ -65,7 +61,7 @@ pub inline fn Entries.scan(
 
     if may_hold(@ranges.groups[group]) and @used_in(group) != 0 {
       effort += 4 + 4 * n
-      var bits = @overlapping_in(group, pattern) & @used_in(group) & members
+      var bits = @overlapping_in(group, pattern) & @used_in(group) & members_in(group, among)
       if group == top_group { bits = bits_from(bits, top % group_rows, :down) }
       if group == bottom_group { bits = bits_from(bits, bottom % group_rows, :up) }
       while bits != 0 {
@@ -99,6 +95,15 @@ pub inline fn Entries.scan(
 
 pub spec fn is_among(row: Int, among: read RowSet?) -> Bool {
   among is not some(set) or set.contains(row)
+}
+
+// Returns a bit for each row of a group, which is set if the row is among some.
+inline fn members_in(group: Size, among: read RowSet?) -> u64 {
+  claim every bit in 0..64 {
+    has_bit(result, bit) == is_among(group * group_rows + bit, among)
+  }
+
+  if among is some(set) { set.words[group] } else { u64.max_value() }
 }
 
 spec fn Entries.is_ruled_out(self, row: Int, may_hold: fn(PriorityRange) -> Bool) -> Bool {
