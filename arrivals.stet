@@ -3,6 +3,7 @@
 // the new ones.
 
 import ./entries { Entries }
+import ./pattern { Pattern }
 import ./priority_ranges { PriorityRange, empty_range }
 import ./row_set { Direction, Span }
 
@@ -13,6 +14,10 @@ const sample_size = 256
 
 // The old rules are only packed if they're at least one in this many of the table's.
 const old_share = 8
+
+// If a new rule overlaps fewer than one in this many of them, as a route does other routes, it can
+// take a free row among them.
+const rival_share = 64
 
 // `range` has the priorities of the rules that have come since the last review, and the next review
 // is after `wait` more.
@@ -28,27 +33,33 @@ pub inline fn Arrivals.note(edit self, priority: Int) -> Bool {
 }
 
 // Returns a span at each end of the table that's mostly free, and whose rules are beyond all of the
-// new ones. There's a new rule for every few that packing those would move.
-pub fn Arrivals.review<n>(edit self, entries: Entries<n>) -> List<Span> {
+// new ones and keep those out. There's a new rule for every few that packing them would move.
+pub fn Arrivals.review<n>(edit self, latest: Pattern<n>, entries: Entries<n>) -> List<Span> {
   range = @range
   self = Arrivals { wait: max(entries.size / 4, least_arrivals) }
 
   stride = entries.size / sample_size + 1
-  rows = entries.used_rows().every_nth(stride)
-  higher = rows.count(row => entries.priority(row) > range.highest)
-  lower = rows.count(row => entries.priority(row) < range.lowest)
-  downward = Span { direction: :down, first: 0, last: entries.row_count - 1 }
-  upward = Span { direction: :up, first: entries.row_count - 1, last: 0 }
-  [
-    sparse_start(downward, rows, higher, stride),
-    sparse_start(upward, rows.reversed(), lower, stride),
-  ].filter_map(span => span)
-}
+  var spans = List<Span>(), sample = entries.every_nth_row(stride)
+  for (direction, first) in [(Direction.down, 0), (Direction.up, entries.row_count - 1)] {
+    if direction is :up { sample.reverse() }
+    left_behind = sample.filter(row => match direction {
+      :down => entries.priority(row) > range.highest
+      :up => entries.priority(row) < range.lowest
+    })
 
-// Returns the part of a span that has the first `count` of a sample of its rules, if those are many
-// and it's mostly free. That goes by the middle one, since the last may be a stray.
-fn sparse_start(span: Span, sample: [Int], count: Size, stride: Size) -> Span? {
-  if count * old_share <= sample.size { return none }
-  if (sample[count / 2] - span.first).abs() <= (count + 2) * stride { return none }
-  Span { ..span, last: sample.get(count) else span.last }
+    count = left_behind.size
+    rivals = left_behind.count(row => entries.pattern(row).overlaps(latest))
+    if count * old_share <= sample.size or rivals * rival_share < count { continue }
+
+    // This goes by the middle one, since the last may be a stray.
+    if (sample[count / 2] - first).abs() > (count + 2) * stride {
+      spans.push(Span {
+        direction,
+        first,
+        last: sample.get(count) else (entries.row_count - 1 - first),
+      })
+    }
+  }
+
+  spans
 }

@@ -75,7 +75,7 @@ pub fn Forest.of(entries: Entries<n>) -> Forest<n> {
     }
 
     size = left.count_from(0)
-    sample = left.every_nth(sample_stride(size)).map(row => entries.pattern(row))
+    sample = entries.every_nth_row(sample_stride(size), left).map(row => entries.pattern(row))
     field = field_to_split(sample, size, entries) else break
     if families.size == max_families - 1 { break }
     families.push(Family.of(field, take_rows(field, edit left, entries), entries))
@@ -140,7 +140,7 @@ pub inline fn Forest.prefetch(self, pattern: Pattern<n>) {
 }
 
 // Adds a row that's in use.
-pub fn Forest.add(edit self, row: Size, pattern: Pattern<n>, entries: Entries<n>) {
+pub inline fn Forest.add(edit self, row: Size, pattern: Pattern<n>, entries: Entries<n>) {
   proved require row < entries.held.size and entries.held[row]?.rule.pattern == pattern
   claim if (old self).covers(entries.held.with_item_at(row, none)) { @covers(entries.held) }
 

@@ -82,7 +82,7 @@ pub inline fn Homes.band_for<n>(edit self, priority: Int, entries: Entries<n>) -
 fn Homes.fit<n>(edit self, entries: Entries<n>) {
   if not @expected.is_empty() { return }
 
-  var rows = entries.used_rows().every_nth(max(entries.size.ceil_div(sample_size), 1))
+  var rows = entries.every_nth_row(max(entries.size.ceil_div(sample_size), 1))
   var priorities = rows.map(row => entries.priority(row))
   priorities.sort_by_int(priority => ~priority)
 

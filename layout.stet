@@ -135,7 +135,7 @@ pub inline fn Layout.place(edit self, entry: Entry<n>) -> Placement<n> {
   @forest.prefetch(entry.rule.pattern)
   @homes.note_arrival(entry.rule.priority, @entries)
   @congestion.note_arrival(entry.rule.priority, @entries)
-  if @arrivals.note(entry.rule.priority) { @review_arrivals() }
+  if @arrivals.note(entry.rule.priority) { @review_arrivals(entry.rule.pattern) }
   row = @row_in_stretch(entry) else return @place_by_search(entry)
   @note_no_search()
   @record(row, entry)

@@ -72,7 +72,7 @@ pub fn OverlapTree.of(entries: Entries<n>, rows: RowSet) -> OverlapTree<n> {
   var tree = OverlapTree<n> { nodes: [], rows: PackedInts.zeros(0, expected: entries.row_count) }
   root = tree.add_leaves(1, [0; n])
   size = rows.count_from(0)
-  tree.make_node(root, rows.every_nth(sample_stride(size)), size, entries)
+  tree.make_node(root, entries.every_nth_row(sample_stride(size), rows), size, entries)
 
   var overflow = Map<Size, List<Size>>()
   for row in 0..entries.row_count {

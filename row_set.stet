@@ -148,23 +148,6 @@ pub simd fn RowSet.count_from(self, from: Size) -> Size {
   first_word.count_ones() + @words[from / 64 + 1..].sum(word => word.count_ones())
 }
 
-// Lists one in every `stride` of the members.
-pub simd fn RowSet.every_nth(self, stride: Size) -> List<Int> {
-  var rows = List<Int>(), to_skip = stride / 2
-  for index, word in @words {
-    var bits = word
-    while to_skip < bits.count_ones() {
-      for _ in 0..to_skip { bits &= bits - 1 }
-      rows.push(64 * index + bits.trailing_zeros())
-      to_skip = stride
-    }
-
-    to_skip -= bits.count_ones()
-  }
-
-  rows
-}
-
 inline fn nearest_bit(words: [u64], from: Int, direction: Direction) -> Size? {
   claim if result is some(found) { not direction.is_beyond(from, found) }
   claim every position in 0..64 * words.size {

@@ -213,6 +213,23 @@ pub fn Entries.first_vacant_group(self, first: Int, last: Int) -> Size? {
   (start + try @free.words[start..end].find(u64.max_value())) * group_rows
 }
 
+// Lists one in every `stride` of the rows that are in use.
+pub simd fn Entries.every_nth_row(self, stride: Size, among: read RowSet? = none) -> List<Int> {
+  var rows = List<Int>(), to_skip = stride / 2
+  for group in 0..@free.words.size {
+    var used = @used_in(group) & members_in(group, among)
+    while to_skip < used.count_ones() {
+      for _ in 0..to_skip { used &= used - 1 }
+      rows.push(group * group_rows + used.trailing_zeros())
+      to_skip = stride
+    }
+
+    to_skip -= used.count_ones()
+  }
+
+  rows
+}
+
 pub fn Entries.used_rows(self) -> RowSet {
   claim every row in 0..@row_count { result.contains(row) == (@held[row] is not none) }
 

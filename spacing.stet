@@ -35,8 +35,8 @@ type Window { first: Int, end: Int, used: List<Size>, place: Int }
 fn Window.free_count(self) -> Int { @end - @first - @used.size }
 
 // Packs the rules that the new ones have left behind. A resume knows what's to come instead.
-fn Layout.review_arrivals(edit self) {
-  spans = @arrivals.review(@entries)
+fn Layout.review_arrivals(edit self, latest: Pattern<n>) {
+  spans = @arrivals.review(latest, @entries)
   if spans.is_empty() or not @homes.expected.is_empty() { return }
 
   @slide = Slide { spans, aim: :even_spacing }
