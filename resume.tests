@@ -1,4 +1,5 @@
 import random { Rng }
+import ./registers { Register }
 import ./samples { random_text, rule }
 import ./simulator { SimulatedChip }
 import ./test/support/resumed_chip { ResumedChip }
@@ -307,4 +308,56 @@ test "new rules go past a corrupt row to the free rows, and no packet gets a wro
 
   var chip = ResumedChip.new(before, every_byte)
   expect chip.resume(listing(0, long + short)).moves <= 3 * 2 * short.size
+}
+
+// Returns a chip that's too full to widen two of its rules in one resume, and the table's list.
+fn refuse_two_wider_rules(wider: [Rule<1>; 2]) -> (SimulatedChip<1>, Listing<1>) {
+  rules = [rule("000", 5, 1), rule("110", 5, 2), rule("0", 5, 9)]
+  var chip = ResumedChip.new(chip_with(4, rules), every_packet)
+  expect chip.resume(listing(0, [wider[0], wider[1], rules[2]])) fails TooFewRows { ids }
+    and ids == [RuleId(0), RuleId(1)]
+  (chip.chip, listing(0, rules))
+}
+
+const wider_rules: [Rule<1>; 2] = [rule("00", 5, 1), rule("11", 5, 2)]
+
+test "refused rules keep their ids and ties if they're resumed as they were, and then replaced" {
+  (chip, as_it_was) = refuse_two_wider_rules(wider_rules)
+  var recorded = Recorded { chip }
+  with Registers = edit recorded {
+    var table = Table<1>.resume(as_it_was.entries, as_it_was.next_id)
+    for id, wider in wider_rules { table.replace(RuleId(id), wider) }
+    expect table.list() == listing(0, [wider_rules[0], wider_rules[1], as_it_was.entries[2].rule])
+  }
+
+  expect not recorded.answers.is_empty() and recorded.answers.all(answer => answer == 1)
+}
+
+test "refused rules that are inserted again have new ids, and lose their ties" {
+  var (chip, shorter) = refuse_two_wider_rules(wider_rules)
+  shorter.entries.remove_range(0, 2)
+  with Registers = edit chip {
+    var table = Table<1>.resume(shorter.entries, shorter.next_id)
+    expect [0, 1].map(index => Int(table.insert(wider_rules[index]))) == [3, 4]
+  }
+
+  expect chip.lookup([0]) == 9
+}
+
+// A chip that keeps the answer for the key 0 after each write.
+type Recorded { chip: SimulatedChip<1>, answers: List<u32?> = [] }
+
+Recorded is Registers {
+  fn row_count(self) -> Size { @chip.rows.size }
+
+  fn key_words(self) -> Size { 1 }
+
+  fn read(edit self, row: Size, register: Register) -> u32 {
+    with Registers = edit @chip { Registers.read(row, register) }
+  }
+
+  fn write(edit self, row: Size, register: Register, contents: u32) {
+    with Registers = edit @chip { Registers.write(row, register, contents) }
+    @answers.push(@chip.lookup([0]))
+  }
 }

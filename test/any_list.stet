@@ -36,7 +36,9 @@ fn Trial.load<n>(self, list: [Rule<n>], route_count: Size, second: Duration, edi
   if not @is_list_first { switch.insert("the list of {self}", list, seconds: 10) }
 
   moves = switch.insert("the later routes of {self}", routes[route_count..], seconds: 2)
-  if moves > most_later_moves { fail TooManyMoves { trial: self, moves } }
+
+  // A slide that was begun for an access list may still be going on.
+  if @above is :blocks(_) and moves > most_later_moves { fail TooManyMoves { trial: self, moves } }
   switch.check(edit rng)
 }
 

@@ -26,6 +26,7 @@ fn resume<n>(
   (switch, cost) = Switch<n>.resume(chip, listing)
   if cost.time > second * 10 or cost.moves > most_moves { fail TooCostly { title, cost } }
   check_holds(switch.chip, switch.table, listing)
+  Console.print("{title}: {cost.moves} moves and {cost.writes} writes in {cost.time.ms()} ms")
   cost
 }
 

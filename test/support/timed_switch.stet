@@ -25,22 +25,25 @@ pub fn TimedSwitch.open(second: Duration) -> TimedSwitch<n> {
   TimedSwitch { second, switch: Switch<n>.load(row_count, []) }
 }
 
-// Inserts some rules within some seconds in all, and each within one. Returns the moves.
+// Inserts some rules within some seconds in all, and each within one. It prints what that cost, and
+// returns the moves.
 pub fn TimedSwitch.insert(edit self, title: Str, rules: [Rule<n>], seconds: Size) -> ignorable Int {
   (start, earlier_moves) = (Clock.monotonic(), @switch.table.moves)
-  var last = start
+  var last = start, slowest = 0s
   for index, rule in rules {
     _ = with Registers = edit @switch.chip { @switch.table.insert(rule) }
     now = Clock.monotonic()
-    (time, slowest) = (now - start, now - replace(edit last, now))
-    if time > @second * seconds or slowest > @second {
+    slowest = max(slowest, now - replace(edit last, now))
+    if now - start > @second * seconds or slowest > @second {
       moves = @switch.table.moves - earlier_moves
-      fail TooCostly { title, inserts: index + 1, time, slowest, moves }
+      fail TooCostly { title, inserts: index + 1, time: now - start, slowest, moves }
     }
   }
 
   @rules.extend(rules)
-  @switch.table.moves - earlier_moves
+  moves = @switch.table.moves - earlier_moves
+  Console.print("{title}: {moves} moves in {(last - start).ms()} ms, at worst {slowest.ms()} ms")
+  moves
 }
 
 pub fn TimedSwitch.lookup(self, key: [u32; n]) -> u32? { @switch.chip.lookup(key) }
