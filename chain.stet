@@ -3,9 +3,8 @@
 part of layout
 
 // A chain that's being found. `span` has the rows that the last of the `displaced` rules can reach
-// and the earlier ones can't, and `free_row` is the nearest free row in that direction. `wall` is a
-// rule that held back very many of those that were tried.
-data Chain { displaced: List<Size>, span: Span, free_row: Size, wall: RuleId? = none }
+// and the earlier ones can't, and `free_row` is the nearest free row in that direction.
+data Chain { displaced: List<Size>, span: Span, free_row: Size, wall: Wall? = none }
 
 // A wall holds back at least this many rows.
 const least_walled = 4096
@@ -68,7 +67,9 @@ fn Layout.lengthen(edit self, edit chain: Chain) {
   }
 
   rows_passed = (last - rest.first).abs()
-  if rows_passed > max(least_walled, 2 * rows_searched) { chain.wall = @entries.id(wall) }
+  if rows_passed > max(least_walled, 2 * rows_searched) {
+    chain.wall = Wall { row: wall, priority: @entries.priority(wall) }
+  }
 
   // A resume knows how many rules are to come, so it needn't let their searches pay for a slide.
   if @homes.expected.is_empty() { rows_searched += n * rows_passed / group_rows }

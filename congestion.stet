@@ -2,7 +2,7 @@
 // place. Bringing those to the rules takes moves too, so it waits until the chains have cost as
 // much.
 
-import ./entries { Entries, RuleId }
+import ./entries { Entries }
 import ./row_set { Direction }
 
 // Looking through this many rows takes about as long as writing one move.
@@ -14,15 +14,17 @@ const least_debt = 32
 const harmless_distance = 64
 const long_jump = 512
 
+// A broad rule that kept very many others from the free rows. The chain may have moved it since.
+pub data Wall { row: Size, priority: Int }
+
 // `debt` is what the chains have cost or may yet cost in moves, less an allowance for each rule
 // since then. `rises` and `falls` have a bit for each of the latest rules, which is set if its
-// priority was above or below the previous one's. `wall` is a broad rule that kept many
-// from the free rows in the latest chain.
+// priority was above or below the previous one's. `wall` is the latest chain's.
 pub type Congestion {
   pub readonly debt: Size = 0,
   next_review: Size = least_debt,
   pub readonly latest: Int = 0,
-  pub wall: RuleId? = none,
+  pub wall: Wall? = none,
   rises: u32 = 0,
   falls: u32 = 0,
 }
@@ -61,10 +63,12 @@ inline fn rows_per_free_row<n>(entries: Entries<n>) -> Int {
   entries.row_count / (entries.row_count - entries.size)
 }
 
+pub fn Congestion.is_due(self) -> Bool { @debt >= @next_review }
+
 // Returns whether it's time to look for free rows. The next time is when the debt is half as much
 // again, so that looking takes little time.
 pub fn Congestion.start_review(edit self) -> Bool {
-  if @debt < @next_review { return false }
+  if not @is_due() { return false }
   @next_review = @debt * 3 / 2
   true
 }

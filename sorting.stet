@@ -48,15 +48,13 @@ fn Layout.gap_end(self, start: Size) -> Int {
 // the longest. It takes the rules that bring the most free rows for their moves.
 fn Layout.widen_gap(self, start: Size) -> Slide? {
   top = @gap_end(start)
-  most_moves = (top - start) * spare_moves
-  if most_moves > 2 * @entries.size or top == @edge(:down) { return none }
+  if (top - start) * spare_moves > 2 * @entries.size or top == @edge(:down) { return none }
 
   least_gain = @entries.free.count_from(top) / least_gain_share
   var end: Size? = none, best_gain = 0, best_moves = 0, gain = 0, row = top
   while @entries.free.nearest(row + 1, :down) is some(free_row) {
     (row, gain) = (free_row, gain + 1)
     moves = row + 1 - top - gain
-    if moves > max(most_moves, spare_moves) and end is not none { break }
     if best_gain <= least_gain or gain * best_moves >= best_gain * moves {
       (end, best_gain, best_moves) = (row, gain, moves)
     }

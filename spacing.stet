@@ -21,6 +21,11 @@ const respacing_share = 8
 // A chain that has to get past a wall moves that, and a rule beyond it.
 const moves_past_wall = 2
 
+// The debt behind a wall is mostly for searching, so only this part of it is spent on moves. A few
+// rules may slide anyway.
+const wall_debt_share = 16
+const least_wall_window = 32
+
 // What's left of a slide. The rules in each span are to be packed toward its first row, and the
 // last span is the next. It names no rules, so it's safe whatever happens to those rows meanwhile.
 type Slide { spans: List<Span>, aim: Aim }
@@ -49,23 +54,29 @@ fn Layout.plan_slide(edit self, entry: Entry<n>, bounds: Bounds) -> Slide? {
     return Slide { spans: [span], aim: :packed_load }
   }
 
-  // The rules behind a wall can jump as far as that, so they only need free rows on their side of
-  // it.
-  if @wall_row() is some(row) and @congestion.trend() is none {
-    if not @congestion.start_review() { return none }
-    return (try @window_around(row)).spaced_evenly()
-  }
+  if @window_at_wall() is some(window) { return window.spaced_evenly() }
 
   window = try @window_to_space(entry, bounds)
   if @congestion.trend() is some(trend) { window.with_gap(trend) } else { window.spaced_evenly() }
 }
 
-fn Layout.wall_row(self) -> Size? { @entries.row_of(try @congestion.wall) }
+// Rules can jump as far as a wall, so they only need free rows on their side of it. That's about
+// half of those around it, and there has to be one for each move.
+fn Layout.window_at_wall(self) -> Window? {
+  if not @congestion.is_due() { return none }
+
+  count = least_wall_window + @congestion.debt / wall_debt_share
+  window = try @window_around((try @congestion.wall).row, count)
+  if window.free_count() >= 2 * window.used.size { window } else { none }
+}
 
 // The rules of a resume arrive sorted, but may belong anywhere, so a gap would be no use to them.
 fn Layout.plan_slide_for_expected(edit self, entry: Entry<n>, bounds: Bounds) -> Slide? {
   done = @homes.expected.partition_point(priority => priority >= entry.rule.priority)
-  if @wall_row() is some(wall) and @move_wall(wall, entry, done) is some(slide) { return slide }
+  if @congestion.wall is some(wall) and @move_wall(wall, entry, done) is some(slide) {
+    return slide
+  }
+
   if (@homes.expected.size - done) * many_expected_share < @entries.size {
     return (try @window_to_space(entry, bounds)).spaced_evenly()
   }
@@ -79,10 +90,10 @@ fn Layout.plan_slide_for_expected(edit self, entry: Entry<n>, bounds: Bounds) ->
 
 // Makes room on an entry's side of a wall for all the expected rules that belong there, of which
 // some are `done`. It returns none if that takes more moves than getting each past the wall would.
-fn Layout.move_wall(self, wall: Size, entry: Entry<n>, done: Size) -> Slide? {
-  direction: Direction = if @entries.precedes(wall, entry) { :up } else { :down }
-  above = @homes.expected.partition_point(priority => priority > @entries.priority(wall))
-  free_below = @entries.free.count_from(wall)
+fn Layout.move_wall(self, wall: Wall, entry: Entry<n>, done: Size) -> Slide? {
+  direction: Direction = if wall.priority >= entry.rule.priority { :up } else { :down }
+  above = @homes.expected.partition_point(priority => priority > wall.priority)
+  free_below = @entries.free.count_from(wall.row)
   lacking = match direction {
     :down => above - done - (@entries.row_count - @entries.size - free_below)
     :up => @homes.expected.size - done - free_below
@@ -90,32 +101,33 @@ fn Layout.move_wall(self, wall: Size, entry: Entry<n>, done: Size) -> Slide? {
 
   if lacking < least_free_rows { return none }
 
-  beyond = Span { direction, first: wall, last: @edge(direction) - direction.step }
+  beyond = Span { direction, first: wall.row, last: @edge(direction) - direction.step }
   end = try @entries.free.skip_within(beyond, lacking)
-  if (end - wall).abs() - lacking > moves_past_wall * lacking { return none }
+  if (end - wall.row).abs() - lacking > moves_past_wall * lacking { return none }
   Slide {
-    spans: [Span { direction: direction.opposite(), first: end, last: wall }],
+    spans: [Span { direction: direction.opposite(), first: end, last: wall.row }],
     aim: :even_spacing,
   }
 }
 
-// Takes the rules around where a new one would be, if those between its bounds were sorted.
+// Takes as many rules on each side of a new one as there are moves in the debt.
 fn Layout.window_to_space(edit self, entry: Entry<n>, bounds: Bounds) -> Window? {
   is_worth_reading = bounds.below - bounds.above <= @congestion.debt * rows_per_move
   if not is_worth_reading or not @congestion.start_review() { return none }
 
+  // This is where the rule would be if those between its bounds were sorted.
   var place = bounds.above + 1
   for row in bounds.above + 1..bounds.below {
     if @entries.is_used(row) and @entries.precedes(row, entry) { place += 1 }
   }
 
-  @window_around(place)
+  @window_around(place, @congestion.debt)
 }
 
-// Takes as many rules on each side of a place as there are moves in the debt. It returns none if
-// those have less than half their share of the free rows, since a wider window will do better.
-fn Layout.window_around(self, place: Int) -> Window? {
-  (size, row_count, count) = (@entries.size, @entries.row_count, @congestion.debt)
+// Takes some rules on each side of a place. It returns none if those have less than half their
+// share of the free rows, since a wider window will do better.
+fn Layout.window_around(self, place: Int, count: Size) -> Window? {
+  (size, row_count) = (@entries.size, @entries.row_count)
   above = @entries.first_used(Span { direction: :up, first: place - 1, last: 0 }, count + 1)
   below = @entries.first_used(Span { direction: :down, first: place, last: row_count }, count + 1)
   window = Window {

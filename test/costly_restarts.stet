@@ -103,4 +103,7 @@ fn main() {
   for seed in 0..3 {
     for nth in [3, 10] { change_priorities(nth, :shuffled, seed, second) }
   }
+
+  // These have hardly any free rows near the top, where a sort begins.
+  change_priorities(3, :by_address, seed: 11, second)
 }
