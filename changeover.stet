@@ -101,11 +101,21 @@ fn Plan.sorted_if_cheaper(self, found: [Rule<n>?], rules: [Rule<n>], groups: [Gr
     return none
   }
 
+  if not overlap_much(rules) { return none }
+
   // At worst, all that are still to come slide each time that the free rows have been filled.
   if not @writes_more_rows_than(size + size * size / (2 * free_count)) { return none }
 
   kept = sparing_rows(List.filled(rules.size, none), 0, groups)
   plan_keeping(kept, found, rules, groups, Map(), is_sorting: true)
+}
+
+// Rules that overlap as little as routes do have short chains even in a full table.
+fn overlap_much<n>(rules: [Rule<n>]) -> Bool {
+  count = min(rules.size, 256)
+  sample = List.filled_by(count, index => rules[index * rules.size / count].pattern)
+  rivals = sample.sum(pattern => sample.count(other => other.overlaps(pattern))) - count
+  rivals * 4 > count
 }
 
 // Tries the steps on a copy of the interim table.
