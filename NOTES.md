@@ -15,6 +15,8 @@ None.
 9. Resuming a chip that's already right writes nothing.
 10. After a resume, the chip holds exactly my rules, in order and under my ids, and no id below the next id that I gave is ever handed out.
 11. Once a removal of several rules is accepted, the table and the chip hold exactly the rules that they had, less those that I named. One that's refused removes nothing and writes nothing.
+12. A blocklist or an access list above my routes never turns seconds of work into minutes, whichever I load first.
+13. A restart takes seconds when the chip is right, whatever its history, and one corrupt row doesn't make it move the table.
 
 ## Other rules
 The owner has decided these:
@@ -28,6 +30,7 @@ The owner has decided these:
 - `open` disables every row and starts the ids again, so an id that was kept from an earlier table may name another rule. `resume` keeps the ids that it's given.
 - A resume leaves the rows that are already right, unless they have to make way.
 - A resume may be refused for too few rows, within the limit that README.md gives. It's accepted without the rules that the refusal names.
+- A refused rule that's inserted again has a new id and is the youngest in a tie, which can change a packet's answer for good. README.md has to warn of that, and give the way that keeps the id: resume with the version that the chip has, and then replace it.
 - A half-finished replacement, with a third version of that rule in my list, is two differences, so a full table may refuse that resume.
 - Removing several rules is one change, so rule 1 holds of the whole call. It takes at most one write for each rule, moves nothing and leaves the next id as it was. The freed rows can be used at once, and its time goes with the number of ids.
 - It takes the ids in any order, or none, and returns the rules in that order. It's refused for the first id that isn't in the table or is repeated, and a repeated id is wrong at its second mention.
@@ -38,6 +41,7 @@ These were left to the programmer:
 - An id only means something to the table that returned it or was resumed with it, and that table never returns it again.
 - If several refusals apply to a resume, it gives the first in README.md's table. Too few rows names the rules lowest id first.
 - The chip knows no ids, so a resume gives a row to any rule with its pattern and action that's in order there. If two rules have changed places, either may be the one that's rewritten or named in a refusal.
+- If so many priorities have changed that making way would cost more, a resume writes every rule to a new row. As with any replacement, that write isn't counted in `moves`.
 - A resumed table's `moves` starts at the moves that the resume made, and reading back starts at the first row.
 - A resume takes any next id from 0 up. Once the next id is the largest Int, an insert panics and writes nothing.
 - Opening a table fails if the chip has another key width or fewer than 2 rows.
