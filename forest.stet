@@ -47,14 +47,6 @@ pub proof fn actions_are_ignored<n>(forest: Forest<n>, held: [Entry<n>?], row: I
   require 0 <= row < held.size, forest.covers(held)
 
   claim forest.covers(after)
-
-  prove every family in forest.families {
-    every other in 0..held.size {
-      if family.rows.contains(other) { family.tree.covers(after, other) }
-    }
-  } by {
-    overlap_tree.only_the_pattern_matters(family.tree, held, after, other)
-  }
 }
 
 pub fn Forest.empty() -> Forest<n> {
@@ -68,7 +60,6 @@ pub fn Forest.of(entries: Entries<n>) -> Forest<n> {
 
   var families = List<Family<n>>(), left = entries.used_rows()
   loop {
-    invariant every family in families { family.covers(entries.held) }
     invariant every row, held in entries.held {
       (held is not none)
         == (left.contains(row) or any family in families { family.rows.contains(row) })
@@ -101,10 +92,6 @@ fn take_rows<n>(field: Field, edit left: RowSet, entries: Entries<n>) -> RowSet 
 
   var rows = RowSet.new(entries.row_count), from = 0
   while left.nearest(from, :down) is some(row) and left.has(row) {
-    invariant every any_row: Size {
-      (old left).contains(any_row) == (left.contains(any_row) or rows.contains(any_row))
-    }
-
     if field.is_fixed_in(entries.pattern(row)) {
       left.remove(row)
       rows.add(row)
@@ -161,7 +148,6 @@ pub fn Forest.remove(edit self, row: Size, pattern: Pattern<n>, held: ProofOnly<
 
   spec after = held.with_item_at(row, none)
   for part, edit family in @families {
-    invariant @families.size == old @families.size
     invariant every index, now in @families {
       if index < part {
         now.covers(after) and now.has_all_but(row, old @families[index])
@@ -172,31 +158,16 @@ pub fn Forest.remove(edit self, row: Size, pattern: Pattern<n>, held: ProofOnly<
 
     family.remove(row, pattern, held)
   }
-
-  prove every other in 0..held.size {
-    every part in 0..@part_count() {
-      if other != row and (old self).has(part, other) { @has(part, other) }
-    }
-  }
 }
 
 fn Family.remove(edit self, row: Size, pattern: Pattern<n>, held: ProofOnly<List<Entry<n>?>>) {
-  spec after = held.with_item_at(row, none)
   proved require row < held.size and @covers(held)
-  claim @covers(after) and @has_all_but(row, old self)
+  claim @covers(held.with_item_at(row, none)) and @has_all_but(row, old self)
 
   if @rows.has(row) {
     @rows.remove(row)
     @size -= 1
     @tree.remove(row, pattern)
-  }
-
-  prove every other in 0..held.size {
-    if @rows.contains(other) { @tree.covers(after, other) }
-  } by {
-    prove (old self).tree.covers(held, other) and other != row
-    prove @tree.covers(held, other)
-    overlap_tree.only_the_pattern_matters(@tree, held, after, other)
   }
 }
 

@@ -55,17 +55,6 @@ pub spec fn OverlapTree.covers(self, held: [Entry<n>?], row: Int) -> Bool {
   held.get(row) is not some(some(_)) or @finds_rule(0, row, held)
 }
 
-pub proof fn only_the_pattern_matters<n>(
-  tree: OverlapTree<n>,
-  before: [Entry<n>?],
-  after: [Entry<n>?],
-  row: Int,
-) {
-  require 0 <= row < before.size, after.size == before.size, tree.covers(before, row)
-  require after[row] is none or after[row]?.rule.pattern == before[row]?.rule.pattern
-  claim tree.covers(after, row)
-}
-
 pub fn OverlapTree.of(entries: Entries<n>, rows: RowSet) -> OverlapTree<n> {
   claim every row: Size { not rows.contains(row) or result.covers(entries.held, row) }
 

@@ -248,7 +248,6 @@ inline fn Layout.first_overlapping(
 
   var first: Size? = none
   for index, row in @candidates {
-    invariant if first is some(found) { span.has(found) }
     invariant every done in @candidates[..index] {
       if span.has(done) and overlaps_at(@entries.held, done, pattern) {
         first is some(found) and not span.direction.is_beyond(found, done)

@@ -50,9 +50,6 @@ pub fn RowSet.of_words(take words: List<u64>) -> RowSet {
 
   var nonzero = List.filled(words.size.ceil_div(64), u64(0))
   for index, word in words {
-    invariant nonzero.size == words.size.ceil_div(64)
-    invariant every done in 0..index { words[done] == 0 or has_bit(nonzero[done / 64], done % 64) }
-
     if word != 0 { nonzero[index / 64] |= bit_for(index) }
   }
 
