@@ -21,14 +21,18 @@ const most_overlaps = 8
 // A wall overlaps at least one in this many of the new rules.
 const wall_share = 8
 
+// With more walls than this, as on a chip that's full of noise, the new rules are better left
+// sorted.
+const most_walls = 16
+
 // `order` has the old ranks in their new order. Each wall's row is given with the first new rank
 // that's below it.
 pub data Reranking { order: List<Size>, walls: Map<Size, Size> }
 
-// Returns none if there's no wall.
+// Returns none if there's no wall, or too many.
 pub fn rerank<n>(kept: [Size?], found: [Rule<n>?], rules: [Rule<n>]) -> Reranking? {
   walls = walls_for(kept, found, rules)
-  if walls.is_empty() { none } else { rank_by_zone(walls, kept, found, rules) }
+  if not 1 <= walls.size <= most_walls { none } else { rank_by_zone(walls, kept, found, rules) }
 }
 
 fn rank_by_zone<n>(walls: [Size], kept: [Size?], found: [Rule<n>?], rules: [Rule<n>]) -> Reranking {
