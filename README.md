@@ -127,7 +127,7 @@ These are restarts of the same switch. A resume reads every row, and while it pl
 
 In 1,000 draws of the last, the most was 3,993 writes. If much of the list is missing from the chip, expect up to about two moves for each rule on it or in the list.
 
-These restarts cost more. To measure them, run `stet build test/costly_restarts.stet -o tmp/costly && tmp/costly`.
+These restarts cost more. To measure them, run `stet build timed/costly_restarts.stet -o tmp/costly && tmp/costly`.
 
 | Resume | Moves | Writes | Time |
 |-|-:|-:|-:|
@@ -138,7 +138,7 @@ These restarts cost more. To measure them, run `stet build test/costly_restarts.
 
 In some 200 draws of that row and the order, the most was 22,000 moves. Changing a third of those access rules' priorities takes about three moves a rule, and changing them all takes six. Each rule is written to a new row as well, which isn't counted as a move. Changing a tenth takes from 0.3 moves a rule to five, by the draw. **That's with a tenth of the rows free, and fewer cost more:** changing a third takes 5 moves a rule with 31,000 rules, 13 with 32,200 and about 60 with 32,700. So in a nearly full table, `replace` the rules one at a time unless they have to change together. Changing a third of the 940,000 routes' priorities takes 0.1 to 0.2 moves a rule, and 5 to 10 s.
 
-These are routes in 1,048,576 rows with a list above them. Each block is for one source and any destination, so it overlaps every route. To measure them, run `stet build test/below_a_list.stet -o tmp/below && tmp/below`.
+These are routes in 1,048,576 rows with a list above them. Each block is for one source and any destination, so it overlaps every route. To measure them, run `stet build timed/below_a_list.stet -o tmp/below && tmp/below`.
 
 | Inserts | Moves | Time |
 |-|-:|-:|

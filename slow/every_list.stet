@@ -1,7 +1,7 @@
 // Times routes in each order beside lists of many sizes, which takes too long for the gate.
 // To run it: stet build slow/every_list.stet -o tmp/every_list && tmp/every_list
 import ../bench/workloads { Order }
-import ../test/any_list { Above, Trial }
+import ../timed/any_list { Above, Trial }
 import ../test/support/timed_switch
 
 fn main() {

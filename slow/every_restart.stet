@@ -1,8 +1,8 @@
 // Times many more costly restarts than the gate has time for.
 // To run it: stet build slow/every_restart.stet -o tmp/every_restart && tmp/every_restart
 import ../bench/workloads { Order }
-import ../test/any_costly_restart
-import ../test/costly_restarts
+import ../timed/any_costly_restart
+import ../timed/costly_restarts
 import ../test/support/timed_switch
 
 fn main() {

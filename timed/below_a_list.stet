@@ -1,7 +1,7 @@
 // A blocklist or an access list above the routes doesn't turn seconds of work into minutes.
 import random
 import ../bench/workloads { blocks, in_order }
-import ./support/timed_switch { TimedSwitch }
+import ../test/support/timed_switch { TimedSwitch }
 
 data TooManyMoves { moves: Int }
 

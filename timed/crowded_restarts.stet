@@ -3,7 +3,7 @@
 import random { Rng }
 import tcam { Entry, Pattern, Rule, RuleId, TooFewRows }
 import ../bench/restart { Switch }
-import ./support/resumed_chip { ResumedChip }
+import ../test/support/resumed_chip { ResumedChip }
 
 // `width` is how many of the key's first bits it may care about.
 fn random_rule(edit rng: Rng, width: Size, chance_of_care: F64, priorities: Size) -> Rule<1> {

@@ -6,9 +6,9 @@ import ../bench/restart { Cost, Switch }
 import ../bench/workloads { Order, in_order }
 import ../registers { Registers }
 import ../simulator { SimulatedChip }
-import ./support/resumed_chip { check_holds }
-import ./support/route_chip
-import ./support/timed_switch { row_count }
+import ../test/support/resumed_chip { check_holds }
+import ../test/support/route_chip
+import ../test/support/timed_switch { row_count }
 
 const route_count = 940_000
 const added_count = 25_000

@@ -1,8 +1,8 @@
-// Draws restarts of the kinds that test/costly_restarts.stet has examples of, with the same limits.
+// Draws restarts of the kinds that costly_restarts.stet has examples of, with the same limits.
 import random
 import ../bench/workloads { Order }
 import ./costly_restarts
-import ./support/timed_switch { row_count }
+import ../test/support/timed_switch { row_count }
 
 // Each part of the table gets one corrupt row in turn, which matches everything or a large share.
 pub fn try_corrupt_rows(order: Order, parts: Size, seed: Int, second: Duration) {

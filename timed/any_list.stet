@@ -3,7 +3,7 @@
 import random { Rng }
 import tcam { Rule }
 import ../bench/workloads { Order }
-import ./support/timed_switch { TimedSwitch }
+import ../test/support/timed_switch { TimedSwitch }
 
 const later_count = 10_000
 const most_later_moves = 2 * later_count
