@@ -1,4 +1,6 @@
 import random { Rng }
+import sim
+import tasks
 import ./registers { Register }
 import ./samples { random_text, rule }
 import ./simulator { SimulatedChip }
@@ -144,9 +146,12 @@ test "priorities are turned around as one change, and the lower id wins a tie" {
   expect answers_seen(second, chip, 0) == [3, 1]
 }
 
+// Every two of these six overlap.
+const old_rules: List<Rule<1>> = [rule("1", 3, 1), rule("*1", 2, 2), rule("**1", 1, 3)]
+const new_rules: List<Rule<1>> = [rule("***1", 3, 4), rule("****1", 2, 5), rule("*****1", 1, 6)]
+
 test "too few rows are refused, with the rules that need one" {
-  old_rules = [rule("1", 3, 1), rule("*1", 2, 2), rule("**1", 1, 3)]
-  wanted = listing(3, [rule("***1", 3, 4), rule("****1", 2, 5), rule("*****1", 1, 6)])
+  wanted = listing(3, new_rules)
   var chip = ResumedChip.new(chip_with(4, old_rules), every_packet)
   expect chip.resume(wanted) fails TooFewRows { ids } and ids.map(id => Int(id)) == [3, 4, 5]
   expect chip.writes() == 0
@@ -156,6 +161,60 @@ test "too few rows are refused, with the rules that need one" {
 
   var roomy = ResumedChip.new(chip_with(8, old_rules), every_packet)
   expect roomy.resume(wanted) succeeds
+}
+
+test "a resume gives the first refusal that applies, and says what was wrong"
+    with Registers = chip_with(4, old_rules) {
+  [first, second, third] = new_rules else panic("there are three")
+  writes = Registers.writes
+
+  too_many = [entry(3, first), entry(3, first), entry(4, second), entry(5, third)]
+  expect Table<1>.resume(too_many, RuleId(6)) fails e
+    and "{e}" == "the list has 4 rules, but the table only holds 3"
+  expect Table<1>.resume([entry(3, first), entry(3, second), entry(5, third)], RuleId(6)) fails e
+    and "{e}" == "id 3 is repeated"
+  expect Table<1>.resume(too_many[1..], RuleId(6)) fails e
+    and "{e}"
+      == "there are too few rows to make the change safely, with 3 rules that need a new one"
+  expect Registers.writes == writes
+}
+
+// This one outlives a call that panics.
+shared type SharedChip { chip: SimulatedChip<1> }
+
+SharedChip is Registers {
+  fn row_count(self) -> Size { @chip.rows.size }
+
+  fn key_words(self) -> Size { 1 }
+
+  fn read(edit self, row: Size, register: Register) -> u32 {
+    with Registers = edit @chip { Registers.read(row, register) }
+  }
+
+  fn write(edit self, row: Size, register: Register, contents: u32) {
+    with Registers = edit @chip { Registers.write(row, register, contents) }
+  }
+}
+
+fn use_the_last_id() -> Table<1> {
+  var table = Table<1>.resume([], RuleId(Int.max_value() - 1))
+  expect Int(table.insert(old_rules[0])) == Int.max_value() - 1
+  expect Int(table.list().next_id) == Int.max_value()
+  table
+}
+
+test "once the ids have run out, an insert panics and writes nothing"
+    with Registers = SharedChip { chip: SimulatedChip<1>.new(4) } {
+  var expected = SimulatedChip<1>.new(4)
+  _ = with Registers = edit expected { use_the_last_id() }
+
+  sim.allow_panics(1)
+  expect tasks.isolated(() => {
+    var table = use_the_last_id()
+    table.insert(old_rules[1])
+  }) fails tasks.StopReport { reason: :panic, .. }
+
+  expect Registers.chip.writes == expected.writes and Registers.chip.rows == expected.rows
 }
 
 test "a changed action takes one write" {
@@ -199,6 +258,20 @@ test "a full table that was left in the middle of a move can have one rule chang
   var wanted = listing(0, [first, second, third])
   wanted.entries[each(0..3)].rule = rule(each("1", "*1", "*0*1"), each(0, 2, 4), each(2, 7))
   expect chip.resume(wanted) succeeds
+}
+
+test "a half-finished replacement is resumed with either version, but not with a third" {
+  (before, after) = (old_rules[2], rule("***1", 1, 4))
+  left = chip_of([old_rules[0], old_rules[1], before, after])
+  for version in [before, after] {
+    var chip = ResumedChip.new(left, every_packet)
+    _ = chip.resume(listing(0, old_rules[..2] + [version]))
+    expect chip.writes() == 1
+  }
+
+  var refused = ResumedChip.new(left, every_packet)
+  expect refused.resume(listing(0, old_rules[..2] + [rule("****1", 1, 5)])) fails TooFewRows { .. }
+  expect refused.writes() == 0
 }
 
 test "a full table's priorities can all be changed" {

@@ -111,6 +111,14 @@ test "a full table refuses a rule, and writes nothing" with Registers = Simulate
   expect table.insert(rule("*", priority: 2)) succeeds
 }
 
+test "a refusal says what was wrong" with Registers = SimulatedChip<1>.new(3) {
+  (first, second, third) = (rule("1", 3, 1), rule("*1", 2, 2), rule("**1", 1, 3))
+  var table = table_of([first, second])
+  expect table.insert(third) fails e and "{e}" == "the table is full, with 2 rules"
+  expect table.replace(RuleId(7), third) fails e and "{e}" == "rule 7 isn't in the table"
+  expect table.remove_many(ids_of([1, 1])) fails e and "{e}" == "rule 1 is named twice"
+}
+
 test "a removed rule's id finds nothing" with Registers = SimulatedChip<1>.new(2) {
   var table = Table<1>.open()
   removed = table.insert(rule("0", priority: 1))
@@ -420,6 +428,49 @@ test "scrubbing goes on from where it stopped, and one bad register takes one wr
   expect Registers.writes == writes + 2 and table.moves == 0
   Registers.write(0, :action, 7)
   expect table.scrub(2) == [0]
+}
+
+// Inserts a rule in the first row of four, and then flips some bits that can't affect any packet.
+fn table_with_harmless_flips(edit chip: SimulatedChip<1>) -> Table<1> {
+  table = with Registers = edit chip { table_of([rule("10", priority: 1, action: 6)]) }
+  expect table.row_of(RuleId(0)) == 0
+  chip.corrupt(0, :value(0), 1)
+  chip.corrupt(0, :enable, 2)
+  chip.corrupt(3, :action, 0x55)
+  table
+}
+
+// Returns the rows that were reported, and the number of writes.
+fn read_back(edit table: Table<1>, edit chip: SimulatedChip<1>, count: Size) -> (List<Size>, Int) {
+  writes = chip.writes
+  reported = with Registers = edit chip { table.scrub(count) }
+  (reported, chip.writes - writes)
+}
+
+test "reading back reports just the corruption that's still there, from where it last stopped" {
+  var chip = SimulatedChip<1>.new(4)
+  var table = table_with_harmless_flips(edit chip)
+  expect read_back(edit table, edit chip, 4) == ([], 0)
+
+  // A change mends this row before it's read back.
+  chip.corrupt(0, :action, 1)
+  writes = chip.writes
+  with Registers = edit chip { table.replace(RuleId(0), rule("10", priority: 1, action: 8)) }
+  expect chip.writes == writes + 1
+  expect read_back(edit table, edit chip, 4) == ([], 0) and chip.lookup([0x8000_0000]) == 8
+
+  // Ten rows go round the chip more than twice, and stop before row 2.
+  chip.corrupt(1, :enable, 1)
+  expect read_back(edit table, edit chip, 10) == ([1], 1)
+  chip.corrupt(0, :action, 1)
+  chip.corrupt(2, :enable, 1)
+  expect read_back(edit table, edit chip, 4) == ([2, 0], 2)
+
+  // A resumed table starts at the first row again.
+  listing = table.list()
+  var resumed = with Registers = edit chip { Table<1>.resume(listing.entries, listing.next_id) }
+  chip.corrupt(0, :action, 1)
+  expect resumed.moves == 0 and read_back(edit resumed, edit chip, 1) == ([0], 1)
 }
 
 // Returns the number of moves that it takes to fill a chip with rules that all overlap.
