@@ -72,7 +72,7 @@ fn Layout.lengthen(edit self, edit chain: Chain) {
   }
 
   // A resume knows how many rules are to come, so it needn't let their searches pay for a slide.
-  if @homes.expected.is_empty() { rows_searched += n * rows_passed / group_rows }
+  if @mode is :ordinary { rows_searched += n * rows_passed / group_rows }
   @congestion.note_link(rows_searched)
   chain.displaced.push(best_row)
   chain.span = Span { direction, first: last + direction.step, last: best_fence }

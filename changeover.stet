@@ -218,7 +218,8 @@ fn plan_keeping<n>(
     var layout = interim_layout(found, wished_priorities(ranks, rules.size, walls), hidden_rows)
     needed = steps_for(rules, sources, layout)
     arriving = needed.filter(step => Int(step.id) >= found.size).map(step => step.rule.priority)
-    layout.finish_adopting(homes_among(kept, arriving, found.size))
+    layout.finish_adopting(homes_among(kept, arriving.size, found.size))
+    layout.start_resuming(arriving)
     (layout, needed)
   }
 
@@ -251,7 +252,7 @@ fn sorting_steps<n>(
   free_count = found.size - layout.entries.size - steps.count(step => Int(step.id) >= found.size)
   priorities = steps.map(step => step.rule.priority)
   rows = List.filled_by(steps.size, index => index + index * (free_count / 2) / steps.size)
-  layout.finish_adopting(Homes.expecting(priorities, priorities, rows))
+  layout.finish_adopting(Homes.expecting(steps.size, priorities, rows))
   layout.start_sorting()
   (layout, steps)
 }
@@ -298,7 +299,7 @@ fn interim_layout<n>(found: [Rule<n>?], priorities: [Int], left_out: Map<Size, S
 
 // New rules belong beside the kept ones of about their rank, wherever that leaves a row for each,
 // and are otherwise spread evenly. Taking them for a sorted load would pack them in at the top.
-fn homes_among(kept: [Size?], arriving: [Int], row_count: Size) -> Homes {
+fn homes_among(kept: [Size?], new_count: Size, row_count: Size) -> Homes {
   ranks = List.filled_by(kept.size, rank => rank).filter(rank => kept[rank] is not none)
   var kept_rows = kept.filter_map(row => row)
   kept_rows.sort_by_int(row => row)
@@ -313,7 +314,7 @@ fn homes_among(kept: [Size?], arriving: [Int], row_count: Size) -> Homes {
     }
   }
 
-  Homes.expecting(arriving, priorities + [priority_for(kept.size)], rows + [row_count])
+  Homes.expecting(new_count, priorities + [priority_for(kept.size)], rows + [row_count])
 }
 
 // Lists the rules that have to be written, from the highest priority down. A rule that was lowered

@@ -12,14 +12,14 @@ pub const sample_size = 2048
 const settled_tolerance = 16
 
 // `fitted_size` is the table's size when the curve was fitted, and `arrivals` counts from then.
-// `expected` has the priorities of the rules to come, from the highest down, if they're all known.
-// The curve then allows for those, and isn't fitted to the rules that are there.
+// If `is_planned`, the curve allows for rules that are still to come, and so is never fitted to
+// those that are there.
 pub type Homes {
   pub load: SortedLoad,
   curve: Curve,
   fitted_size: Size = 0,
   arrivals: Int = 0,
-  pub readonly expected: List<Int> = [],
+  is_planned: Bool = false,
 }
 
 pub fn Homes.new(first_priority: Int = 0) -> Homes {
@@ -38,11 +38,11 @@ pub fn Homes.around<n>(entries: Entries<n>) -> Homes {
   homes
 }
 
-// The curve goes by a row for each of some priorities, from the highest down. The expected rules
-// come in order, but aren't enough to count as a sorted load, which would pack them together.
-pub fn Homes.expecting(expected: [Int], priorities: [Int], rows: [Int]) -> Homes {
+// Plans for `count` more rules, by a row for each of some priorities, from the highest down. Those
+// rules come in order, but aren't enough to count as a sorted load, which would pack them together.
+pub fn Homes.expecting(count: Size, priorities: [Int], rows: [Int]) -> Homes {
   curve = Curve.fit(every_nth(priorities), every_nth(rows), settled_tolerance)
-  Homes { load: SortedLoad.ended(expected.size + sample_size), curve, expected }
+  Homes { load: SortedLoad.ended(count + sample_size), curve, is_planned: count > 0 }
 }
 
 // A sample that has the first item and the last.
@@ -53,7 +53,7 @@ fn every_nth(items: [Int]) -> List<Int> {
 
 // Records the priority of a rule that's about to be placed. An empty table starts a new record.
 pub inline fn Homes.note_arrival<n>(edit self, priority: Int, entries: Entries<n>) {
-  if entries.size == 0 and @expected.is_empty() { self = Homes.new(priority) }
+  if entries.size == 0 and not @is_planned { self = Homes.new(priority) }
   @load.note_arrival(priority, entries)
   @arrivals += 1
 }
@@ -80,7 +80,7 @@ pub inline fn Homes.band_for<n>(edit self, priority: Int, entries: Entries<n>) -
 // While the table is filling in no order, the rules to come will probably be spread as the present
 // ones are, so the curve spans all the rows. Otherwise it follows the rows that the rules are in.
 fn Homes.fit<n>(edit self, entries: Entries<n>) {
-  if not @expected.is_empty() { return }
+  if @is_planned { return }
 
   var rows = entries.every_nth_row(max(entries.size.ceil_div(sample_size), 1))
   var priorities = rows.map(row => entries.priority(row))

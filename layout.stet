@@ -1,7 +1,7 @@
 // The driver's record of which rule belongs in which row. It plans each change in full and touches
 // no register, so a plan that breaks the order of the rules panics before the chip has seen it.
 
-part adoption, chain, free_rows, overlaps, reorder, sorting, spacing
+part adoption, chain, free_rows, overlaps, reorder, resume_slides, sorting, spacing
 
 import ./arrivals { Arrivals }
 import ./congestion { Congestion, Wall, rows_per_move }
@@ -49,12 +49,19 @@ pub fn Placement.moves_to_spare(self) -> Size {
   max(@chain_length + max(@chain_length, spare_moves) - @moves.size, 0)
 }
 
+// How rules are being placed. Only a resume's interim table is ever in the last two modes.
+// - `ordinary`: nothing is known of the rules to come, so slides go by the latest (spacing.stet).
+// - `resuming`: it has the priorities of the new rules, from the highest down, and slides make room
+//   for those that are still to come (resume_slides.stet).
+// - `sorting`: each rule is placed again, in a gap that now starts at this row (sorting.stet).
+type Mode = ordinary | resuming(List<Int>) | sorting(Size)
+
 // `past_fences[Int(direction)]` has the distance from each row to the fence that a chain last found
 // for it, or 0. Nothing keeps those up to date, so one is checked before it's used.
 // `effort_without_trees` is what the slow scans for moves have taken since trees were last built.
-// `gap_start` is the row after the latest rule's, if the table is being sorted.
 // `planned_from` is what the rows held when the latest plan began.
 pub type Layout<n> {
+  mode: Mode = :ordinary,
   pub readonly entries: Entries<n>,
   pub readonly forest: Forest<n>,
   candidates: List<Size> = [],
@@ -65,7 +72,6 @@ pub type Layout<n> {
   arrivals: Arrivals,
   congestion: Congestion,
   slide: Slide? = none,
-  gap_start: Size? = none,
   leftovers: Leftovers,
   pub readonly stretches: Stretches<n>,
   planned_from: ProofOnly<List<Entry<n>?>> = proof_only([]),
@@ -148,10 +154,11 @@ fn Layout.place_by_search(edit self, entry: Entry<n>) -> Placement<n> {
   @review_method()
   var moves = List<Move<n>>()
   @planned_from = proof_only(@entries.held)
-  var row = if @gap_start is some(start) {
-    @row_in_gap(start, entry.rule, edit moves)
-  } else {
-    @free_row_within(@whole_table(), entry.rule) else panic("a row is free")
+  var row = match @mode {
+    :sorting(gap_start) => @row_in_gap(gap_start, entry.rule, edit moves)
+    :ordinary | :resuming(_) => {
+      @free_row_within(@whole_table(), entry.rule) else panic("a row is free")
+    }
   }
 
   var chain_length: Size = moves.size
@@ -242,7 +249,9 @@ pub fn Layout.can_overwrite(edit self, row: Size, entry: Entry<n>) -> Bool {
 
   proof order.held_rule_fits(@entries.held, row)
   if @only_changes_action(row, entry.rule) { return true }
-  if @gap_start is not none { return false }
+
+  // A sort takes each rule to its gap, even one that could stay where it is.
+  if @mode is :sorting(_) { return false }
 
   @review_method()
 

@@ -12,7 +12,7 @@ const least_gain_share = 8
 pub fn Layout.start_sorting(edit self) {
   claim @entries.held == old @entries.held
 
-  @gap_start = 0
+  @mode = :sorting(0)
 }
 
 // Returns a row in the gap, after a chain if there was none.
@@ -27,7 +27,7 @@ fn Layout.row_in_gap(edit self, start: Size, rule: Rule<n>, edit moves: List<Mov
     @homes.band_for(rule.priority, @entries).first.clamp(start, end - 1)
   }
 
-  @gap_start = row + 1
+  @mode = :sorting(row + 1)
   if edit @slide is some(slide) {
     for edit span in slide.spans { span.last = max(span.last, row + 1) }
   } else {

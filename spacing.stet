@@ -12,15 +12,6 @@ const least_free_rows = 4
 // Where the new rules aren't sorted, the gap gets one in this many of the free rows.
 const gap_share = 16
 
-// In a resume, the whole table slides if there's a rule to come for one in this many of its rules.
-const many_expected_share = 64
-
-// It waits until chains have cost a move for one in this many.
-const respacing_share = 8
-
-// A chain that has to get past a wall moves that, and a rule beyond it.
-const moves_past_wall = 2
-
 // The debt behind a wall is mostly for searching, so only this part of it is spent on moves. A few
 // rules may slide anyway.
 const wall_debt_share = 16
@@ -42,14 +33,21 @@ fn Window.free_count(self) -> Int { @end - @first - @used.size }
 // Packs the rules that the new ones have left behind. A resume knows what's to come instead.
 fn Layout.review_arrivals(edit self, latest: Pattern<n>) {
   spans = @arrivals.review(latest, @entries)
-  if spans.is_empty() or not @homes.expected.is_empty() { return }
+  if spans.is_empty() or @mode is not :ordinary { return }
 
   @slide = Slide { spans, aim: :even_spacing }
 }
 
 // Returns a slide if one would pay, now that a rule with these bounds has needed a chain.
 fn Layout.plan_slide(edit self, entry: Entry<n>, bounds: Bounds) -> Slide? {
-  if not @homes.expected.is_empty() { return @plan_slide_for_expected(entry, bounds) }
+  match @mode {
+    :ordinary => @plan_ordinary_slide(entry, bounds)
+    :resuming(_) => @plan_resume_slide(entry, bounds)
+    :sorting(_) => none  // A sort plans its slides as its gap fills.
+  }
+}
+
+fn Layout.plan_ordinary_slide(edit self, entry: Entry<n>, bounds: Bounds) -> Slide? {
   if @homes.load.rows_to_pack(@entries.size, @entries.row_count) is some(span) {
     return Slide { spans: [span], aim: :packed_load }
   }
@@ -68,46 +66,6 @@ fn Layout.window_at_wall(self) -> Window? {
   count = least_wall_window + @congestion.debt / wall_debt_share
   window = try @window_around((try @congestion.wall).row, count)
   if window.free_count() >= 2 * window.used.size { window } else { none }
-}
-
-// The rules of a resume arrive sorted, but may belong anywhere, so a gap would be no use to them.
-fn Layout.plan_slide_for_expected(edit self, entry: Entry<n>, bounds: Bounds) -> Slide? {
-  done = @homes.expected.partition_point(priority => priority >= entry.rule.priority)
-  if @congestion.wall is some(wall) and @move_wall(wall, entry, done) is some(slide) {
-    return slide
-  }
-
-  if (@homes.expected.size - done) * many_expected_share < @entries.size {
-    return (try @window_to_space(entry, bounds)).spaced_evenly()
-  }
-
-  if @congestion.debt * respacing_share < @entries.size or not @congestion.start_review() {
-    return none
-  }
-
-  @space_for(copy @homes.expected[done..])
-}
-
-// Makes room on an entry's side of a wall for all the expected rules that belong there, of which
-// some are `done`. It returns none if that takes more moves than getting each past the wall would.
-fn Layout.move_wall(self, wall: Wall, entry: Entry<n>, done: Size) -> Slide? {
-  direction: Direction = if wall.priority >= entry.rule.priority { :up } else { :down }
-  above = @homes.expected.partition_point(priority => priority > wall.priority)
-  free_below = @entries.free.count_from(wall.row)
-  lacking = match direction {
-    :down => above - done - (@entries.row_count - @entries.size - free_below)
-    :up => @homes.expected.size - done - free_below
-  }
-
-  if lacking < least_free_rows { return none }
-
-  beyond = Span { direction, first: wall.row, last: @edge(direction) - direction.step }
-  end = try @entries.free.skip_within(beyond, lacking)
-  if (end - wall.row).abs() - lacking > moves_past_wall * lacking { return none }
-  Slide {
-    spans: [Span { direction: direction.opposite(), first: end, last: wall.row }],
-    aim: :even_spacing,
-  }
 }
 
 // Takes as many rules on each side of a new one as there are moves in the debt.
@@ -157,26 +115,6 @@ fn Window.spaced_evenly(self) -> Slide {
   })
 
   slide_to(targets, from: @used)
-}
-
-// Spaces out the whole table as it will be once rules with these priorities have come. That makes
-// room for them all at once, and keeps the table sorted.
-fn Layout.space_for(edit self, to_come: [Int]) -> Slide {
-  used = @entries.first_used(
-    Span { direction: :down, first: 0, last: @entries.row_count },
-    @entries.size,
-  )
-  var all =
-    used.map(row => (@entries.priority(row), true)) + to_come.map(priority => (priority, false))
-  all.sort_by_int(((priority, _)) => ~priority)
-  rows = List.filled_by(all.size, index => index * @entries.row_count / all.size)
-  var targets = List<Int>()
-  for index, (_, is_there) in all {
-    if is_there { targets.push(rows[index]) }
-  }
-
-  @homes = Homes.expecting(to_come, all.map(((priority, _)) => priority), rows)
-  slide_to(targets, from: used)
 }
 
 // Takes the rules in some rows to others, in the same order.
