@@ -4,10 +4,15 @@ part of layout
 
 // A chain that's being found. `span` has the rows that the last of the `displaced` rules can reach
 // and the earlier ones can't, and `free_row` is the nearest free row in that direction.
-data Chain { displaced: List<Size>, span: Span, free_row: Size, wall: Wall? = none }
+data Chain { displaced: List<Size>, span: Span, free_row: Size, obstacle: Obstacle? = none }
 
-// A wall holds back at least this many rows.
-const least_walled = 4096
+// What the search of a span found: the rule in `row` can go farthest, which is as far as `fence`.
+// The search went past `rows_passed` rows, and only tried `rows_tried` of them one by one. The
+// others overlap a fence that many share, and the last of those that it used was `common_fence`.
+data Search { row: Int, fence: Int, common_fence: Int, rows_passed: Int, rows_tried: Int }
+
+// A fence only counts as an obstacle if it holds back more rows than this.
+const least_held_back = 4096
 
 // Frees a row in one of the spans by as few moves as any chain in one direction takes, and returns
 // it. There has to be a free row in or beyond one of them. `rule` is the one that needs the row.
@@ -36,21 +41,34 @@ fn Chain.reaches_free_row(self, fence: Int) -> Bool { @span.direction.is_beyond(
 // Displaces whichever rule in the span can go farthest. After any number of moves, that reaches at
 // least as far as another choice would have, so the chain is a shortest one.
 fn Layout.lengthen(edit self, edit chain: Chain) {
-  Span { direction, first, last } = chain.span
-  limit = chain.free_row + direction.step
-  var best_row = last, best_fence = @note_fence(last, direction, limit), rows_searched = 1
+  Span { direction, last, .. } = chain.span
+  search = @search_for_farthest(chain.span, limit: chain.free_row + direction.step)
+  @charge_for(search)
+  if search.rows_passed > max(least_held_back, 2 * search.rows_tried) {
+    row = search.common_fence
+    chain.obstacle = Obstacle { row, priority: @entries.priority(row) }
+  }
+
+  chain.displaced.push(search.row)
+  chain.span = Span { direction, first: last + direction.step, last: search.fence }
+}
+
+// Finds the rule in a span whose fence is farthest on, and stops at one that can reach `limit`.
+fn Layout.search_for_farthest(edit self, span: Span, limit: Int) -> Search {
+  Span { direction, first, last } = span
+  var best_row = last, best_fence = @note_fence(last, direction, limit), rows_tried = 1
   var rest = Span { direction: direction.opposite(), first: last - direction.step, last: first }
 
   // A broad rule may be the fence of nearly all the others, so once it has held one back, those
   // that overlap it are passed over a group at a time.
-  var wall = best_fence
+  var common_fence = best_fence
   while rest.has(rest.first) and best_fence != limit {
     start = rest.first.round_down(group_rows)
-    var bits = @entries.rows_clear_of(@entries.pattern(wall), rest)
+    var bits = @entries.rows_clear_of(@entries.pattern(common_fence), rest)
     while bits != 0 and best_fence != limit {
       position = first_bit(bits, rest.direction)
       bits ^= u64(1) << position
-      rows_searched += 1
+      rows_tried += 1
       row = start + position
       if @was_fenced_by(row, direction, best_fence) { continue }
 
@@ -59,7 +77,7 @@ fn Layout.lengthen(edit self, edit chain: Chain) {
         (best_row, best_fence) = (row, fence)
       } else if bits != 0 {
         clear = bits & @entries.rows_clear_of(@entries.pattern(fence), rest)
-        if clear != bits { (wall, bits) = (fence, clear) }
+        if clear != bits { (common_fence, bits) = (fence, clear) }
       }
     }
 
@@ -67,15 +85,14 @@ fn Layout.lengthen(edit self, edit chain: Chain) {
   }
 
   rows_passed = (last - rest.first).abs()
-  if rows_passed > max(least_walled, 2 * rows_searched) {
-    chain.wall = Wall { row: wall, priority: @entries.priority(wall) }
-  }
+  Search { row: best_row, fence: best_fence, common_fence, rows_passed, rows_tried }
+}
 
-  // A resume knows how many rules are to come, so it needn't let their searches pay for a slide.
-  if @mode is :ordinary { rows_searched += n * rows_passed / group_rows }
-  @congestion.note_link(rows_searched)
-  chain.displaced.push(best_row)
-  chain.span = Span { direction, first: last + direction.step, last: best_fence }
+// Adds a search's time to the debt that pays for slides. A resume or a sort knows how many rules
+// are to come, so it needn't be charged for the rows that were passed over by the group.
+fn Layout.charge_for(edit self, search: Search) {
+  for_groups = if @mode is :ordinary { n * search.rows_passed / group_rows } else { 0 }
+  @congestion.note_link(search.rows_tried + for_groups)
 }
 
 // Finds a row's fence, and keeps it for later chains.
@@ -99,7 +116,7 @@ fn Layout.follow(edit self, chain: Chain, rule: Rule<n>, edit moves: List<Move<n
   proved require @has_made(moves)
   claim @has_made(moves)
 
-  @congestion.wall = chain.wall
+  @congestion.obstacle = chain.obstacle
   if chain.displaced.first() is some(first) {
     @congestion.note_jumps(chain.displaced.size, (chain.free_row - first).abs(), @entries)
   }

@@ -14,17 +14,18 @@ const least_debt = 32
 const harmless_distance = 64
 const long_jump = 512
 
-// A broad rule that kept very many others from the free rows. The chain may have moved it since.
-pub data Wall { row: Size, priority: Int }
+// A broad rule that kept very many others from a chain's free row. The chain may have moved it
+// since.
+pub data Obstacle { row: Size, priority: Int }
 
 // `debt` is what the chains have cost or may yet cost in moves, less an allowance for each rule
 // since then. `rises` and `falls` have a bit for each of the latest rules, which is set if its
-// priority was above or below the previous one's. `wall` is the latest chain's.
+// priority was above or below the previous one's. `obstacle` is the latest chain's.
 pub type Congestion {
   pub readonly debt: Size = 0,
   next_review: Size = least_debt,
   pub readonly latest: Int = 0,
-  pub wall: Wall? = none,
+  pub obstacle: Obstacle? = none,
   rises: u32 = 0,
   falls: u32 = 0,
 }

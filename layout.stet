@@ -4,7 +4,7 @@
 part adoption, chain, free_rows, overlaps, reorder, resume_slides, sorting, spacing
 
 import ./arrivals { Arrivals }
-import ./congestion { Congestion, Wall, rows_per_move }
+import ./congestion { Congestion, Obstacle, rows_per_move }
 import ./curve { Band }
 import ./entries { Entries, Entry, RuleId, overlaps_at }
 import ./forest { Forest }

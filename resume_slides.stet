@@ -8,8 +8,8 @@ const many_to_come_share = 64
 // It waits until chains have cost a move for one in this many.
 const respacing_share = 8
 
-// A chain that has to get past a wall moves that, and a rule beyond it.
-const moves_past_wall = 2
+// A chain that has to get past an obstacle moves that, and a rule beyond it.
+const moves_past_obstacle = 2
 
 // Takes the priorities of the new rules, from the highest down. If there are none, the resume only
 // replaces rules, and does that in the ordinary way.
@@ -27,7 +27,9 @@ fn Layout.to_come_after(self, entry: Entry<n>) -> [Int] {
 
 // The rules of a resume arrive sorted, but may belong anywhere, so a gap would be no use to them.
 fn Layout.plan_resume_slide(edit self, entry: Entry<n>, bounds: Bounds) -> Slide? {
-  if @congestion.wall is some(wall) and @move_wall(wall, entry) is some(slide) { return slide }
+  if @congestion.obstacle is some(obstacle) and @move_obstacle(obstacle, entry) is some(slide) {
+    return slide
+  }
 
   if @to_come_after(entry).size * many_to_come_share < @entries.size {
     return (try @window_to_space(entry, bounds)).spaced_evenly()
@@ -40,25 +42,25 @@ fn Layout.plan_resume_slide(edit self, entry: Entry<n>, bounds: Bounds) -> Slide
   @space_for(copy @to_come_after(entry))
 }
 
-// Makes room on an entry's side of a wall for all the rules to come that belong there. It returns
-// none if that takes more moves than getting each past the wall would.
-fn Layout.move_wall(self, wall: Wall, entry: Entry<n>) -> Slide? {
-  direction: Direction = if wall.priority >= entry.rule.priority { :up } else { :down }
+// Makes room on an entry's side of an obstacle for all the rules to come that belong there. It
+// returns none if that takes more moves than getting each past the obstacle would.
+fn Layout.move_obstacle(self, obstacle: Obstacle, entry: Entry<n>) -> Slide? {
+  direction: Direction = if obstacle.priority >= entry.rule.priority { :up } else { :down }
   to_come = @to_come_after(entry)
-  free_below = @entries.free.count_from(wall.row)
+  free_below = @entries.free.count_from(obstacle.row)
   free_above = @entries.row_count - @entries.size - free_below
   lacking = match direction {
-    :down => to_come.partition_point(priority => priority > wall.priority) - free_above
+    :down => to_come.partition_point(priority => priority > obstacle.priority) - free_above
     :up => to_come.size - free_below
   }
 
   if lacking < least_free_rows { return none }
 
-  beyond = Span { direction, first: wall.row, last: @edge(direction) - direction.step }
+  beyond = Span { direction, first: obstacle.row, last: @edge(direction) - direction.step }
   end = try @entries.free.skip_within(beyond, lacking)
-  if (end - wall.row).abs() - lacking > moves_past_wall * lacking { return none }
+  if (end - obstacle.row).abs() - lacking > moves_past_obstacle * lacking { return none }
   Slide {
-    spans: [Span { direction: direction.opposite(), first: end, last: wall.row }],
+    spans: [Span { direction: direction.opposite(), first: end, last: obstacle.row }],
     aim: :even_spacing,
   }
 }

@@ -12,10 +12,10 @@ const least_free_rows = 4
 // Where the new rules aren't sorted, the gap gets one in this many of the free rows.
 const gap_share = 16
 
-// The debt behind a wall is mostly for searching, so only this part of it is spent on moves. A few
-// rules may slide anyway.
-const wall_debt_share = 16
-const least_wall_window = 32
+// The debt behind an obstacle is mostly for searching, so only this part of it is spent on moves. A
+// few rules may slide anyway.
+const obstacle_debt_share = 16
+const least_obstacle_window = 32
 
 // What's left of a slide. The rules in each span are to be packed toward its first row, and the
 // last span is the next. It names no rules, so it's safe whatever happens to those rows meanwhile.
@@ -52,19 +52,19 @@ fn Layout.plan_ordinary_slide(edit self, entry: Entry<n>, bounds: Bounds) -> Sli
     return Slide { spans: [span], aim: :packed_load }
   }
 
-  if @window_at_wall() is some(window) { return window.spaced_evenly() }
+  if @window_at_obstacle() is some(window) { return window.spaced_evenly() }
 
   window = try @window_to_space(entry, bounds)
   if @congestion.trend() is some(trend) { window.with_gap(trend) } else { window.spaced_evenly() }
 }
 
-// Rules can jump as far as a wall, so they only need free rows on their side of it. That's about
-// half of those around it, and there has to be one for each move.
-fn Layout.window_at_wall(self) -> Window? {
+// Rules can jump as far as an obstacle, so they only need free rows on their side of it. That's
+// about half of those around it, and there has to be one for each move.
+fn Layout.window_at_obstacle(self) -> Window? {
   if not @congestion.is_due() { return none }
 
-  count = least_wall_window + @congestion.debt / wall_debt_share
-  window = try @window_around((try @congestion.wall).row, count)
+  count = least_obstacle_window + @congestion.debt / obstacle_debt_share
+  window = try @window_around((try @congestion.obstacle).row, count)
   if window.free_count() >= 2 * window.used.size { window } else { none }
 }
 
