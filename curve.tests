@@ -5,7 +5,7 @@ test "a curve is within its tolerance of every rule, and never turns back" (
 ) {
   priorities = arrivals.map(arrival => arrival.0).sorted().reversed()
   var rows = List<Int>()
-  for (_, gap) in arrivals { rows.push((rows.last() else -1) + 1 + gap) }
+  for (_, skipped) in arrivals { rows.push((rows.last() else -1) + 1 + skipped) }
   curve = Curve.fit(priorities, rows, tolerance)
 
   for index, priority in priorities {

@@ -36,7 +36,7 @@ test "priorities that arrive in order are packed at one end" {
   expect home_after([20, 30, 40], 50) == 116
 }
 
-test "rules that arrive in order and don't overlap leave gaps, unless their priorities are equal" {
+test "rules that arrive in order and don't overlap leave holes, unless their priorities are equal" {
   step = each(0, 1)
   var homes = Homes.new(), entries = Entries<1>.new(120)
   rules = List.filled_by(20, number => rule(number.to_radix(2, 5), priority: -step * number))

@@ -25,7 +25,8 @@ fn Layout.to_come_after(self, entry: Entry<n>) -> [Int] {
   priorities[priorities.partition_point(priority => priority >= entry.rule.priority)..]
 }
 
-// The rules of a resume arrive sorted, but may belong anywhere, so a gap would be no use to them.
+// The rules of a resume arrive sorted, but may belong anywhere, so an opening would be no use to
+// them.
 fn Layout.plan_resume_slide(edit self, entry: Entry<n>, bounds: Bounds) -> Slide? {
   if @congestion.obstacle is some(obstacle) and @move_obstacle(obstacle, entry) is some(slide) {
     return slide

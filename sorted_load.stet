@@ -5,11 +5,11 @@ import ./entries { Entries }
 import ./pattern { Rule }
 import ./row_set { Direction, Span }
 
-// A row is left free for later changes after every so many rules. That takes no more rows than a
-// table that's nine tenths full has to spare.
-const rules_per_gap = 9
+// A hole is a row that's left free for later changes, after every so many rules. That takes no more
+// rows than a table that's nine tenths full has to spare.
+const rules_per_hole = 9
 
-// A rule that overlaps more than this many in 128 doesn't count toward a gap.
+// A rule that overlaps more than this many in 128 doesn't count toward a hole.
 const max_breadth = 32
 
 // After this many rules in a row have come in order, the next is expected to follow them, even if
@@ -27,7 +27,7 @@ pub type SortedLoad {
   pub readonly direction: Direction = :down,
   frontier: Int,
   pub readonly next_row: Int = 0,
-  rules_toward_gaps: Int = 0,
+  rules_toward_holes: Int = 0,
   times_packed: Int = 0,
 }
 
@@ -85,23 +85,23 @@ pub inline fn SortedLoad.note_row<n>(edit self, row: Size, rule: Rule<n>, entrie
   if rule.priority != @frontier
       and @times_packed == 0
       and entries.breadth(rule.pattern, near: row) <= max_breadth {
-    @rules_toward_gaps += 1
-    if @rules_toward_gaps % rules_per_gap == 0 { @next_row += @direction.step }
+    @rules_toward_holes += 1
+    if @rules_toward_holes % rules_per_hole == 0 { @next_row += @direction.step }
   }
 
   @frontier = rule.priority
   @next_row += @direction.step
 }
 
-// If the load has reached the end of the table and left gaps on the way, returns some rows at that
+// If the load has reached the end of the table and left holes on the way, returns some rows at that
 // end whose rules should be packed together. It's four times as many each time, up to the whole
 // table, so a rule moves 4/3 times at most on average.
 pub fn SortedLoad.rows_to_pack(self, size: Size, row_count: Size) -> Span? {
-  // If the table has more free rows than the gaps account for, they may be anywhere.
-  if (row_count - size - 1) * (rules_per_gap + 1) > row_count { return none }
+  // If the table has more free rows than the holes account for, they may be anywhere.
+  if (row_count - size - 1) * (rules_per_hole + 1) > row_count { return none }
 
-  has_gaps = @rules_toward_gaps >= rules_per_gap and @times_packed <= 3
-  if not has_gaps or not @is_steady() or 0 <= @next_row < row_count { return none }
+  has_holes = @rules_toward_holes >= rules_per_hole and @times_packed <= 3
+  if not has_holes or not @is_steady() or 0 <= @next_row < row_count { return none }
 
   count = row_count >> (2 * (3 - @times_packed))
   match @direction {

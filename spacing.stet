@@ -2,15 +2,16 @@
 // have gone, each rule would need a longer chain than the last, however empty the table is.
 //
 // The rules around that place slide up or down, and keep their order. If the new rules are sorted,
-// that makes one gap for them to fill. Otherwise it spaces the rules out evenly. A slide may take
-// in the whole table, so each change makes just a part of it, once its own rule is in place.
+// that makes one opening, which is a run of free rows for them to fill. Otherwise it spaces the
+// rules out evenly. A slide may take in the whole table, so each change makes just a part of it,
+// once its own rule is in place.
 part of layout
 
 // With fewer free rows than this, a few chains are cheaper than sliding the rules.
 const least_free_rows = 4
 
-// Where the new rules aren't sorted, the gap gets one in this many of the free rows.
-const gap_share = 16
+// Where the new rules aren't sorted, the opening gets one in this many of the free rows.
+const opening_share = 16
 
 // The debt behind an obstacle is mostly for searching, so only this part of it is spent on moves. A
 // few rules may slide anyway.
@@ -21,8 +22,8 @@ const least_obstacle_window = 32
 // last span is the next. It names no rules, so it's safe whatever happens to those rows meanwhile.
 type Slide { spans: List<Span>, aim: Aim }
 
-// A gap is for a sorted load that's going in that direction.
-type Aim = even_spacing | gap(Direction) | packed_load
+// An opening is for a sorted load that's going in that direction.
+type Aim = even_spacing | opening(Direction) | packed_load
 
 // The rows from `first` up to `end`. `used` lists those that have rules, and a new rule belongs
 // just above the row `place`.
@@ -55,7 +56,11 @@ fn Layout.plan_ordinary_slide(edit self, entry: Entry<n>, bounds: Bounds) -> Sli
   if @window_at_obstacle() is some(window) { return window.spaced_evenly() }
 
   window = try @window_to_space(entry, bounds)
-  if @congestion.trend() is some(trend) { window.with_gap(trend) } else { window.spaced_evenly() }
+  if @congestion.trend() is some(trend) {
+    window.with_opening(trend)
+  } else {
+    window.spaced_evenly()
+  }
 }
 
 // Rules can jump as far as an obstacle, so they only need free rows on their side of it. That's
@@ -100,18 +105,21 @@ fn Layout.window_around(self, place: Int, count: Size) -> Window? {
 }
 
 // The side that the load is coming from goes first, so that it can go on from where that ends.
-fn Window.with_gap(self, trend: Direction) -> Slide {
+fn Window.with_opening(self, trend: Direction) -> Slide {
   above = Span { direction: :down, first: @first, last: @place - 1 }
   below = Span { direction: :up, first: @end - 1, last: @place }
-  Slide { spans: if trend is :down { [below, above] } else { [above, below] }, aim: :gap(trend) }
+  Slide {
+    spans: if trend is :down { [below, above] } else { [above, below] },
+    aim: :opening(trend),
+  }
 }
 
-// Leaves a small gap at the new rule's place, and spaces the rules evenly over the other rows.
+// Leaves a small opening at the new rule's place, and spaces the rules evenly over the other rows.
 fn Window.spaced_evenly(self) -> Slide {
-  gap_size = 1 + @free_count() / gap_share
+  opening_size = 1 + @free_count() / opening_share
   targets = List.filled_by(@used.size, rank => {
-    offset = (2 * rank + 1) * (@end - @first - gap_size) / (2 * @used.size)
-    @first + offset + if @used[rank] < @place { 0 } else { gap_size }
+    offset = (2 * rank + 1) * (@end - @first - opening_size) / (2 * @used.size)
+    @first + offset + if @used[rank] < @place { 0 } else { opening_size }
   })
 
   slide_to(targets, from: @used)
@@ -135,9 +143,9 @@ fn slide_to(targets: [Int], from: [Size]) -> Slide {
   Slide { spans: sinking + rising.reversed(), aim: :even_spacing }
 }
 
-// Records a new rule's row. If it's where a gap is to open, the gap will be beyond it instead.
+// Records a new rule's row. If it's where an opening is to be made, that will be beyond it instead.
 fn Slide.note_row(edit self, row: Size) {
-  if @aim is :gap(trend) and @spans[0].last == row {
+  if @aim is :opening(trend) and @spans[0].last == row {
     for edit span in @spans { span.last += trend.step }
   }
 }
@@ -182,7 +190,7 @@ fn Layout.next_to_pack(self, edit span: Span) -> Size? {
 // Points a sorted load at the rows that packing a span has freed for it, if it's still going on.
 fn Layout.redirect_load(edit self, aim: Aim, freed: Span) {
   match aim {
-    :gap(trend) if freed.direction == trend and @congestion.trend() == trend =>
+    :opening(trend) if freed.direction == trend and @congestion.trend() == trend =>
       @homes.load = SortedLoad.resumed(@congestion.latest, trend, next_row: freed.first)
     :packed_load if @homes.load.is_steady() => @homes.load.note_packed(next_row: freed.first)
     else => {}

@@ -527,7 +527,7 @@ test "several tasks can change a table while another scrubs it" with SharedRig =
   SharedRig.finish()
 }
 
-test "a sorted load gets back the gaps that it left, in few moves and with no wrong answer" {
+test "a sorted load gets back the holes that it left, in few moves and with no wrong answer" {
   step = each(-1, 1)
   var rig = Rig.new(49)
   for number in 0..48 {
@@ -544,7 +544,7 @@ test "a sorted load gets back the gaps that it left, in few moves and with no wr
 test "no write of sliding rules aside gives a packet a wrong answer" {
   set_time_limit(120s)
   step = each(-1, 0, 1)
-  var rng = random.new(1), rig = Rig.new(100), gaps_opened = 0
+  var rng = random.new(1), rig = Rig.new(100), slides_ended = 0
   for number in 0..60 {
     before = copy rig.rules
     var added = rig.random_rule(edit rng)
@@ -554,10 +554,10 @@ test "no write of sliding rules aside gives a packet a wrong answer" {
     _ = with Registers = edit rig.watched { rig.table.insert(added.real()) }
     rig.rules.push(added)
     rig.watched.check_change(before, rig.rules)
-    gaps_opened += Int(debt > 10 and rig.table.layout.congestion.debt == 0)
+    slides_ended += Int(debt > 10 and rig.table.layout.congestion.debt == 0)
   }
 
-  expect gaps_opened > 0
+  expect slides_ended > 0
 }
 
 // Adds rules that all overlap, in order and at one place, until a slide is left unfinished.

@@ -1,5 +1,5 @@
 // Compares the driver with a plain list of rules, on tables that are large enough for its tree, its
-// stretches and its gaps to come into use. Rows and packets are checked after each write, of
+// stretches and its holes to come into use. Rows and packets are checked after each write, of
 // a change or of a repair.
 import random { Rng }
 import tcam { Rule }
