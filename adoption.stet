@@ -42,8 +42,8 @@ pub fn Layout.adopt_last(edit self, row: Size, entry: Entry<n>) {
 // The lowest among a rule and those that overlap it above a row.
 fn Layout.lowest_priority(edit self, rule: Rule<n>, row: Size) -> Int {
   var lowest = rule.priority, effort = 0
-  for part in 0..@forest.part_count() {
-    if @ask_tree(part, rule.pattern, row, edit effort) {
+  for family in 0..@forest.family_count() {
+    if @ask_tree(family, rule.pattern, row, edit effort) {
       for other in @candidates {
         if @entries.pattern(other).overlaps(rule.pattern) {
           lowest = min(lowest, @entries.priority(other))
@@ -58,7 +58,7 @@ fn Layout.lowest_priority(edit self, rule: Rule<n>, row: Size) -> Int {
       other = @entries.scan(
         rule.pattern,
         rest,
-        @forest.rows_in(part),
+        @forest.rows_in(family),
         edit effort,
         range => range.lowest < lowest,
         other => @entries.priority(other) < lowest,

@@ -17,10 +17,11 @@ const least_budget = 300
 // Its rules care about all of `field`. The last family's has no bits, so it takes any rule.
 type Family<n> { field: Field, rows: RowSet, size: Size, tree: OverlapTree<n> }
 
-// With no families, it has one part, which is all the rows and has no tree.
+// Other modules name a family by its index. While `families` is empty, all the rows count as one
+// family that has no tree.
 pub type Forest<n> { families: List<Family<n>> }
 
-// Whether each of these rules is in a part, and in that part's tree if it has one.
+// Whether each of these rules is in a family, and in that family's tree if it has one.
 pub spec fn Forest.covers(self, held: [Entry<n>?]) -> Bool {
   opaque
   (every family in @families { family.covers(held) })
@@ -34,11 +35,11 @@ spec fn Family.covers(self, held: [Entry<n>?]) -> Bool {
 }
 
 pub spec fn Forest.has_anywhere(self, row: Int) -> Bool {
-  any part in 0..@part_count() { @has(part, row) }
+  any index in 0..@family_count() { @has(index, row) }
 }
 
-pub spec fn Forest.has(self, part: Int, row: Int) -> Bool {
-  @families.get(part) is not some(family) or family.rows.contains(row)
+pub spec fn Forest.has(self, index: Int, row: Int) -> Bool {
+  @families.get(index) is not some(family) or family.rows.contains(row)
 }
 
 pub proof fn actions_are_ignored<n>(forest: Forest<n>, held: [Entry<n>?], row: Int, action: u32) {
@@ -105,15 +106,15 @@ fn take_rows<n>(field: Field, edit left: RowSet, entries: Entries<n>) -> RowSet 
 
 pub inline fn Forest.is_empty(self) -> Bool { @families.is_empty() }
 
-pub inline fn Forest.part_count(self) -> Size { max(@families.size, 1) }
+pub inline fn Forest.family_count(self) -> Size { max(@families.size, 1) }
 
-// The rows of a part, or none if that's all of them.
-pub inline fn Forest.rows_in(self, part: Size) -> read RowSet? {
+// The rows of a family, or none if that's all of them.
+pub inline fn Forest.rows_in(self, index: Size) -> read RowSet? {
   claim every row: Int {
-    @has(part, row) == (result is not some(rows) or rows.contains(row))
+    @has(index, row) == (result is not some(rows) or rows.contains(row))
   }
 
-  (try @families.get(part)).rows
+  (try @families.get(index)).rows
 }
 
 // Whether it has grown so much that its fields may no longer suit its rules.
@@ -133,9 +134,9 @@ pub inline fn Forest.add(edit self, row: Size, pattern: Pattern<n>, entries: Ent
 
   if @is_empty() { return }
 
-  part = @families.find_where(family => family.field.is_fixed_in(pattern))
+  index = @families.find_where(family => family.field.is_fixed_in(pattern))
     else panic("the last family takes any rule")
-  edit family = @families[part]
+  edit family = @families[index]
   family.rows.add(row)
   family.size += 1
   family.tree.add(row, pattern, entries)
@@ -147,9 +148,9 @@ pub fn Forest.remove(edit self, row: Size, pattern: Pattern<n>, held: ProofOnly<
   claim @covers(held.with_item_at(row, none))
 
   spec after = held.with_item_at(row, none)
-  for part, edit family in @families {
+  for done, edit family in @families {
     invariant every index, now in @families {
-      if index < part {
+      if index < done {
         now.covers(after) and now.has_all_but(row, old @families[index])
       } else {
         now == old @families[index]
@@ -177,23 +178,23 @@ spec fn Family.has_all_but(self, row: Int, before: Family<n>) -> Bool {
   }
 }
 
-// Adds each of a part's rows that may overlap a pattern to `found`. It returns false if there's no
-// tree, or if that would take a good part of the time that scanning this many rows does.
+// Adds each of a family's rows that may overlap a pattern to `found`. It returns false if there's
+// no tree, or if that would take a good share of the time that scanning this many rows does.
 pub fn Forest.search(
   self,
-  part: Size,
+  index: Size,
   pattern: Pattern<n>,
   row_count: Int,
   edit found: List<Size>,
   edit effort: Int,
 ) -> Bool {
   claim every held: List<Entry<n>?>, row: Size {
-    if result and @covers(held) and @has(part, row) and overlaps_at(held, row, pattern) {
+    if result and @covers(held) and @has(index, row) and overlaps_at(held, row, pattern) {
       found.has(row)
     }
   }
 
-  family = @families.get(part) else return false
+  family = @families.get(index) else return false
   if family.field.mask != 0 and family.field.of(pattern.care) == 0 { return false }
 
   budget = min(row_count / 4, max(family.size / 4, least_budget))

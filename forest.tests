@@ -20,10 +20,10 @@ test "a route is looked up among the routes, and the blocks are left to a scan" 
   block_count = each(300, 1700)
   entries = blocks_and_routes(block_count)
   forest = Forest.of(entries)
-  for part in 0..forest.part_count() {
+  for family in 0..forest.family_count() {
     var found = List<Size>(), effort = 0
-    is_answered = forest.search(part, entries.pattern(1999), 2048, edit found, edit effort)
-    rows = forest.rows_in(part) else panic("it has families")
+    is_answered = forest.search(family, entries.pattern(1999), 2048, edit found, edit effort)
+    rows = forest.rows_in(family) else panic("it has families")
     expect is_answered == not rows.has(0) and effort < 100
     expect found == (if rows.has(1999) { [1999] } else { [] })
     expect [0, block_count, 2000 - block_count].has(rows.count_from(0))

@@ -74,23 +74,24 @@ fn Layout.build_trees(edit self) {
   @effort_without_trees = 0
 }
 
-// Fills `candidates` with the rows of a part that may overlap a pattern, unless it's better to scan
-// this many rows.
+// Fills `candidates` with the rows of a family that may overlap a pattern, unless it's better to
+// scan this many rows.
 inline fn Layout.ask_tree(
   edit self,
-  part: Size,
+  family: Size,
   pattern: Pattern<n>,
   row_count: Int,
   edit effort: Int,
 ) -> Bool {
   claim every row: Size {
-    if result and @forest.has(part, row) and overlaps_at(@entries.held, row, pattern) {
+    if result and @forest.has(family, row) and overlaps_at(@entries.held, row, pattern) {
       @candidates.has(row)
     }
   }
 
   @candidates.clear()
-  row_count > short_span and @forest.search(part, pattern, row_count, edit @candidates, edit effort)
+  row_count > short_span
+    and @forest.search(family, pattern, row_count, edit @candidates, edit effort)
 }
 
 // Returns a rule's bounds. A bound that doesn't rule out any row within `window` is replaced by the
@@ -100,17 +101,17 @@ fn Layout.bounds(edit self, entry: Entry<n>, window: Bounds) -> Bounds {
 
   @meter.searches += 1
   var bounds = window, effort = 0
-  for part in 0..@forest.part_count() {
-    invariant every done in 0..part {
+  for family in 0..@forest.family_count() {
+    invariant every done in 0..family {
       every row in 0..@entries.row_count {
         if @forest.has(done, row) { bounds.keeps_out(@entries.held, row, entry) }
       }
     }
 
-    bounds = if @ask_tree(part, entry.rule.pattern, @entries.row_count, edit effort) {
+    bounds = if @ask_tree(family, entry.rule.pattern, @entries.row_count, edit effort) {
       @bounds_among_candidates(entry, bounds)
     } else {
-      @scan_for_bounds(part, entry, bounds)
+      @scan_for_bounds(family, entry, bounds)
     }
   }
 
@@ -142,10 +143,10 @@ inline fn Layout.bounds_among_candidates(self, entry: Entry<n>, window: Bounds) 
   bounds
 }
 
-fn Layout.scan_for_bounds(edit self, part: Size, entry: Entry<n>, window: Bounds) -> Bounds {
+fn Layout.scan_for_bounds(edit self, family: Size, entry: Entry<n>, window: Bounds) -> Bounds {
   claim result.above >= window.above and result.below <= window.below
   claim every row in 0..@entries.row_count {
-    if @forest.has(part, row) { result.keeps_out(@entries.held, row, entry) }
+    if @forest.has(family, row) { result.keeps_out(@entries.held, row, entry) }
   }
 
   Rule { pattern, priority, .. } = entry.rule
@@ -153,7 +154,7 @@ fn Layout.scan_for_bounds(edit self, part: Size, entry: Entry<n>, window: Bounds
   above = @entries.scan(
     pattern,
     upward,
-    @forest.rows_in(part),
+    @forest.rows_in(family),
     edit @meter.effort,
     range => range.highest >= priority,
     row => @entries.precedes(row, entry),
@@ -164,7 +165,7 @@ fn Layout.scan_for_bounds(edit self, part: Size, entry: Entry<n>, window: Bounds
   below = @entries.scan(
     pattern,
     downward,
-    @forest.rows_in(part),
+    @forest.rows_in(family),
     edit @meter.effort,
     range => range.lowest < priority or (can_win_tie and range.lowest == priority),
     row => not @entries.precedes(row, entry),
@@ -207,9 +208,9 @@ fn Layout.fence(edit self, row: Size, direction: Direction, limit: Int) -> Int {
   if @entries.scan_for_any(pattern, near, edit effort) is some(fence) { return fence }
 
   var fence = limit
-  for part in 0..@forest.part_count() {
+  for family in 0..@forest.family_count() {
     invariant not direction.is_beyond(fence, limit)
-    invariant every done in 0..part {
+    invariant every done in 0..family {
       every other in 0..@entries.row_count {
         if @forest.has(done, other)
             and direction.is_beyond(other, near.last)
@@ -220,30 +221,30 @@ fn Layout.fence(edit self, row: Size, direction: Direction, limit: Int) -> Int {
     }
 
     far = Span { direction, first: near.last + direction.step, last: fence - direction.step }
-    fence = @first_overlapping(part, pattern, far, edit effort) else fence
+    fence = @first_overlapping(family, pattern, far, edit effort) else fence
   }
 
   @note_scan(effort)
   fence
 }
 
-// Finds the first of a part's rows in a span that overlaps a pattern.
+// Finds the first of a family's rows in a span that overlaps a pattern.
 inline fn Layout.first_overlapping(
   edit self,
-  part: Size,
+  family: Size,
   pattern: Pattern<n>,
   span: Span,
   edit effort: Int,
 ) -> Size? {
   claim if result is some(row) { span.has(row) }
   claim every row in 0..@entries.row_count {
-    if span.has(row) and @forest.has(part, row) and overlaps_at(@entries.held, row, pattern) {
+    if span.has(row) and @forest.has(family, row) and overlaps_at(@entries.held, row, pattern) {
       result is some(found) and not span.direction.is_beyond(found, row)
     }
   }
 
-  if not @ask_tree(part, pattern, (span.last - span.first) * span.direction.step, edit effort) {
-    return @entries.scan_for_any(pattern, span, edit effort, @forest.rows_in(part))
+  if not @ask_tree(family, pattern, (span.last - span.first) * span.direction.step, edit effort) {
+    return @entries.scan_for_any(pattern, span, edit effort, @forest.rows_in(family))
   }
 
   var first: Size? = none
@@ -273,11 +274,11 @@ pub fn Layout.overlapping(
   most: Size = 1 << 48,
 ) -> List<Size> {
   var rows = List<Size>(), effort = 0
-  for part in 0..@forest.part_count() {
-    rows += if @ask_tree(part, pattern, (span.last - span.first).abs(), edit effort) {
+  for family in 0..@forest.family_count() {
+    rows += if @ask_tree(family, pattern, (span.last - span.first).abs(), edit effort) {
       @candidates.filter(row => span.has(row) and @entries.pattern(row).overlaps(pattern))
     } else {
-      @entries.scan_for_all(pattern, span, most, edit effort, @forest.rows_in(part))
+      @entries.scan_for_all(pattern, span, most, edit effort, @forest.rows_in(family))
     }
   }
 
