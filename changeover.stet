@@ -17,6 +17,7 @@ import ./entries { Entry, RuleId }
 import ./homes { Homes, sample_size }
 import ./layout { Layout }
 import ./matching { Group }
+import ./overlap_sample { OverlapSample }
 import ./pattern { Rule }
 import ./zones { Reranking }
 
@@ -26,6 +27,12 @@ const changed_share = 4
 
 // It needs a free row for one in this many rules, or each would slide too often.
 const least_free_share = 64
+
+// A sample this large tells routes from access rules, and is quick to compare pair by pair. The
+// benchmarks' routes have hardly any overlaps in it, and their access rules have hundreds. One for
+// every four rules, or 64, is far from both.
+const overlap_sample_size = 256
+const overlap_share = 4
 
 // The rows in `hidden_rows` go first, and each is given with the row that hides it. The rest are in
 // `interim`. Each of the `steps` is inserted there, or replaces the entry with its id.
@@ -112,10 +119,8 @@ fn Plan.sorted_if_cheaper(self, found: [Rule<n>?], rules: [Rule<n>], groups: [Gr
 
 // Rules that overlap as little as routes do have short chains even in a full table.
 fn overlap_much<n>(rules: [Rule<n>]) -> Bool {
-  count = min(rules.size, 256)
-  sample = List.filled_by(count, index => rules[index * rules.size / count].pattern)
-  rivals = sample.sum(pattern => sample.count(other => other.overlaps(pattern))) - count
-  rivals * 4 > count
+  sample = OverlapSample.of(rules.size, overlap_sample_size, rank => rules[rank].pattern)
+  sample.has_more_overlaps_than(one_in: overlap_share)
 }
 
 // Tries the steps on a copy of the interim table.

@@ -10,13 +10,14 @@
 
 import ./entries { Entry, RuleId }
 import ./layout { Layout }
+import ./overlap_sample { OverlapSample }
 import ./pattern { Rule }
 
 // With fewer new rules than this, it costs little to get each past a wall.
 const sample_size = 64
 
-// If the sample's rules have more rivals among them than this, few are free to change zones.
-const most_overlaps = 8
+// If the sample has more than one overlap for this many rules, few are free to change zones.
+const overlap_share = 8
 
 // A wall overlaps at least one in this many of the new rules.
 const wall_share = 8
@@ -72,13 +73,8 @@ fn walls_for<n>(kept: [Size?], found: [Rule<n>?], rules: [Rule<n>]) -> List<Size
   missing = missing_ranks(kept)
   if missing.size < sample_size { return [] }
 
-  sample = List.filled_by(sample_size, index => {
-    rules[missing[index * missing.size / sample_size]].pattern
-  })
-
-  // Each is counted as overlapping itself.
-  overlaps = sample.sum(pattern => sample.count(other => other.overlaps(pattern)))
-  if overlaps > sample_size + most_overlaps { return [] }
+  sample = OverlapSample.of(missing.size, sample_size, index => rules[missing[index]].pattern)
+  if sample.has_more_overlaps_than(one_in: overlap_share) { return [] }
 
   var is_kept = List.filled(found.size, false), walls = List<Size>()
   for place in kept {
@@ -88,7 +84,7 @@ fn walls_for<n>(kept: [Size?], found: [Rule<n>?], rules: [Rule<n>]) -> List<Size
   for row, contents in found {
     if contents is some(stale)
         and not is_kept[row]
-        and sample.count(pattern => pattern.overlaps(stale.pattern)) * wall_share >= sample_size {
+        and sample.is_overlapped_by(stale.pattern, one_in: wall_share) {
       walls.push(row)
     }
   }
