@@ -1,6 +1,6 @@
 // Plans how a chip gets from the rules that it's found with to those of a list, as one change.
 //
-// The missing rules go in from the highest priority down, and then the stale rows go out from the
+// The missing rules go in by rank (matching.stet), and then the stale rows go out from the
 // last up. A new row only answers a packet once every rule that could beat it is there, so it gives
 // the new answer. A stale row only answers while every row that was above it is there, so it gives
 // the old one. That holds wherever the new rows are among the stale ones.
@@ -11,15 +11,15 @@
 //
 // Meanwhile the rows make an interim table, which takes the missing rules as any table would. A
 // stale row has no priority, so that table has made-up ones, and each row's number as its id.
-// `found`, `rules` and ranks are as in matching.stet, and `kept` has the row that each rule keeps.
+// Throughout, `kept` has the row that each rank's rule keeps, if any.
 
 import ./entries { Entry, RuleId }
 import ./homes { Homes, sample_size }
 import ./layout { Layout }
-import ./matching { Group }
+import ./matching { Comparison, Group }
 import ./overlap_sample { OverlapSample }
 import ./pattern { Rule }
-import ./zones { Reranking }
+import ./zones
 
 // A sort is only thought of if a rule has changed for one in this many of the free rows, or of the
 // rules if those are fewer.
@@ -51,57 +51,57 @@ pub data Shortage { indexes: List<Size> }
 
 // Takes the wanted rules oldest first. The sources and the indexes go by that order too.
 pub fn plan<n>(found: [Rule<n>?], wanted: [Rule<n>]) -> Plan<n> fails Shortage {
-  var ranking = List.filled_by(wanted.size, index => Size(index))
-  ranking.sort_by_int(index => ~wanted[index].priority)
-  var rules = ranking.map(index => wanted[index]), groups = matching.group_by_pattern(found, rules)
-  var kept = matching.rows_to_keep(found, rules, groups), walls = Map<Size, Size>()
+  by_priority = Comparison.by_priority(found, wanted)
+  kept = by_priority.rows_to_keep()
 
   // If rows are short, it matters which rule is the last.
-  has_room = groups.sum(group => rows_needed(group, kept)) < found.size
-  if has_room and zones.rerank(kept, found, rules) is some(Reranking { order, walls: ranks }) {
-    ranking = order.map(rank => ranking[rank])
-    (rules, kept) = (order.map(rank => rules[rank]), order.map(rank => kept[rank]))
-    (groups, walls) = (matching.group_by_pattern(found, rules), ranks)
+  has_room = total_rows_needed(by_priority, kept) < found.size
+  if has_room and zones.rerank(by_priority, kept) is some(reranking) {
+    by_zone = by_priority.reranked(reranking)
+    return cheapest_plan(by_zone, reranking.order.map(rank => kept[rank]))
   }
 
-  var made = plan_by_rank(kept, found, rules, groups, walls) catch Shortage { indexes } {
-    fail Shortage { indexes: indexes.map(rank => ranking[rank]).sorted() }
-  }
+  cheapest_plan(by_priority, kept)
+}
 
-  if made.sorted_if_cheaper(found, rules, groups) is some(sorted) { made = sorted }
-  for rank, source in copy made.sources {
-    made.sources[ranking[rank]] = if source is :hidden_by(hider) {
-      :hidden_by(ranking[hider])
-    } else {
-      source
+fn cheapest_plan<n>(comparison: Comparison<n>, kept: [Size?]) -> Plan<n> fails Shortage {
+  var best = best_keeping_plan(comparison, kept) else fail shortage(comparison, kept)
+  if best.sorted_if_cheaper(comparison) is some(sorted) { best = sorted }
+  best.sources = by_index(best.sources, comparison.indexes)
+  best
+}
+
+// Turns sources that go by rank into ones that go by the caller's list.
+fn by_index(by_rank: [Source], indexes: [Size]) -> List<Source> {
+  var sources = copy by_rank
+  for rank, source in by_rank {
+    sources[indexes[rank]] = match source {
+      :interim(_) => source
+      :hidden_by(hider) => :hidden_by(indexes[hider])
     }
   }
 
-  made
+  sources
 }
 
-fn plan_by_rank<n>(
-  kept: [Size?],
-  found: [Rule<n>?],
-  rules: [Rule<n>],
-  groups: [Group],
-  walls: Map<Size, Size>,
-) -> Plan<n> fails Shortage {
-  first = plan_keeping(kept, found, rules, groups, walls) else {
-    return plan_keeping(sparing_rows(kept, found.size, groups), found, rules, groups, walls)
-      else fail shortage(kept, found, rules, groups)
-  }
+// Returns none if there are too few rows.
+fn best_keeping_plan<n>(comparison: Comparison<n>, kept: [Size?]) -> Plan<n>? {
+  first = plan_keeping(comparison, kept) else return plan_keeping(
+    comparison,
+    sparing_rows(kept, comparison.found.size, comparison.by_pattern),
+  )
 
-  if not first.rewrites_a_right_row(kept, found) { return first }
-  second = plan_keeping(matching.without_strays(kept, found, rules), found, rules, groups, walls)
+  if not first.rewrites_a_right_row(kept, comparison.found) { return first }
+  second = plan_keeping(comparison, comparison.without_strays(kept))
   if second is some(other) and other.steps.size < first.steps.size { other } else { first }
 }
 
 // Once many rules have to rise past others, the table may fill up and every chain be long. It's
 // then cheaper to write every rule again from the top down, while those still to come slide out of
 // the way.
-fn Plan.sorted_if_cheaper(self, found: [Rule<n>?], rules: [Rule<n>], groups: [Group]) -> Plan<n>? {
-  size = groups.sum(group => max(group.ranks.size, 1))
+fn Plan.sorted_if_cheaper(self, comparison: Comparison<n>) -> Plan<n>? {
+  Comparison { found, rules, by_pattern, .. } = comparison
+  size = by_pattern.sum(group => max(group.ranks.size, 1))
   free_count = found.size - size
   changed = @interim.entries.size + @steps.size - size
   if changed * changed_share <= min(free_count, size) or free_count * least_free_share < size {
@@ -113,8 +113,8 @@ fn Plan.sorted_if_cheaper(self, found: [Rule<n>?], rules: [Rule<n>], groups: [Gr
   // At worst, all that are still to come slide each time that the free rows have been filled.
   if not @writes_more_rows_than(size + size * size / (2 * free_count)) { return none }
 
-  kept = sparing_rows(List.filled(rules.size, none), 0, groups)
-  plan_keeping(kept, found, rules, groups, Map(), is_sorting: true)
+  kept = sparing_rows(List.filled(rules.size, none), 0, by_pattern)
+  plan_keeping(comparison, kept, is_sorting: true)
 }
 
 // Rules that overlap as little as routes do have short chains even in a full table.
@@ -170,9 +170,15 @@ fn rows_needed(group: Group, kept: [Size?]) -> Int {
   group.ranks.count(rank => kept[rank] is not none) + Int(has_stale_row) + Int(has_new_rule)
 }
 
-fn shortage<n>(kept: [Size?], found: [Rule<n>?], rules: [Rule<n>], groups: [Group]) -> Shortage {
+fn total_rows_needed<n>(comparison: Comparison<n>, kept: [Size?]) -> Int {
+  comparison.by_pattern.sum(group => rows_needed(group, kept))
+}
+
+fn shortage<n>(comparison: Comparison<n>, kept: [Size?]) -> Shortage {
+  Comparison { found, rules, indexes, by_pattern, .. } = comparison
+
   // An interim table needs a spare row, even to change an action.
-  has_spare = groups.count(group => not group.rows.is_empty()) < found.size
+  has_spare = by_pattern.count(group => not group.rows.is_empty()) < found.size
   var ranks = List<Size>()
   for rank, rule in rules {
     if kept[rank] is not some(row) or not (has_spare or found[row]?.action == rule.action) {
@@ -180,24 +186,18 @@ fn shortage<n>(kept: [Size?], found: [Rule<n>?], rules: [Rule<n>], groups: [Grou
     }
   }
 
-  Shortage { indexes: ranks }
+  Shortage { indexes: ranks.map(rank => indexes[rank]).sorted() }
 }
 
 // Returns none if there are too few rows.
-fn plan_keeping<n>(
-  kept: [Size?],
-  found: [Rule<n>?],
-  rules: [Rule<n>],
-  groups: [Group],
-  walls: Map<Size, Size>,
-  is_sorting: Bool = false,
-) -> Plan<n>? {
+fn plan_keeping<n>(comparison: Comparison<n>, kept: [Size?], is_sorting: Bool = false) -> Plan<n>? {
+  Comparison { found, rules, by_pattern: groups, walls, .. } = comparison
   var ranks = List<Size?>.filled(found.size, none)
   for rank, place in kept {
     if place is some(row) { ranks[row] = rank }
   }
 
-  var total = groups.sum(group => rows_needed(group, kept))
+  var total = total_rows_needed(comparison, kept)
   missing_hidden =
     groups.sum(group => group.ranks.count(rank => rank != group.ranks[0] and kept[rank] is none))
   is_short = total + missing_hidden >= found.size
@@ -322,7 +322,7 @@ fn homes_among(kept: [Size?], new_count: Size, row_count: Size) -> Homes {
   Homes.expecting(new_count, priorities + [priority_for(kept.size)], rows + [row_count])
 }
 
-// Lists the rules that have to be written, from the highest priority down. A rule that was lowered
+// Lists the rules that have to be written, in order of rank. A rule that was lowered
 // is only one of those if it wouldn't otherwise end up above the rules that it should beat.
 fn steps_for<n>(rules: [Rule<n>], sources: [Source], interim: Layout<n>) -> List<Entry<n>> {
   var first_lowered = 0

@@ -3,7 +3,7 @@ import ./samples { random_text, rule }
 
 fn kept_in(chip: [Rule<1>], rules: [Rule<1>]) -> List<Size?> {
   found = chip.map(each => some(each))
-  rows_to_keep(found, rules, group_by_pattern(found, rules))
+  Comparison.by_priority(found, rules).rows_to_keep()
 }
 
 // These have few patterns and actions, so many are twins.

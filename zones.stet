@@ -6,10 +6,11 @@
 // are ranked zone by zone, and a new one goes in a zone with free rows unless its rivals hold it in
 // another.
 //
-// `found`, `rules`, `kept` and ranks are as in changeover.stet.
+// Throughout, `kept` has the row that each rank's rule keeps, if any.
 
 import ./entries { Entry, RuleId }
 import ./layout { Layout }
+import ./matching { Comparison, Reranking }
 import ./overlap_sample { OverlapSample }
 import ./pattern { Rule }
 
@@ -26,17 +27,15 @@ const wall_share = 8
 // sorted.
 const most_walls = 16
 
-// `order` has the old ranks in their new order. Each wall's row is given with the first new rank
-// that's below it.
-pub data Reranking { order: List<Size>, walls: Map<Size, Size> }
-
 // Returns none if there's no wall, or too many.
-pub fn rerank<n>(kept: [Size?], found: [Rule<n>?], rules: [Rule<n>]) -> Reranking? {
-  walls = walls_for(kept, found, rules)
-  if not 1 <= walls.size <= most_walls { none } else { rank_by_zone(walls, kept, found, rules) }
+pub fn rerank<n>(comparison: Comparison<n>, kept: [Size?]) -> Reranking? {
+  walls = walls_for(comparison, kept)
+  if not 1 <= walls.size <= most_walls { none } else { rank_by_zone(comparison, kept, walls) }
 }
 
-fn rank_by_zone<n>(walls: [Size], kept: [Size?], found: [Rule<n>?], rules: [Rule<n>]) -> Reranking {
+fn rank_by_zone<n>(comparison: Comparison<n>, kept: [Size?], walls: [Size]) -> Reranking {
+  Comparison { found, rules, .. } = comparison
+
   // No rule can be in a later zone than a kept one that it has to beat.
   latest = least_so_far(
     rules.reversed(),
@@ -69,7 +68,8 @@ fn missing_ranks(kept: [Size?]) -> List<Size> {
 
 fn zone_of(row: Size, walls: [Size]) -> Int { walls.partition_point(wall => wall < row) }
 
-fn walls_for<n>(kept: [Size?], found: [Rule<n>?], rules: [Rule<n>]) -> List<Size> {
+fn walls_for<n>(comparison: Comparison<n>, kept: [Size?]) -> List<Size> {
+  Comparison { found, rules, .. } = comparison
   missing = missing_ranks(kept)
   if missing.size < sample_size { return [] }
 

@@ -5,7 +5,8 @@ test "a new rule goes on the side of a wall that has free rows, unless a rival h
   (covering, wall, below) = (rule("00", 0, 1), rule("*", 0, 2), rule("11", 0, 3))
   found: List<Rule<1>?> = [covering, wall, below, none, none]
   rules = [rule("100", 0, 4), rule("000", 0, 5), covering, below]
-  Reranking { order, walls } = rank_by_zone([1], [none, none, 0, 2], found, rules)
+  comparison = Comparison.by_priority(found, rules)
+  Reranking { order, walls } = rank_by_zone(comparison, [none, none, 0, 2], walls: [1])
   expect order == [1, 2, 0, 3] and walls.get(1) == 2
 }
 
@@ -25,7 +26,7 @@ test "no rule is ranked before one that overlaps it and beats it" (seed: u32) {
     if place is some(row) { found[row] = rules[rank] }
   }
 
-  order = rank_by_zone(walls, kept, found, rules).order
+  order = rank_by_zone(Comparison.by_priority(found, rules), kept, walls).order
   expect order.sorted() == List<Size>.filled_by(rules.size, rank => rank)
   for index, rank in order {
     expect order[..index].all(
