@@ -1,80 +1,53 @@
 // Times the updates of a backbone switch's two tables, where each register write counts as 1 us on
 // top of the driver's own time. It fails if a chip then gives any wrong answer.
 import random { Rng }
-import tcam { Rule, RuleId, Table }
+import tcam { Rule, RuleId }
 import ../registers { Registers }
 import ../simulator { SimulatedChip }
+import ./switch { Cost, Switch }
 import ./workloads
 
 const next_hops = 64
 
 data WrongAnswer {}
 
-// The counts at the start of a phase.
-data Mark { time: MonotonicTime, updates: Int, moves: Int, writes: Int }
+// Updates a switch, and reads back 64 rows after every 100 updates. `ids` are those of the rules in
+// the table.
+unique type Updater<n> { switch: Switch<n>, ids: List<RuleId> = [], updates: Int = 0 }
 
-// `ids` are those of the rules in the table.
-unique type Switch<n> {
-  chip: SimulatedChip<n>,
-  table: Table<n>,
-  ids: List<RuleId> = [],
-  updates: Int = 0,
-}
-
-type Total { own_time: Duration = 0s, writes: Int = 0 }
-
-fn Switch.open(row_count: Size, edit total: Total) -> Switch<n> {
-  var chip = SimulatedChip<n>.new(row_count)
-  start = Clock.monotonic()
-  table = with Registers = edit chip { Table<n>.open() }
-  total.own_time += Clock.monotonic() - start
-  Switch { chip, table: take table }
-}
-
-fn Switch.insert(edit self, rule: Rule<n>) {
-  id = with Registers = edit @chip { @table.insert(rule) }
+fn Updater.insert(edit self, rule: Rule<n>) {
+  id = with Registers = edit @switch.chip { @switch.table.insert(rule) }
   @ids.push(id)
   @count_update()
 }
 
-fn Switch.remove_any(edit self, edit rng: Rng) {
+fn Updater.remove_any(edit self, edit rng: Rng) {
   id = @ids.swap_remove(rng.below(@ids.size))
-  _ = with Registers = edit @chip { @table.remove(id) }
+  _ = with Registers = edit @switch.chip { @switch.table.remove(id) }
   @count_update()
 }
 
-fn Switch.reroute_any(edit self, edit rng: Rng) {
+fn Updater.reroute_any(edit self, edit rng: Rng) {
   id = @ids[rng.below(@ids.size)]
   rule = @rule(id)
   action = (rule.action + u32(rng.between(1, next_hops - 1))) % next_hops
-  with Registers = edit @chip { @table.replace(id, Rule { ..rule, action }) }
+  with Registers = edit @switch.chip { @switch.table.replace(id, Rule { ..rule, action }) }
   @count_update()
 }
 
-fn Switch.rule(self, id: RuleId) -> Rule<n> { @table.get(id) else panic("the id is in use") }
+fn Updater.rule(self, id: RuleId) -> Rule<n> {
+  @switch.table.get(id) else panic("the id is in use")
+}
 
-fn Switch.count_update(edit self) {
+fn Updater.count_update(edit self) {
   @updates += 1
   if @updates % 100 != 0 { return }
-  repaired = with Registers = edit @chip { @table.scrub(64) }
+  repaired = with Registers = edit @switch.chip { @switch.table.scrub(64) }
   if not repaired.is_empty() { fail WrongAnswer {} }
 }
 
-fn Switch.mark(self) -> Mark {
-  Mark { time: Clock.monotonic(), updates: @updates, moves: @table.moves, writes: @chip.writes }
-}
-
-fn Switch.report(self, title: Str, start: Mark, edit total: Total) {
-  own_time = Clock.monotonic() - start.time
-  writes = @chip.writes - start.writes
-  total.own_time += own_time
-  total.writes += writes
-  counts = [@updates - start.updates, @table.moves - start.moves, writes, own_time.micros()]
-  Console.print(title.pad_end(28) + counts.map(count => count.with_commas().pad_start(12)).join(""))
-}
-
 // Sends packets that are aimed at rules, and compares the answers with a search of all the rules.
-fn Switch.check_answers(self, edit rng: Rng) {
+fn Updater.check_answers(self, edit rng: Rng) {
   keys = List.filled_by(100, _ => workloads.key_for(@rule(@ids[rng.below(@ids.size)]), edit rng))
   var winners = List<(Int, Int, u32)?>.filled(keys.size, none)
   for id in @ids {
@@ -88,30 +61,47 @@ fn Switch.check_answers(self, edit rng: Rng) {
   }
 
   for index, key in keys {
-    if @chip.lookup(key) != winners[index]?.2 { fail WrongAnswer {} }
+    if @switch.chip.lookup(key) != winners[index]?.2 { fail WrongAnswer {} }
   }
+}
+
+type Total { own_time: Duration = 0s, writes: Int = 0 }
+
+fn open<n>(row_count: Size, edit total: Total) -> Updater<n> {
+  chip = SimulatedChip<n>.new(row_count)
+  start = Clock.monotonic()
+  switch = Switch.open(chip)
+  total.own_time += Clock.monotonic() - start
+  Updater { switch: take switch }
+}
+
+fn report(title: Str, updates: Size, cost: Cost, edit total: Total) {
+  total.own_time += cost.time
+  total.writes += cost.writes
+  counts = [updates, cost.moves, cost.writes, cost.time.micros()]
+  Console.print(title.pad_end(28) + counts.map(count => count.with_commas().pad_start(12)).join(""))
 }
 
 fn run_routes(edit total: Total) {
   var rng = random.new(1)
-  var prefixes = workloads.distinct_prefixes(edit rng, 940_000 + 200_000)
-  var switch = Switch<1>.open(1_048_576, edit total)
+  prefixes = workloads.distinct_prefixes(edit rng, 940_000 + 200_000)
+  var updater = open<1>(1_048_576, edit total)
 
-  var start = switch.mark()
-  for prefix in prefixes[..940_000] { switch.insert(prefix.route(u32(rng.below(next_hops)))) }
-  switch.report("routes, in no order", start, edit total)
+  var start = updater.switch.mark()
+  for prefix in prefixes[..940_000] { updater.insert(prefix.route(u32(rng.below(next_hops)))) }
+  report("routes, in no order", 940_000, updater.switch.cost_since(start), edit total)
 
-  start = switch.mark()
+  start = updater.switch.mark()
   for prefix in prefixes[940_000..] {
     match rng.below(3) {
-      0 => switch.remove_any(edit rng)
-      1 => switch.insert(prefix.route(u32(rng.below(next_hops))))
-      else => switch.reroute_any(edit rng)
+      0 => updater.remove_any(edit rng)
+      1 => updater.insert(prefix.route(u32(rng.below(next_hops))))
+      else => updater.reroute_any(edit rng)
     }
   }
 
-  switch.report("  then changing", start, edit total)
-  switch.check_answers(edit rng)
+  report("  then changing", 200_000, updater.switch.cost_since(start), edit total)
+  updater.check_answers(edit rng)
 }
 
 fn run_access_rules(is_sorted: Bool, edit total: Total) {
@@ -119,21 +109,21 @@ fn run_access_rules(is_sorted: Bool, edit total: Total) {
   var rules =
     List.filled_by(29_500 + 20_000, number => workloads.access_rule(edit rng, u32(number)))
   if is_sorted { rules[..29_500].sort_by_int(rule => -rule.priority) }
-  var switch = Switch<4>.open(32_768, edit total)
+  var updater = open<4>(32_768, edit total)
 
-  var start = switch.mark()
-  for rule in rules[..29_500] { switch.insert(rule) }
+  var start = updater.switch.mark()
+  for rule in rules[..29_500] { updater.insert(rule) }
   order = if is_sorted { "highest first" } else { "in no order" }
-  switch.report("access rules, {order}", start, edit total)
+  report("access rules, {order}", 29_500, updater.switch.cost_since(start), edit total)
 
-  start = switch.mark()
+  start = updater.switch.mark()
   for rule in rules[29_500..] {
-    switch.remove_any(edit rng)
-    switch.insert(rule)
+    updater.remove_any(edit rng)
+    updater.insert(rule)
   }
 
-  switch.report("  then changing", start, edit total)
-  switch.check_answers(edit rng)
+  report("  then changing", 2 * 20_000, updater.switch.cost_since(start), edit total)
+  updater.check_answers(edit rng)
 }
 
 pub fn run() {

@@ -1,15 +1,16 @@
 // Fills a simulated chip to its capacity, keeps changing its rules, and prints what each insert
 // costs. It fails if the chip then gives any wrong answer. Its argument is the number of rows.
 import random { Rng }
-import tcam { Rule, RuleId, Table }
+import tcam { Rule, RuleId }
 import ../registers { Registers }
-import ../simulator { SimulatedChip }
+import ./switch { Cost, Switch }
 import ./workloads
 
 type Order = shuffled | highest_first | lowest_first
 data WrongAnswer { workload: Text }
 
-type Cost {
+// The costs of some inserts, added up.
+type Tally {
   inserts: Int = 0,
   moves: Int = 0,
   most_moves: Int = 0,
@@ -17,42 +18,43 @@ type Cost {
   time: Duration = 0s,
 }
 
-// `rules` are the ones in the table.
-unique type Switch<n> {
-  chip: SimulatedChip<n>,
-  table: Table<n>,
-  rules: List<(RuleId, Rule<n>)> = [],
+fn Tally.add(edit self, cost: Cost) {
+  @inserts += 1
+  @moves += cost.moves
+  @most_moves = max(@most_moves, cost.moves)
+  @writes += cost.writes
+  @time += cost.time
 }
 
-fn Switch.insert(edit self, rule: Rule<n>, edit cost: Cost) {
-  (moves, writes, start) = (@table.moves, @chip.writes, Clock.monotonic())
-  id = with Registers = edit @chip { @table.insert(rule) }
-  cost.time += Clock.monotonic() - start
-  cost.inserts += 1
-  cost.moves += @table.moves - moves
-  cost.most_moves = max(cost.most_moves, @table.moves - moves)
-  cost.writes += @chip.writes - writes
+// `rules` are the ones in the switch's table.
+unique type Trial<n> { switch: Switch<n>, rules: List<(RuleId, Rule<n>)> = [] }
+
+fn Trial.insert(edit self, rule: Rule<n>) -> Cost {
+  start = @switch.mark()
+  id = with Registers = edit @switch.chip { @switch.table.insert(rule) }
+  cost = @switch.cost_since(start)
   @rules.push((id, rule))
+  cost
 }
 
-fn Switch.remove_any(edit self, edit rng: Rng) {
+fn Trial.remove_any(edit self, edit rng: Rng) {
   (id, _) = @rules.swap_remove(rng.below(@rules.size))
-  _ = with Registers = edit @chip { @table.remove(id) }
+  _ = with Registers = edit @switch.chip { @switch.table.remove(id) }
 }
 
 // Sends packets that are aimed at rules, and compares the answers with a search of all the rules.
-fn Switch.answers_correctly(self, edit rng: Rng) -> Bool {
+fn Trial.answers_correctly(self, edit rng: Rng) -> Bool {
   for _ in 0..300 {
     key = workloads.key_for(@rules[rng.below(@rules.size)].1, edit rng)
     matching = @rules.filter(((_, rule)) => rule.pattern.matches(key))
     winner = matching.max_by(((id, rule)) => (rule.priority, -Int(id)))
-    if @chip.lookup(key) != winner?.1.action { return false }
+    if @switch.chip.lookup(key) != winner?.1.action { return false }
   }
 
   true
 }
 
-fn Cost.print(self, title: Str) {
+fn Tally.print(self, title: Str) {
   per_insert = [F64(@moves), F64(@writes), F64(@time.micros())].map(
     total => (total / F64(@inserts)).to_fixed(2).pad_start(9)
   )
@@ -60,35 +62,33 @@ fn Cost.print(self, title: Str) {
 }
 
 fn measure<n>(name: Str, row_count: Size, order: Order, make_rule: fn(edit Rng, u32) -> Rule<n>) {
-  var rng = random.new(1), chip = SimulatedChip<n>.new(row_count)
-  table = with Registers = edit chip { Table<n>.open() }
-  var switch = Switch { chip, table: take table }
-
-  var rules = List.filled_by(switch.table.capacity(), number => make_rule(edit rng, u32(number)))
+  var rng = random.new(1), trial = Trial { switch: Switch<n>.load(row_count, []) }
+  var rules =
+    List.filled_by(trial.switch.table.capacity(), number => make_rule(edit rng, u32(number)))
   match order {
     :shuffled => {}
     :highest_first => rules.sort_by_int(rule => -rule.priority)
     :lowest_first => rules.sort_by_int(rule => rule.priority)
   }
 
-  var filling = Cost {}
-  for rule in rules { switch.insert(rule, edit filling) }
+  var filling = Tally {}
+  for rule in rules { filling.add(trial.insert(rule)) }
   filling.print("{name}, filling {order.name.replace("_", " ")}")
 
   if order is :shuffled {
     for percent in [100, 90] {
-      var churning = Cost {}
+      var churning = Tally {}
       for _ in 0..min(row_count, 20_000) {
-        while switch.rules.size >= rules.size * percent / 100 { switch.remove_any(edit rng) }
-        switch.insert(make_rule(edit rng, u32.wrap(rng.next())), edit churning)
+        while trial.rules.size >= rules.size * percent / 100 { trial.remove_any(edit rng) }
+        churning.add(trial.insert(make_rule(edit rng, u32.wrap(rng.next()))))
       }
 
       churning.print("{name}, changing at {percent}% full")
     }
   }
 
-  repaired = with Registers = edit switch.chip { switch.table.scrub(row_count) }
-  if not repaired.is_empty() or not switch.answers_correctly(edit rng) {
+  repaired = with Registers = edit trial.switch.chip { trial.switch.table.scrub(row_count) }
+  if not repaired.is_empty() or not trial.answers_correctly(edit rng) {
     fail WrongAnswer { workload: name }
   }
 }

@@ -1,36 +1,14 @@
 // Times resumes of a backbone switch's tables, and the changes that follow them.
 import random { Rng }
-import tcam { Entry, Listing, Rule, RuleId, Table }
+import tcam { Entry, Listing, Rule, RuleId }
 import ../registers { Register, Registers }
 import ../simulator { SimulatedChip }
+import ./switch { Cost, Switch }
 import ./workloads { Prefix }
 
 const next_hops = 64
 const route_count = 940_000
 const access_rule_count = 29_500
-
-pub data Cost { reads: Int, writes: Int, moves: Int, time: Duration }
-
-// A chip and the driver that has it.
-pub unique type Switch<n> { pub chip: SimulatedChip<n>, pub table: Table<n> }
-
-pub fn Switch.load(row_count: Size, rules: [Rule<n>]) -> Switch<n> {
-  var chip = SimulatedChip<n>.new(row_count)
-  var table = with Registers = edit chip { Table<n>.open() }
-  with Registers = edit chip {
-    for rule in rules { _ = table.insert(rule) }
-  }
-
-  Switch { chip, table: take table }
-}
-
-pub fn Switch.resume(take chip: SimulatedChip<n>, listing: Listing<n>) -> (Switch<n>, Cost) {
-  (reads, writes, start) = (chip.reads, chip.writes, Clock.monotonic())
-  table = with Registers = edit chip { Table<n>.resume(listing.entries, listing.next_id) }
-  time = Clock.monotonic() - start
-  cost = Cost { reads: chip.reads - reads, writes: chip.writes - writes, moves: table.moves, time }
-  (Switch { chip, table: take table }, cost)
-}
 
 // The routes of bench/backbone.stet, and the state of its generator once they're loaded.
 pub type Routes { pub readonly loaded: List<Rule<1>>, later: List<Prefix>, rng: Rng }
@@ -45,8 +23,7 @@ pub fn Routes.draw() -> Routes {
 // Makes that benchmark's 200,000 changes.
 pub fn Routes.change(self, edit switch: Switch<1>) -> Cost {
   var rng = @rng, ids = List.filled_by(route_count, id => RuleId(id))
-  (reads, writes, moves) = (switch.chip.reads, switch.chip.writes, switch.table.moves)
-  start = Clock.monotonic()
+  start = switch.mark()
   with Registers = edit switch.chip {
     for index, prefix in @later {
       match rng.below(3) {
@@ -63,12 +40,7 @@ pub fn Routes.change(self, edit switch: Switch<1>) -> Cost {
     }
   }
 
-  Cost {
-    time: Clock.monotonic() - start,
-    reads: switch.chip.reads - reads,
-    writes: switch.chip.writes - writes,
-    moves: switch.table.moves - moves,
-  }
+  switch.cost_since(start)
 }
 
 fn rerouted(rule: Rule<1>, edit rng: Rng) -> Rule<1> {

@@ -2,7 +2,8 @@
 import random { Rng }
 import tcam { Entry }
 import ../registers { Registers }
-import ./restart { Cost, Routes, Switch }
+import ./restart { Routes }
+import ./switch { Cost, Switch }
 
 data WrongRules {}
 
@@ -18,19 +19,12 @@ pub fn withdraw(
   rng.shuffle(edit leaving)
   ids = leaving.map(entry => entry.id)
 
-  (reads, writes, moves) = (switch.chip.reads, switch.chip.writes, switch.table.moves)
-  start = Clock.monotonic()
+  start = switch.mark()
   removed = with Registers = edit switch.chip {
     ids.chunks(ids_per_call).list().flat_map(some_ids => switch.table.remove_many(some_ids))
   }
 
-  cost = Cost {
-    time: Clock.monotonic() - start,
-    reads: switch.chip.reads - reads,
-    writes: switch.chip.writes - writes,
-    moves: switch.table.moves - moves,
-  }
-
+  cost = switch.cost_since(start)
   if removed != leaving.map(entry => entry.rule) { fail WrongRules {} }
   (ids.size, cost)
 }

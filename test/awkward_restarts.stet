@@ -2,7 +2,7 @@
 // that it writes no more than it has to, whatever the chip and the list are like.
 import random { Rng }
 import tcam { Entry, Listing, Pattern, Rule, RuleId }
-import ../bench/restart { Cost, Switch }
+import ../bench/switch { Cost, Switch }
 import ../bench/workloads
 import ../simulator { SimulatedChip }
 import ./support/resumed_chip { check_holds }

@@ -1,7 +1,8 @@
 // Resumes a backbone switch's two tables at their full size, and checks what that costs.
 import random
 import tcam { Listing, RuleId }
-import ../bench/restart { Cost, Routes, Switch }
+import ../bench/restart { Routes }
+import ../bench/switch { Cost, Switch }
 import ../simulator { SimulatedChip }
 import ./support/resumed_chip { ResumedChip, check_holds }
 

@@ -2,7 +2,7 @@
 // or many priorities have changed.
 import random { Rng }
 import tcam { Entry, Listing, Pattern, Rule, RuleId }
-import ../bench/restart { Cost, Switch }
+import ../bench/switch { Cost, Switch }
 import ../bench/workloads { Order, in_order }
 import ../registers { Registers }
 import ../simulator { SimulatedChip }

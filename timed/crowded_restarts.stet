@@ -2,7 +2,7 @@
 // again, on chips that have twins, ties and corrupt rows.
 import random { Rng }
 import tcam { Entry, Pattern, Rule, RuleId, TooFewRows }
-import ../bench/restart { Switch }
+import ../bench/switch { Switch }
 import ../test/support/resumed_chip { ResumedChip }
 
 // `width` is how many of the key's first bits it may care about.

@@ -1,7 +1,7 @@
 // A backbone switch whose changes are timed, and which fails as soon as they're over their limits.
 import random { Rng }
 import tcam { Entry, Listing, Rule, RuleId }
-import ../../bench/restart { Switch }
+import ../../bench/switch { Switch }
 import ../../bench/workloads
 import ../../registers { Registers }
 import ./resumed_chip
