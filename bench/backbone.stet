@@ -1,57 +1,21 @@
 // Times the updates of a backbone switch's two tables, where each register write counts as 1 us on
 // top of the driver's own time. It fails if a chip then gives any wrong answer.
 import random { Rng }
-import tcam { Rule, RuleId }
-import ../registers { Registers }
 import ../simulator { SimulatedChip }
 import ./switch { Cost, Switch }
+import ./updates { Routes, Updater }
 import ./workloads
-
-const next_hops = 64
 
 data WrongAnswer {}
 
-// Updates a switch, and reads back 64 rows after every 100 updates. `ids` are those of the rules in
-// the table.
-unique type Updater<n> { switch: Switch<n>, ids: List<RuleId> = [], updates: Int = 0 }
-
-fn Updater.insert(edit self, rule: Rule<n>) {
-  id = with Registers = edit @switch.chip { @switch.table.insert(rule) }
-  @ids.push(id)
-  @count_update()
-}
-
-fn Updater.remove_any(edit self, edit rng: Rng) {
-  id = @ids.swap_remove(rng.below(@ids.size))
-  _ = with Registers = edit @switch.chip { @switch.table.remove(id) }
-  @count_update()
-}
-
-fn Updater.reroute_any(edit self, edit rng: Rng) {
-  id = @ids[rng.below(@ids.size)]
-  rule = @rule(id)
-  action = (rule.action + u32(rng.between(1, next_hops - 1))) % next_hops
-  with Registers = edit @switch.chip { @switch.table.replace(id, Rule { ..rule, action }) }
-  @count_update()
-}
-
-fn Updater.rule(self, id: RuleId) -> Rule<n> {
-  @switch.table.get(id) else panic("the id is in use")
-}
-
-fn Updater.count_update(edit self) {
-  @updates += 1
-  if @updates % 100 != 0 { return }
-  repaired = with Registers = edit @switch.chip { @switch.table.scrub(64) }
-  if not repaired.is_empty() { fail WrongAnswer {} }
-}
-
 // Sends packets that are aimed at rules, and compares the answers with a search of all the rules.
-fn Updater.check_answers(self, edit rng: Rng) {
-  keys = List.filled_by(100, _ => workloads.key_for(@rule(@ids[rng.below(@ids.size)]), edit rng))
+fn check_answers<n>(updater: Updater<n>, edit rng: Rng) {
+  ids = updater.ids
+  keys =
+    List.filled_by(100, _ => workloads.key_for(updater.rule(ids[rng.below(ids.size)]), edit rng))
   var winners = List<(Int, Int, u32)?>.filled(keys.size, none)
-  for id in @ids {
-    rule = @rule(id)
+  for id in ids {
+    rule = updater.rule(id)
     ranked = (rule.priority, -Int(id), rule.action)
     for index, key in keys {
       if rule.pattern.matches(key) and (winners[index] is not some(best) or ranked > best) {
@@ -61,7 +25,7 @@ fn Updater.check_answers(self, edit rng: Rng) {
   }
 
   for index, key in keys {
-    if @switch.chip.lookup(key) != winners[index]?.2 { fail WrongAnswer {} }
+    if updater.switch.chip.lookup(key) != winners[index]?.2 { fail WrongAnswer {} }
   }
 }
 
@@ -72,7 +36,7 @@ fn open<n>(row_count: Size, edit total: Total) -> Updater<n> {
   start = Clock.monotonic()
   switch = Switch.open(chip)
   total.own_time += Clock.monotonic() - start
-  Updater { switch: take switch }
+  Updater.new(switch)
 }
 
 fn report(title: Str, updates: Size, cost: Cost, edit total: Total) {
@@ -83,25 +47,15 @@ fn report(title: Str, updates: Size, cost: Cost, edit total: Total) {
 }
 
 fn run_routes(edit total: Total) {
-  var rng = random.new(1)
-  prefixes = workloads.distinct_prefixes(edit rng, 940_000 + 200_000)
+  var rng = random.new(3)
+  routes = Routes.draw()
   var updater = open<1>(1_048_576, edit total)
 
-  var start = updater.switch.mark()
-  for prefix in prefixes[..940_000] { updater.insert(prefix.route(u32(rng.below(next_hops)))) }
-  report("routes, in no order", 940_000, updater.switch.cost_since(start), edit total)
-
   start = updater.switch.mark()
-  for prefix in prefixes[940_000..] {
-    match rng.below(3) {
-      0 => updater.remove_any(edit rng)
-      1 => updater.insert(prefix.route(u32(rng.below(next_hops))))
-      else => updater.reroute_any(edit rng)
-    }
-  }
-
-  report("  then changing", 200_000, updater.switch.cost_since(start), edit total)
-  updater.check_answers(edit rng)
+  for rule in routes.loaded { updater.insert(rule) }
+  report("routes, in no order", routes.loaded.size, updater.switch.cost_since(start), edit total)
+  report("  then changing", routes.later.size, routes.change(edit updater), edit total)
+  check_answers(updater, edit rng)
 }
 
 fn run_access_rules(is_sorted: Bool, edit total: Total) {
@@ -123,7 +77,7 @@ fn run_access_rules(is_sorted: Bool, edit total: Total) {
   }
 
   report("  then changing", 2 * 20_000, updater.switch.cost_since(start), edit total)
-  updater.check_answers(edit rng)
+  check_answers(updater, edit rng)
 }
 
 pub fn run() {

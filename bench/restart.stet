@@ -1,55 +1,17 @@
 // Times resumes of a backbone switch's tables, and the changes that follow them.
 import random { Rng }
 import tcam { Entry, Listing, Rule, RuleId }
-import ../registers { Register, Registers }
+import ../registers { Register }
 import ../simulator { SimulatedChip }
 import ./switch { Cost, Switch }
-import ./workloads { Prefix }
+import ./updates { Routes, Updater, next_hops, rerouted }
+import ./workloads
 
-const next_hops = 64
-const route_count = 940_000
 const access_rule_count = 29_500
 
-// The routes of bench/backbone.stet, and the state of its generator once they're loaded.
-pub type Routes { pub readonly loaded: List<Rule<1>>, later: List<Prefix>, rng: Rng }
-
-pub fn Routes.draw() -> Routes {
-  var rng = random.new(1)
-  prefixes = workloads.distinct_prefixes(edit rng, route_count + 200_000)
-  loaded = prefixes[..route_count].map(prefix => prefix.route(u32(rng.below(next_hops))))
-  Routes { loaded, later: prefixes[route_count..], rng }
-}
-
-// Makes that benchmark's 200,000 changes.
-pub fn Routes.change(self, edit switch: Switch<1>) -> Cost {
-  var rng = @rng, ids = List.filled_by(route_count, id => RuleId(id))
-  start = switch.mark()
-  with Registers = edit switch.chip {
-    for index, prefix in @later {
-      match rng.below(3) {
-        0 => _ = switch.table.remove(ids.swap_remove(rng.below(ids.size)))
-        1 => ids.push(switch.table.insert(prefix.route(u32(rng.below(next_hops)))))
-        else => {
-          id = ids[rng.below(ids.size)]
-          rule = switch.table.get(id) else panic("the id is in use")
-          switch.table.replace(id, rerouted(rule, edit rng))
-        }
-      }
-
-      if (index + 1) % 100 == 0 { switch.table.scrub(64) }
-    }
-  }
-
-  switch.cost_since(start)
-}
-
-fn rerouted(rule: Rule<1>, edit rng: Rng) -> Rule<1> {
-  Rule { ..rule, action: (rule.action + u32(rng.between(1, next_hops - 1))) % next_hops }
-}
-
 // Leaves out 1,000 routes, changes the next hops of 1,000 and adds 1,000.
-pub fn Routes.edited(self, listing: Listing<1>, edit rng: Rng) -> Listing<1> {
-  added = @later[..1000].map(prefix => prefix.route(u32(rng.below(next_hops))))
+pub fn edited_routes(routes: Routes, listing: Listing<1>, edit rng: Rng) -> Listing<1> {
+  added = routes.later[..1000].map(prefix => prefix.route(u32(rng.below(next_hops))))
   edited(listing, added, edit rng, (rule, edit draws) => rerouted(rule, edit draws))
 }
 
@@ -107,20 +69,22 @@ fn main() {
 
   var rng = random.new(3)
   routes = Routes.draw()
-  var first = Switch<1>.load(1_048_576, routes.loaded), listing = first.table.list()
-  loaded = copy first.chip
+  var first = Updater.new(Switch<1>.load(1_048_576, routes.loaded))
+  var listing = first.switch.table.list()
+  loaded = copy first.switch.chip
   rng.shuffle(edit listing.entries)
   report("changing routes, with no restart", routes.change(edit first))
 
   for (title, chip) in [("right", loaded), ("blank", SimulatedChip<1>.new(1_048_576))] {
-    var (switch, cost) = Switch<1>.resume(chip, listing)
+    (switch, cost) = Switch<1>.resume(chip, listing)
     report("resuming a chip that's {title}", cost)
-    report("  then changing", routes.change(edit switch))
+    var updater = Updater.new(switch)
+    report("  then changing", routes.change(edit updater))
   }
 
   report(
     "resuming with 3,000 differences",
-    Switch<1>.resume(loaded, routes.edited(listing, edit rng)).1,
+    Switch<1>.resume(loaded, edited_routes(routes, listing, edit rng)).1,
   )
   (damaged, wanted) = damaged_access_rules(2)
   report("access rules, 310 differences", Switch<4>.resume(damaged, wanted).1)

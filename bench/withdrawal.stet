@@ -2,8 +2,8 @@
 import random { Rng }
 import tcam { Entry }
 import ../registers { Registers }
-import ./restart { Routes }
 import ./switch { Cost, Switch }
+import ./updates { Routes }
 
 data WrongRules {}
 

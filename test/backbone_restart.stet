@@ -1,8 +1,9 @@
 // Resumes a backbone switch's two tables at their full size, and checks what that costs.
 import random
 import tcam { Listing, RuleId }
-import ../bench/restart { Routes }
+import ../bench/restart
 import ../bench/switch { Cost, Switch }
+import ../bench/updates { Routes, Updater }
 import ../simulator { SimulatedChip }
 import ./support/resumed_chip { ResumedChip, check_holds }
 
@@ -34,23 +35,29 @@ fn resume(
 fn try_routes() -> Duration {
   var rng = random.new(3)
   (routes, start) = (Routes.draw(), Clock.monotonic())
-  var first = Switch<1>.load(row_count, routes.loaded)
+  switch = Switch<1>.load(row_count, routes.loaded)
   limit = max((Clock.monotonic() - start) * most_loads, 5s)
-  loaded = copy first.chip
-  var listing = first.table.list()
+  loaded = copy switch.chip
+  var listing = switch.table.list(), first = Updater.new(switch)
   rng.shuffle(edit listing.entries)
   usual = routes.change(edit first)
 
   // The machine may be busy with other tests, so the quickest of three counts.
   costs = List.filled_by(3, _ => {
-    var switch = resume("a chip that's right", loaded, listing, 0, limit)
-    routes.change(edit switch)
+    var updater = Updater.new(resume("a chip that's right", loaded, listing, 0, limit))
+    routes.change(edit updater)
   })
 
   quickest = costs.min_by(cost => cost.time) else panic("there are three")
   judge("later changes", quickest, 350_000, usual.time * 3)
 
-  _ = resume("3,000 differences", loaded, routes.edited(listing, edit rng), 15_000, limit)
+  _ = resume(
+    "3,000 differences",
+    loaded,
+    restart.edited_routes(routes, listing, edit rng),
+    15_000,
+    limit,
+  )
   _ = resume("a blank chip", SimulatedChip<1>.new(row_count), listing, 4_200_000, limit)
 
   for edit entry in listing.entries { entry.id = RuleId(Int(entry.id) << 32) }

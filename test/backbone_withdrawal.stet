@@ -1,8 +1,8 @@
 // Removes many routes from a backbone switch, in one call or two at a time, and checks the cost.
 import random { Rng }
 import tcam { Listing }
-import ../bench/restart { Routes }
 import ../bench/switch { Cost, Switch }
+import ../bench/updates { Routes }
 import ../bench/withdrawal
 import ../registers { Registers }
 import ./support/resumed_chip { check_holds }
