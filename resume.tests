@@ -1,9 +1,11 @@
 import random { Rng }
 import sim
 import tasks
+import ./bench/switch { Switch }
 import ./registers { Register }
 import ./samples { random_text, rule }
 import ./simulator { SimulatedChip }
+import ./test/support/recorded_chip { RecordedChip }
 import ./test/support/resumed_chip { ResumedChip }
 
 // The tests' patterns mostly care about just the first six bits, so these are all that matter.
@@ -31,13 +33,7 @@ fn listing(first_id: Int, rules: [Rule<1>]) -> Listing<1> {
 }
 
 fn chip_with(row_count: Size, rules: [Rule<1>]) -> SimulatedChip<1> {
-  var chip = SimulatedChip<1>.new(row_count)
-  with Registers = edit chip {
-    var table = Table<1>.open()
-    for each in rules { _ = table.insert(each) }
-  }
-
-  chip
+  Switch<1>.load(row_count, rules).chip
 }
 
 // Few patterns, priorities and actions, so there are many ties and twins.
@@ -396,14 +392,14 @@ const wider_rules: [Rule<1>; 2] = [rule("00", 5, 1), rule("11", 5, 2)]
 
 test "refused rules keep their ids and ties if they're resumed as they were, and then replaced" {
   (chip, as_it_was) = refuse_two_wider_rules(wider_rules)
-  var recorded = Recorded { chip }
+  var recorded = RecordedChip { chip }
   with Registers = edit recorded {
     var table = Table<1>.resume(as_it_was.entries, as_it_was.next_id)
     for id, wider in wider_rules { table.replace(RuleId(id), wider) }
     expect table.list() == listing(0, [wider_rules[0], wider_rules[1], as_it_was.entries[2].rule])
   }
 
-  expect not recorded.answers.is_empty() and recorded.answers.all(answer => answer == 1)
+  expect not recorded.history.is_empty() and recorded.history.all(state => state.lookup([0]) == 1)
 }
 
 test "refused rules that are inserted again have new ids, and lose their ties" {
@@ -415,22 +411,4 @@ test "refused rules that are inserted again have new ids, and lose their ties" {
   }
 
   expect chip.lookup([0]) == 9
-}
-
-// A chip that keeps the answer for the key 0 after each write.
-type Recorded { chip: SimulatedChip<1>, answers: List<u32?> = [] }
-
-Recorded is Registers {
-  fn row_count(self) -> Size { @chip.rows.size }
-
-  fn key_words(self) -> Size { 1 }
-
-  fn read(edit self, row: Size, register: Register) -> u32 {
-    with Registers = edit @chip { Registers.read(row, register) }
-  }
-
-  fn write(edit self, row: Size, register: Register, contents: u32) {
-    with Registers = edit @chip { Registers.write(row, register, contents) }
-    @answers.push(@chip.lookup([0]))
-  }
 }

@@ -4,11 +4,12 @@ import ./registers { Register }
 import ./samples { rule }
 import ./simulator { SimulatedChip }
 import ./test/support/checked_table { CheckedTable }
-import ./watch { ModelRule, WatchedChip, answer, check_rows, key_of, packets, random_rule }
+import ./test/support/recorded_chip { RecordedChip }
+import ./watch { ModelRule, answer, check_rows, key_of, packets, random_rule }
 
-// A table on a watched chip, beside the rules that it should hold and their ids, oldest first.
+// A table on a recorded chip, beside the rules that it should hold and their ids, oldest first.
 unique type Rig {
-  watched: WatchedChip,
+  recorded: RecordedChip<2>,
   table: Table<2>,
   rules: List<ModelRule> = [],
   ids: List<RuleId> = [],
@@ -16,9 +17,9 @@ unique type Rig {
 }
 
 fn Rig.new(row_count: Size) -> Rig {
-  var watched = WatchedChip { chip: SimulatedChip.new(row_count) }
-  table = with Registers = edit watched { Table<2>.open() }
-  Rig { watched, table: take table }
+  var recorded = RecordedChip<2> { chip: SimulatedChip.new(row_count) }
+  table = with Registers = edit recorded { Table<2>.open() }
+  Rig { recorded, table: take table }
 }
 
 fn Rig.random_rule(edit self, edit rng: Rng) -> ModelRule {
@@ -29,9 +30,9 @@ fn Rig.random_rule(edit self, edit rng: Rng) -> ModelRule {
 // Inserts, replaces or removes a rule, or removes several. The table is nearly full most of the
 // time.
 fn Rig.change(edit self, edit rng: Rng) {
-  if @rules.is_empty() or (@rules.size < @watched.chip.rows.size - 1 and rng.chance(0.8)) {
+  if @rules.is_empty() or (@rules.size < @recorded.chip.rows.size - 1 and rng.chance(0.8)) {
     added = @random_rule(edit rng)
-    id = with Registers = edit @watched { @table.insert(added.real()) }
+    id = with Registers = edit @recorded { @table.insert(added.real()) }
     @ids.push(id)
     @rules.push(added)
     return
@@ -48,7 +49,7 @@ fn Rig.change(edit self, edit rng: Rng) {
     return
   }
 
-  removed = with Registers = edit @watched { @table.remove(@ids.remove(index)) }
+  removed = with Registers = edit @recorded { @table.remove(@ids.remove(index)) }
   expect removed == @rules.remove(index).real()
 }
 
@@ -62,9 +63,9 @@ fn Rig.remove_many(edit self, edit rng: Rng) {
     expected.push(@rules.remove(index).real())
   }
 
-  (rows_before, writes) = (@ids.map(id => @table.row_of(id)), @watched.chip.writes)
-  removed = with Registers = edit @watched { @table.remove_many(leaving) }
-  expect removed == expected and @watched.chip.writes == writes + leaving.size
+  (rows_before, writes) = (@ids.map(id => @table.row_of(id)), @recorded.chip.writes)
+  removed = with Registers = edit @recorded { @table.remove_many(leaving) }
+  expect removed == expected and @recorded.chip.writes == writes + leaving.size
   expect @ids.map(id => @table.row_of(id)) == rows_before
 }
 
@@ -76,14 +77,14 @@ fn Rig.replace(edit self, index: Size, edit rng: Rng) {
   if rng.chance(0.5) { changed.priority = @rules[index].priority }
   if rng.chance(0.1) { changed = @rules[index] }
 
-  with Registers = edit @watched { @table.replace(@ids[index], changed.real()) }
+  with Registers = edit @recorded { @table.replace(@ids[index], changed.real()) }
   @rules[index] = changed
 }
 
 fn Rig.checked_change(edit self, edit rng: Rng) {
   before = copy @rules
   @change(edit rng)
-  @watched.check_change(before, @rules)
+  watch.check_change(edit @recorded, before, @rules)
 }
 
 test "after every write, each packet gets the old answer or the new one" (seed: u32) {
@@ -95,7 +96,7 @@ test "after every write, each packet gets the old answer or the new one" (seed: 
   for index, id in rig.ids {
     expect rig.table.get(id) == rig.rules[index].real()
     expect rig.table.row_of(id) is some(row)
-      and watch.holds_whole(rig.watched.chip.rows[row], rig.rules[index])
+      and watch.holds_whole(rig.recorded.chip.rows[row], rig.rules[index])
   }
 }
 
@@ -216,13 +217,13 @@ test "no packet falls through to a rule that's leaving in the same call" {
   var rig = Rig.new(8)
   for priority in [2, 0, 3, 1] {
     added = ModelRule { text: "*****", priority, action: u32(priority) }
-    rig.ids.push(with Registers = edit rig.watched { rig.table.insert(added.real()) })
+    rig.ids.push(with Registers = edit rig.recorded { rig.table.insert(added.real()) })
   }
 
-  rig.watched.history.clear()
+  rig.recorded.history.clear()
   leaving = each([0, 2, 3], [0, 3, 2], [2, 0, 3], [2, 3, 0], [3, 0, 2], [3, 2, 0])
-  _ = with Registers = edit rig.watched { rig.table.remove_many(leaving.map(at => rig.ids[at])) }
-  expect rig.watched.history.map(chip => chip.lookup([0, 0]) else panic("a rule stays"))
+  _ = with Registers = edit rig.recorded { rig.table.remove_many(leaving.map(at => rig.ids[at])) }
+  expect rig.recorded.history.map(chip => chip.lookup([0, 0]) else panic("a rule stays"))
     == [3, 3, 0]
 }
 
@@ -264,10 +265,10 @@ test "a rule that keeps its action can change its pattern or its priority" (seed
     index = rng.below(rig.rules.size)
     before = copy rig.rules
     changed = random_rule(edit rng, before[index].action)
-    with Registers = edit rig.watched { rig.table.replace(rig.ids[index], changed.real()) }
+    with Registers = edit rig.recorded { rig.table.replace(rig.ids[index], changed.real()) }
     rig.rules[index] = changed
-    rig.watched.check_answers(before, rig.rules, packets)
-    rig.watched.history.clear()
+    watch.check_answers(rig.recorded, before, rig.rules, packets)
+    rig.recorded.history.clear()
   }
 }
 
@@ -284,10 +285,10 @@ test "the older rule wins a tie, and priorities can be any number"
 test "opening a chip clears it, and exposes no hidden rule on the way" (seed: u32) {
   var rng = random.new(seed), rig = Rig.new(8)
   for _ in 0..8 { rig.change(edit rng) }
-  rig.watched.history.clear()
+  rig.recorded.history.clear()
 
-  _ = with Registers = edit rig.watched { Table<2>.open() }
-  rig.watched.check_change(rig.rules, [])
+  _ = with Registers = edit rig.recorded { Table<2>.open() }
+  watch.check_change(edit rig.recorded, rig.rules, [])
 }
 
 test "a chip with another key width is refused" with Registers = SimulatedChip<1>.new(8) {
@@ -305,12 +306,12 @@ fn Rig.corrupt(edit self, row: Size, edit rng: Rng) {
   registers: [Register; 6] = [:value(0), :value(1), :care(0), :care(1), :action, :enable]
   for register in rng.sample(registers, rng.between(1, 4)) {
     mask: u32 = if rng.chance(0.8) { 0xc000_0001 } else { 0xffff_ffff }
-    @watched.chip.corrupt(row, register, u32.wrap(rng.next()) & mask)
+    @recorded.chip.corrupt(row, register, u32.wrap(rng.next()) & mask)
   }
 }
 
 fn Rig.scrub(edit self, row_count: Size) -> List<Size> {
-  with Registers = edit @watched { @table.scrub(row_count) }
+  with Registers = edit @recorded { @table.scrub(row_count) }
 }
 
 test "during a repair, each packet gets the corrupt answer or the right one" (seed: u32) {
@@ -319,13 +320,13 @@ test "during a repair, each packet gets the corrupt answer or the right one" (se
   var rig = Rig.new(row_count)
   for _ in 0..20 {
     rig.change(edit rng)
-    rig.watched.history.clear()
+    rig.recorded.history.clear()
     row = rng.below(row_count)
     rig.corrupt(row, edit rng)
-    damaged = copy rig.watched.chip
+    damaged = copy rig.recorded.chip
 
-    expect rig.scrub(row_count) == if rig.watched.history.is_empty() { [] } else { [row] }
-    for chip in rig.watched.history {
+    expect rig.scrub(row_count) == if rig.recorded.history.is_empty() { [] } else { [row] }
+    for chip in rig.recorded.history {
       for packet in packets {
         key = key_of(packet)
         expect [damaged.lookup(key), answer(rig.rules, packet)].has(chip.lookup(key))
@@ -340,13 +341,13 @@ test "during a repair, each packet gets the corrupt answer or the right one" (se
       check_rows(rest, rig.rules)
     }
 
-    rig.watched.history.clear()
-    rig.watched.check_change(rig.rules, rig.rules)
+    rig.recorded.history.clear()
+    watch.check_change(edit rig.recorded, rig.rules, rig.rules)
   }
 }
 
 fn Rig.packets_matching(self, row: Size) -> List<Text> {
-  contents = @watched.chip.rows[row]
+  contents = @recorded.chip.rows[row]
   packets.filter(packet => contents.is_enabled() and contents.matches(key_of(packet)))
 }
 
@@ -372,11 +373,16 @@ test "corruption amid changes spares other packets, and one pass repairs it all"
       rig.change(edit rng)
     }
 
-    rig.watched.check_answers(before, rig.rules, packets.filter(packet => not affected.has(packet)))
-    rig.watched.history.clear()
+    watch.check_answers(
+      rig.recorded,
+      before,
+      rig.rules,
+      packets.filter(packet => not affected.has(packet)),
+    )
+    rig.recorded.history.clear()
     if is_full_pass {
-      rig.watched.check_change(rig.rules, rig.rules)
-      expect rig.scrub(row_count).is_empty() and rig.watched.history.is_empty()
+      watch.check_change(edit rig.recorded, rig.rules, rig.rules)
+      expect rig.scrub(row_count).is_empty() and rig.recorded.history.is_empty()
       affected.clear()
     }
   }
@@ -503,14 +509,14 @@ fn Rig.make_change(edit self, seed: Int) fails Full | UnknownRule | RepeatedRule
 
 fn Rig.damage_and_scrub(edit self, seed: Int) {
   var rng = random.new(seed)
-  @corrupt(rng.below(@watched.chip.rows.size), edit rng)
+  @corrupt(rng.below(@recorded.chip.rows.size), edit rng)
   _ = @scrub(2)
 }
 
 fn Rig.finish(edit self) {
-  _ = @scrub(@watched.chip.rows.size)
-  @watched.history.clear()
-  @watched.check_change(@rules, @rules)
+  _ = @scrub(@recorded.chip.rows.size)
+  @recorded.history.clear()
+  watch.check_change(edit @recorded, @rules, @rules)
 }
 
 test "several tasks can change a table while another scrubs it" with SharedRig = Rig.new(8) {
@@ -534,8 +540,8 @@ test "a sorted load gets back the holes that it left, in few moves and with no w
     before = copy rig.rules
     text = if number % 8 == 7 { "*****" } else { packets[number % 32][..] }
     rig.rules.push(ModelRule { text, priority: step * number, action: u32(number) })
-    _ = with Registers = edit rig.watched { rig.table.insert(rig.rules[number].real()) }
-    rig.watched.check_change(before, rig.rules)
+    _ = with Registers = edit rig.recorded { rig.table.insert(rig.rules[number].real()) }
+    watch.check_change(edit rig.recorded, before, rig.rules)
   }
 
   expect 0 < rig.table.moves <= 48 * 4 / 3
@@ -551,9 +557,9 @@ test "no write of sliding rules aside gives a packet a wrong answer" {
     if rng.chance(0.8) { added.text = "*****" }
     added.priority = if number < 20 { rng.below(1000) } else { 500 + step * number }
     debt = rig.table.layout.congestion.debt
-    _ = with Registers = edit rig.watched { rig.table.insert(added.real()) }
+    _ = with Registers = edit rig.recorded { rig.table.insert(added.real()) }
     rig.rules.push(added)
-    rig.watched.check_change(before, rig.rules)
+    watch.check_change(edit rig.recorded, before, rig.rules)
     slides_ended += Int(debt > 10 and rig.table.layout.congestion.debt == 0)
   }
 

@@ -1,9 +1,9 @@
 // Checks the chip after every write, against a model that's written from the spec's words.
 import random { Rng }
 import ./pattern { Pattern, Rule }
-import ./registers { Register, Registers }
 import ./samples { random_text }
 import ./simulator { Row, SimulatedChip }
+import ./test/support/recorded_chip { RecordedChip }
 
 // The tests' rules only care about these bits of a 64-bit key, so every packet can be tried.
 pub const live_bits: [Size; 5] = [0, 1, 31, 32, 63]
@@ -66,41 +66,29 @@ pub fn holds_whole(row: Row<2>, rule: ModelRule) -> Bool {
   row.action == rule.action and Pattern.new(row.value, row.care) == rule.real().pattern
 }
 
-// A chip that keeps a copy of itself after each write.
-pub type WatchedChip { pub chip: SimulatedChip<2>, pub history: List<SimulatedChip<2>> = [] }
-
-pub WatchedChip is Registers {
-  fn row_count(self) -> Size { @chip.rows.size }
-
-  fn key_words(self) -> Size { 2 }
-
-  fn read(edit self, row: Size, register: Register) -> u32 {
-    with Registers = edit @chip { Registers.read(row, register) }
-  }
-
-  fn write(edit self, row: Size, register: Register, contents: u32) {
-    with Registers = edit @chip { Registers.write(row, register, contents) }
-    @history.push(@chip)
-  }
-}
-
 // Checks the writes since the last check, which were to change the rules from `before` to `after`.
-pub fn WatchedChip.check_change(edit self, before: [ModelRule], after: [ModelRule]) {
-  @check_answers(before, after, packets)
+pub fn check_change(edit recorded: RecordedChip<2>, before: [ModelRule], after: [ModelRule]) {
+  check_answers(recorded, before, after, packets)
   either = before + after
-  for chip in @history { check_rows(chip, either) }
-  check_rows(@chip, after)
-  expect @chip.rows.count(row => row.is_enabled()) == after.size
-  expect after.all(rule => @chip.rows.any(row => row.is_enabled() and row.action == rule.action))
-  @history.clear()
+  for chip in recorded.history { check_rows(chip, either) }
+  check_rows(recorded.chip, after)
+  enabled = recorded.chip.rows.filter(row => row.is_enabled())
+  expect enabled.size == after.size
+  expect after.all(rule => enabled.any(row => row.action == rule.action))
+  recorded.history.clear()
 }
 
-pub fn WatchedChip.check_answers(self, before: [ModelRule], after: [ModelRule], sent: [Text]) {
+pub fn check_answers(
+  recorded: RecordedChip<2>,
+  before: [ModelRule],
+  after: [ModelRule],
+  sent: [Text],
+) {
   for packet in sent {
     key = key_of(packet)
     allowed = [answer(before, packet), answer(after, packet)]
-    expect @history.all(chip => allowed.has(chip.lookup(key)))
-    expect @chip.lookup(key) == answer(after, packet)
+    expect recorded.history.all(chip => allowed.has(chip.lookup(key)))
+    expect recorded.chip.lookup(key) == answer(after, packet)
   }
 }
 

@@ -4,6 +4,7 @@ import random { Rng }
 import tcam { Entry, Listing, Pattern, Rule, RuleId, Table }
 import ../registers { Register, Registers }
 import ../simulator { SimulatedChip }
+import ./support/recorded_chip { RecordedChip }
 import ./support/resumed_chip { ResumedChip, check_holds }
 
 // Rules only care about the first `width` bits of a key, and corruption mostly hits those.
@@ -22,29 +23,11 @@ fn Rules.every_packet(self) -> List<[u32; 1]> {
   List.filled_by(1 << @width, bits => [u32(bits) << (32 - @width)])
 }
 
-// A chip that keeps a copy of itself after each write.
-type RecordedChip { chip: SimulatedChip<1>, copies: List<SimulatedChip<1>> = [] }
-
-RecordedChip is Registers {
-  fn row_count(self) -> Size { @chip.rows.size }
-
-  fn key_words(self) -> Size { 1 }
-
-  fn read(edit self, row: Size, register: Register) -> u32 {
-    with Registers = edit @chip { Registers.read(row, register) }
-  }
-
-  fn write(edit self, row: Size, register: Register, contents: u32) {
-    with Registers = edit @chip { Registers.write(row, register, contents) }
-    @copies.push(@chip)
-  }
-}
-
 // `wanted` is what the table should have, and is kept without its help.
-unique type Switch { recorded: RecordedChip, table: Table<1>, wanted: Listing<1> }
+unique type Rig { recorded: RecordedChip<1>, table: Table<1>, wanted: Listing<1> }
 
 // The table is full or nearly so most of the time.
-fn Switch.make_a_call(edit self, rules: Rules, edit rng: Rng) {
+fn Rig.make_a_call(edit self, rules: Rules, edit rng: Rng) {
   size = @wanted.entries.size
   if size == 0 or (size < @table.capacity() and rng.chance(0.8)) {
     rule = rules.draw(edit rng)
@@ -77,14 +60,14 @@ fn Switch.make_a_call(edit self, rules: Rules, edit rng: Rng) {
   }
 }
 
-fn Switch.remove_many(edit self, edit rng: Rng) {
+fn Rig.remove_many(edit self, edit rng: Rng) {
   count = rng.between(0, min(@wanted.entries.size, 5))
   ids = rng.sample(@wanted.entries, count).map(entry => entry.id)
   @wanted.entries.retain(entry => not ids.has(entry.id))
   _ = with Registers = edit @recorded { @table.remove_many(ids) }
 }
 
-fn Switch.corrupt_and_repair(edit self, rules: Rules, edit rng: Rng) {
+fn Rig.corrupt_and_repair(edit self, rules: Rules, edit rng: Rng) {
   row = rng.between(0, @table.capacity())
   registers: [Register; 4] = [:value(0), :care(0), :action, :enable]
   for register in rng.sample(registers, rng.between(1, 4)) {
@@ -98,7 +81,7 @@ fn Switch.corrupt_and_repair(edit self, rules: Rules, edit rng: Rng) {
     @recorded.chip.corrupt(row, register, bits)
   }
 
-  @recorded.copies.push(@recorded.chip)
+  @recorded.history.push(@recorded.chip)
   _ = with Registers = edit @recorded { @table.scrub(@table.capacity() + 1) }
 }
 
@@ -113,14 +96,14 @@ fn restart(
   rng.shuffle(edit shuffled.entries)
   table = chip.resume(shuffled)
 
-  var switch = Switch { recorded: RecordedChip { chip: chip.chip }, table: take table, wanted }
-  repaired = with Registers = edit switch.recorded { switch.table.scrub(left.rows.size) }
-  if not repaired.is_empty() or not switch.recorded.copies.is_empty() {
+  var rig = Rig { recorded: RecordedChip { chip: chip.chip }, table: take table, wanted }
+  repaired = with Registers = edit rig.recorded { rig.table.scrub(left.rows.size) }
+  if not repaired.is_empty() or not rig.recorded.history.is_empty() {
     panic("a resumed chip had to be repaired")
   }
 
-  for _ in 0..2 { switch.make_a_call(rules, edit rng) }
-  check_holds(switch.recorded.chip, switch.table, switch.wanted)
+  for _ in 0..2 { rig.make_a_call(rules, edit rng) }
+  check_holds(rig.recorded.chip, rig.table, rig.wanted)
   chip.history
 }
 
@@ -133,19 +116,15 @@ fn try_history(edit rng: Rng) {
     actions: [1, 2, 100][rng.below(3)],
   }
 
-  var recorded = RecordedChip { chip: SimulatedChip.new(row_count) }
+  var recorded = RecordedChip { chip: SimulatedChip<1>.new(row_count) }
   table = with Registers = edit recorded { Table<1>.open() }
-  var switch = Switch {
-    recorded,
-    table: take table,
-    wanted: Listing { entries: [], next_id: RuleId(0) },
-  }
+  var rig = Rig { recorded, table: take table, wanted: Listing { entries: [], next_id: RuleId(0) } }
 
   for _ in 0..row_count + 20 {
-    before = copy switch.wanted
-    switch.make_a_call(rules, edit rng)
-    lists = [before, copy switch.wanted]
-    for left in replace(edit switch.recorded.copies, []) {
+    before = copy rig.wanted
+    rig.make_a_call(rules, edit rng)
+    lists = [before, copy rig.wanted]
+    for left in replace(edit rig.recorded.history, []) {
       for wanted in lists {
         for stopped in restart(left, wanted, rules, edit rng) {
           _ = restart(stopped, wanted, rules, edit rng)
@@ -153,8 +132,8 @@ fn try_history(edit rng: Rng) {
       }
     }
 
-    var healthy = ResumedChip.new(switch.recorded.chip, rules.every_packet())
-    _ = healthy.resume(switch.wanted)
+    var healthy = ResumedChip.new(rig.recorded.chip, rules.every_packet())
+    _ = healthy.resume(rig.wanted)
     if healthy.writes() != 0 { panic("a chip that was right was written") }
   }
 }

@@ -1,10 +1,10 @@
 // However much of the list differs from the chip, a resume takes few moves for each rule, and
 // leaves a table that's about as cheap to change as one that was loaded in no order.
 import random { Rng }
-import tcam { Rule, Table }
+import tcam { Rule }
+import ../bench/switch { Switch }
 import ../bench/workloads
 import ../registers { Registers }
-import ../simulator { SimulatedChip }
 import ./support/resumed_chip
 
 // This is for each rule on the chip or in the list.
@@ -15,40 +15,30 @@ const most_slowdown = 2
 
 data TooCostly { title: Text, moves: Int, later_writes: Int, usual_writes: Int }
 
-fn writes_to_change<n>(edit chip: SimulatedChip<n>, edit table: Table<n>, added: [Rule<n>]) -> Int {
-  var rng = random.new(1), ids = table.list().entries.map(entry => entry.id)
-  start = chip.writes
-  with Registers = edit chip {
+fn writes_to_change<n>(edit switch: Switch<n>, added: [Rule<n>]) -> Int {
+  var rng = random.new(1), ids = switch.table.list().entries.map(entry => entry.id)
+  start = switch.mark()
+  with Registers = edit switch.chip {
     for rule in added {
-      _ = table.remove(ids.swap_remove(rng.below(ids.size)))
-      ids.push(table.insert(rule))
+      _ = switch.table.remove(ids.swap_remove(rng.below(ids.size)))
+      ids.push(switch.table.insert(rule))
     }
   }
 
-  chip.writes - start
-}
-
-fn load<n>(edit chip: SimulatedChip<n>, rules: [Rule<n>]) -> Table<n> {
-  with Registers = edit chip {
-    var table = Table<n>.open()
-    for rule in rules { _ = table.insert(rule) }
-    table
-  }
+  switch.cost_since(start).writes
 }
 
 type Trial<n> { row_count: Size, later: List<Rule<n>> }
 
 fn Trial.resume(self, title: Str, had: [Rule<n>], wanted: [Rule<n>]) {
-  var chip = SimulatedChip<n>.new(@row_count), other = SimulatedChip<n>.new(@row_count)
-  _ = load(edit chip, had)
-  var usual = load(edit other, wanted)
-  listing = usual.list()
-  var table = with Registers = edit chip { Table<n>.resume(listing.entries, listing.next_id) }
-  resumed_chip.check_holds(chip, table, listing)
+  var usual = Switch<n>.load(@row_count, wanted)
+  listing = usual.table.list()
+  var (resumed, _) = Switch<n>.resume(Switch<n>.load(@row_count, had).chip, listing)
+  resumed_chip.check_holds(resumed.chip, resumed.table, listing)
 
-  moves = table.moves
-  later_writes = writes_to_change(edit chip, edit table, @later)
-  usual_writes = writes_to_change(edit other, edit usual, @later)
+  moves = resumed.table.moves
+  later_writes = writes_to_change(edit resumed, @later)
+  usual_writes = writes_to_change(edit usual, @later)
   if moves > most_moves_per_rule * (had.size + wanted.size)
       or later_writes > most_slowdown * usual_writes {
     fail TooCostly { title, moves, later_writes, usual_writes }
