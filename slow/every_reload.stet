@@ -1,6 +1,7 @@
 // Times a load of routes in each order after one in each other, which takes too long for the gate.
 // To run it: stet build slow/every_reload.stet -o tmp/every_reload && tmp/every_reload
-import ../test/in_good_time { Order }
+import ../bench/workloads { Order }
+import ../test/in_good_time
 
 fn main() -> u8 {
   if in_good_time.run(reloaded: Order.all) { 0 } else { 1 }

@@ -3,20 +3,9 @@
 import random { Rng }
 import tcam { Pattern, Rule }
 import ./support/checked_table { CheckedTable }
+import ./support/draws { PriorityOrder }
 
-type Order = falling | rising | tied | shuffled | inward | outward
-
-fn priority_for(order: Order, step: Int, edit rng: Rng) -> Int {
-  sign = 1 - 2 * (step % 2)
-  match order {
-    :falling => -step
-    :rising => step
-    :tied => 0
-    :shuffled => rng.between(-10_000, 10_000)
-    :inward => sign * (10_000 - step)
-    :outward => sign * step
-  }
-}
+const orders: List<PriorityOrder> = [:falling, :rising, :tied, :shuffled(10_000), :inward, :outward]
 
 // Two rules overlap if they're of the same kind. No rule can then link two that were unrelated, so
 // each change needs just a chain, whose length the checked table can work out.
@@ -39,7 +28,7 @@ fn try_history(edit rng: Rng) {
   var table = CheckedTable<1>.open(row_count, edit rng)
   table.checked.is_thorough = false
   for _ in 0..5 {
-    order = Order.all[rng.below(Order.all.size)]
+    order = orders[rng.below(orders.size)]
     middle = rng.between(-5000, 5000)
     chance_of_another_call = [0.0, 0.02, 0.3][rng.below(3)]
     size = if rng.chance(0.4) {
@@ -50,7 +39,7 @@ fn try_history(edit rng: Rng) {
 
     var step = 0
     while table.size() < size {
-      table.insert(random_rule(middle + priority_for(order, step, edit rng), kinds, edit rng))
+      table.insert(random_rule(middle + order.priority_at(step, edit rng), kinds, edit rng))
       step += 1
       if rng.chance(chance_of_another_call) {
         rule = random_rule(rng.between(-15_000, 15_000), kinds, edit rng)

@@ -1,26 +1,16 @@
 // Wherever the old driver dies, the chip can be resumed with the list from before that call or
 // after it. So can a chip whose resume died too, and the table then works as usual.
 import random { Rng }
-import tcam { Entry, Listing, Pattern, Rule, RuleId, Table }
+import tcam { Entry, Listing, RuleId, Table }
 import ../registers { Register, Registers }
 import ../simulator { SimulatedChip }
+import ./support/draws { Rules }
 import ./support/recorded_chip { RecordedChip }
 import ./support/resumed_chip { ResumedChip, check_holds }
 
-// Rules only care about the first `width` bits of a key, and corruption mostly hits those.
-type Rules { width: Size, chance_of_care: F64, priorities: Int, actions: Int }
-
-fn Rules.draw(self, edit rng: Rng) -> Rule<1> {
-  var pattern = Pattern<1>.anything()
-  for bit in 0..@width {
-    if rng.chance(@chance_of_care) { pattern = pattern.with_field(bit, 1, u32(rng.below(2))) }
-  }
-
-  Rule { pattern, priority: rng.below(@priorities), action: u32(rng.below(@actions)) }
-}
-
-fn Rules.every_packet(self) -> List<[u32; 1]> {
-  List.filled_by(1 << @width, bits => [u32(bits) << (32 - @width)])
+// The rules only care about the first few bits of a key, and corruption mostly hits those.
+fn every_packet(rules: Rules) -> List<[u32; 1]> {
+  List.filled_by(1 << rules.width, bits => [u32(bits) << (32 - rules.width)])
 }
 
 // `wanted` is what the table should have, and is kept without its help.
@@ -92,7 +82,7 @@ fn restart(
   rules: Rules,
   edit rng: Rng,
 ) -> List<SimulatedChip<1>> {
-  var chip = ResumedChip.new(left, rules.every_packet()), shuffled = copy wanted
+  var chip = ResumedChip.new(left, every_packet(rules)), shuffled = copy wanted
   rng.shuffle(edit shuffled.entries)
   table = chip.resume(shuffled)
 
@@ -132,7 +122,7 @@ fn try_history(edit rng: Rng) {
       }
     }
 
-    var healthy = ResumedChip.new(rig.recorded.chip, rules.every_packet())
+    var healthy = ResumedChip.new(rig.recorded.chip, every_packet(rules))
     _ = healthy.resume(rig.wanted)
     if healthy.writes() != 0 { panic("a chip that was right was written") }
   }

@@ -2,7 +2,7 @@
 // Times are compared with that of a plain load, so that they don't depend on the machine.
 import random { Rng }
 import tcam { Pattern, Rule, RuleId, Table }
-import ../bench/workloads
+import ../bench/workloads { Order }
 import ../registers { Registers }
 import ../simulator { SimulatedChip }
 
@@ -12,23 +12,15 @@ const route_count = row_count * 9 / 10
 // Work that grows with the square of the table's size takes hundreds of times as long as the load.
 const most_loads = 100
 
-pub type Order = shuffled | by_address | longest_first | shortest_first
-
 // A key's second word says which of several networks a packet is on.
 fn routes(edit rng: Rng, count: Size, order: Order, network: u32) -> List<Rule<2>> {
-  var prefixes = workloads.distinct_prefixes(edit rng, count)
-  match order {
-    :shuffled => {}
-    :by_address => prefixes.sort_by_int(prefix => prefix.address)
-    :longest_first => prefixes.sort_by_int(prefix => -Int(prefix.length))
-    :shortest_first => prefixes.sort_by_int(prefix => prefix.length)
-  }
-
-  prefixes.map(prefix => {
+  rules = workloads.distinct_prefixes(edit rng, count).map(prefix => {
     Rule { pattern, priority, action } = prefix.route(0)
     wide = Pattern.new([pattern.value[0], network], [pattern.care[0], 0xff])
     Rule { pattern: wide, priority, action }
   })
+
+  workloads.in_order(rules, order)
 }
 
 fn time_to_insert(edit table: Table<2>, rules: [Rule<2>]) -> Duration {

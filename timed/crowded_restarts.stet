@@ -1,19 +1,10 @@
 // Checks packets after each write of resumes that are large enough to be ranked by zone or sorted
 // again, on chips that have twins, ties and corrupt rows.
-import random { Rng }
-import tcam { Entry, Pattern, Rule, RuleId, TooFewRows }
+import random
+import tcam { Entry, RuleId, TooFewRows }
 import ../bench/switch { Switch }
+import ../test/support/draws { Rules }
 import ../test/support/resumed_chip { ResumedChip }
-
-// `width` is how many of the key's first bits it may care about.
-fn random_rule(edit rng: Rng, width: Size, chance_of_care: F64, priorities: Size) -> Rule<1> {
-  var pattern = Pattern<1>.anything()
-  for at in 0..width {
-    if rng.chance(chance_of_care) { pattern = pattern.with_field(at, 1, u32(rng.below(2))) }
-  }
-
-  Rule { pattern, priority: rng.below(priorities), action: u32(rng.below(8)) }
-}
 
 fn try_resume(seed: Int) {
   var rng = random.new(seed)
@@ -21,7 +12,8 @@ fn try_resume(seed: Int) {
   (width, chance_of_care) = if rng.chance(0.5) { (16, 0.9) } else { (10, rng.float()) }
   priorities = [4, 1000][rng.below(2)]
   count = rng.between(row_count / 2, row_count - 1)
-  rules = List.filled_by(count, _ => random_rule(edit rng, width, chance_of_care, priorities))
+  kind = Rules { width, chance_of_care, priorities, actions: 8 }
+  rules = List.filled_by(count, _ => kind.draw(edit rng))
   missing = [0, rng.below(4), rng.below(count)][rng.below(3)]
   var switch = Switch<1>.load(row_count, rules[missing..]), listing = switch.table.list()
   for rule in rules[..missing] {
