@@ -35,11 +35,14 @@ pub fn Switch.open(take chip: SimulatedChip<n>) -> Switch<n> {
 // Opens a new chip, and inserts the rules in order.
 pub fn Switch.load(row_count: Size, rules: [Rule<n>]) -> Switch<n> {
   var switch = Switch.open(SimulatedChip<n>.new(row_count))
-  with Registers = edit switch.chip {
-    for rule in rules { _ = switch.table.insert(rule) }
-  }
-
+  switch.insert_all(rules)
   switch
+}
+
+pub fn Switch.insert_all(edit self, rules: [Rule<n>]) {
+  with Registers = edit @chip {
+    for rule in rules { _ = @table.insert(rule) }
+  }
 }
 
 pub fn Switch.resume(take chip: SimulatedChip<n>, listing: Listing<n>) -> (Switch<n>, Cost) {

@@ -3,6 +3,4 @@
 import ../bench/workloads { Order }
 import ../test/in_good_time
 
-fn main() -> u8 {
-  if in_good_time.run(reloaded: Order.all) { 0 } else { 1 }
-}
+fn main() { in_good_time.run(reloaded: Order.all) }

@@ -6,16 +6,19 @@ import ../bench/updates { Routes }
 import ../bench/withdrawal
 import ../registers { Registers }
 import ./support/resumed_chip { check_holds }
+import ./support/time_limits { Limit, Pace }
 
 const row_count = 1_048_576
+const limit = Limit { time: 1s }
 
 data WrongCost { next_hop: u32, count: Size, cost: Cost }
 
-fn withdraw(edit switch: Switch<1>, next_hop: u32, ids_per_call: Size, edit rng: Rng) {
+fn withdraw(edit switch: Switch<1>, next_hop: u32, ids_per_call: Size, pace: Pace, edit rng: Rng) {
   var wanted = switch.table.list()
   wanted.entries.retain(entry => entry.rule.action != next_hop)
   (count, cost) = withdrawal.withdraw(edit switch, next_hop, ids_per_call, edit rng)
-  if count < 14_000 or cost.writes != count or cost.moves != 0 or cost.time >= 1s {
+  pace.check("removing next hop {next_hop}", cost.time, limit)
+  if count < 14_000 or cost.writes != count or cost.moves != 0 {
     fail WrongCost { next_hop, count, cost }
   }
 
@@ -24,9 +27,10 @@ fn withdraw(edit switch: Switch<1>, next_hop: u32, ids_per_call: Size, edit rng:
 
 fn main() {
   var rng = random.new(4)
+  pace = Pace.measure()
   var switch = Switch<1>.load(row_count, Routes.draw().loaded)
-  withdraw(edit switch, next_hop: 0, ids_per_call: row_count, edit rng)
-  withdraw(edit switch, next_hop: 1, ids_per_call: 2, edit rng)
+  withdraw(edit switch, next_hop: 0, ids_per_call: row_count, pace, edit rng)
+  withdraw(edit switch, next_hop: 1, ids_per_call: 2, pace, edit rng)
 
   listing = switch.table.list()
   if Switch<1>.resume(switch.chip, listing).1.writes != 0 { panic("a right chip was written") }

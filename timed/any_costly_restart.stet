@@ -2,10 +2,11 @@
 import random
 import ../bench/workloads { Order }
 import ./costly_restarts
+import ../test/support/time_limits { Pace }
 import ../test/support/timed_switch { row_count }
 
 // Each part of the table gets one corrupt row in turn, which matches everything or a large share.
-pub fn try_corrupt_rows(order: Order, parts: Size, seed: Int, second: Duration) {
+pub fn try_corrupt_rows(order: Order, parts: Size, seed: Int, pace: Pace) {
   var rng = random.new(seed)
   (chip, listing) = costly_restarts.with_routes_to_add(order, edit rng)
   used = List<Size>.filled_by(row_count, row => row).filter(row => chip.rows[row].is_enabled())
@@ -16,7 +17,7 @@ pub fn try_corrupt_rows(order: Order, parts: Size, seed: Int, second: Duration) 
       title,
       costly_restarts.widened(copy chip, row, length),
       listing,
-      second,
+      pace,
     )
   }
 }
@@ -24,11 +25,11 @@ pub fn try_corrupt_rows(order: Order, parts: Size, seed: Int, second: Duration) 
 // slow/every_restart.stet tries more.
 fn main() {
   var rng = random.new(1)
-  second = timed_switch.measure_second()
+  pace = Pace.measure()
   for order in Order.all {
-    try_corrupt_rows(order, parts: 3, seed: rng.below(1000), second)
+    try_corrupt_rows(order, parts: 3, seed: rng.below(1000), pace)
     orders = [order, Order.all[rng.below(4)]]
-    costly_restarts.resume_after_a_reload(orders, rng.below(500_000), rng.below(1000), second)
-    costly_restarts.change_priorities(rng.between(1, 12), order, rng.below(1000), second)
+    costly_restarts.resume_after_a_reload(orders, rng.below(500_000), rng.below(1000), pace)
+    costly_restarts.change_priorities(rng.between(1, 12), order, rng.below(1000), pace)
   }
 }

@@ -1,12 +1,13 @@
 // A blocklist or an access list above the routes doesn't turn seconds of work into minutes.
 import random
 import ../bench/workloads { blocks, in_order }
+import ../test/support/time_limits { Pace }
 import ../test/support/timed_switch { TimedSwitch }
 
 data TooManyMoves { moves: Int }
 
-fn add_routes_below_many_blocks(second: Duration) {
-  var rng = random.new(1), switch = TimedSwitch<2>.open(second)
+fn add_routes_below_many_blocks(pace: Pace) {
+  var rng = random.new(1), switch = TimedSwitch<2>.open(pace)
   routes = workloads.routes<2>(edit rng, 900_100, word: 1)
   switch.insert("routes", in_order(routes[..900_000], :shortest_first), seconds: 10)
   switch.insert("20,000 blocks", blocks(20_000), seconds: 10)
@@ -20,8 +21,8 @@ fn add_routes_below_many_blocks(second: Duration) {
   }
 }
 
-fn add_routes_below_ten_blocks(second: Duration) {
-  var rng = random.new(1), switch = TimedSwitch<2>.open(second)
+fn add_routes_below_ten_blocks(pace: Pace) {
+  var rng = random.new(1), switch = TimedSwitch<2>.open(pace)
   routes = workloads.routes<2>(edit rng, 910_000, word: 1)
   switch.insert("routes", in_order(routes[..900_000], :shortest_first), seconds: 10)
   switch.insert("10 blocks", blocks(10), seconds: 1)
@@ -30,8 +31,8 @@ fn add_routes_below_ten_blocks(second: Duration) {
   switch.check(edit rng)
 }
 
-fn load_routes_below_access_rules(second: Duration) {
-  var rng = random.new(1), switch = TimedSwitch<4>.open(second)
+fn load_routes_below_access_rules(pace: Pace) {
+  var rng = random.new(1), switch = TimedSwitch<4>.open(pace)
   access_rules = List.filled_by(20_000, _ => workloads.access_rule(edit rng, u32(rng.below(64))))
   switch.insert("access rules", access_rules, seconds: 10)
   routes = workloads.routes<4>(edit rng, 800_000, word: 1)
@@ -39,15 +40,15 @@ fn load_routes_below_access_rules(second: Duration) {
   switch.check(edit rng)
 }
 
-fn load_routes_below_blocks(second: Duration) {
-  var rng = random.new(1), switch = TimedSwitch<2>.open(second)
+fn load_routes_below_blocks(pace: Pace) {
+  var rng = random.new(1), switch = TimedSwitch<2>.open(pace)
   switch.insert("20,000 blocks", blocks(20_000), seconds: 10)
   switch.insert("routes below blocks", workloads.routes<2>(edit rng, 900_000, word: 1), seconds: 10)
   switch.check(edit rng)
 }
 
-fn add_blocks_above_routes(second: Duration) {
-  var rng = random.new(1), switch = TimedSwitch<2>.open(second)
+fn add_blocks_above_routes(pace: Pace) {
+  var rng = random.new(1), switch = TimedSwitch<2>.open(pace)
   routes = workloads.routes<2>(edit rng, 900_000, word: 1)
   switch.insert("routes", in_order(routes, :longest_first), seconds: 10)
   switch.insert("10,000 blocks above routes", blocks(10_000), seconds: 10)
@@ -55,10 +56,10 @@ fn add_blocks_above_routes(second: Duration) {
 }
 
 fn main() {
-  second = timed_switch.measure_second()
-  add_routes_below_ten_blocks(second)
-  add_routes_below_many_blocks(second)
-  load_routes_below_access_rules(second)
-  load_routes_below_blocks(second)
-  add_blocks_above_routes(second)
+  pace = Pace.measure()
+  add_routes_below_ten_blocks(pace)
+  add_routes_below_many_blocks(pace)
+  load_routes_below_access_rules(pace)
+  load_routes_below_blocks(pace)
+  add_blocks_above_routes(pace)
 }

@@ -8,6 +8,7 @@ import ../registers { Registers }
 import ../simulator { SimulatedChip }
 import ../test/support/resumed_chip { check_holds }
 import ../test/support/route_chip
+import ../test/support/time_limits { Pace, seconds }
 import ../test/support/timed_switch { row_count }
 
 const route_count = 940_000
@@ -21,10 +22,11 @@ fn resume<n>(
   chip: SimulatedChip<n>,
   listing: Listing<n>,
   most_moves: Int,
-  second: Duration,
+  pace: Pace,
 ) -> ignorable Cost {
   (switch, cost) = Switch<n>.resume(chip, listing)
-  if cost.time > second * 10 or cost.moves > most_moves { fail TooCostly { title, cost } }
+  pace.check(title, cost.time, seconds(10))
+  if cost.moves > most_moves { fail TooCostly { title, cost } }
   check_holds(switch.chip, switch.table, listing)
   Console.print("{title}: {cost.moves} moves and {cost.writes} writes in {cost.time.ms()} ms")
   cost
@@ -50,12 +52,12 @@ pub fn widened(take chip: SimulatedChip<1>, row: Size, length: Size) -> Simulate
   chip
 }
 
-pub fn add_routes(title: Str, chip: SimulatedChip<1>, listing: Listing<1>, second: Duration) {
-  resume(title, chip, listing, most_moves: added_count, second)
+pub fn add_routes(title: Str, chip: SimulatedChip<1>, listing: Listing<1>, pace: Pace) {
+  resume(title, chip, listing, most_moves: added_count, pace)
 }
 
 // A default route stays, while all but some of the others are withdrawn and more are loaded.
-pub fn resume_after_a_reload(orders: [Order; 2], kept: Size, seed: Int, second: Duration) {
+pub fn resume_after_a_reload(orders: [Order; 2], kept: Size, seed: Int, pace: Pace) {
   var rng = random.new(seed)
   routes = workloads.routes<1>(edit rng, 2 * route_count, word: 0)
   default = Rule { pattern: Pattern<1>.anything(), priority: 0, action: 0 }
@@ -70,12 +72,12 @@ pub fn resume_after_a_reload(orders: [Order; 2], kept: Size, seed: Int, second: 
   }
 
   title = "a reload {orders} that kept {kept}, from seed {seed}"
-  cost = resume(title, switch.chip, switch.table.list(), most_moves: 0, second)
+  cost = resume(title, switch.chip, switch.table.list(), most_moves: 0, pace)
   if cost.writes > 0 { fail TooCostly { title, cost } }
 }
 
 // Gives every nth access rule a new priority. The order is that of routes with such priorities.
-pub fn change_priorities(nth: Size, order: Order, seed: Int, second: Duration) {
+pub fn change_priorities(nth: Size, order: Order, seed: Int, pace: Pace) {
   var rng = random.new(seed)
   rules =
     List.filled_by(access_rule_count, _ => workloads.access_rule(edit rng, u32(rng.below(64))))
@@ -86,24 +88,24 @@ pub fn change_priorities(nth: Size, order: Order, seed: Int, second: Duration) {
   }
 
   title = "one priority in {nth} changed, of rules loaded {order} from seed {seed}"
-  resume(title, switch.chip, listing, most_moves: 10 * access_rule_count, second)
+  resume(title, switch.chip, listing, most_moves: 10 * access_rule_count, pace)
 }
 
 fn main() {
-  second = timed_switch.measure_second()
+  pace = Pace.measure()
   for order in [Order.shortest_first, :longest_first] {
     var rng = random.new(3)
     (chip, listing) = with_routes_to_add(order, edit rng)
     corrupt = widened(chip, row: rng.below(row_count), length: 0)
-    add_routes("a corrupt row among routes loaded {order}", corrupt, listing, second)
+    add_routes("a corrupt row among routes loaded {order}", corrupt, listing, pace)
     route_chip.check_resume(corrupt, listing)
   }
 
-  resume_after_a_reload([:by_address, :shortest_first], kept: 240_000, seed: 1, second)
+  resume_after_a_reload([:by_address, :shortest_first], kept: 240_000, seed: 1, pace)
   for seed in 0..3 {
-    for nth in [3, 10] { change_priorities(nth, :shuffled, seed, second) }
+    for nth in [3, 10] { change_priorities(nth, :shuffled, seed, pace) }
   }
 
   // These have hardly any free rows near the top, where a sort begins.
-  change_priorities(3, :by_address, seed: 11, second)
+  change_priorities(3, :by_address, seed: 11, pace)
 }

@@ -5,39 +5,29 @@ import ../../bench/switch { Switch }
 import ../../bench/workloads
 import ../../registers { Registers }
 import ./resumed_chip
+import ./time_limits { Pace }
 
 pub const row_count = 1_048_576
 
-// A second, or on a slow machine as long as five plain loads of 940,000 routes take.
-pub fn measure_second() -> Duration {
-  var rng = random.new(1)
-  (routes, start) = (workloads.routes<1>(edit rng, 940_000, word: 0), Clock.monotonic())
-  _ = Switch<1>.load(row_count, routes)
-  max((Clock.monotonic() - start) * 5, 1s)
-}
-
-data TooCostly { title: Text, inserts: Size, time: Duration, slowest: Duration, moves: Int }
-
 // `rules` has all that have been inserted, in order of id.
-pub unique type TimedSwitch<n> { second: Duration, switch: Switch<n>, rules: List<Rule<n>> = [] }
+pub unique type TimedSwitch<n> { pace: Pace, switch: Switch<n>, rules: List<Rule<n>> = [] }
 
-pub fn TimedSwitch.open(second: Duration) -> TimedSwitch<n> {
-  TimedSwitch { second, switch: Switch<n>.load(row_count, []) }
+pub fn TimedSwitch.open(pace: Pace) -> TimedSwitch<n> {
+  TimedSwitch { pace, switch: Switch<n>.load(row_count, []) }
 }
 
 // Inserts some rules within some seconds in all, and each within one. It prints what that cost, and
 // returns the moves.
 pub fn TimedSwitch.insert(edit self, title: Str, rules: [Rule<n>], seconds: Size) -> ignorable Int {
   (start, earlier_moves) = (Clock.monotonic(), @switch.table.moves)
+  one_title = "one insert of {title}"
   var last = start, slowest = 0s
-  for index, rule in rules {
+  for rule in rules {
     _ = with Registers = edit @switch.chip { @switch.table.insert(rule) }
     now = Clock.monotonic()
     slowest = max(slowest, now - replace(edit last, now))
-    if now - start > @second * seconds or slowest > @second {
-      moves = @switch.table.moves - earlier_moves
-      fail TooCostly { title, inserts: index + 1, time: now - start, slowest, moves }
-    }
+    @pace.check(one_title, slowest, time_limits.seconds(1))
+    @pace.check(title, now - start, time_limits.seconds(seconds))
   }
 
   @rules.extend(rules)
