@@ -2,7 +2,7 @@
 // To run it: stet build slow/every_list.stet -o tmp/every_list && tmp/every_list
 import ../bench/workloads { Order }
 import ../timed/any_list { Above, Trial }
-import ../test/support/time_limits { Pace }
+import ../timed/support/time_limits { Pace }
 
 fn main() {
   pace = Pace.measure()

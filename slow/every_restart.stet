@@ -3,7 +3,7 @@
 import ../bench/workloads { Order }
 import ../timed/any_costly_restart
 import ../timed/costly_restarts
-import ../test/support/time_limits { Pace }
+import ../timed/support/time_limits { Pace }
 
 fn main() {
   pace = Pace.measure()

@@ -2,8 +2,8 @@
 import random
 import ../bench/workloads { Order }
 import ./costly_restarts
-import ../test/support/time_limits { Pace }
-import ../test/support/timed_switch { row_count }
+import ./support/time_limits { Pace }
+import ./support/timed_switch { row_count }
 
 // Each part of the table gets one corrupt row in turn, which matches everything or a large share.
 pub fn try_corrupt_rows(order: Order, parts: Size, seed: Int, pace: Pace) {

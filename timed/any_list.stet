@@ -3,8 +3,8 @@
 import random { Rng }
 import tcam { Rule }
 import ../bench/workloads { Order }
-import ../test/support/time_limits { Pace }
-import ../test/support/timed_switch { TimedSwitch }
+import ./support/time_limits { Pace }
+import ./support/timed_switch { TimedSwitch }
 
 const later_count = 10_000
 const most_later_moves = 2 * later_count

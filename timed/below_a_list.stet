@@ -1,8 +1,8 @@
 // A blocklist or an access list above the routes doesn't turn seconds of work into minutes.
 import random
 import ../bench/workloads { blocks, in_order }
-import ../test/support/time_limits { Pace }
-import ../test/support/timed_switch { TimedSwitch }
+import ./support/time_limits { Pace }
+import ./support/timed_switch { TimedSwitch }
 
 data TooManyMoves { moves: Int }
 

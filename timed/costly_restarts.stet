@@ -8,8 +8,8 @@ import ../registers { Registers }
 import ../simulator { SimulatedChip }
 import ../test/support/resumed_chip { check_holds }
 import ../test/support/route_chip
-import ../test/support/time_limits { Pace, seconds }
-import ../test/support/timed_switch { row_count }
+import ./support/time_limits { Pace, seconds }
+import ./support/timed_switch { row_count }
 
 const route_count = 940_000
 const added_count = 25_000

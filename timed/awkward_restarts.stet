@@ -5,7 +5,7 @@ import tcam { Entry, Listing, Pattern, Rule, RuleId }
 import ../bench/switch { Cost, Switch }
 import ../bench/workloads
 import ../simulator { SimulatedChip }
-import ./support/resumed_chip { check_holds }
+import ../test/support/resumed_chip { check_holds }
 import ./support/time_limits { Limit, Pace }
 
 const row_count = 1_048_576

@@ -4,7 +4,7 @@ import tcam { Entry, Listing, Rule, RuleId }
 import ../../bench/switch { Switch }
 import ../../bench/workloads
 import ../../registers { Registers }
-import ./resumed_chip
+import ../../test/support/resumed_chip
 import ./time_limits { Pace }
 
 pub const row_count = 1_048_576

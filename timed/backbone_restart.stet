@@ -5,7 +5,7 @@ import ../bench/restart
 import ../bench/switch { Cost, Switch }
 import ../bench/updates { Routes, Updater }
 import ../simulator { SimulatedChip }
-import ./support/resumed_chip { ResumedChip, check_holds }
+import ../test/support/resumed_chip { ResumedChip, check_holds }
 import ./support/time_limits { Limit, Pace }
 
 const row_count = 1_048_576

@@ -5,11 +5,11 @@ import ../bench/switch { Cost, Switch }
 import ../bench/updates { Routes }
 import ../bench/withdrawal
 import ../registers { Registers }
-import ./support/resumed_chip { check_holds }
+import ../test/support/resumed_chip { check_holds }
 import ./support/time_limits { Limit, Pace }
 
 const row_count = 1_048_576
-const limit = Limit { time: 1s }
+const limit = Limit { time: 500ms }
 
 data WrongCost { next_hop: u32, count: Size, cost: Cost }
 
