@@ -1,7 +1,7 @@
 // A backbone switch whose changes are timed, and which fails as soon as they're over their limits.
 import random { Rng }
 import tcam { Entry, Listing, Rule, RuleId }
-import ../../bench/switch { Switch }
+import ../../bench/switch { Cost, Switch }
 import ../../bench/workloads
 import ../../registers { Registers }
 import ../../test/support/resumed_chip
@@ -19,7 +19,7 @@ pub fn TimedSwitch.open(pace: Pace) -> TimedSwitch<n> {
 // Inserts some rules within some seconds in all, and each within one. It prints what that cost, and
 // returns the moves.
 pub fn TimedSwitch.insert(edit self, title: Str, rules: [Rule<n>], seconds: Size) -> ignorable Int {
-  (start, earlier_moves) = (Clock.monotonic(), @switch.table.moves)
+  (mark, start) = (@switch.mark(), Clock.monotonic())
   one_title = "one insert of {title}"
   var last = start, slowest = 0s
   for rule in rules {
@@ -31,8 +31,10 @@ pub fn TimedSwitch.insert(edit self, title: Str, rules: [Rule<n>], seconds: Size
   }
 
   @rules.extend(rules)
-  moves = @switch.table.moves - earlier_moves
-  Console.print("{title}: {moves} moves in {(last - start).ms()} ms, at worst {slowest.ms()} ms")
+  Cost { moves, writes, time, .. } = @switch.cost_since(mark)
+  Console.print(
+    "{title}: {moves} moves and {writes} writes in {time.ms()} ms, at worst {slowest.ms()} ms"
+  )
   moves
 }
 
